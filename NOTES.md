@@ -1,0 +1,22 @@
+# Notes
+
+## Open questions about the spec
+- **What is the tolerance measured in, and on what?** It's taken as one number of grams, allowed in
+  each comparison. It isn't a percentage, and it doesn't grow with the number of wagons that a cargo
+  fills. Each cargo is weighed apart, so the total of a wagon with several cargoes isn't compared.
+- **What makes one explanation as good as another?** It's taken to be the number of discrepancies
+  that it clears, and nothing else. How alike the old and the new value look plays no part.
+- **Does making a mismatch bigger count as creating one?** It's taken to, which is the safer reading.
+  So with two typos in one cargo, one may be suggested only once the other is mended, and two that
+  cancel out in the cargo's total are reported with no suggestion.
+- **Is a correction that clears just one mismatch wanted?** The spec speaks of several. Such a one is
+  shown, last, when nothing better clears that mismatch.
+
+## Rules that must always hold
+1. **Packages.** Not one package goes missing or appears unreported, however loads are split and merged.
+2. **Weights.** A weight that's off by more than my tolerance is reported, and one within it isn't.
+3. **Seals.** A seal that the wagon note and the tally don't both show on that wagon is reported.
+4. **No false alarm.** Papers that agree get no discrepancy and no suggestion.
+5. **Safe corrections.** If I make a suggested correction, every mismatch that it claims to explain is
+   gone, no new one appears, and none gets bigger.
+6. **Ties.** I'm shown the best explanation of each mismatch, and every other that's as good.

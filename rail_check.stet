@@ -1,0 +1,1 @@
+// Reconciles the papers of cargo that has changed trains.
