@@ -1,0 +1,67 @@
+// Papers that agree, for tests to spoil.
+
+import /src/papers { Entry, Field, Invoice, ItemLine, Kind, NoteLine, PackingList, Papers, Part }
+import /src/papers { Place, Tally, TallyLine, TallySeal, WagonNote }
+
+pub const tolerance = 50
+
+// The tea in wagon O1 is split between N1 and N2. In N2 it's merged with the tea and the silk
+// from O2.
+pub fn transfer() -> Papers {
+  Papers {
+    invoices: [Invoice { number: "A", lines: [item("tea", 130, 13_000), item("silk", 20, 4000)] }],
+    packing_lists: [
+      PackingList { invoice: "A", lines: [item("tea", 130, 13_000), item("silk", 20, 4000)] },
+    ],
+    old_notes: [
+      WagonNote { wagon: "O1", lines: [load("tea", 100, 10_000)], seals: ["S1", "S2"] },
+      WagonNote {
+        wagon: "O2",
+        lines: [load("tea", 30, 3000), load("silk", 20, 4000)],
+        seals: ["S3"],
+      },
+    ],
+    tallies: [
+      Tally {
+        lines: [
+          moved("tea", "O1", "N1", 60, 6000),
+          moved("tea", "O1", "N2", 40, 4000),
+          moved("tea", "O2", "N2", 30, 3000),
+          moved("silk", "O2", "N2", 20, 4000),
+        ],
+        old_seals: [seal("O1", "S1"), seal("O1", "S2"), seal("O2", "S3")],
+        new_seals: [seal("N1", "T1"), seal("N2", "T2")],
+      },
+    ],
+    new_notes: [
+      WagonNote { wagon: "N1", lines: [load("tea", 60, 6000)], seals: ["T1"] },
+      WagonNote {
+        wagon: "N2",
+        lines: [load("tea", 70, 7000), load("silk", 20, 4000)],
+        seals: ["T2"],
+      },
+    ],
+  }
+}
+
+pub fn no_papers() -> Papers {
+  Papers { invoices: [], packing_lists: [], old_notes: [], tallies: [], new_notes: [] }
+}
+
+pub fn item(code: Str, packages: Int, grams: Int) -> ItemLine {
+  ItemLine { item: code, packages, grams }
+}
+
+pub fn load(code: Str, packages: Int, grams: Int) -> NoteLine {
+  NoteLine { invoice: "A", item: code, packages, grams }
+}
+
+pub fn moved(code: Str, old_wagon: Str, new_wagon: Str, packages: Int, grams: Int) -> TallyLine {
+  TallyLine { invoice: "A", item: code, old_wagon, new_wagon, packages, grams }
+}
+
+pub fn seal(wagon: Str, number: Str) -> TallySeal { TallySeal { wagon, seal: number } }
+
+pub fn entry(kind: Kind, document: Size, part: Part, index: Size, field: Field) -> Entry {
+  Entry { place: Place { kind, document, part, index }, field }
+}
