@@ -1,0 +1,68 @@
+// What is compared with what, and when the two sides disagree.
+
+import ./papers { Amount, Kind, Part }
+import ./rows { Reference, Row }
+
+// Cargo is compared between each kind of document and the next, and wagon by wagon where both name
+// the wagon. Small differences in weight can add up from step to step or from wagon to wagon, so a
+// cargo's total on the new notes is also compared with the old notes and with the invoice.
+pub table Comparison | earlier: Kind | later: Kind   | part: Part | wagon: Reference? {
+  invoice_to_packing | :invoice      | :packing_list | :line      | none
+  packing_to_old     | :packing_list | :old_note     | :line      | none
+  old_to_tally       | :old_note     | :tally        | :line      | :old_wagon
+  tally_to_new       | :tally        | :new_note     | :line      | :new_wagon
+  old_to_new         | :old_note     | :new_note     | :line      | none
+  invoice_to_new     | :invoice      | :new_note     | :line      | none
+  old_seals          | :old_note     | :tally        | :old_seal  | :old_wagon
+  new_seals          | :tally        | :new_note     | :new_seal  | :new_wagon
+}
+
+// One cargo or one seal, in one comparison. The texts that don't apply are empty.
+pub data Subject { comparison: Comparison, invoice: Text, item: Text, wagon: Text, seal: Text }
+
+pub type Problem =
+  // Only one side mentions the cargo, so there's nothing to compare its count and weight with.
+  | unlinked
+  // The package counts differ.
+  | packages
+  // The weights differ by more than the tolerance.
+  | weight
+  // One side lacks the seal, or lists it more often than the other.
+  | seal
+
+pub type Side = earlier | later
+
+// What some lines or seals add up to.
+pub data Totals { rows: Int = 0, packages: Int = 0, grams: Int = 0 }
+
+// What the two sides say about one subject.
+pub data Balance { earlier: Totals = Totals {}, later: Totals = Totals {} }
+
+// Returns the side that a row counts toward, if it takes part in the comparison.
+pub fn side_of(row: Row, comparison: Comparison) -> Side? {
+  if row.place.part != comparison.part { return none }
+  if row.place.kind == comparison.earlier { return :earlier }
+  if row.place.kind == comparison.later { :later } else { none }
+}
+
+pub fn subject_of(row: Row, comparison: Comparison) -> Subject {
+  wagon: Str = if comparison.wagon is some(reference) { row.text(reference) } else { "" }
+  Subject { comparison, invoice: row.invoice, item: row.item, wagon, seal: row.seal }
+}
+
+// Returns how far apart the sides are in rows, packages or grams, or 0 if that's no problem.
+pub fn Balance.gap(self, comparison: Comparison, problem: Problem, tolerance: Amount) -> Int {
+  is_cargo = comparison.part == :line
+  is_linked = @earlier.rows > 0 and @later.rows > 0
+  rows = (@earlier.rows - @later.rows).abs()
+  packages = (@earlier.packages - @later.packages).abs()
+  grams = (@earlier.grams - @later.grams).abs()
+
+  match problem {
+    :unlinked if is_cargo and not is_linked => rows
+    :packages if is_cargo and is_linked => packages
+    :weight if is_cargo and is_linked and grams > tolerance => grams
+    :seal if not is_cargo => rows
+    else => 0
+  }
+}

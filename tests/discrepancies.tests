@@ -1,0 +1,135 @@
+import /rail_check { reconcile }
+import /src/comparisons { Subject }
+import /src/discrepancies { Discrepancy, Evidence }
+import /src/papers { Papers, Place, Refusal, max_amount }
+import ./samples { item, load, moved, no_papers, tolerance, transfer }
+
+// Returns a line of words for each discrepancy.
+fn found(papers: Papers) -> List<Text> {
+  reconcile(papers, tolerance).discrepancies.map(each => {
+    subject = each.subject
+    words = [subject.comparison.name, each.problem.name, subject.wagon, subject.item, subject.seal]
+    words.filter(word => not word.is_empty()).join(" ")
+  })
+}
+
+expect found(transfer()) == []
+expect found(no_papers()) == []
+expect reconcile(transfer(), each(-1, max_amount + 1)) fails Refusal.bad_tolerance
+
+test "a package lost in a split is reported, with the lines on each side" {
+  var papers = transfer()
+  papers.tallies[0].lines[1].packages = 39
+  papers.new_notes[1].lines[0].packages = 69
+  expect found(papers)
+    == ["old_to_tally packages O1 tea", "old_to_new packages tea", "invoice_to_new packages tea"]
+
+  expect reconcile(papers, tolerance).discrepancies[0] == Discrepancy {
+    subject: Subject {
+      comparison: :old_to_tally,
+      invoice: "A",
+      item: "tea",
+      wagon: "O1",
+      seal: "",
+    },
+    problem: :packages,
+    earlier: Evidence {
+      packages: 100,
+      grams: 10_000,
+      places: [Place { kind: :old_note, document: 0, part: :line, index: 0 }],
+    },
+    later: Evidence {
+      packages: 99,
+      grams: 10_000,
+      places: [0, 1].map(index => Place { kind: :tally, document: 0, part: :line, index }),
+    },
+  }
+}
+
+test "a package in the wrong wagon is reported, though the total is right" {
+  var papers = transfer()
+  papers.new_notes[0].lines[0].packages += 1
+  papers.new_notes[1].lines[0].packages -= 1
+  expect found(papers) == ["tally_to_new packages N1 tea", "tally_to_new packages N2 tea"]
+}
+
+test "a surplus of one cargo doesn't hide a shortage of another in the same wagon" {
+  var papers = transfer()
+  papers.tallies[0].lines[2].packages += 1
+  papers.tallies[0].lines[3].packages -= 1
+  expect found(papers).size == 4
+}
+
+test "a weight may be off by the tolerance, and not by a gram more" {
+  sign = each(-1, 1)
+  var papers = transfer()
+  papers.packing_lists[0].lines[1].grams += sign * tolerance
+  expect found(papers) == []
+  papers.packing_lists[0].lines[1].grams += sign
+  expect found(papers) == ["invoice_to_packing weight silk", "packing_to_old weight silk"]
+}
+
+test "small losses of weight can't add up unseen" {
+  var papers = transfer()
+  for edit note in papers.new_notes { note.lines[0].grams -= tolerance }
+  expect found(papers) == ["old_to_new weight tea", "invoice_to_new weight tea"]
+}
+
+test "a missing document leaves its cargo unlinked and its seals unmatched" {
+  var papers = transfer()
+  _ = papers.new_notes.remove(0)
+  expect found(papers) == [
+    "tally_to_new unlinked N1 tea",
+    "old_to_new packages tea",
+    "old_to_new weight tea",
+    "invoice_to_new packages tea",
+    "invoice_to_new weight tea",
+    "new_seals seal N1 T1",
+  ]
+}
+
+test "a line with no packages and no weight still has to be linked" {
+  var papers = transfer()
+  papers.packing_lists[0].lines.push(item("samples", 0, 0))
+  expect found(papers) == ["invoice_to_packing unlinked samples", "packing_to_old unlinked samples"]
+}
+
+test "a document that's passed twice is counted twice" {
+  var papers = transfer()
+  papers.invoices.push(papers.invoices[0])
+  expect found(papers).size == 8
+}
+
+test "seals match in any order, but only on their own wagon" {
+  var papers = transfer()
+  papers.old_notes[0].seals.reverse()
+  expect found(papers) == []
+  papers.new_notes[0].seals = []
+  papers.new_notes[1].seals = ["T1", "T2"]
+  expect found(papers) == ["new_seals seal N1 T1", "new_seals seal N2 T1"]
+}
+
+test "a seal that's listed twice on one side is reported" {
+  var papers = transfer()
+  papers.old_notes[1].seals.push("S3")
+  expect found(papers) == ["old_seals seal O2 S3"]
+}
+
+test "an old and a new wagon may have the same number" {
+  var papers = transfer()
+  papers.new_notes[0].wagon = "O2"
+  papers.tallies[0].lines[0].new_wagon = "O2"
+  papers.tallies[0].new_seals[0].wagon = "O2"
+  expect found(papers) == []
+}
+
+test "a cargo may be spread over several lines of any document" {
+  var papers = transfer()
+  papers.packing_lists[0].lines[1] = item("silk", 5, 1000)
+  papers.packing_lists[0].lines.push(item("silk", 15, 3000))
+  papers.tallies[0].lines[3] = moved("silk", "O2", "N2", 19, 3800)
+  papers.tallies[0].lines.push(moved("silk", "O2", "N2", 1, 200))
+  papers.new_notes[1].lines[1] = load("silk", 10, 2000)
+  papers.new_notes[1].lines.push(load("silk", 10, 2000))
+  expect found(papers) == []
+}
