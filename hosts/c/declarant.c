@@ -1,0 +1,113 @@
+// A small caller. It makes two typos in the sample papers, checks them, and prints the report.
+#include <inttypes.h>
+#include <stdio.h>
+#include "sample.h"
+
+// The library's texts have no zero byte after them, so print them with "%.*s".
+#define SIZED(text) (int)(text).size, (text).data
+
+static const char *const kind_names[] = {
+  [rail_check_Kind_invoice] = "invoice",
+  [rail_check_Kind_packing_list] = "packing list",
+  [rail_check_Kind_old_note] = "old note",
+  [rail_check_Kind_tally] = "tally",
+  [rail_check_Kind_new_note] = "new note",
+};
+
+static const char *const part_names[] = {
+  [rail_check_Part_heading] = "heading",
+  [rail_check_Part_line] = "line",
+  [rail_check_Part_old_seal] = "old seal",
+  [rail_check_Part_new_seal] = "new seal",
+};
+
+static const char *const field_names[] = {
+  [rail_check_Field_invoice] = "invoice number",
+  [rail_check_Field_item] = "item",
+  [rail_check_Field_old_wagon] = "old wagon",
+  [rail_check_Field_new_wagon] = "new wagon",
+  [rail_check_Field_seal] = "seal",
+  [rail_check_Field_packages] = "packages",
+  [rail_check_Field_grams] = "grams",
+};
+
+static const char *const comparison_names[] = {
+  [rail_check_Comparison_invoice_to_packing] = "invoice against packing list",
+  [rail_check_Comparison_packing_to_old] = "packing list against old notes",
+  [rail_check_Comparison_old_to_tally] = "old note against tally",
+  [rail_check_Comparison_tally_to_new] = "tally against new note",
+  [rail_check_Comparison_old_to_new] = "old notes against new notes",
+  [rail_check_Comparison_invoice_to_new] = "invoice against new notes",
+  [rail_check_Comparison_old_seals] = "old note against tally",
+  [rail_check_Comparison_new_seals] = "tally against new note",
+};
+
+static void print_entry(rail_check_Entry entry) {
+  rail_check_Place place = entry.place;
+  printf("%s %" PRId64 ", %s", kind_names[place.kind], place.document + 1, part_names[place.part]);
+  if (place.part != rail_check_Part_heading) printf(" %" PRId64, place.index + 1);
+  printf(", %s", field_names[entry.field]);
+}
+
+static void print_discrepancy(const rail_check_Discrepancy *found) {
+  const rail_check_Subject *subject = &found->subject;
+  const rail_check_Evidence *earlier = &found->earlier, *later = &found->later;
+  if (found->problem == rail_check_Problem_seal) printf("seal %.*s", SIZED(subject->seal));
+  else printf("%.*s of %.*s", SIZED(subject->item), SIZED(subject->invoice));
+  if (subject->wagon.size > 0) printf(", wagon %.*s", SIZED(subject->wagon));
+  printf(", %s: ", comparison_names[subject->comparison]);
+
+  if (found->problem == rail_check_Problem_packages) {
+    printf("%" PRId64 " and %" PRId64 " packages\n", earlier->packages, later->packages);
+  } else if (found->problem == rail_check_Problem_weight) {
+    printf("%" PRId64 " and %" PRId64 " grams\n", earlier->grams, later->grams);
+  } else {
+    printf("listed %zu and %zu times\n", earlier->places.size, later->places.size);
+  }
+}
+
+static void print_report(const rail_check_Report *report) {
+  if (report->discrepancies.size == 0) {
+    puts("The papers agree.");
+    return;
+  }
+
+  puts("Discrepancies:");
+  for (size_t i = 0; i < report->discrepancies.size; i++) {
+    printf("  %zu. ", i + 1);
+    print_discrepancy(&report->discrepancies.data[i]);
+  }
+}
+
+static void print_refusal(const rail_check_Refusal *refusal) {
+  switch (refusal->kind) {
+  case rail_check_Refusal_blank: print_entry(refusal->blank); puts(" is blank."); break;
+  case rail_check_Refusal_out_of_range: print_entry(refusal->out_of_range); puts(" is out of range."); break;
+  case rail_check_Refusal_bad_tolerance: puts("The tolerance is out of range."); break;
+  case rail_check_Refusal_too_many_rows: puts("There are too many lines for one check."); break;
+  }
+}
+
+// Prints what the library makes of the papers, and returns whether it could check them.
+static bool check(const rail_check_Papers *papers, int64_t tolerance_grams) {
+  rail_check_Heap heap = {0};
+  rail_check_ReportOrRefusal result;
+
+  // Without TRY, text that isn't UTF-8 or a lack of memory would end the process.
+  if (rail_check_TRY(&heap, result = rail_check_reconcile(papers, tolerance_grams)) != rail_check_RETURNED) {
+    printf("The check stopped: %s\n", rail_check_stopped());
+    return false;
+  }
+
+  bool is_checked = result.kind == rail_check_ReportOrRefusal_ok;
+  if (is_checked) print_report(&result.ok);
+  else print_refusal(&result.failed);
+  rail_check_free_heap(&heap);  // This frees the report.
+  return is_checked;
+}
+
+int main(void) {
+  new_1_lines[0].packages = 604;                       // It should be 640.
+  new_2_seals[0] = (rail_check_Text)TEXT("KZ301875");  // It should be KZ301857.
+  return check(&sample, KG(20)) ? 0 : 1;
+}

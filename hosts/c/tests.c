@@ -1,0 +1,92 @@
+// Tests what crosses between C and the library. The rules themselves are tested in Stet.
+#include <stdio.h>
+#include <stdlib.h>
+#include <string.h>
+#include "sample.h"
+
+#define EXPECT(condition) \
+  do { \
+    if (!(condition)) { \
+      printf("%s:%d: failed: %s\n", __FILE__, __LINE__, #condition); \
+      exit(1); \
+    } \
+  } while (0)
+
+static bool is_text(rail_check_Text text, const char *expected) {
+  return text.size == strlen(expected) && memcmp(text.data, expected, text.size) == 0;
+}
+
+static rail_check_Report report_on(const rail_check_Papers *papers, int64_t tolerance_grams) {
+  rail_check_ReportOrRefusal result = rail_check_reconcile(papers, tolerance_grams);
+  EXPECT(result.kind == rail_check_ReportOrRefusal_ok);
+  return result.ok;
+}
+
+static size_t count_discrepancies(const rail_check_Papers *papers, int64_t tolerance_grams) {
+  rail_check_Report report = report_on(papers, tolerance_grams);
+  size_t count = report.discrepancies.size;
+  rail_check_drop_Report(&report);
+  return count;
+}
+
+static void test_agreement(void) {
+  EXPECT(count_discrepancies(&sample, KG(10)) == 0);
+  EXPECT(count_discrepancies(&sample, KG(10) - 1) == 6);
+  EXPECT(count_discrepancies(&(rail_check_Papers){0}, 0) == 0);
+}
+
+static void test_report_outlives_papers(void) {
+  char typed[] = "ҚЗ301857";
+  rail_check_Text right = new_2_seals[0];
+  new_2_seals[0] = (rail_check_Text){typed, strlen(typed), 0};
+  rail_check_Report report = report_on(&sample, KG(20));
+  new_2_seals[0] = right;
+  memset(typed, 'x', strlen(typed));
+
+  EXPECT(report.discrepancies.size == 2);
+  const rail_check_Discrepancy *found = &report.discrepancies.data[1];
+  EXPECT(found->problem == rail_check_Problem_seal && is_text(found->subject.seal, "ҚЗ301857"));
+  EXPECT(found->earlier.places.size == 0 && found->later.places.size == 1);
+  EXPECT(found->later.places.data[0].kind == rail_check_Kind_new_note);
+  EXPECT(found->later.places.data[0].document == 1);
+  rail_check_drop_Report(&report);
+}
+
+static void test_refusals(void) {
+  rail_check_ReportOrRefusal result = rail_check_reconcile(&sample, -1);
+  EXPECT(result.kind == rail_check_ReportOrRefusal_failed);
+  EXPECT(result.failed.kind == rail_check_Refusal_bad_tolerance);
+
+  rail_check_TallyLine right = tally_lines[2];
+  tally_lines[2].grams = INT64_MAX;
+  result = rail_check_reconcile(&sample, 0);
+  EXPECT(result.kind == rail_check_ReportOrRefusal_failed);
+  EXPECT(result.failed.kind == rail_check_Refusal_out_of_range);
+  EXPECT(result.failed.out_of_range.place.index == 2);
+  EXPECT(result.failed.out_of_range.field == rail_check_Field_grams);
+
+  // A text that the caller never filled in.
+  tally_lines[2] = right;
+  tally_lines[2].item = (rail_check_Text){0};
+  result = rail_check_reconcile(&sample, 0);
+  EXPECT(result.kind == rail_check_ReportOrRefusal_failed);
+  EXPECT(result.failed.kind == rail_check_Refusal_blank && result.failed.blank.field == rail_check_Field_item);
+  tally_lines[2] = right;
+}
+
+static void test_bad_text_only_stops_the_call(void) {
+  rail_check_Text right = invoice_lines[0].item;
+  invoice_lines[0].item = (rail_check_Text)TEXT("\xf7\xe0\xe9");  // This is Windows-1251.
+  rail_check_Heap heap = {0};
+  EXPECT(rail_check_TRY(&heap, rail_check_reconcile(&sample, 0)) != rail_check_RETURNED);
+  invoice_lines[0].item = right;
+  EXPECT(count_discrepancies(&sample, KG(20)) == 0);
+}
+
+int main(void) {
+  test_agreement();
+  test_report_outlives_papers();
+  test_refusals();
+  test_bad_text_only_stops_the_call();
+  puts("The C tests passed.");
+}

@@ -1,0 +1,17 @@
+#!/bin/sh
+# Builds the library for C, and runs its callers. It runs in the package's folder.
+set -eu
+
+stet build --lib c rail_check.stet -o dist/c
+
+compile() {
+  cc -O2 -Wall -Wextra -Werror -iquote dist/c "hosts/c/$1.c" dist/c/rail_check_rt.c \
+    dist/c/librail_check.a -pthread -o "dist/$1"
+}
+
+compile tests
+dist/tests
+
+compile declarant
+dist/declarant > dist/declarant.txt
+diff hosts/c/declarant.txt dist/declarant.txt
