@@ -66,3 +66,27 @@ pub fn Balance.gap(self, comparison: Comparison, problem: Problem, tolerance: Am
     else => 0
   }
 }
+
+pub fn Totals.plus(self, other: Totals) -> Totals {
+  Totals {
+    rows: @rows + other.rows,
+    packages: @packages + other.packages,
+    grams: @grams + other.grams,
+  }
+}
+
+pub fn Totals.minus(self, other: Totals) -> Totals {
+  Totals {
+    rows: @rows - other.rows,
+    packages: @packages - other.packages,
+    grams: @grams - other.grams,
+  }
+}
+
+pub fn Balance.plus(self, other: Balance) -> Balance {
+  Balance { earlier: @earlier.plus(other.earlier), later: @later.plus(other.later) }
+}
+
+pub fn Balance.minus(self, other: Balance) -> Balance {
+  Balance { earlier: @earlier.minus(other.earlier), later: @later.minus(other.later) }
+}
