@@ -1,5 +1,6 @@
 // Reconciles the papers of cargo that has changed trains.
 
+import ./src/corrections { Correction, suggest }
 import ./src/discrepancies { Discrepancy, with_evidence }
 import ./src/ledger { Ledger }
 import ./src/papers { Amount, Papers, Refusal }
@@ -8,6 +9,10 @@ import ./src/rows { read_rows }
 pub data Report {
   // Empty if the papers agree.
   discrepancies: List<Discrepancy>,
+
+  // The best explanations, with those that clear the most discrepancies first. Two that explain the
+  // same discrepancy are alternatives, so make one correction and then check again.
+  corrections: List<Correction>,
 }
 
 // Compares the papers with each other. Two weights agree if they differ by at most
@@ -17,5 +22,8 @@ export fn reconcile(papers: Papers, tolerance_grams: Int) -> Report fails Refusa
   rows = read_rows(papers)
   ledger = Ledger.of(rows)
   mismatches = ledger.mismatches(tolerance)
-  Report { discrepancies: with_evidence(mismatches, rows, ledger) }
+  Report {
+    discrepancies: with_evidence(mismatches, rows, ledger),
+    corrections: suggest(rows, ledger, mismatches, tolerance),
+  }
 }

@@ -1,0 +1,83 @@
+// Searches for mistyped counts and weights.
+
+import ./comparisons { Comparison, Totals, side_of, subject_of }
+import ./ledger { Ledger }
+import ./papers { Amount, max_amount }
+import ./proposals { NumberChange, Proposal }
+import ./rows { Row }
+
+pub fn propose_numbers(rows: [Row], ledger: Ledger, tolerance: Amount) -> List<Proposal> {
+  var proposals = List<Proposal>()
+  for at, row in rows {
+    if row.place.part != :line { continue }
+    shortfalls = shortfalls_of(row, ledger)
+    counts = shortfalls.map(shortfall => row.packages + shortfall.packages)
+    for change in changes_toward(counts, row.packages, 0) {
+      proposals.push(Proposal { start: at, end: at + 1, retyping: :packages(change) })
+    }
+
+    weights = shortfalls.map(shortfall => row.grams + shortfall.grams)
+    for change in changes_toward(weights, row.grams, tolerance) {
+      proposals.push(Proposal { start: at, end: at + 1, retyping: :grams(change) })
+    }
+  }
+
+  proposals
+}
+
+// Returns what the row's side is short of the other, in each comparison that links it to something.
+fn shortfalls_of(row: Row, ledger: Ledger) -> List<Totals> {
+  Comparison.all.filter_map(comparison => {
+    side = try side_of(row, comparison)
+    balance = ledger.balance(subject_of(row, comparison))
+    own = if side == :earlier { balance.earlier } else { balance.later }
+    other = if side == :earlier { balance.later } else { balance.earlier }
+    if other.rows > 0 { other.minus(own) } else { none }
+  })
+}
+
+// The numbers from low to high, including both. It's empty if low is the greater.
+type Span { low: Int, high: Int }
+
+fn Span.has(self, value: Int) -> Bool { @low <= value <= @high }
+
+// Returns the part of the span that's within `reach` of `center`.
+fn Span.near(self, center: Int, reach: Int) -> Span {
+  Span { low: max(@low, center - reach), high: min(@high, center + reach) }
+}
+
+// A target is the value that would make one comparison exact. This returns a change for each set of
+// missed targets that one value can meet, while it loses none and moves away from none that's
+// missed.
+fn changes_toward(targets: [Int], current: Amount, tolerance: Amount) -> List<NumberChange> {
+  var safe = Span { low: 0, high: max_amount }
+  for target in targets {
+    safe = safe.near(target, max((target - current).abs(), tolerance))
+  }
+
+  missed = targets.filter(target => (target - current).abs() > tolerance)
+
+  // Spans that overlap all hold the low end of one of them, so only those values need trying.
+  var changes = List<NumberChange>()
+  for target in missed {
+    var span = safe.near(target, tolerance)
+    probe = span.low
+    if not span.has(probe) { continue }
+    for other in missed {
+      if (other - probe).abs() <= tolerance { span = span.near(other, tolerance) }
+    }
+
+    // If part of the span meets another target too, that target's own probe finds that part.
+    if missed.any(other => probe < other - tolerance <= span.high) { continue }
+    to = closest_fit(span, targets)
+    changes.push_unique(NumberChange { from: current, to, lowest: span.low, highest: span.high })
+  }
+
+  changes
+}
+
+// Returns the value in the span that leaves the smallest differences, added together.
+fn closest_fit(span: Span, targets: [Int]) -> Int {
+  median = targets.sorted()[targets.size / 2]
+  median.clamp(span.low, span.high)
+}

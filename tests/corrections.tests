@@ -1,0 +1,100 @@
+import /rail_check { reconcile }
+import /src/corrections { Correction }
+import /src/papers { Papers, max_amount }
+import /src/proposals { NumberChange }
+import ./samples { entry, item, tolerance, transfer }
+
+// Returns a line of words for each correction, which ends with how many discrepancies it clears.
+fn suggested(papers: Papers) -> List<Text> {
+  reconcile(papers, tolerance).corrections.map(each => {
+    place = each.entry.place
+    value = match each.change {
+      :number(change) => "{change.to}"
+    }
+
+    at = "{place.kind.name} {place.document} {place.part.name} {place.index}"
+    "{at} {each.entry.field.name} = {value} ({each.explains.size})"
+  })
+}
+
+expect suggested(transfer()) == []
+
+test "one mistyped count explains three discrepancies" {
+  var papers = transfer()
+  papers.old_notes[1].lines[0].packages = 3
+  expect reconcile(papers, tolerance).corrections == [
+    Correction {
+      entry: entry(:old_note, 1, :line, 0, :packages),
+      change: :number(NumberChange { from: 3, to: 30, lowest: 30, highest: 30 }),
+      explains: [0, 1, 2],
+    },
+  ]
+}
+
+test "the two wagons of a tally line single it out" {
+  var papers = transfer()
+  papers.tallies[0].lines[1].packages = 400
+  expect suggested(papers) == ["tally 0 line 1 packages = 40 (2)"]
+}
+
+test "a weight comes with all the values that would do" {
+  var papers = transfer()
+  papers.tallies[0].lines[3].grams = 4020
+  papers.new_notes[1].lines[1].grams = 40_000
+  expect reconcile(papers, tolerance).corrections.map(each => each.change)
+    == [:number(NumberChange { from: 40_000, to: 4000, lowest: 3970, highest: 4050 })]
+}
+
+test "equally good explanations are all shown" {
+  var papers = transfer()
+  papers.packing_lists[0].lines[1] = item("silk", 12, 2000)
+  papers.packing_lists[0].lines.push(item("silk", 10, 2000))
+  expect suggested(papers)
+    == ["packing_list 0 line 1 packages = 10 (2)", "packing_list 0 line 2 packages = 8 (2)"]
+}
+
+test "a count is never corrected to less than nothing" {
+  var papers = transfer()
+  papers.packing_lists[0].lines[1] = item("silk", 190, 3800)
+  papers.packing_lists[0].lines.push(item("silk", 1, 200))
+  expect suggested(papers) == ["packing_list 0 line 1 packages = 19 (2)"]
+}
+
+test "a real shortage isn't explained away" {
+  var papers = transfer()
+  papers.tallies[0].lines[0].packages -= 2
+  papers.new_notes[0].lines[0].packages -= 2
+  expect reconcile(papers, tolerance).discrepancies.size == 3
+  expect suggested(papers) == []
+}
+
+test "separate typos are each explained, and the one that explains most comes first" {
+  var papers = transfer()
+  papers.invoices[0].lines[0].packages = 310
+  papers.new_notes[1].lines[1].packages = 2
+  expect suggested(papers)
+    == ["new_note 1 line 1 packages = 20 (3)", "invoice 0 line 0 packages = 130 (2)"]
+}
+
+test "of two typos in one cargo, one that would widen the total waits for the other" {
+  var papers = transfer()
+  papers.new_notes[0].lines[0].packages += 9
+  papers.new_notes[1].lines[0].packages -= 2
+
+  // 62 would mend the cargo's total, and 60 its wagon.
+  expect suggested(papers)
+    == ["new_note 0 line 0 packages = 62 (2)", "new_note 0 line 0 packages = 60 (1)"]
+
+  papers.new_notes[0].lines[0].packages = 60
+  expect suggested(papers) == ["new_note 1 line 0 packages = 70 (3)"]
+}
+
+test "no weight is suggested that would itself be refused" {
+  var papers = transfer()
+  papers.old_notes[0].lines[0].grams = max_amount
+  papers.old_notes[1].lines[0].grams = max_amount
+  papers.invoices[0].lines[0].grams = max_amount
+  papers.invoices[0].lines.push(item("tea", 0, max_amount))
+  expect reconcile(papers, tolerance).discrepancies.size == 6
+  expect suggested(papers).all(line => not line.starts_with("packing_list"))
+}
