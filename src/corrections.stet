@@ -4,6 +4,7 @@ import ./ledger { Ledger, Mismatch }
 import ./numbers { propose_numbers }
 import ./papers { Amount, Entry }
 import ./proposals { Change }
+import ./references { propose_references }
 import ./rows { Row }
 import ./trial { cleared_by }
 
@@ -21,7 +22,8 @@ pub fn suggest(
   var positions = Map<Mismatch, Size>(), corrections = List<Correction>()
   for at, mismatch in mismatches { positions[mismatch] = at }
 
-  for proposal in propose_numbers(rows, ledger, tolerance) {
+  proposals = propose_numbers(rows, ledger, tolerance) + propose_references(rows, ledger, tolerance)
+  for proposal in proposals {
     retyping = proposal.retyping
     removed = rows[proposal.start..proposal.end]
     added = removed.map(row => retyping.applied_to(row))

@@ -7,9 +7,12 @@ import ./rows { Reference, Row, entry_of }
 // to `highest` does as well as `to`, which is the one that fits the other documents most closely.
 pub data NumberChange { from: Amount, to: Amount, lowest: Amount, highest: Amount }
 
-pub type Change = number(NumberChange)
+// A new invoice number, item code, wagon number or seal.
+pub data TextChange { from: Text, to: Text }
 
-pub type Retyping = packages(NumberChange) | grams(NumberChange)
+pub type Change = number(NumberChange) | text(TextChange)
+
+pub type Retyping = packages(NumberChange) | grams(NumberChange) | reference(Reference, TextChange)
 
 // The entry shows in rows[start..end], which is one row unless it's in a heading.
 pub data Proposal { start: Size, end: Size, retyping: Retyping }
@@ -18,6 +21,7 @@ pub fn Retyping.applied_to(self, row: Row) -> Row {
   match self {
     :packages(change) => Row { ..row, packages: change.to }
     :grams(change) => Row { ..row, grams: change.to }
+    :reference(reference, change) => row.with_text(reference, change.to)
   }
 }
 
@@ -25,11 +29,13 @@ pub fn Retyping.entry_in(self, row: Row) -> Entry {
   match self {
     :packages(_) => entry_of(row.place, :packages)
     :grams(_) => entry_of(row.place, :grams)
+    :reference(reference, _) => entry_of(row.place, reference.field)
   }
 }
 
 pub fn Retyping.change(self) -> Change {
   match self {
     :packages(change) | :grams(change) => :number(change)
+    :reference(_, change) => :text(change)
   }
 }

@@ -55,6 +55,16 @@ pub fn Row.text(self, reference: Reference) -> Str {
   }
 }
 
+pub fn Row.with_text(self, reference: Reference, text: Str) -> Row {
+  match reference {
+    :invoice => Row { ..self, invoice: text }
+    :item => Row { ..self, item: text }
+    :old_wagon => Row { ..self, old_wagon: text }
+    :new_wagon => Row { ..self, new_wagon: text }
+    :seal => Row { ..self, seal: text }
+  }
+}
+
 // Returns a row for each line and seal. The rows of one document are next to each other.
 pub fn read_rows(papers: Papers) -> List<Row> {
   var rows = List<Row>()

@@ -1,7 +1,7 @@
 import /rail_check { reconcile }
 import /src/corrections { Correction }
 import /src/papers { Papers, max_amount }
-import /src/proposals { NumberChange }
+import /src/proposals { NumberChange, TextChange }
 import ./samples { entry, item, tolerance, transfer }
 
 // Returns a line of words for each correction, which ends with how many discrepancies it clears.
@@ -10,6 +10,7 @@ fn suggested(papers: Papers) -> List<Text> {
     place = each.entry.place
     value = match each.change {
       :number(change) => "{change.to}"
+      :text(change) => change.to
     }
 
     at = "{place.kind.name} {place.document} {place.part.name} {place.index}"
@@ -97,4 +98,53 @@ test "no weight is suggested that would itself be refused" {
   papers.invoices[0].lines.push(item("tea", 0, max_amount))
   expect reconcile(papers, tolerance).discrepancies.size == 6
   expect suggested(papers).all(line => not line.starts_with("packing_list"))
+}
+
+test "a mistyped wagon on a tally line is found" {
+  var papers = transfer()
+  papers.tallies[0].lines[1].new_wagon = "N1"
+  expect suggested(papers) == ["tally 0 line 1 new_wagon = N2 (4)"]
+  papers.tallies[0].lines[1].new_wagon = "N7"
+  expect suggested(papers) == ["tally 0 line 1 new_wagon = N2 (3)"]
+}
+
+test "a mistyped wagon in a note's heading explains all of its lines and seals" {
+  var papers = transfer()
+  papers.new_notes[1].wagon = "N22"
+  expect reconcile(papers, tolerance).corrections == [
+    Correction {
+      entry: entry(:new_note, 1, :heading, 0, :new_wagon),
+      change: :text(TextChange { from: "N22", to: "N2" }),
+      explains: [0, 1, 2, 3, 4, 5],
+    },
+  ]
+}
+
+test "a mistyped invoice number or item is found" {
+  var papers = transfer()
+  papers.packing_lists[0].invoice = "B"
+  expect suggested(papers) == ["packing_list 0 heading 0 invoice = A (8)"]
+  papers = transfer()
+  papers.old_notes[1].lines[1].item = "slik"
+  expect suggested(papers) == ["old_note 1 line 1 item = silk (6)"]
+}
+
+test "either copy of a seal may be the mistyped one" {
+  var papers = transfer()
+  papers.old_notes[0].seals[1] = "S7"
+  expect suggested(papers)
+    == ["old_note 0 old_seal 1 seal = S2 (2)", "tally 0 old_seal 1 seal = S7 (2)"]
+}
+
+test "a missing seal isn't explained away as a second copy of another" {
+  var papers = transfer()
+  _ = papers.tallies[0].old_seals.remove(1)
+  expect reconcile(papers, tolerance).discrepancies.size == 1
+  expect suggested(papers) == []
+}
+
+test "missing notes aren't explained away by moving all the cargo to one wagon" {
+  var papers = transfer()
+  papers.new_notes = []
+  expect suggested(papers) == []
 }

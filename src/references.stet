@@ -1,0 +1,104 @@
+// Searches for mistyped invoice numbers, item codes, wagon numbers and seals.
+//
+// Retyping one of those moves its rows out of some subjects and into others. They can only move to
+// a subject that's already there, since a new one would have nothing on its other side.
+
+import ./comparisons { Balance, Subject }
+import ./ledger { Ledger }
+import ./papers { Amount }
+import ./proposals { Proposal, TextChange }
+import ./rows { Reference, Row, entry_of, has_reference }
+import ./trial { is_worse }
+
+// The subjects that differ only in one reference, by their other fields.
+type Neighbors = Map<Subject, List<Destination>>
+
+type Destination { text: Text, balance: Balance }
+
+pub fn propose_references(rows: [Row], ledger: Ledger, tolerance: Amount) -> List<Proposal> {
+  var proposals = List<Proposal>()
+  for reference in Reference.all {
+    neighbors = find_neighbors(ledger, reference)
+    var end = 0
+    while end < rows.size {
+      start = end
+      end = end_of_entry(rows, start, reference)
+      first = rows[start]
+      if not has_reference(first.place.kind, first.place.part, reference) { continue }
+
+      for to in likely_texts(rows[start..end], reference, ledger, neighbors, tolerance) {
+        change = TextChange { from: first.text(reference), to }
+        proposals.push(Proposal { start, end, retyping: :reference(reference, change) })
+      }
+    }
+  }
+
+  proposals
+}
+
+// Returns the end of the run of rows that take this reference from the same entry as rows[start].
+fn end_of_entry(rows: [Row], start: Size, reference: Reference) -> Size {
+  entry = entry_of(rows[start].place, reference.field)
+  var end = start + 1
+  while end < rows.size and entry_of(rows[end].place, reference.field) == entry { end += 1 }
+  end
+}
+
+fn find_neighbors(ledger: Ledger, reference: Reference) -> Neighbors {
+  var neighbors: Neighbors = Map()
+  for subject, balance in ledger.balances {
+    (rest, text) = take_out(subject, reference) else continue
+    neighbors.get_or_insert(rest, []).push(Destination { text, balance })
+  }
+
+  neighbors
+}
+
+// Returns the subject with a blank for the reference, and the text that was there. Returns none if
+// the subject doesn't depend on that reference.
+fn take_out(subject: Subject, reference: Reference) -> (Subject, Text)? {
+  is_cargo = subject.comparison.part == :line
+  match reference {
+    :invoice if is_cargo => (Subject { ..subject, invoice: "" }, subject.invoice)
+    :item if is_cargo => (Subject { ..subject, item: "" }, subject.item)
+    :seal if not is_cargo => (Subject { ..subject, seal: "" }, subject.seal)
+    _ if subject.comparison.wagon == some(reference) =>
+      (Subject { ..subject, wagon: "" }, subject.wagon)
+    else => none
+  }
+}
+
+// Returns the texts that are worth a full trial for the entry that these rows share. It leaves out
+// only those that are sure to make something worse.
+fn likely_texts(
+  rows: [Row],
+  reference: Reference,
+  ledger: Ledger,
+  neighbors: Neighbors,
+  tolerance: Amount,
+) -> List<Text> {
+  moving = Ledger.of(rows)
+  var sources = List<(Subject, Balance)>()
+  for subject, moved in moving.balances {
+    (rest, _) = take_out(subject, reference) else continue
+    before = ledger.balance(subject)
+    if is_worse(subject.comparison, before, before.minus(moved), tolerance) { return [] }
+    sources.push((rest, moved))
+  }
+
+  // The new text has to suit every subject that the rows leave, so the shortest list will do.
+  (rest, moved) = sources.min_by(source => neighbors_of(neighbors, source.0).size)
+    else panic("each reference is part of some comparison")
+
+  var texts = List<Text>()
+  for each in neighbors_of(neighbors, rest) {
+    if is_worse(rest.comparison, each.balance, each.balance.plus(moved), tolerance) { continue }
+    if each.text != rows[0].text(reference) { texts.push(each.text) }
+  }
+
+  texts
+}
+
+fn neighbors_of(neighbors: Neighbors, rest: Subject) -> read List<Destination> {
+  neighbors.get(rest) else panic("a subject is among its own neighbors")
+}
