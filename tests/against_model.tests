@@ -1,8 +1,11 @@
 import random
 import /rail_check { reconcile }
+import /src/corrections { Correction }
 import /src/discrepancies { Discrepancy }
-import ./model { Finding, findings }
-import ./worlds { honest_papers, spoiled_papers }
+import ./model { Finding, Fix, best_fixes, findings }
+import ./samples { transfer }
+import ./typing { Value, entries, retype }
+import ./worlds { honest_papers, names, spoiled_papers }
 
 type Tolerance = Int where 0 <= it <= 2
 
@@ -19,7 +22,8 @@ fn as_finding(found: Discrepancy) -> Finding {
 
 test "papers that agree raise no alarm" (seed: u32) {
   var rng = random.new(seed)
-  expect reconcile(honest_papers(edit rng), 0).discrepancies == []
+  report = reconcile(honest_papers(edit rng), 0)
+  expect report.discrepancies == [] and report.corrections == []
 }
 
 test "the discrepancies are the model's" (seed: u32, tolerance: Tolerance) {
@@ -28,5 +32,71 @@ test "the discrepancies are the model's" (seed: u32, tolerance: Tolerance) {
     papers = spoiled_papers(edit rng)
     found = reconcile(papers, tolerance).discrepancies.map(as_finding)
     expect found == findings(papers, tolerance)
+  }
+}
+
+fn numbers(low: Int, high: Int) -> List<Value> {
+  List.filled_by(high - low + 1, step => Value.number(low + step))
+}
+
+// Returns a fix for each value that the correction allows.
+fn as_fixes(correction: Correction) -> List<Fix> {
+  values: List<Value> = match correction.change {
+    :number(change) => numbers(change.lowest, change.highest)
+    :text(change) => [:text(change.to)]
+  }
+
+  values.map(value => Fix { entry: correction.entry, value, clears: correction.explains })
+}
+
+test "the corrections are those that trying every value finds" (seed: u32, tolerance: Tolerance) {
+  set_time_limit(120s)
+  var rng = random.new(seed)
+  papers = spoiled_papers(edit rng)
+  found = reconcile(papers, tolerance).corrections.flat_map(as_fixes)
+
+  // No side has more than four lines of 9, so no number over 38 is within the tolerance of one.
+  expected = best_fixes(papers, tolerance, numbers(0, 38), names.map(name => Value.text(name)))
+  expect found.filter(fix => not expected.has(fix)) == []
+  expect expected.filter(fix => not found.has(fix)) == []
+  expect found.size == expected.size
+}
+
+test "corrections are in order, and quote their entries" (seed: u32, tolerance: Tolerance) {
+  var rng = random.new(seed)
+  papers = spoiled_papers(edit rng)
+  corrections = reconcile(papers, tolerance).corrections
+  expect corrections.map(each => -each.explains.size).is_sorted()
+
+  for each in corrections {
+    var changed = copy papers
+    match each.change {
+      :number(change) => {
+        expect change.lowest <= change.to <= change.highest
+        expect retype(edit changed, each.entry, :number(change.to)) == :number(change.from)
+      }
+      :text(change) => {
+        expect retype(edit changed, each.entry, :text(change.to)) == :text(change.from)
+      }
+    }
+  }
+}
+
+test "a lone typo in any entry is traced back to it, with the true value" {
+  for entry in entries(transfer()) {
+    var papers = transfer()
+    typo: Value = if entry.field is :packages | :grams { :number(777) } else { :text("typo") }
+    truth = retype(edit papers, entry, typo)
+    report = reconcile(papers, 50)
+    expect report.discrepancies.size >= 2
+    expect report.corrections.all(each => each.explains.size == report.discrepancies.size)
+    expect report.corrections.any(each => {
+      to: Value = match each.change {
+        :number(change) => :number(change.to)
+        :text(change) => :text(change.to)
+      }
+
+      each.entry == entry and to == truth
+    })
   }
 }
