@@ -66,6 +66,24 @@ static void print_discrepancy(const rail_check_Discrepancy *found) {
   }
 }
 
+static void print_correction(const rail_check_Correction *correction) {
+  print_entry(correction->entry);
+  if (correction->change.kind == rail_check_Change_text) {
+    const rail_check_TextChange *text = &correction->change.text;
+    printf(": %.*s may be %.*s", SIZED(text->from), SIZED(text->to));
+  } else {
+    const rail_check_NumberChange *number = &correction->change.number;
+    printf(": %" PRId64 " may be %" PRId64, number->from, number->to);
+    if (number->lowest < number->highest) printf(" (%" PRId64 " to %" PRId64 ")", number->lowest, number->highest);
+  }
+
+  printf(", which explains");
+  for (size_t i = 0; i < correction->explains.size; i++) {
+    printf("%s %" PRId64, i == 0 ? "" : ",", correction->explains.data[i] + 1);
+  }
+  putchar('\n');
+}
+
 static void print_report(const rail_check_Report *report) {
   if (report->discrepancies.size == 0) {
     puts("The papers agree.");
@@ -76,6 +94,12 @@ static void print_report(const rail_check_Report *report) {
   for (size_t i = 0; i < report->discrepancies.size; i++) {
     printf("  %zu. ", i + 1);
     print_discrepancy(&report->discrepancies.data[i]);
+  }
+
+  puts(report->corrections.size == 0 ? "No single entry explains any of them." : "Entries to check:");
+  for (size_t i = 0; i < report->corrections.size; i++) {
+    printf("  ");
+    print_correction(&report->corrections.data[i]);
   }
 }
 

@@ -49,6 +49,35 @@ static void test_report_outlives_papers(void) {
   EXPECT(found->earlier.places.size == 0 && found->later.places.size == 1);
   EXPECT(found->later.places.data[0].kind == rail_check_Kind_new_note);
   EXPECT(found->later.places.data[0].document == 1);
+
+  EXPECT(report.corrections.size == 2);
+  const rail_check_Change *change = &report.corrections.data[1].change;
+  EXPECT(change->kind == rail_check_Change_text);
+  EXPECT(is_text(change->text.from, "ҚЗ301857") && is_text(change->text.to, "KZ301857"));
+  rail_check_drop_Report(&report);
+}
+
+static void test_making_a_correction(void) {
+  int64_t right = old_2_lines[1].grams;
+  old_2_lines[1].grams = KG(900);
+  rail_check_Report report = report_on(&sample, KG(20));
+  EXPECT(old_2_lines[1].grams == KG(900));
+  EXPECT(report.discrepancies.size == 3 && report.corrections.size == 1);
+
+  const rail_check_Correction *best = &report.corrections.data[0];
+  rail_check_Place place = best->entry.place;
+  EXPECT(best->explains.size == 3 && best->change.kind == rail_check_Change_number);
+  EXPECT(place.kind == rail_check_Kind_old_note && best->entry.field == rail_check_Field_grams);
+
+  int64_t *grams = &old_notes[place.document].lines.data[place.index].grams;
+  rail_check_NumberChange change = best->change.number;
+  int64_t values[] = {change.lowest - 1, change.lowest, change.to, change.highest, change.highest + 1};
+  for (size_t i = 0; i < 5; i++) {
+    *grams = values[i];
+    EXPECT((count_discrepancies(&sample, KG(20)) == 0) == (1 <= i && i <= 3));
+  }
+
+  *grams = right;
   rail_check_drop_Report(&report);
 }
 
@@ -86,6 +115,7 @@ static void test_bad_text_only_stops_the_call(void) {
 int main(void) {
   test_agreement();
   test_report_outlives_papers();
+  test_making_a_correction();
   test_refusals();
   test_bad_text_only_stops_the_call();
   puts("The C tests passed.");
