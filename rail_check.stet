@@ -1,10 +1,12 @@
 // Reconciles the papers of cargo that has changed trains.
 
+import ./src/comparisons { Problem, Subject }
 import ./src/corrections { Correction, suggest }
 import ./src/discrepancies { Discrepancy, with_evidence }
 import ./src/ledger { Ledger }
 import ./src/papers { Amount, Papers, Refusal }
-import ./src/rows { read_rows }
+import ./src/rows { Row, read_rows }
+import ./src/rules { gap_in, grams_on, packages_on }
 
 pub data Report {
   // Empty if the papers agree.
@@ -19,11 +21,38 @@ pub data Report {
 // `tolerance_grams`. The report has its own copies of the texts, so it may outlive the papers.
 export fn reconcile(papers: Papers, tolerance_grams: Int) -> Report fails Refusal {
   tolerance = Amount.of(tolerance_grams) else fail :bad_tolerance
-  rows = read_rows(papers)
+  report_on(read_rows(papers), tolerance)
+}
+
+fn report_on(rows: [Row], tolerance: Amount) -> Report {
+  // **Packages, Weights, Seals** and **No false alarm.** What's reported is just what disagrees.
+  claim every subject: Subject, problem: Problem {
+    is_reported(result, subject, problem) == (gap_in(rows, subject, problem, tolerance) > 0)
+  }
+
+  // A report with no discrepancies means that no package and no more weight than the tolerance has
+  // gone missing or appeared anywhere.
+  claim if result.discrepancies.is_empty() {
+    every subject: Subject {
+      if subject.comparison is not :old_seals | :new_seals {
+        packages_on(rows, subject, :earlier) == packages_on(rows, subject, :later)
+          and -tolerance
+            <= grams_on(rows, subject, :earlier) - grams_on(rows, subject, :later)
+            <= tolerance
+      }
+    }
+  }
+
+  claim if result.discrepancies.is_empty() { result.corrections.is_empty() }
+
   ledger = Ledger.of(rows)
   mismatches = ledger.mismatches(tolerance)
   Report {
-    discrepancies: with_evidence(mismatches, rows, ledger),
-    corrections: suggest(rows, ledger, mismatches, tolerance),
+    discrepancies: with_evidence(mismatches, ledger),
+    corrections: suggest(ledger, mismatches, tolerance),
   }
+}
+
+spec fn is_reported(report: Report, subject: Subject, problem: Problem) -> Bool {
+  any found in report.discrepancies { found.subject == subject and found.problem == problem }
 }

@@ -5,27 +5,23 @@ import ./numbers { propose_numbers }
 import ./papers { Amount, Entry }
 import ./proposals { Change }
 import ./references { propose_references }
-import ./rows { Row }
 import ./trial { cleared_by }
 
 // A new value for one entry. Made by itself, it clears the discrepancies at the positions in
 // `explains`, which are in rising order, and it creates and widens none.
 pub data Correction { entry: Entry, change: Change, explains: List<Size> }
 
-pub fn suggest(
-  rows: [Row],
-  ledger: Ledger,
-  mismatches: [Mismatch],
-  tolerance: Amount,
-) -> List<Correction> {
+pub fn suggest(ledger: Ledger, mismatches: [Mismatch], tolerance: Amount) -> List<Correction> {
+  claim if mismatches.is_empty() { result.is_empty() }
+
   if mismatches.is_empty() { return [] }
   var positions = Map<Mismatch, Size>(), corrections = List<Correction>()
   for at, mismatch in mismatches { positions[mismatch] = at }
 
-  proposals = propose_numbers(rows, ledger, tolerance) + propose_references(rows, ledger, tolerance)
+  proposals = propose_numbers(ledger, tolerance) + propose_references(ledger, tolerance)
   for proposal in proposals {
     retyping = proposal.retyping
-    removed = rows[proposal.start..proposal.end]
+    removed = ledger.rows[proposal.start..proposal.end]
     added = removed.map(row => retyping.applied_to(row))
     cleared = cleared_by(ledger, removed, added, tolerance) else continue
     explains = cleared.map(mismatch => positions.get(mismatch) else panic("it was reported"))

@@ -13,8 +13,13 @@ pub data Discrepancy { subject: Subject, problem: Problem, earlier: Evidence, la
 
 type Places { earlier: List<Place> = [], later: List<Place> = [] }
 
-pub fn with_evidence(mismatches: [Mismatch], rows: [Row], ledger: Ledger) -> List<Discrepancy> {
-  places = find_places(mismatches, rows)
+pub fn with_evidence(mismatches: [Mismatch], ledger: Ledger) -> List<Discrepancy> {
+  claim result.size == mismatches.size
+  claim every at, each in result {
+    each.subject == mismatches[at].subject and each.problem == mismatches[at].problem
+  }
+
+  places = find_places(mismatches, ledger.rows)
   mismatches.map(mismatch => {
     balance = ledger.balance(mismatch.subject)
     found = places.get(mismatch.subject) else panic("each mismatch's subject was searched for")

@@ -3,36 +3,93 @@
 import ./comparisons { Balance, Comparison, Problem, Subject, side_of, subject_of }
 import ./papers { Amount }
 import ./rows { Row }
+import ./rules { adds_up, gap_in }
 
 pub data Mismatch { subject: Subject, problem: Problem }
 
-pub type Ledger { pub readonly balances: Map<Subject, Balance> }
+type Balances = Map<Subject, Balance>
+
+pub type Ledger { pub readonly rows: [Row], pub readonly balances: Balances }
+  claim every subject: Subject { adds_up(balance_in(@balances, subject), @rows, subject) }
 
 pub fn Ledger.of(rows: [Row]) -> Ledger {
-  var ledger = Ledger { balances: Map() }
-  for comparison in Comparison.all {
-    for row in rows { ledger.post(row, comparison) }
+  claim result.rows == rows
+
+  var balances: Balances = Map()
+  for done, comparison in Comparison.all {
+    invariant every subject: Subject {
+      if Int(subject.comparison) < done {
+        adds_up(balance_in(balances, subject), rows, subject)
+      } else {
+        not balances.has(subject)
+      }
+    }
+
+    post_all(edit balances, rows, comparison)
   }
 
-  ledger
+  Ledger { rows, balances }
 }
 
-fn Ledger.post(edit self, row: Row, comparison: Comparison) {
+// Adds the subjects of one comparison.
+fn post_all(edit balances: Balances, rows: [Row], comparison: Comparison) {
+  proved require every subject, _ in balances { subject.comparison != comparison }
+  claim is_posted(balances, old balances, rows, comparison)
+
+  for at, row in rows {
+    invariant is_posted(balances, old balances, rows[..at], comparison)
+
+    post(edit balances, row, comparison)
+  }
+}
+
+spec fn is_posted(after: Balances, before: Balances, rows: [Row], comparison: Comparison) -> Bool {
+  every subject: Subject {
+    if subject.comparison == comparison {
+      adds_up(balance_in(after, subject), rows, subject)
+    } else {
+      after.get(subject) == before.get(subject)
+    }
+  }
+}
+
+fn post(edit balances: Balances, row: Row, comparison: Comparison) {
   side = side_of(row, comparison) else return
-  edit balance = @balances.get_or_insert(subject_of(row, comparison), Balance {})
+  edit balance = balances.get_or_insert(subject_of(row, comparison), Balance {})
   edit totals = if side == :earlier { balance.earlier } else { balance.later }
   totals.rows += 1
   totals.packages += row.packages
   totals.grams += row.grams
 }
 
-pub fn Ledger.balance(self, subject: Subject) -> Balance { @balances.get(subject) else Balance {} }
+fn balance_in(balances: Balances, subject: Subject) -> Balance {
+  balances.get(subject) else Balance {}
+}
+
+pub fn Ledger.balance(self, subject: Subject) -> Balance { balance_in(@balances, subject) }
 
 // Returns the mismatches by comparison, and then in the order that the papers first mention them.
 pub fn Ledger.mismatches(self, tolerance: Amount) -> List<Mismatch> {
+  claim every each: Mismatch {
+    result.has(each) == (gap_in(@rows, each.subject, each.problem, tolerance) > 0)
+  }
+
   var found = List<Mismatch>()
   for subject, balance in @balances {
-    for problem in Problem.all {
+    invariant every each: Mismatch {
+      found.has(each)
+        == (not _rest.has(each.subject)
+          and gap_in(@rows, each.subject, each.problem, tolerance) > 0)
+    }
+
+    spec earlier = found
+    for done, problem in Problem.all {
+      invariant every each: Mismatch {
+        is_new = each.subject == subject and Int(each.problem) < done
+        found.has(each)
+          == (earlier.has(each) or (is_new and gap_in(@rows, subject, each.problem, tolerance) > 0))
+      }
+
       if balance.gap(subject.comparison, problem, tolerance) > 0 {
         found.push(Mismatch { subject, problem })
       }

@@ -6,9 +6,9 @@ import ./papers { Amount, max_amount }
 import ./proposals { NumberChange, Proposal }
 import ./rows { Row }
 
-pub fn propose_numbers(rows: [Row], ledger: Ledger, tolerance: Amount) -> List<Proposal> {
+pub fn propose_numbers(ledger: Ledger, tolerance: Amount) -> List<Proposal> {
   var proposals = List<Proposal>()
-  for at, row in rows {
+  for at, row in ledger.rows {
     if row.place.part != :line { continue }
     shortfalls = shortfalls_of(row, ledger)
     counts = shortfalls.map(shortfall => row.packages + shortfall.packages)

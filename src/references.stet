@@ -15,7 +15,8 @@ type Neighbors = Map<Subject, List<Destination>>
 
 type Destination { text: Text, balance: Balance }
 
-pub fn propose_references(rows: [Row], ledger: Ledger, tolerance: Amount) -> List<Proposal> {
+pub fn propose_references(ledger: Ledger, tolerance: Amount) -> List<Proposal> {
+  rows = ledger.rows
   var proposals = List<Proposal>()
   for reference in Reference.all {
     neighbors = find_neighbors(ledger, reference)

@@ -1,0 +1,72 @@
+// The rules, as the claims state them. Nothing here runs, and nothing here calls the code that it
+// judges.
+
+import ./comparisons { Balance, Problem, Side, Subject, Totals }
+import ./papers { Kind, Part }
+import ./rows { Row }
+
+// Whether a row is part of what one side says about a subject.
+pub spec fn is_on(row: Row, subject: Subject, side: Side) -> Bool {
+  is_same = row.invoice == subject.invoice and row.item == subject.item and row.seal == subject.seal
+  any_wagon = subject.wagon == ""
+  old_wagon = subject.wagon == row.old_wagon
+  new_wagon = subject.wagon == row.new_wagon
+
+  is_same and match subject.comparison {
+    :invoice_to_packing => any_wagon and is_from(row, :line, side, :invoice, :packing_list)
+    :packing_to_old => any_wagon and is_from(row, :line, side, :packing_list, :old_note)
+    :old_to_tally => old_wagon and is_from(row, :line, side, :old_note, :tally)
+    :tally_to_new => new_wagon and is_from(row, :line, side, :tally, :new_note)
+    :old_to_new => any_wagon and is_from(row, :line, side, :old_note, :new_note)
+    :invoice_to_new => any_wagon and is_from(row, :line, side, :invoice, :new_note)
+    :old_seals => old_wagon and is_from(row, :old_seal, side, :old_note, :tally)
+    :new_seals => new_wagon and is_from(row, :new_seal, side, :tally, :new_note)
+  }
+}
+
+spec fn is_from(row: Row, part: Part, side: Side, earlier: Kind, later: Kind) -> Bool {
+  row.place.part == part and row.place.kind == if side == :earlier { earlier } else { later }
+}
+
+pub spec fn rows_on(rows: [Row], subject: Subject, side: Side) -> Int {
+  rows.sum(row => if is_on(row, subject, side) { 1 } else { 0 })
+}
+
+pub spec fn packages_on(rows: [Row], subject: Subject, side: Side) -> Int {
+  rows.sum(row => if is_on(row, subject, side) { row.packages } else { 0 })
+}
+
+pub spec fn grams_on(rows: [Row], subject: Subject, side: Side) -> Int {
+  rows.sum(row => if is_on(row, subject, side) { row.grams } else { 0 })
+}
+
+spec fn side_adds_up(totals: Totals, rows: [Row], subject: Subject, side: Side) -> Bool {
+  totals.rows == rows_on(rows, subject, side)
+    and totals.packages == packages_on(rows, subject, side)
+    and totals.grams == grams_on(rows, subject, side)
+}
+
+pub spec fn adds_up(balance: Balance, rows: [Row], subject: Subject) -> Bool {
+  side_adds_up(balance.earlier, rows, subject, :earlier)
+    and side_adds_up(balance.later, rows, subject, :later)
+}
+
+// How badly the rows disagree about a subject in one way, which is 0 if they don't.
+pub spec fn gap_in(rows: [Row], subject: Subject, problem: Problem, tolerance: Int) -> Int {
+  earlier = rows_on(rows, subject, :earlier)
+  later = rows_on(rows, subject, :later)
+  if subject.comparison is :old_seals | :new_seals {
+    return if problem == :seal { distance(earlier, later) } else { 0 }
+  }
+
+  if earlier <= 0 or later <= 0 {
+    return if problem == :unlinked { distance(earlier, later) } else { 0 }
+  }
+
+  packages = distance(packages_on(rows, subject, :earlier), packages_on(rows, subject, :later))
+  grams = distance(grams_on(rows, subject, :earlier), grams_on(rows, subject, :later))
+  if problem == :packages { return packages }
+  if problem == :weight and grams > tolerance { grams } else { 0 }
+}
+
+spec fn distance(a: Int, b: Int) -> Int { max(a - b, b - a) }
