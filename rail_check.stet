@@ -1,9 +1,9 @@
 // Reconciles the papers of cargo that has changed trains.
 
 import ./src/comparisons { Problem, Subject }
-import ./src/corrections { Correction, suggest }
+import ./src/corrections { Correction, is_safe, suggest }
 import ./src/discrepancies { Discrepancy, with_evidence }
-import ./src/ledger { Ledger }
+import ./src/ledger { Ledger, Mismatch }
 import ./src/papers { Amount, Papers, Refusal }
 import ./src/rows { Row, read_rows }
 import ./src/rules { gap_in, grams_on, packages_on }
@@ -44,6 +44,11 @@ fn report_on(rows: [Row], tolerance: Amount) -> Report {
   }
 
   claim if result.discrepancies.is_empty() { result.corrections.is_empty() }
+
+  // **Safe corrections.**
+  spec reported =
+    result.discrepancies.map(found => Mismatch { subject: found.subject, problem: found.problem })
+  claim every correction in result.corrections { is_safe(correction, rows, reported, tolerance) }
 
   ledger = Ledger.of(rows)
   mismatches = ledger.mismatches(tolerance)

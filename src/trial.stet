@@ -1,10 +1,11 @@
 // Tries out a change to some rows, without adding all the others up again. The searches only
 // propose corrections, and this decides whether each is safe and what it explains.
 
-import ./comparisons { Balance, Comparison, Problem }
+import ./comparisons { Balance, Comparison, Problem, Side, Subject }
 import ./ledger { Ledger, Mismatch }
 import ./papers { Amount }
 import ./rows { Row }
+import ./rules { adds_up, gap_in, grams_on, packages_on, rows_on }
 
 // Returns whether going from one balance to the other creates a mismatch or widens one.
 pub fn is_worse(
@@ -18,32 +19,133 @@ pub fn is_worse(
   })
 }
 
-// Returns the mismatches that go away if `removed`, which are among the ledger's rows, are replaced
-// by `added`. Returns none if that would make anything worse.
+pub spec fn replaced(rows: [Row], start: Int, end: Int, added: [Row]) -> [Row] {
+  rows[..start] + added + rows[end..]
+}
+
+pub spec fn is_harmless(before: [Row], after: [Row], tolerance: Int) -> Bool {
+  every subject: Subject, problem: Problem {
+    gap_in(after, subject, problem, tolerance) <= gap_in(before, subject, problem, tolerance)
+  }
+}
+
+pub spec fn is_cleared(mismatch: Mismatch, before: [Row], after: [Row], tolerance: Int) -> Bool {
+  gap_in(before, mismatch.subject, mismatch.problem, tolerance) > 0
+    and gap_in(after, mismatch.subject, mismatch.problem, tolerance) == 0
+}
+
+// Returns the mismatches that go away if the ledger's rows[start..end] are replaced by `added`.
+// Returns none if that would make anything worse.
 pub fn cleared_by(
   ledger: Ledger,
-  removed: [Row],
+  start: Size,
+  end: Size,
   added: [Row],
   tolerance: Amount,
 ) -> List<Mismatch>? {
-  taken = Ledger.of(removed)
+  require start <= end <= ledger.rows.size
+  spec corrected = replaced(ledger.rows, start, end, added)
+
+  claim (result is not none) == is_harmless(ledger.rows, corrected, tolerance)
+  claim if result is some(found) {
+    every each: Mismatch {
+      found.has(each) == is_cleared(each, ledger.rows, corrected, tolerance)
+    }
+  }
+
+  taken = Ledger.of(ledger.rows[start..end])
   given = Ledger.of(added)
   var subjects = Set.of(taken.balances.keys()), cleared = List<Mismatch>()
   subjects.extend(given.balances.keys())
 
+  prove every subject: Subject {
+    if not subjects.has(subject) { adds_up(ledger.balance(subject), corrected, subject) }
+  } by {
+    totals_after(ledger.rows, start, end, added, subject)
+  }
+
   for subject in subjects {
-    comparison = subject.comparison
+    invariant every other: Subject, problem: Problem {
+      _rest.has(other)
+        or gap_in(corrected, other, problem, tolerance)
+          <= gap_in(ledger.rows, other, problem, tolerance)
+    }
+
+    invariant every each: Mismatch {
+      cleared.has(each)
+        == (not _rest.has(each.subject) and is_cleared(each, ledger.rows, corrected, tolerance))
+    }
+
     before = ledger.balance(subject)
     after = before.minus(taken.balance(subject)).plus(given.balance(subject))
-    if is_worse(comparison, before, after, tolerance) { return none }
-
-    for problem in Problem.all {
-      was_mismatched = before.gap(comparison, problem, tolerance) > 0
-      if was_mismatched and after.gap(comparison, problem, tolerance) == 0 {
-        cleared.push(Mismatch { subject, problem })
-      }
+    prove adds_up(after, corrected, subject) by {
+      totals_after(ledger.rows, start, end, added, subject)
     }
+
+    if is_worse(subject.comparison, before, after, tolerance) {
+      prove any problem in Problem.all {
+        gap_in(corrected, subject, problem, tolerance)
+          > gap_in(ledger.rows, subject, problem, tolerance)
+      }
+
+      return none
+    }
+
+    agreed = newly_agreed(subject, before, after, tolerance)
+    prove every each: Mismatch {
+      agreed.has(each)
+        == (each.subject == subject and is_cleared(each, ledger.rows, corrected, tolerance))
+    }
+
+    cleared += agreed
   }
 
   cleared
+}
+
+fn newly_agreed(
+  subject: Subject,
+  before: Balance,
+  after: Balance,
+  tolerance: Amount,
+) -> List<Mismatch> {
+  var agreed = List<Mismatch>()
+  for problem in Problem.all {
+    was_mismatched = before.gap(subject.comparison, problem, tolerance) > 0
+    if was_mismatched and after.gap(subject.comparison, problem, tolerance) == 0 {
+      agreed.push(Mismatch { subject, problem })
+    }
+  }
+
+  agreed
+}
+
+// Replacing some rows changes each total by what's added, less what's taken out.
+proof fn totals_after(rows: [Row], start: Int, end: Int, added: [Row], subject: Subject) {
+  require 0 <= start <= end <= rows.size
+
+  spec after = replaced(rows, start, end, added)
+  spec taken = rows[start..end]
+  claim every side: Side {
+    rows_on(after, subject, side)
+      == rows_on(rows, subject, side)
+        - rows_on(taken, subject, side)
+        + rows_on(added, subject, side)
+  }
+
+  claim every side: Side {
+    packages_on(after, subject, side)
+      == packages_on(rows, subject, side)
+        - packages_on(taken, subject, side)
+        + packages_on(added, subject, side)
+  }
+
+  claim every side: Side {
+    grams_on(after, subject, side)
+      == grams_on(rows, subject, side)
+        - grams_on(taken, subject, side)
+        + grams_on(added, subject, side)
+  }
+
+  prove rows == rows[..start] + taken + rows[end..]
 }
