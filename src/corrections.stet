@@ -94,17 +94,62 @@ fn look_up(cleared: [Mismatch], positions: Map<Mismatch, Size>) -> List<Size> {
 fn best_of(corrections: [Correction]) -> List<Correction> {
   claim every correction in result { corrections.has(correction) }
 
-  var most = Map<Size, Size>()
-  for correction in corrections {
-    for at in correction.explains {
-      most[at] = max(most.get(at) else 0, correction.explains.size)
-    }
+  // **Ties.** Whether one is kept depends only on what it and the others explain.
+  claim every correction in corrections {
+    result.has(correction)
+      == any at in correction.explains { is_best_for(at, correction, corrections) }
   }
 
+  claim every at in 1..result.size { result[at - 1].explains.size >= result[at].explains.size }
+
+  most = most_cleared(corrections)
   var best = corrections.filter(correction => {
     correction.explains.any(at => most.get(at) == some(correction.explains.size))
   })
 
   best.sort_by(correction => -correction.explains.size)
   best
+}
+
+spec fn is_best_for(at: Size, correction: Correction, corrections: [Correction]) -> Bool {
+  every rival in corrections {
+    if rival.explains.has(at) { rival.explains.size <= correction.explains.size }
+  }
+}
+
+// For each discrepancy that has an explanation, returns how many its best explanation clears.
+fn most_cleared(corrections: [Correction]) -> Map<Size, Size> {
+  claim is_most(result, corrections)
+
+  var most = Map<Size, Size>()
+  for done, correction in corrections {
+    invariant is_most(most, corrections[..done])
+
+    count = correction.explains.size
+    spec before = most
+    for seen, at in correction.explains {
+      invariant every other: Size {
+        most.get(other)
+          == if correction.explains[..seen].has(other) {
+            some(max(before.get(other) else 0, count))
+          } else {
+            before.get(other)
+          }
+      }
+
+      most[at] = max(most.get(at) else 0, count)
+    }
+  }
+
+  most
+}
+
+spec fn is_most(most: Map<Size, Size>, corrections: [Correction]) -> Bool {
+  is_bound = every each in corrections {
+    every at in each.explains { most.get(at) is some(count) and each.explains.size <= count }
+  }
+
+  is_bound and every at, count in most {
+    any each in corrections { each.explains.has(at) and each.explains.size == count }
+  }
 }
