@@ -4,7 +4,7 @@
 // a subject that's already there, since a new one would have nothing on its other side.
 
 import ./comparisons { Balance, Subject }
-import ./ledger { Ledger }
+import ./ledger { Ledger, Mismatch }
 import ./papers { Amount }
 import ./proposals { Proposal, TextChange }
 import ./rows { Reference, Row, entry_of, has_reference }
@@ -15,11 +15,19 @@ type Neighbors = Map<Subject, List<Destination>>
 
 type Destination { text: Text, balance: Balance }
 
-pub fn propose_references(ledger: Ledger, tolerance: Amount) -> List<Proposal> {
+pub fn propose_references(
+  ledger: Ledger,
+  mismatches: [Mismatch],
+  tolerance: Amount,
+) -> List<Proposal> {
   rows = ledger.rows
   var proposals = List<Proposal>()
   for reference in Reference.all {
-    neighbors = find_neighbors(ledger, reference)
+    // To clear anything, either the old text or the new one has to be part of a mismatch.
+    suspects = Set.of(mismatches.filter_map(each => take_out(each.subject, reference)?.1))
+    all_neighbors = find_neighbors(ledger, reference, _ => true)
+    suspect_neighbors = find_neighbors(ledger, reference, text => suspects.has(text))
+
     var end = 0
     while end < rows.size {
       start = end
@@ -27,9 +35,14 @@ pub fn propose_references(ledger: Ledger, tolerance: Amount) -> List<Proposal> {
       first = rows[start]
       if not has_reference(first.place.kind, first.place.part, reference) { continue }
 
+      from = first.text(reference)
+      neighbors = if suspects.has(from) { all_neighbors } else { suspect_neighbors }
       for to in likely_texts(rows[start..end], reference, ledger, neighbors, tolerance) {
-        change = TextChange { from: first.text(reference), to }
-        proposals.push(Proposal { start, end, retyping: :reference(reference, change) })
+        proposals.push(Proposal {
+          start,
+          end,
+          retyping: :reference(reference, TextChange { from, to }),
+        })
       }
     }
   }
@@ -45,11 +58,13 @@ fn end_of_entry(rows: [Row], start: Size, reference: Reference) -> Size {
   end
 }
 
-fn find_neighbors(ledger: Ledger, reference: Reference) -> Neighbors {
+fn find_neighbors(ledger: Ledger, reference: Reference, is_wanted: fn(Str) -> Bool) -> Neighbors {
   var neighbors: Neighbors = Map()
   for subject, balance in ledger.balances {
     (rest, text) = take_out(subject, reference) else continue
-    neighbors.get_or_insert(rest, []).push(Destination { text, balance })
+    if is_wanted(text) {
+      neighbors.get_or_insert(rest, []).push(Destination { text, balance })
+    }
   }
 
   neighbors
@@ -70,7 +85,7 @@ fn take_out(subject: Subject, reference: Reference) -> (Subject, Text)? {
 }
 
 // Returns the texts that are worth a full trial for the entry that these rows share. It leaves out
-// only those that are sure to make something worse.
+// only neighbors that are sure to make something worse.
 fn likely_texts(
   rows: [Row],
   reference: Reference,
@@ -100,6 +115,7 @@ fn likely_texts(
   texts
 }
 
-fn neighbors_of(neighbors: Neighbors, rest: Subject) -> read List<Destination> {
-  neighbors.get(rest) else panic("a subject is among its own neighbors")
+fn neighbors_of(neighbors: Neighbors, rest: Subject) -> [Destination] {
+  found = neighbors.get(rest) else return []
+  found
 }

@@ -3,6 +3,9 @@ import /tests/samples { entry, no_papers, transfer }
 
 expect read_rows(no_papers()) == []
 
+// The search for a weight goes as far as twice a side's total, and a little more.
+expect (2 * max_rows + 2) * max_amount <= Int.max_value()
+
 test "each line and seal becomes a row, with what its heading says" {
   rows = read_rows(transfer())
   expect rows.size == 24

@@ -2,7 +2,7 @@ import /rail_check { reconcile }
 import /src/corrections { Correction }
 import /src/papers { Papers, max_amount }
 import /src/proposals { NumberChange, TextChange }
-import ./samples { entry, item, tolerance, transfer }
+import ./samples { entry, item, load, moved, tolerance, transfer }
 
 // Returns a line of words for each correction, which ends with how many discrepancies it clears.
 fn suggested(papers: Papers) -> List<Text> {
@@ -147,4 +147,21 @@ test "missing notes aren't explained away by moving all the cargo to one wagon" 
   var papers = transfer()
   papers.new_notes = []
   expect suggested(papers) == []
+}
+
+// Goods that share a package with others are entered with a count of 0. One that's light can move
+// to any other item without harm, so trying each of those moves would take minutes.
+test "many light lines that agree don't slow the search" {
+  var papers = transfer()
+  for number in 0..2000 {
+    code = "part {number / 2}"
+    papers.invoices[0].lines.push(item(code, 0, 1))
+    papers.packing_lists[0].lines.push(item(code, 0, 1))
+    papers.old_notes[0].lines.push(load(code, 0, 1))
+    papers.tallies[0].lines.push(moved(code, "O1", "N1", 0, 1))
+    papers.new_notes[0].lines.push(load(code, 0, 1))
+  }
+
+  papers.invoices[0].lines[0].packages = 310
+  expect suggested(papers) == ["invoice 0 line 0 packages = 130 (2)"]
 }
