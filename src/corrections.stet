@@ -122,9 +122,7 @@ fn most_cleared(corrections: [Correction]) -> Map<Size, Size> {
   claim is_most(result, corrections)
 
   var most = Map<Size, Size>()
-  for done, correction in corrections {
-    invariant is_most(most, corrections[..done])
-
+  for correction in corrections {
     count = correction.explains.size
     spec before = most
     for seen, at in correction.explains {
