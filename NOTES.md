@@ -20,3 +20,17 @@
 5. **Safe corrections.** If I make a suggested correction, every mismatch that it claims to explain is
    gone, no new one appears, and none gets bigger.
 6. **Ties.** I'm shown the best explanation of each mismatch, and every other that's as good.
+
+## Other rules
+- Invoice numbers, item codes, wagon numbers and seals match only if they're the same bytes. A
+  difference in case, spacing or alphabet is a discrepancy.
+- Documents with the same invoice number or wagon are added together, so one that's passed twice
+  counts twice. Old and new wagons are separate, even if they have the same number.
+- A seal has to be listed equally often on both sides. If a wagon has several notes, list its seals
+  on one of them. A wagon that has no seals on either side agrees.
+- A count of 0 is allowed, for bulk cargo or goods that share a package.
+- A document with no lines and no seals is ignored, and no documents at all give an empty report.
+- An unlinked cargo gets one discrepancy in that comparison, and none for its count or weight.
+- Only the first bad entry is named in a refusal.
+- Discrepancies are in the order of README.md's table, and then as the papers first mention them.
+  The order of corrections that tie says nothing about which is likelier.
