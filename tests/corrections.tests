@@ -165,3 +165,13 @@ test "many light lines that agree don't slow the search" {
   papers.invoices[0].lines[0].packages = 310
   expect suggested(papers) == ["invoice 0 line 0 packages = 130 (2)"]
 }
+
+test "a light line is found under another item, though that item still agrees" {
+  var papers = transfer()
+  papers.invoices[0].lines.push(item("labels", 0, 10))
+  papers.packing_lists[0].lines.push(item("labels", 0, 10))
+  papers.old_notes[1].lines.push(load("labels", 0, 10))
+  papers.tallies[0].lines.push(moved("labels", "O2", "N2", 0, 10))
+  papers.new_notes[1].lines.push(load("silk", 0, 10))
+  expect suggested(papers) == ["new_note 1 line 2 item = labels (3)"]
+}
