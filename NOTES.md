@@ -1,6 +1,10 @@
 # Notes
 
 ## Open questions about the spec
+- **Does the tolerance hold between any two kinds of document, or only from one to the next?** It's
+  taken to hold between any two, which is the safer reading. So a tally that's a little light in each
+  of many wagons is reported once its total is off by more than the tolerance. The price is that one
+  wrong weight shows as four to six discrepancies.
 - **What is the tolerance measured in, and on what?** It's taken as one number of grams, allowed in
   each comparison. It isn't a percentage, and it doesn't grow with the number of wagons that a cargo
   fills. Each cargo is weighed apart, so the total of a wagon with several cargoes isn't compared.

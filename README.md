@@ -55,6 +55,15 @@ one side mentions is reported as `unlinked`.
 | Invoices | New notes | cargo |
 | Old notes | Seals that the tallies say were removed | seal on an old wagon |
 | Seals that the tallies say were applied | New notes | seal on a new wagon |
+| Invoices | Old notes | cargo, by weight only |
+| Invoices | Tallies | cargo, by weight only |
+| Packing lists | Tallies | cargo, by weight only |
+| Packing lists | New notes | cargo, by weight only |
+| Old notes | Tallies | cargo, by weight only |
+| Tallies | New notes | cargo, by weight only |
+
+With the last six, a cargo's total weight is compared between every two kinds of document, so small
+differences can't add up from step to step or from wagon to wagon.
 
 ## Corrections
 A correction is a new value for one entry: a count, a weight, a seal, a wagon number, an invoice

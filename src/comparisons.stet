@@ -4,17 +4,27 @@ import ./papers { Amount, Kind, Part }
 import ./rows { Reference, Row }
 
 // Cargo is compared between each kind of document and the next, and wagon by wagon where both name
-// the wagon. Small differences in weight can add up from step to step or from wagon to wagon, so a
-// cargo's total on the new notes is also compared with the old notes and with the invoice.
-pub table Comparison | earlier: Kind | later: Kind   | part: Part | wagon: Reference? {
-  invoice_to_packing | :invoice      | :packing_list | :line      | none
-  packing_to_old     | :packing_list | :old_note     | :line      | none
-  old_to_tally       | :old_note     | :tally        | :line      | :old_wagon
-  tally_to_new       | :tally        | :new_note     | :line      | :new_wagon
-  old_to_new         | :old_note     | :new_note     | :line      | none
-  invoice_to_new     | :invoice      | :new_note     | :line      | none
-  old_seals          | :old_note     | :tally        | :old_seal  | :old_wagon
-  new_seals          | :tally        | :new_note     | :new_seal  | :new_wagon
+// the wagon. Its total on the new notes is also compared with the old notes and with the invoice.
+//
+// Small differences in weight can add up from step to step or from wagon to wagon, so the last six
+// weigh a cargo's totals on each remaining pair of kinds. They aren't `is_full`, which means that
+// they leave counts and links alone, since any fault in those already shows in a full comparison.
+pub table Comparison | earlier: Kind | later: Kind | part: Part | wagon: Reference?
+    | is_full: Bool {
+  invoice_to_packing | :invoice      | :packing_list | :line     | none       | true
+  packing_to_old     | :packing_list | :old_note     | :line     | none       | true
+  old_to_tally       | :old_note     | :tally        | :line     | :old_wagon | true
+  tally_to_new       | :tally        | :new_note     | :line     | :new_wagon | true
+  old_to_new         | :old_note     | :new_note     | :line     | none       | true
+  invoice_to_new     | :invoice      | :new_note     | :line     | none       | true
+  old_seals          | :old_note     | :tally        | :old_seal | :old_wagon | true
+  new_seals          | :tally        | :new_note     | :new_seal | :new_wagon | true
+  invoice_to_old     | :invoice      | :old_note     | :line     | none       | false
+  invoice_to_tally   | :invoice      | :tally        | :line     | none       | false
+  packing_to_tally   | :packing_list | :tally        | :line     | none       | false
+  packing_to_new     | :packing_list | :new_note     | :line     | none       | false
+  old_to_tally_total | :old_note     | :tally        | :line     | none       | false
+  tally_to_new_total | :tally        | :new_note     | :line     | none       | false
 }
 
 // One cargo or one seal, in one comparison. The texts that don't apply are empty.
@@ -59,8 +69,8 @@ pub fn Balance.gap(self, comparison: Comparison, problem: Problem, tolerance: Am
   grams = (@earlier.grams - @later.grams).abs()
 
   match problem {
-    :unlinked if is_cargo and not is_linked => rows
-    :packages if is_cargo and is_linked => packages
+    :unlinked if comparison.is_full and is_cargo and not is_linked => rows
+    :packages if comparison.is_full and is_cargo and is_linked => packages
     :weight if is_cargo and is_linked and grams > tolerance => grams
     :seal if not is_cargo => rows
     else => 0

@@ -1,7 +1,7 @@
 // Searches for mistyped invoice numbers, item codes, wagon numbers and seals.
 //
-// Retyping one of those moves its rows out of some subjects and into others. They can only move to
-// a subject that's already there, since a new one would have nothing on its other side.
+// Retyping one of those moves its rows out of some subjects and into others. In a full comparison
+// they can only move to a subject that's already there, since a new one would be unlinked.
 
 import ./comparisons { Balance, Subject }
 import ./ledger { Ledger, Mismatch }
@@ -61,6 +61,7 @@ fn end_of_entry(rows: [Row], start: Size, reference: Reference) -> Size {
 fn find_neighbors(ledger: Ledger, reference: Reference, is_wanted: fn(Str) -> Bool) -> Neighbors {
   var neighbors: Neighbors = Map()
   for subject, balance in ledger.balances {
+    if not subject.comparison.is_full { continue }
     (rest, text) = take_out(subject, reference) else continue
     if is_wanted(text) {
       neighbors.get_or_insert(rest, []).push(Destination { text, balance })
@@ -96,6 +97,7 @@ fn likely_texts(
   moving = Ledger.of(rows)
   var sources = List<(Subject, Balance)>()
   for subject, moved in moving.balances {
+    if not subject.comparison.is_full { continue }
     (rest, _) = take_out(subject, reference) else continue
     before = ledger.balance(subject)
     if is_worse(subject.comparison, before, before.minus(moved), tolerance) { return [] }

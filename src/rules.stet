@@ -21,6 +21,12 @@ pub spec fn is_on(row: Row, subject: Subject, side: Side) -> Bool {
     :invoice_to_new => any_wagon and is_from(row, :line, side, :invoice, :new_note)
     :old_seals => old_wagon and is_from(row, :old_seal, side, :old_note, :tally)
     :new_seals => new_wagon and is_from(row, :new_seal, side, :tally, :new_note)
+    :invoice_to_old => any_wagon and is_from(row, :line, side, :invoice, :old_note)
+    :invoice_to_tally => any_wagon and is_from(row, :line, side, :invoice, :tally)
+    :packing_to_tally => any_wagon and is_from(row, :line, side, :packing_list, :tally)
+    :packing_to_new => any_wagon and is_from(row, :line, side, :packing_list, :new_note)
+    :old_to_tally_total => any_wagon and is_from(row, :line, side, :old_note, :tally)
+    :tally_to_new_total => any_wagon and is_from(row, :line, side, :tally, :new_note)
   }
 }
 
@@ -59,6 +65,7 @@ pub spec fn gap_in(rows: [Row], subject: Subject, problem: Problem, tolerance: I
     return if problem == :seal { distance(earlier, later) } else { 0 }
   }
 
+  if problem != :weight and not subject.comparison.is_full { return 0 }
   if earlier <= 0 or later <= 0 {
     return if problem == :unlinked { distance(earlier, later) } else { 0 }
   }

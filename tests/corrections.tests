@@ -96,7 +96,7 @@ test "no weight is suggested that would itself be refused" {
   papers.old_notes[1].lines[0].grams = max_amount
   papers.invoices[0].lines[0].grams = max_amount
   papers.invoices[0].lines.push(item("tea", 0, max_amount))
-  expect reconcile(papers, tolerance).discrepancies.size == 6
+  expect reconcile(papers, tolerance).discrepancies.size == 8
   expect suggested(papers).all(line => not line.starts_with("packing_list"))
 }
 

@@ -1,7 +1,7 @@
 import /rail_check { reconcile }
 import /src/comparisons { Subject }
 import /src/discrepancies { Discrepancy, Evidence }
-import /src/papers { Papers, Place, Refusal, max_amount }
+import /src/papers { Invoice, PackingList, Papers, Place, Refusal, Tally, WagonNote, max_amount }
 import ./samples { item, load, moved, no_papers, tolerance, transfer }
 
 // Returns a line of words for each discrepancy.
@@ -66,13 +66,63 @@ test "a weight may be off by the tolerance, and not by a gram more" {
   papers.packing_lists[0].lines[1].grams += sign * tolerance
   expect found(papers) == []
   papers.packing_lists[0].lines[1].grams += sign
-  expect found(papers) == ["invoice_to_packing weight silk", "packing_to_old weight silk"]
+  expect found(papers) == [
+    "invoice_to_packing weight silk",
+    "packing_to_old weight silk",
+    "packing_to_tally weight silk",
+    "packing_to_new weight silk",
+  ]
 }
 
 test "small losses of weight can't add up unseen" {
   var papers = transfer()
   for edit note in papers.new_notes { note.lines[0].grams -= tolerance }
-  expect found(papers) == ["old_to_new weight tea", "invoice_to_new weight tea"]
+  expect found(papers) == [
+    "old_to_new weight tea",
+    "invoice_to_new weight tea",
+    "packing_to_new weight tea",
+    "tally_to_new_total weight tea",
+  ]
+}
+
+// Returns the papers of one package of tea, with its weight on each kind of document in turn.
+fn weighed(grams: [Int]) -> Papers {
+  Papers {
+    invoices: [Invoice { number: "A", lines: [item("tea", 1, grams[0])] }],
+    packing_lists: [PackingList { invoice: "A", lines: [item("tea", 1, grams[1])] }],
+    old_notes: [WagonNote { wagon: "O", lines: [load("tea", 1, grams[2])], seals: [] }],
+    tallies: [Tally { lines: [moved("tea", "O", "N", 1, grams[3])], old_seals: [], new_seals: [] }],
+    new_notes: [WagonNote { wagon: "N", lines: [load("tea", 1, grams[4])], seals: [] }],
+  }
+}
+
+test "a weight can't drift away and back unseen" {
+  report = reconcile(weighed([1000, 1010, 1020, 1015, 1010]), 10)
+  expect report.discrepancies.map(each => each.subject.comparison.name)
+    == ["invoice_to_old", "invoice_to_tally"]
+}
+
+test "five weights agree just if the heaviest is within the tolerance of the lightest" {
+  grams = [2, each(0..5), each(0..5), each(0..5), each(0..5)]
+  sorted = grams.sorted()
+  expect reconcile(weighed(grams), 1).discrepancies.is_empty() == (sorted[4] - sorted[0] <= 1)
+}
+
+test "small shortfalls on the tally can't add up unseen over many wagons" {
+  var papers = no_papers(), tally = Tally { lines: [], old_seals: [], new_seals: [] }
+  papers.invoices = [Invoice { number: "A", lines: [item("tea", 10, 10_000)] }]
+  papers.packing_lists = [PackingList { invoice: "A", lines: [item("tea", 10, 10_000)] }]
+  for number in 0..10 {
+    note = WagonNote { wagon: "{number}", lines: [load("tea", 1, 1000)], seals: [] }
+    papers.old_notes.push(note)
+    papers.new_notes.push(note)
+    tally.lines.push(moved("tea", note.wagon, note.wagon, 1, 990))
+  }
+
+  papers.tallies = [tally]
+  expect reconcile(papers, 10).discrepancies.map(each => each.subject.comparison.name)
+    == ["invoice_to_tally", "packing_to_tally", "old_to_tally_total", "tally_to_new_total"]
+  expect reconcile(papers, 100).discrepancies == []
 }
 
 test "a missing document leaves its cargo unlinked and its seals unmatched" {
@@ -85,6 +135,8 @@ test "a missing document leaves its cargo unlinked and its seals unmatched" {
     "invoice_to_new packages tea",
     "invoice_to_new weight tea",
     "new_seals seal N1 T1",
+    "packing_to_new weight tea",
+    "tally_to_new_total weight tea",
   ]
 }
 
@@ -97,7 +149,7 @@ test "a line with no packages and no weight still has to be linked" {
 test "a document that's passed twice is counted twice" {
   var papers = transfer()
   papers.invoices.push(papers.invoices[0])
-  expect found(papers).size == 8
+  expect found(papers).size == 12
 }
 
 test "seals match in any order, but only on their own wagon" {

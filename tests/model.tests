@@ -37,6 +37,12 @@ pub fn findings(papers: Papers, tolerance: Int) -> List<Finding> {
     + compare_loads(:invoice_to_new, invoiced, in_any_wagon(departed), tolerance)
     + compare_seals(:old_seals, seals_on(papers.old_notes), removed)
     + compare_seals(:new_seals, applied, seals_on(papers.new_notes))
+    + weigh_totals(:invoice_to_old, invoiced, arrived, tolerance)
+    + weigh_totals(:invoice_to_tally, invoiced, unloaded, tolerance)
+    + weigh_totals(:packing_to_tally, packed, unloaded, tolerance)
+    + weigh_totals(:packing_to_new, packed, departed, tolerance)
+    + weigh_totals(:old_to_tally_total, arrived, unloaded, tolerance)
+    + weigh_totals(:tally_to_new_total, loaded, departed, tolerance)
 }
 
 fn load(invoice: Str, item: Str, wagon: Str, packages: Int, grams: Int) -> Load {
@@ -89,6 +95,16 @@ fn compare_loads(
   }
 
   found
+}
+
+fn weigh_totals(
+  comparison: Comparison,
+  earlier: [Load],
+  later: [Load],
+  tolerance: Int,
+) -> List<Finding> {
+  found = compare_loads(comparison, in_any_wagon(earlier), in_any_wagon(later), tolerance)
+  found.filter(each => each.problem == :weight)
 }
 
 fn compare_seals(

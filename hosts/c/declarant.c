@@ -40,6 +40,12 @@ static const char *const comparison_names[] = {
   [rail_check_Comparison_invoice_to_new] = "invoice against new notes",
   [rail_check_Comparison_old_seals] = "old note against tally",
   [rail_check_Comparison_new_seals] = "tally against new note",
+  [rail_check_Comparison_invoice_to_old] = "invoice against old notes",
+  [rail_check_Comparison_invoice_to_tally] = "invoice against tallies",
+  [rail_check_Comparison_packing_to_tally] = "packing list against tallies",
+  [rail_check_Comparison_packing_to_new] = "packing list against new notes",
+  [rail_check_Comparison_old_to_tally_total] = "old notes against tallies",
+  [rail_check_Comparison_tally_to_new_total] = "tallies against new notes",
 };
 
 static void print_entry(rail_check_Entry entry) {
