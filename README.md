@@ -95,6 +95,6 @@ The tests compare reports on random transfers with a plain model that tries each
 Arithmetic and indexes are checked at run time, and that a call never stops on one isn't proved.
 
 ## Size
-A train of 70 wagons with 10,000 lines takes under 0.1 s. The largest input takes about 25 s and 3 GB.
+A train of 70 wagons with 10,000 lines takes under 0.1 s. The largest input takes about 20 s and 5 GB.
 Ties can make a report large: if an invoice has 500 items of the same count and weight, and its
 packing list gives each a different code, every pairing is shown, which is 250,000 corrections.

@@ -18,7 +18,8 @@ pub fn suggest(ledger: Ledger, mismatches: [Mismatch], tolerance: Amount) -> Lis
 
   if mismatches.is_empty() { return [] }
   positions = positions_of(mismatches)
-  proposals = propose_numbers(ledger, tolerance) + propose_references(ledger, mismatches, tolerance)
+  proposals = propose_numbers(ledger, mismatches, tolerance)
+    + propose_references(ledger, mismatches, tolerance)
   var corrections = List<Correction>()
   for proposal in proposals {
     invariant every each in corrections { is_safe(each, ledger.rows, mismatches, tolerance) }

@@ -1,15 +1,21 @@
 // Searches for mistyped counts and weights.
 
 import ./comparisons { Comparison, Totals, side_of, subject_of }
-import ./ledger { Ledger }
+import ./ledger { Ledger, Mismatch }
 import ./papers { Amount, max_amount }
 import ./proposals { NumberChange, Proposal }
 import ./rows { Row }
 
-pub fn propose_numbers(ledger: Ledger, tolerance: Amount) -> List<Proposal> {
+pub fn propose_numbers(
+  ledger: Ledger,
+  mismatches: [Mismatch],
+  tolerance: Amount,
+) -> List<Proposal> {
+  // A number can only clear a mismatch of its own cargo.
+  suspects = Set.of(mismatches.map(each => (each.subject.invoice, each.subject.item)))
   var proposals = List<Proposal>()
   for at, row in ledger.rows {
-    if row.place.part != :line { continue }
+    if row.place.part != :line or not suspects.has((row.invoice, row.item)) { continue }
     shortfalls = shortfalls_of(row, ledger)
     counts = shortfalls.map(shortfall => row.packages + shortfall.packages)
     for change in changes_toward(counts, row.packages, 0) {

@@ -3,7 +3,7 @@
 // Retyping one of those moves its rows out of some subjects and into others. In a full comparison
 // they can only move to a subject that's already there, since a new one would be unlinked.
 
-import ./comparisons { Balance, Subject }
+import ./comparisons { Balance, Comparison, Subject, Totals, side_of, subject_of }
 import ./ledger { Ledger, Mismatch }
 import ./papers { Amount }
 import ./proposals { Proposal, TextChange }
@@ -94,6 +94,9 @@ fn likely_texts(
   neighbors: Neighbors,
   tolerance: Amount,
 ) -> List<Text> {
+  // Most entries feed one row, and this settles them without the cost of a ledger.
+  if rows.size == 1 and must_stay(rows[0], reference, ledger, tolerance) { return [] }
+
   moving = Ledger.of(rows)
   var sources = List<(Subject, Balance)>()
   for subject, moved in moving.balances {
@@ -115,6 +118,21 @@ fn likely_texts(
   }
 
   texts
+}
+
+// Returns whether a subject that depends on the reference would be worse off without the row.
+fn must_stay(row: Row, reference: Reference, ledger: Ledger, tolerance: Amount) -> Bool {
+  totals = Totals { rows: 1, packages: row.packages, grams: row.grams }
+  for comparison in Comparison.all {
+    side = side_of(row, comparison) else continue
+    subject = subject_of(row, comparison)
+    if take_out(subject, reference) is none { continue }
+    before = ledger.balance(subject)
+    moved = if side == :earlier { Balance { earlier: totals } } else { Balance { later: totals } }
+    if is_worse(comparison, before, before.minus(moved), tolerance) { return true }
+  }
+
+  false
 }
 
 fn neighbors_of(neighbors: Neighbors, rest: Subject) -> [Destination] {

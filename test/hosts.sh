@@ -16,7 +16,7 @@ compile declarant
 dist/declarant > dist/declarant.txt
 diff hosts/c/declarant.txt dist/declarant.txt
 
-# A full train, then the most lines that a call takes, which needs about 3 GB, and then too many.
+# A full train, then the most lines that a call takes, which needs about 5 GB, and then too many.
 compile large
 dist/large 70 20
 dist/large 20000 28
