@@ -1,12 +1,13 @@
 // Reconciles the papers of cargo that has changed trains.
 
+import ./src/agreement { is_all_there, is_each_wagon_right, nothing_slips_through }
 import ./src/comparisons { Problem, Subject }
 import ./src/corrections { Correction, is_safe, suggest }
 import ./src/discrepancies { Discrepancy, with_evidence }
 import ./src/ledger { Ledger, Mismatch }
 import ./src/papers { Amount, Papers, Refusal }
 import ./src/rows { Row, read_rows }
-import ./src/rules { gap_in, grams_on, packages_on }
+import ./src/rules { gap_in }
 
 pub data Report {
   // Empty if the papers agree.
@@ -30,19 +31,10 @@ fn report_on(rows: [Row], tolerance: Amount) -> Report {
     is_reported(result, subject, problem) == (gap_in(rows, subject, problem, tolerance) > 0)
   }
 
-  // A report with no discrepancies means that no package and no more weight than the tolerance has
-  // gone missing or appeared anywhere.
-  claim if result.discrepancies.is_empty() {
-    every subject: Subject {
-      if subject.comparison is not :old_seals | :new_seals {
-        packages_on(rows, subject, :earlier) == packages_on(rows, subject, :later)
-          and -tolerance
-            <= grams_on(rows, subject, :earlier) - grams_on(rows, subject, :later)
-            <= tolerance
-      }
-    }
-  }
-
+  // With no discrepancies, all five kinds of document agree on each cargo's count and weight, and
+  // so do the notes and the tallies on what's in each wagon.
+  claim if result.discrepancies.is_empty() { is_all_there(rows, tolerance) }
+  claim if result.discrepancies.is_empty() { is_each_wagon_right(rows, tolerance) }
   claim if result.discrepancies.is_empty() { result.corrections.is_empty() }
 
   // **Safe corrections.**
@@ -52,6 +44,16 @@ fn report_on(rows: [Row], tolerance: Amount) -> Report {
 
   ledger = Ledger.of(rows)
   mismatches = ledger.mismatches(tolerance)
+  proof if mismatches.is_empty() {
+    prove every subject: Subject, problem: Problem {
+      gap_in(rows, subject, problem, tolerance) <= 0
+    } by {
+      prove not mismatches.has(Mismatch { subject, problem })
+    }
+
+    nothing_slips_through(rows, tolerance)
+  }
+
   Report {
     discrepancies: with_evidence(mismatches, ledger),
     corrections: suggest(ledger, mismatches, tolerance),

@@ -1,8 +1,8 @@
 // The rules, as the claims state them. Nothing here runs, and nothing here calls the code that it
 // judges.
 
-import ./comparisons { Balance, Problem, Side, Subject, Totals }
-import ./papers { Kind, Part }
+import ./comparisons { Balance, Comparison, Problem, Side, Subject, Totals }
+import ./papers { Kind, Part, max_amount }
 import ./rows { Row }
 
 // Whether a row is part of what one side says about a subject.
@@ -65,7 +65,7 @@ pub spec fn gap_in(rows: [Row], subject: Subject, problem: Problem, tolerance: I
     return if problem == :seal { distance(earlier, later) } else { 0 }
   }
 
-  if problem != :weight and not subject.comparison.is_full { return 0 }
+  if problem != :weight and is_weight_only(subject.comparison) { return 0 }
   if earlier <= 0 or later <= 0 {
     return if problem == :unlinked { distance(earlier, later) } else { 0 }
   }
@@ -76,4 +76,18 @@ pub spec fn gap_in(rows: [Row], subject: Subject, problem: Problem, tolerance: I
   if problem == :weight and grams > tolerance { grams } else { 0 }
 }
 
+pub spec fn is_weight_only(comparison: Comparison) -> Bool {
+  comparison is :invoice_to_old | :invoice_to_tally | :packing_to_tally | :packing_to_new
+    or comparison is :old_to_tally_total | :tally_to_new_total
+}
+
 spec fn distance(a: Int, b: Int) -> Int { max(a - b, b - a) }
+
+// A side has totals only if some row is on it.
+pub proof fn totals_of_side(rows: [Row], subject: Subject, side: Side) {
+  spec count = rows_on(rows, subject, side)
+  claim 0 <= count <= rows.size
+  claim (count > 0) == any row in rows { is_on(row, subject, side) }
+  claim 0 <= packages_on(rows, subject, side) <= count * max_amount
+  claim 0 <= grams_on(rows, subject, side) <= count * max_amount
+}

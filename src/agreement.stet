@@ -1,0 +1,76 @@
+// What a declarant takes an empty report to mean. It's worded without the comparisons, so a hole
+// between them would show here. Nothing here runs.
+
+part proofs/agreement
+
+import ./comparisons { Comparison, Problem, Side, Subject }
+import ./papers { Kind }
+import ./rows { Row }
+import ./rules { gap_in, grams_on, is_on, packages_on, rows_on, totals_of_side }
+
+// Whether any two kinds of document give each cargo the same count, and weights that are within the
+// tolerance of each other.
+pub spec fn is_all_there(rows: [Row], tolerance: Int) -> Bool {
+  every cargo: Cargo, one: Kind, other: Kind {
+    packages_of(rows, cargo, one) == packages_of(rows, cargo, other)
+      and grams_of(rows, cargo, one) - grams_of(rows, cargo, other) <= tolerance
+  }
+}
+
+// Whether the same goes for the notes and the tallies, on what each wagon holds of each cargo.
+pub spec fn is_each_wagon_right(rows: [Row], tolerance: Int) -> Bool {
+  every subject: Subject {
+    if subject.comparison is :old_to_tally | :tally_to_new { sides_agree(rows, subject, tolerance) }
+  }
+}
+
+spec fn sides_agree(rows: [Row], subject: Subject, tolerance: Int) -> Bool {
+  grams = grams_on(rows, subject, :earlier) - grams_on(rows, subject, :later)
+  packages_on(rows, subject, :earlier) == packages_on(rows, subject, :later)
+    and -tolerance <= grams <= tolerance
+}
+
+data Cargo { invoice: Text, item: Text }
+
+// A line's row never has a seal.
+spec fn is_line_of(row: Row, cargo: Cargo, kind: Kind) -> Bool {
+  row.place.kind == kind
+    and row.place.part == :line
+    and row.seal == ""
+    and row.invoice == cargo.invoice
+    and row.item == cargo.item
+}
+
+spec fn packages_of(rows: [Row], cargo: Cargo, kind: Kind) -> Int {
+  rows.sum(row => if is_line_of(row, cargo, kind) { row.packages } else { 0 })
+}
+
+spec fn grams_of(rows: [Row], cargo: Cargo, kind: Kind) -> Int {
+  rows.sum(row => if is_line_of(row, cargo, kind) { row.grams } else { 0 })
+}
+
+pub spec fn has_no_gap(rows: [Row], tolerance: Int) -> Bool {
+  every subject: Subject, problem: Problem { gap_in(rows, subject, problem, tolerance) <= 0 }
+}
+
+pub proof fn nothing_slips_through(rows: [Row], tolerance: Int) {
+  require tolerance >= 0, has_no_gap(rows, tolerance)
+  claim is_all_there(rows, tolerance)
+  claim is_each_wagon_right(rows, tolerance)
+
+  each_wagon_is_right(rows, tolerance)
+  prove every cargo: Cargo, kind: Kind {
+    packages_of(rows, cargo, kind) == packages_of(rows, cargo, :old_note)
+  } by {
+    counts_agree(rows, tolerance, cargo, :invoice_to_packing)
+    counts_agree(rows, tolerance, cargo, :packing_to_old)
+    counts_agree(rows, tolerance, cargo, :old_to_new)
+    tally_count_agrees(rows, tolerance, cargo)
+  }
+
+  prove every cargo: Cargo, one: Kind, other: Kind {
+    grams_of(rows, cargo, one) - grams_of(rows, cargo, other) <= tolerance
+  } by {
+    if one != other { weights_agree(rows, tolerance, cargo, weighing(one, other)) }
+  }
+}

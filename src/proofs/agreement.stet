@@ -1,0 +1,172 @@
+part of agreement
+
+proof fn each_wagon_is_right(rows: [Row], tolerance: Int) {
+  require tolerance >= 0, has_no_gap(rows, tolerance)
+  claim is_each_wagon_right(rows, tolerance)
+
+  prove every subject: Subject {
+    if subject.comparison is :old_to_tally | :tally_to_new { sides_agree(rows, subject, tolerance) }
+  } by {
+    totals_of_side(rows, subject, :earlier)
+    totals_of_side(rows, subject, :later)
+    prove gap_in(rows, subject, :unlinked, tolerance) <= 0
+    prove gap_in(rows, subject, :packages, tolerance) <= 0
+    prove gap_in(rows, subject, :weight, tolerance) <= 0
+  }
+}
+
+// The comparison of a cargo's totals on two different kinds of document.
+spec fn weighing(one: Kind, other: Kind) -> Comparison {
+  opaque
+
+  claim is_of_totals(result)
+  claim one == other
+    or (result.earlier, result.later) == (one, other)
+    or (result.earlier, result.later) == (other, one)
+
+  match if Int(one) < Int(other) { (one, other) } else { (other, one) } {
+    (:invoice, :packing_list) => :invoice_to_packing
+    (:invoice, :old_note) => :invoice_to_old
+    (:invoice, :tally) => :invoice_to_tally
+    (:invoice, :new_note) => :invoice_to_new
+    (:packing_list, :old_note) => :packing_to_old
+    (:packing_list, :tally) => :packing_to_tally
+    (:packing_list, :new_note) => :packing_to_new
+    (:old_note, :tally) => :old_to_tally_total
+    (:old_note, :new_note) => :old_to_new
+    else => :tally_to_new_total
+  }
+}
+
+spec fn is_of_totals(comparison: Comparison) -> Bool {
+  comparison.part == :line and comparison.wagon is none
+}
+
+spec fn subject_for(cargo: Cargo, comparison: Comparison, wagon: Text) -> Subject {
+  Subject { comparison, invoice: cargo.invoice, item: cargo.item, wagon, seal: "" }
+}
+
+spec fn is_mentioned(rows: [Row], cargo: Cargo, kind: Kind) -> Bool {
+  any row in rows { is_line_of(row, cargo, kind) }
+}
+
+proof fn side_is_total(rows: [Row], cargo: Cargo, comparison: Comparison, side: Side) {
+  require is_of_totals(comparison)
+
+  spec subject = subject_for(cargo, comparison, "")
+  spec kind = if side == :earlier { comparison.earlier } else { comparison.later }
+  claim packages_on(rows, subject, side) == packages_of(rows, cargo, kind)
+  claim grams_on(rows, subject, side) == grams_of(rows, cargo, kind)
+  claim (rows_on(rows, subject, side) > 0) == is_mentioned(rows, cargo, kind)
+  claim is_mentioned(rows, cargo, kind)
+    or (packages_of(rows, cargo, kind) == 0 and grams_of(rows, cargo, kind) == 0)
+
+  prove every row in rows { is_on(row, subject, side) == is_line_of(row, cargo, kind) }
+  totals_of_side(rows, subject, side)
+}
+
+// A line on one side of a full comparison is linked to one on the other.
+proof fn is_linked(rows: [Row], tolerance: Int, cargo: Cargo, comparison: Comparison) {
+  require has_no_gap(rows, tolerance), comparison.is_full, comparison.part == :line
+  claim is_mentioned(rows, cargo, comparison.earlier) == is_mentioned(rows, cargo, comparison.later)
+
+  prove every row in rows {
+    if is_line_of(row, cargo, comparison.earlier) or is_line_of(row, cargo, comparison.later) {
+      is_mentioned(rows, cargo, comparison.earlier) and is_mentioned(rows, cargo, comparison.later)
+    }
+  } by {
+    subject = match comparison {
+      :old_to_tally => subject_for(cargo, comparison, row.old_wagon)
+      :tally_to_new => subject_for(cargo, comparison, row.new_wagon)
+      else => subject_for(cargo, comparison, "")
+    }
+
+    prove is_on(row, subject, :earlier) or is_on(row, subject, :later)
+    prove gap_in(rows, subject, :unlinked, tolerance) <= 0
+    totals_of_side(rows, subject, :earlier)
+    totals_of_side(rows, subject, :later)
+    prove rows_on(rows, subject, :earlier) > 0 and rows_on(rows, subject, :later) > 0
+  }
+}
+
+proof fn counts_agree(rows: [Row], tolerance: Int, cargo: Cargo, comparison: Comparison) {
+  require has_no_gap(rows, tolerance), comparison.is_full, is_of_totals(comparison)
+  claim packages_of(rows, cargo, comparison.earlier) == packages_of(rows, cargo, comparison.later)
+
+  side_is_total(rows, cargo, comparison, :earlier)
+  side_is_total(rows, cargo, comparison, :later)
+  is_linked(rows, tolerance, cargo, comparison)
+  prove gap_in(rows, subject_for(cargo, comparison, ""), :packages, tolerance) <= 0
+}
+
+proof fn weights_agree(rows: [Row], tolerance: Int, cargo: Cargo, comparison: Comparison) {
+  require tolerance >= 0, has_no_gap(rows, tolerance), is_of_totals(comparison)
+  claim -tolerance
+    <= grams_of(rows, cargo, comparison.earlier) - grams_of(rows, cargo, comparison.later)
+    <= tolerance
+
+  side_is_total(rows, cargo, comparison, :earlier)
+  side_is_total(rows, cargo, comparison, :later)
+  prove is_mentioned(rows, cargo, comparison.earlier)
+      == is_mentioned(rows, cargo, comparison.later) by {
+    is_linked(rows, tolerance, cargo, :invoice_to_packing)
+    is_linked(rows, tolerance, cargo, :packing_to_old)
+    is_linked(rows, tolerance, cargo, :old_to_tally)
+    is_linked(rows, tolerance, cargo, :old_to_new)
+  }
+
+  prove gap_in(rows, subject_for(cargo, comparison, ""), :weight, tolerance) <= 0
+}
+
+// The tallies' counts are only compared wagon by wagon, so this adds those up.
+proof fn tally_count_agrees(rows: [Row], tolerance: Int, cargo: Cargo) {
+  require has_no_gap(rows, tolerance)
+  claim packages_of(rows, cargo, :tally) == packages_of(rows, cargo, :old_note)
+
+  wagons = rows.map(row => row.old_wagon)
+  prove every row in rows { wagons.has(row.old_wagon) }
+  wagons_agree(rows, tolerance, cargo, wagons)
+  prove packages_from(rows, cargo, :tally, wagons) == packages_of(rows, cargo, :tally)
+  prove packages_from(rows, cargo, :old_note, wagons) == packages_of(rows, cargo, :old_note)
+}
+
+spec fn packages_from(rows: [Row], cargo: Cargo, kind: Kind, wagons: [Text]) -> Int {
+  rows.sum(row => if is_line_of(row, cargo, kind) and wagons.has(row.old_wagon) {
+    row.packages
+  } else {
+    0
+  })
+}
+
+proof fn wagons_agree(rows: [Row], tolerance: Int, cargo: Cargo, wagons: [Text]) {
+  require has_no_gap(rows, tolerance)
+  claim packages_from(rows, cargo, :tally, wagons) == packages_from(rows, cargo, :old_note, wagons)
+
+  if wagons.size == 0 { return }
+  rest = wagons[1..]
+  wagons_agree(rows, tolerance, cargo, rest)
+  subject = subject_for(cargo, :old_to_tally, wagons[0])
+  prove packages_on(rows, subject, :earlier) == packages_on(rows, subject, :later) by {
+    totals_of_side(rows, subject, :earlier)
+    totals_of_side(rows, subject, :later)
+    prove gap_in(rows, subject, :unlinked, tolerance) <= 0
+    prove gap_in(rows, subject, :packages, tolerance) <= 0
+  }
+
+  one_more_wagon(rows, cargo, wagons, :earlier)
+  one_more_wagon(rows, cargo, wagons, :later)
+}
+
+proof fn one_more_wagon(rows: [Row], cargo: Cargo, wagons: [Text], side: Side) {
+  require wagons.size > 0
+
+  spec kind = if side == :earlier { Kind.old_note } else { Kind.tally }
+  spec first = packages_on(rows, subject_for(cargo, :old_to_tally, wagons[0]), side)
+  claim packages_from(rows, cargo, kind, wagons)
+    == packages_from(rows, cargo, kind, wagons[1..])
+      + (if wagons[1..].has(wagons[0]) { 0 } else { first })
+
+  prove every row in rows {
+    wagons.has(row.old_wagon) == (row.old_wagon == wagons[0] or wagons[1..].has(row.old_wagon))
+  }
+}
