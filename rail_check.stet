@@ -3,7 +3,7 @@
 import ./src/agreement { is_all_there, is_each_wagon_right, nothing_slips_through }
 import ./src/comparisons { Problem, Subject }
 import ./src/corrections { Correction, is_safe, suggest }
-import ./src/discrepancies { Discrepancy, with_evidence }
+import ./src/discrepancies { Discrepancy, has_true_evidence, with_evidence }
 import ./src/ledger { Ledger, Mismatch }
 import ./src/papers { Amount, Papers, Refusal }
 import ./src/rows { Row, read_rows }
@@ -31,6 +31,8 @@ fn report_on(rows: [Row], tolerance: Amount) -> Report {
     is_reported(result, subject, problem) == (gap_in(rows, subject, problem, tolerance) > 0)
   }
 
+  claim every found in result.discrepancies { has_true_evidence(found, rows) }
+
   // With no discrepancies, all five kinds of document agree on each cargo's count and weight, and
   // so do the notes and the tallies on what's in each wagon.
   claim if result.discrepancies.is_empty() { is_all_there(rows, tolerance) }
@@ -40,6 +42,7 @@ fn report_on(rows: [Row], tolerance: Amount) -> Report {
   // **Safe corrections.**
   spec reported =
     result.discrepancies.map(found => Mismatch { subject: found.subject, problem: found.problem })
+  claim reported.all_distinct(each => each)
   claim every correction in result.corrections { is_safe(correction, rows, reported, tolerance) }
 
   ledger = Ledger.of(rows)

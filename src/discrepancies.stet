@@ -1,9 +1,10 @@
 // Turns mismatches into discrepancies, which say where on the papers to look.
 
-import ./comparisons { Comparison, Problem, Subject, side_of, subject_of }
+import ./comparisons { Comparison, Problem, Side, Subject, side_of, subject_of }
 import ./ledger { Ledger, Mismatch }
 import ./papers { Place }
 import ./rows { Row }
+import ./rules { grams_on, is_on, packages_on, places_on }
 
 // What one side of a comparison says: its totals, and the lines or seals that make them up.
 pub data Evidence { packages: Int, grams: Int, places: List<Place> }
@@ -13,11 +14,26 @@ pub data Discrepancy { subject: Subject, problem: Problem, earlier: Evidence, la
 
 type Places { earlier: List<Place> = [], later: List<Place> = [] }
 
+// Whether each side has just the lines or seals that are about the subject, in order, and their
+// sums.
+pub spec fn has_true_evidence(found: Discrepancy, rows: [Row]) -> Bool {
+  is_true(found.earlier, rows, found.subject, :earlier)
+    and is_true(found.later, rows, found.subject, :later)
+}
+
+spec fn is_true(evidence: Evidence, rows: [Row], subject: Subject, side: Side) -> Bool {
+  evidence.packages == packages_on(rows, subject, side)
+    and evidence.grams == grams_on(rows, subject, side)
+    and evidence.places == places_on(rows, subject, side)
+}
+
 pub fn with_evidence(mismatches: [Mismatch], ledger: Ledger) -> List<Discrepancy> {
   claim result.size == mismatches.size
   claim every at, each in result {
     each.subject == mismatches[at].subject and each.problem == mismatches[at].problem
   }
+
+  claim every each in result { has_true_evidence(each, ledger.rows) }
 
   places = find_places(mismatches, ledger.rows)
   mismatches.map(mismatch => {
@@ -41,14 +57,52 @@ pub fn with_evidence(mismatches: [Mismatch], ledger: Ledger) -> List<Discrepancy
 }
 
 fn find_places(mismatches: [Mismatch], rows: [Row]) -> Map<Subject, Places> {
+  claim every each in mismatches { result.has(each.subject) }
+  claim has_places_of(result, rows)
+
   var places = Map.of(mismatches, mismatch => (mismatch.subject, Places {}))
-  for row in rows {
-    for comparison in Comparison.all {
-      side = side_of(row, comparison) else continue
-      edit found = places.get(subject_of(row, comparison)) else continue
-      if side == :earlier { found.earlier.push(row.place) } else { found.later.push(row.place) }
-    }
+  for at, row in rows {
+    invariant every each in mismatches { places.has(each.subject) }
+    invariant has_places_of(places, rows[..at])
+
+    add_place(edit places, row)
   }
 
   places
+}
+
+spec fn has_places_of(places: Map<Subject, Places>, rows: [Row]) -> Bool {
+  every subject, found in places {
+    found.earlier == places_on(rows, subject, :earlier)
+      and found.later == places_on(rows, subject, :later)
+  }
+}
+
+// Adds the row's place to each of these subjects that it's about.
+fn add_place(edit places: Map<Subject, Places>, row: Row) {
+  claim every subject: Subject {
+    is_added(places.get(subject), (old places).get(subject), row, subject)
+  }
+
+  for done, comparison in Comparison.all {
+    invariant every subject: Subject {
+      if Int(subject.comparison) < done {
+        is_added(places.get(subject), (old places).get(subject), row, subject)
+      } else {
+        places.get(subject) == (old places).get(subject)
+      }
+    }
+
+    side = side_of(row, comparison) else continue
+    edit found = places.get(subject_of(row, comparison)) else continue
+    if side == :earlier { found.earlier.push(row.place) } else { found.later.push(row.place) }
+  }
+}
+
+spec fn is_added(after: Places?, before: Places?, row: Row, subject: Subject) -> Bool {
+  was = before else return after is none
+  now = after else return false
+  now.earlier
+      == (if is_on(row, subject, :earlier) { was.earlier + [row.place] } else { was.earlier })
+    and now.later == (if is_on(row, subject, :later) { was.later + [row.place] } else { was.later })
 }

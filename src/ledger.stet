@@ -74,8 +74,11 @@ pub fn Ledger.mismatches(self, tolerance: Amount) -> List<Mismatch> {
     result.has(each) == (gap_in(@rows, each.subject, each.problem, tolerance) > 0)
   }
 
+  claim result.all_distinct(each => each)
+
   var found = List<Mismatch>()
   for subject, balance in @balances {
+    invariant found.all_distinct(each => each)
     invariant every each: Mismatch {
       found.has(each)
         == (not _rest.has(each.subject)
@@ -84,6 +87,7 @@ pub fn Ledger.mismatches(self, tolerance: Amount) -> List<Mismatch> {
 
     spec earlier = found
     for done, problem in Problem.all {
+      invariant found.all_distinct(each => each)
       invariant every each: Mismatch {
         is_new = each.subject == subject and Int(each.problem) < done
         found.has(each)

@@ -2,7 +2,7 @@
 // judges.
 
 import ./comparisons { Balance, Comparison, Problem, Side, Subject, Totals }
-import ./papers { Kind, Part, max_amount }
+import ./papers { Kind, Part, Place, max_amount }
 import ./rows { Row }
 
 // Whether a row is part of what one side says about a subject.
@@ -44,6 +44,10 @@ pub spec fn packages_on(rows: [Row], subject: Subject, side: Side) -> Int {
 
 pub spec fn grams_on(rows: [Row], subject: Subject, side: Side) -> Int {
   rows.sum(row => if is_on(row, subject, side) { row.grams } else { 0 })
+}
+
+pub spec fn places_on(rows: [Row], subject: Subject, side: Side) -> [Place] {
+  rows.filter(row => is_on(row, subject, side)).map(row => row.place)
 }
 
 spec fn side_adds_up(totals: Totals, rows: [Row], subject: Subject, side: Side) -> Bool {
