@@ -4,8 +4,10 @@ import ./src/agreement { is_all_there, is_each_wagon_right, nothing_slips_throug
 import ./src/comparisons { Problem, Subject }
 import ./src/corrections { Correction, is_safe, suggest }
 import ./src/discrepancies { Discrepancy, has_true_evidence, with_evidence }
+import ./src/entries { size_of }
 import ./src/ledger { Ledger, Mismatch }
-import ./src/papers { Amount, Papers, Refusal }
+import ./src/papers { Amount, Papers, Refusal, max_amount, max_rows }
+import ./src/reading { is_deserved, is_reading }
 import ./src/rows { Row, read_rows }
 import ./src/rules { gap_in }
 
@@ -21,30 +23,50 @@ pub data Report {
 // Compares the papers with each other. Two weights agree if they differ by at most
 // `tolerance_grams`. The report has its own copies of the texts, so it may outlive the papers.
 export fn reconcile(papers: Papers, tolerance_grams: Int) -> Report fails Refusal {
+  spec is_tolerable = 0 <= tolerance_grams <= max_amount
+  spec rows = read_rows(papers)
+  spec reported =
+    result.discrepancies.map(found => Mismatch { subject: found.subject, problem: found.problem })
+
+  // A call is refused just if it has a fault, and the refusal names one that it has.
+  claim if fails refusal {
+    if is_tolerable { is_deserved(refusal, papers) } else { refusal == :bad_tolerance }
+  }
+
+  claim if succeeds {
+    is_tolerable and size_of(papers) <= max_rows and is_reading(rows, papers)
+  }
+
+  // **Packages, Weights, Seals** and **No false alarm.** What's reported is just what disagrees.
+  claim if succeeds {
+    every subject: Subject, problem: Problem {
+      is_reported(result, subject, problem) == (gap_in(rows, subject, problem, tolerance_grams) > 0)
+    }
+  }
+
+  claim if succeeds { reported.all_distinct(each => each) }
+  claim if succeeds {
+    every found in result.discrepancies { has_true_evidence(found, rows) }
+  }
+
+  // With no discrepancies, all five kinds of document agree on each cargo's count and weight, and
+  // so do the notes and the tallies on what's in each wagon.
+  claim if succeeds and result.discrepancies.is_empty() {
+    is_all_there(rows, tolerance_grams)
+      and is_each_wagon_right(rows, tolerance_grams)
+      and result.corrections.is_empty()
+  }
+
+  // **Safe corrections.**
+  claim if succeeds {
+    every correction in result.corrections { is_safe(correction, rows, reported, tolerance_grams) }
+  }
+
   tolerance = Amount.of(tolerance_grams) else fail :bad_tolerance
   report_on(read_rows(papers), tolerance)
 }
 
 fn report_on(rows: [Row], tolerance: Amount) -> Report {
-  // **Packages, Weights, Seals** and **No false alarm.** What's reported is just what disagrees.
-  claim every subject: Subject, problem: Problem {
-    is_reported(result, subject, problem) == (gap_in(rows, subject, problem, tolerance) > 0)
-  }
-
-  claim every found in result.discrepancies { has_true_evidence(found, rows) }
-
-  // With no discrepancies, all five kinds of document agree on each cargo's count and weight, and
-  // so do the notes and the tallies on what's in each wagon.
-  claim if result.discrepancies.is_empty() { is_all_there(rows, tolerance) }
-  claim if result.discrepancies.is_empty() { is_each_wagon_right(rows, tolerance) }
-  claim if result.discrepancies.is_empty() { result.corrections.is_empty() }
-
-  // **Safe corrections.**
-  spec reported =
-    result.discrepancies.map(found => Mismatch { subject: found.subject, problem: found.problem })
-  claim reported.all_distinct(each => each)
-  claim every correction in result.corrections { is_safe(correction, rows, reported, tolerance) }
-
   ledger = Ledger.of(rows)
   mismatches = ledger.mismatches(tolerance)
   proof if mismatches.is_empty() {

@@ -1,7 +1,11 @@
 // Reads the five kinds of document into rows of one shape, and refuses values that make no sense.
 
-import ./papers { Amount, Entry, Field, ItemLine, Kind, Papers, Part, Place, Refusal, Tally }
-import ./papers { WagonNote, max_rows }
+part proofs/rows
+
+import ./entries { documents_of, has_place, size_of, size_of_document, size_of_first }
+import ./papers { Amount, Entry, Field, ItemLine, Kind, Papers, Part, Place, Refusal, max_rows }
+import ./reading { has_row_at, is_before, is_deserved, is_in_order, is_read_from, is_reading }
+import ./reading { names_bad_entry }
 
 // A line or a seal, together with what its document's heading says. A field that it doesn't have
 // is empty or 0.
@@ -66,50 +70,125 @@ pub fn Row.with_text(self, reference: Reference, text: Str) -> Row {
 }
 
 // Returns a row for each line and seal. The rows of one document are next to each other.
-pub fn read_rows(papers: Papers) -> List<Row> {
+pub fn read_rows(papers: Papers) -> List<Row> fails Refusal {
+  claim if succeeds {
+    is_reading(result, papers) and result.size == size_of(papers) and result.size <= max_rows
+  }
+
+  claim if fails refusal { is_deserved(refusal, papers) }
+
   var rows = List<Row>()
-  for document, invoice in papers.invoices {
-    add_items(edit rows, :invoice, document, invoice.number, invoice.lines)
-  }
-
-  for document, list in papers.packing_lists {
-    add_items(edit rows, :packing_list, document, list.invoice, list.lines)
-  }
-
-  for document, note in papers.old_notes { add_note(edit rows, :old_note, document, note) }
-  for document, tally in papers.tallies { add_tally(edit rows, document, tally) }
-  for document, note in papers.new_notes { add_note(edit rows, :new_note, document, note) }
+  add_documents(edit rows, papers, :invoice, papers.invoices.size)
+  add_documents(edit rows, papers, :packing_list, papers.packing_lists.size)
+  add_documents(edit rows, papers, :old_note, papers.old_notes.size)
+  add_documents(edit rows, papers, :tally, papers.tallies.size)
+  add_documents(edit rows, papers, :new_note, papers.new_notes.size)
   rows
 }
 
-fn add_items(edit rows: List<Row>, kind: Kind, document: Size, invoice: Str, lines: [ItemLine]) {
-  for index, line in lines {
-    place = Place { kind, document, part: :line, index }
-    add_line(edit rows, Row { place, invoice, item: line.item }, line.packages, line.grams)
+fn add_documents(edit rows: List<Row>, papers: Papers, kind: Kind, count: Size) {
+  proved require count == documents_of(papers, kind), is_read_up_to(rows, papers, top_of(kind, 0))
+  spec total = old rows.size + size_of_first(papers, kind, count)
+  claim if succeeds { is_read_up_to(rows, papers, top_of(kind, count)) }
+  claim if succeeds { rows.size == total and total <= max(old rows.size, max_rows) }
+  claim if fails refusal { is_refused(refusal, papers, total) }
+
+  for document in 0..count {
+    invariant is_read_up_to(rows, papers, top_of(kind, document))
+    invariant rows.size == old rows.size + size_of_first(papers, kind, document)
+    invariant rows.size <= max(old rows.size, max_rows)
+
+    proof sizes_grow(papers, kind, document + 1, count)
+    match kind {
+      :invoice | :packing_list => add_items(edit rows, papers, kind, document)
+      :old_note | :new_note => add_note(edit rows, papers, kind, document)
+      :tally => add_tally(edit rows, papers, document)
+    }
   }
 }
 
-fn add_note(edit rows: List<Row>, kind: Kind, document: Size, note: WagonNote) {
+fn add_items(edit rows: List<Row>, papers: Papers, kind: Kind, document: Size) {
+  proved require kind is :invoice | :packing_list
+  proved require document < documents_of(papers, kind)
+  proved require is_read_up_to(rows, papers, top_of(kind, document))
+  claim if succeeds { is_added(rows, old rows, papers, kind, document) }
+  claim if fails refusal {
+    is_refused(refusal, papers, old rows.size + size_of_document(papers, kind, document))
+  }
+
+  is_invoice = kind == :invoice
+  invoice: Str = if is_invoice {
+    papers.invoices[document].number
+  } else {
+    papers.packing_lists[document].invoice
+  }
+
+  lines: [ItemLine] = if is_invoice {
+    papers.invoices[document].lines
+  } else {
+    papers.packing_lists[document].lines
+  }
+
+  for index, line in lines {
+    invariant is_read_up_to(rows, papers, Place { kind, document, part: :line, index })
+
+    place = Place { kind, document, part: :line, index }
+    add_line(edit rows, Row { place, invoice, item: line.item }, line.packages, line.grams)
+    proof read_one(rows, papers, place)
+  }
+}
+
+fn add_note(edit rows: List<Row>, papers: Papers, kind: Kind, document: Size) {
+  proved require kind is :old_note | :new_note
+  proved require document < documents_of(papers, kind)
+  proved require is_read_up_to(rows, papers, top_of(kind, document))
+  claim if succeeds { is_added(rows, old rows, papers, kind, document) }
+  claim if fails refusal {
+    is_refused(refusal, papers, old rows.size + size_of_document(papers, kind, document))
+  }
+
   is_old = kind == :old_note
+  note = if is_old { papers.old_notes[document] } else { papers.new_notes[document] }
   old_wagon: Str = if is_old { note.wagon } else { "" }
   new_wagon: Str = if is_old { "" } else { note.wagon }
 
   for index, line in note.lines {
+    invariant rows.size == old rows.size + index
+    invariant is_read_up_to(rows, papers, Place { kind, document, part: :line, index })
+
     place = Place { kind, document, part: :line, index }
     row = Row { place, invoice: line.invoice, item: line.item, old_wagon, new_wagon }
     add_line(edit rows, row, line.packages, line.grams)
+    proof read_one(rows, papers, place)
   }
 
+  part: Part = if is_old { :old_seal } else { :new_seal }
   for index, seal in note.seals {
-    place = Place { kind, document, part: if is_old { :old_seal } else { :new_seal }, index }
+    invariant rows.size == old rows.size + note.lines.size + index
+    invariant is_read_up_to(rows, papers, Place { kind, document, part, index })
+
+    place = Place { kind, document, part, index }
     add_row(edit rows, Row { place, old_wagon, new_wagon, seal })
+    proof read_one(rows, papers, place)
   }
 }
 
-fn add_tally(edit rows: List<Row>, document: Size, tally: Tally) {
+fn add_tally(edit rows: List<Row>, papers: Papers, document: Size) {
+  proved require document < documents_of(papers, :tally)
+  proved require is_read_up_to(rows, papers, top_of(:tally, document))
+  claim if succeeds { is_added(rows, old rows, papers, :tally, document) }
+  claim if fails refusal {
+    is_refused(refusal, papers, old rows.size + size_of_document(papers, :tally, document))
+  }
+
+  tally = papers.tallies[document]
   for index, line in tally.lines {
+    invariant rows.size == old rows.size + index
+    invariant is_read_up_to(rows, papers, Place { kind: :tally, document, part: :line, index })
+
+    place = Place { kind: :tally, document, part: :line, index }
     row = Row {
-      place: Place { kind: :tally, document, part: :line, index },
+      place,
       invoice: line.invoice,
       item: line.item,
       old_wagon: line.old_wagon,
@@ -117,16 +196,25 @@ fn add_tally(edit rows: List<Row>, document: Size, tally: Tally) {
     }
 
     add_line(edit rows, row, line.packages, line.grams)
+    proof read_one(rows, papers, place)
   }
 
   for index, removed in tally.old_seals {
+    invariant rows.size == old rows.size + tally.lines.size + index
+    invariant is_read_up_to(rows, papers, Place { kind: :tally, document, part: :old_seal, index })
+
     place = Place { kind: :tally, document, part: :old_seal, index }
     add_row(edit rows, Row { place, old_wagon: removed.wagon, seal: removed.seal })
+    proof read_one(rows, papers, place)
   }
 
   for index, applied in tally.new_seals {
+    invariant rows.size == old rows.size + tally.lines.size + tally.old_seals.size + index
+    invariant is_read_up_to(rows, papers, Place { kind: :tally, document, part: :new_seal, index })
+
     place = Place { kind: :tally, document, part: :new_seal, index }
     add_row(edit rows, Row { place, new_wagon: applied.wagon, seal: applied.seal })
+    proof read_one(rows, papers, place)
   }
 }
 
