@@ -1,6 +1,6 @@
 // Searches for mistyped counts and weights.
 
-import ./comparisons { Comparison, Totals, side_of, subject_of }
+import ./comparisons { Comparison, side_of, subject_of }
 import ./ledger { Ledger, Mismatch }
 import ./papers { Amount, max_amount }
 import ./proposals { NumberChange, Proposal }
@@ -16,14 +16,11 @@ pub fn propose_numbers(
   var proposals = List<Proposal>()
   for at, row in ledger.rows {
     if row.place.part != :line or not suspects.has((row.invoice, row.item)) { continue }
-    shortfalls = shortfalls_of(row, ledger)
-    counts = shortfalls.map(shortfall => row.packages + shortfall.packages)
-    for change in changes_toward(counts, row.packages, 0) {
+    for change in changes_toward(targets_of(row, :packages, ledger), row.packages, 0) {
       proposals.push(Proposal { start: at, end: at + 1, retyping: :packages(change) })
     }
 
-    weights = shortfalls.map(shortfall => row.grams + shortfall.grams)
-    for change in changes_toward(weights, row.grams, tolerance) {
+    for change in changes_toward(targets_of(row, :grams, ledger), row.grams, tolerance) {
       proposals.push(Proposal { start: at, end: at + 1, retyping: :grams(change) })
     }
   }
@@ -31,15 +28,23 @@ pub fn propose_numbers(
   proposals
 }
 
-// Returns what the row's side is short of the other, in each comparison that links it to something.
-fn shortfalls_of(row: Row, ledger: Ledger) -> List<Totals> {
-  Comparison.all.filter_map(comparison => {
-    side = try side_of(row, comparison)
-    balance = ledger.balance(subject_of(row, comparison))
-    own = if side == :earlier { balance.earlier } else { balance.later }
-    other = if side == :earlier { balance.later } else { balance.earlier }
-    if other.rows > 0 { other.minus(own) } else { none }
-  })
+type Measure = packages | grams
+
+// For each comparison of the row's count or weight, returns the value that would make it exact.
+fn targets_of(row: Row, measure: Measure, ledger: Ledger) -> List<Int> {
+  Comparison.all.filter_map(comparison => target_in(comparison, row, measure, ledger))
+}
+
+fn target_in(comparison: Comparison, row: Row, measure: Measure, ledger: Ledger) -> Int? {
+  if measure == :packages and not comparison.is_full { return none }
+  side = try side_of(row, comparison)
+  balance = ledger.balance(subject_of(row, comparison))
+  own = if side == :earlier { balance.earlier } else { balance.later }
+  other = if side == :earlier { balance.later } else { balance.earlier }
+  if other.rows == 0 { return none }
+
+  shortfall = other.minus(own)
+  if measure == :packages { row.packages + shortfall.packages } else { row.grams + shortfall.grams }
 }
 
 // The numbers from low to high, including both. It's empty if low is the greater.

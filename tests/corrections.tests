@@ -90,6 +90,14 @@ test "of two typos in one cargo, one that would widen the total waits for the ot
   expect suggested(papers) == ["new_note 1 line 0 packages = 70 (3)"]
 }
 
+test "a total that's only weighed doesn't hold back the correction of a count" {
+  var papers = transfer()
+  papers.tallies[0].lines[0].packages += 1
+  papers.tallies[0].lines[2].packages -= 1
+  expect suggested(papers)
+    == ["tally 0 line 0 packages = 60 (2)", "tally 0 line 2 packages = 30 (2)"]
+}
+
 test "no weight is suggested that would itself be refused" {
   var papers = transfer()
   papers.old_notes[0].lines[0].grams = max_amount
