@@ -129,13 +129,16 @@ fn finding(subject: Subject, problem: Problem, earlier: Int, later: Int) -> Find
 // A new value for an entry, and the positions of the findings that it clears.
 pub data Fix { entry: Entry, value: Value, clears: List<Size> }
 
-// Tries each of the numbers or texts in every entry, and returns the fixes that are a best
-// explanation of some finding.
-pub fn best_fixes(papers: Papers, tolerance: Int, numbers: [Value], texts: [Value]) -> List<Fix> {
+// Tries these values in every entry, and returns the fixes that best explain some finding.
+pub fn best_fixes(
+  papers: Papers,
+  tolerance: Int,
+  values_for: fn(Entry) -> List<Value>,
+) -> List<Fix> {
   before = findings(papers, tolerance)
   var fixes = List<Fix>()
   for entry in entries(papers) {
-    for value in if entry.field is :packages | :grams { numbers } else { texts } {
+    for value in values_for(entry) {
       after = findings(retyped(papers, entry, value), tolerance)
       if not after.all(now => before.any(was => is_same_finding(was, now) and now.gap <= was.gap)) {
         continue

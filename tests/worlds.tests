@@ -1,5 +1,5 @@
-// Makes small transfers at random. They use few names and small numbers, so that loads often meet
-// in a wagon, and explanations often tie.
+// Makes transfers at random. They use few names, so that loads often meet in a wagon, and
+// explanations often tie.
 
 import random { Rng }
 import /src/papers { Field, Invoice, ItemLine, NoteLine, PackingList, Papers, Tally, TallyLine }
@@ -10,17 +10,23 @@ import ./typing { Value, entries, retype }
 // Every text is one of these, whatever its field. Only a typo brings in the last.
 pub const names: List<Text> = ["a", "b", "c", "x"]
 
+// The most moves in a transfer, and a limit on the weight of each.
+pub table Scale | moves: Int | grams: Int {
+  small         | 4          | 5
+  large         | 12         | 50_000_000_000
+}
+
 // Returns papers that agree exactly, because they're all written from one list of moves.
-pub fn honest_papers(edit rng: Rng) -> Papers {
+pub fn honest_papers(edit rng: Rng, scale: Scale) -> Papers {
   var papers = no_papers(), tally = Tally { lines: [], old_seals: [], new_seals: [] }
-  for _ in 0..=rng.below(4) {
+  for _ in 0..=rng.below(scale.moves) {
     tally.lines.push(TallyLine {
       invoice: names[rng.below(2)],
       item: names[rng.below(2)],
       old_wagon: names[rng.below(2)],
       new_wagon: names[rng.below(3)],
       packages: rng.below(3),
-      grams: rng.below(5),
+      grams: rng.below(scale.grams),
     })
   }
 
@@ -82,21 +88,21 @@ fn add_note(
   notes.push(WagonNote { wagon, lines: note_lines(moves, edit rng), seals })
 }
 
-pub fn any_value(field: Field, edit rng: Rng) -> Value {
+fn any_value(field: Field, edit rng: Rng, scale: Scale) -> Value {
   match field {
     :packages => :number(rng.below(5))
-    :grams => :number(rng.below(10))
+    :grams => :number(rng.below(2 * scale.grams))
     else => :text(names[rng.below(names.size)])
   }
 }
 
 // Returns papers with up to five typos, and at times a missing note.
-pub fn spoiled_papers(edit rng: Rng) -> Papers {
-  var papers = honest_papers(edit rng)
+pub fn spoiled_papers(edit rng: Rng, scale: Scale) -> Papers {
+  var papers = honest_papers(edit rng, scale)
   all = entries(papers)
   for _ in 0..rng.below(6) {
     at = all[rng.below(all.size)]
-    _ = retype(edit papers, at, any_value(at.field, edit rng))
+    _ = retype(edit papers, at, any_value(at.field, edit rng, scale))
   }
 
   if rng.below(10) == 0 { _ = papers.new_notes.pop() }
