@@ -4,10 +4,11 @@ import ./src/agreement { is_all_there, is_each_wagon_right, nothing_slips_throug
 import ./src/comparisons { Problem, Subject }
 import ./src/corrections { Correction, is_safe, suggest }
 import ./src/discrepancies { Discrepancy, has_true_evidence, with_evidence }
-import ./src/entries { size_of }
+import ./src/entries { size_of, value_at }
 import ./src/ledger { Ledger, Mismatch }
 import ./src/papers { Amount, Papers, Refusal, max_amount, max_rows }
-import ./src/reading { is_deserved, is_reading }
+import ./src/proposals { old_value }
+import ./src/reading { is_deserved, is_reading, is_well_formed, reading_is_well_formed }
 import ./src/rows { Row, read_rows }
 import ./src/rules { gap_in }
 
@@ -62,11 +63,21 @@ export fn reconcile(papers: Papers, tolerance_grams: Int) -> Report fails Refusa
     every correction in result.corrections { is_safe(correction, rows, reported, tolerance_grams) }
   }
 
+  claim if succeeds {
+    every each in result.corrections {
+      value_at(papers, each.entry) == some(old_value(each.change))
+    }
+  }
+
   tolerance = Amount.of(tolerance_grams) else fail :bad_tolerance
-  report_on(read_rows(papers), tolerance)
+  reading = read_rows(papers)
+  proof reading_is_well_formed(reading, papers)
+  report_on(reading, tolerance)
 }
 
 fn report_on(rows: [Row], tolerance: Amount) -> Report {
+  proved require is_well_formed(rows)
+
   ledger = Ledger.of(rows)
   mismatches = ledger.mismatches(tolerance)
   proof if mismatches.is_empty() {

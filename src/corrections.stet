@@ -1,18 +1,23 @@
 // Tries each proposed correction, and keeps the best explanations.
 
-import ./ledger { Ledger, Mismatch }
+part proofs/corrections
+
+import ./fixes { Fix, clears, explained_by, feeds, fixed, fixed_row, holds }
+import ./ledger { Ledger, Mismatch, are_mismatches_of }
 import ./numbers { propose_numbers }
 import ./papers { Amount, Entry }
-import ./proposals { Change, Proposal }
+import ./proposals { Change, Proposal, is_of_entry, new_value, old_value, proposed }
+import ./reading { is_well_formed }
 import ./references { propose_references }
 import ./rows { Row }
-import ./trial { cleared_by, is_cleared, is_harmless, replaced }
+import ./trial { cleared_by, is_harmless, replaced }
 
 // A new value for one entry. Made by itself, it clears the discrepancies at the positions in
 // `explains`, which are in rising order, and it creates and widens none.
 pub data Correction { entry: Entry, change: Change, explains: List<Size> }
 
 pub fn suggest(ledger: Ledger, mismatches: [Mismatch], tolerance: Amount) -> List<Correction> {
+  proved require is_well_formed(ledger.rows), are_mismatches_of(mismatches, ledger.rows, tolerance)
   claim if mismatches.is_empty() { result.is_empty() }
   claim every correction in result { is_safe(correction, ledger.rows, mismatches, tolerance) }
 
@@ -24,24 +29,16 @@ pub fn suggest(ledger: Ledger, mismatches: [Mismatch], tolerance: Amount) -> Lis
   for proposal in proposals {
     invariant every each in corrections { is_safe(each, ledger.rows, mismatches, tolerance) }
 
-    removed = ledger.rows[proposal.start..proposal.end]
-    added = removed.map(row => proposal.retyping.applied_to(row))
-    cleared = cleared_by(ledger, proposal.start, proposal.end, added, tolerance) else continue
-    correction = Correction {
-      entry: proposal.retyping.entry_in(removed[0]),
-      change: proposal.retyping.change(),
-      explains: look_up(cleared, positions),
-    }
-
-    prove is_safe_as(correction, proposal, ledger.rows, mismatches, tolerance)
+    correction =
+      try_out(proposal, ledger, positions, proof_only(mismatches), tolerance) else continue
     corrections.push(correction)
   }
 
   best_of(corrections)
 }
 
-// Whether the correction stands for a retyping of some rows that makes nothing worse, and that
-// clears all that the correction says it explains.
+// Whether the correction quotes its entry, and typing the new value there makes nothing worse and
+// clears just what the correction says it explains.
 pub spec fn is_safe(
   correction: Correction,
   rows: [Row],
@@ -49,42 +46,77 @@ pub spec fn is_safe(
   tolerance: Int,
 ) -> Bool {
   opaque
-  any proposal: Proposal {
-    is_safe_as(correction, proposal, rows, mismatches, tolerance)
+  holds(rows, correction.entry, old_value(correction.change))
+    and is_harmless(rows, fixed(rows, suggested(correction)), tolerance)
+    and correction.explains == explained_by(suggested(correction), rows, mismatches, tolerance)
+}
+
+spec fn suggested(correction: Correction) -> Fix {
+  Fix { entry: correction.entry, value: new_value(correction.change) }
+}
+
+// Returns the proposal as a correction, or none if it would make anything worse.
+fn try_out(
+  proposal: Proposal,
+  ledger: Ledger,
+  positions: Positions,
+  mismatches: ProofOnly<[Mismatch]>,
+  tolerance: Amount,
+) -> Correction? {
+  spec rows = ledger.rows
+  spec fix = proposed(proposal, rows)
+  proved require is_of_entry(proposal, rows)
+  proved require are_mismatches_of(mismatches, rows, tolerance),
+    are_positions_of(positions, mismatches)
+  claim (result is not none) == is_harmless(rows, fixed(rows, fix), tolerance)
+  claim if result is some(correction) { is_safe(correction, rows, mismatches, tolerance) }
+
+  removed = ledger.rows[proposal.start..proposal.end]
+  added = removed.map(row => proposal.retyping.applied_to(row))
+  proof trial_is_of_fix(proposal, rows, added)
+  cleared = try cleared_by(ledger, proposal.start, proposal.end, added, tolerance)
+  prove every each: Mismatch { cleared.has(each) == clears(fix, each, rows, tolerance) }
+
+  explains = look_up(cleared, positions, mismatches)
+  proof explains_what_it_clears(fix, rows, mismatches, tolerance)
+  proof rising_lists_are_equal(explains, explained_by(fix, rows, mismatches, tolerance))
+  prove feeds(fix.entry, rows[proposal.start])
+  Correction {
+    entry: proposal.retyping.entry_in(removed[0]),
+    change: proposal.retyping.change(),
+    explains,
   }
 }
 
-spec fn is_safe_as(
-  correction: Correction,
-  proposal: Proposal,
-  rows: [Row],
-  mismatches: [Mismatch],
-  tolerance: Int,
-) -> Bool {
-  if not proposal.start < proposal.end <= rows.size { return false }
-  added = rows[proposal.start..proposal.end].map(row => proposal.retyping.applied_to(row))
-  corrected = replaced(rows, proposal.start, proposal.end, added)
+type Positions = Map<Mismatch, Size>
 
-  correction.entry == proposal.retyping.entry_in(rows[proposal.start])
-    and correction.change == proposal.retyping.change()
-    and is_harmless(rows, corrected, tolerance)
-    and every at in correction.explains {
-      at < mismatches.size and is_cleared(mismatches[at], rows, corrected, tolerance)
-    }
-}
+fn positions_of(mismatches: [Mismatch]) -> Positions {
+  proved require mismatches.all_distinct(each => each)
+  claim are_positions_of(result, mismatches)
 
-fn positions_of(mismatches: [Mismatch]) -> Map<Mismatch, Size> {
-  claim every mismatch, at in result { at < mismatches.size and mismatches[at] == mismatch }
-
-  var positions = Map<Mismatch, Size>()
+  var positions: Positions = Map()
   for at, mismatch in mismatches { positions[mismatch] = at }
   positions
 }
 
+spec fn are_positions_of(positions: Positions, mismatches: [Mismatch]) -> Bool {
+  every at, each in mismatches { positions.get(each) is some(found) and found == at }
+}
+
 // Returns the positions of these mismatches, in rising order.
-fn look_up(cleared: [Mismatch], positions: Map<Mismatch, Size>) -> List<Size> {
-  claim every at in result {
-    any mismatch in cleared { positions.get(mismatch) == some(at) }
+fn look_up(
+  cleared: [Mismatch],
+  positions: Positions,
+  mismatches: ProofOnly<[Mismatch]>,
+) -> List<Size> {
+  proved require are_positions_of(positions, mismatches), cleared.all_distinct(each => each)
+  proved require every each in cleared { mismatches.has(each) }
+  claim is_rising(result)
+  claim every at in result { at < mismatches.size and cleared.has(mismatches[at]) }
+  claim every at in 0..mismatches.size {
+    if cleared.has(mismatches[at]) {
+      any found in result { found == at }
+    }
   }
 
   cleared.map(mismatch => positions.get(mismatch) else panic("each mismatch was reported")).sorted()

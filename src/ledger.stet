@@ -70,11 +70,7 @@ pub fn Ledger.balance(self, subject: Subject) -> Balance { balance_in(@balances,
 
 // Returns the mismatches by comparison, and then in the order that the papers first mention them.
 pub fn Ledger.mismatches(self, tolerance: Amount) -> List<Mismatch> {
-  claim every each: Mismatch {
-    result.has(each) == (gap_in(@rows, each.subject, each.problem, tolerance) > 0)
-  }
-
-  claim result.all_distinct(each => each)
+  claim are_mismatches_of(result, @rows, tolerance)
 
   var found = List<Mismatch>()
   for subject, balance in @balances {
@@ -101,4 +97,11 @@ pub fn Ledger.mismatches(self, tolerance: Amount) -> List<Mismatch> {
   }
 
   found
+}
+
+// Whether the list has each way in which the rows disagree, once, and nothing else.
+pub spec fn are_mismatches_of(found: [Mismatch], rows: [Row], tolerance: Int) -> Bool {
+  found.all_distinct(each => each) and every each: Mismatch {
+    found.has(each) == (gap_in(rows, each.subject, each.problem, tolerance) > 0)
+  }
 }

@@ -1,9 +1,12 @@
 // Searches for mistyped counts and weights.
 
+part proofs/numbers
+
 import ./comparisons { Comparison, side_of, subject_of }
 import ./ledger { Ledger, Mismatch }
-import ./papers { Amount, max_amount }
-import ./proposals { NumberChange, Proposal }
+import ./papers { Amount, Entry, Field, max_amount }
+import ./proposals { NumberChange, Proposal, is_of_entry, is_run_of }
+import ./reading { is_well_formed }
 import ./rows { Row }
 
 pub fn propose_numbers(
@@ -11,11 +14,18 @@ pub fn propose_numbers(
   mismatches: [Mismatch],
   tolerance: Amount,
 ) -> List<Proposal> {
+  proved require is_well_formed(ledger.rows)
+  claim every each in result { is_of_entry(each, ledger.rows) }
+
   // A number can only clear a mismatch of its own cargo.
   suspects = Set.of(mismatches.map(each => (each.subject.invoice, each.subject.item)))
   var proposals = List<Proposal>()
   for at, row in ledger.rows {
+    invariant every each in proposals { is_of_entry(each, ledger.rows) }
+
     if row.place.part != :line or not suspects.has((row.invoice, row.item)) { continue }
+    proof feeds_one_row(ledger.rows, at, :packages)
+    proof feeds_one_row(ledger.rows, at, :grams)
     for change in changes_toward(targets_of(row, :packages, ledger), row.packages, 0) {
       proposals.push(Proposal { start: at, end: at + 1, retyping: :packages(change) })
     }
@@ -61,6 +71,8 @@ fn Span.near(self, center: Int, reach: Int) -> Span {
 // missed targets that one value can meet, while it loses none and moves away from none that's
 // missed.
 fn changes_toward(targets: [Int], current: Amount, tolerance: Amount) -> List<NumberChange> {
+  claim every change in result { change.from == current }
+
   var safe = Span { low: 0, high: max_amount }
   for target in targets {
     safe = safe.near(target, max((target - current).abs(), tolerance))

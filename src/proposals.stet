@@ -1,6 +1,9 @@
 // A new value for one entry, which may or may not turn out to explain anything.
 
-import ./papers { Amount, Entry }
+import ./entries { Value }
+import ./fixes { Fix, feeds }
+import ./papers { Amount, Entry, Field }
+import ./reading { source_of, value_in }
 import ./rows { Reference, Row, entry_of }
 
 // A new count or weight. A weight only has to come within the tolerance, so any value from `lowest`
@@ -38,4 +41,56 @@ pub fn Retyping.change(self) -> Change {
     :packages(change) | :grams(change) => :number(change)
     :reference(_, change) => :text(change)
   }
+}
+
+pub spec fn old_value(change: Change) -> Value {
+  match change {
+    :number(number) => :number(number.from)
+    :text(text) => :text(text.from)
+  }
+}
+
+pub spec fn new_value(change: Change) -> Value {
+  match change {
+    :number(number) => :number(number.to)
+    :text(text) => :text(text.to)
+  }
+}
+
+// Whether the change offers this value.
+pub spec fn allows(change: Change, value: Value) -> Bool {
+  match change {
+    :number(range) => value is :number(number) and range.lowest <= number <= range.highest
+    :text(text) => value == :text(text.to)
+  }
+}
+
+pub spec fn field_of(retyping: Retyping) -> Field {
+  match retyping {
+    :packages(_) => :packages
+    :grams(_) => :grams
+    :reference(reference, _) => reference.field
+  }
+}
+
+pub spec fn proposed(proposal: Proposal, rows: [Row]) -> Fix {
+  require proposal.start < rows.size
+
+  Fix {
+    entry: source_of(rows[proposal.start].place, field_of(proposal.retyping)),
+    value: new_value(proposal.retyping.change()),
+  }
+}
+
+// Whether the proposal's rows are just those that one entry feeds, and it quotes that entry.
+pub spec fn is_of_entry(proposal: Proposal, rows: [Row]) -> Bool {
+  if not proposal.start < proposal.end <= rows.size { return false }
+  entry = proposed(proposal, rows).entry
+  is_run_of(entry, rows, proposal.start, proposal.end)
+    and value_in(rows[proposal.start], entry.field) == old_value(proposal.retyping.change())
+}
+
+pub spec fn is_run_of(entry: Entry, rows: [Row], start: Int, end: Int) -> Bool {
+  opaque
+  every at in 0..rows.size { feeds(entry, rows[at]) == (start <= at < end) }
 }

@@ -12,6 +12,37 @@ pub spec fn is_reading(rows: [Row], papers: Papers) -> Bool {
   }
 }
 
+// What the searches rely on, and is true of any reading.
+pub spec fn is_well_formed(rows: [Row]) -> Bool {
+  opaque
+  is_in_order(rows)
+    and (every row in rows { is_tidy(row) and is_accepted(row) })
+    and every one in rows {
+      every other in rows { shares_entries(one, other) }
+    }
+}
+
+pub spec fn is_accepted(row: Row) -> Bool {
+  every field: Field {
+    if has_field(row.place, field) { is_valid(value_in(row, field), field) }
+  }
+}
+
+// Whether two rows have the same value wherever they take it from the same entry.
+pub spec fn shares_entries(one: Row, other: Row) -> Bool {
+  every field: Field {
+    is_shared = has_field(one.place, field)
+      and has_field(other.place, field)
+      and source_of(one.place, field) == source_of(other.place, field)
+    not is_shared or value_in(one, field) == value_in(other, field)
+  }
+}
+
+pub proof fn reading_is_well_formed(rows: [Row], papers: Papers) {
+  require is_reading(rows, papers)
+  claim is_well_formed(rows)
+}
+
 pub spec fn has_row_at(rows: [Row], place: Place) -> Bool {
   any row in rows { row.place == place }
 }

@@ -3,10 +3,14 @@
 // Retyping one of those moves its rows out of some subjects and into others. In a full comparison
 // they can only move to a subject that's already there, since a new one would be unlinked.
 
+part proofs/references
+
 import ./comparisons { Balance, Comparison, Subject, Totals, side_of, subject_of }
+import ./fixes { feeds }
 import ./ledger { Ledger, Mismatch }
-import ./papers { Amount }
-import ./proposals { Proposal, TextChange }
+import ./papers { Amount, Field }
+import ./proposals { Proposal, TextChange, is_of_entry, is_run_of }
+import ./reading { has_field, is_before, is_tidy, is_well_formed, source_of }
 import ./rows { Reference, Row, entry_of, has_reference }
 import ./trial { is_worse }
 
@@ -20,30 +24,46 @@ pub fn propose_references(
   mismatches: [Mismatch],
   tolerance: Amount,
 ) -> List<Proposal> {
+  proved require is_well_formed(ledger.rows)
+  claim every each in result { is_of_entry(each, ledger.rows) }
+
+  Reference.all.flat_map(reference => propose_texts(reference, ledger, mismatches, tolerance))
+}
+
+fn propose_texts(
+  reference: Reference,
+  ledger: Ledger,
+  mismatches: [Mismatch],
+  tolerance: Amount,
+) -> List<Proposal> {
+  proved require is_well_formed(ledger.rows)
+  claim every each in result { is_of_entry(each, ledger.rows) }
+
+  // To clear anything, either the old text or the new one has to be part of a mismatch.
+  suspects = Set.of(mismatches.filter_map(each => take_out(each.subject, reference)?.1))
+  all_neighbors = find_neighbors(ledger, reference, _ => true)
+  suspect_neighbors = find_neighbors(ledger, reference, text => suspects.has(text))
+
   rows = ledger.rows
-  var proposals = List<Proposal>()
-  for reference in Reference.all {
-    // To clear anything, either the old text or the new one has to be part of a mismatch.
-    suspects = Set.of(mismatches.filter_map(each => take_out(each.subject, reference)?.1))
-    all_neighbors = find_neighbors(ledger, reference, _ => true)
-    suspect_neighbors = find_neighbors(ledger, reference, text => suspects.has(text))
+  var proposals = List<Proposal>(), end = 0
+  while end < rows.size {
+    invariant 0 <= end and is_boundary(rows, end, reference.field)
+    invariant every each in proposals { is_of_entry(each, rows) }
 
-    var end = 0
-    while end < rows.size {
-      start = end
-      end = end_of_entry(rows, start, reference)
-      first = rows[start]
-      if not has_reference(first.place.kind, first.place.part, reference) { continue }
+    start = end
+    end = end_of_entry(rows, start, reference)
+    first = rows[start]
+    if not has_reference(first.place.kind, first.place.part, reference) { continue }
+    proof run_is_whole(rows, start, end, reference.field)
 
-      from = first.text(reference)
-      neighbors = if suspects.has(from) { all_neighbors } else { suspect_neighbors }
-      for to in likely_texts(rows[start..end], reference, ledger, neighbors, tolerance) {
-        proposals.push(Proposal {
-          start,
-          end,
-          retyping: :reference(reference, TextChange { from, to }),
-        })
-      }
+    from = first.text(reference)
+    neighbors = if suspects.has(from) { all_neighbors } else { suspect_neighbors }
+    for to in likely_texts(rows[start..end], reference, ledger, neighbors, tolerance) {
+      proposals.push(Proposal {
+        start,
+        end,
+        retyping: :reference(reference, TextChange { from, to }),
+      })
     }
   }
 
@@ -52,6 +72,12 @@ pub fn propose_references(
 
 // Returns the end of the run of rows that take this reference from the same entry as rows[start].
 fn end_of_entry(rows: [Row], start: Size, reference: Reference) -> Size {
+  require start < rows.size
+  claim start < result <= rows.size and is_boundary(rows, result, reference.field)
+  claim every at in start..result {
+    source_of(rows[at].place, reference.field) == source_of(rows[start].place, reference.field)
+  }
+
   entry = entry_of(rows[start].place, reference.field)
   var end = start + 1
   while end < rows.size and entry_of(rows[end].place, reference.field) == entry { end += 1 }

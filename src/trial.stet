@@ -53,6 +53,8 @@ pub fn cleared_by(
     }
   }
 
+  claim if result is some(found) { found.all_distinct(each => each) }
+
   taken = Ledger.of(ledger.rows[start..end])
   given = Ledger.of(added)
   var subjects = Set.of(taken.balances.keys()), cleared = List<Mismatch>()
@@ -65,6 +67,7 @@ pub fn cleared_by(
   }
 
   for subject in subjects {
+    invariant cleared.all_distinct(each => each)
     invariant every other: Subject, problem: Problem {
       _rest.has(other)
         or gap_in(corrected, other, problem, tolerance)
@@ -109,6 +112,14 @@ fn newly_agreed(
   after: Balance,
   tolerance: Amount,
 ) -> List<Mismatch> {
+  claim result.all_distinct(each => each)
+  claim every each: Mismatch {
+    result.has(each)
+      == (each.subject == subject
+        and before.gap(subject.comparison, each.problem, tolerance) > 0
+        and after.gap(subject.comparison, each.problem, tolerance) == 0)
+  }
+
   var agreed = List<Mismatch>()
   for problem in Problem.all {
     was_mismatched = before.gap(subject.comparison, problem, tolerance) > 0

@@ -1,0 +1,66 @@
+// What typing a new value in one entry does, as the claims state it. Nothing here runs, and nothing
+// here calls the code that it judges.
+
+import ./entries { Value, is_valid }
+import ./ledger { Mismatch }
+import ./papers { Entry, Field, max_amount }
+import ./reading { has_field, source_of, value_in }
+import ./rows { Row }
+import ./trial { is_cleared, is_harmless }
+
+pub data Fix { entry: Entry, value: Value }
+
+// Whether the row takes one of its fields from the entry.
+pub spec fn feeds(entry: Entry, row: Row) -> Bool {
+  has_field(row.place, entry.field) and source_of(row.place, entry.field) == entry
+}
+
+pub spec fn holds(rows: [Row], entry: Entry, value: Value) -> Bool {
+  any row in rows { feeds(entry, row) and value_in(row, entry.field) == value }
+}
+
+// The rows, as they'd be read once the fix is made.
+pub spec fn fixed(rows: [Row], fix: Fix) -> [Row] {
+  opaque
+
+  claim result.size == rows.size
+  claim every at in 0..rows.size { result[at] == fixed_row(rows[at], fix) }
+
+  rows.map(row => fixed_row(row, fix))
+}
+
+pub spec fn fixed_row(row: Row, fix: Fix) -> Row {
+  if feeds(fix.entry, row) { with_value(row, fix.entry.field, fix.value) } else { row }
+}
+
+pub spec fn with_value(row: Row, field: Field, value: Value) -> Row {
+  match (field, value) {
+    (:invoice, :text(invoice)) => Row { ..row, invoice }
+    (:item, :text(item)) => Row { ..row, item }
+    (:old_wagon, :text(old_wagon)) => Row { ..row, old_wagon }
+    (:new_wagon, :text(new_wagon)) => Row { ..row, new_wagon }
+    (:seal, :text(seal)) => Row { ..row, seal }
+    (:packages, :number(packages)) if 0 <= packages <= max_amount => Row { ..row, packages }
+    (:grams, :number(grams)) if 0 <= grams <= max_amount => Row { ..row, grams }
+    else => row
+  }
+}
+
+// Whether a call would accept the value, and it creates and widens no mismatch.
+pub spec fn is_safe_fix(fix: Fix, rows: [Row], tolerance: Int) -> Bool {
+  opaque
+  is_valid(fix.value, fix.entry.field) and is_harmless(rows, fixed(rows, fix), tolerance)
+}
+
+pub spec fn clears(fix: Fix, mismatch: Mismatch, rows: [Row], tolerance: Int) -> Bool {
+  opaque
+  is_cleared(mismatch, rows, fixed(rows, fix), tolerance)
+}
+
+// The positions of the mismatches that the fix clears.
+pub spec fn explained_by(fix: Fix, rows: [Row], mismatches: [Mismatch], tolerance: Int) -> [Int] {
+  opaque
+  range_list(0, mismatches.size).filter(at => {
+    0 <= at < mismatches.size and clears(fix, mismatches[at], rows, tolerance)
+  })
+}
