@@ -2,6 +2,7 @@
 
 import ./papers { Amount, Kind, Part }
 import ./rows { Reference, Row }
+import ./rules { is_on }
 
 // Cargo is compared between each kind of document and the next, and wagon by wagon where both name
 // the wagon. Its total on the new notes is also compared with the old notes and with the invoice.
@@ -58,6 +59,12 @@ pub fn side_of(row: Row, comparison: Comparison) -> Side? {
 pub fn subject_of(row: Row, comparison: Comparison) -> Subject {
   wagon: Str = if comparison.wagon is some(reference) { row.text(reference) } else { "" }
   Subject { comparison, invoice: row.invoice, item: row.item, wagon, seal: row.seal }
+}
+
+pub proof fn is_on_own_subject(row: Row, subject: Subject, side: Side) {
+  claim is_on(row, subject, side)
+    == (side_of(row, subject.comparison) == some(side)
+      and subject == subject_of(row, subject.comparison))
 }
 
 // Returns how far apart the sides are in rows, packages or grams, or 0 if that's no problem.

@@ -2,11 +2,14 @@
 
 part proofs/corrections
 
-import ./fixes { Fix, clears, explained_by, feeds, fixed, fixed_row, holds }
+import ./entries { Value }
+import ./fixes { Fix, clears, clears_the_same, explained_by, feeds, fixed, fixed_row, holds }
+import ./fixes { is_safe_fix }
 import ./ledger { Ledger, Mismatch, are_mismatches_of }
 import ./numbers { propose_numbers }
 import ./papers { Amount, Entry }
-import ./proposals { Change, Proposal, is_of_entry, new_value, old_value, proposed }
+import ./proposals { Change, Proposal, allows, is_of_entry, new_value, old_value, proposed }
+import ./proposals { stands_for_range }
 import ./reading { is_well_formed }
 import ./references { propose_references }
 import ./rows { Row }
@@ -37,7 +40,7 @@ pub fn suggest(ledger: Ledger, mismatches: [Mismatch], tolerance: Amount) -> Lis
   best_of(corrections)
 }
 
-// Whether the correction quotes its entry, and typing the new value there makes nothing worse and
+// Whether the correction quotes its entry, and each value that it offers is safe to type there and
 // clears just what the correction says it explains.
 pub spec fn is_safe(
   correction: Correction,
@@ -47,12 +50,14 @@ pub spec fn is_safe(
 ) -> Bool {
   opaque
   holds(rows, correction.entry, old_value(correction.change))
-    and is_harmless(rows, fixed(rows, suggested(correction)), tolerance)
-    and correction.explains == explained_by(suggested(correction), rows, mismatches, tolerance)
-}
-
-spec fn suggested(correction: Correction) -> Fix {
-  Fix { entry: correction.entry, value: new_value(correction.change) }
+    and allows(correction.change, new_value(correction.change))
+    and every value: Value {
+      fix = Fix { entry: correction.entry, value }
+      if allows(correction.change, value) {
+        is_safe_fix(fix, rows, tolerance)
+          and correction.explains == explained_by(fix, rows, mismatches, tolerance)
+      }
+    }
 }
 
 // Returns the proposal as a correction, or none if it would make anything worse.
@@ -65,7 +70,7 @@ fn try_out(
 ) -> Correction? {
   spec rows = ledger.rows
   spec fix = proposed(proposal, rows)
-  proved require is_of_entry(proposal, rows)
+  proved require is_of_entry(proposal, rows), stands_for_range(proposal, rows, tolerance)
   proved require are_mismatches_of(mismatches, rows, tolerance),
     are_positions_of(positions, mismatches)
   claim (result is not none) == is_harmless(rows, fixed(rows, fix), tolerance)
@@ -80,6 +85,14 @@ fn try_out(
   explains = look_up(cleared, positions, mismatches)
   proof explains_what_it_clears(fix, rows, mismatches, tolerance)
   proof rising_lists_are_equal(explains, explained_by(fix, rows, mismatches, tolerance))
+  prove every other: Fix {
+    if clears_the_same(other, fix, rows, tolerance) {
+      explains == explained_by(other, rows, mismatches, tolerance)
+    }
+  } by {
+    explain_the_same(other, fix, rows, mismatches, tolerance)
+  }
+
   prove feeds(fix.entry, rows[proposal.start])
   Correction {
     entry: proposal.retyping.entry_in(removed[0]),

@@ -57,6 +57,12 @@ pub spec fn clears(fix: Fix, mismatch: Mismatch, rows: [Row], tolerance: Int) ->
   is_cleared(mismatch, rows, fixed(rows, fix), tolerance)
 }
 
+pub spec fn clears_the_same(one: Fix, other: Fix, rows: [Row], tolerance: Int) -> Bool {
+  every each: Mismatch {
+    clears(one, each, rows, tolerance) == clears(other, each, rows, tolerance)
+  }
+}
+
 // The positions of the mismatches that the fix clears.
 pub spec fn explained_by(fix: Fix, rows: [Row], mismatches: [Mismatch], tolerance: Int) -> [Int] {
   opaque

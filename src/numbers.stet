@@ -2,12 +2,16 @@
 
 part proofs/numbers
 
-import ./comparisons { Comparison, side_of, subject_of }
+import ./comparisons { Comparison, Problem, Side, Subject, is_on_own_subject, side_of, subject_of }
+import ./entries { Value }
+import ./fixes { Fix, clears, clears_the_same, fixed, is_safe_fix, with_value }
 import ./ledger { Ledger, Mismatch }
 import ./papers { Amount, Entry, Field, max_amount }
-import ./proposals { NumberChange, Proposal, is_of_entry, is_run_of }
+import ./proposals { NumberChange, Proposal, allows, are_sound, is_of_entry, is_run_of, proposed }
+import ./proposals { stands_for_range }
 import ./reading { is_well_formed }
 import ./rows { Row }
+import ./rules { gap_in, grams_on, is_on, opposite, packages_on, rows_on, totals_of_side }
 
 pub fn propose_numbers(
   ledger: Ledger,
@@ -15,37 +19,73 @@ pub fn propose_numbers(
   tolerance: Amount,
 ) -> List<Proposal> {
   proved require is_well_formed(ledger.rows)
-  claim every each in result { is_of_entry(each, ledger.rows) }
+  claim are_sound(result, ledger.rows, tolerance)
 
   // A number can only clear a mismatch of its own cargo.
   suspects = Set.of(mismatches.map(each => (each.subject.invoice, each.subject.item)))
   var proposals = List<Proposal>()
   for at, row in ledger.rows {
-    invariant every each in proposals { is_of_entry(each, ledger.rows) }
+    invariant are_sound(proposals, ledger.rows, tolerance)
 
     if row.place.part != :line or not suspects.has((row.invoice, row.item)) { continue }
-    proof feeds_one_row(ledger.rows, at, :packages)
-    proof feeds_one_row(ledger.rows, at, :grams)
-    for change in changes_toward(targets_of(row, :packages, ledger), row.packages, 0) {
-      proposals.push(Proposal { start: at, end: at + 1, retyping: :packages(change) })
-    }
-
-    for change in changes_toward(targets_of(row, :grams, ledger), row.grams, tolerance) {
-      proposals.push(Proposal { start: at, end: at + 1, retyping: :grams(change) })
-    }
+    proposals += propose_for(at, :packages, ledger, tolerance)
+    proposals += propose_for(at, :grams, ledger, tolerance)
   }
 
   proposals
 }
 
-type Measure = packages | grams
+table Measure | field: Field | problem: Problem {
+  packages    | :packages    | :packages
+  grams       | :grams       | :weight
+}
+
+fn Measure.of(self, row: Row) -> Amount {
+  if self == :packages { row.packages } else { row.grams }
+}
+
+// Counts have to agree exactly.
+fn Measure.slack(self, tolerance: Amount) -> Amount {
+  if self == :packages { 0 } else { tolerance }
+}
+
+// Proposes new values for the count or the weight of one line.
+fn propose_for(at: Size, measure: Measure, ledger: Ledger, tolerance: Amount) -> List<Proposal> {
+  proved require is_line(ledger.rows, at)
+  claim are_sound(result, ledger.rows, tolerance)
+
+  row = ledger.rows[at]
+  targets = targets_of(row, measure, ledger)
+  changes = changes_toward(targets, measure.of(row), measure.slack(tolerance))
+  prove every change in changes {
+    is_of_entry(proposal_of(at, measure, change), ledger.rows)
+      and stands_for_range(proposal_of(at, measure, change), ledger.rows, tolerance)
+  } by {
+    change_is_sound(ledger.rows, at, measure, tolerance, targets, change)
+  }
+
+  changes.map(change => proposal_of(at, measure, change))
+}
+
+fn proposal_of(at: Size, measure: Measure, change: NumberChange) -> Proposal {
+  Proposal {
+    start: at,
+    end: at + 1,
+    retyping: if measure == :packages { :packages(change) } else { :grams(change) },
+  }
+}
 
 // For each comparison of the row's count or weight, returns the value that would make it exact.
 fn targets_of(row: Row, measure: Measure, ledger: Ledger) -> List<Int> {
+  claim are_targets(result, ledger.rows, row, measure)
+
   Comparison.all.filter_map(comparison => target_in(comparison, row, measure, ledger))
 }
 
 fn target_in(comparison: Comparison, row: Row, measure: Measure, ledger: Ledger) -> Int? {
+  claim (result is not none) == is_compared(comparison, ledger.rows, row, measure)
+  claim if result is some(target) { target == exact_value(comparison, ledger.rows, row, measure) }
+
   if measure == :packages and not comparison.is_full { return none }
   side = try side_of(row, comparison)
   balance = ledger.balance(subject_of(row, comparison))
@@ -71,32 +111,65 @@ fn Span.near(self, center: Int, reach: Int) -> Span {
 // missed targets that one value can meet, while it loses none and moves away from none that's
 // missed.
 fn changes_toward(targets: [Int], current: Amount, tolerance: Amount) -> List<NumberChange> {
-  claim every change in result { change.from == current }
+  claim every change in result { is_even(change, targets, current, tolerance) }
 
-  var safe = Span { low: 0, high: max_amount }
-  for target in targets {
-    safe = safe.near(target, max((target - current).abs(), tolerance))
-  }
-
+  safe = safe_span(targets, current, tolerance)
   missed = targets.filter(target => (target - current).abs() > tolerance)
 
   // Spans that overlap all hold the low end of one of them, so only those values need trying.
   var changes = List<NumberChange>()
   for target in missed {
-    var span = safe.near(target, tolerance)
-    probe = span.low
-    if not span.has(probe) { continue }
-    for other in missed {
-      if (other - probe).abs() <= tolerance { span = span.near(other, tolerance) }
-    }
+    invariant every change in changes { is_even(change, targets, current, tolerance) }
+
+    near = safe.near(target, tolerance)
+    probe = near.low
+    if not near.has(probe) { continue }
+    span = narrowed(near, missed, tolerance)
 
     // If part of the span meets another target too, that target's own probe finds that part.
     if missed.any(other => probe < other - tolerance <= span.high) { continue }
     to = closest_fit(span, targets)
-    changes.push_unique(NumberChange { from: current, to, lowest: span.low, highest: span.high })
+    change = NumberChange { from: current, to, lowest: span.low, highest: span.high }
+    prove is_even(change, targets, current, tolerance)
+    changes.push_unique(change)
   }
 
   changes
+}
+
+fn safe_span(targets: [Int], current: Amount, tolerance: Amount) -> Span {
+  claim 0 <= result.low and result.high <= max_amount
+  claim every value: Int {
+    result.has(value) == is_no_worse(value, targets, current, tolerance)
+  }
+
+  var safe = Span { low: 0, high: max_amount }
+  for at, target in targets {
+    invariant 0 <= safe.low and safe.high <= max_amount
+    invariant every value: Int {
+      safe.has(value) == is_no_worse(value, targets[..at], current, tolerance)
+    }
+
+    safe = safe.near(target, max((target - current).abs(), tolerance))
+  }
+
+  safe
+}
+
+// Returns the part of the span that meets every target that its low end does.
+fn narrowed(whole: Span, targets: [Int], tolerance: Amount) -> Span {
+  proved require whole.low <= whole.high
+  claim result.low == whole.low and result.low <= result.high <= whole.high
+  claim every target in targets {
+    if meets(whole.low, target, tolerance) { meets(result.high, target, tolerance) }
+  }
+
+  var span = whole
+  for target in targets {
+    if (target - whole.low).abs() <= tolerance { span = span.near(target, tolerance) }
+  }
+
+  span
 }
 
 // Returns the value in the span that leaves the smallest differences, added together.

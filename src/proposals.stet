@@ -1,10 +1,11 @@
 // A new value for one entry, which may or may not turn out to explain anything.
 
 import ./entries { Value }
-import ./fixes { Fix, feeds }
+import ./fixes { Fix, clears_the_same, feeds, fixed, is_safe_fix }
 import ./papers { Amount, Entry, Field }
 import ./reading { source_of, value_in }
 import ./rows { Reference, Row, entry_of }
+import ./trial { is_harmless }
 
 // A new count or weight. A weight only has to come within the tolerance, so any value from `lowest`
 // to `highest` does as well as `to`, which is the one that fits the other documents most closely.
@@ -93,4 +94,25 @@ pub spec fn is_of_entry(proposal: Proposal, rows: [Row]) -> Bool {
 pub spec fn is_run_of(entry: Entry, rows: [Row], start: Int, end: Int) -> Bool {
   opaque
   every at in 0..rows.size { feeds(entry, rows[at]) == (start <= at < end) }
+}
+
+// Whether trying the proposed value is enough: if that makes nothing worse, every value that the
+// proposal offers is safe, and clears the same mismatches.
+pub spec fn stands_for_range(proposal: Proposal, rows: [Row], tolerance: Int) -> Bool {
+  opaque
+  if proposal.start >= rows.size { return false }
+  tried = proposed(proposal, rows)
+  change = proposal.retyping.change()
+  allows(change, tried.value) and every value: Value {
+    if allows(change, value) and is_harmless(rows, fixed(rows, tried), tolerance) {
+      is_safe_fix(Fix { ..tried, value }, rows, tolerance)
+        and clears_the_same(Fix { ..tried, value }, tried, rows, tolerance)
+    }
+  }
+}
+
+pub spec fn are_sound(proposals: [Proposal], rows: [Row], tolerance: Int) -> Bool {
+  every each in proposals {
+    is_of_entry(each, rows) and stands_for_range(each, rows, tolerance)
+  }
 }

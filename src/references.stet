@@ -5,14 +5,17 @@
 
 part proofs/references
 
-import ./comparisons { Balance, Comparison, Subject, Totals, side_of, subject_of }
-import ./fixes { feeds }
+import ./comparisons { Balance, Comparison, Problem, Side, Subject, Totals, side_of, subject_of }
+import ./entries { is_valid }
+import ./fixes { Fix, feeds, fixed, fixed_row }
 import ./ledger { Ledger, Mismatch }
 import ./papers { Amount, Field }
-import ./proposals { Proposal, TextChange, is_of_entry, is_run_of }
-import ./reading { has_field, is_before, is_tidy, is_well_formed, source_of }
+import ./proposals { Proposal, TextChange, are_sound, is_of_entry, is_run_of, proposed }
+import ./proposals { stands_for_range }
+import ./reading { has_field, is_accepted, is_before, is_tidy, is_well_formed, source_of, value_in }
 import ./rows { Reference, Row, entry_of, has_reference }
-import ./trial { is_worse }
+import ./rules { gap_in, is_on, opposite, rows_on, totals_of_side }
+import ./trial { is_harmless, is_worse }
 
 // The subjects that differ only in one reference, by their other fields.
 type Neighbors = Map<Subject, List<Destination>>
@@ -25,7 +28,7 @@ pub fn propose_references(
   tolerance: Amount,
 ) -> List<Proposal> {
   proved require is_well_formed(ledger.rows)
-  claim every each in result { is_of_entry(each, ledger.rows) }
+  claim are_sound(result, ledger.rows, tolerance)
 
   Reference.all.flat_map(reference => propose_texts(reference, ledger, mismatches, tolerance))
 }
@@ -37,7 +40,7 @@ fn propose_texts(
   tolerance: Amount,
 ) -> List<Proposal> {
   proved require is_well_formed(ledger.rows)
-  claim every each in result { is_of_entry(each, ledger.rows) }
+  claim are_sound(result, ledger.rows, tolerance)
 
   // To clear anything, either the old text or the new one has to be part of a mismatch.
   suspects = Set.of(mismatches.filter_map(each => take_out(each.subject, reference)?.1))
@@ -48,7 +51,7 @@ fn propose_texts(
   var proposals = List<Proposal>(), end = 0
   while end < rows.size {
     invariant 0 <= end and is_boundary(rows, end, reference.field)
-    invariant every each in proposals { is_of_entry(each, rows) }
+    invariant are_sound(proposals, rows, tolerance)
 
     start = end
     end = end_of_entry(rows, start, reference)
@@ -59,11 +62,11 @@ fn propose_texts(
     from = first.text(reference)
     neighbors = if suspects.has(from) { all_neighbors } else { suspect_neighbors }
     for to in likely_texts(rows[start..end], reference, ledger, neighbors, tolerance) {
-      proposals.push(Proposal {
-        start,
-        end,
-        retyping: :reference(reference, TextChange { from, to }),
-      })
+      invariant are_sound(proposals, rows, tolerance)
+
+      proposal = Proposal { start, end, retyping: :reference(reference, TextChange { from, to }) }
+      proof text_is_sound(proposal, rows, tolerance)
+      proposals.push(proposal)
     }
   }
 

@@ -85,6 +85,10 @@ pub spec fn is_weight_only(comparison: Comparison) -> Bool {
     or comparison is :old_to_tally_total | :tally_to_new_total
 }
 
+pub spec fn opposite(side: Side) -> Side {
+  if side == :earlier { :later } else { :earlier }
+}
+
 spec fn distance(a: Int, b: Int) -> Int { max(a - b, b - a) }
 
 // A side has totals only if some row is on it.

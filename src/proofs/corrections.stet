@@ -45,3 +45,18 @@ proof fn explains_what_it_clears(fix: Fix, rows: [Row], mismatches: [Mismatch], 
 
   unfold explained_by(fix, rows, mismatches, tolerance)
 }
+
+proof fn explain_the_same(
+  one: Fix,
+  other: Fix,
+  rows: [Row],
+  mismatches: [Mismatch],
+  tolerance: Int,
+) {
+  require clears_the_same(one, other, rows, tolerance)
+  claim explained_by(one, rows, mismatches, tolerance)
+    == explained_by(other, rows, mismatches, tolerance)
+
+  unfold explained_by(one, rows, mismatches, tolerance)
+  unfold explained_by(other, rows, mismatches, tolerance)
+}
