@@ -63,6 +63,26 @@ pub spec fn clears_the_same(one: Fix, other: Fix, rows: [Row], tolerance: Int) -
   }
 }
 
+// Whether a fix is safe, and clears all that another does and more.
+pub spec fn outdoes(better: Fix, fix: Fix, rows: [Row], tolerance: Int) -> Bool {
+  opaque
+  is_safe_fix(better, rows, tolerance)
+    and (every each: Mismatch {
+      clears(better, each, rows, tolerance) or not clears(fix, each, rows, tolerance)
+    })
+    and any each: Mismatch {
+      clears(better, each, rows, tolerance) and not clears(fix, each, rows, tolerance)
+    }
+}
+
+// Whether the searches have to find the fix: it's safe, it clears something, and none outdoes it.
+pub spec fn is_contender(fix: Fix, rows: [Row], tolerance: Int) -> Bool {
+  opaque
+  is_safe_fix(fix, rows, tolerance)
+    and (any each: Mismatch { clears(fix, each, rows, tolerance) })
+    and every better: Fix { not outdoes(better, fix, rows, tolerance) }
+}
+
 // The positions of the mismatches that the fix clears.
 pub spec fn explained_by(fix: Fix, rows: [Row], mismatches: [Mismatch], tolerance: Int) -> [Int] {
   opaque

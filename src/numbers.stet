@@ -3,12 +3,13 @@
 part proofs/numbers
 
 import ./comparisons { Comparison, Problem, Side, Subject, is_on_own_subject, side_of, subject_of }
-import ./entries { Value }
-import ./fixes { Fix, clears, clears_the_same, fixed, is_safe_fix, with_value }
-import ./ledger { Ledger, Mismatch }
+import ./entries { Value, is_valid }
+import ./fixes { Fix, clears, clears_the_same, feeds, fixed, is_contender, is_safe_fix, outdoes }
+import ./fixes { with_value }
+import ./ledger { Ledger, Mismatch, are_mismatches_of }
 import ./papers { Amount, Entry, Field, max_amount }
 import ./proposals { NumberChange, Proposal, allows, are_sound, is_of_entry, is_run_of, proposed }
-import ./proposals { stands_for_range }
+import ./proposals { covers, covers_first, is_offered, offers, stands_for_range }
 import ./reading { is_well_formed }
 import ./rows { Row }
 import ./rules { gap_in, grams_on, is_on, opposite, packages_on, rows_on, totals_of_side }
@@ -18,16 +19,26 @@ pub fn propose_numbers(
   mismatches: [Mismatch],
   tolerance: Amount,
 ) -> List<Proposal> {
-  proved require is_well_formed(ledger.rows)
+  proved require is_well_formed(ledger.rows), are_mismatches_of(mismatches, ledger.rows, tolerance)
   claim are_sound(result, ledger.rows, tolerance)
+  claim covers_first(result, ledger.rows, ledger.rows.size, :packages, tolerance)
+  claim covers_first(result, ledger.rows, ledger.rows.size, :grams, tolerance)
 
   // A number can only clear a mismatch of its own cargo.
   suspects = Set.of(mismatches.map(each => (each.subject.invoice, each.subject.item)))
   var proposals = List<Proposal>()
   for at, row in ledger.rows {
     invariant are_sound(proposals, ledger.rows, tolerance)
+    invariant covers_first(proposals, ledger.rows, at, :packages, tolerance)
+    invariant covers_first(proposals, ledger.rows, at, :grams, tolerance)
 
-    if row.place.part != :line or not suspects.has((row.invoice, row.item)) { continue }
+    if row.place.part != :line { continue }
+    if not suspects.has((row.invoice, row.item)) {
+      proof cargo_needs_no_number(ledger.rows, at, :packages, mismatches, tolerance)
+      proof cargo_needs_no_number(ledger.rows, at, :grams, mismatches, tolerance)
+      continue
+    }
+
     proposals += propose_for(at, :packages, ledger, tolerance)
     proposals += propose_for(at, :grams, ledger, tolerance)
   }
@@ -53,6 +64,7 @@ fn Measure.slack(self, tolerance: Amount) -> Amount {
 fn propose_for(at: Size, measure: Measure, ledger: Ledger, tolerance: Amount) -> List<Proposal> {
   proved require is_line(ledger.rows, at)
   claim are_sound(result, ledger.rows, tolerance)
+  claim covers(result, ledger.rows, ledger.rows[at], measure.field, tolerance)
 
   row = ledger.rows[at]
   targets = targets_of(row, measure, ledger)
@@ -64,7 +76,9 @@ fn propose_for(at: Size, measure: Measure, ledger: Ledger, tolerance: Amount) ->
     change_is_sound(ledger.rows, at, measure, tolerance, targets, change)
   }
 
-  changes.map(change => proposal_of(at, measure, change))
+  proposals = changes.map(change => proposal_of(at, measure, change))
+  proof changes_cover(ledger.rows, at, measure, tolerance, targets, changes, proposals)
+  proposals
 }
 
 fn proposal_of(at: Size, measure: Measure, change: NumberChange) -> Proposal {
@@ -112,19 +126,34 @@ fn Span.near(self, center: Int, reach: Int) -> Span {
 // missed.
 fn changes_toward(targets: [Int], current: Amount, tolerance: Amount) -> List<NumberChange> {
   claim every change in result { is_even(change, targets, current, tolerance) }
+  claim every value: Int {
+    if is_peak(value, targets, current, tolerance) { is_in_some(value, result) }
+  }
 
   safe = safe_span(targets, current, tolerance)
   missed = targets.filter(target => (target - current).abs() > tolerance)
 
   // Spans that overlap all hold the low end of one of them, so only those values need trying.
   var changes = List<NumberChange>()
-  for target in missed {
+  for done, target in missed {
     invariant every change in changes { is_even(change, targets, current, tolerance) }
+    invariant every value: Int {
+      is_due = any tried in missed[..done] { is_highest_met(tried, value, missed, tolerance) }
+      if is_due and is_peak(value, targets, current, tolerance) { is_in_some(value, changes) }
+    }
 
     near = safe.near(target, tolerance)
     probe = near.low
     if not near.has(probe) { continue }
     span = narrowed(near, missed, tolerance)
+    prove every value: Int {
+      if is_peak(value, targets, current, tolerance)
+          and is_highest_met(target, value, missed, tolerance) {
+        span.has(value) and every other in missed { not probe < other - tolerance <= span.high }
+      }
+    } by {
+      peak_is_in_span(value, target, targets, missed, current, tolerance, near, span)
+    }
 
     // If part of the span meets another target too, that target's own probe finds that part.
     if missed.any(other => probe < other - tolerance <= span.high) { continue }
@@ -132,6 +161,12 @@ fn changes_toward(targets: [Int], current: Amount, tolerance: Amount) -> List<Nu
     change = NumberChange { from: current, to, lowest: span.low, highest: span.high }
     prove is_even(change, targets, current, tolerance)
     changes.push_unique(change)
+  }
+
+  prove every value: Int {
+    if is_peak(value, targets, current, tolerance) { is_in_some(value, changes) }
+  } by {
+    some_target_is_highest(value, missed, tolerance)
   }
 
   changes
@@ -159,10 +194,7 @@ fn safe_span(targets: [Int], current: Amount, tolerance: Amount) -> Span {
 // Returns the part of the span that meets every target that its low end does.
 fn narrowed(whole: Span, targets: [Int], tolerance: Amount) -> Span {
   proved require whole.low <= whole.high
-  claim result.low == whole.low and result.low <= result.high <= whole.high
-  claim every target in targets {
-    if meets(whole.low, target, tolerance) { meets(result.high, target, tolerance) }
-  }
+  claim is_narrowed(result, whole, targets, tolerance)
 
   var span = whole
   for target in targets {

@@ -1,7 +1,7 @@
 // A new value for one entry, which may or may not turn out to explain anything.
 
 import ./entries { Value }
-import ./fixes { Fix, clears_the_same, feeds, fixed, is_safe_fix }
+import ./fixes { Fix, clears_the_same, feeds, fixed, is_contender, is_safe_fix }
 import ./papers { Amount, Entry, Field }
 import ./reading { source_of, value_in }
 import ./rows { Reference, Row, entry_of }
@@ -115,4 +115,41 @@ pub spec fn are_sound(proposals: [Proposal], rows: [Row], tolerance: Int) -> Boo
   every each in proposals {
     is_of_entry(each, rows) and stands_for_range(each, rows, tolerance)
   }
+}
+
+pub spec fn is_offered(fix: Fix, proposals: [Proposal], rows: [Row]) -> Bool {
+  any each in proposals { offers(each, fix, rows) }
+}
+
+pub spec fn offers(proposal: Proposal, fix: Fix, rows: [Row]) -> Bool {
+  opaque
+  proposal.start < rows.size
+    and proposed(proposal, rows).entry == fix.entry
+    and allows(proposal.retyping.change(), fix.value)
+}
+
+// Whether every contender is offered, for the entry that the row takes this field from.
+pub spec fn covers(
+  proposals: [Proposal],
+  rows: [Row],
+  row: Row,
+  field: Field,
+  tolerance: Int,
+) -> Bool {
+  every fix: Fix {
+    if fix.entry.field == field and feeds(fix.entry, row) and is_contender(fix, rows, tolerance) {
+      is_offered(fix, proposals, rows)
+    }
+  }
+}
+
+// The same, for each of the first rows.
+pub spec fn covers_first(
+  proposals: [Proposal],
+  rows: [Row],
+  count: Int,
+  field: Field,
+  tolerance: Int,
+) -> Bool {
+  every at in 0..min(count, rows.size) { covers(proposals, rows, rows[at], field, tolerance) }
 }

@@ -256,3 +256,239 @@ proof fn change_is_sound(
     }
   }
 }
+
+spec fn meets_all_that(value: Int, other: Int, targets: [Int], slack: Int) -> Bool {
+  every target in targets {
+    if meets(other, target, slack) { meets(value, target, slack) }
+  }
+}
+
+spec fn is_narrowed(span: Span, whole: Span, targets: [Int], slack: Int) -> Bool {
+  span.low == whole.low
+    and span.low <= span.high <= whole.high
+    and meets_all_that(span.high, span.low, targets, slack)
+    and (span.high == whole.high or any target in targets {
+      meets(span.low, target, slack) and span.high == target + slack
+    })
+}
+
+// What a contender's value comes to, in terms of the targets.
+spec fn is_peak(value: Int, targets: [Int], current: Int, slack: Int) -> Bool {
+  is_no_worse(value, targets, current, slack)
+    and (any target in targets {
+      meets(value, target, slack) and not meets(current, target, slack)
+    })
+    and is_unbeaten(value, targets, current, slack)
+}
+
+spec fn is_unbeaten(value: Int, targets: [Int], current: Int, slack: Int) -> Bool {
+  opaque
+  every rival: Int {
+    if is_no_worse(rival, targets, current, slack)
+        and meets_all_that(rival, value, targets, slack) {
+      meets_all_that(value, rival, targets, slack)
+    }
+  }
+}
+
+spec fn is_in_some(value: Int, changes: [NumberChange]) -> Bool {
+  any change in changes { change.lowest <= value <= change.highest }
+}
+
+spec fn is_highest_met(target: Int, value: Int, targets: [Int], slack: Int) -> Bool {
+  meets(value, target, slack)
+    and every other in targets { other <= target or not meets(value, other, slack) }
+}
+
+proof fn some_target_is_highest(value: Int, targets: [Int], slack: Int) {
+  require any target in targets { meets(value, target, slack) }
+  claim any target in targets { is_highest_met(target, value, targets, slack) }
+
+  rest = targets[1..]
+  if any target in rest { meets(value, target, slack) } {
+    some_target_is_highest(value, rest, slack)
+  }
+
+  cases is_highest_met(targets[0], value, targets, slack)
+}
+
+// The probe for the highest target that a peak meets finds that peak, and isn't passed over.
+proof fn peak_is_in_span(
+  value: Int,
+  target: Int,
+  targets: [Int],
+  missed: [Int],
+  current: Int,
+  slack: Amount,
+  near: Span,
+  span: Span,
+) {
+  require is_peak(value, targets, current, slack), is_highest_met(target, value, missed, slack)
+  require every each in targets { meets(current, each, slack) or missed.has(each) }
+  require every each in missed { targets.has(each) }
+  require target - slack <= near.low <= value <= near.high, is_narrowed(span, near, missed, slack)
+  require is_no_worse(near.low, targets, current, slack),
+    is_no_worse(near.high, targets, current, slack)
+  claim value <= span.high and every other in missed { not span.low < other - slack <= span.high }
+
+  unfold is_unbeaten(value, targets, current, slack)
+  prove meets_all_that(near.low, value, targets, slack)
+  prove meets_all_that(value, near.low, targets, slack)
+  prove every other in missed { not span.low < other - slack <= span.high } by {
+    prove is_no_worse(other - slack, targets, current, slack)
+    prove meets_all_that(other - slack, value, targets, slack)
+    prove meets_all_that(value, other - slack, targets, slack)
+  }
+}
+
+proof fn contender_is_peak(
+  rows: [Row],
+  at: Int,
+  measure: Measure,
+  tolerance: Amount,
+  targets: [Int],
+  value: Amount,
+) {
+  require is_line(rows, at), are_targets(targets, rows, rows[at], measure)
+
+  spec row = rows[at]
+  spec fix = fix_of(row, measure, value)
+  spec slack = measure.slack(tolerance)
+
+  require is_contender(fix, rows, tolerance)
+
+  claim is_peak(value, targets, measure.of(row), slack)
+
+  unfold is_contender(fix, rows, tolerance)
+  safe_if_no_worse(rows, at, measure, tolerance, targets, value)
+  prove every each: Mismatch {
+    if clears(fix, each, rows, tolerance) {
+      not meets_all_that(measure.of(row), value, targets, slack)
+    }
+  } by {
+    clears_what_it_meets(rows, at, measure, tolerance, value, each)
+  }
+
+  prove every rival: Int {
+    if is_no_worse(rival, targets, measure.of(row), slack)
+        and meets_all_that(rival, value, targets, slack) {
+      meets_all_that(value, rival, targets, slack)
+    }
+  } by {
+    meeting_more_outdoes(rows, at, measure, tolerance, targets, value, rival)
+  }
+}
+
+proof fn meeting_more_outdoes(
+  rows: [Row],
+  at: Int,
+  measure: Measure,
+  tolerance: Amount,
+  targets: [Int],
+  value: Amount,
+  rival: Amount,
+) {
+  require is_line(rows, at), are_targets(targets, rows, rows[at], measure)
+
+  spec row = rows[at]
+  spec fix = fix_of(row, measure, value)
+  spec better = fix_of(row, measure, rival)
+  spec slack = measure.slack(tolerance)
+
+  require is_no_worse(value, targets, measure.of(row), slack),
+    is_no_worse(rival, targets, measure.of(row), slack)
+  require meets_all_that(rival, value, targets, slack)
+
+  claim meets_all_that(value, rival, targets, slack) or outdoes(better, fix, rows, tolerance)
+
+  unfold outdoes(better, fix, rows, tolerance)
+  safe_if_no_worse(rows, at, measure, tolerance, targets, rival)
+  prove every each: Mismatch {
+    clears(better, each, rows, tolerance) or not clears(fix, each, rows, tolerance)
+  } by {
+    clears_what_it_meets(rows, at, measure, tolerance, value, each)
+    clears_what_it_meets(rows, at, measure, tolerance, rival, each)
+  }
+
+  prove every comparison: Comparison {
+    target = exact_value(comparison, rows, row, measure)
+    if is_compared(comparison, rows, row, measure) and meets(rival, target, slack) {
+      meets(value, target, slack) or outdoes(better, fix, rows, tolerance)
+    }
+  } by {
+    mismatch = Mismatch { subject: subject_of(row, comparison), problem: measure.problem }
+    clears_what_it_meets(rows, at, measure, tolerance, value, mismatch)
+    clears_what_it_meets(rows, at, measure, tolerance, rival, mismatch)
+  }
+}
+
+proof fn changes_cover(
+  rows: [Row],
+  at: Size,
+  measure: Measure,
+  tolerance: Amount,
+  targets: [Int],
+  changes: [NumberChange],
+  proposals: [Proposal],
+) {
+  require is_line(rows, at), are_targets(targets, rows, rows[at], measure)
+  require every value: Int {
+    if is_peak(value, targets, measure.of(rows[at]), measure.slack(tolerance)) {
+      is_in_some(value, changes)
+    }
+  }
+
+  require every change in changes { proposals.has(proposal_of(at, measure, change)) }
+  claim covers(proposals, rows, rows[at], measure.field, tolerance)
+
+  prove every fix: Fix {
+    if fix.entry.field == measure.field
+        and feeds(fix.entry, rows[at])
+        and is_contender(fix, rows, tolerance) {
+      is_offered(fix, proposals, rows)
+    }
+  } by {
+    prove is_valid(fix.value, measure.field)
+    if fix.value is :number(value) {
+      prove fix == fix_of(rows[at], measure, value)
+      contender_is_peak(rows, at, measure, tolerance, targets, value)
+      prove every change in changes {
+        if change.lowest <= value <= change.highest {
+          offers(proposal_of(at, measure, change), fix, rows)
+        }
+      }
+    }
+  }
+}
+
+proof fn cargo_needs_no_number(
+  rows: [Row],
+  at: Int,
+  measure: Measure,
+  mismatches: [Mismatch],
+  tolerance: Amount,
+) {
+  require is_line(rows, at), are_mismatches_of(mismatches, rows, tolerance)
+
+  spec row = rows[at]
+
+  require every each in mismatches {
+    (each.subject.invoice, each.subject.item) != (row.invoice, row.item)
+  }
+
+  claim every fix: Fix {
+    if fix.entry.field == measure.field and feeds(fix.entry, row) {
+      not is_contender(fix, rows, tolerance)
+    }
+  } by {
+    unfold is_contender(fix, rows, tolerance)
+    prove is_valid(fix.value, measure.field)
+    if fix.value is :number(value) {
+      prove fix == fix_of(row, measure, value)
+      prove every each: Mismatch { not clears(fix, each, rows, tolerance) } by {
+        clears_what_it_meets(rows, at, measure, tolerance, value, each)
+        prove mismatches.has(each)
+      }
+    }
+  }
+}
