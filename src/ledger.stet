@@ -11,12 +11,22 @@ type Balances = Map<Subject, Balance>
 
 pub type Ledger { pub readonly rows: [Row], pub readonly balances: Balances }
   claim every subject: Subject { adds_up(balance_in(@balances, subject), @rows, subject) }
+  claim has_no_empty(@balances)
+
+spec fn has_no_empty(balances: Balances) -> Bool {
+  every _, balance in balances {
+    balance.earlier.rows >= 0
+      and balance.later.rows >= 0
+      and balance.earlier.rows + balance.later.rows > 0
+  }
+}
 
 pub fn Ledger.of(rows: [Row]) -> Ledger {
   claim result.rows == rows
 
   var balances: Balances = Map()
   for done, comparison in Comparison.all {
+    invariant has_no_empty(balances)
     invariant every subject: Subject {
       if Int(subject.comparison) < done {
         adds_up(balance_in(balances, subject), rows, subject)
@@ -34,9 +44,12 @@ pub fn Ledger.of(rows: [Row]) -> Ledger {
 // Adds the subjects of one comparison.
 fn post_all(edit balances: Balances, rows: [Row], comparison: Comparison) {
   proved require every subject, _ in balances { subject.comparison != comparison }
+  proved require has_no_empty(balances)
+  claim has_no_empty(balances)
   claim is_posted(balances, old balances, rows, comparison)
 
   for at, row in rows {
+    invariant has_no_empty(balances)
     invariant is_posted(balances, old balances, rows[..at], comparison)
 
     post(edit balances, row, comparison)

@@ -7,28 +7,35 @@ part proofs/references
 
 import ./comparisons { Balance, Comparison, Problem, Side, Subject, Totals, side_of, subject_of }
 import ./entries { is_valid }
-import ./fixes { Fix, feeds, fixed, fixed_row }
-import ./ledger { Ledger, Mismatch }
+import ./fixes { Fix, clears, feeds, fixed, fixed_row, is_contender, is_safe_fix }
+import ./ledger { Ledger, Mismatch, are_mismatches_of }
 import ./papers { Amount, Field }
 import ./proposals { Proposal, TextChange, are_sound, is_of_entry, is_run_of, proposed }
-import ./proposals { stands_for_range }
+import ./proposals { covers, covers_first, is_offered, offers, stands_for_range }
 import ./reading { has_field, is_accepted, is_before, is_tidy, is_well_formed, source_of, value_in }
+import ./reading { shares_entries }
 import ./rows { Reference, Row, entry_of, has_reference }
-import ./rules { gap_in, is_on, opposite, rows_on, totals_of_side }
-import ./trial { is_harmless, is_worse }
+import ./rules { adds_up, gap_in, grams_on, is_on, opposite, packages_on, rows_on, totals_of_side }
+import ./trial { is_harmless, is_worse, replaced, totals_after }
 
 // The subjects that differ only in one reference, by their other fields.
 type Neighbors = Map<Subject, List<Destination>>
 
 type Destination { text: Text, balance: Balance }
 
+// One entry, as the rows from `start` up to `end` that take a reference from it.
+type Run { start: Size, end: Size, reference: Reference }
+
 pub fn propose_references(
   ledger: Ledger,
   mismatches: [Mismatch],
   tolerance: Amount,
 ) -> List<Proposal> {
-  proved require is_well_formed(ledger.rows)
+  proved require is_well_formed(ledger.rows), are_mismatches_of(mismatches, ledger.rows, tolerance)
   claim are_sound(result, ledger.rows, tolerance)
+  claim every reference: Reference {
+    covers_first(result, ledger.rows, ledger.rows.size, reference.field, tolerance)
+  }
 
   Reference.all.flat_map(reference => propose_texts(reference, ledger, mismatches, tolerance))
 }
@@ -39,11 +46,18 @@ fn propose_texts(
   mismatches: [Mismatch],
   tolerance: Amount,
 ) -> List<Proposal> {
-  proved require is_well_formed(ledger.rows)
+  proved require is_well_formed(ledger.rows), are_mismatches_of(mismatches, ledger.rows, tolerance)
   claim are_sound(result, ledger.rows, tolerance)
+  claim covers_first(result, ledger.rows, ledger.rows.size, reference.field, tolerance)
 
   // To clear anything, either the old text or the new one has to be part of a mismatch.
   suspects = Set.of(mismatches.filter_map(each => take_out(each.subject, reference)?.1))
+  prove every each in mismatches {
+    if depends_on(each.subject.comparison, reference) {
+      suspects.has(text_in(each.subject, reference))
+    }
+  }
+
   all_neighbors = find_neighbors(ledger, reference, _ => true)
   suspect_neighbors = find_neighbors(ledger, reference, text => suspects.has(text))
 
@@ -52,6 +66,7 @@ fn propose_texts(
   while end < rows.size {
     invariant 0 <= end and is_boundary(rows, end, reference.field)
     invariant are_sound(proposals, rows, tolerance)
+    invariant covers_first(proposals, rows, end, reference.field, tolerance)
 
     start = end
     end = end_of_entry(rows, start, reference)
@@ -59,18 +74,50 @@ fn propose_texts(
     if not has_reference(first.place.kind, first.place.part, reference) { continue }
     proof run_is_whole(rows, start, end, reference.field)
 
-    from = first.text(reference)
-    neighbors = if suspects.has(from) { all_neighbors } else { suspect_neighbors }
-    for to in likely_texts(rows[start..end], reference, ledger, neighbors, tolerance) {
-      invariant are_sound(proposals, rows, tolerance)
-
-      proposal = Proposal { start, end, retyping: :reference(reference, TextChange { from, to }) }
-      proof text_is_sound(proposal, rows, tolerance)
-      proposals.push(proposal)
+    run = Run { start, end, reference }
+    neighbors = if suspects.has(first.text(reference)) { all_neighbors } else { suspect_neighbors }
+    prove every to: Text {
+      if is_contender(text_fix(run, rows, to), rows, tolerance) {
+        lists(neighbors, rows, reference, to)
+      }
+    } by {
+      contender_is_suspect(run, rows, to, tolerance)
     }
+
+    found = propose_for(run, ledger, neighbors, tolerance)
+    prove every at in start..end { covers(found, rows, rows[at], reference.field, tolerance) }
+    proposals += found
   }
 
   proposals
+}
+
+fn propose_for(
+  run: Run,
+  ledger: Ledger,
+  neighbors: Neighbors,
+  tolerance: Amount,
+) -> List<Proposal> {
+  spec rows = ledger.rows
+  proved require is_entry(run, rows)
+  proved require every to: Text {
+    if is_contender(text_fix(run, rows, to), rows, tolerance) {
+      lists(neighbors, rows, run.reference, to)
+    }
+  }
+
+  claim are_sound(result, rows, tolerance)
+  claim covers(result, rows, rows[run.start], run.reference.field, tolerance)
+
+  texts = likely_texts(run, ledger, neighbors, tolerance)
+  proposals = texts.map(to => proposal_of(run, ledger.rows[run.start], to))
+  proof texts_cover(run, rows, tolerance, texts, proposals)
+  proposals
+}
+
+fn proposal_of(run: Run, first: Row, to: Str) -> Proposal {
+  change = TextChange { from: first.text(run.reference), to }
+  Proposal { start: run.start, end: run.end, retyping: :reference(run.reference, change) }
 }
 
 // Returns the end of the run of rows that take this reference from the same entry as rows[start].
@@ -87,9 +134,32 @@ fn end_of_entry(rows: [Row], start: Size, reference: Reference) -> Size {
   end
 }
 
-fn find_neighbors(ledger: Ledger, reference: Reference, is_wanted: fn(Str) -> Bool) -> Neighbors {
+fn find_neighbors(
+  ledger: Ledger,
+  reference: Reference,
+  is_wanted: pure fn(Str) -> Bool,
+) -> Neighbors {
+  claim every text: Text {
+    if is_wanted(text) { lists(result, ledger.rows, reference, text) }
+  }
+
+  prove every subject: Subject {
+    if is_known(ledger.rows, subject) { ledger.balances.has(subject) }
+  } by {
+    totals_of_side(ledger.rows, subject, :earlier)
+    totals_of_side(ledger.rows, subject, :later)
+  }
+
   var neighbors: Neighbors = Map()
   for subject, balance in ledger.balances {
+    invariant every done, _ in ledger.balances {
+      if not _rest.has(done)
+          and is_searched(done, reference)
+          and is_wanted(text_in(done, reference)) {
+        is_listed(done, neighbors, ledger.rows, reference)
+      }
+    }
+
     if not subject.comparison.is_full { continue }
     (rest, text) = take_out(subject, reference) else continue
     if is_wanted(text) {
@@ -103,6 +173,11 @@ fn find_neighbors(ledger: Ledger, reference: Reference, is_wanted: fn(Str) -> Bo
 // Returns the subject with a blank for the reference, and the text that was there. Returns none if
 // the subject doesn't depend on that reference.
 fn take_out(subject: Subject, reference: Reference) -> (Subject, Text)? {
+  claim (result is not none) == depends_on(subject.comparison, reference)
+  claim if result is some(parts) {
+    parts.0 == with_text(subject, reference, "") and parts.1 == text_in(subject, reference)
+  }
+
   is_cargo = subject.comparison.part == :line
   match reference {
     :invoice if is_cargo => (Subject { ..subject, invoice: "" }, subject.invoice)
@@ -114,54 +189,143 @@ fn take_out(subject: Subject, reference: Reference) -> (Subject, Text)? {
   }
 }
 
-// Returns the texts that are worth a full trial for the entry that these rows share. It leaves out
-// only neighbors that are sure to make something worse.
-fn likely_texts(
-  rows: [Row],
-  reference: Reference,
-  ledger: Ledger,
-  neighbors: Neighbors,
-  tolerance: Amount,
-) -> List<Text> {
-  // Most entries feed one row, and this settles them without the cost of a ledger.
-  if rows.size == 1 and must_stay(rows[0], reference, ledger, tolerance) { return [] }
-
-  moving = Ledger.of(rows)
-  var sources = List<(Subject, Balance)>()
-  for subject, moved in moving.balances {
-    if not subject.comparison.is_full { continue }
-    (rest, _) = take_out(subject, reference) else continue
-    before = ledger.balance(subject)
-    if is_worse(subject.comparison, before, before.minus(moved), tolerance) { return [] }
-    sources.push((rest, moved))
+// Returns the texts that are worth a full trial for the entry. It leaves out only neighbors that
+// are sure to make something worse.
+fn likely_texts(run: Run, ledger: Ledger, neighbors: Neighbors, tolerance: Amount) -> List<Text> {
+  spec rows = ledger.rows
+  proved require is_entry(run, rows)
+  claim every to: Text {
+    if is_safe_text(to, run, rows, tolerance) and lists(neighbors, rows, run.reference, to) {
+      result.has(to)
+    }
   }
+
+  // Most entries feed one row, and this settles them without the cost of a ledger.
+  if run.end - run.start == 1 and must_stay(run, ledger, tolerance) { return [] }
+  sources = sources_of(run, ledger, tolerance) else return []
 
   // The new text has to suit every subject that the rows leave, so the shortest list will do.
-  (rest, moved) = sources.min_by(source => neighbors_of(neighbors, source.0).size)
+  source = sources.min_by(each => neighbors_of(neighbors, each.rest).size)
     else panic("each reference is part of some comparison")
 
-  var texts = List<Text>()
-  for each in neighbors_of(neighbors, rest) {
-    if is_worse(rest.comparison, each.balance, each.balance.plus(moved), tolerance) { continue }
-    if each.text != rows[0].text(reference) { texts.push(each.text) }
+  prove every to: Text {
+    if is_safe_text(to, run, rows, tolerance) and lists(neighbors, rows, run.reference, to) {
+      is_listed(with_text(source.rest, run.reference, to), neighbors, rows, run.reference)
+    }
+  } by {
+    destination_is_known(source, run, rows, to, tolerance)
   }
 
-  texts
+  texts_that_suit(source, run, ledger, neighbors_of(neighbors, source.rest), tolerance)
 }
 
-// Returns whether a subject that depends on the reference would be worse off without the row.
-fn must_stay(row: Row, reference: Reference, ledger: Ledger, tolerance: Amount) -> Bool {
+// A subject that an entry's rows would leave, with a blank for the reference, and what they add to
+// it.
+type Source { rest: Subject, moved: Balance }
+
+// Returns none if one of the subjects would be worse off without the rows.
+fn sources_of(run: Run, ledger: Ledger, tolerance: Amount) -> List<Source>? {
+  spec rows = ledger.rows
+  proved require is_entry(run, rows)
+  claim if result is some(found) {
+    not found.is_empty() and every each in found { is_source(each, run, rows) }
+  } else {
+    is_stuck(run, rows, tolerance)
+  }
+
+  moving = Ledger.of(ledger.rows[run.start..run.end])
+  spec link = subject_of(rows[run.start], linking(rows[run.start], run.reference))
+  prove is_searched(link, run.reference) and moving.balances.has(link) by {
+    entry_is_linked(run, rows)
+  }
+
+  var sources = List<Source>()
+  for subject, moved in moving.balances {
+    invariant every each in sources { is_source(each, run, rows) }
+    invariant _rest.has(link) or not sources.is_empty()
+
+    if not subject.comparison.is_full { continue }
+    (rest, _) = take_out(subject, run.reference) else continue
+    if is_worse_without(subject, moved, proof_only(run), ledger, tolerance) { return none }
+    proof subject_is_source(run, rows, subject, moved)
+    sources.push(Source { rest, moved })
+  }
+
+  sources
+}
+
+// Returns whether some subject would be worse off without the entry's one row.
+fn must_stay(run: Run, ledger: Ledger, tolerance: Amount) -> Bool {
+  proved require is_entry(run, ledger.rows), run.end == run.start + 1
+  claim if result { is_stuck(run, ledger.rows, tolerance) }
+
+  row = ledger.rows[run.start]
+  prove ledger.rows[run.start..run.end] == [row]
   totals = Totals { rows: 1, packages: row.packages, grams: row.grams }
   for comparison in Comparison.all {
     side = side_of(row, comparison) else continue
     subject = subject_of(row, comparison)
-    if take_out(subject, reference) is none { continue }
-    before = ledger.balance(subject)
+    if take_out(subject, run.reference) is none { continue }
     moved = if side == :earlier { Balance { earlier: totals } } else { Balance { later: totals } }
-    if is_worse(comparison, before, before.minus(moved), tolerance) { return true }
+    if is_worse_without(subject, moved, proof_only(run), ledger, tolerance) { return true }
   }
 
   false
+}
+
+fn is_worse_without(
+  subject: Subject,
+  moved: Balance,
+  run: ProofOnly<Run>,
+  ledger: Ledger,
+  tolerance: Amount,
+) -> Bool {
+  spec rows = ledger.rows
+  proved require is_entry(run, rows), depends_on(subject.comparison, run.reference)
+  proved require adds_up(moved, rows[run.start..run.end], subject)
+  claim if result { is_stuck(run, rows, tolerance) }
+
+  before = ledger.balance(subject)
+  after = before.minus(moved)
+  if not is_worse(subject.comparison, before, after, tolerance) { return false }
+  prove every to: Text { not is_safe_text(to, run, rows, tolerance) } by {
+    totals_after_text(run, rows, to, subject, :earlier)
+    totals_after_text(run, rows, to, subject, :later)
+    prove text_in(subject, run.reference) != to
+    worse_is_unsafe(text_fix(run, rows, to), rows, subject, before, after, tolerance)
+  }
+
+  true
+}
+
+fn texts_that_suit(
+  source: Source,
+  run: Run,
+  ledger: Ledger,
+  destinations: [Destination],
+  tolerance: Amount,
+) -> List<Text> {
+  spec rows = ledger.rows
+  proved require is_entry(run, rows), is_source(source, run, rows)
+  claim every each in destinations {
+    if is_safe_destination(each, source, run, rows, tolerance) { result.has(each.text) }
+  }
+
+  var texts = List<Text>()
+  for at, each in destinations {
+    invariant every done in destinations[..at] {
+      if is_safe_destination(done, source, run, rows, tolerance) { texts.has(done.text) }
+    }
+
+    after = each.balance.plus(source.moved)
+    if is_worse(source.rest.comparison, each.balance, after, tolerance) {
+      proof worse_destination_is_unsafe(each, source, run, rows, after, tolerance)
+    } else if each.text != ledger.rows[run.start].text(run.reference) {
+      texts.push(each.text)
+    }
+  }
+
+  texts
 }
 
 fn neighbors_of(neighbors: Neighbors, rest: Subject) -> [Destination] {

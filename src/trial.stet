@@ -132,7 +132,7 @@ fn newly_agreed(
 }
 
 // Replacing some rows changes each total by what's added, less what's taken out.
-proof fn totals_after(rows: [Row], start: Int, end: Int, added: [Row], subject: Subject) {
+pub proof fn totals_after(rows: [Row], start: Int, end: Int, added: [Row], subject: Subject) {
   require 0 <= start <= end <= rows.size
 
   spec after = replaced(rows, start, end, added)

@@ -121,3 +121,350 @@ proof fn text_is_sound(proposal: Proposal, rows: [Row], tolerance: Int) {
     prove is_valid(fix.value, fix.entry.field)
   }
 }
+
+spec fn is_entry(run: Run, rows: [Row]) -> Bool {
+  is_well_formed(rows)
+    and run.start < run.end <= rows.size
+    and is_run_of(source_of(rows[run.start].place, run.reference.field), rows, run.start, run.end)
+}
+
+spec fn text_fix(run: Run, rows: [Row], to: Text) -> Fix {
+  require run.start < rows.size
+
+  Fix { entry: source_of(rows[run.start].place, run.reference.field), value: :text(to) }
+}
+
+spec fn is_safe_text(to: Text, run: Run, rows: [Row], tolerance: Int) -> Bool {
+  run.start < rows.size
+    and to != rows[run.start].text(run.reference)
+    and is_safe_fix(text_fix(run, rows, to), rows, tolerance)
+}
+
+spec fn is_stuck(run: Run, rows: [Row], tolerance: Int) -> Bool {
+  every to: Text { not is_safe_text(to, run, rows, tolerance) }
+}
+
+fn text_in(subject: Subject, reference: Reference) -> Str {
+  match reference {
+    :invoice => subject.invoice
+    :item => subject.item
+    :seal => subject.seal
+    :old_wagon | :new_wagon => subject.wagon
+  }
+}
+
+spec fn with_text(subject: Subject, reference: Reference, text: Text) -> Subject {
+  match reference {
+    :invoice => Subject { ..subject, invoice: text }
+    :item => Subject { ..subject, item: text }
+    :seal => Subject { ..subject, seal: text }
+    :old_wagon | :new_wagon => Subject { ..subject, wagon: text }
+  }
+}
+
+spec fn is_searched(subject: Subject, reference: Reference) -> Bool {
+  subject.comparison.is_full and depends_on(subject.comparison, reference)
+}
+
+spec fn is_listed(
+  subject: Subject,
+  neighbors: Neighbors,
+  rows: [Row],
+  reference: Reference,
+) -> Bool {
+  neighbors.get(with_text(subject, reference, "")) is some(found) and any each in found {
+    each.text == text_in(subject, reference) and adds_up(each.balance, rows, subject)
+  }
+}
+
+// Whether the neighbors include every subject that has this text.
+spec fn lists(neighbors: Neighbors, rows: [Row], reference: Reference, text: Text) -> Bool {
+  opaque
+  every subject: Subject {
+    if is_searched(subject, reference)
+        and text_in(subject, reference) == text
+        and is_known(rows, subject) {
+      is_listed(subject, neighbors, rows, reference)
+    }
+  }
+}
+
+spec fn is_source(source: Source, run: Run, rows: [Row]) -> Bool {
+  if not run.start < run.end <= rows.size { return false }
+  subject = with_text(source.rest, run.reference, rows[run.start].text(run.reference))
+  moving = rows[run.start..run.end]
+  is_searched(source.rest, run.reference)
+    and text_in(source.rest, run.reference) == ""
+    and adds_up(source.moved, moving, subject)
+    and is_known(moving, subject)
+}
+
+spec fn is_safe_destination(
+  destination: Destination,
+  source: Source,
+  run: Run,
+  rows: [Row],
+  tolerance: Int,
+) -> Bool {
+  adds_up(destination.balance, rows, with_text(source.rest, run.reference, destination.text))
+    and is_safe_text(destination.text, run, rows, tolerance)
+}
+
+proof fn run_has_one_text(run: Run, rows: [Row]) {
+  require is_entry(run, rows)
+
+  spec first = rows[run.start]
+  claim every at in run.start..run.end {
+    rows[at].text(run.reference) == first.text(run.reference)
+  } by {
+    entry = source_of(first.place, run.reference.field)
+    prove feeds(entry, first) and feeds(entry, rows[at]) and shares_entries(first, rows[at])
+    prove value_in(first, entry.field) == value_in(rows[at], entry.field)
+  }
+}
+
+proof fn entry_is_linked(run: Run, rows: [Row]) {
+  require is_entry(run, rows)
+
+  spec first = rows[run.start]
+  spec link = subject_of(first, linking(first, run.reference))
+  spec moving = rows[run.start..run.end]
+  claim is_searched(link, run.reference)
+    and rows_on(moving, link, :earlier) + rows_on(moving, link, :later) > 0
+
+  prove is_tidy(first) and feeds(source_of(first.place, run.reference.field), first)
+  prove is_on(moving[0], link, :earlier) or is_on(moving[0], link, :later)
+  totals_of_side(moving, link, :earlier)
+  totals_of_side(moving, link, :later)
+}
+
+proof fn subject_is_source(run: Run, rows: [Row], subject: Subject, moved: Balance) {
+  require is_entry(run, rows), is_searched(subject, run.reference)
+
+  spec moving = rows[run.start..run.end]
+
+  require adds_up(moved, moving, subject), moved.earlier.rows + moved.later.rows > 0
+
+  claim is_source(Source { rest: with_text(subject, run.reference, ""), moved }, run, rows)
+
+  run_has_one_text(run, rows)
+  totals_of_side(moving, subject, :earlier)
+  totals_of_side(moving, subject, :later)
+  prove text_in(subject, run.reference) == rows[run.start].text(run.reference)
+}
+
+spec data Sums { rows: Int = 0, packages: Int = 0, grams: Int = 0 }
+
+spec fn sums_on(rows: [Row], subject: Subject, side: Side) -> Sums {
+  Sums {
+    rows: rows_on(rows, subject, side),
+    packages: packages_on(rows, subject, side),
+    grams: grams_on(rows, subject, side),
+  }
+}
+
+spec fn Sums.plus(self, other: Sums) -> Sums {
+  Sums {
+    rows: @rows + other.rows,
+    packages: @packages + other.packages,
+    grams: @grams + other.grams,
+  }
+}
+
+// A new text moves what the entry's rows add up to from each subject with the old text to its
+// neighbor with the new one, and changes nothing else.
+proof fn totals_after_text(run: Run, rows: [Row], to: Text, subject: Subject, side: Side) {
+  require is_entry(run, rows), to != rows[run.start].text(run.reference)
+
+  spec from = rows[run.start].text(run.reference)
+  spec moving = rows[run.start..run.end]
+  spec before = sums_on(rows, subject, side)
+  spec after = sums_on(fixed(rows, text_fix(run, rows, to)), subject, side)
+  spec depends = depends_on(subject.comparison, run.reference)
+  spec text = text_in(subject, run.reference)
+  spec source = with_text(subject, run.reference, from)
+  claim if depends and text != from { sums_on(moving, subject, side) == Sums {} }
+  claim if depends and text == from {
+    after.plus(sums_on(moving, subject, side)) == before
+  } else if depends and text == to {
+    after == before.plus(sums_on(moving, source, side))
+  } else {
+    after == before
+  }
+
+  run_has_one_text(run, rows)
+  retyped = fixed(rows, text_fix(run, rows, to))
+  added = retyped[run.start..run.end]
+  prove every at in 0..moving.size { added[at] == moving[at].with_text(run.reference, to) } by {
+    prove feeds(text_fix(run, rows, to).entry, rows[run.start + at])
+  }
+
+  prove retyped == replaced(rows, run.start, run.end, added) by {
+    prove every at in 0..rows.size { run.start <= at < run.end or retyped[at] == rows[at] }
+  }
+
+  totals_after(rows, run.start, run.end, added, subject)
+  if not depends { same_sums(added, subject, moving, subject, side) }
+  if depends and text == to { same_sums(added, subject, moving, source, side) }
+  if depends and text != to { no_sums(added, subject, side) }
+  if depends and text != from { no_sums(moving, subject, side) }
+}
+
+proof fn no_sums(rows: [Row], subject: Subject, side: Side) {
+  require every at in 0..rows.size { not is_on(rows[at], subject, side) }
+  claim sums_on(rows, subject, side) == Sums {}
+
+  totals_of_side(rows, subject, side)
+}
+
+proof fn same_sums(rows: [Row], subject: Subject, others: [Row], other: Subject, side: Side) {
+  require rows.size == others.size
+  require every at in 0..rows.size {
+    rows[at].packages == others[at].packages and rows[at].grams == others[at].grams
+  }
+
+  require every at in 0..rows.size {
+    is_on(rows[at], subject, side) == is_on(others[at], other, side)
+  }
+
+  claim sums_on(rows, subject, side) == sums_on(others, other, side)
+
+  if rows.size > 0 {
+    same_sums(rows[..rows.size - 1], subject, others[..rows.size - 1], other, side)
+  }
+}
+
+proof fn worse_is_unsafe(
+  fix: Fix,
+  rows: [Row],
+  subject: Subject,
+  before: Balance,
+  after: Balance,
+  tolerance: Amount,
+) {
+  require adds_up(before, rows, subject), adds_up(after, fixed(rows, fix), subject)
+  require is_worse(subject.comparison, before, after, tolerance)
+  claim not is_safe_fix(fix, rows, tolerance)
+
+  prove any problem in Problem.all {
+    gap_in(fixed(rows, fix), subject, problem, tolerance)
+      > gap_in(rows, subject, problem, tolerance)
+  }
+}
+
+proof fn worse_destination_is_unsafe(
+  destination: Destination,
+  source: Source,
+  run: Run,
+  rows: [Row],
+  after: Balance,
+  tolerance: Amount,
+) {
+  require is_entry(run, rows),
+    is_source(source, run, rows),
+    after == destination.balance.plus(source.moved)
+  require is_worse(source.rest.comparison, destination.balance, after, tolerance)
+  claim not is_safe_destination(destination, source, run, rows, tolerance)
+
+  if not is_safe_destination(destination, source, run, rows, tolerance) { return }
+  subject = with_text(source.rest, run.reference, destination.text)
+  totals_after_text(run, rows, destination.text, subject, :earlier)
+  totals_after_text(run, rows, destination.text, subject, :later)
+  worse_is_unsafe(
+    text_fix(run, rows, destination.text),
+    rows,
+    subject,
+    destination.balance,
+    after,
+    tolerance,
+  )
+}
+
+proof fn destination_is_known(source: Source, run: Run, rows: [Row], to: Text, tolerance: Int) {
+  require is_entry(run, rows), is_source(source, run, rows), is_safe_text(to, run, rows, tolerance)
+
+  spec destination = with_text(source.rest, run.reference, to)
+  claim is_known(rows, destination)
+
+  fix = text_fix(run, rows, to)
+  left = with_text(source.rest, run.reference, rows[run.start].text(run.reference))
+  prove every at in run.start..run.end {
+    if is_on(rows[at], left, :earlier) or is_on(rows[at], left, :later) {
+      is_known(rows, destination)
+    }
+  } by {
+    moves_to_known_subject(fix, rows, at, tolerance, left.comparison)
+    prove subject_of(fixed_row(rows[at], fix), left.comparison) == destination
+  }
+}
+
+// A text that clears something is a new one, and either it or the old one is part of a mismatch.
+proof fn contender_is_suspect(run: Run, rows: [Row], to: Text, tolerance: Int) {
+  require is_entry(run, rows), is_contender(text_fix(run, rows, to), rows, tolerance)
+
+  spec from = rows[run.start].text(run.reference)
+  claim is_safe_text(to, run, rows, tolerance)
+  claim any each: Mismatch {
+    text = text_in(each.subject, run.reference)
+    gap_in(rows, each.subject, each.problem, tolerance) > 0
+      and depends_on(each.subject.comparison, run.reference)
+      and (text == from or text == to)
+  }
+
+  fix = text_fix(run, rows, to)
+  unfold is_contender(fix, rows, tolerance)
+  if to == from {
+    run_has_one_text(run, rows)
+    prove every at in 0..rows.size { fixed_row(rows[at], fix) == rows[at] }
+    prove fixed(rows, fix) == rows
+  }
+
+  prove to != from
+  prove every each: Mismatch {
+    text = text_in(each.subject, run.reference)
+    if clears(fix, each, rows, tolerance) {
+      depends_on(each.subject.comparison, run.reference) and (text == from or text == to)
+    }
+  } by {
+    totals_after_text(run, rows, to, each.subject, :earlier)
+    totals_after_text(run, rows, to, each.subject, :later)
+  }
+}
+
+proof fn texts_cover(run: Run, rows: [Row], tolerance: Int, texts: [Text], proposals: [Proposal]) {
+  require is_entry(run, rows), proposals.size == texts.size
+
+  spec first = rows[run.start]
+
+  require every at, to in texts { proposals[at] == proposal_of(run, first, to) }
+  require every to: Text {
+    if is_contender(text_fix(run, rows, to), rows, tolerance)
+        and is_safe_text(to, run, rows, tolerance) {
+      texts.has(to)
+    }
+  }
+
+  claim are_sound(proposals, rows, tolerance)
+  claim covers(proposals, rows, first, run.reference.field, tolerance)
+
+  prove every each in proposals {
+    is_of_entry(each, rows) and stands_for_range(each, rows, tolerance)
+  } by {
+    text_is_sound(each, rows, tolerance)
+  }
+
+  prove every fix: Fix {
+    if fix.entry.field == run.reference.field
+        and feeds(fix.entry, first)
+        and is_contender(fix, rows, tolerance) {
+      is_offered(fix, proposals, rows)
+    }
+  } by {
+    prove is_valid(fix.value, fix.entry.field)
+    if fix.value is :text(to) {
+      prove fix == text_fix(run, rows, to)
+      contender_is_suspect(run, rows, to, tolerance)
+      prove offers(proposal_of(run, first, to), fix, rows)
+    }
+  }
+}
