@@ -2,7 +2,7 @@
 
 import ./src/agreement { is_all_there, is_each_wagon_right, nothing_slips_through }
 import ./src/comparisons { Problem, Subject }
-import ./src/corrections { Correction, is_safe, suggest }
+import ./src/corrections { Correction, is_ranked, is_safe, shows_just_the_best, suggest }
 import ./src/discrepancies { Discrepancy, has_true_evidence, with_evidence }
 import ./src/entries { size_of, value_at }
 import ./src/ledger { Ledger, Mismatch }
@@ -68,6 +68,13 @@ export fn reconcile(papers: Papers, tolerance_grams: Int) -> Report fails Refusa
       value_at(papers, each.entry) == some(old_value(each.change))
     }
   }
+
+  // **Ties.**
+  claim if succeeds {
+    shows_just_the_best(result.corrections, rows, reported, tolerance_grams)
+  }
+
+  claim if succeeds { is_ranked(result.corrections) }
 
   tolerance = Amount.of(tolerance_grams) else fail :bad_tolerance
   reading = read_rows(papers)

@@ -4,16 +4,16 @@ part proofs/corrections
 
 import ./entries { Value }
 import ./fixes { Fix, clears, clears_the_same, explained_by, feeds, fixed, fixed_row, holds }
-import ./fixes { is_safe_fix }
+import ./fixes { best_explains, is_contender, is_safe_fix, outdoes, score_of }
 import ./ledger { Ledger, Mismatch, are_mismatches_of }
 import ./numbers { propose_numbers }
-import ./papers { Amount, Entry }
+import ./papers { Amount, Entry, Field }
 import ./proposals { Change, Proposal, allows, is_of_entry, new_value, old_value, proposed }
-import ./proposals { stands_for_range }
+import ./proposals { are_sound, covers, covers_first, is_offered, offers, stands_for_range }
 import ./reading { is_well_formed }
 import ./references { propose_references }
-import ./rows { Row }
-import ./trial { cleared_by, is_harmless, replaced }
+import ./rows { Reference, Row }
+import ./trial { cleared_by, replaced }
 
 // A new value for one entry. Made by itself, it clears the discrepancies at the positions in
 // `explains`, which are in rising order, and it creates and widens none.
@@ -23,21 +23,47 @@ pub fn suggest(ledger: Ledger, mismatches: [Mismatch], tolerance: Amount) -> Lis
   proved require is_well_formed(ledger.rows), are_mismatches_of(mismatches, ledger.rows, tolerance)
   claim if mismatches.is_empty() { result.is_empty() }
   claim every correction in result { is_safe(correction, ledger.rows, mismatches, tolerance) }
+  claim shows_just_the_best(result, ledger.rows, mismatches, tolerance)
+  claim is_ranked(result)
 
   if mismatches.is_empty() { return [] }
-  positions = positions_of(mismatches)
   proposals = propose_numbers(ledger, mismatches, tolerance)
     + propose_references(ledger, mismatches, tolerance)
-  var corrections = List<Correction>()
-  for proposal in proposals {
-    invariant every each in corrections { is_safe(each, ledger.rows, mismatches, tolerance) }
+  proof contenders_are_offered(proposals, ledger.rows, tolerance)
 
-    correction =
-      try_out(proposal, ledger, positions, proof_only(mismatches), tolerance) else continue
-    corrections.push(correction)
+  corrections = try_all(proposals, ledger, mismatches, tolerance)
+  best = best_of(corrections)
+  proof best_found_are_best(best, corrections, ledger.rows, mismatches, tolerance)
+  best
+}
+
+// Whether, of all the values that could be typed in any entry, the corrections offer just those
+// that best explain some mismatch.
+pub spec fn shows_just_the_best(
+  corrections: [Correction],
+  rows: [Row],
+  mismatches: [Mismatch],
+  tolerance: Int,
+) -> Bool {
+  opaque
+  every fix: Fix {
+    is_shown(fix, corrections)
+      == any each in mismatches { best_explains(fix, each, rows, mismatches, tolerance) }
   }
+}
 
-  best_of(corrections)
+spec fn is_shown(fix: Fix, corrections: [Correction]) -> Bool {
+  any each in corrections { shows(each, fix) }
+}
+
+pub spec fn shows(correction: Correction, fix: Fix) -> Bool {
+  correction.entry == fix.entry and allows(correction.change, fix.value)
+}
+
+pub spec fn is_ranked(corrections: [Correction]) -> Bool {
+  every at in 1..corrections.size {
+    corrections[at - 1].explains.size >= corrections[at].explains.size
+  }
 }
 
 // Whether the correction quotes its entry, and each value that it offers is safe to type there and
@@ -60,6 +86,32 @@ pub spec fn is_safe(
     }
 }
 
+fn try_all(
+  proposals: [Proposal],
+  ledger: Ledger,
+  mismatches: [Mismatch],
+  tolerance: Amount,
+) -> List<Correction> {
+  spec rows = ledger.rows
+  proved require are_sound(proposals, rows, tolerance),
+    are_mismatches_of(mismatches, rows, tolerance)
+  claim every each in result { is_safe(each, rows, mismatches, tolerance) }
+  claim keeps_the_safe(result, proposals, rows, tolerance)
+
+  positions = positions_of(mismatches)
+  var corrections = List<Correction>()
+  for at, proposal in proposals {
+    invariant every each in corrections { is_safe(each, rows, mismatches, tolerance) }
+    invariant keeps_the_safe(corrections, proposals[..at], rows, tolerance)
+
+    correction =
+      try_out(proposal, ledger, positions, proof_only(mismatches), tolerance) else continue
+    corrections.push(correction)
+  }
+
+  corrections
+}
+
 // Returns the proposal as a correction, or none if it would make anything worse.
 fn try_out(
   proposal: Proposal,
@@ -73,7 +125,12 @@ fn try_out(
   proved require is_of_entry(proposal, rows), stands_for_range(proposal, rows, tolerance)
   proved require are_mismatches_of(mismatches, rows, tolerance),
     are_positions_of(positions, mismatches)
-  claim (result is not none) == is_harmless(rows, fixed(rows, fix), tolerance)
+  claim every other: Fix {
+    if offers(proposal, other, rows) and is_safe_fix(other, rows, tolerance) {
+      result is some(correction) and shows(correction, other)
+    }
+  }
+
   claim if result is some(correction) { is_safe(correction, rows, mismatches, tolerance) }
 
   removed = ledger.rows[proposal.start..proposal.end]
@@ -138,15 +195,8 @@ fn look_up(
 // Keeps each correction that's a best explanation of some discrepancy, which means that no other
 // correction clears that one and more in all. Those that clear the most come first.
 fn best_of(corrections: [Correction]) -> List<Correction> {
-  claim every correction in result { corrections.has(correction) }
-
-  // **Ties.** Whether one is kept depends only on what it and the others explain.
-  claim every correction in corrections {
-    result.has(correction)
-      == any at in correction.explains { is_best_for(at, correction, corrections) }
-  }
-
-  claim every at in 1..result.size { result[at - 1].explains.size >= result[at].explains.size }
+  claim are_best_of(result, corrections)
+  claim is_ranked(result)
 
   most = most_cleared(corrections)
   var best = corrections.filter(correction => {
@@ -155,6 +205,14 @@ fn best_of(corrections: [Correction]) -> List<Correction> {
 
   best.sort_by(correction => -correction.explains.size)
   best
+}
+
+// Whether one is kept depends only on what it and the others explain.
+spec fn are_best_of(best: [Correction], corrections: [Correction]) -> Bool {
+  (every correction in best { corrections.has(correction) }) and every correction in corrections {
+    best.has(correction)
+      == any at in correction.explains { is_best_for(at, correction, corrections) }
+  }
 }
 
 spec fn is_best_for(at: Size, correction: Correction, corrections: [Correction]) -> Bool {

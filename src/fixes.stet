@@ -90,3 +90,25 @@ pub spec fn explained_by(fix: Fix, rows: [Row], mismatches: [Mismatch], toleranc
     0 <= at < mismatches.size and clears(fix, mismatches[at], rows, tolerance)
   })
 }
+
+pub spec fn score_of(fix: Fix, rows: [Row], mismatches: [Mismatch], tolerance: Int) -> Int {
+  explained_by(fix, rows, mismatches, tolerance).size
+}
+
+// Whether the fix is safe and clears the mismatch, and no other such fix clears more in all.
+pub spec fn best_explains(
+  fix: Fix,
+  mismatch: Mismatch,
+  rows: [Row],
+  mismatches: [Mismatch],
+  tolerance: Int,
+) -> Bool {
+  opaque
+  is_safe_fix(fix, rows, tolerance)
+    and clears(fix, mismatch, rows, tolerance)
+    and every rival: Fix {
+      if is_safe_fix(rival, rows, tolerance) and clears(rival, mismatch, rows, tolerance) {
+        score_of(rival, rows, mismatches, tolerance) <= score_of(fix, rows, mismatches, tolerance)
+      }
+    }
+}

@@ -96,17 +96,18 @@ pub spec fn is_run_of(entry: Entry, rows: [Row], start: Int, end: Int) -> Bool {
   every at in 0..rows.size { feeds(entry, rows[at]) == (start <= at < end) }
 }
 
-// Whether trying the proposed value is enough: if that makes nothing worse, every value that the
-// proposal offers is safe, and clears the same mismatches.
+// Whether trying the proposed value is enough: every value that the proposal offers is safe just if
+// that one makes nothing worse, and clears the same mismatches.
 pub spec fn stands_for_range(proposal: Proposal, rows: [Row], tolerance: Int) -> Bool {
   opaque
   if proposal.start >= rows.size { return false }
   tried = proposed(proposal, rows)
   change = proposal.retyping.change()
   allows(change, tried.value) and every value: Value {
-    if allows(change, value) and is_harmless(rows, fixed(rows, tried), tolerance) {
-      is_safe_fix(Fix { ..tried, value }, rows, tolerance)
-        and clears_the_same(Fix { ..tried, value }, tried, rows, tolerance)
+    fix = Fix { ..tried, value }
+    if allows(change, value) {
+      is_safe_fix(fix, rows, tolerance) == is_harmless(rows, fixed(rows, tried), tolerance)
+        and clears_the_same(fix, tried, rows, tolerance)
     }
   }
 }

@@ -60,3 +60,205 @@ proof fn explain_the_same(
   unfold explained_by(one, rows, mismatches, tolerance)
   unfold explained_by(other, rows, mismatches, tolerance)
 }
+
+spec fn keeps_the_safe(
+  corrections: [Correction],
+  proposals: [Proposal],
+  rows: [Row],
+  tolerance: Int,
+) -> Bool {
+  every fix: Fix {
+    if is_offered(fix, proposals, rows) and is_safe_fix(fix, rows, tolerance) {
+      is_shown(fix, corrections)
+    }
+  }
+}
+
+// The two searches cover every field, and a fix to an entry that feeds no row clears nothing.
+proof fn contenders_are_offered(proposals: [Proposal], rows: [Row], tolerance: Int) {
+  require covers_first(proposals, rows, rows.size, :packages, tolerance)
+  require covers_first(proposals, rows, rows.size, :grams, tolerance)
+  require every reference: Reference {
+    covers_first(proposals, rows, rows.size, reference.field, tolerance)
+  }
+
+  claim every fix: Fix {
+    if is_contender(fix, rows, tolerance) { is_offered(fix, proposals, rows) }
+  } by {
+    field = fix.entry.field
+    prove field is :packages | :grams or reference_for(field).field == field
+    prove every row in rows { covers(proposals, rows, row, field, tolerance) }
+    prove every row in rows { not feeds(fix.entry, row) }
+    prove fixed(rows, fix) == rows
+  }
+}
+
+spec fn reference_for(field: Field) -> Reference {
+  match field {
+    :invoice => :invoice
+    :item => :item
+    :old_wagon => :old_wagon
+    :new_wagon => :new_wagon
+    else => :seal
+  }
+}
+
+proof fn score_is_count(fix: Fix, rows: [Row], mismatches: [Mismatch], tolerance: Int) {
+  claim score_of(fix, rows, mismatches, tolerance)
+    == mismatches.count(each => clears(fix, each, rows, tolerance))
+
+  unfold explained_by(fix, rows, mismatches, tolerance)
+}
+
+proof fn outdoing_scores_more(
+  better: Fix,
+  fix: Fix,
+  rows: [Row],
+  mismatches: [Mismatch],
+  tolerance: Int,
+) {
+  require are_mismatches_of(mismatches, rows, tolerance), outdoes(better, fix, rows, tolerance)
+  claim score_of(fix, rows, mismatches, tolerance)
+    < score_of(better, rows, mismatches, tolerance)
+    <= mismatches.size
+
+  unfold outdoes(better, fix, rows, tolerance)
+  score_is_count(fix, rows, mismatches, tolerance)
+  score_is_count(better, rows, mismatches, tolerance)
+  prove any each in mismatches {
+    clears(better, each, rows, tolerance) and not clears(fix, each, rows, tolerance)
+  }
+}
+
+// What the searches and the trials leave for the ranking: safe corrections, with every contender.
+spec fn are_candidates(
+  corrections: [Correction],
+  rows: [Row],
+  mismatches: [Mismatch],
+  tolerance: Int,
+) -> Bool {
+  are_mismatches_of(mismatches, rows, tolerance)
+    and (every each in corrections { is_safe(each, rows, mismatches, tolerance) })
+    and every fix: Fix {
+      if is_contender(fix, rows, tolerance) { is_shown(fix, corrections) }
+    }
+}
+
+spec fn is_matched(at: Size, score: Int, corrections: [Correction]) -> Bool {
+  any each in corrections { each.explains.has(at) and each.explains.size >= score }
+}
+
+// A safe fix that wasn't found is outdone by another, and that can't go on forever.
+proof fn found_does_as_well(
+  fix: Fix,
+  at: Size,
+  corrections: [Correction],
+  rows: [Row],
+  mismatches: [Mismatch],
+  tolerance: Int,
+) {
+  require are_candidates(corrections, rows, mismatches, tolerance), at < mismatches.size
+  require is_safe_fix(fix, rows, tolerance), clears(fix, mismatches[at], rows, tolerance)
+
+  spec score = score_of(fix, rows, mismatches, tolerance)
+
+  decreases max(mismatches.size - score, 0)
+
+  claim is_matched(at, score, corrections)
+
+  explains_what_it_clears(fix, rows, mismatches, tolerance)
+  if is_contender(fix, rows, tolerance) { return }
+  prove every better: Fix {
+    if outdoes(better, fix, rows, tolerance) { is_matched(at, score, corrections) }
+  } by {
+    outdoing_scores_more(better, fix, rows, mismatches, tolerance)
+    found_does_as_well(better, at, corrections, rows, mismatches, tolerance)
+  }
+}
+
+// Being best among the corrections that were found is the same as being best among all fixes.
+proof fn best_either_way(
+  correction: Correction,
+  fix: Fix,
+  at: Size,
+  corrections: [Correction],
+  rows: [Row],
+  mismatches: [Mismatch],
+  tolerance: Int,
+) {
+  require are_candidates(corrections, rows, mismatches, tolerance),
+    corrections.has(correction),
+    shows(correction, fix)
+  claim (correction.explains.has(at) and is_best_for(at, correction, corrections))
+    == (at < mismatches.size and best_explains(fix, mismatches[at], rows, mismatches, tolerance))
+
+  prove is_safe_fix(fix, rows, tolerance)
+    and correction.explains == explained_by(fix, rows, mismatches, tolerance)
+
+  explains_what_it_clears(fix, rows, mismatches, tolerance)
+  if not correction.explains.has(at) { return }
+  if is_best_for(at, correction, corrections) {
+    prove every rival: Fix {
+      if is_safe_fix(rival, rows, tolerance) and clears(rival, mismatches[at], rows, tolerance) {
+        score_of(rival, rows, mismatches, tolerance) <= correction.explains.size
+      }
+    } by {
+      found_does_as_well(rival, at, corrections, rows, mismatches, tolerance)
+    }
+  }
+
+  if best_explains(fix, mismatches[at], rows, mismatches, tolerance) {
+    prove every other in corrections {
+      if other.explains.has(at) { other.explains.size <= correction.explains.size }
+    } by {
+      rival = Fix { entry: other.entry, value: new_value(other.change) }
+      prove is_safe_fix(rival, rows, tolerance)
+        and other.explains == explained_by(rival, rows, mismatches, tolerance)
+      explains_what_it_clears(rival, rows, mismatches, tolerance)
+    }
+  }
+}
+
+proof fn best_is_contender(
+  fix: Fix,
+  mismatch: Mismatch,
+  rows: [Row],
+  mismatches: [Mismatch],
+  tolerance: Int,
+) {
+  require are_mismatches_of(mismatches, rows, tolerance),
+    best_explains(fix, mismatch, rows, mismatches, tolerance)
+  claim is_contender(fix, rows, tolerance)
+
+  prove every better: Fix { not outdoes(better, fix, rows, tolerance) } by {
+    outdoing_scores_more(better, fix, rows, mismatches, tolerance)
+  }
+}
+
+proof fn best_found_are_best(
+  best: [Correction],
+  corrections: [Correction],
+  rows: [Row],
+  mismatches: [Mismatch],
+  tolerance: Int,
+) {
+  require are_candidates(corrections, rows, mismatches, tolerance), are_best_of(best, corrections)
+  require mismatches.size <= 1 << 48
+  claim shows_just_the_best(best, rows, mismatches, tolerance)
+
+  prove every fix: Fix, correction: Correction, at: Size {
+    if corrections.has(correction) and shows(correction, fix) {
+      (correction.explains.has(at) and is_best_for(at, correction, corrections))
+        == (at < mismatches.size
+          and best_explains(fix, mismatches[at], rows, mismatches, tolerance))
+    }
+  } by {
+    best_either_way(correction, fix, at, corrections, rows, mismatches, tolerance)
+  }
+
+  prove every fix: Fix, mismatch: Mismatch {
+    if best_explains(fix, mismatch, rows, mismatches, tolerance) { is_shown(fix, corrections) }
+  } by {
+    best_is_contender(fix, mismatch, rows, mismatches, tolerance)
+  }
+}
