@@ -26,8 +26,7 @@ pub data Report {
 export fn reconcile(papers: Papers, tolerance_grams: Int) -> Report fails Refusal {
   spec is_tolerable = 0 <= tolerance_grams <= max_amount
   spec rows = read_rows(papers)
-  spec reported =
-    result.discrepancies.map(found => Mismatch { subject: found.subject, problem: found.problem })
+  spec reported = mismatches_in(result)
 
   // A call is refused just if it has a fault, and the refusal names one that it has.
   claim if fails refusal {
@@ -39,12 +38,7 @@ export fn reconcile(papers: Papers, tolerance_grams: Int) -> Report fails Refusa
   }
 
   // **Packages, Weights, Seals** and **No false alarm.** What's reported is just what disagrees.
-  claim if succeeds {
-    every subject: Subject, problem: Problem {
-      is_reported(result, subject, problem) == (gap_in(rows, subject, problem, tolerance_grams) > 0)
-    }
-  }
-
+  claim if succeeds { reports_just_the_gaps(result, rows, tolerance_grams) }
   claim if succeeds { reported.all_distinct(each => each) }
   claim if succeeds {
     every found in result.discrepancies { has_true_evidence(found, rows) }
@@ -103,6 +97,16 @@ fn report_on(rows: [Row], tolerance: Amount) -> Report {
   }
 }
 
-spec fn is_reported(report: Report, subject: Subject, problem: Problem) -> Bool {
+pub spec fn mismatches_in(report: Report) -> [Mismatch] {
+  report.discrepancies.map(found => Mismatch { subject: found.subject, problem: found.problem })
+}
+
+pub spec fn reports_just_the_gaps(report: Report, rows: [Row], tolerance: Int) -> Bool {
+  every subject: Subject, problem: Problem {
+    is_reported(report, subject, problem) == (gap_in(rows, subject, problem, tolerance) > 0)
+  }
+}
+
+pub spec fn is_reported(report: Report, subject: Subject, problem: Problem) -> Bool {
   any found in report.discrepancies { found.subject == subject and found.problem == problem }
 }

@@ -32,7 +32,12 @@ proof fn rising_lists_are_equal(a: [Int], b: [Int]) {
   same_members_sorted(a, b, (x, y) => x < y)
 }
 
-proof fn explains_what_it_clears(fix: Fix, rows: [Row], mismatches: [Mismatch], tolerance: Int) {
+pub proof fn explains_what_it_clears(
+  fix: Fix,
+  rows: [Row],
+  mismatches: [Mismatch],
+  tolerance: Int,
+) {
   spec explained = explained_by(fix, rows, mismatches, tolerance)
   claim is_rising(explained)
   claim every at in explained {
