@@ -28,6 +28,10 @@ export fn reconcile(papers: Papers, tolerance_grams: Int) -> Report fails Refusa
   spec rows = read_rows(papers)
   spec reported = mismatches_in(result)
 
+  // Outside rail_check_TRY, a panic would end the caller's process.
+  claim never panics
+  claim terminates
+
   // A call is refused just if it has a fault, and the refusal names one that it has.
   claim if fails refusal {
     if is_tolerable { is_deserved(refusal, papers) } else { refusal == :bad_tolerance }
@@ -77,20 +81,11 @@ export fn reconcile(papers: Papers, tolerance_grams: Int) -> Report fails Refusa
 }
 
 fn report_on(rows: [Row], tolerance: Amount) -> Report {
-  proved require is_well_formed(rows)
+  proved require is_well_formed(rows), rows.size <= max_rows
 
   ledger = Ledger.of(rows)
   mismatches = ledger.mismatches(tolerance)
-  proof if mismatches.is_empty() {
-    prove every subject: Subject, problem: Problem {
-      gap_in(rows, subject, problem, tolerance) <= 0
-    } by {
-      prove not mismatches.has(Mismatch { subject, problem })
-    }
-
-    nothing_slips_through(rows, tolerance)
-  }
-
+  proof if mismatches.is_empty() { nothing_slips_through(rows, tolerance) }
   Report {
     discrepancies: with_evidence(mismatches, ledger),
     corrections: suggest(ledger, mismatches, tolerance),

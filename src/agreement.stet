@@ -4,6 +4,7 @@
 part proofs/agreement
 
 import ./comparisons { Comparison, Problem, Side, Subject }
+import ./ledger { Mismatch, are_mismatches_of }
 import ./papers { Kind }
 import ./rows { Row }
 import ./rules { gap_in, grams_on, is_on, packages_on, rows_on, totals_of_side }
@@ -49,14 +50,20 @@ spec fn grams_of(rows: [Row], cargo: Cargo, kind: Kind) -> Int {
   rows.sum(row => if is_line_of(row, cargo, kind) { row.grams } else { 0 })
 }
 
-pub spec fn has_no_gap(rows: [Row], tolerance: Int) -> Bool {
+spec fn has_no_gap(rows: [Row], tolerance: Int) -> Bool {
   every subject: Subject, problem: Problem { gap_in(rows, subject, problem, tolerance) <= 0 }
 }
 
 pub proof fn nothing_slips_through(rows: [Row], tolerance: Int) {
-  require tolerance >= 0, has_no_gap(rows, tolerance)
+  require tolerance >= 0, are_mismatches_of([], rows, tolerance)
   claim is_all_there(rows, tolerance)
   claim is_each_wagon_right(rows, tolerance)
+
+  prove every subject: Subject, problem: Problem {
+    gap_in(rows, subject, problem, tolerance) <= 0
+  } by {
+    prove not List<Mismatch>().has(Mismatch { subject, problem })
+  }
 
   each_wagon_is_right(rows, tolerance)
   prove every cargo: Cargo, kind: Kind {

@@ -2,7 +2,7 @@
 
 import ./papers { Amount, Kind, Part }
 import ./rows { Reference, Row }
-import ./rules { is_on }
+import ./rules { has_no_negative, is_on }
 
 // Cargo is compared between each kind of document and the next, and wagon by wagon where both name
 // the wagon. Its total on the new notes is also compared with the old notes and with the invoice.
@@ -69,6 +69,9 @@ pub proof fn is_on_own_subject(row: Row, subject: Subject, side: Side) {
 
 // Returns how far apart the sides are in rows, packages or grams, or 0 if that's no problem.
 pub fn Balance.gap(self, comparison: Comparison, problem: Problem, tolerance: Amount) -> Int {
+  proved require has_no_negative(self)
+  claim never panics
+
   is_cargo = comparison.part == :line
   is_linked = @earlier.rows > 0 and @later.rows > 0
   rows = (@earlier.rows - @later.rows).abs()

@@ -1,9 +1,9 @@
 // Adds rows up by subject, and finds the subjects whose sides disagree.
 
 import ./comparisons { Balance, Comparison, Problem, Subject, side_of, subject_of }
-import ./papers { Amount }
+import ./papers { Amount, max_rows }
 import ./rows { Row }
-import ./rules { adds_up, gap_in }
+import ./rules { adds_up, fits, gap_in, sums_fit }
 
 pub data Mismatch { subject: Subject, problem: Problem }
 
@@ -11,7 +11,7 @@ type Balances = Map<Subject, Balance>
 
 pub type Ledger { pub readonly rows: [Row], pub readonly balances: Balances }
   claim every subject: Subject { adds_up(balance_in(@balances, subject), @rows, subject) }
-  claim has_no_empty(@balances)
+  claim has_no_empty(@balances) and @rows.size <= max_rows
 
 spec fn has_no_empty(balances: Balances) -> Bool {
   every _, balance in balances {
@@ -22,6 +22,7 @@ spec fn has_no_empty(balances: Balances) -> Bool {
 }
 
 pub fn Ledger.of(rows: [Row]) -> Ledger {
+  proved require rows.size <= max_rows
   claim result.rows == rows
 
   var balances: Balances = Map()
@@ -44,7 +45,7 @@ pub fn Ledger.of(rows: [Row]) -> Ledger {
 // Adds the subjects of one comparison.
 fn post_all(edit balances: Balances, rows: [Row], comparison: Comparison) {
   proved require every subject, _ in balances { subject.comparison != comparison }
-  proved require has_no_empty(balances)
+  proved require has_no_empty(balances), rows.size <= max_rows
   claim has_no_empty(balances)
   claim is_posted(balances, old balances, rows, comparison)
 
@@ -52,6 +53,8 @@ fn post_all(edit balances: Balances, rows: [Row], comparison: Comparison) {
     invariant has_no_empty(balances)
     invariant is_posted(balances, old balances, rows[..at], comparison)
 
+    spec own = subject_of(row, comparison)
+    proof sums_fit(balance_in(balances, own), rows[..at], own)
     post(edit balances, row, comparison)
   }
 }
@@ -79,7 +82,12 @@ fn balance_in(balances: Balances, subject: Subject) -> Balance {
   balances.get(subject) else Balance {}
 }
 
-pub fn Ledger.balance(self, subject: Subject) -> Balance { balance_in(@balances, subject) }
+pub fn Ledger.balance(self, subject: Subject) -> Balance {
+  claim adds_up(result, @rows, subject) and fits(result)
+
+  proof sums_fit(balance_in(@balances, subject), @rows, subject)
+  balance_in(@balances, subject)
+}
 
 // Returns the mismatches by comparison, and then in the order that the papers first mention them.
 pub fn Ledger.mismatches(self, tolerance: Amount) -> List<Mismatch> {
@@ -94,6 +102,7 @@ pub fn Ledger.mismatches(self, tolerance: Amount) -> List<Mismatch> {
           and gap_in(@rows, each.subject, each.problem, tolerance) > 0)
     }
 
+    proof sums_fit(balance, @rows, subject)
     spec earlier = found
     for done, problem in Problem.all {
       invariant found.all_distinct(each => each)

@@ -12,7 +12,9 @@ import ./proposals { NumberChange, Proposal, allows, are_sound, is_of_entry, is_
 import ./proposals { covers, covers_first, is_offered, offers, stands_for_range }
 import ./reading { is_well_formed }
 import ./rows { Row }
-import ./rules { gap_in, grams_on, is_on, opposite, packages_on, rows_on, totals_of_side }
+import ./rules {
+  gap_in, grams_on, is_on, max_total, opposite, packages_on, rows_on, totals_of_side,
+}
 
 pub fn propose_numbers(
   ledger: Ledger,
@@ -91,7 +93,7 @@ fn proposal_of(at: Size, measure: Measure, change: NumberChange) -> Proposal {
 
 // For each comparison of the row's count or weight, returns the value that would make it exact.
 fn targets_of(row: Row, measure: Measure, ledger: Ledger) -> List<Int> {
-  claim are_targets(result, ledger.rows, row, measure)
+  claim are_targets(result, ledger.rows, row, measure) and are_in_reach(result)
 
   Comparison.all.filter_map(comparison => target_in(comparison, row, measure, ledger))
 }
@@ -99,6 +101,7 @@ fn targets_of(row: Row, measure: Measure, ledger: Ledger) -> List<Int> {
 fn target_in(comparison: Comparison, row: Row, measure: Measure, ledger: Ledger) -> Int? {
   claim (result is not none) == is_compared(comparison, ledger.rows, row, measure)
   claim if result is some(target) { target == exact_value(comparison, ledger.rows, row, measure) }
+  claim if result is some(target) { is_in_reach(target) }
 
   if measure == :packages and not comparison.is_full { return none }
   side = try side_of(row, comparison)
@@ -125,6 +128,7 @@ fn Span.near(self, center: Int, reach: Int) -> Span {
 // missed targets that one value can meet, while it loses none and moves away from none that's
 // missed.
 fn changes_toward(targets: [Int], current: Amount, tolerance: Amount) -> List<NumberChange> {
+  proved require are_in_reach(targets)
   claim every change in result { is_even(change, targets, current, tolerance) }
   claim every value: Int {
     if is_peak(value, targets, current, tolerance) { is_in_some(value, result) }
@@ -173,6 +177,7 @@ fn changes_toward(targets: [Int], current: Amount, tolerance: Amount) -> List<Nu
 }
 
 fn safe_span(targets: [Int], current: Amount, tolerance: Amount) -> Span {
+  proved require are_in_reach(targets)
   claim 0 <= result.low and result.high <= max_amount
   claim every value: Int {
     result.has(value) == is_no_worse(value, targets, current, tolerance)
@@ -193,7 +198,7 @@ fn safe_span(targets: [Int], current: Amount, tolerance: Amount) -> Span {
 
 // Returns the part of the span that meets every target that its low end does.
 fn narrowed(whole: Span, targets: [Int], tolerance: Amount) -> Span {
-  proved require whole.low <= whole.high
+  proved require 0 <= whole.low <= whole.high <= max_amount, are_in_reach(targets)
   claim is_narrowed(result, whole, targets, tolerance)
 
   var span = whole

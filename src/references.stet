@@ -16,12 +16,14 @@ import ./reading { has_field, is_accepted, is_before, is_tidy, is_well_formed, s
 import ./reading { shares_entries }
 import ./rows { Reference, Row, entry_of, has_reference }
 import ./rules { adds_up, gap_in, grams_on, is_on, opposite, packages_on, rows_on, totals_of_side }
-import ./trial { is_harmless, is_worse, replaced, totals_after }
+import ./rules { fits, has_no_negative, sums_fit }
+import ./trial { is_harmless, is_worse, replaced, rest_is_not_negative, totals_after }
 
 // The subjects that differ only in one reference, by their other fields.
 type Neighbors = Map<Subject, List<Destination>>
 
 type Destination { text: Text, balance: Balance }
+  claim fits(@balance)
 
 // One entry, as the rows from `start` up to `end` that take a reference from it.
 type Run { start: Size, end: Size, reference: Reference }
@@ -110,7 +112,8 @@ fn propose_for(
   claim covers(result, rows, rows[run.start], run.reference.field, tolerance)
 
   texts = likely_texts(run, ledger, neighbors, tolerance)
-  proposals = texts.map(to => proposal_of(run, ledger.rows[run.start], to))
+  first = ledger.rows[run.start]
+  proposals = texts.map(to => proposal_of(run, first, to))
   proof texts_cover(run, rows, tolerance, texts, proposals)
   proposals
 }
@@ -162,6 +165,7 @@ fn find_neighbors(
 
     if not subject.comparison.is_full { continue }
     (rest, text) = take_out(subject, reference) else continue
+    proof sums_fit(balance, ledger.rows, subject)
     if is_wanted(text) {
       neighbors.get_or_insert(rest, []).push(Destination { text, balance })
     }
@@ -222,6 +226,7 @@ fn likely_texts(run: Run, ledger: Ledger, neighbors: Neighbors, tolerance: Amoun
 // A subject that an entry's rows would leave, with a blank for the reference, and what they add to
 // it.
 type Source { rest: Subject, moved: Balance }
+  claim fits(@moved)
 
 // Returns none if one of the subjects would be worse off without the rows.
 fn sources_of(run: Run, ledger: Ledger, tolerance: Amount) -> List<Source>? {
@@ -247,6 +252,7 @@ fn sources_of(run: Run, ledger: Ledger, tolerance: Amount) -> List<Source>? {
     if not subject.comparison.is_full { continue }
     (rest, _) = take_out(subject, run.reference) else continue
     if is_worse_without(subject, moved, proof_only(run), ledger, tolerance) { return none }
+    proof sums_fit(moved, moving.rows, subject)
     proof subject_is_source(run, rows, subject, moved)
     sources.push(Source { rest, moved })
   }
@@ -285,8 +291,14 @@ fn is_worse_without(
   proved require adds_up(moved, rows[run.start..run.end], subject)
   claim if result { is_stuck(run, rows, tolerance) }
 
+  proof sums_fit(moved, rows[run.start..run.end], subject)
   before = ledger.balance(subject)
   after = before.minus(moved)
+  prove has_no_negative(after) by {
+    rest_is_not_negative(rows, run.start, run.end, subject, :earlier)
+    rest_is_not_negative(rows, run.start, run.end, subject, :later)
+  }
+
   if not is_worse(subject.comparison, before, after, tolerance) { return false }
   prove every to: Text { not is_safe_text(to, run, rows, tolerance) } by {
     totals_after_text(run, rows, to, subject, :earlier)

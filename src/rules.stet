@@ -2,7 +2,7 @@
 // judges.
 
 import ./comparisons { Balance, Comparison, Problem, Side, Subject, Totals }
-import ./papers { Kind, Part, Place, max_amount }
+import ./papers { Kind, Part, Place, max_amount, max_rows }
 import ./rows { Row }
 
 // Whether a row is part of what one side says about a subject.
@@ -98,4 +98,32 @@ pub proof fn totals_of_side(rows: [Row], subject: Subject, side: Side) {
   claim (count > 0) == any row in rows { is_on(row, subject, side) }
   claim 0 <= packages_on(rows, subject, side) <= count * max_amount
   claim 0 <= grams_on(rows, subject, side) <= count * max_amount
+}
+
+// The limits on a call keep its totals under half of the largest Int.
+pub const max_total = max_rows * max_amount
+
+pub spec fn fits(balance: Balance) -> Bool {
+  side_fits(balance.earlier) and side_fits(balance.later)
+}
+
+spec fn side_fits(totals: Totals) -> Bool {
+  0 <= totals.rows <= max_rows
+    and 0 <= totals.packages <= max_total
+    and 0 <= totals.grams <= max_total
+}
+
+pub spec fn has_no_negative(balance: Balance) -> Bool {
+  Balance { earlier, later } = balance
+  min(earlier.rows, later.rows) >= 0
+    and min(earlier.packages, later.packages) >= 0
+    and min(earlier.grams, later.grams) >= 0
+}
+
+pub proof fn sums_fit(balance: Balance, rows: [Row], subject: Subject) {
+  require adds_up(balance, rows, subject), rows.size <= max_rows
+  claim fits(balance)
+
+  totals_of_side(rows, subject, :earlier)
+  totals_of_side(rows, subject, :later)
 }

@@ -3,9 +3,10 @@
 
 import ./comparisons { Balance, Comparison, Problem, Side, Subject }
 import ./ledger { Ledger, Mismatch }
-import ./papers { Amount }
+import ./papers { Amount, max_rows }
 import ./rows { Row }
-import ./rules { adds_up, gap_in, grams_on, packages_on, rows_on }
+import ./rules { adds_up, fits, gap_in, grams_on, has_no_negative, packages_on, rows_on, sums_fit }
+import ./rules { totals_of_side }
 
 // Returns whether going from one balance to the other creates a mismatch or widens one.
 pub fn is_worse(
@@ -14,6 +15,8 @@ pub fn is_worse(
   after: Balance,
   tolerance: Amount,
 ) -> Bool {
+  proved require has_no_negative(before), has_no_negative(after)
+
   Problem.all.any(problem => {
     after.gap(comparison, problem, tolerance) > before.gap(comparison, problem, tolerance)
   })
@@ -44,6 +47,7 @@ pub fn cleared_by(
   tolerance: Amount,
 ) -> List<Mismatch>? {
   require start <= end <= ledger.rows.size
+  proved require ledger.rows.size - (end - start) + added.size <= max_rows
   spec corrected = replaced(ledger.rows, start, end, added)
 
   claim (result is not none) == is_harmless(ledger.rows, corrected, tolerance)
@@ -85,6 +89,7 @@ pub fn cleared_by(
       totals_after(ledger.rows, start, end, added, subject)
     }
 
+    prove fits(after) by { sums_fit(after, corrected, subject) }
     if is_worse(subject.comparison, before, after, tolerance) {
       prove any problem in Problem.all {
         gap_in(corrected, subject, problem, tolerance)
@@ -112,6 +117,7 @@ fn newly_agreed(
   after: Balance,
   tolerance: Amount,
 ) -> List<Mismatch> {
+  proved require fits(before), fits(after)
   claim result.all_distinct(each => each)
   claim every each: Mismatch {
     result.has(each)
@@ -159,4 +165,16 @@ pub proof fn totals_after(rows: [Row], start: Int, end: Int, added: [Row], subje
   }
 
   prove rows == rows[..start] + taken + rows[end..]
+}
+
+pub proof fn rest_is_not_negative(rows: [Row], start: Int, end: Int, subject: Subject, side: Side) {
+  require 0 <= start <= end <= rows.size
+
+  spec taken = rows[start..end]
+  claim rows_on(taken, subject, side) <= rows_on(rows, subject, side)
+  claim packages_on(taken, subject, side) <= packages_on(rows, subject, side)
+  claim grams_on(taken, subject, side) <= grams_on(rows, subject, side)
+
+  totals_after(rows, start, end, [], subject)
+  totals_of_side(replaced(rows, start, end, []), subject, side)
 }

@@ -12,6 +12,13 @@ spec fn is_line(rows: [Row], at: Int) -> Bool {
   is_well_formed(rows) and 0 <= at < rows.size and rows[at].place.part == :line
 }
 
+// A target differs from a line's own value by at most one side's total.
+spec fn is_in_reach(target: Int) -> Bool { -max_total <= target <= max_total + max_amount }
+
+spec fn are_in_reach(targets: [Int]) -> Bool {
+  every target in targets { is_in_reach(target) }
+}
+
 spec fn meets(value: Int, target: Int, slack: Int) -> Bool {
   target - slack <= value <= target + slack
 }

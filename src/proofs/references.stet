@@ -243,7 +243,7 @@ proof fn subject_is_source(run: Run, rows: [Row], subject: Subject, moved: Balan
 
   spec moving = rows[run.start..run.end]
 
-  require adds_up(moved, moving, subject), moved.earlier.rows + moved.later.rows > 0
+  require adds_up(moved, moving, subject), moved.earlier.rows + moved.later.rows > 0, fits(moved)
 
   claim is_source(Source { rest: with_text(subject, run.reference, ""), moved }, run, rows)
 
@@ -343,6 +343,7 @@ proof fn worse_is_unsafe(
   tolerance: Amount,
 ) {
   require adds_up(before, rows, subject), adds_up(after, fixed(rows, fix), subject)
+  require has_no_negative(before), has_no_negative(after)
   require is_worse(subject.comparison, before, after, tolerance)
   claim not is_safe_fix(fix, rows, tolerance)
 
