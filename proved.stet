@@ -2,12 +2,11 @@
 
 import ./rail_check { Report, is_reported, mismatches_in, reconcile, reports_just_the_gaps }
 import ./src/corrections { Correction, explains_what_it_clears, is_safe, shows }
-import ./src/entries {
-  documents_of, has_place, is_valid, size_of, size_of_first, size_of_part, value_at,
-}
-import ./src/fixes { Fix, clears, explained_by, feeds, fixed, fixed_row, is_safe_fix }
+import ./src/entries { documents_of, has_place, is_valid, size_of, size_of_first, size_of_part }
+import ./src/entries { value_at }
+import ./src/fixes { Fix, explained_by, feeds, fixed, fixed_row, is_safe_fix }
 import ./src/papers { Entry, Field, Kind, Papers, Part, Place, Refusal, max_rows }
-import ./src/reading { has_row_at, is_before, is_deserved, is_read_from, is_reading, value_in }
+import ./src/reading { is_before, is_deserved, is_read_from, is_reading, value_in }
 import ./src/rows { Row, read_rows }
 import ./src/trial { is_harmless }
 
@@ -82,15 +81,7 @@ proof fn the_rest_remains(
 
   prove is_safe_fix(fix, rows, tolerance)
     and correction.explains == explained_by(fix, rows, reported, tolerance)
-  unfold is_safe_fix(fix, rows, tolerance)
   explains_what_it_clears(fix, rows, reported, tolerance)
-  prove every at, found in before.discrepancies {
-    is_reported(after, found.subject, found.problem) == not correction.explains.has(at)
-  } by {
-    prove is_reported(before, found.subject, found.problem)
-    prove clears(fix, reported[at], rows, tolerance) == correction.explains.has(at)
-    unfold clears(fix, reported[at], rows, tolerance)
-  }
 }
 
 proof fn fixed_rows_are_a_reading(rows: [Row], papers: Papers, corrected: Papers, fix: Fix) {
@@ -100,7 +91,6 @@ proof fn fixed_rows_are_a_reading(rows: [Row], papers: Papers, corrected: Papers
   claim is_reading(fixed(rows, fix), corrected)
 
   prove every row in rows { is_read_from(fixed_row(row, fix), corrected) }
-  prove every at in 0..rows.size { fixed(rows, fix)[at].place == rows[at].place }
 }
 
 proof fn only_one_reading(one: [Row], other: [Row], papers: Papers) {
@@ -108,14 +98,12 @@ proof fn only_one_reading(one: [Row], other: [Row], papers: Papers) {
   claim one == other
 
   has_every_row(one, other, papers)
-  has_every_row(other, one, papers)
   same_members_sorted(one, other, (a, b) => is_before(a.place, b.place))
 }
 
 proof fn has_every_row(rows: [Row], others: [Row], papers: Papers) {
   require is_reading(rows, papers), is_reading(others, papers)
   claim every other in others { rows.has(other) } by {
-    prove has_row_at(rows, other.place)
     prove every row in rows {
       if row.place == other.place { row == other }
     } by {
@@ -137,7 +125,6 @@ proof fn readable_is_accepted(rows: [Row], papers: Papers, refusal: Refusal) {
 
   if refusal is :blank(entry) | :out_of_range(entry) and is_deserved(refusal, papers) {
     place = first_fed(entry, papers)
-    prove has_place(papers, place) and has_row_at(rows, place)
     prove every row in rows {
       if row.place == place { feeds(entry, row) }
     }

@@ -3,13 +3,13 @@
 part proofs/corrections
 
 import ./entries { Value }
-import ./fixes { Fix, clears, clears_the_same, explained_by, feeds, fixed, fixed_row, holds }
-import ./fixes { best_explains, is_contender, is_safe_fix, outdoes, score_of }
+import ./fixes { Fix, best_explains, clears, clears_the_same, explained_by, fixed, holds }
+import ./fixes { is_contender, is_safe_fix, outdoes, score_of }
 import ./ledger { Ledger, Mismatch, are_mismatches_of }
 import ./numbers { propose_numbers }
-import ./papers { Amount, Entry, Field }
-import ./proposals { Change, Proposal, allows, is_of_entry, new_value, old_value, proposed }
-import ./proposals { are_sound, covers, covers_first, is_offered, offers, stands_for_range }
+import ./papers { Amount, Entry }
+import ./proposals { Change, Proposal, allows, are_sound, covers_first, is_of_entry, is_offered }
+import ./proposals { new_value, offers, old_value, proposed, stands_for_range }
 import ./reading { is_well_formed }
 import ./references { propose_references }
 import ./rows { Reference, Row }
@@ -100,10 +100,7 @@ fn try_all(
 
   positions = positions_of(mismatches)
   var corrections = List<Correction>()
-  for at, proposal in proposals {
-    invariant every each in corrections { is_safe(each, rows, mismatches, tolerance) }
-    invariant keeps_the_safe(corrections, proposals[..at], rows, tolerance)
-
+  for proposal in proposals {
     correction =
       try_out(proposal, ledger, positions, proof_only(mismatches), tolerance) else continue
     corrections.push(correction)
@@ -150,7 +147,6 @@ fn try_out(
     explain_the_same(other, fix, rows, mismatches, tolerance)
   }
 
-  prove feeds(fix.entry, rows[proposal.start])
   Correction {
     entry: proposal.retyping.entry_in(removed[0]),
     change: proposal.retyping.change(),

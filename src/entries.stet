@@ -1,10 +1,8 @@
 // What the papers say in each entry, as the claims state it. Nothing here runs, and nothing here
 // calls the code that it judges.
 
-import ./papers {
-  Entry, Field, ItemLine, Kind, NoteLine, Papers, Part, Place, TallyLine, TallySeal,
-}
-import ./papers { max_amount }
+import ./papers { Entry, Field, ItemLine, Kind, NoteLine, Papers, Part, Place, TallyLine }
+import ./papers { TallySeal, max_amount }
 
 pub type Value = number(Int) | text(Text)
 

@@ -85,7 +85,6 @@ fn balance_in(balances: Balances, subject: Subject) -> Balance {
 pub fn Ledger.balance(self, subject: Subject) -> Balance {
   claim adds_up(result, @rows, subject) and fits(result)
 
-  proof sums_fit(balance_in(@balances, subject), @rows, subject)
   balance_in(@balances, subject)
 }
 

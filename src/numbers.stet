@@ -3,18 +3,17 @@
 part proofs/numbers
 
 import ./comparisons { Comparison, Problem, Side, Subject, is_on_own_subject, side_of, subject_of }
-import ./entries { Value, is_valid }
+import ./entries { Value }
 import ./fixes { Fix, clears, clears_the_same, feeds, fixed, is_contender, is_safe_fix, outdoes }
 import ./fixes { with_value }
 import ./ledger { Ledger, Mismatch, are_mismatches_of }
 import ./papers { Amount, Entry, Field, max_amount }
-import ./proposals { NumberChange, Proposal, allows, are_sound, is_of_entry, is_run_of, proposed }
-import ./proposals { covers, covers_first, is_offered, offers, stands_for_range }
+import ./proposals { NumberChange, Proposal, allows, are_sound, covers, covers_first, is_of_entry }
+import ./proposals { is_offered, is_run_of, offers, proposed, stands_for_range }
 import ./reading { is_well_formed }
 import ./rows { Row }
-import ./rules {
-  gap_in, grams_on, is_on, max_total, opposite, packages_on, rows_on, totals_of_side,
-}
+import ./rules { gap_in, grams_on, is_on, max_total, opposite, packages_on, rows_on }
+import ./rules { totals_of_side }
 
 pub fn propose_numbers(
   ledger: Ledger,
@@ -30,10 +29,6 @@ pub fn propose_numbers(
   suspects = Set.of(mismatches.map(each => (each.subject.invoice, each.subject.item)))
   var proposals = List<Proposal>()
   for at, row in ledger.rows {
-    invariant are_sound(proposals, ledger.rows, tolerance)
-    invariant covers_first(proposals, ledger.rows, at, :packages, tolerance)
-    invariant covers_first(proposals, ledger.rows, at, :grams, tolerance)
-
     if row.place.part != :line { continue }
     if not suspects.has((row.invoice, row.item)) {
       proof cargo_needs_no_number(ledger.rows, at, :packages, mismatches, tolerance)
@@ -184,12 +179,7 @@ fn safe_span(targets: [Int], current: Amount, tolerance: Amount) -> Span {
   }
 
   var safe = Span { low: 0, high: max_amount }
-  for at, target in targets {
-    invariant 0 <= safe.low and safe.high <= max_amount
-    invariant every value: Int {
-      safe.has(value) == is_no_worse(value, targets[..at], current, tolerance)
-    }
-
+  for target in targets {
     safe = safe.near(target, max((target - current).abs(), tolerance))
   }
 

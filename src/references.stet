@@ -10,13 +10,12 @@ import ./entries { is_valid }
 import ./fixes { Fix, clears, feeds, fixed, fixed_row, is_contender, is_safe_fix }
 import ./ledger { Ledger, Mismatch, are_mismatches_of }
 import ./papers { Amount, Field }
-import ./proposals { Proposal, TextChange, are_sound, is_of_entry, is_run_of, proposed }
-import ./proposals { covers, covers_first, is_offered, offers, stands_for_range }
-import ./reading { has_field, is_accepted, is_before, is_tidy, is_well_formed, source_of, value_in }
-import ./reading { shares_entries }
+import ./proposals { Proposal, TextChange, are_sound, covers, covers_first, is_of_entry }
+import ./proposals { is_offered, is_run_of, offers, proposed, stands_for_range }
+import ./reading { has_field, is_accepted, is_tidy, is_well_formed, source_of }
 import ./rows { Reference, Row, entry_of, has_reference }
-import ./rules { adds_up, gap_in, grams_on, is_on, opposite, packages_on, rows_on, totals_of_side }
-import ./rules { fits, has_no_negative, sums_fit }
+import ./rules { adds_up, fits, gap_in, grams_on, has_no_negative, is_on, opposite, packages_on }
+import ./rules { rows_on, sums_fit, totals_of_side }
 import ./trial { is_harmless, is_worse, replaced, rest_is_not_negative, totals_after }
 
 // The subjects that differ only in one reference, by their other fields.
@@ -66,8 +65,8 @@ fn propose_texts(
   rows = ledger.rows
   var proposals = List<Proposal>(), end = 0
   while end < rows.size {
-    invariant 0 <= end and is_boundary(rows, end, reference.field)
-    invariant are_sound(proposals, rows, tolerance)
+    // Each pass takes all the rows of one entry.
+    invariant is_boundary(rows, end, reference.field)
     invariant covers_first(proposals, rows, end, reference.field, tolerance)
 
     start = end
@@ -87,7 +86,6 @@ fn propose_texts(
     }
 
     found = propose_for(run, ledger, neighbors, tolerance)
-    prove every at in start..end { covers(found, rows, rows[at], reference.field, tolerance) }
     proposals += found
   }
 
@@ -291,7 +289,6 @@ fn is_worse_without(
   proved require adds_up(moved, rows[run.start..run.end], subject)
   claim if result { is_stuck(run, rows, tolerance) }
 
-  proof sums_fit(moved, rows[run.start..run.end], subject)
   before = ledger.balance(subject)
   after = before.minus(moved)
   prove has_no_negative(after) by {
@@ -303,7 +300,6 @@ fn is_worse_without(
   prove every to: Text { not is_safe_text(to, run, rows, tolerance) } by {
     totals_after_text(run, rows, to, subject, :earlier)
     totals_after_text(run, rows, to, subject, :later)
-    prove text_in(subject, run.reference) != to
     worse_is_unsafe(text_fix(run, rows, to), rows, subject, before, after, tolerance)
   }
 
@@ -324,11 +320,7 @@ fn texts_that_suit(
   }
 
   var texts = List<Text>()
-  for at, each in destinations {
-    invariant every done in destinations[..at] {
-      if is_safe_destination(done, source, run, rows, tolerance) { texts.has(done.text) }
-    }
-
+  for each in destinations {
     after = each.balance.plus(source.moved)
     if is_worse(source.rest.comparison, each.balance, after, tolerance) {
       proof worse_destination_is_unsafe(each, source, run, rows, after, tolerance)

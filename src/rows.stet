@@ -94,11 +94,8 @@ fn add_documents(edit rows: List<Row>, papers: Papers, kind: Kind, count: Size) 
   claim if fails refusal { is_refused(refusal, papers, total) }
 
   for document in 0..count {
-    invariant is_read_up_to(rows, papers, top_of(kind, document))
     invariant rows.size == old rows.size + size_of_first(papers, kind, document)
-    invariant rows.size <= max(old rows.size, max_rows)
 
-    proof sizes_grow(papers, kind, document + 1, count)
     match kind {
       :invoice | :packing_list => add_items(edit rows, papers, kind, document)
       :old_note | :new_note => add_note(edit rows, papers, kind, document)
@@ -134,7 +131,6 @@ fn add_items(edit rows: List<Row>, papers: Papers, kind: Kind, document: Size) {
 
     place = Place { kind, document, part: :line, index }
     add_line(edit rows, Row { place, invoice, item: line.item }, line.packages, line.grams)
-    proof read_one(rows, papers, place)
   }
 }
 

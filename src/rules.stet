@@ -123,7 +123,4 @@ pub spec fn has_no_negative(balance: Balance) -> Bool {
 pub proof fn sums_fit(balance: Balance, rows: [Row], subject: Subject) {
   require adds_up(balance, rows, subject), rows.size <= max_rows
   claim fits(balance)
-
-  totals_of_side(rows, subject, :earlier)
-  totals_of_side(rows, subject, :later)
 }

@@ -6,7 +6,6 @@ import ./ledger { Ledger, Mismatch }
 import ./papers { Amount, max_rows }
 import ./rows { Row }
 import ./rules { adds_up, fits, gap_in, grams_on, has_no_negative, packages_on, rows_on, sums_fit }
-import ./rules { totals_of_side }
 
 // Returns whether going from one balance to the other creates a mismatch or widens one.
 pub fn is_worse(
@@ -174,7 +173,4 @@ pub proof fn rest_is_not_negative(rows: [Row], start: Int, end: Int, subject: Su
   claim rows_on(taken, subject, side) <= rows_on(rows, subject, side)
   claim packages_on(taken, subject, side) <= packages_on(rows, subject, side)
   claim grams_on(taken, subject, side) <= grams_on(rows, subject, side)
-
-  totals_after(rows, start, end, [], subject)
-  totals_of_side(replaced(rows, start, end, []), subject, side)
 }

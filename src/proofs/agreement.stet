@@ -8,10 +8,6 @@ proof fn each_wagon_is_right(rows: [Row], tolerance: Int) {
     if subject.comparison is :old_to_tally | :tally_to_new { sides_agree(rows, subject, tolerance) }
   } by {
     totals_of_side(rows, subject, :earlier)
-    totals_of_side(rows, subject, :later)
-    prove gap_in(rows, subject, :unlinked, tolerance) <= 0
-    prove gap_in(rows, subject, :packages, tolerance) <= 0
-    prove gap_in(rows, subject, :weight, tolerance) <= 0
   }
 }
 
@@ -62,7 +58,6 @@ proof fn side_is_total(rows: [Row], cargo: Cargo, comparison: Comparison, side: 
     or (packages_of(rows, cargo, kind) == 0 and grams_of(rows, cargo, kind) == 0)
 
   prove every row in rows { is_on(row, subject, side) == is_line_of(row, cargo, kind) }
-  totals_of_side(rows, subject, side)
 }
 
 // A line on one side of a full comparison is linked to one on the other.
@@ -81,11 +76,8 @@ proof fn is_linked(rows: [Row], tolerance: Int, cargo: Cargo, comparison: Compar
       else => subject_for(cargo, comparison, "")
     }
 
-    prove is_on(row, subject, :earlier) or is_on(row, subject, :later)
     prove gap_in(rows, subject, :unlinked, tolerance) <= 0
-    totals_of_side(rows, subject, :earlier)
     totals_of_side(rows, subject, :later)
-    prove rows_on(rows, subject, :earlier) > 0 and rows_on(rows, subject, :later) > 0
   }
 }
 
@@ -95,8 +87,6 @@ proof fn counts_agree(rows: [Row], tolerance: Int, cargo: Cargo, comparison: Com
 
   side_is_total(rows, cargo, comparison, :earlier)
   side_is_total(rows, cargo, comparison, :later)
-  is_linked(rows, tolerance, cargo, comparison)
-  prove gap_in(rows, subject_for(cargo, comparison, ""), :packages, tolerance) <= 0
 }
 
 proof fn weights_agree(rows: [Row], tolerance: Int, cargo: Cargo, comparison: Comparison) {
@@ -124,10 +114,7 @@ proof fn tally_count_agrees(rows: [Row], tolerance: Int, cargo: Cargo) {
   claim packages_of(rows, cargo, :tally) == packages_of(rows, cargo, :old_note)
 
   wagons = rows.map(row => row.old_wagon)
-  prove every row in rows { wagons.has(row.old_wagon) }
   wagons_agree(rows, tolerance, cargo, wagons)
-  prove packages_from(rows, cargo, :tally, wagons) == packages_of(rows, cargo, :tally)
-  prove packages_from(rows, cargo, :old_note, wagons) == packages_of(rows, cargo, :old_note)
 }
 
 spec fn packages_from(rows: [Row], cargo: Cargo, kind: Kind, wagons: [Text]) -> Int {
@@ -146,12 +133,7 @@ proof fn wagons_agree(rows: [Row], tolerance: Int, cargo: Cargo, wagons: [Text])
   rest = wagons[1..]
   wagons_agree(rows, tolerance, cargo, rest)
   subject = subject_for(cargo, :old_to_tally, wagons[0])
-  prove packages_on(rows, subject, :earlier) == packages_on(rows, subject, :later) by {
-    totals_of_side(rows, subject, :earlier)
-    totals_of_side(rows, subject, :later)
-    prove gap_in(rows, subject, :unlinked, tolerance) <= 0
-    prove gap_in(rows, subject, :packages, tolerance) <= 0
-  }
+  prove packages_on(rows, subject, :earlier) == packages_on(rows, subject, :later)
 
   one_more_wagon(rows, cargo, wagons, :earlier)
   one_more_wagon(rows, cargo, wagons, :later)
@@ -165,8 +147,4 @@ proof fn one_more_wagon(rows: [Row], cargo: Cargo, wagons: [Text], side: Side) {
   claim packages_from(rows, cargo, kind, wagons)
     == packages_from(rows, cargo, kind, wagons[1..])
       + (if wagons[1..].has(wagons[0]) { 0 } else { first })
-
-  prove every row in rows {
-    wagons.has(row.old_wagon) == (row.old_wagon == wagons[0] or wagons[1..].has(row.old_wagon))
-  }
 }

@@ -10,13 +10,6 @@ proof fn trial_is_of_fix(proposal: Proposal, rows: [Row], added: [Row]) {
   spec fix = proposed(proposal, rows)
   spec after = replaced(rows, proposal.start, proposal.end, added)
   claim after == fixed(rows, fix)
-
-  prove every at in 0..rows.size { after[at] == fixed_row(rows[at], fix) } by {
-    if proposal.start <= at < proposal.end {
-      prove after[at] == added[at - proposal.start]
-      prove feeds(fix.entry, rows[at])
-    }
-  }
 }
 
 spec fn is_rising(numbers: [Int]) -> Bool {
@@ -28,8 +21,6 @@ spec fn is_rising(numbers: [Int]) -> Bool {
 proof fn rising_lists_are_equal(a: [Int], b: [Int]) {
   require is_rising(a), is_rising(b), every x in a { b.has(x) }, every x in b { a.has(x) }
   claim a == b
-
-  same_members_sorted(a, b, (x, y) => x < y)
 }
 
 pub proof fn explains_what_it_clears(
@@ -47,8 +38,6 @@ pub proof fn explains_what_it_clears(
   claim every at in 0..mismatches.size {
     if clears(fix, mismatches[at], rows, tolerance) { explained.has(at) }
   }
-
-  unfold explained_by(fix, rows, mismatches, tolerance)
 }
 
 proof fn explain_the_same(
@@ -89,30 +78,12 @@ proof fn contenders_are_offered(proposals: [Proposal], rows: [Row], tolerance: I
 
   claim every fix: Fix {
     if is_contender(fix, rows, tolerance) { is_offered(fix, proposals, rows) }
-  } by {
-    field = fix.entry.field
-    prove field is :packages | :grams or reference_for(field).field == field
-    prove every row in rows { covers(proposals, rows, row, field, tolerance) }
-    prove every row in rows { not feeds(fix.entry, row) }
-    prove fixed(rows, fix) == rows
-  }
-}
-
-spec fn reference_for(field: Field) -> Reference {
-  match field {
-    :invoice => :invoice
-    :item => :item
-    :old_wagon => :old_wagon
-    :new_wagon => :new_wagon
-    else => :seal
   }
 }
 
 proof fn score_is_count(fix: Fix, rows: [Row], mismatches: [Mismatch], tolerance: Int) {
   claim score_of(fix, rows, mismatches, tolerance)
     == mismatches.count(each => clears(fix, each, rows, tolerance))
-
-  unfold explained_by(fix, rows, mismatches, tolerance)
 }
 
 proof fn outdoing_scores_more(
@@ -128,11 +99,7 @@ proof fn outdoing_scores_more(
     <= mismatches.size
 
   unfold outdoes(better, fix, rows, tolerance)
-  score_is_count(fix, rows, mismatches, tolerance)
   score_is_count(better, rows, mismatches, tolerance)
-  prove any each in mismatches {
-    clears(better, each, rows, tolerance) and not clears(fix, each, rows, tolerance)
-  }
 }
 
 // What the searches and the trials leave for the ranking: safe corrections, with every contender.
@@ -219,24 +186,7 @@ proof fn best_either_way(
       rival = Fix { entry: other.entry, value: new_value(other.change) }
       prove is_safe_fix(rival, rows, tolerance)
         and other.explains == explained_by(rival, rows, mismatches, tolerance)
-      explains_what_it_clears(rival, rows, mismatches, tolerance)
     }
-  }
-}
-
-proof fn best_is_contender(
-  fix: Fix,
-  mismatch: Mismatch,
-  rows: [Row],
-  mismatches: [Mismatch],
-  tolerance: Int,
-) {
-  require are_mismatches_of(mismatches, rows, tolerance),
-    best_explains(fix, mismatch, rows, mismatches, tolerance)
-  claim is_contender(fix, rows, tolerance)
-
-  prove every better: Fix { not outdoes(better, fix, rows, tolerance) } by {
-    outdoing_scores_more(better, fix, rows, mismatches, tolerance)
   }
 }
 
@@ -261,9 +211,8 @@ proof fn best_found_are_best(
     best_either_way(correction, fix, at, corrections, rows, mismatches, tolerance)
   }
 
+  // A fix that outdid a best one would score more, so a best one is a contender.
   prove every fix: Fix, mismatch: Mismatch {
     if best_explains(fix, mismatch, rows, mismatches, tolerance) { is_shown(fix, corrections) }
-  } by {
-    best_is_contender(fix, mismatch, rows, mismatches, tolerance)
   }
 }

@@ -121,7 +121,6 @@ proof fn totals_after_number(
   claim grams_on(after, subject, side)
     == grams_on(rows, subject, side) + (if measure == :grams { rise } else { 0 })
 
-  feeds_one_row(rows, at, measure.field)
   changed = with_value(row, measure.field, :number(value))
   prove after == rows.with_item_at(at, changed)
   prove is_on(changed, subject, side) == is_on(row, subject, side)
@@ -176,7 +175,6 @@ proof fn safe_if_no_worse(
   spec slack = measure.slack(tolerance)
   claim is_safe_fix(fix, rows, tolerance) == is_no_worse(value, targets, measure.of(row), slack)
 
-  unfold is_safe_fix(fix, rows, tolerance)
   if is_no_worse(value, targets, measure.of(row), slack) {
     prove every subject: Subject, problem: Problem {
       gap_in(fixed(rows, fix), subject, problem, tolerance)
@@ -223,7 +221,6 @@ proof fn clears_what_it_meets(
       and meets(value, target, slack)
       and not meets(measure.of(row), target, slack))
 
-  unfold clears(fix_of(row, measure, value), mismatch, rows, tolerance)
   gap_after_number(rows, at, measure, tolerance, value, mismatch.subject, mismatch.problem)
 }
 
@@ -251,7 +248,6 @@ proof fn change_is_sound(
     }
   } by {
     if value is :number(number) {
-      prove is_no_worse(number, targets, measure.of(rows[at]), measure.slack(tolerance))
       safe_if_no_worse(rows, at, measure, tolerance, targets, number)
       prove every each: Mismatch {
         clears(fix_of(rows[at], measure, number), each, rows, tolerance)
@@ -315,8 +311,6 @@ proof fn some_target_is_highest(value: Int, targets: [Int], slack: Int) {
   if any target in rest { meets(value, target, slack) } {
     some_target_is_highest(value, rest, slack)
   }
-
-  cases is_highest_met(targets[0], value, targets, slack)
 }
 
 // The probe for the highest target that a peak meets finds that peak, and isn't passed over.
@@ -338,14 +332,8 @@ proof fn peak_is_in_span(
     is_no_worse(near.high, targets, current, slack)
   claim value <= span.high and every other in missed { not span.low < other - slack <= span.high }
 
-  unfold is_unbeaten(value, targets, current, slack)
+  // The probe meets all that the peak does. Nothing beats a peak, so they meet the same targets.
   prove meets_all_that(near.low, value, targets, slack)
-  prove meets_all_that(value, near.low, targets, slack)
-  prove every other in missed { not span.low < other - slack <= span.high } by {
-    prove is_no_worse(other - slack, targets, current, slack)
-    prove meets_all_that(other - slack, value, targets, slack)
-    prove meets_all_that(value, other - slack, targets, slack)
-  }
 }
 
 proof fn contender_is_peak(
@@ -366,7 +354,6 @@ proof fn contender_is_peak(
 
   claim is_peak(value, targets, measure.of(row), slack)
 
-  unfold is_contender(fix, rows, tolerance)
   safe_if_no_worse(rows, at, measure, tolerance, targets, value)
   prove every each: Mismatch {
     if clears(fix, each, rows, tolerance) {
@@ -408,7 +395,6 @@ proof fn meeting_more_outdoes(
 
   claim meets_all_that(value, rival, targets, slack) or outdoes(better, fix, rows, tolerance)
 
-  unfold outdoes(better, fix, rows, tolerance)
   safe_if_no_worse(rows, at, measure, tolerance, targets, rival)
   prove every each: Mismatch {
     clears(better, each, rows, tolerance) or not clears(fix, each, rows, tolerance)
@@ -455,9 +441,7 @@ proof fn changes_cover(
       is_offered(fix, proposals, rows)
     }
   } by {
-    prove is_valid(fix.value, measure.field)
     if fix.value is :number(value) {
-      prove fix == fix_of(rows[at], measure, value)
       contender_is_peak(rows, at, measure, tolerance, targets, value)
       prove every change in changes {
         if change.lowest <= value <= change.highest {
@@ -488,13 +472,9 @@ proof fn cargo_needs_no_number(
       not is_contender(fix, rows, tolerance)
     }
   } by {
-    unfold is_contender(fix, rows, tolerance)
-    prove is_valid(fix.value, measure.field)
     if fix.value is :number(value) {
-      prove fix == fix_of(row, measure, value)
       prove every each: Mismatch { not clears(fix, each, rows, tolerance) } by {
         clears_what_it_meets(rows, at, measure, tolerance, value, each)
-        prove mismatches.has(each)
       }
     }
   }

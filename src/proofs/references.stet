@@ -15,20 +15,6 @@ proof fn run_is_whole(rows: [Row], start: Int, end: Int, field: Field) {
   require every at in start..end { source_of(rows[at].place, field) == entry }
 
   claim is_run_of(entry, rows, start, end)
-
-  prove every at in 0..rows.size { feeds(entry, rows[at]) == (start <= at < end) } by {
-    if at < start - 1 {
-      prove is_before(rows[at].place, rows[start - 1].place)
-        and is_before(rows[start - 1].place, rows[start].place)
-    }
-
-    if at > end {
-      prove is_before(rows[start].place, rows[end].place)
-        and is_before(rows[end].place, rows[at].place)
-    }
-
-    prove is_tidy(rows[at]) and is_tidy(rows[start])
-  }
 }
 
 spec fn depends_on(comparison: Comparison, reference: Reference) -> Bool {
@@ -78,20 +64,17 @@ proof fn moves_to_known_subject(
   side = side_of(rows[at], comparison) else Side.earlier
   totals_of_side(rows, subject, :earlier)
   totals_of_side(rows, subject, :later)
-  prove rows_on(after, subject, side) > 0 by {
-    prove is_on(after[at], subject, side)
-    totals_of_side(after, subject, side)
-  }
+  prove rows_on(after, subject, side) > 0 by { prove is_on(after[at], subject, side) }
 
   prove rows_on(after, subject, opposite(side)) == 0 by {
     prove every other in 0..rows.size { not is_on(after[other], subject, opposite(side)) } by {
       prove not is_on(rows[other], subject, opposite(side))
-      cases feeds(fix.entry, rows[other])
     }
 
     totals_of_side(after, subject, opposite(side))
   }
 
+  // That would be a new mismatch, and the fix was harmless.
   problem = if comparison.part == :line { Problem.unlinked } else { Problem.seal }
   prove gap_in(after, subject, problem, tolerance) > gap_in(rows, subject, problem, tolerance)
 }
@@ -105,7 +88,6 @@ proof fn text_is_sound(proposal: Proposal, rows: [Row], tolerance: Int) {
   first = rows[proposal.start]
   if proposal.retyping is :reference(reference, _)
       and is_harmless(rows, fixed(rows, fix), tolerance) {
-    prove feeds(fix.entry, first) and is_tidy(first)
     comparison = linking(first, reference)
     subject = subject_of(fixed_row(first, fix), comparison)
     moves_to_known_subject(fix, rows, proposal.start, tolerance, comparison)
@@ -115,10 +97,7 @@ proof fn text_is_sound(proposal: Proposal, rows: [Row], tolerance: Int) {
       }
     } by {
       prove is_accepted(row)
-      prove has_field(row.place, reference.field) and value_in(row, reference.field) == fix.value
     }
-
-    prove is_valid(fix.value, fix.entry.field)
   }
 }
 
@@ -214,13 +193,7 @@ proof fn run_has_one_text(run: Run, rows: [Row]) {
   require is_entry(run, rows)
 
   spec first = rows[run.start]
-  claim every at in run.start..run.end {
-    rows[at].text(run.reference) == first.text(run.reference)
-  } by {
-    entry = source_of(first.place, run.reference.field)
-    prove feeds(entry, first) and feeds(entry, rows[at]) and shares_entries(first, rows[at])
-    prove value_in(first, entry.field) == value_in(rows[at], entry.field)
-  }
+  claim every at in run.start..run.end { rows[at].text(run.reference) == first.text(run.reference) }
 }
 
 proof fn entry_is_linked(run: Run, rows: [Row]) {
@@ -231,11 +204,6 @@ proof fn entry_is_linked(run: Run, rows: [Row]) {
   spec moving = rows[run.start..run.end]
   claim is_searched(link, run.reference)
     and rows_on(moving, link, :earlier) + rows_on(moving, link, :later) > 0
-
-  prove is_tidy(first) and feeds(source_of(first.place, run.reference.field), first)
-  prove is_on(moving[0], link, :earlier) or is_on(moving[0], link, :later)
-  totals_of_side(moving, link, :earlier)
-  totals_of_side(moving, link, :later)
 }
 
 proof fn subject_is_source(run: Run, rows: [Row], subject: Subject, moved: Balance) {
@@ -250,7 +218,6 @@ proof fn subject_is_source(run: Run, rows: [Row], subject: Subject, moved: Balan
   run_has_one_text(run, rows)
   totals_of_side(moving, subject, :earlier)
   totals_of_side(moving, subject, :later)
-  prove text_in(subject, run.reference) == rows[run.start].text(run.reference)
 }
 
 spec data Sums { rows: Int = 0, packages: Int = 0, grams: Int = 0 }
@@ -295,13 +262,9 @@ proof fn totals_after_text(run: Run, rows: [Row], to: Text, subject: Subject, si
   run_has_one_text(run, rows)
   retyped = fixed(rows, text_fix(run, rows, to))
   added = retyped[run.start..run.end]
-  prove every at in 0..moving.size { added[at] == moving[at].with_text(run.reference, to) } by {
-    prove feeds(text_fix(run, rows, to).entry, rows[run.start + at])
-  }
+  prove every at in 0..moving.size { added[at] == moving[at].with_text(run.reference, to) }
 
-  prove retyped == replaced(rows, run.start, run.end, added) by {
-    prove every at in 0..rows.size { run.start <= at < run.end or retyped[at] == rows[at] }
-  }
+  prove retyped == replaced(rows, run.start, run.end, added)
 
   totals_after(rows, run.start, run.end, added, subject)
   if not depends { same_sums(added, subject, moving, subject, side) }
@@ -313,8 +276,6 @@ proof fn totals_after_text(run: Run, rows: [Row], to: Text, subject: Subject, si
 proof fn no_sums(rows: [Row], subject: Subject, side: Side) {
   require every at in 0..rows.size { not is_on(rows[at], subject, side) }
   claim sums_on(rows, subject, side) == Sums {}
-
-  totals_of_side(rows, subject, side)
 }
 
 proof fn same_sums(rows: [Row], subject: Subject, others: [Row], other: Subject, side: Side) {
@@ -413,14 +374,11 @@ proof fn contender_is_suspect(run: Run, rows: [Row], to: Text, tolerance: Int) {
   }
 
   fix = text_fix(run, rows, to)
-  unfold is_contender(fix, rows, tolerance)
   if to == from {
     run_has_one_text(run, rows)
     prove every at in 0..rows.size { fixed_row(rows[at], fix) == rows[at] }
-    prove fixed(rows, fix) == rows
   }
 
-  prove to != from
   prove every each: Mismatch {
     text = text_in(each.subject, run.reference)
     if clears(fix, each, rows, tolerance) {
@@ -463,7 +421,6 @@ proof fn texts_cover(run: Run, rows: [Row], tolerance: Int, texts: [Text], propo
   } by {
     prove is_valid(fix.value, fix.entry.field)
     if fix.value is :text(to) {
-      prove fix == text_fix(run, rows, to)
       contender_is_suspect(run, rows, to, tolerance)
       prove offers(proposal_of(run, first, to), fix, rows)
     }

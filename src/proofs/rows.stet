@@ -34,8 +34,3 @@ proof fn read_one(rows: [Row], papers: Papers, place: Place) {
   require rows[rows.size - 1].place == place, is_read_from(rows[rows.size - 1], papers)
   claim is_read_up_to(rows, papers, Place { ..place, index: place.index + 1 })
 }
-
-proof fn sizes_grow(papers: Papers, kind: Kind, fewer: Int, more: Int) {
-  require 0 <= fewer <= more
-  claim size_of_first(papers, kind, fewer) <= size_of_first(papers, kind, more)
-}
