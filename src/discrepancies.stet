@@ -60,12 +60,18 @@ fn find_places(mismatches: [Mismatch], rows: [Row]) -> Map<Subject, Places> {
   claim every each in mismatches { result.has(each.subject) }
   claim has_places_of(result, rows)
 
+  wanted =
+    Set.of(mismatches.map(each => (each.subject.invoice, each.subject.item, each.subject.seal)))
   var places = Map.of(mismatches, mismatch => (mismatch.subject, Places {}))
   for at, row in rows {
     invariant every each in mismatches { places.has(each.subject) }
+    invariant every subject, _ in places {
+      wanted.has((subject.invoice, subject.item, subject.seal))
+    }
+
     invariant has_places_of(places, rows[..at])
 
-    add_place(edit places, row)
+    if wanted.has((row.invoice, row.item, row.seal)) { add_place(edit places, row) }
   }
 
   places

@@ -52,10 +52,16 @@ fn propose_texts(
   claim covers_first(result, ledger.rows, ledger.rows.size, reference.field, tolerance)
 
   // To clear anything, either the old text or the new one has to be part of a mismatch.
-  suspects = Set.of(mismatches.filter_map(each => take_out(each.subject, reference)?.1))
-  prove every each in mismatches {
+  var suspects = Set<Text>()
+  for at, each in mismatches {
+    invariant every done in mismatches[..at] {
+      if depends_on(done.subject.comparison, reference) {
+        suspects.has(text_in(done.subject, reference))
+      }
+    }
+
     if depends_on(each.subject.comparison, reference) {
-      suspects.has(text_in(each.subject, reference))
+      suspects.add(text_in(each.subject, reference))
     }
   }
 
@@ -161,33 +167,45 @@ fn find_neighbors(
       }
     }
 
-    if not subject.comparison.is_full { continue }
-    (rest, text) = take_out(subject, reference) else continue
+    text = text_in(subject, reference)
+    if not is_searched(subject, reference) or not is_wanted(text) { continue }
     proof sums_fit(balance, ledger.rows, subject)
-    if is_wanted(text) {
-      neighbors.get_or_insert(rest, []).push(Destination { text, balance })
-    }
+    neighbors.get_or_insert(blanked(subject, reference), []).push(Destination { text, balance })
   }
 
   neighbors
 }
 
-// Returns the subject with a blank for the reference, and the text that was there. Returns none if
-// the subject doesn't depend on that reference.
-fn take_out(subject: Subject, reference: Reference) -> (Subject, Text)? {
-  claim (result is not none) == depends_on(subject.comparison, reference)
-  claim if result is some(parts) {
-    parts.0 == with_text(subject, reference, "") and parts.1 == text_in(subject, reference)
-  }
-
-  is_cargo = subject.comparison.part == :line
+// Returns whether the comparison's subjects are told apart by this reference.
+fn depends_on(comparison: Comparison, reference: Reference) -> Bool {
   match reference {
-    :invoice if is_cargo => (Subject { ..subject, invoice: "" }, subject.invoice)
-    :item if is_cargo => (Subject { ..subject, item: "" }, subject.item)
-    :seal if not is_cargo => (Subject { ..subject, seal: "" }, subject.seal)
-    _ if subject.comparison.wagon == some(reference) =>
-      (Subject { ..subject, wagon: "" }, subject.wagon)
-    else => none
+    :invoice | :item => comparison.part == :line
+    :seal => comparison.part != :line
+    :old_wagon | :new_wagon => comparison.wagon == some(reference)
+  }
+}
+
+fn is_searched(subject: Subject, reference: Reference) -> Bool {
+  subject.comparison.is_full and depends_on(subject.comparison, reference)
+}
+
+fn text_in(subject: Subject, reference: Reference) -> Str {
+  match reference {
+    :invoice => subject.invoice
+    :item => subject.item
+    :seal => subject.seal
+    :old_wagon | :new_wagon => subject.wagon
+  }
+}
+
+fn blanked(subject: Subject, reference: Reference) -> Subject {
+  claim result == with_text(subject, reference, "")
+
+  match reference {
+    :invoice => Subject { ..subject, invoice: "" }
+    :item => Subject { ..subject, item: "" }
+    :seal => Subject { ..subject, seal: "" }
+    :old_wagon | :new_wagon => Subject { ..subject, wagon: "" }
   }
 }
 
@@ -247,12 +265,11 @@ fn sources_of(run: Run, ledger: Ledger, tolerance: Amount) -> List<Source>? {
     invariant every each in sources { is_source(each, run, rows) }
     invariant _rest.has(link) or not sources.is_empty()
 
-    if not subject.comparison.is_full { continue }
-    (rest, _) = take_out(subject, run.reference) else continue
+    if not is_searched(subject, run.reference) { continue }
     if is_worse_without(subject, moved, proof_only(run), ledger, tolerance) { return none }
     proof sums_fit(moved, moving.rows, subject)
     proof subject_is_source(run, rows, subject, moved)
-    sources.push(Source { rest, moved })
+    sources.push(Source { rest: blanked(subject, run.reference), moved })
   }
 
   sources
@@ -268,8 +285,8 @@ fn must_stay(run: Run, ledger: Ledger, tolerance: Amount) -> Bool {
   totals = Totals { rows: 1, packages: row.packages, grams: row.grams }
   for comparison in Comparison.all {
     side = side_of(row, comparison) else continue
+    if not depends_on(comparison, run.reference) { continue }
     subject = subject_of(row, comparison)
-    if take_out(subject, run.reference) is none { continue }
     moved = if side == :earlier { Balance { earlier: totals } } else { Balance { later: totals } }
     if is_worse_without(subject, moved, proof_only(run), ledger, tolerance) { return true }
   }

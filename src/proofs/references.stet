@@ -17,14 +17,6 @@ proof fn run_is_whole(rows: [Row], start: Int, end: Int, field: Field) {
   claim is_run_of(entry, rows, start, end)
 }
 
-spec fn depends_on(comparison: Comparison, reference: Reference) -> Bool {
-  match reference {
-    :invoice | :item => comparison.part == :line
-    :seal => comparison.part != :line
-    :old_wagon | :new_wagon => comparison.wagon == some(reference)
-  }
-}
-
 // A full comparison that the row is in, and that depends on one of its references.
 spec fn linking(row: Row, reference: Reference) -> Comparison {
   opaque
@@ -123,15 +115,6 @@ spec fn is_stuck(run: Run, rows: [Row], tolerance: Int) -> Bool {
   every to: Text { not is_safe_text(to, run, rows, tolerance) }
 }
 
-fn text_in(subject: Subject, reference: Reference) -> Str {
-  match reference {
-    :invoice => subject.invoice
-    :item => subject.item
-    :seal => subject.seal
-    :old_wagon | :new_wagon => subject.wagon
-  }
-}
-
 spec fn with_text(subject: Subject, reference: Reference, text: Text) -> Subject {
   match reference {
     :invoice => Subject { ..subject, invoice: text }
@@ -139,10 +122,6 @@ spec fn with_text(subject: Subject, reference: Reference, text: Text) -> Subject
     :seal => Subject { ..subject, seal: text }
     :old_wagon | :new_wagon => Subject { ..subject, wagon: text }
   }
-}
-
-spec fn is_searched(subject: Subject, reference: Reference) -> Bool {
-  subject.comparison.is_full and depends_on(subject.comparison, reference)
 }
 
 spec fn is_listed(
