@@ -34,7 +34,10 @@
   on one of them. A wagon that has no seals on either side agrees.
 - A count of 0 is allowed, for bulk cargo or goods that share a package.
 - A document with no lines and no seals is ignored, and no documents at all give an empty report.
-- An unlinked cargo gets one discrepancy in that comparison, and none for its count or weight.
+- An unlinked cargo gets one discrepancy in that comparison, and none for its count or weight. A
+  comparison by weight only passes over it.
+- A correction that would link a cargo, and so uncover a wrong count or weight, counts as creating a
+  mismatch. It's suggested only once that count or weight is mended.
 - Only the first bad entry is named in a refusal.
 - Discrepancies are in the order of README.md's table, and then as the papers first mention them.
   The order of corrections that tie says nothing about which is likelier.

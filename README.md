@@ -76,23 +76,41 @@ just like a typo there, and with several typos in one cargo the best single chan
 true value. So check it against the original, make one correction, and call again.
 
 ## What's proved and what's tested
-The documents are first read into rows, one for each line or seal. For any rows, it's **proved** that:
-- A discrepancy is reported exactly where a comparison above finds unequal counts, weights further
-  apart than the tolerance, an unlinked cargo or an unmatched seal. With no discrepancies, there
-  are no corrections.
-- Each correction stands for a change to some rows that clears every discrepancy that it claims to
-  explain, creates none and widens none. For a weight, that's proved of the suggested value.
-- Of the corrections that the search finds, the ranking keeps exactly those that are a best
-  explanation of some discrepancy, with all ties, and puts those that explain most first.
+For any papers and any tolerance, it's **proved** of `reconcile` that:
+- **It doesn't stop your process.** It ends, and never fails on arithmetic, an index or a lookup.
+- **Refusals.** It refuses just the calls that have one of the faults above, and names one that they have.
+- **Reading.** Every line and seal is counted once, with the values that it and its heading give.
+- **Discrepancies.** One is reported, once, exactly where a comparison above finds unequal counts,
+  weights further apart than the tolerance, an unlinked cargo or an unmatched seal. Each side lists
+  just the lines or seals that it's about, and their true totals.
+- **An empty report** means that each cargo has the same count on all five kinds of document, and that
+  no two of its five total weights differ by more than the tolerance. The same holds between the
+  notes and the tallies for each cargo in each wagon. With no discrepancies, there are no corrections.
+- **Safe corrections.** `from` is what the named entry holds. Type `to` there, or any weight from
+  `lowest` to `highest`, and call again: the papers are accepted, just the discrepancies in `explains`
+  are gone, none is new and none is bigger.
+- **Ties.** Take every value that could safely be typed in any one entry. The report offers just those
+  that clear some discrepancy and, among all that clear that one, clear the most. So no tie is left
+  out, and nothing that's beaten is shown. Those that explain most come first.
+
+The claims are in rail_check.stet, apart from the one about calling again, which is in proved.stet.
+
+**Where the proofs stop:**
+- They suppose that memory doesn't run out, and say nothing of how long a call takes.
+- They start from the papers as Stet receives them. That a text from C is UTF-8 is **checked at run
+  time**, and that your pointers and sizes are right is up to you.
+- Each cargo is weighed apart. Differences within the tolerance can still add up over the several
+  cargoes of one wagon or one train.
+- They're about making one correction. Two that are made together may not be safe.
 
 These are **only tested**:
-- Reading the documents into rows, the refusals, and the totals and places in a discrepancy.
-- That the changed rows are just those that the named entry feeds, and get the value that's shown.
-- That the search misses no correction, that a correction lists all that it clears, and a weight's range.
 - The C interface, and the callers in hosts/c/.
+- The order of the discrepancies, and that a refusal names the first fault.
+- That no correction is shown twice, and which weight in its range is chosen as `to`.
 
-The tests compare reports on random transfers with a plain model that tries each value in each entry.
-Arithmetic and indexes are checked at run time, and that a call never stops on one isn't proved.
+The tests also compare reports on random transfers with a plain model that reads the documents itself.
+It tries each value in each entry for transfers of up to four moves, and the values at the edges for
+up to twelve moves with large weights and tolerances.
 
 ## Size
 A train of 70 wagons with 10,000 lines takes under 0.1 s. The largest input takes about 20 s and 5 GB.

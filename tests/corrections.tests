@@ -137,6 +137,15 @@ test "a mistyped invoice number or item is found" {
   expect suggested(papers) == ["old_note 1 line 1 item = silk (6)"]
 }
 
+test "an item that would uncover a wrong weight waits for that weight to be mended" {
+  var papers = transfer()
+  papers.tallies[0].lines[3].item = "slik"
+  papers.invoices[0].lines[1].grams = 400
+  expect suggested(papers) == ["invoice 0 line 1 grams = 4000 (3)"]
+  papers.invoices[0].lines[1].grams = 4000
+  expect suggested(papers) == ["tally 0 line 3 item = silk (4)"]
+}
+
 test "either copy of a seal may be the mistyped one" {
   var papers = transfer()
   papers.old_notes[0].seals[1] = "S7"
