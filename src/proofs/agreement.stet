@@ -77,7 +77,6 @@ proof fn is_linked(rows: [Row], tolerance: Int, cargo: Cargo, comparison: Compar
     }
 
     prove gap_in(rows, subject, :unlinked, tolerance) <= 0
-    totals_of_side(rows, subject, :later)
   }
 }
 

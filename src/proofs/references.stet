@@ -54,16 +54,12 @@ proof fn moves_to_known_subject(
   if is_known(rows, subject) { return }
   after = fixed(rows, fix)
   side = side_of(rows[at], comparison) else Side.earlier
-  totals_of_side(rows, subject, :earlier)
-  totals_of_side(rows, subject, :later)
   prove rows_on(after, subject, side) > 0 by { prove is_on(after[at], subject, side) }
 
   prove rows_on(after, subject, opposite(side)) == 0 by {
     prove every other in 0..rows.size { not is_on(after[other], subject, opposite(side)) } by {
       prove not is_on(rows[other], subject, opposite(side))
     }
-
-    totals_of_side(after, subject, opposite(side))
   }
 
   // That would be a new mismatch, and the fix was harmless.
@@ -335,7 +331,6 @@ proof fn destination_is_known(source: Source, run: Run, rows: [Row], to: Text, t
     }
   } by {
     moves_to_known_subject(fix, rows, at, tolerance, left.comparison)
-    prove subject_of(fixed_row(rows[at], fix), left.comparison) == destination
   }
 }
 
@@ -354,7 +349,6 @@ proof fn contender_is_suspect(run: Run, rows: [Row], to: Text, tolerance: Int) {
 
   fix = text_fix(run, rows, to)
   if to == from {
-    run_has_one_text(run, rows)
     prove every at in 0..rows.size { fixed_row(rows[at], fix) == rows[at] }
   }
 
