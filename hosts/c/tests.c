@@ -31,7 +31,8 @@ static size_t count_discrepancies(const rail_check_Papers *papers, int64_t toler
 
 static void test_agreement(void) {
   EXPECT(count_discrepancies(&sample, KG(10)) == 0);
-  EXPECT(count_discrepancies(&sample, KG(10) - 1) == 6);
+  // Both cargoes are 10 kg off from the tally onward. Each shows in one old wagon and six pairs of totals.
+  EXPECT(count_discrepancies(&sample, KG(10) - 1) == 14);
   EXPECT(count_discrepancies(&(rail_check_Papers){0}, 0) == 0);
 }
 
@@ -62,11 +63,11 @@ static void test_making_a_correction(void) {
   old_2_lines[1].grams = KG(900);
   rail_check_Report report = report_on(&sample, KG(20));
   EXPECT(old_2_lines[1].grams == KG(900));
-  EXPECT(report.discrepancies.size == 3 && report.corrections.size == 1);
+  EXPECT(report.discrepancies.size == 5 && report.corrections.size == 1);
 
   const rail_check_Correction *best = &report.corrections.data[0];
   rail_check_Place place = best->entry.place;
-  EXPECT(best->explains.size == 3 && best->change.kind == rail_check_Change_number);
+  EXPECT(best->explains.size == 5 && best->change.kind == rail_check_Change_number);
   EXPECT(place.kind == rail_check_Kind_old_note && best->entry.field == rail_check_Field_grams);
 
   int64_t *grams = &old_notes[place.document].lines.data[place.index].grams;
