@@ -16,6 +16,9 @@ compile declarant
 dist/declarant > dist/declarant.txt
 diff hosts/c/declarant.txt dist/declarant.txt
 
+compile long_invoice
+dist/long_invoice
+
 # A full train, then the most lines that a call takes, which needs about 5 GB, and then too many.
 compile large
 dist/large 70 20

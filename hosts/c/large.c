@@ -5,25 +5,8 @@
 // old wagon has a mistyped count, and the exit code says whether just those were found.
 #include <stdio.h>
 #include <stdlib.h>
-#include <string.h>
 #include <time.h>
-#include "rail_check.h"
-
-// Nothing here is freed, since the process ends after one check.
-static void *allocate(size_t count, size_t size) {
-  void *memory = calloc(count, size);
-  if (!memory) abort();
-  return memory;
-}
-
-#define NEW_LIST(count, type) {allocate(count, sizeof(type)), 0, 0}
-#define PUSH(list, type, ...) ((list).data[(list).size++] = (type){__VA_ARGS__})
-
-static rail_check_Text numbered(const char *prefix, size_t number) {
-  char *text = allocate(32, 1);
-  snprintf(text, 32, "%s%07zu", prefix, number);
-  return (rail_check_Text){text, strlen(text), 0};
-}
+#include "made_up.h"
 
 static rail_check_WagonNote sealed_note(const char *prefix, size_t wagon, size_t lines, rail_check_TallySealList *tallied) {
   rail_check_WagonNote note = {numbered(prefix, wagon), NEW_LIST(lines, rail_check_NoteLine), NEW_LIST(1, rail_check_Text)};
