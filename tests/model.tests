@@ -158,6 +158,6 @@ pub fn best_fixes(
   }))
 }
 
-fn is_same_finding(a: Finding, b: Finding) -> Bool {
+pub fn is_same_finding(a: Finding, b: Finding) -> Bool {
   a.subject == b.subject and a.problem == b.problem
 }
