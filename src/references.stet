@@ -3,13 +3,13 @@
 // Retyping one of those moves its rows out of some subjects and into others. In a full comparison
 // they can only move to a subject that's already there, since a new one would be unlinked.
 
-part proofs/references
+part shortages, proofs/references, proofs/shortages
 
 import ./comparisons { Balance, Comparison, Problem, Side, Subject, Totals, side_of, subject_of }
 import ./entries { is_valid }
 import ./fixes { Fix, clears, feeds, fixed, fixed_row, is_contender, is_safe_fix }
 import ./ledger { Ledger, Mismatch, are_mismatches_of }
-import ./papers { Amount, Field }
+import ./papers { Amount, Field, max_rows }
 import ./proposals { Proposal, TextChange, are_sound, covers, covers_first, is_of_entry }
 import ./proposals { is_offered, is_run_of, offers, proposed, stands_for_range }
 import ./reading { has_field, is_accepted, is_tidy, is_well_formed, source_of }
@@ -67,6 +67,7 @@ fn propose_texts(
 
   all_neighbors = find_neighbors(ledger, reference, _ => true)
   suspect_neighbors = find_neighbors(ledger, reference, text => suspects.has(text))
+  shortages = find_shortages(ledger, reference, tolerance)
 
   rows = ledger.rows
   var proposals = List<Proposal>(), end = 0
@@ -91,7 +92,7 @@ fn propose_texts(
       contender_is_suspect(run, rows, to, tolerance)
     }
 
-    found = propose_for(run, ledger, neighbors, tolerance)
+    found = propose_for(run, ledger, neighbors, shortages, tolerance)
     proposals += found
   }
 
@@ -102,10 +103,11 @@ fn propose_for(
   run: Run,
   ledger: Ledger,
   neighbors: Neighbors,
+  shortages: Shortages,
   tolerance: Amount,
 ) -> List<Proposal> {
   spec rows = ledger.rows
-  proved require is_entry(run, rows)
+  proved require is_entry(run, rows), are_shortages(shortages, rows, run.reference, tolerance)
   proved require every to: Text {
     if is_contender(text_fix(run, rows, to), rows, tolerance) {
       lists(neighbors, rows, run.reference, to)
@@ -115,7 +117,7 @@ fn propose_for(
   claim are_sound(result, rows, tolerance)
   claim covers(result, rows, rows[run.start], run.reference.field, tolerance)
 
-  texts = likely_texts(run, ledger, neighbors, tolerance)
+  texts = likely_texts(run, ledger, neighbors, shortages, tolerance)
   first = ledger.rows[run.start]
   proposals = texts.map(to => proposal_of(run, first, to))
   proof texts_cover(run, rows, tolerance, texts, proposals)
@@ -210,12 +212,18 @@ fn blanked(subject: Subject, reference: Reference) -> Subject {
 }
 
 // Returns the texts that are worth a full trial for the entry. It leaves out only neighbors that
-// are sure to make something worse.
-fn likely_texts(run: Run, ledger: Ledger, neighbors: Neighbors, tolerance: Amount) -> List<Text> {
+// are sure to make something worse, or to clear nothing.
+fn likely_texts(
+  run: Run,
+  ledger: Ledger,
+  neighbors: Neighbors,
+  shortages: Shortages,
+  tolerance: Amount,
+) -> List<Text> {
   spec rows = ledger.rows
-  proved require is_entry(run, rows)
+  proved require is_entry(run, rows), are_shortages(shortages, rows, run.reference, tolerance)
   claim every to: Text {
-    if is_safe_text(to, run, rows, tolerance) and lists(neighbors, rows, run.reference, to) {
+    if is_useful_text(to, run, rows, tolerance) and lists(neighbors, rows, run.reference, to) {
       result.has(to)
     }
   }
@@ -236,13 +244,24 @@ fn likely_texts(run: Run, ledger: Ledger, neighbors: Neighbors, tolerance: Amoun
     destination_is_known(source, run, rows, to, tolerance)
   }
 
-  texts_that_suit(source, run, ledger, neighbors_of(neighbors, source.rest), tolerance)
+  destinations = neighbors_of(neighbors, source.rest)
+  if destinations.is_empty() { return [] }
+  helpful = texts_that_help(run, ledger, shortages, tolerance)
+    else return texts_that_suit(source, run, ledger, destinations, tolerance)
+
+  if helpful.is_empty() { return [] }
+  texts_that_suit(source, run, ledger, destinations, tolerance).filter(to => helpful.has(to))
 }
 
 // A subject that an entry's rows would leave, with a blank for the reference, and what they add to
 // it.
 type Source { rest: Subject, moved: Balance }
   claim fits(@moved)
+
+// An entry's rows are in one document, so they're all on one side.
+fn Source.side(self) -> Side {
+  if @moved.earlier.rows > 0 { :earlier } else { :later }
+}
 
 // Returns none if one of the subjects would be worse off without the rows.
 fn sources_of(run: Run, ledger: Ledger, tolerance: Amount) -> List<Source>? {

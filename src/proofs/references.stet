@@ -107,6 +107,11 @@ spec fn is_safe_text(to: Text, run: Run, rows: [Row], tolerance: Int) -> Bool {
     and is_safe_fix(text_fix(run, rows, to), rows, tolerance)
 }
 
+spec fn is_useful_text(to: Text, run: Run, rows: [Row], tolerance: Int) -> Bool {
+  is_safe_text(to, run, rows, tolerance)
+    and any each: Mismatch { clears(text_fix(run, rows, to), each, rows, tolerance) }
+}
+
 spec fn is_stuck(run: Run, rows: [Row], tolerance: Int) -> Bool {
   every to: Text { not is_safe_text(to, run, rows, tolerance) }
 }

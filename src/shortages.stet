@@ -1,0 +1,135 @@
+// Finds the subjects where one side is short of something. Rows that arrive anywhere else clear
+// nothing there.
+
+part of references
+
+// The neighbors that have too little on each side.
+type Shortages { earlier: Neighbors, later: Neighbors }
+
+fn find_shortages(ledger: Ledger, reference: Reference, tolerance: Amount) -> Shortages {
+  claim are_shortages(result, ledger.rows, reference, tolerance)
+
+  Shortages {
+    earlier: find_short(:earlier, ledger, reference, tolerance),
+    later: find_short(:later, ledger, reference, tolerance),
+  }
+}
+
+fn find_short(side: Side, ledger: Ledger, reference: Reference, tolerance: Amount) -> Neighbors {
+  claim lists_the_short(result, side, ledger.rows, reference, tolerance)
+
+  var neighbors: Neighbors = Map()
+  for subject, balance in ledger.balances {
+    invariant every done, had in ledger.balances {
+      if not _rest.has(done)
+          and depends_on(done.comparison, reference)
+          and fits(had)
+          and is_short(side, done.comparison, had, tolerance) {
+        is_listed(done, neighbors, ledger.rows, reference)
+      }
+    }
+
+    proof sums_fit(balance, ledger.rows, subject)
+    if depends_on(subject.comparison, reference)
+        and is_short(side, subject.comparison, balance, tolerance) {
+      text = text_in(subject, reference)
+      neighbors.get_or_insert(blanked(subject, reference), []).push(Destination { text, balance })
+    }
+  }
+
+  neighbors
+}
+
+fn is_short(side: Side, comparison: Comparison, balance: Balance, tolerance: Amount) -> Bool {
+  proved require has_no_negative(balance)
+
+  own = if side == :earlier { balance.earlier } else { balance.later }
+  other = if side == :earlier { balance.later } else { balance.earlier }
+  if comparison.part != :line or own.rows == 0 { return own.rows < other.rows }
+  own.packages < other.packages or other.grams - own.grams > tolerance
+}
+
+// Returns the source's neighbors that are short on the side that its rows are on.
+fn Shortages.near(self, source: Source) -> [Destination] {
+  neighbors_of(if source.side() == :earlier { @earlier } else { @later }, source.rest)
+}
+
+// Returns the texts that would take the entry's rows to a subject where they clear a mismatch.
+// Returns none if they clear one just by leaving, so that any text would help.
+fn texts_that_help(
+  run: Run,
+  ledger: Ledger,
+  shortages: Shortages,
+  tolerance: Amount,
+) -> Set<Text>? {
+  spec rows = ledger.rows
+  proved require is_entry(run, rows), are_shortages(shortages, rows, run.reference, tolerance)
+  claim if result is some(found) {
+    every to: Text {
+      if is_useful_text(to, run, rows, tolerance) { found.has(to) }
+    }
+  }
+
+  moving = Ledger.of(ledger.rows[run.start..run.end])
+  var texts = Set<Text>()
+  for subject, moved in moving.balances {
+    invariant every done: Subject, to: Text {
+      if moving.balances.has(done)
+          and not _rest.has(done)
+          and helps_from(done, to, run, rows, tolerance) {
+        texts.has(to)
+      }
+    }
+
+    if not depends_on(subject.comparison, run.reference) { continue }
+    proof sums_fit(moved, moving.rows, subject)
+    before = ledger.balance(subject)
+    proof rest_is_not_negative(rows, run.start, run.end, subject, :earlier)
+    proof rest_is_not_negative(rows, run.start, run.end, subject, :later)
+    if is_better(subject.comparison, before, before.minus(moved), tolerance) { return none }
+
+    source = Source { rest: blanked(subject, run.reference), moved }
+    mended = texts_that_mend(source, shortages.near(source), tolerance)
+    prove every to: Text {
+      if helps_from(subject, to, run, rows, tolerance) { mended.has(to) }
+    } by {
+      help_is_at_a_shortage(subject, before, source, to, run, rows, shortages, tolerance)
+    }
+
+    texts.extend(mended)
+  }
+
+  prove every to: Text, each: Mismatch {
+    if is_safe_text(to, run, rows, tolerance)
+        and clears(text_fix(run, rows, to), each, rows, tolerance) {
+      texts.has(to)
+    }
+  } by {
+    help_has_a_source(each, to, run, rows, tolerance)
+  }
+
+  texts
+}
+
+fn texts_that_mend(source: Source, destinations: [Destination], tolerance: Amount) -> List<Text> {
+  claim every each in destinations {
+    if mends(source, each, tolerance) { result.has(each.text) }
+  }
+
+  destinations.filter(each => mends(source, each, tolerance)).map(each => each.text)
+}
+
+fn mends(source: Source, destination: Destination, tolerance: Amount) -> Bool {
+  before = destination.balance
+  is_better(source.rest.comparison, before, before.plus(source.moved), tolerance)
+}
+
+// Returns whether going from one balance to the other clears a mismatch, and makes none worse.
+fn is_better(comparison: Comparison, before: Balance, after: Balance, tolerance: Amount) -> Bool {
+  proved require has_no_negative(before), has_no_negative(after)
+
+  not is_worse(comparison, before, after, tolerance) and Problem.all.any(problem => {
+    before.gap(comparison, problem, tolerance) > 0
+      and after.gap(comparison, problem, tolerance) == 0
+  })
+}
