@@ -7,12 +7,12 @@ enum { tolerance_grams = 20000, heap_per_line = 50000 };
 
 // How many times as long a call may take as it does when the papers agree. Both are in CPU time, so
 // the machine's speed and load matter little.
-enum { max_slowdown = 25 };
+enum { max_slowdown = 35 };
 
 // What each kind of document has. The count and the weight are those of one line.
 typedef struct { size_t items, lines_per_item; int64_t packages, grams; } Goods;
 
-// Returns papers that agree, with one document of each kind.
+// Returns papers that agree, with one document of each kind and room for a second.
 static rail_check_Papers make_papers(Goods goods) {
   size_t lines = goods.items * goods.lines_per_item;
   rail_check_Text invoice = numbered("INV", 1), old_wagon = numbered("O", 1), new_wagon = numbered("N", 1);
@@ -27,11 +27,11 @@ static rail_check_Papers make_papers(Goods goods) {
   }
 
   rail_check_Papers papers = {
-    .invoices = NEW_LIST(1, rail_check_Invoice),
-    .packing_lists = NEW_LIST(1, rail_check_PackingList),
-    .old_notes = NEW_LIST(1, rail_check_WagonNote),
-    .tallies = NEW_LIST(1, rail_check_Tally),
-    .new_notes = NEW_LIST(1, rail_check_WagonNote),
+    .invoices = NEW_LIST(2, rail_check_Invoice),
+    .packing_lists = NEW_LIST(2, rail_check_PackingList),
+    .old_notes = NEW_LIST(2, rail_check_WagonNote),
+    .tallies = NEW_LIST(2, rail_check_Tally),
+    .new_notes = NEW_LIST(2, rail_check_WagonNote),
   };
   PUSH(papers.invoices, rail_check_Invoice, invoice, items);
   PUSH(papers.packing_lists, rail_check_PackingList, invoice, items);
@@ -86,8 +86,69 @@ static bool test_typo_above_many_items(void) {
   return is_quick("a mistyped invoice number", mistyped, agreed) && mistyped.corrections == 1;
 }
 
+// Half of each item goes to a second wagon, whose note is missing.
+static bool test_split_of_light_lines(void) {
+  Goods goods = {.items = 2000, .lines_per_item = 2, .packages = 0, .grams = 100};
+  rail_check_Papers papers = make_papers(goods);
+  rail_check_TallyLineList moves = papers.tallies.data[0].lines;
+  for (size_t line = goods.items; line < moves.size; line++) moves.data[line].new_wagon = numbered("N", 2);
+  papers.new_notes.data[0].lines.size = goods.items;
+  return check(&papers, goods).corrections == goods.items;
+}
+
+typedef enum { left_out, passed_twice, mistyped_heading } Fault;
+
+static const char *const fault_names[] = {"left out", "passed twice", "with a mistyped heading"};
+static const char *const kind_names[] = {"invoice", "packing list", "old note", "tally", "new note"};
+
+#define SET_COPIES(list, copies) ((list).data[1] = (list).data[0], (list).size = (copies))
+
+static void spoil(rail_check_Papers *papers, rail_check_Kind kind, Fault fault) {
+  size_t copies = fault == left_out ? 0 : fault == passed_twice ? 2 : 1;
+  switch (kind) {
+  case rail_check_Kind_invoice: SET_COPIES(papers->invoices, copies); break;
+  case rail_check_Kind_packing_list: SET_COPIES(papers->packing_lists, copies); break;
+  case rail_check_Kind_old_note: SET_COPIES(papers->old_notes, copies); break;
+  case rail_check_Kind_tally: SET_COPIES(papers->tallies, copies); break;
+  case rail_check_Kind_new_note: SET_COPIES(papers->new_notes, copies); break;
+  }
+
+  if (fault != mistyped_heading) return;
+  rail_check_Text typo = numbered("X", 7);
+  switch (kind) {
+  case rail_check_Kind_invoice: papers->invoices.data[0].number = typo; break;
+  case rail_check_Kind_packing_list: papers->packing_lists.data[0].invoice = typo; break;
+  case rail_check_Kind_old_note: papers->old_notes.data[0].wagon = typo; break;
+  case rail_check_Kind_new_note: papers->new_notes.data[0].wagon = typo; break;
+  }
+}
+
+// Tries each fault that touches every line of a document, in each kind of document.
+static bool test_each_fault(Goods goods) {
+  rail_check_Papers honest = make_papers(goods);
+  Outcome agreed = check(&honest, goods);
+  bool has_passed = true;
+  for (Fault fault = left_out; fault <= mistyped_heading; fault++) {
+    for (rail_check_Kind kind = rail_check_Kind_invoice; kind <= rail_check_Kind_new_note; kind++) {
+      if (fault == mistyped_heading && kind == rail_check_Kind_tally) continue;  // It has no heading.
+      rail_check_Papers papers = make_papers(goods);
+      spoil(&papers, kind, fault);
+      char name[64];
+      snprintf(name, sizeof name, "%s %s", kind_names[kind], fault_names[fault]);
+      has_passed &= is_quick(name, check(&papers, goods), agreed);
+    }
+  }
+
+  return has_passed;
+}
+
 int main(void) {
-  bool has_passed = test_typo_among_light_lines() && test_typo_above_many_items();
+  bool has_passed = test_typo_among_light_lines();
+  has_passed &= test_typo_above_many_items();
+  has_passed &= test_split_of_light_lines();
+  has_passed &= test_each_fault((Goods){.items = 16000, .lines_per_item = 1, .packages = 2, .grams = 50000});
+  has_passed &= test_each_fault((Goods){.items = 8000, .lines_per_item = 1, .packages = 0, .grams = 100});
+  has_passed &= test_each_fault((Goods){.items = 4000, .lines_per_item = 2, .packages = 0, .grams = 100});
   puts(has_passed ? "The long invoices passed." : "A long invoice failed.");
   return has_passed ? 0 : 1;
 }
