@@ -143,6 +143,7 @@ fn end_of_entry(rows: [Row], start: Size, reference: Reference) -> Size {
   end
 }
 
+// Lists the subjects that both sides mention, and that have a wanted text.
 fn find_neighbors(
   ledger: Ledger,
   reference: Reference,
@@ -153,7 +154,7 @@ fn find_neighbors(
   }
 
   prove every subject: Subject {
-    if is_known(ledger.rows, subject) { ledger.balances.has(subject) }
+    if is_linked(ledger.rows, subject) { ledger.balances.has(subject) }
   } by {
     totals_of_side(ledger.rows, subject, :earlier)
     totals_of_side(ledger.rows, subject, :later)
@@ -164,11 +165,13 @@ fn find_neighbors(
     invariant every done, _ in ledger.balances {
       if not _rest.has(done)
           and is_searched(done, reference)
+          and is_linked(ledger.rows, done)
           and is_wanted(text_in(done, reference)) {
         is_listed(done, neighbors, ledger.rows, reference)
       }
     }
 
+    if balance.earlier.rows == 0 or balance.later.rows == 0 { continue }
     text = text_in(subject, reference)
     if not is_searched(subject, reference) or not is_wanted(text) { continue }
     proof sums_fit(balance, ledger.rows, subject)
@@ -230,27 +233,60 @@ fn likely_texts(
 
   // Most entries feed one row, and this settles them without the cost of a ledger.
   if run.end - run.start == 1 and must_stay(run, ledger, tolerance) { return [] }
-  sources = sources_of(run, ledger, tolerance) else return []
+  moving = Ledger.of(ledger.rows[run.start..run.end])
+  sources = sources_of(run, moving, ledger, tolerance) else return []
 
-  // The new text has to suit every subject that the rows leave, so the shortest list will do.
-  source = sources.min_by(each => neighbors_of(neighbors, each.rest).size)
+  // The new text has to suit every subject that the rows leave, so the fewest openings will do.
+  source = sources.min_by(each => openings_for(each, neighbors, shortages).count())
     else panic("each reference is part of some comparison")
 
+  openings = openings_for(source, neighbors, shortages)
   prove every to: Text {
     if is_safe_text(to, run, rows, tolerance) and lists(neighbors, rows, run.reference, to) {
-      is_listed(with_text(source.rest, run.reference, to), neighbors, rows, run.reference)
+      is_opening(to, openings, source, run, rows, tolerance)
     }
   } by {
-    destination_is_known(source, run, rows, to, tolerance)
+    safe_text_is_an_opening(to, source, run, rows, neighbors, shortages, tolerance)
   }
 
-  destinations = neighbors_of(neighbors, source.rest)
-  if destinations.is_empty() { return [] }
-  helpful = texts_that_help(run, ledger, shortages, tolerance)
-    else return texts_that_suit(source, run, ledger, destinations, tolerance)
+  if openings.count() == 0 { return [] }
+  helpful = texts_that_help(run, moving, ledger, shortages, tolerance)
+    else return open_texts(openings, source, run, ledger, tolerance)
 
   if helpful.is_empty() { return [] }
-  texts_that_suit(source, run, ledger, destinations, tolerance).filter(to => helpful.has(to))
+  open_texts(openings, source, run, ledger, tolerance).filter(to => helpful.has(to))
+}
+
+// The neighbors that could take a source's rows without harm. One may be in both lists.
+type Openings { short: [Destination], linked: [Destination] }
+
+// A seal or a package fits only where one is lacking. Lines with no packages also fit wherever the
+// cargo is linked, if they're light enough.
+fn openings_for(source: Source, neighbors: Neighbors, shortages: Shortages) -> Openings {
+  short = shortages.near(source)
+  if source.is_counted() { return Openings { short, linked: [] } }
+  Openings { short, linked: neighbors_of(neighbors, source.rest) }
+}
+
+fn Openings.count(self) -> Int { @short.size + @linked.size }
+
+// Returns the text of each opening that suits the source, once.
+fn open_texts(
+  openings: Openings,
+  source: Source,
+  run: Run,
+  ledger: Ledger,
+  tolerance: Amount,
+) -> List<Text> {
+  spec rows = ledger.rows
+  proved require is_entry(run, rows), is_source(source, run, rows)
+  claim every to: Text {
+    if is_opening(to, openings, source, run, rows, tolerance) { result.has(to) }
+  }
+
+  var texts = Set.of(texts_that_suit(source, run, ledger, openings.short, tolerance))
+  texts.extend(texts_that_suit(source, run, ledger, openings.linked, tolerance))
+  texts.into_list()
 }
 
 // A subject that an entry's rows would leave, with a blank for the reference, and what they add to
@@ -263,17 +299,21 @@ fn Source.side(self) -> Side {
   if @moved.earlier.rows > 0 { :earlier } else { :later }
 }
 
+// Returns whether the rows are seals, or have any packages.
+fn Source.is_counted(self) -> Bool {
+  @rest.comparison.part != :line or @moved.earlier.packages > 0 or @moved.later.packages > 0
+}
+
 // Returns none if one of the subjects would be worse off without the rows.
-fn sources_of(run: Run, ledger: Ledger, tolerance: Amount) -> List<Source>? {
+fn sources_of(run: Run, moving: Ledger, ledger: Ledger, tolerance: Amount) -> List<Source>? {
   spec rows = ledger.rows
-  proved require is_entry(run, rows)
+  proved require is_entry(run, rows), moving.rows == rows[run.start..run.end]
   claim if result is some(found) {
     not found.is_empty() and every each in found { is_source(each, run, rows) }
   } else {
     is_stuck(run, rows, tolerance)
   }
 
-  moving = Ledger.of(ledger.rows[run.start..run.end])
   spec link = subject_of(rows[run.start], linking(rows[run.start], run.reference))
   prove is_searched(link, run.reference) and moving.balances.has(link) by {
     entry_is_linked(run, rows)

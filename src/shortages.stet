@@ -58,19 +58,20 @@ fn Shortages.near(self, source: Source) -> [Destination] {
 // Returns none if they clear one just by leaving, so that any text would help.
 fn texts_that_help(
   run: Run,
+  moving: Ledger,
   ledger: Ledger,
   shortages: Shortages,
   tolerance: Amount,
 ) -> Set<Text>? {
   spec rows = ledger.rows
-  proved require is_entry(run, rows), are_shortages(shortages, rows, run.reference, tolerance)
+  proved require is_entry(run, rows), moving.rows == rows[run.start..run.end]
+  proved require are_shortages(shortages, rows, run.reference, tolerance)
   claim if result is some(found) {
     every to: Text {
       if is_useful_text(to, run, rows, tolerance) { found.has(to) }
     }
   }
 
-  moving = Ledger.of(ledger.rows[run.start..run.end])
   var texts = Set<Text>()
   for subject, moved in moving.balances {
     invariant every done: Subject, to: Text {

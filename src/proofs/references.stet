@@ -136,13 +136,17 @@ spec fn is_listed(
   }
 }
 
-// Whether the neighbors include every subject that has this text.
+spec fn is_linked(rows: [Row], subject: Subject) -> Bool {
+  rows_on(rows, subject, :earlier) > 0 and rows_on(rows, subject, :later) > 0
+}
+
+// Whether the neighbors include every linked subject that has this text.
 spec fn lists(neighbors: Neighbors, rows: [Row], reference: Reference, text: Text) -> Bool {
   opaque
   every subject: Subject {
     if is_searched(subject, reference)
         and text_in(subject, reference) == text
-        and is_known(rows, subject) {
+        and is_linked(rows, subject) {
       is_listed(subject, neighbors, rows, reference)
     }
   }
@@ -322,20 +326,58 @@ proof fn worse_destination_is_unsafe(
   )
 }
 
-proof fn destination_is_known(source: Source, run: Run, rows: [Row], to: Text, tolerance: Int) {
-  require is_entry(run, rows), is_source(source, run, rows), is_safe_text(to, run, rows, tolerance)
-
-  spec destination = with_text(source.rest, run.reference, to)
-  claim is_known(rows, destination)
-
-  fix = text_fix(run, rows, to)
-  left = with_text(source.rest, run.reference, rows[run.start].text(run.reference))
-  prove every at in run.start..run.end {
-    if is_on(rows[at], left, :earlier) or is_on(rows[at], left, :later) {
-      is_known(rows, destination)
+spec fn is_opening(
+  to: Text,
+  openings: Openings,
+  source: Source,
+  run: Run,
+  rows: [Row],
+  tolerance: Int,
+) -> Bool {
+  (any each in openings.short {
+    each.text == to and is_safe_destination(each, source, run, rows, tolerance)
+  })
+    or any each in openings.linked {
+      each.text == to and is_safe_destination(each, source, run, rows, tolerance)
     }
-  } by {
-    moves_to_known_subject(fix, rows, at, tolerance, left.comparison)
+}
+
+proof fn safe_text_is_an_opening(
+  to: Text,
+  source: Source,
+  run: Run,
+  rows: [Row],
+  neighbors: Neighbors,
+  shortages: Shortages,
+  tolerance: Amount,
+) {
+  require is_entry(run, rows), is_source(source, run, rows), is_safe_text(to, run, rows, tolerance)
+  require rows.size <= max_rows, lists(neighbors, rows, run.reference, to)
+  require are_shortages(shortages, rows, run.reference, tolerance)
+  claim is_opening(to, openings_for(source, neighbors, shortages), source, run, rows, tolerance)
+
+  left = with_text(source.rest, run.reference, rows[run.start].text(run.reference))
+  entry_is_on_one_side(run, rows, left, source.moved)
+
+  subject = with_text(source.rest, run.reference, to)
+  balance = balance_of(rows, subject)
+  after = balance.plus(source.moved)
+  destination = Destination { text: to, balance }
+  if is_worse(subject.comparison, balance, after, tolerance) {
+    worse_destination_is_unsafe(destination, source, run, rows, after, tolerance)
+  }
+
+  prove not is_worse(subject.comparison, balance, after, tolerance)
+  prove with_text(subject, run.reference, "") == source.rest
+  openings = openings_for(source, neighbors, shortages)
+  if is_short(source.side(), subject.comparison, balance, tolerance) {
+    short = if source.side() == :earlier { shortages.earlier } else { shortages.later }
+    prove is_listed(subject, short, rows, run.reference)
+    prove any each in openings.short { each.text == to and adds_up(each.balance, rows, subject) }
+  } else {
+    prove not source.is_counted() and is_linked(rows, subject)
+    prove is_listed(subject, neighbors, rows, run.reference)
+    prove any each in openings.linked { each.text == to and adds_up(each.balance, rows, subject) }
   }
 }
 
