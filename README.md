@@ -85,7 +85,8 @@ For any papers and any tolerance, it's **proved** of `reconcile` that:
   just the lines or seals that it's about, and their true totals.
 - **An empty report** means that each cargo has the same count on all five kinds of document, and that
   no two of its five total weights differ by more than the tolerance. The same holds between the
-  notes and the tallies for each cargo in each wagon. With no discrepancies, there are no corrections.
+  notes and the tallies for each cargo in each wagon, and both list the same seals on each wagon.
+  With no discrepancies, there are no corrections.
 - **Safe corrections.** `from` is what the named entry holds. Type `to` there, or any weight from
   `lowest` to `highest`, and call again: the papers are accepted, just the discrepancies in `explains`
   are gone, none is new and none is bigger.

@@ -1,6 +1,7 @@
 // Reconciles the papers of cargo that has changed trains.
 
-import ./src/agreement { is_all_there, is_each_wagon_right, nothing_slips_through }
+import ./src/agreement { is_all_there, is_each_seal_right, is_each_wagon_right }
+import ./src/agreement { nothing_slips_through }
 import ./src/comparisons { Problem, Subject }
 import ./src/corrections { Correction, is_ranked, is_safe, shows_just_the_best, suggest }
 import ./src/discrepancies { Discrepancy, has_true_evidence, with_evidence }
@@ -49,10 +50,11 @@ export fn reconcile(papers: Papers, tolerance_grams: Int) -> Report fails Refusa
   }
 
   // With no discrepancies, all five kinds of document agree on each cargo's count and weight, and
-  // so do the notes and the tallies on what's in each wagon.
+  // so do the notes and the tallies on each wagon's load and seals.
   claim if succeeds and result.discrepancies.is_empty() {
     is_all_there(rows, tolerance_grams)
       and is_each_wagon_right(rows, tolerance_grams)
+      and is_each_seal_right(rows)
       and result.corrections.is_empty()
   }
 

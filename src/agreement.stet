@@ -1,11 +1,11 @@
-// What a declarant takes an empty report to mean. It's worded without the comparisons, so a hole
-// between them would show here. Nothing here runs.
+// What a declarant takes an empty report to mean. The rules on totals and on seals are worded
+// without the comparisons, so a hole between those would show here. Nothing here runs.
 
 part proofs/agreement
 
 import ./comparisons { Comparison, Problem, Side, Subject }
 import ./ledger { Mismatch, are_mismatches_of }
-import ./papers { Kind }
+import ./papers { Kind, Part }
 import ./rows { Row }
 import ./rules { gap_in, grams_on, is_on, packages_on, rows_on, totals_of_side }
 
@@ -29,6 +29,32 @@ spec fn sides_agree(rows: [Row], subject: Subject, tolerance: Int) -> Bool {
   grams = grams_on(rows, subject, :earlier) - grams_on(rows, subject, :later)
   packages_on(rows, subject, :earlier) == packages_on(rows, subject, :later)
     and -tolerance <= grams <= tolerance
+}
+
+// Whether the tallies show each seal on each wagon just as often as that wagon's notes do.
+pub spec fn is_each_seal_right(rows: [Row]) -> Bool {
+  every wagon: Text, seal: Text { is_matched(rows, wagon, seal) }
+}
+
+spec fn is_matched(rows: [Row], wagon: Text, seal: Text) -> Bool {
+  times_listed(rows, :old_note, :old_seal, wagon, seal)
+      == times_listed(rows, :tally, :old_seal, wagon, seal)
+    and times_listed(rows, :tally, :new_seal, wagon, seal)
+      == times_listed(rows, :new_note, :new_seal, wagon, seal)
+}
+
+spec fn times_listed(rows: [Row], kind: Kind, part: Part, wagon: Text, seal: Text) -> Int {
+  rows.sum(row => if is_listing(row, kind, part, wagon, seal) { 1 } else { 0 })
+}
+
+// A seal's row never has an invoice or an item.
+spec fn is_listing(row: Row, kind: Kind, part: Part, wagon: Text, seal: Text) -> Bool {
+  row.place.kind == kind
+    and row.place.part == part
+    and row.invoice == ""
+    and row.item == ""
+    and row.seal == seal
+    and wagon == if part == :old_seal { row.old_wagon } else { row.new_wagon }
 }
 
 data Cargo { invoice: Text, item: Text }
@@ -58,6 +84,7 @@ pub proof fn nothing_slips_through(rows: [Row], tolerance: Int) {
   require tolerance >= 0, are_mismatches_of([], rows, tolerance)
   claim is_all_there(rows, tolerance)
   claim is_each_wagon_right(rows, tolerance)
+  claim is_each_seal_right(rows)
 
   prove every subject: Subject, problem: Problem {
     gap_in(rows, subject, problem, tolerance) <= 0
@@ -66,6 +93,7 @@ pub proof fn nothing_slips_through(rows: [Row], tolerance: Int) {
   }
 
   each_wagon_is_right(rows, tolerance)
+  each_seal_is_right(rows, tolerance)
   prove every cargo: Cargo, kind: Kind {
     packages_of(rows, cargo, kind) == packages_of(rows, cargo, :old_note)
   } by {

@@ -11,6 +11,32 @@ proof fn each_wagon_is_right(rows: [Row], tolerance: Int) {
   }
 }
 
+proof fn each_seal_is_right(rows: [Row], tolerance: Int) {
+  require has_no_gap(rows, tolerance)
+  claim is_each_seal_right(rows)
+
+  prove every wagon: Text, seal: Text { is_matched(rows, wagon, seal) } by {
+    seal_agrees(rows, tolerance, :old_seals, wagon, seal)
+    seal_agrees(rows, tolerance, :new_seals, wagon, seal)
+  }
+}
+
+proof fn seal_agrees(rows: [Row], tolerance: Int, comparison: Comparison, wagon: Text, seal: Text) {
+  require has_no_gap(rows, tolerance), comparison.part != :line
+  claim times_listed(rows, comparison.earlier, comparison.part, wagon, seal)
+    == times_listed(rows, comparison.later, comparison.part, wagon, seal)
+
+  subject = Subject { comparison, invoice: "", item: "", wagon, seal }
+  prove every row in rows {
+    is_on(row, subject, :earlier)
+        == is_listing(row, comparison.earlier, comparison.part, wagon, seal)
+      and is_on(row, subject, :later)
+        == is_listing(row, comparison.later, comparison.part, wagon, seal)
+  }
+
+  prove gap_in(rows, subject, :seal, tolerance) <= 0
+}
+
 // The comparison of a cargo's totals on two different kinds of document.
 spec fn weighing(one: Kind, other: Kind) -> Comparison {
   opaque
