@@ -91,8 +91,8 @@ For any papers and any tolerance, it's **proved** of `reconcile` that:
   `lowest` to `highest`, and call again: the papers are accepted, just the discrepancies in `explains`
   are gone, none is new and none is bigger.
 - **Ties.** Take every value that could safely be typed in any one entry. The report offers just those
-  that clear some discrepancy and, among all that clear that one, clear the most. So no tie is left
-  out, and nothing that's beaten is shown. Those that explain most come first.
+  that clear some discrepancy and, among all that clear that one, clear the most. So no safe tie is
+  left out, and nothing is shown that a safe value beats. Those that explain most come first.
 
 The claims are in rail_check.stet, apart from the one about calling again, which is in proved.stet.
 
@@ -102,11 +102,14 @@ The claims are in rail_check.stet, apart from the one about calling again, which
   time**, and that your pointers and sizes are right is up to you.
 - Each cargo is weighed apart. Differences within the tolerance can still add up over the several
   cargoes of one wagon or one train.
+- A value that makes any discrepancy bigger isn't safe, even if it creates none and is the true one.
+  Adding a line to an unlinked cargo counts as that, so pass all five kinds of document before you
+  rely on the corrections.
 - They're about making one correction. Two that are made together may not be safe.
 
 These are **only tested**:
 - The C interface, and the callers in hosts/c/.
-- The order of the discrepancies, and that a refusal names the first fault.
+- The order of the discrepancies, and which of several faults a refusal names.
 - That no correction is shown twice, and which weight in its range is chosen as `to`.
 
 The tests also compare reports on random transfers with a plain model that reads the documents itself.

@@ -63,3 +63,12 @@ test "a blank is refused, by its entry" {
   papers.packing_lists[0].invoice = blank
   expect read_rows(papers) fails Refusal.blank(entry(:packing_list, 0, :heading, 0, :invoice))
 }
+
+test "a line's numbers are checked before its texts, and before its heading" {
+  var papers = transfer()
+  papers.invoices[0].number = ""
+  papers.invoices[0].lines[0].item = ""
+  expect read_rows(papers) fails Refusal.blank(entry(:invoice, 0, :heading, 0, :invoice))
+  papers.invoices[0].lines[0].grams = -1
+  expect read_rows(papers) fails Refusal.out_of_range(entry(:invoice, 0, :line, 0, :grams))
+}

@@ -192,3 +192,14 @@ test "a light line is found under another item, though that item still agrees" {
   papers.new_notes[1].lines.push(load("silk", 0, 10))
   expect suggested(papers) == ["new_note 1 line 2 item = labels (3)"]
 }
+
+// This is an open question in NOTES.md.
+test "a line isn't moved to a cargo that's unlinked, so a lesser explanation is shown" {
+  var papers = transfer()
+  papers.invoices[0].lines[1] = item("silk", 15, 3000)
+  papers.invoices[0].lines.push(item("slik", 5, 1000))
+  expect suggested(papers) == ["invoice 0 line 2 item = silk (8)"]
+  papers.new_notes = []
+  expect suggested(papers)
+    == ["invoice 0 line 1 grams = 4000 (3)", "invoice 0 line 1 packages = 20 (1)"]
+}

@@ -185,3 +185,10 @@ test "a cargo may be spread over several lines of any document" {
   papers.new_notes[1].lines.push(load("silk", 10, 2000))
   expect found(papers) == []
 }
+
+// This is an open question in NOTES.md.
+test "each cargo in a wagon has a tolerance of its own" {
+  var papers = transfer()
+  for edit line in papers.new_notes[1].lines { line.grams -= tolerance }
+  expect found(papers) == []
+}
