@@ -86,12 +86,6 @@ pub proof fn nothing_slips_through(rows: [Row], tolerance: Int) {
   claim is_each_wagon_right(rows, tolerance)
   claim is_each_seal_right(rows)
 
-  prove every subject: Subject, problem: Problem {
-    gap_in(rows, subject, problem, tolerance) <= 0
-  } by {
-    prove not List<Mismatch>().has(Mismatch { subject, problem })
-  }
-
   each_wagon_is_right(rows, tolerance)
   each_seal_is_right(rows, tolerance)
   prove every cargo: Cargo, kind: Kind {

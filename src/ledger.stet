@@ -27,7 +27,6 @@ pub fn Ledger.of(rows: [Row]) -> Ledger {
 
   var balances: Balances = Map()
   for done, comparison in Comparison.all {
-    invariant has_no_empty(balances)
     invariant every subject: Subject {
       if Int(subject.comparison) < done {
         adds_up(balance_in(balances, subject), rows, subject)

@@ -33,8 +33,6 @@ proof fn seal_agrees(rows: [Row], tolerance: Int, comparison: Comparison, wagon:
       and is_on(row, subject, :later)
         == is_listing(row, comparison.later, comparison.part, wagon, seal)
   }
-
-  prove gap_in(rows, subject, :seal, tolerance) <= 0
 }
 
 // The comparison of a cargo's totals on two different kinds of document.

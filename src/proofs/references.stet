@@ -369,15 +369,12 @@ proof fn safe_text_is_an_opening(
 
   prove not is_worse(subject.comparison, balance, after, tolerance)
   prove with_text(subject, run.reference, "") == source.rest
-  openings = openings_for(source, neighbors, shortages)
   if is_short(source.side(), subject.comparison, balance, tolerance) {
     short = if source.side() == :earlier { shortages.earlier } else { shortages.later }
     prove is_listed(subject, short, rows, run.reference)
-    prove any each in openings.short { each.text == to and adds_up(each.balance, rows, subject) }
   } else {
     prove not source.is_counted() and is_linked(rows, subject)
     prove is_listed(subject, neighbors, rows, run.reference)
-    prove any each in openings.linked { each.text == to and adds_up(each.balance, rows, subject) }
   }
 }
 

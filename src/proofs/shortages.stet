@@ -115,7 +115,6 @@ proof fn help_is_at_a_shortage(
   totals_after_text(run, rows, to, destination, :earlier)
   totals_after_text(run, rows, to, destination, :later)
   clearing_is_better(fix, rows, destination, balance, balance.plus(moved), tolerance)
-  prove is_better(subject.comparison, balance, balance.plus(moved), tolerance)
   mended_is_listed(source, to, balance, rows, run.reference, shortages, tolerance)
 }
 
@@ -138,11 +137,10 @@ proof fn mended_is_listed(
 
   claim any each in shortages.near(source) { each.text == to and mends(source, each, tolerance) }
 
+  // Adding to a side can only help if that side had too little.
   prove is_short(source.side(), comparison, balance, tolerance)
   short = if source.side() == :earlier { shortages.earlier } else { shortages.later }
   prove is_listed(destination, short, rows, reference)
-  prove with_text(destination, reference, "") == source.rest
-  prove any each in shortages.near(source) { each.text == to and each.balance == balance }
 }
 
 spec fn balance_of(rows: [Row], subject: Subject) -> Balance {
