@@ -117,6 +117,15 @@ It tries each value in each entry for transfers of up to four moves, and the val
 up to twelve moves with large weights and tolerances.
 
 ## Size
-A train of 70 wagons with 10,000 lines takes under 0.1 s. The largest input takes about 20 s and 5 GB.
-Ties can make a report large: if an invoice has 500 items of the same count and weight, and its
-packing list gives each a different code, every pairing is shown, which is 250,000 corrections.
+With a typo in each wagon, a train of 70 wagons and 10,000 lines takes under 0.1 s, and the largest
+input 20 to 30 s and 5 GB. A call costs more as its report grows: 500,000 lines that link to nothing
+take 16 s and 3 GB. To cap the memory, set the `limit` of the heap that you give `rail_check_TRY`.
+
+If a document is missing, is passed twice or has an unknown number in its heading, the cost still grows
+in step with the lines, which hosts/c/long_invoice.c tests. But it grows by the square where many
+lines could each be any of many items:
+- An invoice has 500 items of the same count and weight, and its packing list gives each a different
+  code. Every pairing is shown, which is 250,000 corrections. If the counts all differ, the report is
+  small, but 8,000 items take 2 s.
+- Two invoices have 1,000 items each, all with a count of 0 and lighter than the tolerance, and one's
+  packing list has the other's number. Finding that one correction takes 3 s and 300 MB.
