@@ -193,7 +193,7 @@ test "a light line is found under another item, though that item still agrees" {
   expect suggested(papers) == ["new_note 1 line 2 item = labels (3)"]
 }
 
-// This is an open question in NOTES.md.
+// Making a mismatch bigger counts as creating one, as NOTES.md says.
 test "a line isn't moved to a cargo that's unlinked, so a lesser explanation is shown" {
   var papers = transfer()
   papers.invoices[0].lines[1] = item("silk", 15, 3000)
