@@ -52,11 +52,6 @@ fn Measure.of(self, row: Row) -> Amount {
   if self == :packages { row.packages } else { row.grams }
 }
 
-// Counts have to agree exactly.
-fn Measure.slack(self, tolerance: Amount) -> Amount {
-  if self == :packages { 0 } else { tolerance }
-}
-
 // Proposes new values for the count or the weight of one line.
 fn propose_for(at: Size, measure: Measure, ledger: Ledger, tolerance: Amount) -> List<Proposal> {
   proved require is_line(ledger.rows, at)
@@ -64,8 +59,8 @@ fn propose_for(at: Size, measure: Measure, ledger: Ledger, tolerance: Amount) ->
   claim covers(result, ledger.rows, ledger.rows[at], measure.field, tolerance)
 
   row = ledger.rows[at]
-  targets = targets_of(row, measure, ledger)
-  changes = changes_toward(targets, measure.of(row), measure.slack(tolerance))
+  targets = targets_of(row, measure, ledger, tolerance)
+  changes = changes_toward(targets, measure.of(row))
   prove every change in changes {
     is_of_entry(proposal_of(at, measure, change), ledger.rows)
       and stands_for_range(proposal_of(at, measure, change), ledger.rows, tolerance)
@@ -86,17 +81,36 @@ fn proposal_of(at: Size, measure: Measure, change: NumberChange) -> Proposal {
   }
 }
 
-// For each comparison of the row's count or weight, returns the value that would make it exact.
-fn targets_of(row: Row, measure: Measure, ledger: Ledger) -> List<Int> {
-  claim are_targets(result, ledger.rows, row, measure) and are_in_reach(result)
+// What one comparison asks of a line's count or weight: the value that would make it exact, and the
+// span of all those that would agree.
+type Target { comparison: Comparison, exact: Int, span: Span }
 
-  Comparison.all.filter_map(comparison => target_in(comparison, row, measure, ledger))
+// The numbers from low to high, including both. It's empty if low is the greater.
+type Span { low: Int, high: Int }
+
+fn Span.has(self, value: Int) -> Bool { @low <= value <= @high }
+
+fn Span.overlap(self, other: Span) -> Span {
+  Span { low: max(@low, other.low), high: min(@high, other.high) }
 }
 
-fn target_in(comparison: Comparison, row: Row, measure: Measure, ledger: Ledger) -> Int? {
+// Returns a target for each comparison of the row's count or weight.
+fn targets_of(row: Row, measure: Measure, ledger: Ledger, tolerance: Amount) -> List<Target> {
+  claim are_targets(result, ledger.rows, row, measure, tolerance) and are_in_reach(result)
+
+  Comparison.all.filter_map(comparison => target_in(comparison, row, measure, ledger, tolerance))
+}
+
+fn target_in(
+  comparison: Comparison,
+  row: Row,
+  measure: Measure,
+  ledger: Ledger,
+  tolerance: Amount,
+) -> Target? {
   claim (result is not none) == is_compared(comparison, ledger.rows, row, measure)
-  claim if result is some(target) { target == exact_value(comparison, ledger.rows, row, measure) }
-  claim if result is some(target) { is_in_reach(target) }
+  claim if result is some(target) { is_target(target, ledger.rows, row, measure, tolerance) }
+  claim if result is some(target) { target.comparison == comparison and is_in_reach(target) }
 
   if measure == :packages and not comparison.is_full { return none }
   side = try side_of(row, comparison)
@@ -106,101 +120,97 @@ fn target_in(comparison: Comparison, row: Row, measure: Measure, ledger: Ledger)
   if other.rows == 0 { return none }
 
   shortfall = other.minus(own)
-  if measure == :packages { row.packages + shortfall.packages } else { row.grams + shortfall.grams }
-}
-
-// The numbers from low to high, including both. It's empty if low is the greater.
-type Span { low: Int, high: Int }
-
-fn Span.has(self, value: Int) -> Bool { @low <= value <= @high }
-
-// Returns the part of the span that's within `reach` of `center`.
-fn Span.near(self, center: Int, reach: Int) -> Span {
-  Span { low: max(@low, center - reach), high: min(@high, center + reach) }
-}
-
-// A target is the value that would make one comparison exact. This returns a change for each set of
-// missed targets that one value can meet, while it loses none and moves away from none that's
-// missed.
-fn changes_toward(targets: [Int], current: Amount, tolerance: Amount) -> List<NumberChange> {
-  proved require are_in_reach(targets)
-  claim every change in result { is_even(change, targets, current, tolerance) }
-  claim every value: Int {
-    if is_peak(value, targets, current, tolerance) { is_in_some(value, result) }
+  if measure == :packages {
+    count = row.packages + shortfall.packages
+    return Target { comparison, exact: count, span: Span { low: count, high: count } }
   }
 
-  safe = safe_span(targets, current, tolerance)
-  missed = targets.filter(target => (target - current).abs() > tolerance)
+  exact = row.grams + shortfall.grams
+  Target { comparison, exact, span: Span { low: exact - tolerance, high: exact + tolerance } }
+}
+
+// Returns a change for each set of missed targets that one value can meet, while it loses none and
+// moves away from none that it still misses.
+fn changes_toward(targets: [Target], current: Amount) -> List<NumberChange> {
+  proved require are_in_reach(targets)
+  claim every change in result { is_even(change, targets, current) }
+  claim every value: Int {
+    if is_peak(value, targets, current) { is_in_some(value, result) }
+  }
+
+  safe = safe_span(targets, current)
+  missed = targets.filter(target => not target.span.has(current))
 
   // Spans that overlap all hold the low end of one of them, so only those values need trying.
   var changes = List<NumberChange>()
   for done, target in missed {
-    invariant every change in changes { is_even(change, targets, current, tolerance) }
+    invariant every change in changes { is_even(change, targets, current) }
     invariant every value: Int {
-      is_due = any tried in missed[..done] { is_highest_met(tried, value, missed, tolerance) }
-      if is_due and is_peak(value, targets, current, tolerance) { is_in_some(value, changes) }
+      is_due = any tried in missed[..done] { is_highest_met(tried, value, missed) }
+      if is_due and is_peak(value, targets, current) { is_in_some(value, changes) }
     }
 
-    near = safe.near(target, tolerance)
+    near = safe.overlap(target.span)
     probe = near.low
     if not near.has(probe) { continue }
-    span = narrowed(near, missed, tolerance)
+    span = narrowed(near, missed)
     prove every value: Int {
-      if is_peak(value, targets, current, tolerance)
-          and is_highest_met(target, value, missed, tolerance) {
-        span.has(value) and every other in missed { not probe < other - tolerance <= span.high }
+      if is_peak(value, targets, current) and is_highest_met(target, value, missed) {
+        span.has(value) and every other in missed { not probe < other.span.low <= span.high }
       }
     } by {
-      peak_is_in_span(value, target, targets, missed, current, tolerance, near, span)
+      peak_is_in_span(value, target, targets, missed, current, near, span)
     }
 
     // If part of the span meets another target too, that target's own probe finds that part.
-    if missed.any(other => probe < other - tolerance <= span.high) { continue }
+    if missed.any(other => probe < other.span.low <= span.high) { continue }
     to = closest_fit(span, targets)
     change = NumberChange { from: current, to, lowest: span.low, highest: span.high }
-    prove is_even(change, targets, current, tolerance)
+    prove is_even(change, targets, current)
     changes.push_unique(change)
   }
 
   prove every value: Int {
-    if is_peak(value, targets, current, tolerance) { is_in_some(value, changes) }
+    if is_peak(value, targets, current) { is_in_some(value, changes) }
   } by {
-    some_target_is_highest(value, missed, tolerance)
+    some_target_is_highest(value, missed)
   }
 
   changes
 }
 
-fn safe_span(targets: [Int], current: Amount, tolerance: Amount) -> Span {
+// Returns the values that, for each target, either meet it or are no further from it.
+fn safe_span(targets: [Target], current: Amount) -> Span {
   proved require are_in_reach(targets)
   claim 0 <= result.low and result.high <= max_amount
-  claim every value: Int {
-    result.has(value) == is_no_worse(value, targets, current, tolerance)
-  }
+  claim every value: Int { result.has(value) == is_no_worse(value, targets, current) }
 
   var safe = Span { low: 0, high: max_amount }
   for target in targets {
-    safe = safe.near(target, max((target - current).abs(), tolerance))
+    gap = if target.span.has(current) { 0 } else { (target.exact - current).abs() }
+    low = min(target.span.low, target.exact - gap)
+    high = max(target.span.high, target.exact + gap)
+    safe = safe.overlap(Span { low, high })
   }
 
   safe
 }
 
 // Returns the part of the span that meets every target that its low end does.
-fn narrowed(whole: Span, targets: [Int], tolerance: Amount) -> Span {
-  proved require 0 <= whole.low <= whole.high <= max_amount, are_in_reach(targets)
-  claim is_narrowed(result, whole, targets, tolerance)
+fn narrowed(whole: Span, targets: [Target]) -> Span {
+  proved require whole.low <= whole.high
+  claim is_narrowed(result, whole, targets)
 
   var span = whole
   for target in targets {
-    if (target - whole.low).abs() <= tolerance { span = span.near(target, tolerance) }
+    if target.span.has(whole.low) { span = span.overlap(target.span) }
   }
 
   span
 }
 
 // Returns the value in the span that leaves the smallest differences, added together.
-fn closest_fit(span: Span, targets: [Int]) -> Int {
-  median = targets.sorted()[targets.size / 2]
+fn closest_fit(span: Span, targets: [Target]) -> Int {
+  median = targets.map(target => target.exact).sorted()[targets.size / 2]
   median.clamp(span.low, span.high)
 }

@@ -12,36 +12,36 @@ spec fn is_line(rows: [Row], at: Int) -> Bool {
   is_well_formed(rows) and 0 <= at < rows.size and rows[at].place.part == :line
 }
 
-// A target differs from a line's own value by at most one side's total.
-spec fn is_in_reach(target: Int) -> Bool { -max_total <= target <= max_total + max_amount }
+// An exact value differs from a line's own by at most one side's total, and it always agrees.
+spec fn is_in_reach(target: Target) -> Bool {
+  -max_total <= target.exact <= max_total + max_amount and meets(target.exact, target)
+}
 
-spec fn are_in_reach(targets: [Int]) -> Bool {
+spec fn are_in_reach(targets: [Target]) -> Bool {
   every target in targets { is_in_reach(target) }
 }
 
-spec fn meets(value: Int, target: Int, slack: Int) -> Bool {
-  target - slack <= value <= target + slack
+spec fn meets(value: Int, target: Target) -> Bool { target.span.low <= value <= target.span.high }
+
+spec fn miss(value: Int, target: Target) -> Int {
+  if meets(value, target) { 0 } else { max(value - target.exact, target.exact - value) }
 }
 
-spec fn miss(value: Int, target: Int, slack: Int) -> Int {
-  if meets(value, target, slack) { 0 } else { max(value - target, target - value) }
-}
-
-spec fn is_no_worse(value: Int, targets: [Int], current: Int, slack: Int) -> Bool {
+spec fn is_no_worse(value: Int, targets: [Target], current: Int) -> Bool {
   0 <= value <= max_amount
-    and every target in targets { miss(value, target, slack) <= miss(current, target, slack) }
+    and every target in targets { miss(value, target) <= miss(current, target) }
 }
 
 // Whether all the values that the change offers are no worse, and meet the same targets.
-spec fn is_even(change: NumberChange, targets: [Int], current: Int, slack: Int) -> Bool {
+spec fn is_even(change: NumberChange, targets: [Target], current: Int) -> Bool {
   change.from == current
     and change.lowest <= change.to <= change.highest
-    and is_no_worse(change.lowest, targets, current, slack)
-    and is_no_worse(change.highest, targets, current, slack)
+    and is_no_worse(change.lowest, targets, current)
+    and is_no_worse(change.highest, targets, current)
     and every target in targets {
-      (meets(change.lowest, target, slack) and meets(change.highest, target, slack))
-        or target + slack < change.lowest
-        or change.highest < target - slack
+      (meets(change.lowest, target) and meets(change.highest, target))
+        or target.span.high < change.lowest
+        or change.highest < target.span.low
     }
 }
 
@@ -61,28 +61,40 @@ spec fn is_compared(comparison: Comparison, rows: [Row], row: Row, measure: Meas
     and rows_on(rows, subject_of(row, comparison), opposite(side)) > 0
 }
 
-spec fn exact_value(comparison: Comparison, rows: [Row], row: Row, measure: Measure) -> Int {
+// Whether the target says just what its comparison asks of the row's count or weight.
+spec fn is_target(
+  target: Target,
+  rows: [Row],
+  row: Row,
+  measure: Measure,
+  tolerance: Amount,
+) -> Bool {
   opaque
-  side = side_of(row, comparison) else return 0
-  subject = subject_of(row, comparison)
-  measure.of(row)
-    + total_on(rows, subject, opposite(side), measure)
-    - total_on(rows, subject, side, measure)
+  side = side_of(row, target.comparison) else return false
+  subject = subject_of(row, target.comparison)
+  other = total_on(rows, subject, opposite(side), measure)
+  rest = total_on(rows, subject, side, measure) - measure.of(row)
+  slack = if measure == :packages { 0 } else { tolerance }
+  is_compared(target.comparison, rows, row, measure)
+    and target.exact == other - rest
+    and target.span.low == target.exact - slack
+    and target.span.high == target.exact + slack
 }
 
-spec fn are_targets(targets: [Int], rows: [Row], row: Row, measure: Measure) -> Bool {
+spec fn are_targets(
+  targets: [Target],
+  rows: [Row],
+  row: Row,
+  measure: Measure,
+  tolerance: Amount,
+) -> Bool {
   has_all = every comparison: Comparison {
     if is_compared(comparison, rows, row, measure) {
-      targets.has(exact_value(comparison, rows, row, measure))
+      any target in targets { target.comparison == comparison }
     }
   }
 
-  has_all and every target in targets {
-    any comparison: Comparison {
-      is_compared(comparison, rows, row, measure)
-        and target == exact_value(comparison, rows, row, measure)
-    }
-  }
+  has_all and every target in targets { is_target(target, rows, row, measure, tolerance) }
 }
 
 spec fn fix_of(row: Row, measure: Measure, value: Amount) -> Fix {
@@ -126,9 +138,35 @@ proof fn totals_after_number(
   prove is_on(changed, subject, side) == is_on(row, subject, side)
 }
 
-// Where a number has a part, the gap is how far it misses the exact value. Other gaps stay as they
-// are.
-proof fn gap_after_number(
+// Where a number has a part, the gap is how far it misses the target.
+proof fn gap_is_miss(
+  rows: [Row],
+  at: Int,
+  measure: Measure,
+  tolerance: Amount,
+  value: Amount,
+  target: Target,
+) {
+  require is_line(rows, at), is_target(target, rows, rows[at], measure, tolerance)
+
+  spec row = rows[at]
+  spec subject = subject_of(row, target.comparison)
+  spec after = fixed(rows, fix_of(row, measure, value))
+  claim gap_in(rows, subject, measure.problem, tolerance) == miss(measure.of(row), target)
+  claim gap_in(after, subject, measure.problem, tolerance) == miss(value, target)
+  claim meets(target.exact, target)
+
+  totals_after_number(rows, at, measure, value, subject, :earlier)
+  totals_after_number(rows, at, measure, value, subject, :later)
+  totals_of_side(rows, subject, :earlier)
+  totals_of_side(rows, subject, :later)
+  is_on_own_subject(row, subject, :earlier)
+  is_on_own_subject(row, subject, :later)
+  unfold is_compared(target.comparison, rows, row, measure)
+  unfold is_target(target, rows, row, measure, tolerance)
+}
+
+proof fn other_gaps_stay(
   rows: [Row],
   at: Int,
   measure: Measure,
@@ -140,15 +178,9 @@ proof fn gap_after_number(
   require is_line(rows, at)
 
   spec row = rows[at]
-  spec before = gap_in(rows, subject, problem, tolerance)
-  spec after = gap_in(fixed(rows, fix_of(row, measure, value)), subject, problem, tolerance)
-  spec target = exact_value(subject.comparison, rows, row, measure)
-  spec slack = measure.slack(tolerance)
-  claim if bears_on(subject, problem, rows, row, measure) {
-    before == miss(measure.of(row), target, slack) and after == miss(value, target, slack)
-  } else {
-    after == before
-  }
+  spec after = fixed(rows, fix_of(row, measure, value))
+  claim bears_on(subject, problem, rows, row, measure)
+    or gap_in(after, subject, problem, tolerance) == gap_in(rows, subject, problem, tolerance)
 
   totals_after_number(rows, at, measure, value, subject, :earlier)
   totals_after_number(rows, at, measure, value, subject, :later)
@@ -157,7 +189,6 @@ proof fn gap_after_number(
   is_on_own_subject(row, subject, :earlier)
   is_on_own_subject(row, subject, :later)
   unfold is_compared(subject.comparison, rows, row, measure)
-  unfold exact_value(subject.comparison, rows, row, measure)
 }
 
 proof fn safe_if_no_worse(
@@ -165,42 +196,35 @@ proof fn safe_if_no_worse(
   at: Int,
   measure: Measure,
   tolerance: Amount,
-  targets: [Int],
+  targets: [Target],
   value: Amount,
 ) {
-  require is_line(rows, at), are_targets(targets, rows, rows[at], measure)
+  require is_line(rows, at), are_targets(targets, rows, rows[at], measure, tolerance)
 
   spec row = rows[at]
   spec fix = fix_of(row, measure, value)
-  spec slack = measure.slack(tolerance)
-  claim is_safe_fix(fix, rows, tolerance) == is_no_worse(value, targets, measure.of(row), slack)
+  claim is_safe_fix(fix, rows, tolerance) == is_no_worse(value, targets, measure.of(row))
 
-  if is_no_worse(value, targets, measure.of(row), slack) {
+  prove every target in targets {
+    subject = subject_of(row, target.comparison)
+    gap_in(rows, subject, measure.problem, tolerance) == miss(measure.of(row), target)
+      and gap_in(fixed(rows, fix), subject, measure.problem, tolerance) == miss(value, target)
+  } by {
+    gap_is_miss(rows, at, measure, tolerance, value, target)
+  }
+
+  if is_no_worse(value, targets, measure.of(row)) {
     prove every subject: Subject, problem: Problem {
       gap_in(fixed(rows, fix), subject, problem, tolerance)
         <= gap_in(rows, subject, problem, tolerance)
     } by {
-      gap_after_number(rows, at, measure, tolerance, value, subject, problem)
+      other_gaps_stay(rows, at, measure, tolerance, value, subject, problem)
     }
   }
+}
 
-  if is_safe_fix(fix, rows, tolerance) {
-    prove every comparison: Comparison {
-      target = exact_value(comparison, rows, row, measure)
-      not is_compared(comparison, rows, row, measure)
-        or miss(value, target, slack) <= miss(measure.of(row), target, slack)
-    } by {
-      gap_after_number(
-        rows,
-        at,
-        measure,
-        tolerance,
-        value,
-        subject_of(row, comparison),
-        measure.problem,
-      )
-    }
-  }
+spec fn mismatch_of(target: Target, row: Row, measure: Measure) -> Mismatch {
+  Mismatch { subject: subject_of(row, target.comparison), problem: measure.problem }
 }
 
 proof fn clears_what_it_meets(
@@ -208,20 +232,27 @@ proof fn clears_what_it_meets(
   at: Int,
   measure: Measure,
   tolerance: Amount,
+  targets: [Target],
   value: Amount,
-  mismatch: Mismatch,
 ) {
-  require is_line(rows, at)
+  require is_line(rows, at), are_targets(targets, rows, rows[at], measure, tolerance)
 
   spec row = rows[at]
-  spec target = exact_value(mismatch.subject.comparison, rows, row, measure)
-  spec slack = measure.slack(tolerance)
-  claim clears(fix_of(row, measure, value), mismatch, rows, tolerance)
-    == (bears_on(mismatch.subject, mismatch.problem, rows, row, measure)
-      and meets(value, target, slack)
-      and not meets(measure.of(row), target, slack))
+  spec fix = fix_of(row, measure, value)
+  claim every target in targets {
+    clears(fix, mismatch_of(target, row, measure), rows, tolerance)
+      == (meets(value, target) and not meets(measure.of(row), target))
+  } by {
+    gap_is_miss(rows, at, measure, tolerance, value, target)
+  }
 
-  gap_after_number(rows, at, measure, tolerance, value, mismatch.subject, mismatch.problem)
+  claim every each: Mismatch {
+    if clears(fix, each, rows, tolerance) {
+      any target in targets { each == mismatch_of(target, row, measure) }
+    }
+  } by {
+    other_gaps_stay(rows, at, measure, tolerance, value, each.subject, each.problem)
+  }
 }
 
 proof fn change_is_sound(
@@ -229,11 +260,11 @@ proof fn change_is_sound(
   at: Size,
   measure: Measure,
   tolerance: Amount,
-  targets: [Int],
+  targets: [Target],
   change: NumberChange,
 ) {
-  require is_line(rows, at), are_targets(targets, rows, rows[at], measure)
-  require is_even(change, targets, measure.of(rows[at]), measure.slack(tolerance))
+  require is_line(rows, at), are_targets(targets, rows, rows[at], measure, tolerance)
+  require is_even(change, targets, measure.of(rows[at]))
 
   spec proposal = proposal_of(at, measure, change)
   claim is_of_entry(proposal, rows) and stands_for_range(proposal, rows, tolerance)
@@ -253,43 +284,39 @@ proof fn change_is_sound(
         clears(fix_of(rows[at], measure, number), each, rows, tolerance)
           == clears(tried, each, rows, tolerance)
       } by {
-        clears_what_it_meets(rows, at, measure, tolerance, number, each)
-        clears_what_it_meets(rows, at, measure, tolerance, change.to, each)
+        clears_what_it_meets(rows, at, measure, tolerance, targets, number)
+        clears_what_it_meets(rows, at, measure, tolerance, targets, change.to)
       }
     }
   }
 }
 
-spec fn meets_all_that(value: Int, other: Int, targets: [Int], slack: Int) -> Bool {
+spec fn meets_all_that(value: Int, other: Int, targets: [Target]) -> Bool {
   every target in targets {
-    if meets(other, target, slack) { meets(value, target, slack) }
+    if meets(other, target) { meets(value, target) }
   }
 }
 
-spec fn is_narrowed(span: Span, whole: Span, targets: [Int], slack: Int) -> Bool {
+spec fn is_narrowed(span: Span, whole: Span, targets: [Target]) -> Bool {
   span.low == whole.low
     and span.low <= span.high <= whole.high
-    and meets_all_that(span.high, span.low, targets, slack)
-    and (span.high == whole.high or any target in targets {
-      meets(span.low, target, slack) and span.high == target + slack
-    })
+    and meets_all_that(span.high, span.low, targets)
+    and (span.high == whole.high
+      or any target in targets { meets(span.low, target) and span.high == target.span.high })
 }
 
 // What a contender's value comes to, in terms of the targets.
-spec fn is_peak(value: Int, targets: [Int], current: Int, slack: Int) -> Bool {
-  is_no_worse(value, targets, current, slack)
-    and (any target in targets {
-      meets(value, target, slack) and not meets(current, target, slack)
-    })
-    and is_unbeaten(value, targets, current, slack)
+spec fn is_peak(value: Int, targets: [Target], current: Int) -> Bool {
+  is_no_worse(value, targets, current)
+    and (any target in targets { meets(value, target) and not meets(current, target) })
+    and is_unbeaten(value, targets, current)
 }
 
-spec fn is_unbeaten(value: Int, targets: [Int], current: Int, slack: Int) -> Bool {
+spec fn is_unbeaten(value: Int, targets: [Target], current: Int) -> Bool {
   opaque
   every rival: Int {
-    if is_no_worse(rival, targets, current, slack)
-        and meets_all_that(rival, value, targets, slack) {
-      meets_all_that(value, rival, targets, slack)
+    if is_no_worse(rival, targets, current) and meets_all_that(rival, value, targets) {
+      meets_all_that(value, rival, targets)
     }
   }
 }
@@ -298,42 +325,38 @@ spec fn is_in_some(value: Int, changes: [NumberChange]) -> Bool {
   any change in changes { change.lowest <= value <= change.highest }
 }
 
-spec fn is_highest_met(target: Int, value: Int, targets: [Int], slack: Int) -> Bool {
-  meets(value, target, slack)
-    and every other in targets { other <= target or not meets(value, other, slack) }
+spec fn is_highest_met(target: Target, value: Int, targets: [Target]) -> Bool {
+  meets(value, target)
+    and every other in targets { other.span.low <= target.span.low or not meets(value, other) }
 }
 
-proof fn some_target_is_highest(value: Int, targets: [Int], slack: Int) {
-  require any target in targets { meets(value, target, slack) }
-  claim any target in targets { is_highest_met(target, value, targets, slack) }
+proof fn some_target_is_highest(value: Int, targets: [Target]) {
+  require any target in targets { meets(value, target) }
+  claim any target in targets { is_highest_met(target, value, targets) }
 
   rest = targets[1..]
-  if any target in rest { meets(value, target, slack) } {
-    some_target_is_highest(value, rest, slack)
-  }
+  if any target in rest { meets(value, target) } { some_target_is_highest(value, rest) }
 }
 
 // The probe for the highest target that a peak meets finds that peak, and isn't passed over.
 proof fn peak_is_in_span(
   value: Int,
-  target: Int,
-  targets: [Int],
-  missed: [Int],
+  target: Target,
+  targets: [Target],
+  missed: [Target],
   current: Int,
-  slack: Amount,
   near: Span,
   span: Span,
 ) {
-  require is_peak(value, targets, current, slack), is_highest_met(target, value, missed, slack)
-  require every each in targets { meets(current, each, slack) or missed.has(each) }
-  require every each in missed { targets.has(each) }
-  require target - slack <= near.low <= value <= near.high, is_narrowed(span, near, missed, slack)
-  require is_no_worse(near.low, targets, current, slack),
-    is_no_worse(near.high, targets, current, slack)
-  claim value <= span.high and every other in missed { not span.low < other - slack <= span.high }
+  require is_peak(value, targets, current), is_highest_met(target, value, missed)
+  require every each in targets { meets(current, each) or missed.has(each) }
+  require are_in_reach(targets), every each in missed { targets.has(each) }
+  require target.span.low <= near.low <= value <= near.high, is_narrowed(span, near, missed)
+  require is_no_worse(near.low, targets, current), is_no_worse(near.high, targets, current)
+  claim value <= span.high and every other in missed { not span.low < other.span.low <= span.high }
 
   // The probe meets all that the peak does. Nothing beats a peak, so they meet the same targets.
-  prove meets_all_that(near.low, value, targets, slack)
+  prove meets_all_that(near.low, value, targets)
 }
 
 proof fn contender_is_peak(
@@ -341,32 +364,28 @@ proof fn contender_is_peak(
   at: Int,
   measure: Measure,
   tolerance: Amount,
-  targets: [Int],
+  targets: [Target],
   value: Amount,
 ) {
-  require is_line(rows, at), are_targets(targets, rows, rows[at], measure)
+  require is_line(rows, at), are_targets(targets, rows, rows[at], measure, tolerance)
 
   spec row = rows[at]
   spec fix = fix_of(row, measure, value)
-  spec slack = measure.slack(tolerance)
 
   require is_contender(fix, rows, tolerance)
 
-  claim is_peak(value, targets, measure.of(row), slack)
+  claim is_peak(value, targets, measure.of(row))
 
   safe_if_no_worse(rows, at, measure, tolerance, targets, value)
   prove every each: Mismatch {
-    if clears(fix, each, rows, tolerance) {
-      not meets_all_that(measure.of(row), value, targets, slack)
-    }
+    if clears(fix, each, rows, tolerance) { not meets_all_that(measure.of(row), value, targets) }
   } by {
-    clears_what_it_meets(rows, at, measure, tolerance, value, each)
+    clears_what_it_meets(rows, at, measure, tolerance, targets, value)
   }
 
   prove every rival: Int {
-    if is_no_worse(rival, targets, measure.of(row), slack)
-        and meets_all_that(rival, value, targets, slack) {
-      meets_all_that(value, rival, targets, slack)
+    if is_no_worse(rival, targets, measure.of(row)) and meets_all_that(rival, value, targets) {
+      meets_all_that(value, rival, targets)
     }
   } by {
     meeting_more_outdoes(rows, at, measure, tolerance, targets, value, rival)
@@ -378,40 +397,26 @@ proof fn meeting_more_outdoes(
   at: Int,
   measure: Measure,
   tolerance: Amount,
-  targets: [Int],
+  targets: [Target],
   value: Amount,
   rival: Amount,
 ) {
-  require is_line(rows, at), are_targets(targets, rows, rows[at], measure)
+  require is_line(rows, at), are_targets(targets, rows, rows[at], measure, tolerance)
 
   spec row = rows[at]
   spec fix = fix_of(row, measure, value)
   spec better = fix_of(row, measure, rival)
-  spec slack = measure.slack(tolerance)
 
-  require is_no_worse(value, targets, measure.of(row), slack),
-    is_no_worse(rival, targets, measure.of(row), slack)
-  require meets_all_that(rival, value, targets, slack)
+  require is_no_worse(value, targets, measure.of(row)), is_no_worse(rival, targets, measure.of(row))
+  require meets_all_that(rival, value, targets)
 
-  claim meets_all_that(value, rival, targets, slack) or outdoes(better, fix, rows, tolerance)
+  claim meets_all_that(value, rival, targets) or outdoes(better, fix, rows, tolerance)
 
   safe_if_no_worse(rows, at, measure, tolerance, targets, rival)
+  clears_what_it_meets(rows, at, measure, tolerance, targets, value)
+  clears_what_it_meets(rows, at, measure, tolerance, targets, rival)
   prove every each: Mismatch {
     clears(better, each, rows, tolerance) or not clears(fix, each, rows, tolerance)
-  } by {
-    clears_what_it_meets(rows, at, measure, tolerance, value, each)
-    clears_what_it_meets(rows, at, measure, tolerance, rival, each)
-  }
-
-  prove every comparison: Comparison {
-    target = exact_value(comparison, rows, row, measure)
-    if is_compared(comparison, rows, row, measure) and meets(rival, target, slack) {
-      meets(value, target, slack) or outdoes(better, fix, rows, tolerance)
-    }
-  } by {
-    mismatch = Mismatch { subject: subject_of(row, comparison), problem: measure.problem }
-    clears_what_it_meets(rows, at, measure, tolerance, value, mismatch)
-    clears_what_it_meets(rows, at, measure, tolerance, rival, mismatch)
   }
 }
 
@@ -420,15 +425,13 @@ proof fn changes_cover(
   at: Size,
   measure: Measure,
   tolerance: Amount,
-  targets: [Int],
+  targets: [Target],
   changes: [NumberChange],
   proposals: [Proposal],
 ) {
-  require is_line(rows, at), are_targets(targets, rows, rows[at], measure)
+  require is_line(rows, at), are_targets(targets, rows, rows[at], measure, tolerance)
   require every value: Int {
-    if is_peak(value, targets, measure.of(rows[at]), measure.slack(tolerance)) {
-      is_in_some(value, changes)
-    }
+    if is_peak(value, targets, measure.of(rows[at])) { is_in_some(value, changes) }
   }
 
   require every change in changes { proposals.has(proposal_of(at, measure, change)) }
@@ -474,7 +477,7 @@ proof fn cargo_needs_no_number(
   } by {
     if fix.value is :number(value) {
       prove every each: Mismatch { not clears(fix, each, rows, tolerance) } by {
-        clears_what_it_meets(rows, at, measure, tolerance, value, each)
+        other_gaps_stay(rows, at, measure, tolerance, value, each.subject, each.problem)
       }
     }
   }
