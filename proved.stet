@@ -8,6 +8,7 @@ import ./src/fixes { Fix, explained_by, feeds, fixed, fixed_row, is_safe_fix }
 import ./src/papers { Entry, Field, Kind, Papers, Part, Place, Refusal, max_rows }
 import ./src/reading { is_before, is_deserved, is_read_from, is_reading, value_in }
 import ./src/rows { Row, read_rows }
+import ./src/tolerance { Tolerance }
 import ./src/trial { is_harmless }
 
 // Whether the corrected papers differ from the others only by the fix.
@@ -37,18 +38,22 @@ spec fn is_what_remains(after: Report, before: Report, explains: [Size]) -> Bool
 // appears and nothing gets bigger.
 pub proof fn a_correction_does_what_it_says(
   papers: Papers,
-  tolerance: Int,
+  tolerance: Tolerance,
   correction: Correction,
   fix: Fix,
   corrected: Papers,
 ) {
   require shows(correction, fix), is_retyped(corrected, papers, fix)
 
-  claim if reconcile(papers, tolerance) returns before and before.corrections.has(correction) {
-    is_what_remains(reconcile(corrected, tolerance), before, correction.explains)
-      and is_harmless(read_rows(papers), read_rows(corrected), tolerance)
+  claim if reconcile(papers, tolerance.grams, tolerance.share) returns before
+      and before.corrections.has(correction) {
+    is_what_remains(
+      reconcile(corrected, tolerance.grams, tolerance.share),
+      before,
+      correction.explains,
+    ) and is_harmless(read_rows(papers), read_rows(corrected), tolerance)
   } by {
-    before = reconcile(papers, tolerance)
+    before = reconcile(papers, tolerance.grams, tolerance.share)
     rows = read_rows(papers)
     prove is_safe(correction, rows, mismatches_in(before), tolerance)
     prove is_safe_fix(fix, rows, tolerance)
@@ -59,7 +64,14 @@ pub proof fn a_correction_does_what_it_says(
     }
 
     only_one_reading(read_rows(corrected), fixed(rows, fix), corrected)
-    the_rest_remains(reconcile(corrected, tolerance), before, correction, fix, rows, tolerance)
+    the_rest_remains(
+      reconcile(corrected, tolerance.grams, tolerance.share),
+      before,
+      correction,
+      fix,
+      rows,
+      tolerance,
+    )
   }
 }
 
@@ -69,7 +81,7 @@ proof fn the_rest_remains(
   correction: Correction,
   fix: Fix,
   rows: [Row],
-  tolerance: Int,
+  tolerance: Tolerance,
 ) {
   spec reported = mismatches_in(before)
 

@@ -7,11 +7,12 @@ import ./src/corrections { Correction, is_ranked, is_safe, shows_just_the_best, 
 import ./src/discrepancies { Discrepancy, has_true_evidence, with_evidence }
 import ./src/entries { size_of, value_at }
 import ./src/ledger { Ledger, Mismatch }
-import ./src/papers { Amount, Papers, Refusal, max_amount, max_rows }
+import ./src/papers { Amount, Papers, Refusal, Share, max_amount, max_rows, max_share }
 import ./src/proposals { old_value }
 import ./src/reading { is_deserved, is_reading, is_well_formed, reading_is_well_formed }
 import ./src/rows { Row, read_rows }
 import ./src/rules { gap_in }
+import ./src/tolerance { Tolerance }
 
 pub data Report {
   // Empty if the papers agree.
@@ -22,10 +23,14 @@ pub data Report {
   corrections: List<Correction>,
 }
 
-// Compares the papers with each other. Two weights agree if they differ by at most
-// `tolerance_grams`. The report has its own copies of the texts, so it may outlive the papers.
-export fn reconcile(papers: Papers, tolerance_grams: Int) -> Report fails Refusal {
-  spec is_tolerable = 0 <= tolerance_grams <= max_amount
+// Compares the papers with each other. Two weights agree if they differ by at most the larger of
+// `tolerance_grams` and `tolerance_share` of the earlier one, rounded down to a whole gram. The
+// share is in hundredths of a percent, so 50 is 0.5%. The report has its own copies of the texts,
+// so it may outlive the papers.
+export fn reconcile(papers: Papers, tolerance_grams: Int, tolerance_share: Int) -> Report
+    fails Refusal {
+  spec is_tolerable = 0 <= tolerance_grams <= max_amount and 0 <= tolerance_share <= max_share
+  spec tolerance = Tolerance { grams: tolerance_grams, share: tolerance_share }
   spec rows = read_rows(papers)
   spec reported = mismatches_in(result)
 
@@ -43,7 +48,7 @@ export fn reconcile(papers: Papers, tolerance_grams: Int) -> Report fails Refusa
   }
 
   // **Packages, Weights, Seals** and **No false alarm.** What's reported is just what disagrees.
-  claim if succeeds { reports_just_the_gaps(result, rows, tolerance_grams) }
+  claim if succeeds { reports_just_the_gaps(result, rows, tolerance) }
   claim if succeeds { reported.all_distinct(each => each) }
   claim if succeeds {
     every found in result.discrepancies { has_true_evidence(found, rows) }
@@ -52,15 +57,15 @@ export fn reconcile(papers: Papers, tolerance_grams: Int) -> Report fails Refusa
   // With no discrepancies, all five kinds of document agree on each cargo's count and weight, and
   // so do the notes and the tallies on each wagon's load and seals.
   claim if succeeds and result.discrepancies.is_empty() {
-    is_all_there(rows, tolerance_grams)
-      and is_each_wagon_right(rows, tolerance_grams)
+    is_all_there(rows, tolerance)
+      and is_each_wagon_right(rows, tolerance)
       and is_each_seal_right(rows)
       and result.corrections.is_empty()
   }
 
   // **Safe corrections.**
   claim if succeeds {
-    every correction in result.corrections { is_safe(correction, rows, reported, tolerance_grams) }
+    every correction in result.corrections { is_safe(correction, rows, reported, tolerance) }
   }
 
   claim if succeeds {
@@ -71,18 +76,19 @@ export fn reconcile(papers: Papers, tolerance_grams: Int) -> Report fails Refusa
 
   // **Ties.**
   claim if succeeds {
-    shows_just_the_best(result.corrections, rows, reported, tolerance_grams)
+    shows_just_the_best(result.corrections, rows, reported, tolerance)
   }
 
   claim if succeeds { is_ranked(result.corrections) }
 
-  tolerance = Amount.of(tolerance_grams) else fail :bad_tolerance
+  grams = Amount.of(tolerance_grams) else fail :bad_tolerance
+  share = Share.of(tolerance_share) else fail :bad_tolerance
   reading = read_rows(papers)
   proof reading_is_well_formed(reading, papers)
-  report_on(reading, tolerance)
+  report_on(reading, Tolerance { grams, share })
 }
 
-fn report_on(rows: [Row], tolerance: Amount) -> Report {
+fn report_on(rows: [Row], tolerance: Tolerance) -> Report {
   proved require is_well_formed(rows), rows.size <= max_rows
 
   ledger = Ledger.of(rows)
@@ -98,7 +104,7 @@ pub spec fn mismatches_in(report: Report) -> [Mismatch] {
   report.discrepancies.map(found => Mismatch { subject: found.subject, problem: found.problem })
 }
 
-pub spec fn reports_just_the_gaps(report: Report, rows: [Row], tolerance: Int) -> Bool {
+pub spec fn reports_just_the_gaps(report: Report, rows: [Row], tolerance: Tolerance) -> Bool {
   every subject: Subject, problem: Problem {
     is_reported(report, subject, problem) == (gap_in(rows, subject, problem, tolerance) > 0)
   }

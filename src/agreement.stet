@@ -7,28 +7,39 @@ import ./comparisons { Comparison, Problem, Side, Subject }
 import ./ledger { Mismatch, are_mismatches_of }
 import ./papers { Kind, Part }
 import ./rows { Row }
-import ./rules { gap_in, grams_on, is_on, packages_on, rows_on, totals_of_side }
+import ./rules { gap_in, grams_on, is_on, packages_on, rows_on, totals_of_side, weights_agree }
+import ./tolerance { Tolerance }
 
 // Whether any two kinds of document give each cargo the same count, and weights that are within the
-// tolerance of each other.
-pub spec fn is_all_there(rows: [Row], tolerance: Int) -> Bool {
+// earlier one's allowance.
+pub spec fn is_all_there(rows: [Row], tolerance: Tolerance) -> Bool {
   every cargo: Cargo, one: Kind, other: Kind {
     packages_of(rows, cargo, one) == packages_of(rows, cargo, other)
-      and grams_of(rows, cargo, one) - grams_of(rows, cargo, other) <= tolerance
+      and keeps_weight(rows, cargo, one, other, tolerance)
   }
 }
 
+spec fn keeps_weight(
+  rows: [Row],
+  cargo: Cargo,
+  from: Kind,
+  to: Kind,
+  tolerance: Tolerance,
+) -> Bool {
+  Int(from) >= Int(to)
+    or weights_agree(grams_of(rows, cargo, from), grams_of(rows, cargo, to), tolerance)
+}
+
 // Whether the same goes for the notes and the tallies, on what each wagon holds of each cargo.
-pub spec fn is_each_wagon_right(rows: [Row], tolerance: Int) -> Bool {
+pub spec fn is_each_wagon_right(rows: [Row], tolerance: Tolerance) -> Bool {
   every subject: Subject {
     if subject.comparison is :old_to_tally | :tally_to_new { sides_agree(rows, subject, tolerance) }
   }
 }
 
-spec fn sides_agree(rows: [Row], subject: Subject, tolerance: Int) -> Bool {
-  grams = grams_on(rows, subject, :earlier) - grams_on(rows, subject, :later)
+spec fn sides_agree(rows: [Row], subject: Subject, tolerance: Tolerance) -> Bool {
   packages_on(rows, subject, :earlier) == packages_on(rows, subject, :later)
-    and -tolerance <= grams <= tolerance
+    and weights_agree(grams_on(rows, subject, :earlier), grams_on(rows, subject, :later), tolerance)
 }
 
 // Whether the tallies show each seal on each wagon just as often as that wagon's notes do.
@@ -76,12 +87,12 @@ spec fn grams_of(rows: [Row], cargo: Cargo, kind: Kind) -> Int {
   rows.sum(row => if is_line_of(row, cargo, kind) { row.grams } else { 0 })
 }
 
-spec fn has_no_gap(rows: [Row], tolerance: Int) -> Bool {
+spec fn has_no_gap(rows: [Row], tolerance: Tolerance) -> Bool {
   every subject: Subject, problem: Problem { gap_in(rows, subject, problem, tolerance) <= 0 }
 }
 
-pub proof fn nothing_slips_through(rows: [Row], tolerance: Int) {
-  require tolerance >= 0, are_mismatches_of([], rows, tolerance)
+pub proof fn nothing_slips_through(rows: [Row], tolerance: Tolerance) {
+  require are_mismatches_of([], rows, tolerance)
   claim is_all_there(rows, tolerance)
   claim is_each_wagon_right(rows, tolerance)
   claim is_each_seal_right(rows)
@@ -98,8 +109,8 @@ pub proof fn nothing_slips_through(rows: [Row], tolerance: Int) {
   }
 
   prove every cargo: Cargo, one: Kind, other: Kind {
-    grams_of(rows, cargo, one) - grams_of(rows, cargo, other) <= tolerance
+    keeps_weight(rows, cargo, one, other, tolerance)
   } by {
-    if one != other { weights_agree(rows, tolerance, cargo, weighing(one, other)) }
+    if Int(one) < Int(other) { totals_agree(rows, tolerance, cargo, weighing(one, other)) }
   }
 }

@@ -3,6 +3,7 @@
 import ./papers { Amount, Kind, Part }
 import ./rows { Reference, Row }
 import ./rules { has_no_negative, is_on }
+import ./tolerance { Tolerance }
 
 // Cargo is compared between each kind of document and the next, and wagon by wagon where both name
 // the wagon. Its total on the new notes is also compared with the old notes and with the invoice.
@@ -36,7 +37,7 @@ pub type Problem =
   | unlinked
   // The package counts differ.
   | packages
-  // The weights differ by more than the tolerance.
+  // The weights differ by more than the tolerance allows.
   | weight
   // One side lacks the seal, or lists it more often than the other.
   | seal
@@ -68,7 +69,7 @@ pub proof fn is_on_own_subject(row: Row, subject: Subject, side: Side) {
 }
 
 // Returns how far apart the sides are in rows, packages or grams, or 0 if that's no problem.
-pub fn Balance.gap(self, comparison: Comparison, problem: Problem, tolerance: Amount) -> Int {
+pub fn Balance.gap(self, comparison: Comparison, problem: Problem, tolerance: Tolerance) -> Int {
   proved require has_no_negative(self)
   claim never panics
 
@@ -81,7 +82,7 @@ pub fn Balance.gap(self, comparison: Comparison, problem: Problem, tolerance: Am
   match problem {
     :unlinked if comparison.is_full and is_cargo and not is_linked => rows
     :packages if comparison.is_full and is_cargo and is_linked => packages
-    :weight if is_cargo and is_linked and grams > tolerance => grams
+    :weight if is_cargo and is_linked and grams > tolerance.allowance(@earlier.grams) => grams
     :seal if not is_cargo => rows
     else => 0
   }

@@ -13,13 +13,14 @@ import ./proposals { new_value, offers, old_value, proposed, stands_for_range }
 import ./reading { is_well_formed }
 import ./references { propose_references }
 import ./rows { Reference, Row }
+import ./tolerance { Tolerance }
 import ./trial { cleared_by, replaced }
 
 // A new value for one entry. Made by itself, it clears the discrepancies at the positions in
 // `explains`, which are in rising order, and it creates and widens none.
 pub data Correction { entry: Entry, change: Change, explains: List<Size> }
 
-pub fn suggest(ledger: Ledger, mismatches: [Mismatch], tolerance: Amount) -> List<Correction> {
+pub fn suggest(ledger: Ledger, mismatches: [Mismatch], tolerance: Tolerance) -> List<Correction> {
   proved require is_well_formed(ledger.rows), are_mismatches_of(mismatches, ledger.rows, tolerance)
   claim if mismatches.is_empty() { result.is_empty() }
   claim every correction in result { is_safe(correction, ledger.rows, mismatches, tolerance) }
@@ -43,7 +44,7 @@ pub spec fn shows_just_the_best(
   corrections: [Correction],
   rows: [Row],
   mismatches: [Mismatch],
-  tolerance: Int,
+  tolerance: Tolerance,
 ) -> Bool {
   opaque
   every fix: Fix {
@@ -72,7 +73,7 @@ pub spec fn is_safe(
   correction: Correction,
   rows: [Row],
   mismatches: [Mismatch],
-  tolerance: Int,
+  tolerance: Tolerance,
 ) -> Bool {
   opaque
   holds(rows, correction.entry, old_value(correction.change))
@@ -90,7 +91,7 @@ fn try_all(
   proposals: [Proposal],
   ledger: Ledger,
   mismatches: [Mismatch],
-  tolerance: Amount,
+  tolerance: Tolerance,
 ) -> List<Correction> {
   spec rows = ledger.rows
   proved require are_sound(proposals, rows, tolerance),
@@ -115,7 +116,7 @@ fn try_out(
   ledger: Ledger,
   positions: Positions,
   mismatches: ProofOnly<[Mismatch]>,
-  tolerance: Amount,
+  tolerance: Tolerance,
 ) -> Correction? {
   spec rows = ledger.rows
   spec fix = proposed(proposal, rows)

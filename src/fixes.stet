@@ -6,6 +6,7 @@ import ./ledger { Mismatch }
 import ./papers { Entry, Field, max_amount }
 import ./reading { has_field, source_of, value_in }
 import ./rows { Row }
+import ./tolerance { Tolerance }
 import ./trial { is_cleared, is_harmless }
 
 pub data Fix { entry: Entry, value: Value }
@@ -47,24 +48,24 @@ pub spec fn with_value(row: Row, field: Field, value: Value) -> Row {
 }
 
 // Whether a call would accept the value, and it creates and widens no mismatch.
-pub spec fn is_safe_fix(fix: Fix, rows: [Row], tolerance: Int) -> Bool {
+pub spec fn is_safe_fix(fix: Fix, rows: [Row], tolerance: Tolerance) -> Bool {
   opaque
   is_valid(fix.value, fix.entry.field) and is_harmless(rows, fixed(rows, fix), tolerance)
 }
 
-pub spec fn clears(fix: Fix, mismatch: Mismatch, rows: [Row], tolerance: Int) -> Bool {
+pub spec fn clears(fix: Fix, mismatch: Mismatch, rows: [Row], tolerance: Tolerance) -> Bool {
   opaque
   is_cleared(mismatch, rows, fixed(rows, fix), tolerance)
 }
 
-pub spec fn clears_the_same(one: Fix, other: Fix, rows: [Row], tolerance: Int) -> Bool {
+pub spec fn clears_the_same(one: Fix, other: Fix, rows: [Row], tolerance: Tolerance) -> Bool {
   every each: Mismatch {
     clears(one, each, rows, tolerance) == clears(other, each, rows, tolerance)
   }
 }
 
 // Whether a fix is safe, and clears all that another does and more.
-pub spec fn outdoes(better: Fix, fix: Fix, rows: [Row], tolerance: Int) -> Bool {
+pub spec fn outdoes(better: Fix, fix: Fix, rows: [Row], tolerance: Tolerance) -> Bool {
   opaque
   is_safe_fix(better, rows, tolerance)
     and (every each: Mismatch {
@@ -76,7 +77,7 @@ pub spec fn outdoes(better: Fix, fix: Fix, rows: [Row], tolerance: Int) -> Bool 
 }
 
 // Whether the searches have to find the fix: it's safe, it clears something, and none outdoes it.
-pub spec fn is_contender(fix: Fix, rows: [Row], tolerance: Int) -> Bool {
+pub spec fn is_contender(fix: Fix, rows: [Row], tolerance: Tolerance) -> Bool {
   opaque
   is_safe_fix(fix, rows, tolerance)
     and (any each: Mismatch { clears(fix, each, rows, tolerance) })
@@ -84,14 +85,19 @@ pub spec fn is_contender(fix: Fix, rows: [Row], tolerance: Int) -> Bool {
 }
 
 // The positions of the mismatches that the fix clears.
-pub spec fn explained_by(fix: Fix, rows: [Row], mismatches: [Mismatch], tolerance: Int) -> [Int] {
+pub spec fn explained_by(
+  fix: Fix,
+  rows: [Row],
+  mismatches: [Mismatch],
+  tolerance: Tolerance,
+) -> [Int] {
   opaque
   range_list(0, mismatches.size).filter(at => {
     0 <= at < mismatches.size and clears(fix, mismatches[at], rows, tolerance)
   })
 }
 
-pub spec fn score_of(fix: Fix, rows: [Row], mismatches: [Mismatch], tolerance: Int) -> Int {
+pub spec fn score_of(fix: Fix, rows: [Row], mismatches: [Mismatch], tolerance: Tolerance) -> Int {
   explained_by(fix, rows, mismatches, tolerance).size
 }
 
@@ -101,7 +107,7 @@ pub spec fn best_explains(
   mismatch: Mismatch,
   rows: [Row],
   mismatches: [Mismatch],
-  tolerance: Int,
+  tolerance: Tolerance,
 ) -> Bool {
   opaque
   is_safe_fix(fix, rows, tolerance)

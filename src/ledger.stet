@@ -4,6 +4,7 @@ import ./comparisons { Balance, Comparison, Problem, Subject, side_of, subject_o
 import ./papers { Amount, max_rows }
 import ./rows { Row }
 import ./rules { adds_up, fits, gap_in, sums_fit }
+import ./tolerance { Tolerance }
 
 pub data Mismatch { subject: Subject, problem: Problem }
 
@@ -88,7 +89,7 @@ pub fn Ledger.balance(self, subject: Subject) -> Balance {
 }
 
 // Returns the mismatches by comparison, and then in the order that the papers first mention them.
-pub fn Ledger.mismatches(self, tolerance: Amount) -> List<Mismatch> {
+pub fn Ledger.mismatches(self, tolerance: Tolerance) -> List<Mismatch> {
   claim are_mismatches_of(result, @rows, tolerance)
 
   var found = List<Mismatch>()
@@ -120,7 +121,7 @@ pub fn Ledger.mismatches(self, tolerance: Amount) -> List<Mismatch> {
 }
 
 // Whether the list has each way in which the rows disagree, once, and nothing else.
-pub spec fn are_mismatches_of(found: [Mismatch], rows: [Row], tolerance: Int) -> Bool {
+pub spec fn are_mismatches_of(found: [Mismatch], rows: [Row], tolerance: Tolerance) -> Bool {
   found.all_distinct(each => each) and every each: Mismatch {
     found.has(each) == (gap_in(rows, each.subject, each.problem, tolerance) > 0)
   }

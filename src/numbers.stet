@@ -13,12 +13,13 @@ import ./proposals { is_offered, is_run_of, offers, proposed, stands_for_range }
 import ./reading { is_well_formed }
 import ./rows { Row }
 import ./rules { gap_in, grams_on, is_on, max_total, opposite, packages_on, rows_on }
-import ./rules { totals_of_side }
+import ./rules { totals_of_side, weights_agree }
+import ./tolerance { Tolerance }
 
 pub fn propose_numbers(
   ledger: Ledger,
   mismatches: [Mismatch],
-  tolerance: Amount,
+  tolerance: Tolerance,
 ) -> List<Proposal> {
   proved require is_well_formed(ledger.rows), are_mismatches_of(mismatches, ledger.rows, tolerance)
   claim are_sound(result, ledger.rows, tolerance)
@@ -53,7 +54,7 @@ fn Measure.of(self, row: Row) -> Amount {
 }
 
 // Proposes new values for the count or the weight of one line.
-fn propose_for(at: Size, measure: Measure, ledger: Ledger, tolerance: Amount) -> List<Proposal> {
+fn propose_for(at: Size, measure: Measure, ledger: Ledger, tolerance: Tolerance) -> List<Proposal> {
   proved require is_line(ledger.rows, at)
   claim are_sound(result, ledger.rows, tolerance)
   claim covers(result, ledger.rows, ledger.rows[at], measure.field, tolerance)
@@ -95,7 +96,7 @@ fn Span.overlap(self, other: Span) -> Span {
 }
 
 // Returns a target for each comparison of the row's count or weight.
-fn targets_of(row: Row, measure: Measure, ledger: Ledger, tolerance: Amount) -> List<Target> {
+fn targets_of(row: Row, measure: Measure, ledger: Ledger, tolerance: Tolerance) -> List<Target> {
   claim are_targets(result, ledger.rows, row, measure, tolerance) and are_in_reach(result)
 
   Comparison.all.filter_map(comparison => target_in(comparison, row, measure, ledger, tolerance))
@@ -106,7 +107,7 @@ fn target_in(
   row: Row,
   measure: Measure,
   ledger: Ledger,
-  tolerance: Amount,
+  tolerance: Tolerance,
 ) -> Target? {
   claim (result is not none) == is_compared(comparison, ledger.rows, row, measure)
   claim if result is some(target) { is_target(target, ledger.rows, row, measure, tolerance) }
@@ -126,7 +127,8 @@ fn target_in(
   }
 
   exact = row.grams + shortfall.grams
-  Target { comparison, exact, span: Span { low: exact - tolerance, high: exact + tolerance } }
+  leeway = tolerance.leeway(side, other.grams)
+  Target { comparison, exact, span: Span { low: exact - leeway.under, high: exact + leeway.over } }
 }
 
 // Returns a change for each set of missed targets that one value can meet, while it loses none and

@@ -56,13 +56,17 @@ pub type Field = invoice | item | old_wagon | new_wagon | seal | packages | gram
 // One value that somebody typed.
 pub data Entry { place: Place, field: Field }
 
-// The largest count, weight or tolerance. As a weight, it's a million tonnes.
+// The largest count, weight or tolerance in grams. As a weight, it's a million tonnes.
 export const max_amount = 1_000_000_000_000
 
 // The most lines and seals in one call. With max_amount, this keeps every total within 64 bits.
 export const max_rows = 4_000_000
 
+// The largest tolerance as a share, in hundredths of a percent. It's 10%.
+export const max_share = 1000
+
 pub type Amount = Int where 0 <= it <= max_amount
+pub type Share = Int where 0 <= it <= max_share
 
 // Why the papers weren't checked.
 pub type Refusal =
@@ -70,7 +74,7 @@ pub type Refusal =
   | blank(Entry)
   // The number is negative, or over max_amount.
   | out_of_range(Entry)
-  // The tolerance is negative, or over max_amount.
+  // The tolerance's grams aren't from 0 to max_amount, or its share isn't from 0 to max_share.
   | bad_tolerance
   // There are more than max_rows lines and seals.
   | too_many_rows

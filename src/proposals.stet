@@ -5,6 +5,7 @@ import ./fixes { Fix, clears_the_same, feeds, fixed, is_contender, is_safe_fix }
 import ./papers { Amount, Entry, Field }
 import ./reading { source_of, value_in }
 import ./rows { Reference, Row, entry_of }
+import ./tolerance { Tolerance }
 import ./trial { is_harmless }
 
 // A new count or weight. A weight only has to come within the tolerance, so any value from `lowest`
@@ -98,7 +99,7 @@ pub spec fn is_run_of(entry: Entry, rows: [Row], start: Int, end: Int) -> Bool {
 
 // Whether trying the proposed value is enough: every value that the proposal offers is safe just if
 // that one makes nothing worse, and clears the same mismatches.
-pub spec fn stands_for_range(proposal: Proposal, rows: [Row], tolerance: Int) -> Bool {
+pub spec fn stands_for_range(proposal: Proposal, rows: [Row], tolerance: Tolerance) -> Bool {
   opaque
   if proposal.start >= rows.size { return false }
   tried = proposed(proposal, rows)
@@ -112,7 +113,7 @@ pub spec fn stands_for_range(proposal: Proposal, rows: [Row], tolerance: Int) ->
   }
 }
 
-pub spec fn are_sound(proposals: [Proposal], rows: [Row], tolerance: Int) -> Bool {
+pub spec fn are_sound(proposals: [Proposal], rows: [Row], tolerance: Tolerance) -> Bool {
   every each in proposals {
     is_of_entry(each, rows) and stands_for_range(each, rows, tolerance)
   }
@@ -135,7 +136,7 @@ pub spec fn covers(
   rows: [Row],
   row: Row,
   field: Field,
-  tolerance: Int,
+  tolerance: Tolerance,
 ) -> Bool {
   every fix: Fix {
     if fix.entry.field == field and feeds(fix.entry, row) and is_contender(fix, rows, tolerance) {
@@ -150,7 +151,7 @@ pub spec fn covers_first(
   rows: [Row],
   count: Int,
   field: Field,
-  tolerance: Int,
+  tolerance: Tolerance,
 ) -> Bool {
   every at in 0..min(count, rows.size) { covers(proposals, rows, rows[at], field, tolerance) }
 }

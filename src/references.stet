@@ -16,6 +16,7 @@ import ./reading { has_field, is_accepted, is_tidy, is_well_formed, source_of }
 import ./rows { Reference, Row, entry_of, has_reference }
 import ./rules { adds_up, fits, gap_in, grams_on, has_no_negative, is_on, opposite, packages_on }
 import ./rules { rows_on, sums_fit, totals_of_side }
+import ./tolerance { Tolerance }
 import ./trial { is_harmless, is_worse, replaced, rest_is_not_negative, totals_after }
 
 // The subjects that differ only in one reference, by their other fields.
@@ -30,7 +31,7 @@ type Run { start: Size, end: Size, reference: Reference }
 pub fn propose_references(
   ledger: Ledger,
   mismatches: [Mismatch],
-  tolerance: Amount,
+  tolerance: Tolerance,
 ) -> List<Proposal> {
   proved require is_well_formed(ledger.rows), are_mismatches_of(mismatches, ledger.rows, tolerance)
   claim are_sound(result, ledger.rows, tolerance)
@@ -45,7 +46,7 @@ fn propose_texts(
   reference: Reference,
   ledger: Ledger,
   mismatches: [Mismatch],
-  tolerance: Amount,
+  tolerance: Tolerance,
 ) -> List<Proposal> {
   proved require is_well_formed(ledger.rows), are_mismatches_of(mismatches, ledger.rows, tolerance)
   claim are_sound(result, ledger.rows, tolerance)
@@ -104,7 +105,7 @@ fn propose_for(
   ledger: Ledger,
   neighbors: Neighbors,
   shortages: Shortages,
-  tolerance: Amount,
+  tolerance: Tolerance,
 ) -> List<Proposal> {
   spec rows = ledger.rows
   proved require is_entry(run, rows), are_shortages(shortages, rows, run.reference, tolerance)
@@ -221,7 +222,7 @@ fn likely_texts(
   ledger: Ledger,
   neighbors: Neighbors,
   shortages: Shortages,
-  tolerance: Amount,
+  tolerance: Tolerance,
 ) -> List<Text> {
   spec rows = ledger.rows
   proved require is_entry(run, rows), are_shortages(shortages, rows, run.reference, tolerance)
@@ -276,7 +277,7 @@ fn open_texts(
   source: Source,
   run: Run,
   ledger: Ledger,
-  tolerance: Amount,
+  tolerance: Tolerance,
 ) -> List<Text> {
   spec rows = ledger.rows
   proved require is_entry(run, rows), is_source(source, run, rows)
@@ -305,7 +306,7 @@ fn Source.is_counted(self) -> Bool {
 }
 
 // Returns none if one of the subjects would be worse off without the rows.
-fn sources_of(run: Run, moving: Ledger, ledger: Ledger, tolerance: Amount) -> List<Source>? {
+fn sources_of(run: Run, moving: Ledger, ledger: Ledger, tolerance: Tolerance) -> List<Source>? {
   spec rows = ledger.rows
   proved require is_entry(run, rows), moving.rows == rows[run.start..run.end]
   claim if result is some(found) {
@@ -335,7 +336,7 @@ fn sources_of(run: Run, moving: Ledger, ledger: Ledger, tolerance: Amount) -> Li
 }
 
 // Returns whether some subject would be worse off without the entry's one row.
-fn must_stay(run: Run, ledger: Ledger, tolerance: Amount) -> Bool {
+fn must_stay(run: Run, ledger: Ledger, tolerance: Tolerance) -> Bool {
   proved require is_entry(run, ledger.rows), run.end == run.start + 1
   claim if result { is_stuck(run, ledger.rows, tolerance) }
 
@@ -358,7 +359,7 @@ fn is_worse_without(
   moved: Balance,
   run: ProofOnly<Run>,
   ledger: Ledger,
-  tolerance: Amount,
+  tolerance: Tolerance,
 ) -> Bool {
   spec rows = ledger.rows
   proved require is_entry(run, rows), depends_on(subject.comparison, run.reference)
@@ -387,7 +388,7 @@ fn texts_that_suit(
   run: Run,
   ledger: Ledger,
   destinations: [Destination],
-  tolerance: Amount,
+  tolerance: Tolerance,
 ) -> List<Text> {
   spec rows = ledger.rows
   proved require is_entry(run, rows), is_source(source, run, rows)

@@ -2,13 +2,13 @@ import random
 import ./rows { read_rows }
 import /tests/model { findings, is_same_finding }
 import /tests/typing { retyped }
-import /tests/worlds { Scale, spoiled_papers }
+import /tests/worlds { Scale, spoiled_papers, with_any_share }
 
 // Each proposal is stored and tried, and most harmless texts clear nothing.
 test "a text is proposed only if it would clear some mismatch" (seed: u32, scale: Scale) {
   var rng = random.new(seed)
   papers = spoiled_papers(edit rng, scale)
-  tolerance = rng.below(scale.grams)
+  tolerance = with_any_share(rng.below(scale.grams), edit rng)
   before = findings(papers, tolerance)
   rows = read_rows(papers)
   ledger = Ledger.of(rows)

@@ -1,10 +1,10 @@
-import ./papers { max_amount }
+import ./papers { max_amount, max_share }
 import /tests/samples { entry, no_papers, transfer }
 
 expect read_rows(no_papers()) == []
 
 // The claims take these limits from the code, and README.md promises them.
-expect max_amount == 10.pow(12) and max_rows == 4_000_000
+expect max_amount == 10.pow(12) and max_rows == 4_000_000 and max_share == 1000
 
 // The search for a weight goes as far as twice a side's total, and a little more.
 expect (2 * max_rows + 2) * max_amount <= Int.max_value()

@@ -4,6 +4,7 @@
 import ./comparisons { Balance, Comparison, Problem, Side, Subject, Totals }
 import ./papers { Kind, Part, Place, max_amount, max_rows }
 import ./rows { Row }
+import ./tolerance { Tolerance }
 
 // Whether a row is part of what one side says about a subject.
 pub spec fn is_on(row: Row, subject: Subject, side: Side) -> Bool {
@@ -62,7 +63,7 @@ pub spec fn adds_up(balance: Balance, rows: [Row], subject: Subject) -> Bool {
 }
 
 // How badly the rows disagree about a subject in one way, which is 0 if they don't.
-pub spec fn gap_in(rows: [Row], subject: Subject, problem: Problem, tolerance: Int) -> Int {
+pub spec fn gap_in(rows: [Row], subject: Subject, problem: Problem, tolerance: Tolerance) -> Int {
   earlier = rows_on(rows, subject, :earlier)
   later = rows_on(rows, subject, :later)
   if subject.comparison is :old_seals | :new_seals {
@@ -75,9 +76,22 @@ pub spec fn gap_in(rows: [Row], subject: Subject, problem: Problem, tolerance: I
   }
 
   packages = distance(packages_on(rows, subject, :earlier), packages_on(rows, subject, :later))
-  grams = distance(grams_on(rows, subject, :earlier), grams_on(rows, subject, :later))
   if problem == :packages { return packages }
-  if problem == :weight and grams > tolerance { grams } else { 0 }
+  was = grams_on(rows, subject, :earlier)
+  now = grams_on(rows, subject, :later)
+  if problem == :weight and not weights_agree(was, now, tolerance) { distance(was, now) } else { 0 }
+}
+
+pub spec fn weights_agree(earlier: Int, later: Int, tolerance: Tolerance) -> Bool {
+  distance(earlier, later) <= allowance_on(earlier, tolerance)
+}
+
+pub spec fn allowance_on(earlier: Int, tolerance: Tolerance) -> Int {
+  opaque
+
+  claim result >= tolerance.grams
+
+  max(tolerance.grams, earlier * tolerance.share / 10_000)
 }
 
 pub spec fn is_weight_only(comparison: Comparison) -> Bool {

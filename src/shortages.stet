@@ -6,7 +6,7 @@ part of references
 // The neighbors that have too little on each side.
 type Shortages { earlier: Neighbors, later: Neighbors }
 
-fn find_shortages(ledger: Ledger, reference: Reference, tolerance: Amount) -> Shortages {
+fn find_shortages(ledger: Ledger, reference: Reference, tolerance: Tolerance) -> Shortages {
   claim are_shortages(result, ledger.rows, reference, tolerance)
 
   Shortages {
@@ -15,7 +15,7 @@ fn find_shortages(ledger: Ledger, reference: Reference, tolerance: Amount) -> Sh
   }
 }
 
-fn find_short(side: Side, ledger: Ledger, reference: Reference, tolerance: Amount) -> Neighbors {
+fn find_short(side: Side, ledger: Ledger, reference: Reference, tolerance: Tolerance) -> Neighbors {
   claim lists_the_short(result, side, ledger.rows, reference, tolerance)
 
   var neighbors: Neighbors = Map()
@@ -40,13 +40,14 @@ fn find_short(side: Side, ledger: Ledger, reference: Reference, tolerance: Amoun
   neighbors
 }
 
-fn is_short(side: Side, comparison: Comparison, balance: Balance, tolerance: Amount) -> Bool {
+fn is_short(side: Side, comparison: Comparison, balance: Balance, tolerance: Tolerance) -> Bool {
   proved require has_no_negative(balance)
 
   own = if side == :earlier { balance.earlier } else { balance.later }
   other = if side == :earlier { balance.later } else { balance.earlier }
   if comparison.part != :line or own.rows == 0 { return own.rows < other.rows }
-  own.packages < other.packages or other.grams - own.grams > tolerance
+  own.packages < other.packages
+    or other.grams - own.grams > tolerance.allowance(balance.earlier.grams)
 }
 
 // Returns the source's neighbors that are short on the side that its rows are on.
@@ -61,7 +62,7 @@ fn texts_that_help(
   moving: Ledger,
   ledger: Ledger,
   shortages: Shortages,
-  tolerance: Amount,
+  tolerance: Tolerance,
 ) -> Set<Text>? {
   spec rows = ledger.rows
   proved require is_entry(run, rows), moving.rows == rows[run.start..run.end]
@@ -112,7 +113,11 @@ fn texts_that_help(
   texts
 }
 
-fn texts_that_mend(source: Source, destinations: [Destination], tolerance: Amount) -> List<Text> {
+fn texts_that_mend(
+  source: Source,
+  destinations: [Destination],
+  tolerance: Tolerance,
+) -> List<Text> {
   claim every each in destinations {
     if mends(source, each, tolerance) { result.has(each.text) }
   }
@@ -120,13 +125,18 @@ fn texts_that_mend(source: Source, destinations: [Destination], tolerance: Amoun
   destinations.filter(each => mends(source, each, tolerance)).map(each => each.text)
 }
 
-fn mends(source: Source, destination: Destination, tolerance: Amount) -> Bool {
+fn mends(source: Source, destination: Destination, tolerance: Tolerance) -> Bool {
   before = destination.balance
   is_better(source.rest.comparison, before, before.plus(source.moved), tolerance)
 }
 
 // Returns whether going from one balance to the other clears a mismatch, and makes none worse.
-fn is_better(comparison: Comparison, before: Balance, after: Balance, tolerance: Amount) -> Bool {
+fn is_better(
+  comparison: Comparison,
+  before: Balance,
+  after: Balance,
+  tolerance: Tolerance,
+) -> Bool {
   proved require has_no_negative(before), has_no_negative(after)
 
   not is_worse(comparison, before, after, tolerance) and Problem.all.any(problem => {

@@ -6,13 +6,14 @@ import ./ledger { Ledger, Mismatch }
 import ./papers { Amount, max_rows }
 import ./rows { Row }
 import ./rules { adds_up, fits, gap_in, grams_on, has_no_negative, packages_on, rows_on, sums_fit }
+import ./tolerance { Tolerance }
 
 // Returns whether going from one balance to the other creates a mismatch or widens one.
 pub fn is_worse(
   comparison: Comparison,
   before: Balance,
   after: Balance,
-  tolerance: Amount,
+  tolerance: Tolerance,
 ) -> Bool {
   proved require has_no_negative(before), has_no_negative(after)
 
@@ -25,13 +26,18 @@ pub spec fn replaced(rows: [Row], start: Int, end: Int, added: [Row]) -> [Row] {
   rows[..start] + added + rows[end..]
 }
 
-pub spec fn is_harmless(before: [Row], after: [Row], tolerance: Int) -> Bool {
+pub spec fn is_harmless(before: [Row], after: [Row], tolerance: Tolerance) -> Bool {
   every subject: Subject, problem: Problem {
     gap_in(after, subject, problem, tolerance) <= gap_in(before, subject, problem, tolerance)
   }
 }
 
-pub spec fn is_cleared(mismatch: Mismatch, before: [Row], after: [Row], tolerance: Int) -> Bool {
+pub spec fn is_cleared(
+  mismatch: Mismatch,
+  before: [Row],
+  after: [Row],
+  tolerance: Tolerance,
+) -> Bool {
   gap_in(before, mismatch.subject, mismatch.problem, tolerance) > 0
     and gap_in(after, mismatch.subject, mismatch.problem, tolerance) == 0
 }
@@ -43,7 +49,7 @@ pub fn cleared_by(
   start: Size,
   end: Size,
   added: [Row],
-  tolerance: Amount,
+  tolerance: Tolerance,
 ) -> List<Mismatch>? {
   require start <= end <= ledger.rows.size
   proved require ledger.rows.size - (end - start) + added.size <= max_rows
@@ -114,7 +120,7 @@ fn newly_agreed(
   subject: Subject,
   before: Balance,
   after: Balance,
-  tolerance: Amount,
+  tolerance: Tolerance,
 ) -> List<Mismatch> {
   proved require fits(before), fits(after)
   claim result.all_distinct(each => each)

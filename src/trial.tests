@@ -5,7 +5,8 @@ import /tests/samples { tolerance, transfer }
 // Tries a new count for the tea on the first old note, and returns the comparisons that it clears.
 fn recount(papers: Papers, packages: Amount) -> List<Comparison>? {
   rows = read_rows(papers)
-  cleared = try cleared_by(Ledger.of(rows), 4, 5, [Row { ..rows[4], packages }], tolerance)
+  flat = Tolerance { grams: tolerance, share: 0 }
+  cleared = try cleared_by(Ledger.of(rows), 4, 5, [Row { ..rows[4], packages }], flat)
   cleared.map(mismatch => mismatch.subject.comparison)
 }
 

@@ -1,15 +1,15 @@
 import random
 import /rail_check { reconcile }
-import /src/comparisons { Problem }
 import /src/corrections { Correction }
 import /src/discrepancies { Discrepancy }
 import /src/papers { Entry, Papers, max_amount }
-import ./model { Finding, Fix, best_fixes, findings }
+import /src/tolerance { Tolerance }
+import ./model { Finding, Fix, best_fixes, findings, is_tolerated }
 import ./samples { transfer }
 import ./typing { Value, entries, retype }
-import ./worlds { Scale, honest_papers, names, spoiled_papers }
+import ./worlds { Scale, honest_papers, names, spoiled_papers, with_any_share }
 
-type Tolerance = Int where 0 <= it <= 2
+type FewGrams = Int where 0 <= it <= 2
 
 fn as_finding(found: Discrepancy) -> Finding {
   (earlier, later) = match found.problem {
@@ -24,15 +24,16 @@ fn as_finding(found: Discrepancy) -> Finding {
 
 test "papers that agree raise no alarm" (seed: u32, scale: Scale) {
   var rng = random.new(seed)
-  report = reconcile(honest_papers(edit rng, scale), 0)
+  report = reconcile(honest_papers(edit rng, scale), 0, 0)
   expect report.discrepancies == [] and report.corrections == []
 }
 
-test "the discrepancies are the model's" (seed: u32, scale: Scale, tolerance: Tolerance) {
+test "the discrepancies are the model's" (seed: u32, scale: Scale, grams: FewGrams) {
   var rng = random.new(seed)
   for _ in 0..10 {
     papers = spoiled_papers(edit rng, scale)
-    found = reconcile(papers, tolerance).discrepancies.map(as_finding)
+    tolerance = with_any_share(grams, edit rng)
+    found = reconcile(papers, tolerance.grams, tolerance.share).discrepancies.map(as_finding)
     expect found == findings(papers, tolerance)
   }
 }
@@ -53,15 +54,16 @@ fn as_fixes(correction: Correction) -> List<Fix> {
   values.map(value => Fix { entry: correction.entry, value, clears: correction.explains })
 }
 
-test "the corrections are those that trying every value finds" (seed: u32, tolerance: Tolerance) {
+test "the corrections are those that trying every value finds" (seed: u32, grams: FewGrams) {
   set_time_limit(120s)
   var rng = random.new(seed)
   papers = spoiled_papers(edit rng, :small)
-  found = reconcile(papers, tolerance).corrections.flat_map(as_fixes)
+  tolerance = with_any_share(grams, edit rng)
+  found = reconcile(papers, tolerance.grams, tolerance.share).corrections.flat_map(as_fixes)
 
-  // No side has more than four lines of 9, so no number over 38 is within the tolerance of one.
+  // No side has more than four lines of 9, so no number over 40 is within the tolerance of one.
   expected = best_fixes(papers, tolerance, entry => {
-    if entry.field is :packages | :grams { numbers(0, 38) } else { texts() }
+    if entry.field is :packages | :grams { numbers(0, 40) } else { texts() }
   })
 
   expect found.filter(fix => not expected.has(fix)) == []
@@ -71,19 +73,24 @@ test "the corrections are those that trying every value finds" (seed: u32, toler
 
 // Returns the values at which something could change: those that just close a gap, and those at
 // and beyond the ends of a suggested range.
-fn edge_values(entry: Entry, papers: Papers, tolerance: Int, shown: [Correction]) -> List<Value> {
+fn edge_values(
+  entry: Entry,
+  papers: Papers,
+  tolerance: Tolerance,
+  shown: [Correction],
+) -> List<Value> {
   if entry.field is not :packages | :grams { return texts() }
   var scratch = copy papers, edges = Set<Int>()
   :number(current) = retype(edit scratch, entry, :number(0)) else panic("expected a number")
-  (problem, slack) = if entry.field == :grams {
-    (Problem.weight, tolerance)
-  } else {
-    (Problem.packages, 0)
-  }
-
   for found in findings(papers, tolerance) {
-    if found.problem == problem {
-      edges.extend([current - found.gap + slack, current + found.gap - slack])
+    if entry.field == :packages and found.problem == :packages {
+      edges.extend([current - found.gap, current + found.gap])
+    } else if entry.field == :grams and found.problem == :weight {
+      Finding { earlier, later, gap, .. } = found
+      sign = (later - earlier).sign()
+      if_earlier = least(gap, step => is_tolerated(earlier + sign * step, later, tolerance))
+      if_later = least(gap, step => is_tolerated(earlier, later - sign * step, tolerance))
+      edges.extend([current + sign * if_earlier, current - sign * if_later])
     }
   }
 
@@ -94,6 +101,17 @@ fn edge_values(entry: Entry, papers: Papers, tolerance: Int, shown: [Correction]
   }
 
   edges.keys().filter(edge => 0 <= edge <= max_amount).map(edge => Value.number(edge))
+}
+
+// Returns the least step that's enough, given that 0 isn't and `most` is.
+fn least(most: Int, is_enough: fn(Int) -> Bool) -> Int {
+  var low = 0, high = most
+  while high - low > 1 {
+    middle = (low + high) / 2
+    if is_enough(middle) { high = middle } else { low = middle }
+  }
+
+  high
 }
 
 fn is_allowed(value: Value, correction: Correction) -> Bool {
@@ -107,8 +125,8 @@ test "the corrections are the model's on larger transfers, weights and tolerance
   set_time_limit(120s)
   var rng = random.new(seed)
   papers = spoiled_papers(edit rng, :large)
-  tolerance = rng.below(Scale.large.grams) >> rng.below(8)
-  shown = reconcile(papers, tolerance).corrections
+  tolerance = with_any_share(rng.below(Scale.large.grams) >> rng.below(8), edit rng)
+  shown = reconcile(papers, tolerance.grams, tolerance.share).corrections
   found = shown.flat_map(each => {
     edge_values(each.entry, papers, tolerance, shown)
       .filter(value => is_allowed(value, each))
@@ -124,11 +142,12 @@ test "the corrections are the model's on larger transfers, weights and tolerance
 test "corrections are in order, and quote their entries" (
   seed: u32,
   scale: Scale,
-  tolerance: Tolerance,
+  grams: FewGrams,
 ) {
   var rng = random.new(seed)
   papers = spoiled_papers(edit rng, scale)
-  corrections = reconcile(papers, tolerance).corrections
+  tolerance = with_any_share(grams, edit rng)
+  corrections = reconcile(papers, tolerance.grams, tolerance.share).corrections
   expect corrections.map(each => -each.explains.size).is_sorted()
 
   for each in corrections {
@@ -146,11 +165,12 @@ test "corrections are in order, and quote their entries" (
 }
 
 test "a lone typo in any entry is traced back to it, with the true value" {
+  share = each(0, 100)
   for entry in entries(transfer()) {
     var papers = transfer()
     typo: Value = if entry.field is :packages | :grams { :number(777) } else { :text("typo") }
     truth = retype(edit papers, entry, typo)
-    report = reconcile(papers, 50)
+    report = reconcile(papers, 50, share)
     expect report.discrepancies.size >= 2
     expect report.corrections.all(each => each.explains.size == report.discrepancies.size)
     expect report.corrections.any(each => {

@@ -6,7 +6,7 @@ import ./samples { entry, item, load, moved, tolerance, transfer }
 
 // Returns a line of words for each correction, which ends with how many discrepancies it clears.
 fn suggested(papers: Papers) -> List<Text> {
-  reconcile(papers, tolerance).corrections.map(each => {
+  reconcile(papers, tolerance, 0).corrections.map(each => {
     place = each.entry.place
     value = match each.change {
       :number(change) => "{change.to}"
@@ -23,7 +23,7 @@ expect suggested(transfer()) == []
 test "one mistyped count explains three discrepancies" {
   var papers = transfer()
   papers.old_notes[1].lines[0].packages = 3
-  expect reconcile(papers, tolerance).corrections == [
+  expect reconcile(papers, tolerance, 0).corrections == [
     Correction {
       entry: entry(:old_note, 1, :line, 0, :packages),
       change: :number(NumberChange { from: 3, to: 30, lowest: 30, highest: 30 }),
@@ -42,7 +42,7 @@ test "a weight comes with all the values that would do" {
   var papers = transfer()
   papers.tallies[0].lines[3].grams = 4020
   papers.new_notes[1].lines[1].grams = 40_000
-  expect reconcile(papers, tolerance).corrections.map(each => each.change)
+  expect reconcile(papers, tolerance, 0).corrections.map(each => each.change)
     == [:number(NumberChange { from: 40_000, to: 4000, lowest: 3970, highest: 4050 })]
 }
 
@@ -65,7 +65,7 @@ test "a real shortage isn't explained away" {
   var papers = transfer()
   papers.tallies[0].lines[0].packages -= 2
   papers.new_notes[0].lines[0].packages -= 2
-  expect reconcile(papers, tolerance).discrepancies.size == 3
+  expect reconcile(papers, tolerance, 0).discrepancies.size == 3
   expect suggested(papers) == []
 }
 
@@ -104,7 +104,7 @@ test "no weight is suggested that would itself be refused" {
   papers.old_notes[1].lines[0].grams = max_amount
   papers.invoices[0].lines[0].grams = max_amount
   papers.invoices[0].lines.push(item("tea", 0, max_amount))
-  expect reconcile(papers, tolerance).discrepancies.size == 8
+  expect reconcile(papers, tolerance, 0).discrepancies.size == 8
   expect suggested(papers).all(line => not line.starts_with("packing_list"))
 }
 
@@ -119,7 +119,7 @@ test "a mistyped wagon on a tally line is found" {
 test "a mistyped wagon in a note's heading explains all of its lines and seals" {
   var papers = transfer()
   papers.new_notes[1].wagon = "N22"
-  expect reconcile(papers, tolerance).corrections == [
+  expect reconcile(papers, tolerance, 0).corrections == [
     Correction {
       entry: entry(:new_note, 1, :heading, 0, :new_wagon),
       change: :text(TextChange { from: "N22", to: "N2" }),
@@ -156,7 +156,7 @@ test "either copy of a seal may be the mistyped one" {
 test "a missing seal isn't explained away as a second copy of another" {
   var papers = transfer()
   _ = papers.tallies[0].old_seals.remove(1)
-  expect reconcile(papers, tolerance).discrepancies.size == 1
+  expect reconcile(papers, tolerance, 0).discrepancies.size == 1
   expect suggested(papers) == []
 }
 

@@ -3,6 +3,7 @@
 
 import /src/comparisons { Comparison, Problem, Subject }
 import /src/papers { Entry, Papers, TallySeal, WagonNote }
+import /src/tolerance { Tolerance }
 import ./typing { Value, entries, retyped }
 
 // A disagreement, with the figure on each side and how bad it is.
@@ -10,7 +11,7 @@ pub data Finding { subject: Subject, problem: Problem, earlier: Int, later: Int,
 
 type Load { invoice: Text, item: Text, wagon: Text, packages: Int, grams: Int }
 
-pub fn findings(papers: Papers, tolerance: Int) -> List<Finding> {
+pub fn findings(papers: Papers, tolerance: Tolerance) -> List<Finding> {
   invoiced = papers.invoices.flat_map(invoice => invoice.lines.map(line => {
     load(invoice.number, line.item, "", line.packages, line.grams)
   }))
@@ -69,7 +70,7 @@ fn compare_loads(
   comparison: Comparison,
   earlier: [Load],
   later: [Load],
-  tolerance: Int,
+  tolerance: Tolerance,
 ) -> List<Finding> {
   var found = List<Finding>()
   for one in earlier + later {
@@ -91,17 +92,23 @@ fn compare_loads(
     count = finding(subject, :packages, before.sum(x => x.packages), after.sum(x => x.packages))
     weight = finding(subject, :weight, before.sum(x => x.grams), after.sum(x => x.grams))
     if count.gap > 0 { found.push_unique(count) }
-    if weight.gap > tolerance { found.push_unique(weight) }
+    if not is_tolerated(weight.earlier, weight.later, tolerance) { found.push_unique(weight) }
   }
 
   found
+}
+
+// A whole number of grams is within a share that's rounded down just if it's within the exact one.
+pub fn is_tolerated(earlier: Int, later: Int, tolerance: Tolerance) -> Bool {
+  gap = (earlier - later).abs()
+  gap <= tolerance.grams or i128(gap) * 100 * 100 <= i128(earlier) * tolerance.share
 }
 
 fn weigh_totals(
   comparison: Comparison,
   earlier: [Load],
   later: [Load],
-  tolerance: Int,
+  tolerance: Tolerance,
 ) -> List<Finding> {
   found = compare_loads(comparison, in_any_wagon(earlier), in_any_wagon(later), tolerance)
   found.filter(each => each.problem == :weight)
@@ -132,7 +139,7 @@ pub data Fix { entry: Entry, value: Value, clears: List<Size> }
 // Tries these values in every entry, and returns the fixes that best explain some finding.
 pub fn best_fixes(
   papers: Papers,
-  tolerance: Int,
+  tolerance: Tolerance,
   values_for: fn(Entry) -> List<Value>,
 ) -> List<Fix> {
   before = findings(papers, tolerance)

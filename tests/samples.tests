@@ -44,6 +44,33 @@ pub fn transfer() -> Papers {
   }
 }
 
+// Returns the papers of one package of tea, with its weight on each kind of document in turn.
+pub fn weighed(grams: [Int]) -> Papers {
+  var papers = empty_wagon()
+  add_package(edit papers, "tea", grams)
+  papers
+}
+
+// One document of each kind, for a move from wagon O to wagon N.
+pub fn empty_wagon() -> Papers {
+  Papers {
+    invoices: [Invoice { number: "A", lines: [] }],
+    packing_lists: [PackingList { invoice: "A", lines: [] }],
+    old_notes: [WagonNote { wagon: "O", lines: [], seals: [] }],
+    tallies: [Tally { lines: [], old_seals: [], new_seals: [] }],
+    new_notes: [WagonNote { wagon: "N", lines: [], seals: [] }],
+  }
+}
+
+// Adds a line to each of those documents, with these weights in turn.
+pub fn add_package(edit papers: Papers, code: Str, grams: [Int]) {
+  papers.invoices[0].lines.push(item(code, 1, grams[0]))
+  papers.packing_lists[0].lines.push(item(code, 1, grams[1]))
+  papers.old_notes[0].lines.push(load(code, 1, grams[2]))
+  papers.tallies[0].lines.push(moved(code, "O", "N", 1, grams[3]))
+  papers.new_notes[0].lines.push(load(code, 1, grams[4]))
+}
+
 pub fn no_papers() -> Papers {
   Papers { invoices: [], packing_lists: [], old_notes: [], tallies: [], new_notes: [] }
 }

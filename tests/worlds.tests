@@ -4,6 +4,7 @@
 import random { Rng }
 import /src/papers { Field, Invoice, ItemLine, NoteLine, PackingList, Papers, Tally, TallyLine }
 import /src/papers { TallySeal, WagonNote }
+import /src/tolerance { Tolerance }
 import ./samples { no_papers }
 import ./typing { Value, entries, retype }
 
@@ -107,4 +108,10 @@ pub fn spoiled_papers(edit rng: Rng, scale: Scale) -> Papers {
 
   if rng.below(10) == 0 { _ = papers.new_notes.pop() }
   papers
+}
+
+// Returns a tolerance of these grams. Its share is often the least or the most that's allowed.
+pub fn with_any_share(grams: Int, edit rng: Rng) -> Tolerance {
+  shares = [0, 1000, rng.below(1001)]
+  Tolerance { grams, share: shares[rng.below(3)] }
 }

@@ -119,12 +119,12 @@ static void print_refusal(const rail_check_Refusal *refusal) {
 }
 
 // Prints what the library makes of the papers, and returns whether it could check them.
-static bool check(const rail_check_Papers *papers, int64_t tolerance_grams) {
+static bool check(const rail_check_Papers *papers, int64_t tolerance_grams, int64_t tolerance_share) {
   rail_check_Heap heap = {0};
   rail_check_ReportOrRefusal result;
 
   // Without TRY, text that isn't UTF-8 or a lack of memory would end the process.
-  if (rail_check_TRY(&heap, result = rail_check_reconcile(papers, tolerance_grams)) != rail_check_RETURNED) {
+  if (rail_check_TRY(&heap, result = rail_check_reconcile(papers, tolerance_grams, tolerance_share)) != rail_check_RETURNED) {
     printf("The check stopped: %s\n", rail_check_stopped());
     return false;
   }
@@ -139,5 +139,5 @@ static bool check(const rail_check_Papers *papers, int64_t tolerance_grams) {
 int main(void) {
   new_1_lines[0].packages = 604;                       // It should be 640.
   new_2_seals[0] = (rail_check_Text)TEXT("KZ301875");  // It should be KZ301857.
-  return check(&sample, KG(20)) ? 0 : 1;
+  return check(&sample, KG(20), 50) ? 0 : 1;           // Allow 20 kg or 0.5%, whichever is more.
 }

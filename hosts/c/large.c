@@ -67,7 +67,7 @@ int main(int argc, char **argv) {
 
   rail_check_Papers papers = make_papers(wagons, items);
   clock_t start = clock();
-  rail_check_ReportOrRefusal result = rail_check_reconcile(&papers, 20000);
+  rail_check_ReportOrRefusal result = rail_check_reconcile(&papers, 20000, 50);
   printf("%zu lines and seals in %.3f s: ", wagons * (7 * items + 4), (double)(clock() - start) / CLOCKS_PER_SEC);
   if (result.kind == rail_check_ReportOrRefusal_failed) {
     puts(result.failed.kind == rail_check_Refusal_too_many_rows ? "too many" : "refused");

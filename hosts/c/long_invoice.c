@@ -3,7 +3,7 @@
 #include <time.h>
 #include "made_up.h"
 
-enum { tolerance_grams = 20000, heap_per_line = 50000 };
+enum { tolerance_grams = 20000, tolerance_share = 50, heap_per_line = 50000 };
 
 // How many times as long a call may take as it does when the papers agree. Both are in CPU time, so
 // the machine's speed and load matter little.
@@ -48,7 +48,7 @@ static Outcome check(const rail_check_Papers *papers, Goods goods) {
   rail_check_Heap heap = {.limit = goods.items * goods.lines_per_item * heap_per_line};
   rail_check_ReportOrRefusal result;
   clock_t start = clock();
-  if (rail_check_TRY(&heap, result = rail_check_reconcile(papers, tolerance_grams)) != rail_check_RETURNED) {
+  if (rail_check_TRY(&heap, result = rail_check_reconcile(papers, tolerance_grams, tolerance_share)) != rail_check_RETURNED) {
     printf("The check stopped: %s\n", rail_check_stopped());
     exit(1);
   }

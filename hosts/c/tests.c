@@ -16,31 +16,35 @@ static bool is_text(rail_check_Text text, const char *expected) {
   return text.size == strlen(expected) && memcmp(text.data, expected, text.size) == 0;
 }
 
-static rail_check_Report report_on(const rail_check_Papers *papers, int64_t tolerance_grams) {
-  rail_check_ReportOrRefusal result = rail_check_reconcile(papers, tolerance_grams);
+static rail_check_Report report_on(const rail_check_Papers *papers, int64_t tolerance_grams, int64_t tolerance_share) {
+  rail_check_ReportOrRefusal result = rail_check_reconcile(papers, tolerance_grams, tolerance_share);
   EXPECT(result.kind == rail_check_ReportOrRefusal_ok);
   return result.ok;
 }
 
-static size_t count_discrepancies(const rail_check_Papers *papers, int64_t tolerance_grams) {
-  rail_check_Report report = report_on(papers, tolerance_grams);
+static size_t count_discrepancies(const rail_check_Papers *papers, int64_t tolerance_grams, int64_t tolerance_share) {
+  rail_check_Report report = report_on(papers, tolerance_grams, tolerance_share);
   size_t count = report.discrepancies.size;
   rail_check_drop_Report(&report);
   return count;
 }
 
 static void test_agreement(void) {
-  EXPECT(count_discrepancies(&sample, KG(10)) == 0);
+  EXPECT(count_discrepancies(&sample, KG(10), 0) == 0);
   // Both cargoes are 10 kg off from the tally onward. Each shows in one old wagon and six pairs of totals.
-  EXPECT(count_discrepancies(&sample, KG(10) - 1) == 14);
-  EXPECT(count_discrepancies(&(rail_check_Papers){0}, 0) == 0);
+  EXPECT(count_discrepancies(&sample, KG(10) - 1, 0) == 14);
+  EXPECT(count_discrepancies(&(rail_check_Papers){0}, 0, 0) == 0);
+
+  // The silk's 10 kg is just over 0.11% of its weight, and the tea's is far less.
+  EXPECT(count_discrepancies(&sample, 0, 12) == 0);
+  EXPECT(count_discrepancies(&sample, 0, 11) == 7);
 }
 
 static void test_report_outlives_papers(void) {
   char typed[] = "ҚЗ301857";
   rail_check_Text right = new_2_seals[0];
   new_2_seals[0] = (rail_check_Text){typed, strlen(typed), 0};
-  rail_check_Report report = report_on(&sample, KG(20));
+  rail_check_Report report = report_on(&sample, KG(20), 0);
   new_2_seals[0] = right;
   memset(typed, 'x', strlen(typed));
 
@@ -61,7 +65,7 @@ static void test_report_outlives_papers(void) {
 static void test_making_a_correction(void) {
   int64_t right = old_2_lines[1].grams;
   old_2_lines[1].grams = KG(900);
-  rail_check_Report report = report_on(&sample, KG(20));
+  rail_check_Report report = report_on(&sample, KG(20), 0);
   EXPECT(old_2_lines[1].grams == KG(900));
   EXPECT(report.discrepancies.size == 5 && report.corrections.size == 1);
 
@@ -75,7 +79,7 @@ static void test_making_a_correction(void) {
   int64_t values[] = {change.lowest - 1, change.lowest, change.to, change.highest, change.highest + 1};
   for (size_t i = 0; i < 5; i++) {
     *grams = values[i];
-    EXPECT((count_discrepancies(&sample, KG(20)) == 0) == (1 <= i && i <= 3));
+    EXPECT((count_discrepancies(&sample, KG(20), 0) == 0) == (1 <= i && i <= 3));
   }
 
   *grams = right;
@@ -83,13 +87,17 @@ static void test_making_a_correction(void) {
 }
 
 static void test_refusals(void) {
-  rail_check_ReportOrRefusal result = rail_check_reconcile(&sample, -1);
+  rail_check_ReportOrRefusal result = rail_check_reconcile(&sample, -1, 0);
+  EXPECT(result.kind == rail_check_ReportOrRefusal_failed);
+  EXPECT(result.failed.kind == rail_check_Refusal_bad_tolerance);
+
+  result = rail_check_reconcile(&sample, 0, rail_check_max_share + 1);
   EXPECT(result.kind == rail_check_ReportOrRefusal_failed);
   EXPECT(result.failed.kind == rail_check_Refusal_bad_tolerance);
 
   rail_check_TallyLine right = tally_lines[2];
   tally_lines[2].grams = INT64_MAX;
-  result = rail_check_reconcile(&sample, 0);
+  result = rail_check_reconcile(&sample, 0, 0);
   EXPECT(result.kind == rail_check_ReportOrRefusal_failed);
   EXPECT(result.failed.kind == rail_check_Refusal_out_of_range);
   EXPECT(result.failed.out_of_range.place.index == 2);
@@ -98,7 +106,7 @@ static void test_refusals(void) {
   // A text that the caller never filled in.
   tally_lines[2] = right;
   tally_lines[2].item = (rail_check_Text){0};
-  result = rail_check_reconcile(&sample, 0);
+  result = rail_check_reconcile(&sample, 0, 0);
   EXPECT(result.kind == rail_check_ReportOrRefusal_failed);
   EXPECT(result.failed.kind == rail_check_Refusal_blank && result.failed.blank.field == rail_check_Field_item);
   tally_lines[2] = right;
@@ -108,9 +116,9 @@ static void test_bad_text_only_stops_the_call(void) {
   rail_check_Text right = invoice_lines[0].item;
   invoice_lines[0].item = (rail_check_Text)TEXT("\xf7\xe0\xe9");  // This is Windows-1251.
   rail_check_Heap heap = {0};
-  EXPECT(rail_check_TRY(&heap, rail_check_reconcile(&sample, 0)) != rail_check_RETURNED);
+  EXPECT(rail_check_TRY(&heap, rail_check_reconcile(&sample, 0, 0)) != rail_check_RETURNED);
   invoice_lines[0].item = right;
-  EXPECT(count_discrepancies(&sample, KG(20)) == 0);
+  EXPECT(count_discrepancies(&sample, KG(20), 0) == 0);
 }
 
 int main(void) {

@@ -1,7 +1,7 @@
 part of agreement
 
-proof fn each_wagon_is_right(rows: [Row], tolerance: Int) {
-  require tolerance >= 0, has_no_gap(rows, tolerance)
+proof fn each_wagon_is_right(rows: [Row], tolerance: Tolerance) {
+  require has_no_gap(rows, tolerance)
   claim is_each_wagon_right(rows, tolerance)
 
   prove every subject: Subject {
@@ -11,7 +11,7 @@ proof fn each_wagon_is_right(rows: [Row], tolerance: Int) {
   }
 }
 
-proof fn each_seal_is_right(rows: [Row], tolerance: Int) {
+proof fn each_seal_is_right(rows: [Row], tolerance: Tolerance) {
   require has_no_gap(rows, tolerance)
   claim is_each_seal_right(rows)
 
@@ -21,7 +21,13 @@ proof fn each_seal_is_right(rows: [Row], tolerance: Int) {
   }
 }
 
-proof fn seal_agrees(rows: [Row], tolerance: Int, comparison: Comparison, wagon: Text, seal: Text) {
+proof fn seal_agrees(
+  rows: [Row],
+  tolerance: Tolerance,
+  comparison: Comparison,
+  wagon: Text,
+  seal: Text,
+) {
   require has_no_gap(rows, tolerance), comparison.part != :line
   claim times_listed(rows, comparison.earlier, comparison.part, wagon, seal)
     == times_listed(rows, comparison.later, comparison.part, wagon, seal)
@@ -35,16 +41,14 @@ proof fn seal_agrees(rows: [Row], tolerance: Int, comparison: Comparison, wagon:
   }
 }
 
-// The comparison of a cargo's totals on two different kinds of document.
+// The comparison of a cargo's totals on one kind of document and a later one.
 spec fn weighing(one: Kind, other: Kind) -> Comparison {
   opaque
 
   claim is_of_totals(result)
-  claim one == other
-    or (result.earlier, result.later) == (one, other)
-    or (result.earlier, result.later) == (other, one)
+  claim if Int(one) < Int(other) { (result.earlier, result.later) == (one, other) }
 
-  match if Int(one) < Int(other) { (one, other) } else { (other, one) } {
+  match (one, other) {
     (:invoice, :packing_list) => :invoice_to_packing
     (:invoice, :old_note) => :invoice_to_old
     (:invoice, :tally) => :invoice_to_tally
@@ -85,7 +89,7 @@ proof fn side_is_total(rows: [Row], cargo: Cargo, comparison: Comparison, side: 
 }
 
 // A line on one side of a full comparison is linked to one on the other.
-proof fn is_linked(rows: [Row], tolerance: Int, cargo: Cargo, comparison: Comparison) {
+proof fn is_linked(rows: [Row], tolerance: Tolerance, cargo: Cargo, comparison: Comparison) {
   require has_no_gap(rows, tolerance), comparison.is_full, comparison.part == :line
   claim is_mentioned(rows, cargo, comparison.earlier) == is_mentioned(rows, cargo, comparison.later)
 
@@ -104,7 +108,7 @@ proof fn is_linked(rows: [Row], tolerance: Int, cargo: Cargo, comparison: Compar
   }
 }
 
-proof fn counts_agree(rows: [Row], tolerance: Int, cargo: Cargo, comparison: Comparison) {
+proof fn counts_agree(rows: [Row], tolerance: Tolerance, cargo: Cargo, comparison: Comparison) {
   require has_no_gap(rows, tolerance), comparison.is_full, is_of_totals(comparison)
   claim packages_of(rows, cargo, comparison.earlier) == packages_of(rows, cargo, comparison.later)
 
@@ -112,11 +116,13 @@ proof fn counts_agree(rows: [Row], tolerance: Int, cargo: Cargo, comparison: Com
   side_is_total(rows, cargo, comparison, :later)
 }
 
-proof fn weights_agree(rows: [Row], tolerance: Int, cargo: Cargo, comparison: Comparison) {
-  require tolerance >= 0, has_no_gap(rows, tolerance), is_of_totals(comparison)
-  claim -tolerance
-    <= grams_of(rows, cargo, comparison.earlier) - grams_of(rows, cargo, comparison.later)
-    <= tolerance
+proof fn totals_agree(rows: [Row], tolerance: Tolerance, cargo: Cargo, comparison: Comparison) {
+  require has_no_gap(rows, tolerance), is_of_totals(comparison)
+  claim weights_agree(
+    grams_of(rows, cargo, comparison.earlier),
+    grams_of(rows, cargo, comparison.later),
+    tolerance,
+  )
 
   side_is_total(rows, cargo, comparison, :earlier)
   side_is_total(rows, cargo, comparison, :later)
@@ -132,7 +138,7 @@ proof fn weights_agree(rows: [Row], tolerance: Int, cargo: Cargo, comparison: Co
 }
 
 // The tallies' counts are only compared wagon by wagon, so this adds those up.
-proof fn tally_count_agrees(rows: [Row], tolerance: Int, cargo: Cargo) {
+proof fn tally_count_agrees(rows: [Row], tolerance: Tolerance, cargo: Cargo) {
   require has_no_gap(rows, tolerance)
   claim packages_of(rows, cargo, :tally) == packages_of(rows, cargo, :old_note)
 
@@ -148,7 +154,7 @@ spec fn packages_from(rows: [Row], cargo: Cargo, kind: Kind, wagons: [Text]) -> 
   })
 }
 
-proof fn wagons_agree(rows: [Row], tolerance: Int, cargo: Cargo, wagons: [Text]) {
+proof fn wagons_agree(rows: [Row], tolerance: Tolerance, cargo: Cargo, wagons: [Text]) {
   require has_no_gap(rows, tolerance)
   claim packages_from(rows, cargo, :tally, wagons) == packages_from(rows, cargo, :old_note, wagons)
 

@@ -27,7 +27,7 @@ pub proof fn explains_what_it_clears(
   fix: Fix,
   rows: [Row],
   mismatches: [Mismatch],
-  tolerance: Int,
+  tolerance: Tolerance,
 ) {
   spec explained = explained_by(fix, rows, mismatches, tolerance)
   claim is_rising(explained)
@@ -45,7 +45,7 @@ proof fn explain_the_same(
   other: Fix,
   rows: [Row],
   mismatches: [Mismatch],
-  tolerance: Int,
+  tolerance: Tolerance,
 ) {
   require clears_the_same(one, other, rows, tolerance)
   claim explained_by(one, rows, mismatches, tolerance)
@@ -59,7 +59,7 @@ spec fn keeps_the_safe(
   corrections: [Correction],
   proposals: [Proposal],
   rows: [Row],
-  tolerance: Int,
+  tolerance: Tolerance,
 ) -> Bool {
   every fix: Fix {
     if is_offered(fix, proposals, rows) and is_safe_fix(fix, rows, tolerance) {
@@ -69,7 +69,7 @@ spec fn keeps_the_safe(
 }
 
 // The two searches cover every field, and a fix to an entry that feeds no row clears nothing.
-proof fn contenders_are_offered(proposals: [Proposal], rows: [Row], tolerance: Int) {
+proof fn contenders_are_offered(proposals: [Proposal], rows: [Row], tolerance: Tolerance) {
   require covers_first(proposals, rows, rows.size, :packages, tolerance)
   require covers_first(proposals, rows, rows.size, :grams, tolerance)
   require every reference: Reference {
@@ -81,7 +81,7 @@ proof fn contenders_are_offered(proposals: [Proposal], rows: [Row], tolerance: I
   }
 }
 
-proof fn score_is_count(fix: Fix, rows: [Row], mismatches: [Mismatch], tolerance: Int) {
+proof fn score_is_count(fix: Fix, rows: [Row], mismatches: [Mismatch], tolerance: Tolerance) {
   claim score_of(fix, rows, mismatches, tolerance)
     == mismatches.count(each => clears(fix, each, rows, tolerance))
 }
@@ -91,7 +91,7 @@ proof fn outdoing_scores_more(
   fix: Fix,
   rows: [Row],
   mismatches: [Mismatch],
-  tolerance: Int,
+  tolerance: Tolerance,
 ) {
   require are_mismatches_of(mismatches, rows, tolerance), outdoes(better, fix, rows, tolerance)
   claim score_of(fix, rows, mismatches, tolerance)
@@ -107,7 +107,7 @@ spec fn are_candidates(
   corrections: [Correction],
   rows: [Row],
   mismatches: [Mismatch],
-  tolerance: Int,
+  tolerance: Tolerance,
 ) -> Bool {
   are_mismatches_of(mismatches, rows, tolerance)
     and (every each in corrections { is_safe(each, rows, mismatches, tolerance) })
@@ -127,7 +127,7 @@ proof fn found_does_as_well(
   corrections: [Correction],
   rows: [Row],
   mismatches: [Mismatch],
-  tolerance: Int,
+  tolerance: Tolerance,
 ) {
   require are_candidates(corrections, rows, mismatches, tolerance), at < mismatches.size
   require is_safe_fix(fix, rows, tolerance), clears(fix, mismatches[at], rows, tolerance)
@@ -156,7 +156,7 @@ proof fn best_either_way(
   corrections: [Correction],
   rows: [Row],
   mismatches: [Mismatch],
-  tolerance: Int,
+  tolerance: Tolerance,
 ) {
   require are_candidates(corrections, rows, mismatches, tolerance),
     corrections.has(correction),
@@ -195,7 +195,7 @@ proof fn best_found_are_best(
   corrections: [Correction],
   rows: [Row],
   mismatches: [Mismatch],
-  tolerance: Int,
+  tolerance: Tolerance,
 ) {
   require are_candidates(corrections, rows, mismatches, tolerance), are_best_of(best, corrections)
   require mismatches.size <= 1 << 48

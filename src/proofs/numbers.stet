@@ -67,18 +67,24 @@ spec fn is_target(
   rows: [Row],
   row: Row,
   measure: Measure,
-  tolerance: Amount,
+  tolerance: Tolerance,
 ) -> Bool {
   opaque
   side = side_of(row, target.comparison) else return false
   subject = subject_of(row, target.comparison)
   other = total_on(rows, subject, opposite(side), measure)
   rest = total_on(rows, subject, side, measure) - measure.of(row)
-  slack = if measure == :packages { 0 } else { tolerance }
   is_compared(target.comparison, rows, row, measure)
     and target.exact == other - rest
-    and target.span.low == target.exact - slack
-    and target.span.high == target.exact + slack
+    and every value: Int {
+      meets(value, target) == agrees(rest + value, other, side, measure, tolerance)
+    }
+}
+
+spec fn agrees(own: Int, other: Int, side: Side, measure: Measure, tolerance: Tolerance) -> Bool {
+  if measure == :packages { return own == other }
+  if side == :earlier { return weights_agree(own, other, tolerance) }
+  weights_agree(other, own, tolerance)
 }
 
 spec fn are_targets(
@@ -86,7 +92,7 @@ spec fn are_targets(
   rows: [Row],
   row: Row,
   measure: Measure,
-  tolerance: Amount,
+  tolerance: Tolerance,
 ) -> Bool {
   has_all = every comparison: Comparison {
     if is_compared(comparison, rows, row, measure) {
@@ -143,7 +149,7 @@ proof fn gap_is_miss(
   rows: [Row],
   at: Int,
   measure: Measure,
-  tolerance: Amount,
+  tolerance: Tolerance,
   value: Amount,
   target: Target,
 ) {
@@ -170,7 +176,7 @@ proof fn other_gaps_stay(
   rows: [Row],
   at: Int,
   measure: Measure,
-  tolerance: Amount,
+  tolerance: Tolerance,
   value: Amount,
   subject: Subject,
   problem: Problem,
@@ -195,7 +201,7 @@ proof fn safe_if_no_worse(
   rows: [Row],
   at: Int,
   measure: Measure,
-  tolerance: Amount,
+  tolerance: Tolerance,
   targets: [Target],
   value: Amount,
 ) {
@@ -231,7 +237,7 @@ proof fn clears_what_it_meets(
   rows: [Row],
   at: Int,
   measure: Measure,
-  tolerance: Amount,
+  tolerance: Tolerance,
   targets: [Target],
   value: Amount,
 ) {
@@ -259,7 +265,7 @@ proof fn change_is_sound(
   rows: [Row],
   at: Size,
   measure: Measure,
-  tolerance: Amount,
+  tolerance: Tolerance,
   targets: [Target],
   change: NumberChange,
 ) {
@@ -363,7 +369,7 @@ proof fn contender_is_peak(
   rows: [Row],
   at: Int,
   measure: Measure,
-  tolerance: Amount,
+  tolerance: Tolerance,
   targets: [Target],
   value: Amount,
 ) {
@@ -396,7 +402,7 @@ proof fn meeting_more_outdoes(
   rows: [Row],
   at: Int,
   measure: Measure,
-  tolerance: Amount,
+  tolerance: Tolerance,
   targets: [Target],
   value: Amount,
   rival: Amount,
@@ -424,7 +430,7 @@ proof fn changes_cover(
   rows: [Row],
   at: Size,
   measure: Measure,
-  tolerance: Amount,
+  tolerance: Tolerance,
   targets: [Target],
   changes: [NumberChange],
   proposals: [Proposal],
@@ -460,7 +466,7 @@ proof fn cargo_needs_no_number(
   at: Int,
   measure: Measure,
   mismatches: [Mismatch],
-  tolerance: Amount,
+  tolerance: Tolerance,
 ) {
   require is_line(rows, at), are_mismatches_of(mismatches, rows, tolerance)
 

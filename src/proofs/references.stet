@@ -40,7 +40,7 @@ proof fn moves_to_known_subject(
   fix: Fix,
   rows: [Row],
   at: Int,
-  tolerance: Int,
+  tolerance: Tolerance,
   comparison: Comparison,
 ) {
   require 0 <= at < rows.size,
@@ -68,7 +68,7 @@ proof fn moves_to_known_subject(
 }
 
 // A text that does no harm is already on some row, so it isn't blank.
-proof fn text_is_sound(proposal: Proposal, rows: [Row], tolerance: Int) {
+proof fn text_is_sound(proposal: Proposal, rows: [Row], tolerance: Tolerance) {
   require is_well_formed(rows), is_of_entry(proposal, rows), proposal.retyping is :reference(_, _)
   claim stands_for_range(proposal, rows, tolerance)
 
@@ -101,18 +101,18 @@ spec fn text_fix(run: Run, rows: [Row], to: Text) -> Fix {
   Fix { entry: source_of(rows[run.start].place, run.reference.field), value: :text(to) }
 }
 
-spec fn is_safe_text(to: Text, run: Run, rows: [Row], tolerance: Int) -> Bool {
+spec fn is_safe_text(to: Text, run: Run, rows: [Row], tolerance: Tolerance) -> Bool {
   run.start < rows.size
     and to != rows[run.start].text(run.reference)
     and is_safe_fix(text_fix(run, rows, to), rows, tolerance)
 }
 
-spec fn is_useful_text(to: Text, run: Run, rows: [Row], tolerance: Int) -> Bool {
+spec fn is_useful_text(to: Text, run: Run, rows: [Row], tolerance: Tolerance) -> Bool {
   is_safe_text(to, run, rows, tolerance)
     and any each: Mismatch { clears(text_fix(run, rows, to), each, rows, tolerance) }
 }
 
-spec fn is_stuck(run: Run, rows: [Row], tolerance: Int) -> Bool {
+spec fn is_stuck(run: Run, rows: [Row], tolerance: Tolerance) -> Bool {
   every to: Text { not is_safe_text(to, run, rows, tolerance) }
 }
 
@@ -167,7 +167,7 @@ spec fn is_safe_destination(
   source: Source,
   run: Run,
   rows: [Row],
-  tolerance: Int,
+  tolerance: Tolerance,
 ) -> Bool {
   adds_up(destination.balance, rows, with_text(source.rest, run.reference, destination.text))
     and is_safe_text(destination.text, run, rows, tolerance)
@@ -285,7 +285,7 @@ proof fn worse_is_unsafe(
   subject: Subject,
   before: Balance,
   after: Balance,
-  tolerance: Amount,
+  tolerance: Tolerance,
 ) {
   require adds_up(before, rows, subject), adds_up(after, fixed(rows, fix), subject)
   require has_no_negative(before), has_no_negative(after)
@@ -304,7 +304,7 @@ proof fn worse_destination_is_unsafe(
   run: Run,
   rows: [Row],
   after: Balance,
-  tolerance: Amount,
+  tolerance: Tolerance,
 ) {
   require is_entry(run, rows),
     is_source(source, run, rows),
@@ -332,7 +332,7 @@ spec fn is_opening(
   source: Source,
   run: Run,
   rows: [Row],
-  tolerance: Int,
+  tolerance: Tolerance,
 ) -> Bool {
   (any each in openings.short {
     each.text == to and is_safe_destination(each, source, run, rows, tolerance)
@@ -349,7 +349,7 @@ proof fn safe_text_is_an_opening(
   rows: [Row],
   neighbors: Neighbors,
   shortages: Shortages,
-  tolerance: Amount,
+  tolerance: Tolerance,
 ) {
   require is_entry(run, rows), is_source(source, run, rows), is_safe_text(to, run, rows, tolerance)
   require rows.size <= max_rows, lists(neighbors, rows, run.reference, to)
@@ -379,7 +379,7 @@ proof fn safe_text_is_an_opening(
 }
 
 // A text that clears something is a new one, and either it or the old one is part of a mismatch.
-proof fn contender_is_suspect(run: Run, rows: [Row], to: Text, tolerance: Int) {
+proof fn contender_is_suspect(run: Run, rows: [Row], to: Text, tolerance: Tolerance) {
   require is_entry(run, rows), is_contender(text_fix(run, rows, to), rows, tolerance)
 
   spec from = rows[run.start].text(run.reference)
@@ -407,7 +407,13 @@ proof fn contender_is_suspect(run: Run, rows: [Row], to: Text, tolerance: Int) {
   }
 }
 
-proof fn texts_cover(run: Run, rows: [Row], tolerance: Int, texts: [Text], proposals: [Proposal]) {
+proof fn texts_cover(
+  run: Run,
+  rows: [Row],
+  tolerance: Tolerance,
+  texts: [Text],
+  proposals: [Proposal],
+) {
   require is_entry(run, rows), proposals.size == texts.size
 
   spec first = rows[run.start]

@@ -4,7 +4,7 @@ spec fn are_shortages(
   shortages: Shortages,
   rows: [Row],
   reference: Reference,
-  tolerance: Amount,
+  tolerance: Tolerance,
 ) -> Bool {
   lists_the_short(shortages.earlier, :earlier, rows, reference, tolerance)
     and lists_the_short(shortages.later, :later, rows, reference, tolerance)
@@ -15,7 +15,7 @@ spec fn lists_the_short(
   side: Side,
   rows: [Row],
   reference: Reference,
-  tolerance: Amount,
+  tolerance: Tolerance,
 ) -> Bool {
   opaque
   every subject: Subject, balance: Balance {
@@ -29,7 +29,13 @@ spec fn lists_the_short(
 }
 
 // Whether the text is safe, and clears a mismatch of the subject or of its neighbor with that text.
-spec fn helps_from(subject: Subject, to: Text, run: Run, rows: [Row], tolerance: Int) -> Bool {
+spec fn helps_from(
+  subject: Subject,
+  to: Text,
+  run: Run,
+  rows: [Row],
+  tolerance: Tolerance,
+) -> Bool {
   depends_on(subject.comparison, run.reference)
     and is_safe_text(to, run, rows, tolerance)
     and any each: Mismatch {
@@ -39,7 +45,13 @@ spec fn helps_from(subject: Subject, to: Text, run: Run, rows: [Row], tolerance:
 }
 
 // A text changes only the subjects that the entry's rows leave, and those that they arrive in.
-proof fn help_has_a_source(cleared: Mismatch, to: Text, run: Run, rows: [Row], tolerance: Int) {
+proof fn help_has_a_source(
+  cleared: Mismatch,
+  to: Text,
+  run: Run,
+  rows: [Row],
+  tolerance: Tolerance,
+) {
   require is_entry(run, rows), is_safe_text(to, run, rows, tolerance)
   require clears(text_fix(run, rows, to), cleared, rows, tolerance)
 
@@ -83,7 +95,7 @@ proof fn help_is_at_a_shortage(
   run: Run,
   rows: [Row],
   shortages: Shortages,
-  tolerance: Amount,
+  tolerance: Tolerance,
 ) {
   require is_entry(run, rows),
     rows.size <= max_rows,
@@ -125,7 +137,7 @@ proof fn mended_is_listed(
   rows: [Row],
   reference: Reference,
   shortages: Shortages,
-  tolerance: Amount,
+  tolerance: Tolerance,
 ) {
   spec destination = with_text(source.rest, reference, to)
   spec comparison = source.rest.comparison
@@ -167,7 +179,7 @@ proof fn clearing_is_better(
   subject: Subject,
   before: Balance,
   after: Balance,
-  tolerance: Amount,
+  tolerance: Tolerance,
 ) {
   require adds_up(before, rows, subject), adds_up(after, fixed(rows, fix), subject)
   require has_no_negative(before), has_no_negative(after), is_safe_fix(fix, rows, tolerance)
