@@ -8,28 +8,31 @@ import ./tolerance { Tolerance }
 // Cargo is compared between each kind of document and the next, and wagon by wagon where both name
 // the wagon. Its total on the new notes is also compared with the old notes and with the invoice.
 //
-// Small differences in weight can add up from step to step or from wagon to wagon, so the last six
+// Small differences in weight can add up from step to step or from wagon to wagon, so the next six
 // weigh a cargo's totals on each remaining pair of kinds. They aren't `is_full`, which means that
 // they leave counts and links alone, since any fault in those already shows in a full comparison.
-pub table Comparison | earlier: Kind | later: Kind | part: Part | wagon: Reference?
-    | is_full: Bool {
-  invoice_to_packing | :invoice      | :packing_list | :line     | none       | true
-  packing_to_old     | :packing_list | :old_note     | :line     | none       | true
-  old_to_tally       | :old_note     | :tally        | :line     | :old_wagon | true
-  tally_to_new       | :tally        | :new_note     | :line     | :new_wagon | true
-  old_to_new         | :old_note     | :new_note     | :line     | none       | true
-  invoice_to_new     | :invoice      | :new_note     | :line     | none       | true
-  old_seals          | :old_note     | :tally        | :old_seal | :old_wagon | true
-  new_seals          | :tally        | :new_note     | :new_seal | :new_wagon | true
-  invoice_to_old     | :invoice      | :old_note     | :line     | none       | false
-  invoice_to_tally   | :invoice      | :tally        | :line     | none       | false
-  packing_to_tally   | :packing_list | :tally        | :line     | none       | false
-  packing_to_new     | :packing_list | :new_note     | :line     | none       | false
-  old_to_tally_total | :old_note     | :tally        | :line     | none       | false
-  tally_to_new_total | :tally        | :new_note     | :line     | none       | false
+// Differences can also add up from cargo to cargo, so the last two weigh each wagon's whole load.
+pub table Comparison | earlier: Kind | later: Kind | part: Part | wagon: Reference? | is_full: Bool
+    | is_whole_load: Bool {
+  invoice_to_packing | :invoice      | :packing_list | :line     | none       | true  | false
+  packing_to_old     | :packing_list | :old_note     | :line     | none       | true  | false
+  old_to_tally       | :old_note     | :tally        | :line     | :old_wagon | true  | false
+  tally_to_new       | :tally        | :new_note     | :line     | :new_wagon | true  | false
+  old_to_new         | :old_note     | :new_note     | :line     | none       | true  | false
+  invoice_to_new     | :invoice      | :new_note     | :line     | none       | true  | false
+  old_seals          | :old_note     | :tally        | :old_seal | :old_wagon | true  | false
+  new_seals          | :tally        | :new_note     | :new_seal | :new_wagon | true  | false
+  invoice_to_old     | :invoice      | :old_note     | :line     | none       | false | false
+  invoice_to_tally   | :invoice      | :tally        | :line     | none       | false | false
+  packing_to_tally   | :packing_list | :tally        | :line     | none       | false | false
+  packing_to_new     | :packing_list | :new_note     | :line     | none       | false | false
+  old_to_tally_total | :old_note     | :tally        | :line     | none       | false | false
+  tally_to_new_total | :tally        | :new_note     | :line     | none       | false | false
+  old_whole_load     | :old_note     | :tally        | :line     | :old_wagon | false | true
+  new_whole_load     | :tally        | :new_note     | :line     | :new_wagon | false | true
 }
 
-// One cargo or one seal, in one comparison. The texts that don't apply are empty.
+// One cargo, seal or wagon's whole load, in one comparison. The texts that don't apply are empty.
 pub data Subject { comparison: Comparison, invoice: Text, item: Text, wagon: Text, seal: Text }
 
 pub type Problem =
@@ -59,6 +62,10 @@ pub fn side_of(row: Row, comparison: Comparison) -> Side? {
 
 pub fn subject_of(row: Row, comparison: Comparison) -> Subject {
   wagon: Str = if comparison.wagon is some(reference) { row.text(reference) } else { "" }
+  if comparison.is_whole_load {
+    return Subject { comparison, invoice: "", item: "", wagon, seal: "" }
+  }
+
   Subject { comparison, invoice: row.invoice, item: row.item, wagon, seal: row.seal }
 }
 

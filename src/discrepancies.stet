@@ -62,16 +62,19 @@ fn find_places(mismatches: [Mismatch], rows: [Row]) -> Map<Subject, Places> {
 
   wanted =
     Set.of(mismatches.map(each => (each.subject.invoice, each.subject.item, each.subject.seal)))
+  has_whole_load = mismatches.any(each => each.subject.comparison.is_whole_load)
   var places = Map.of(mismatches, mismatch => (mismatch.subject, Places {}))
   for at, row in rows {
     invariant every each in mismatches { places.has(each.subject) }
     invariant every subject, _ in places {
       wanted.has((subject.invoice, subject.item, subject.seal))
+        and (has_whole_load or not subject.comparison.is_whole_load)
     }
 
     invariant has_places_of(places, rows[..at])
 
-    if wanted.has((row.invoice, row.item, row.seal)) { add_place(edit places, row) }
+    is_wanted = wanted.has((row.invoice, row.item, row.seal))
+    add_place(edit places, row, each => if each.is_whole_load { has_whole_load } else { is_wanted })
   }
 
   places
@@ -84,8 +87,13 @@ spec fn has_places_of(places: Map<Subject, Places>, rows: [Row]) -> Bool {
   }
 }
 
-// Adds the row's place to each of these subjects that it's about.
-fn add_place(edit places: Map<Subject, Places>, row: Row) {
+// Adds the row's place to each of these subjects that it's about. To save lookups, it skips the
+// comparisons that can't have one.
+fn add_place(edit places: Map<Subject, Places>, row: Row, may_have: pure fn(Comparison) -> Bool) {
+  proved require every comparison: Comparison {
+    may_have(comparison) or not places.has(subject_of(row, comparison))
+  }
+
   claim every subject: Subject {
     is_added(places.get(subject), (old places).get(subject), row, subject)
   }
@@ -99,6 +107,7 @@ fn add_place(edit places: Map<Subject, Places>, row: Row) {
       }
     }
 
+    if not may_have(comparison) { continue }
     side = side_of(row, comparison) else continue
     edit found = places.get(subject_of(row, comparison)) else continue
     if side == :earlier { found.earlier.push(row.place) } else { found.later.push(row.place) }

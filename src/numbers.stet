@@ -26,19 +26,25 @@ pub fn propose_numbers(
   claim covers_first(result, ledger.rows, ledger.rows.size, :packages, tolerance)
   claim covers_first(result, ledger.rows, ledger.rows.size, :grams, tolerance)
 
-  // A number can only clear a mismatch of its own cargo.
-  suspects = Set.of(mismatches.map(each => (each.subject.invoice, each.subject.item)))
+  // A number can only clear a mismatch of its own cargo, or of its wagon's whole load.
+  cargoes = Set.of(mismatches.map(each => (each.subject.invoice, each.subject.item)))
+  loads = mismatches.filter(each => each.subject.comparison.is_whole_load)
+  wagons = Set.of(loads.map(each => each.subject.wagon))
   var proposals = List<Proposal>()
   for at, row in ledger.rows {
     if row.place.part != :line { continue }
-    if not suspects.has((row.invoice, row.item)) {
-      proof cargo_needs_no_number(ledger.rows, at, :packages, mismatches, tolerance)
-      proof cargo_needs_no_number(ledger.rows, at, :grams, mismatches, tolerance)
+    if cargoes.has((row.invoice, row.item)) {
+      proposals += propose_for(at, :packages, ledger, tolerance)
+      proposals += propose_for(at, :grams, ledger, tolerance)
       continue
     }
 
-    proposals += propose_for(at, :packages, ledger, tolerance)
-    proposals += propose_for(at, :grams, ledger, tolerance)
+    proof needs_no_number(ledger.rows, at, :packages, mismatches, tolerance)
+    if wagons.has(row.old_wagon) or wagons.has(row.new_wagon) {
+      proposals += propose_for(at, :grams, ledger, tolerance)
+    } else {
+      proof needs_no_number(ledger.rows, at, :grams, mismatches, tolerance)
+    }
   }
 
   proposals
@@ -211,8 +217,12 @@ fn narrowed(whole: Span, targets: [Target]) -> Span {
   span
 }
 
-// Returns the value in the span that leaves the smallest differences, added together.
+// Returns the value in the span that leaves the smallest differences in its cargo, added together.
+// A whole load also has the differences of other cargoes, so it counts only if there's nothing
+// else.
 fn closest_fit(span: Span, targets: [Target]) -> Int {
-  median = targets.map(target => target.exact).sorted()[targets.size / 2]
+  of_cargo = targets.filter(target => not target.comparison.is_whole_load)
+  fitted: [Target] = if of_cargo.is_empty() { targets } else { of_cargo }
+  median = fitted.map(target => target.exact).sorted()[fitted.size / 2]
   median.clamp(span.low, span.high)
 }

@@ -8,7 +8,12 @@ import ./tolerance { Tolerance }
 
 // Whether a row is part of what one side says about a subject.
 pub spec fn is_on(row: Row, subject: Subject, side: Side) -> Bool {
-  is_same = row.invoice == subject.invoice and row.item == subject.item and row.seal == subject.seal
+  is_same = if subject.comparison is :old_whole_load | :new_whole_load {
+    subject.invoice == "" and subject.item == "" and subject.seal == ""
+  } else {
+    row.invoice == subject.invoice and row.item == subject.item and row.seal == subject.seal
+  }
+
   any_wagon = subject.wagon == ""
   old_wagon = subject.wagon == row.old_wagon
   new_wagon = subject.wagon == row.new_wagon
@@ -28,6 +33,8 @@ pub spec fn is_on(row: Row, subject: Subject, side: Side) -> Bool {
     :packing_to_new => any_wagon and is_from(row, :line, side, :packing_list, :new_note)
     :old_to_tally_total => any_wagon and is_from(row, :line, side, :old_note, :tally)
     :tally_to_new_total => any_wagon and is_from(row, :line, side, :tally, :new_note)
+    :old_whole_load => old_wagon and is_from(row, :line, side, :old_note, :tally)
+    :new_whole_load => new_wagon and is_from(row, :line, side, :tally, :new_note)
   }
 }
 
@@ -96,7 +103,7 @@ pub spec fn allowance_on(earlier: Int, tolerance: Tolerance) -> Int {
 
 pub spec fn is_weight_only(comparison: Comparison) -> Bool {
   comparison is :invoice_to_old | :invoice_to_tally | :packing_to_tally | :packing_to_new
-    or comparison is :old_to_tally_total | :tally_to_new_total
+    or comparison is :old_to_tally_total | :tally_to_new_total | :old_whole_load | :new_whole_load
 }
 
 pub spec fn opposite(side: Side) -> Side {

@@ -104,16 +104,16 @@ test "no weight is suggested that would itself be refused" {
   papers.old_notes[1].lines[0].grams = max_amount
   papers.invoices[0].lines[0].grams = max_amount
   papers.invoices[0].lines.push(item("tea", 0, max_amount))
-  expect reconcile(papers, tolerance, 0).discrepancies.size == 8
+  expect reconcile(papers, tolerance, 0).discrepancies.size == 10
   expect suggested(papers).all(line => not line.starts_with("packing_list"))
 }
 
 test "a mistyped wagon on a tally line is found" {
   var papers = transfer()
   papers.tallies[0].lines[1].new_wagon = "N1"
-  expect suggested(papers) == ["tally 0 line 1 new_wagon = N2 (4)"]
+  expect suggested(papers) == ["tally 0 line 1 new_wagon = N2 (6)"]
   papers.tallies[0].lines[1].new_wagon = "N7"
-  expect suggested(papers) == ["tally 0 line 1 new_wagon = N2 (3)"]
+  expect suggested(papers) == ["tally 0 line 1 new_wagon = N2 (4)"]
 }
 
 test "a mistyped wagon in a note's heading explains all of its lines and seals" {

@@ -175,9 +175,8 @@ test "a cargo may be spread over several lines of any document" {
   expect found(papers) == []
 }
 
-// This is an open question in NOTES.md.
-test "each cargo in a wagon has a tolerance of its own" {
+test "each cargo in a wagon has a tolerance of its own, and so has the whole load" {
   var papers = transfer()
   for edit line in papers.new_notes[1].lines { line.grams -= tolerance }
-  expect found(papers) == []
+  expect found(papers) == ["new_whole_load weight N2"]
 }

@@ -44,6 +44,8 @@ pub fn findings(papers: Papers, tolerance: Tolerance) -> List<Finding> {
     + weigh_totals(:packing_to_new, packed, departed, tolerance)
     + weigh_totals(:old_to_tally_total, arrived, unloaded, tolerance)
     + weigh_totals(:tally_to_new_total, loaded, departed, tolerance)
+    + weigh_wagons(:old_whole_load, arrived, unloaded, tolerance)
+    + weigh_wagons(:new_whole_load, loaded, departed, tolerance)
 }
 
 fn load(invoice: Str, item: Str, wagon: Str, packages: Int, grams: Int) -> Load {
@@ -57,6 +59,10 @@ fn loads_on(notes: [WagonNote]) -> List<Load> {
 }
 
 fn in_any_wagon(loads: [Load]) -> List<Load> { loads.map(each => Load { ..each, wagon: "" }) }
+
+fn of_any_cargo(loads: [Load]) -> List<Load> {
+  loads.map(each => Load { ..each, invoice: "", item: "" })
+}
 
 fn seals_on(notes: [WagonNote]) -> List<TallySeal> {
   notes.flat_map(note => note.seals.map(seal => TallySeal { wagon: note.wagon, seal }))
@@ -111,6 +117,16 @@ fn weigh_totals(
   tolerance: Tolerance,
 ) -> List<Finding> {
   found = compare_loads(comparison, in_any_wagon(earlier), in_any_wagon(later), tolerance)
+  found.filter(each => each.problem == :weight)
+}
+
+fn weigh_wagons(
+  comparison: Comparison,
+  earlier: [Load],
+  later: [Load],
+  tolerance: Tolerance,
+) -> List<Finding> {
+  found = compare_loads(comparison, of_any_cargo(earlier), of_any_cargo(later), tolerance)
   found.filter(each => each.problem == :weight)
 }
 

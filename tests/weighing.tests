@@ -1,9 +1,11 @@
-// Tests the allowance. Most of these pass 20 kg and 0.5%.
+// Tests the allowance, and the weighing of whole loads. Most of these pass 20 kg and 0.5%.
 
 import /rail_check { Report, reconcile }
+import /src/comparisons { Comparison, Subject }
 import /src/corrections { Correction }
-import /src/papers { Kind, Papers, Refusal, WagonNote, max_amount }
-import /src/proposals { NumberChange }
+import /src/discrepancies { Discrepancy, Evidence }
+import /src/papers { Kind, NoteLine, Papers, Place, Refusal, WagonNote, max_amount }
+import /src/proposals { NumberChange, TextChange }
 import /src/rules { max_total }
 import /src/tolerance { Leeway, Tolerance }
 import ./samples { add_package, empty_wagon, entry, item, load, moved, transfer, weighed }
@@ -24,11 +26,14 @@ fn new_weight(kind: Kind, change: NumberChange, explained: Size) -> Correction {
   }
 }
 
-expect reconcile(
-  transfer(),
-  kg(20),
-  each(-1, 1001, Int.min_value(), Int.max_value()),
-) fails Refusal.bad_tolerance
+fn whole_load(comparison: Comparison, wagon: Str) -> Subject {
+  Subject { comparison, invoice: "", item: "", wagon, seal: "" }
+}
+
+test "a share below 0 or above 1,000 is refused" {
+  share = each(-1, 1001, Int.min_value(), Int.max_value())
+  expect reconcile(transfer(), kg(20), share) fails Refusal.bad_tolerance
+}
 
 test "a heavy cargo is allowed its share of the earlier weight, rounded down" {
   (lowest, highest) = (59_700_199, 60_300_199)
@@ -36,9 +41,10 @@ test "a heavy cargo is allowed its share of the earlier weight, rounded down" {
   expect checked(reweighed(60_000_199, edge)).discrepancies == []
 
   report = checked(reweighed(60_000_199, from))
-  expect report.discrepancies.size == 5
+  expect report.discrepancies.size == 6
+  expect report.discrepancies[5].subject == whole_load(:new_whole_load, "N")
   expect report.corrections
-    == [new_weight(:new_note, NumberChange { from, to: 60_000_199, lowest, highest }, 5)]
+    == [new_weight(:new_note, NumberChange { from, to: 60_000_199, lowest, highest }, 6)]
 }
 
 test "a light cargo is allowed the grams, and the share isn't added" {
@@ -46,8 +52,8 @@ test "a light cargo is allowed the grams, and the share isn't added" {
 
   report = checked(reweighed(kg(100), 120_001))
   change = NumberChange { from: 120_001, to: kg(100), lowest: 80_000, highest: 120_000 }
-  expect report.discrepancies.size == 5
-  expect report.corrections == [new_weight(:new_note, change, 5)]
+  expect report.discrepancies.size == 6
+  expect report.corrections == [new_weight(:new_note, change, 6)]
 }
 
 test "an earlier weight sets its own allowance, so its range is off center" {
@@ -106,7 +112,7 @@ test "the allowance is exact where a total times the share is over 64 bits" {
 
   expect reconcile(papers, 0, 1000).discrepancies == []
   papers.new_notes[0].lines[0].grams -= 1
-  expect reconcile(papers, 0, 1000).discrepancies.size == 5
+  expect reconcile(papers, 0, 1000).discrepancies.size == 6
 }
 
 test "the allowance and the leeway are exact at the largest total" {
@@ -114,4 +120,106 @@ test "the allowance and the leeway are exact at the largest total" {
   expect tolerance.allowance(max_total - 1) == max_total / 10 - 1
   expect tolerance.leeway(:earlier, max_total)
     == Leeway { under: max_total / 11, over: max_total / 9 }
+}
+
+// Returns the papers of 100 cargoes of 600 kg, which have this weight from the tally onward.
+fn hundred_cargoes(kilograms: Int) -> Papers {
+  var papers = empty_wagon()
+  for number in 0..100 {
+    add_package(edit papers, "{number}", [600, 600, 600, kilograms, kilograms].map(kg))
+  }
+
+  papers
+}
+
+fn hundred_lines(kind: Kind, grams: Int) -> Evidence {
+  places = List.filled_by(100, index => Place { kind, document: 0, part: :line, index })
+  Evidence { packages: 100, grams, places }
+}
+
+test "small losses can't add up unseen over the cargoes of one wagon" {
+  lost = Discrepancy {
+    subject: whole_load(:old_whole_load, "O"),
+    problem: :weight,
+    earlier: hundred_lines(:old_note, kg(60_000)),
+    later: hundred_lines(:tally, kg(58_000)),
+  }
+
+  expect checked(hundred_cargoes(580)) == Report { discrepancies: [lost], corrections: [] }
+}
+
+test "a whole load has an allowance of its own" {
+  expect checked(hundred_cargoes(597)).discrepancies == []
+  found = reconcile(hundred_cargoes(597), kg(20), 0).discrepancies
+  expect found.map(each => (each.earlier.grams, each.later.grams)) == [(kg(60_000), kg(59_700))]
+}
+
+test "no weight is suggested that would put a whole load out" {
+  var papers = reweighed(kg(10_000), kg(30_000))
+  add_package(edit papers, "silk", [30_000, 30_000, 30_000, 30_000, 10_000].map(kg))
+  report = checked(papers)
+  expect report.discrepancies.size == 10 and report.corrections == []
+  expect report.discrepancies.all(each => each.subject.item != "")
+}
+
+test "a whole load alone is explained by each weight that could mend it" {
+  var papers = reweighed(kg(100), kg(85))
+  add_package(edit papers, "silk", [200, 200, 200, 200, 185].map(kg))
+  report = checked(papers)
+  expect report.discrepancies.map(each => each.subject) == [whole_load(:new_whole_load, "N")]
+  expect report.corrections.map(each => (each.entry.place.kind, each.change)) == [
+    (:tally, :number(NumberChange { from: kg(100), to: kg(90), lowest: kg(80), highest: kg(90) })),
+    (
+      :tally,
+      :number(NumberChange { from: kg(200), to: kg(190), lowest: kg(180), highest: kg(190) }),
+    ),
+    (
+      :new_note,
+      :number(NumberChange { from: kg(85), to: kg(100), lowest: kg(95), highest: kg(120) }),
+    ),
+    (
+      :new_note,
+      :number(NumberChange { from: kg(185), to: kg(200), lowest: kg(195), highest: kg(220) }),
+    ),
+  ]
+}
+
+test "a cargo that links to nothing is still part of its wagon's load" {
+  var papers = reweighed(kg(100), kg(95))
+  papers.new_notes[0].lines.push(load("dunnage", 0, kg(50)))
+  report = checked(papers)
+  expect report.discrepancies.map(each => each.problem.name)
+    == ["unlinked", "unlinked", "unlinked", "weight"]
+  expect report.corrections.map(each => each.change)
+    == [:number(NumberChange { from: kg(50), to: kg(5), lowest: 0, highest: kg(25) })]
+}
+
+test "a wagon with lines on only one side isn't weighed, but one with a weightless line is" {
+  var papers = reweighed(kg(100), 0)
+  expect checked(papers).discrepancies.any(each => each.subject.item == "")
+  papers.new_notes[0].lines = []
+  expect checked(papers).discrepancies.all(each => each.problem == :unlinked)
+}
+
+test "a light line in the wrong wagon is found by the two whole loads alone" {
+  var papers = reweighed(kg(100), kg(90))
+  add_package(edit papers, "silk", [300, 300, 300, 100, 100].map(kg))
+  papers.tallies[0].lines += [
+    moved("silk", "O", "N", 0, kg(15)),
+    moved("silk", "O", "M", 0, kg(185)),
+  ]
+  papers.tallies[0].lines.push(moved("tea", "O", "M", 0, 0))
+  lines: List<NoteLine> = [load("silk", 0, kg(200)), load("tea", 0, kg(10))]
+  papers.new_notes.push(WagonNote { wagon: "M", lines, seals: [] })
+
+  report = checked(papers)
+  expect report.discrepancies.map(each => each.subject)
+    == [whole_load(:new_whole_load, "N"), whole_load(:new_whole_load, "M")]
+  expect report.corrections == [
+    Correction {
+      entry: entry(:tally, 0, :line, 2, :new_wagon),
+      change: :text(TextChange { from: "N", to: "M" }),
+      explains: [0, 1],
+    },
+  ]
 }

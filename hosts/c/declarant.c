@@ -46,6 +46,8 @@ static const char *const comparison_names[] = {
   [rail_check_Comparison_packing_to_new] = "packing list against new notes",
   [rail_check_Comparison_old_to_tally_total] = "old notes against tallies",
   [rail_check_Comparison_tally_to_new_total] = "tallies against new notes",
+  [rail_check_Comparison_old_whole_load] = "old note against tally",
+  [rail_check_Comparison_new_whole_load] = "tally against new note",
 };
 
 static void print_entry(rail_check_Entry entry) {
@@ -59,6 +61,7 @@ static void print_discrepancy(const rail_check_Discrepancy *found) {
   const rail_check_Subject *subject = &found->subject;
   const rail_check_Evidence *earlier = &found->earlier, *later = &found->later;
   if (found->problem == rail_check_Problem_seal) printf("seal %.*s", SIZED(subject->seal));
+  else if (subject->item.size == 0) printf("whole load");
   else printf("%.*s of %.*s", SIZED(subject->item), SIZED(subject->invoice));
   if (subject->wagon.size > 0) printf(", wagon %.*s", SIZED(subject->wagon));
   printf(", %s: ", comparison_names[subject->comparison]);

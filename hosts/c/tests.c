@@ -31,8 +31,9 @@ static size_t count_discrepancies(const rail_check_Papers *papers, int64_t toler
 
 static void test_agreement(void) {
   EXPECT(count_discrepancies(&sample, KG(10), 0) == 0);
-  // Both cargoes are 10 kg off from the tally onward. Each shows in one old wagon and six pairs of totals.
-  EXPECT(count_discrepancies(&sample, KG(10) - 1, 0) == 14);
+  // Both cargoes are 10 kg off from the tally onward. Each shows in one old wagon, that wagon's whole load
+  // and six pairs of totals.
+  EXPECT(count_discrepancies(&sample, KG(10) - 1, 0) == 16);
   EXPECT(count_discrepancies(&(rail_check_Papers){0}, 0, 0) == 0);
 
   // The silk's 10 kg is just over 0.11% of its weight, and the tea's is far less.
@@ -67,11 +68,15 @@ static void test_making_a_correction(void) {
   old_2_lines[1].grams = KG(900);
   rail_check_Report report = report_on(&sample, KG(20), 0);
   EXPECT(old_2_lines[1].grams == KG(900));
-  EXPECT(report.discrepancies.size == 5 && report.corrections.size == 1);
+  EXPECT(report.discrepancies.size == 6 && report.corrections.size == 1);
+
+  const rail_check_Subject *load = &report.discrepancies.data[5].subject;
+  EXPECT(load->comparison == rail_check_Comparison_old_whole_load && is_text(load->wagon, "3401981"));
+  EXPECT(load->invoice.size == 0 && load->item.size == 0 && load->seal.size == 0);
 
   const rail_check_Correction *best = &report.corrections.data[0];
   rail_check_Place place = best->entry.place;
-  EXPECT(best->explains.size == 5 && best->change.kind == rail_check_Change_number);
+  EXPECT(best->explains.size == 6 && best->change.kind == rail_check_Change_number);
   EXPECT(place.kind == rail_check_Kind_old_note && best->entry.field == rail_check_Field_grams);
 
   int64_t *grams = &old_notes[place.document].lines.data[place.index].grams;

@@ -461,7 +461,7 @@ proof fn changes_cover(
   }
 }
 
-proof fn cargo_needs_no_number(
+proof fn needs_no_number(
   rows: [Row],
   at: Int,
   measure: Measure,
@@ -473,7 +473,7 @@ proof fn cargo_needs_no_number(
   spec row = rows[at]
 
   require every each in mismatches {
-    (each.subject.invoice, each.subject.item) != (row.invoice, row.item)
+    each.problem != measure.problem or each.subject != subject_of(row, each.subject.comparison)
   }
 
   claim every fix: Fix {
