@@ -218,8 +218,7 @@ fn narrowed(whole: Span, targets: [Target]) -> Span {
 }
 
 // Returns the value in the span that leaves the smallest differences in its cargo, added together.
-// A whole load also has the differences of other cargoes, so it counts only if there's nothing
-// else.
+// A whole load also has the differences of other cargoes, so it's only a last resort.
 fn closest_fit(span: Span, targets: [Target]) -> Int {
   of_cargo = targets.filter(target => not target.comparison.is_whole_load)
   fitted: [Target] = if of_cargo.is_empty() { targets } else { of_cargo }

@@ -251,7 +251,7 @@ fn likely_texts(
   }
 
   if openings.count() == 0 { return [] }
-  helpful = texts_that_help(run, moving, ledger, shortages, tolerance)
+  helpful = texts_that_help(run, moving, ledger, shortages, openings, tolerance)
     else return open_texts(openings, source, run, ledger, tolerance)
 
   if helpful.is_empty() { return [] }

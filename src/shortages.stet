@@ -55,13 +55,15 @@ fn Shortages.near(self, source: Source) -> [Destination] {
   neighbors_of(if source.side() == :earlier { @earlier } else { @later }, source.rest)
 }
 
-// Returns the texts that would take the entry's rows to a subject where they clear a mismatch.
-// Returns none if they clear one just by leaving, so that any text would help.
+// Returns the texts that would take the entry's rows to a subject where they clear a mismatch. It
+// may leave out those that aren't openings. Returns none if the rows clear one just by leaving, so
+// that any text would help.
 fn texts_that_help(
   run: Run,
   moving: Ledger,
   ledger: Ledger,
   shortages: Shortages,
+  openings: Openings,
   tolerance: Tolerance,
 ) -> Set<Text>? {
   spec rows = ledger.rows
@@ -69,7 +71,7 @@ fn texts_that_help(
   proved require are_shortages(shortages, rows, run.reference, tolerance)
   claim if result is some(found) {
     every to: Text {
-      if is_useful_text(to, run, rows, tolerance) { found.has(to) }
+      if is_useful_text(to, run, rows, tolerance) and has_text(openings, to) { found.has(to) }
     }
   }
 
@@ -78,7 +80,8 @@ fn texts_that_help(
     invariant every done: Subject, to: Text {
       if moving.balances.has(done)
           and not _rest.has(done)
-          and helps_from(done, to, run, rows, tolerance) {
+          and helps_from(done, to, run, rows, tolerance)
+          and has_text(openings, to) {
         texts.has(to)
       }
     }
@@ -91,9 +94,17 @@ fn texts_that_help(
     if is_better(subject.comparison, before, before.minus(moved), tolerance) { return none }
 
     source = Source { rest: blanked(subject, run.reference), moved }
-    mended = texts_that_mend(source, shortages.near(source), tolerance)
+    short = shortages.near(source)
+
+    // Every wagon's whole load is a neighbor of every other's, but few wagons have the same cargo.
+    mended = if subject.comparison.is_whole_load and openings.count() < short.size {
+      texts_that_mend(source, whole_loads_of(openings, source, ledger), tolerance)
+    } else {
+      texts_that_mend(source, short, tolerance)
+    }
+
     prove every to: Text {
-      if helps_from(subject, to, run, rows, tolerance) { mended.has(to) }
+      if helps_from(subject, to, run, rows, tolerance) and has_text(openings, to) { mended.has(to) }
     } by {
       help_is_at_a_shortage(subject, before, source, to, run, rows, shortages, tolerance)
     }
@@ -103,6 +114,7 @@ fn texts_that_help(
 
   prove every to: Text, each: Mismatch {
     if is_safe_text(to, run, rows, tolerance)
+        and has_text(openings, to)
         and clears(text_fix(run, rows, to), each, rows, tolerance) {
       texts.has(to)
     }
@@ -111,6 +123,21 @@ fn texts_that_help(
   }
 
   texts
+}
+
+// Returns the whole load of each wagon that's an opening.
+fn whole_loads_of(openings: Openings, source: Source, ledger: Ledger) -> List<Destination> {
+  claim every wagon: Text {
+    if has_text(openings, wagon) {
+      any each in result {
+        each.text == wagon and adds_up(each.balance, ledger.rows, Subject { ..source.rest, wagon })
+      }
+    }
+  }
+
+  (openings.short + openings.linked).map(each => {
+    Destination { ..each, balance: ledger.balance(Subject { ..source.rest, wagon: each.text }) }
+  })
 }
 
 fn texts_that_mend(

@@ -1,5 +1,5 @@
 // Tests that one fault in the papers of a long invoice doesn't make the search pair each line with
-// each other item.
+// each other item, or with each wagon.
 #include <time.h>
 #include "made_up.h"
 
@@ -13,16 +13,18 @@ enum { max_slowdown = 35 };
 typedef struct { size_t items, lines_per_item; int64_t packages, grams; } Goods;
 
 // Returns papers that agree, with one document of each kind and room for a second.
-static rail_check_Papers make_papers(Goods goods) {
+static rail_check_Papers make_wagon(Goods goods, size_t number) {
   size_t lines = goods.items * goods.lines_per_item;
-  rail_check_Text invoice = numbered("INV", 1), old_wagon = numbered("O", 1), new_wagon = numbered("N", 1);
+  rail_check_Text invoice = numbered("INV", number), old_wagon = numbered("O", number), new_wagon = numbered("N", number);
   rail_check_ItemLineList items = NEW_LIST(lines, rail_check_ItemLine);
-  rail_check_NoteLineList loads = NEW_LIST(lines, rail_check_NoteLine);
+  rail_check_NoteLineList arrived = NEW_LIST(lines, rail_check_NoteLine);
+  rail_check_NoteLineList departed = NEW_LIST(lines, rail_check_NoteLine);
   rail_check_TallyLineList moves = NEW_LIST(lines, rail_check_TallyLine);
   for (size_t line = 0; line < lines; line++) {
-    rail_check_Text item = numbered("", line % goods.items);
+    rail_check_Text item = numbered("", number * goods.items + line % goods.items);
     PUSH(items, rail_check_ItemLine, item, goods.packages, goods.grams);
-    PUSH(loads, rail_check_NoteLine, invoice, item, goods.packages, goods.grams);
+    PUSH(arrived, rail_check_NoteLine, invoice, item, goods.packages, goods.grams);
+    PUSH(departed, rail_check_NoteLine, invoice, item, goods.packages, goods.grams);
     PUSH(moves, rail_check_TallyLine, invoice, item, old_wagon, new_wagon, goods.packages, goods.grams);
   }
 
@@ -35,11 +37,13 @@ static rail_check_Papers make_papers(Goods goods) {
   };
   PUSH(papers.invoices, rail_check_Invoice, invoice, items);
   PUSH(papers.packing_lists, rail_check_PackingList, invoice, items);
-  PUSH(papers.old_notes, rail_check_WagonNote, .wagon = old_wagon, .lines = loads);
+  PUSH(papers.old_notes, rail_check_WagonNote, .wagon = old_wagon, .lines = arrived);
   PUSH(papers.tallies, rail_check_Tally, .lines = moves);
-  PUSH(papers.new_notes, rail_check_WagonNote, .wagon = new_wagon, .lines = loads);
+  PUSH(papers.new_notes, rail_check_WagonNote, .wagon = new_wagon, .lines = departed);
   return papers;
 }
+
+static rail_check_Papers make_papers(Goods goods) { return make_wagon(goods, 1); }
 
 typedef struct { double seconds; size_t corrections; } Outcome;
 
@@ -96,6 +100,38 @@ static bool test_split_of_light_lines(void) {
   return check(&papers, goods).corrections == goods.items;
 }
 
+// Half of the wagons are too heavy on the tally, and the rest on the new note. Their light lines
+// could leave without harm, but no other wagon has their cargo.
+static bool test_many_misweighed_wagons(void) {
+  enum { wagons = 20000 };
+  Goods load = {.items = 2, .lines_per_item = 2, .packages = 0, .grams = 100}, train = load;
+  train.items *= wagons;
+  rail_check_Papers papers = {
+    .invoices = NEW_LIST(wagons, rail_check_Invoice),
+    .packing_lists = NEW_LIST(wagons, rail_check_PackingList),
+    .old_notes = NEW_LIST(wagons, rail_check_WagonNote),
+    .tallies = NEW_LIST(wagons, rail_check_Tally),
+    .new_notes = NEW_LIST(wagons, rail_check_WagonNote),
+  };
+  for (size_t wagon = 0; wagon < wagons; wagon++) {
+    rail_check_Papers one = make_wagon(load, wagon);
+    papers.invoices.data[papers.invoices.size++] = one.invoices.data[0];
+    papers.packing_lists.data[papers.packing_lists.size++] = one.packing_lists.data[0];
+    papers.old_notes.data[papers.old_notes.size++] = one.old_notes.data[0];
+    papers.tallies.data[papers.tallies.size++] = one.tallies.data[0];
+    papers.new_notes.data[papers.new_notes.size++] = one.new_notes.data[0];
+  }
+
+  Outcome agreed = check(&papers, train);
+  for (size_t wagon = 0; wagon < wagons; wagon += 2) {
+    papers.tallies.data[wagon].lines.data[0].grams = 100000;
+    papers.new_notes.data[wagon + 1].lines.data[0].grams = 100000;
+  }
+
+  Outcome misweighed = check(&papers, train);
+  return is_quick("many misweighed wagons", misweighed, agreed) && misweighed.corrections == wagons;
+}
+
 typedef enum { left_out, passed_twice, mistyped_heading } Fault;
 
 static const char *const fault_names[] = {"left out", "passed twice", "with a mistyped heading"};
@@ -146,6 +182,7 @@ int main(void) {
   bool has_passed = test_typo_among_light_lines();
   has_passed &= test_typo_above_many_items();
   has_passed &= test_split_of_light_lines();
+  has_passed &= test_many_misweighed_wagons();
   has_passed &= test_each_fault((Goods){.items = 16000, .lines_per_item = 1, .packages = 2, .grams = 50000});
   has_passed &= test_each_fault((Goods){.items = 8000, .lines_per_item = 1, .packages = 0, .grams = 100});
   has_passed &= test_each_fault((Goods){.items = 4000, .lines_per_item = 2, .packages = 0, .grams = 100});

@@ -28,6 +28,10 @@ spec fn lists_the_short(
   }
 }
 
+spec fn has_text(openings: Openings, text: Text) -> Bool {
+  any each in openings.short + openings.linked { each.text == text }
+}
+
 // Whether the text is safe, and clears a mismatch of the subject or of its neighbor with that text.
 spec fn helps_from(
   subject: Subject,
@@ -107,12 +111,15 @@ proof fn help_is_at_a_shortage(
 
   spec moving = rows[run.start..run.end]
   spec moved = source.moved
+  spec destination = with_text(subject, run.reference, to)
+  spec balance = balance_of(rows, destination)
 
   require adds_up(moved, moving, subject), moved.earlier.rows + moved.later.rows > 0
   require has_no_negative(before.minus(moved)),
     not is_better(subject.comparison, before, before.minus(moved), tolerance)
 
   claim any each in shortages.near(source) { each.text == to and mends(source, each, tolerance) }
+  claim is_better(subject.comparison, balance, balance.plus(moved), tolerance)
 
   fix = text_fix(run, rows, to)
   totals_of_side(moving, subject, :earlier)
@@ -122,8 +129,6 @@ proof fn help_is_at_a_shortage(
   totals_after_text(run, rows, to, subject, :later)
   clearing_is_better(fix, rows, subject, before, before.minus(moved), tolerance)
 
-  destination = with_text(subject, run.reference, to)
-  balance = balance_of(rows, destination)
   totals_after_text(run, rows, to, destination, :earlier)
   totals_after_text(run, rows, to, destination, :later)
   clearing_is_better(fix, rows, destination, balance, balance.plus(moved), tolerance)
