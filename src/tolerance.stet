@@ -15,7 +15,8 @@ pub fn Tolerance.allowance(self, earlier: Int) -> Int {
   proved require earlier >= 0
   claim result == allowance_on(earlier, self)
 
-  max(@grams, earlier.mul_div(@share, whole, :floor) else never)
+  // The product may not fit in 64 bits, and the searches call this too often for mul_div.
+  max(@grams, earlier / whole * @share + earlier % whole * @share / whole)
 }
 
 pub data Leeway { under: Int, over: Int }
