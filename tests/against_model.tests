@@ -71,6 +71,38 @@ test "the corrections are those that trying every value finds" (seed: u32, grams
   expect found.size == expected.size
 }
 
+test "the ranges are those that trying every weight finds, where weights drift" (
+  seed: u32,
+  grams: FewGrams,
+) {
+  set_time_limit(120s)
+  var rng = random.new(seed)
+  papers = spoiled_papers(edit rng, :drifting)
+  tolerance = with_any_share(grams, edit rng)
+  found = reconcile(papers, tolerance.grams, tolerance.share).corrections.flat_map(as_fixes)
+
+  // To clear a discrepancy, no line can weigh more than its heavier side and the allowance.
+  heaviest = findings(papers, tolerance).map(each => max(each.earlier, each.later)).max() else 0
+  expected = best_fixes(papers, tolerance, entry => match entry.field {
+    :grams => numbers(0, heaviest + max(heaviest / 9, grams))
+    :packages => numbers(0, 16)
+    else => texts()
+  })
+
+  expect found.filter(fix => not expected.has(fix)) == []
+  expect expected.filter(fix => not found.has(fix)) == []
+  expect found.size == expected.size
+}
+
+test "a range isn't split between two corrections" (seed: u32, scale: Scale, grams: FewGrams) {
+  var rng = random.new(seed)
+  papers = spoiled_papers(edit rng, scale)
+  tolerance = with_any_share(grams, edit rng)
+  corrections = reconcile(papers, tolerance.grams, tolerance.share).corrections
+  ranges = corrections.filter(each => each.change is :number(_))
+  expect Set.of(ranges.map(each => (each.entry, each.explains))).size == ranges.size
+}
+
 // Returns the values at which something could change: those that just close a gap, and those at
 // and beyond the ends of a suggested range.
 fn edge_values(

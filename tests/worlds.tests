@@ -11,10 +11,12 @@ import ./typing { Value, entries, retype }
 // Every text is one of these, whatever its field. Only a typo brings in the last.
 pub const names: List<Text> = ["a", "b", "c", "x"]
 
-// The most moves in a transfer, and a limit on the weight of each.
-pub table Scale | moves: Int | grams: Int {
-  small         | 4          | 5
-  large         | 12         | 50_000_000_000
+// The most moves in a transfer, a limit on the weight of each, and how far every weight may drift
+// on spoiled papers. Drift puts cargoes and whole loads near the edges of their allowances.
+pub table Scale | moves: Int | grams: Int     | drift: Int {
+  small         | 4          | 5              | 0
+  drifting      | 4          | 20             | 2
+  large         | 12         | 50_000_000_000 | 0
 }
 
 // Returns papers that agree exactly, because they're all written from one list of moves.
@@ -101,6 +103,11 @@ fn any_value(field: Field, edit rng: Rng, scale: Scale) -> Value {
 pub fn spoiled_papers(edit rng: Rng, scale: Scale) -> Papers {
   var papers = honest_papers(edit rng, scale)
   all = entries(papers)
+  for at in all.filter(each => each.field == :grams) {
+    :number(grams) = retype(edit papers, at, :number(0)) else panic("expected a number")
+    _ = retype(edit papers, at, :number(grams + rng.below(scale.drift + 1)))
+  }
+
   for _ in 0..rng.below(6) {
     at = all[rng.below(all.size)]
     _ = retype(edit papers, at, any_value(at.field, edit rng, scale))
