@@ -1,6 +1,6 @@
 // Reconciles the papers of cargo that has changed trains.
 
-import ./src/agreement { is_all_there, is_each_seal_right, is_each_wagon_right }
+import ./src/agreement { is_all_there, is_each_load_right, is_each_seal_right, is_each_wagon_right }
 import ./src/agreement { nothing_slips_through }
 import ./src/comparisons { Problem, Subject }
 import ./src/corrections { Correction, is_ranked, is_safe, shows_just_the_best, suggest }
@@ -55,10 +55,11 @@ export fn reconcile(papers: Papers, tolerance_grams: Int, tolerance_share: Int) 
   }
 
   // With no discrepancies, all five kinds of document agree on each cargo's count and weight, and
-  // so do the notes and the tallies on each wagon's load and seals.
+  // so do the notes and the tallies on each wagon's cargoes, whole load and seals.
   claim if succeeds and result.discrepancies.is_empty() {
     is_all_there(rows, tolerance)
       and is_each_wagon_right(rows, tolerance)
+      and is_each_load_right(rows, tolerance)
       and is_each_seal_right(rows)
       and result.corrections.is_empty()
   }

@@ -1,4 +1,4 @@
-// What a declarant takes an empty report to mean. The rules on totals and on seals are worded
+// What a declarant takes an empty report to mean. The rules on totals, loads and seals are worded
 // without the comparisons, so a hole between those would show here. Nothing here runs.
 
 part proofs/agreement
@@ -6,7 +6,7 @@ part proofs/agreement
 import ./comparisons { Comparison, Problem, Side, Subject }
 import ./ledger { Mismatch, are_mismatches_of }
 import ./papers { Kind, Part }
-import ./rows { Row }
+import ./rows { Reference, Row }
 import ./rules { gap_in, grams_on, is_on, packages_on, rows_on, totals_of_side, weights_agree }
 import ./tolerance { Tolerance }
 
@@ -40,6 +40,30 @@ pub spec fn is_each_wagon_right(rows: [Row], tolerance: Tolerance) -> Bool {
 spec fn sides_agree(rows: [Row], subject: Subject, tolerance: Tolerance) -> Bool {
   packages_on(rows, subject, :earlier) == packages_on(rows, subject, :later)
     and weights_agree(grams_on(rows, subject, :earlier), grams_on(rows, subject, :later), tolerance)
+}
+
+// Whether all that the tallies take out of each old wagon weighs what its notes say, and the same
+// for all that they put into each new one. That includes a wagon that only one side mentions.
+pub spec fn is_each_load_right(rows: [Row], tolerance: Tolerance) -> Bool {
+  every wagon: Text { is_load_right(rows, wagon, tolerance) }
+}
+
+spec fn is_load_right(rows: [Row], wagon: Text, tolerance: Tolerance) -> Bool {
+  arrived = load_of(rows, :old_note, :old_wagon, wagon)
+  unloaded = load_of(rows, :tally, :old_wagon, wagon)
+  loaded = load_of(rows, :tally, :new_wagon, wagon)
+  departed = load_of(rows, :new_note, :new_wagon, wagon)
+  weights_agree(arrived, unloaded, tolerance) and weights_agree(loaded, departed, tolerance)
+}
+
+spec fn load_of(rows: [Row], kind: Kind, reference: Reference, wagon: Text) -> Int {
+  rows.sum(row => if is_aboard(row, kind, reference, wagon) { row.grams } else { 0 })
+}
+
+spec fn is_aboard(row: Row, kind: Kind, reference: Reference, wagon: Text) -> Bool {
+  row.place.kind == kind
+    and row.place.part == :line
+    and wagon == if reference == :old_wagon { row.old_wagon } else { row.new_wagon }
 }
 
 // Whether the tallies show each seal on each wagon just as often as that wagon's notes do.
@@ -95,9 +119,11 @@ pub proof fn nothing_slips_through(rows: [Row], tolerance: Tolerance) {
   require are_mismatches_of([], rows, tolerance)
   claim is_all_there(rows, tolerance)
   claim is_each_wagon_right(rows, tolerance)
+  claim is_each_load_right(rows, tolerance)
   claim is_each_seal_right(rows)
 
   each_wagon_is_right(rows, tolerance)
+  each_load_is_right(rows, tolerance)
   each_seal_is_right(rows, tolerance)
   prove every cargo: Cargo, kind: Kind {
     packages_of(rows, cargo, kind) == packages_of(rows, cargo, :old_note)

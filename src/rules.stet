@@ -101,6 +101,17 @@ pub spec fn allowance_on(earlier: Int, tolerance: Tolerance) -> Int {
   max(tolerance.grams, earlier * tolerance.share / 10_000)
 }
 
+// Whatever the share, no more than the grams or a tenth of a weight can go missing or appear
+// unseen. With no share, it's just the grams.
+pub proof fn a_share_hides_little(earlier: Int, later: Int, tolerance: Tolerance) {
+  require earlier >= 0
+
+  spec gap = distance(earlier, later)
+  spec agree = weights_agree(earlier, later, tolerance)
+  claim if agree { gap <= tolerance.grams or 10 * gap <= earlier }
+  claim if tolerance.share == 0 { agree == (gap <= tolerance.grams) }
+}
+
 pub spec fn is_weight_only(comparison: Comparison) -> Bool {
   comparison is :invoice_to_old | :invoice_to_tally | :packing_to_tally | :packing_to_new
     or comparison is :old_to_tally_total | :tally_to_new_total | :old_whole_load | :new_whole_load

@@ -11,6 +11,67 @@ proof fn each_wagon_is_right(rows: [Row], tolerance: Tolerance) {
   }
 }
 
+proof fn each_load_is_right(rows: [Row], tolerance: Tolerance) {
+  require has_no_gap(rows, tolerance)
+  claim is_each_load_right(rows, tolerance)
+
+  prove every wagon: Text { is_load_right(rows, wagon, tolerance) } by {
+    load_agrees(rows, tolerance, :old_whole_load, :old_wagon, wagon)
+    load_agrees(rows, tolerance, :new_whole_load, :new_wagon, wagon)
+  }
+}
+
+proof fn load_agrees(
+  rows: [Row],
+  tolerance: Tolerance,
+  comparison: Comparison,
+  reference: Reference,
+  wagon: Text,
+) {
+  require has_no_gap(rows, tolerance), comparison.is_whole_load, comparison.wagon == some(reference)
+
+  spec earlier = load_of(rows, comparison.earlier, reference, wagon)
+  spec later = load_of(rows, comparison.later, reference, wagon)
+  claim weights_agree(earlier, later, tolerance)
+
+  subject = Subject { comparison, invoice: "", item: "", wagon, seal: "" }
+  prove every row in rows {
+    is_on(row, subject, :earlier) == is_aboard(row, comparison.earlier, reference, wagon)
+      and is_on(row, subject, :later) == is_aboard(row, comparison.later, reference, wagon)
+  }
+
+  prove grams_on(rows, subject, :earlier) == earlier and grams_on(rows, subject, :later) == later
+  load_has_both_sides(rows, tolerance, subject)
+  totals_of_side(rows, subject, :earlier)
+  totals_of_side(rows, subject, :later)
+  prove gap_in(rows, subject, :weight, tolerance) <= 0
+}
+
+// A wagon with lines on only one side would have an unlinked cargo.
+proof fn load_has_both_sides(rows: [Row], tolerance: Tolerance, load: Subject) {
+  require has_no_gap(rows, tolerance), load.comparison.is_whole_load
+  claim (rows_on(rows, load, :earlier) > 0) == (rows_on(rows, load, :later) > 0)
+
+  totals_of_side(rows, load, :earlier)
+  totals_of_side(rows, load, :later)
+  prove every row in rows {
+    if is_on(row, load, :earlier) or is_on(row, load, :later) {
+      rows_on(rows, load, :earlier) > 0 and rows_on(rows, load, :later) > 0
+    }
+  } by {
+    comparison: Comparison = if load.comparison == :old_whole_load {
+      :old_to_tally
+    } else {
+      :tally_to_new
+    }
+
+    cargo = Subject { ..load, comparison, invoice: row.invoice, item: row.item, seal: row.seal }
+    totals_of_side(rows, cargo, :earlier)
+    totals_of_side(rows, cargo, :later)
+    prove gap_in(rows, cargo, :unlinked, tolerance) <= 0
+  }
+}
+
 proof fn each_seal_is_right(rows: [Row], tolerance: Tolerance) {
   require has_no_gap(rows, tolerance)
   claim is_each_seal_right(rows)
