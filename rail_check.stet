@@ -85,6 +85,8 @@ export fn reconcile(papers: Papers, tolerance_grams: Int, tolerance_share: Int) 
   grams = Amount.of(tolerance_grams) else fail :bad_tolerance
   share = Share.of(tolerance_share) else fail :bad_tolerance
   reading = read_rows(papers)
+
+  // This is all that the searches need to know about the papers.
   proof reading_is_well_formed(reading, papers)
   report_on(reading, Tolerance { grams, share })
 }

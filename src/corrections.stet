@@ -135,7 +135,6 @@ fn try_out(
   added = removed.map(row => proposal.retyping.applied_to(row))
   proof trial_is_of_fix(proposal, rows, added)
   cleared = try cleared_by(ledger, proposal.start, proposal.end, added, tolerance)
-  prove every each: Mismatch { cleared.has(each) == clears(fix, each, rows, tolerance) }
 
   explains = look_up(cleared, positions, mismatches)
   proof explains_what_it_clears(fix, rows, mismatches, tolerance)

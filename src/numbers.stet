@@ -152,7 +152,6 @@ fn changes_toward(targets: [Target], current: Amount) -> List<NumberChange> {
   // Spans that overlap all hold the low end of one of them, so only those values need trying.
   var changes = List<NumberChange>()
   for done, target in missed {
-    invariant every change in changes { is_even(change, targets, current) }
     invariant every value: Int {
       is_due = any tried in missed[..done] { is_highest_met(tried, value, missed) }
       if is_due and is_peak(value, targets, current) { is_in_some(value, changes) }

@@ -75,6 +75,8 @@ fn propose_texts(
   while end < rows.size {
     // Each pass takes all the rows of one entry.
     invariant is_boundary(rows, end, reference.field)
+
+    // No contender was missed in the entries so far.
     invariant covers_first(proposals, rows, end, reference.field, tolerance)
 
     start = end

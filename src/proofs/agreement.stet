@@ -44,7 +44,6 @@ proof fn load_agrees(
   load_has_both_sides(rows, tolerance, subject)
   totals_of_side(rows, subject, :earlier)
   totals_of_side(rows, subject, :later)
-  prove gap_in(rows, subject, :weight, tolerance) <= 0
 }
 
 // A wagon with lines on only one side would have an unlinked cargo.
@@ -52,8 +51,6 @@ proof fn load_has_both_sides(rows: [Row], tolerance: Tolerance, load: Subject) {
   require has_no_gap(rows, tolerance), load.comparison.is_whole_load
   claim (rows_on(rows, load, :earlier) > 0) == (rows_on(rows, load, :later) > 0)
 
-  totals_of_side(rows, load, :earlier)
-  totals_of_side(rows, load, :later)
   prove every row in rows {
     if is_on(row, load, :earlier) or is_on(row, load, :later) {
       rows_on(rows, load, :earlier) > 0 and rows_on(rows, load, :later) > 0

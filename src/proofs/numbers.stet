@@ -169,7 +169,6 @@ proof fn gap_is_miss(
   is_on_own_subject(row, subject, :earlier)
   is_on_own_subject(row, subject, :later)
   unfold is_compared(target.comparison, rows, row, measure)
-  unfold is_target(target, rows, row, measure, tolerance)
 }
 
 proof fn other_gaps_stay(
@@ -190,11 +189,8 @@ proof fn other_gaps_stay(
 
   totals_after_number(rows, at, measure, value, subject, :earlier)
   totals_after_number(rows, at, measure, value, subject, :later)
-  totals_of_side(rows, subject, :earlier)
-  totals_of_side(rows, subject, :later)
   is_on_own_subject(row, subject, :earlier)
   is_on_own_subject(row, subject, :later)
-  unfold is_compared(subject.comparison, rows, row, measure)
 }
 
 proof fn safe_if_no_worse(
