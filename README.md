@@ -30,19 +30,34 @@ For a library to ship, write `release` in place of `build`.
 Start from [declarant.c](hosts/c/declarant.c), and from [sample.h](hosts/c/sample.h), which shows how
 to fill in the papers. The generated dist/c/rail_check.h describes every field. There's one call:
 
-    rail_check_ReportOrRefusal rail_check_reconcile(const rail_check_Papers *papers, int64_t tolerance_grams);
+    rail_check_ReportOrRefusal rail_check_reconcile(const rail_check_Papers *papers,
+                                                    int64_t tolerance_grams, int64_t tolerance_share);
 
 - Texts are UTF-8, and weights are whole grams. Leave `capacity` 0 in your own texts and lists.
 - Make the call inside `rail_check_TRY`, as declarant.c does, and free the report by
   `rail_check_free_heap`. Outside it, free the report by `rail_check_drop_Report`, and text that isn't
   UTF-8 or a lack of memory ends your process.
-- The call refuses a blank text, a number or tolerance that's negative or over 10^12, and more than
-  4,000,000 lines and seals. Those limits keep the totals within 64 bits. A refusal names the entry,
-  if one is at fault.
+- The call refuses a blank text, a number or `tolerance_grams` that's negative or over 10^12, a
+  `tolerance_share` that's negative or over 1,000, and more than 4,000,000 lines and seals. Those
+  limits keep the totals within 64 bits. A refusal names the entry, if one is at fault.
+
+## Choosing the tolerance
+Two weights agree if they differ, either way, by no more than their *allowance*. That's the larger of
+`tolerance_grams` and `tolerance_share` of the earlier side's total, rounded down to a whole gram. The
+two aren't added. The share is in hundredths of a percent, so 50 is 0.5%, and 0 leaves just the grams.
+
+- **Set the share for heavy loads:** how far two honest weighings of one wagon can differ, going by the
+  accuracy of both scales and any natural loss that your rules allow.
+- **Set the grams for light cargoes:** the step of the coarsest scale that they go over, or the rounding
+  on the papers. Keep it small, since any cargo may be off by that much, however light it is.
+
+The sample caller passes 20 kg and 50. That allows 20 kg on anything up to 4 tonnes, 300 kg on a
+60-tonne wagon and 6 tonnes on a 1,200-tonne lot. A wagon's whole load gets one allowance however many
+lines it has, so if those are all rounded the same way, it has to cover their sum.
 
 ## What's compared
 A *cargo* is one item of one invoice. Its lines are added up on each side, so a load can be split
-and merged in any way. Counts have to be equal, and weights within the tolerance. A cargo that only
+and merged in any way. Counts have to be equal, and weights within the allowance. A cargo that only
 one side mentions is reported as `unlinked`.
 
 | Earlier side | Later side | For each |
@@ -61,15 +76,20 @@ one side mentions is reported as `unlinked`.
 | Packing lists | New notes | cargo, by weight only |
 | Old notes | Tallies | cargo, by weight only |
 | Tallies | New notes | cargo, by weight only |
+| Old notes | Tallies | old wagon's whole load, by weight only |
+| Tallies | New notes | new wagon's whole load, by weight only |
 
-With the last six, a cargo's total weight is compared between every two kinds of document, so small
-differences can't add up from step to step or from wagon to wagon.
+A cargo's total weight is compared between every two kinds of document, so small differences can't
+add up from step to step or from wagon to wagon. With the last two, they can't add up from cargo to
+cargo in one wagon either. A *whole load* is all of a wagon's cargo lines, and its discrepancy names
+only the wagon. It's passed over if only one side has any, since that cargo is already unlinked.
 
 ## Corrections
 A correction is a new value for one entry: a count, a weight, a seal, a wagon number, an invoice
 number or an item code. It lists the discrepancies that it clears. For each discrepancy, the report
 has the correction that clears it along with the most others, and all that tie with that one. A
-weight comes with the range of values that would do as well.
+weight comes with the range of values that would do as well. That needn't be centered, since a weight
+on the earlier side also sets the allowance.
 
 **A correction says where to look, and not what's true.** A loss that shows on only one document looks
 just like a typo there, and with several typos in one cargo the best single change may not be the
@@ -81,11 +101,12 @@ For any papers and any tolerance, it's **proved** of `reconcile` that:
 - **Refusals.** It refuses just the calls that have one of the faults above, and names one that they have.
 - **Reading.** Every line and seal is counted once, with the values that it and its heading give.
 - **Discrepancies.** One is reported, once, exactly where a comparison above finds unequal counts,
-  weights further apart than the tolerance, an unlinked cargo or an unmatched seal. Each side lists
+  weights further apart than the allowance, an unlinked cargo or an unmatched seal. Each side lists
   just the lines or seals that it's about, and their true totals.
 - **An empty report** means that each cargo has the same count on all five kinds of document, and that
-  no two of its five total weights differ by more than the tolerance. The same holds between the
-  notes and the tallies for each cargo in each wagon, and both list the same seals on each wagon.
+  no two of its five total weights differ by more than the earlier one's allowance. The same holds
+  between the notes and the tallies for each cargo in each wagon. They also agree on the weight of
+  every wagon's whole load, within its allowance, and list the same seals on each wagon.
   With no discrepancies, there are no corrections.
 - **Safe corrections.** `from` is what the named entry holds. Type `to` there, or any weight from
   `lowest` to `highest`, and call again: the papers are accepted, just the discrepancies in `explains`
@@ -100,8 +121,8 @@ The claims are in rail_check.stet, apart from the one about calling again, which
 - They suppose that memory doesn't run out, and say nothing of how long a call takes.
 - They start from the papers as Stet receives them. That a text from C is UTF-8 is **checked at run
   time**, and that your pointers and sizes are right is up to you.
-- Each cargo is weighed apart. Differences within the tolerance can still add up over the several
-  cargoes of one wagon or one train.
+- A whole train isn't weighed. Differences within the allowance can still add up over different
+  cargoes in different wagons.
 - A value that makes any discrepancy bigger isn't safe, even if it creates none and is the true one.
   Adding a line to an unlinked cargo counts as that, so pass all five kinds of document before you
   rely on the corrections.
@@ -110,7 +131,8 @@ The claims are in rail_check.stet, apart from the one about calling again, which
 These are **only tested**:
 - The C interface, and the callers in hosts/c/.
 - The order of the discrepancies, and which of several faults a refusal names.
-- That no correction is shown twice, and which weight in its range is chosen as `to`.
+- That no correction is shown twice or has its range split in two, and which weight in its range is
+  chosen as `to`.
 
 The tests also compare reports on random transfers with a plain model that reads the documents itself.
 It tries each value in each entry for transfers of up to four moves, and the values at the edges for
@@ -118,7 +140,7 @@ up to twelve moves with large weights and tolerances.
 
 ## Size
 With a typo in each wagon, a train of 70 wagons and 10,000 lines takes under 0.1 s, and the largest
-input 20 to 30 s and 5 GB. A call costs more as its report grows: 500,000 lines that link to nothing
+input 15 to 30 s and 5 GB. A call costs more as its report grows: 500,000 lines that link to nothing
 take 16 s and 3 GB. To cap the memory, set the `limit` of the heap that you give `rail_check_TRY`.
 
 If a document is missing, is passed twice or has an unknown number in its heading, the cost still grows
@@ -129,3 +151,6 @@ lines could each be any of many items:
   small, but 8,000 items take 2 s.
 - Two invoices have 1,000 items each, all with a count of 0 and lighter than the tolerance, and one's
   packing list has the other's number. Finding that one correction takes 3 s and 300 MB.
+
+The same goes for wagons, if thousands of them have their whole loads out and all carry the same light
+items with a count of 0. With 2,000 such wagons, 300,000 lines take 2 to 3 s.

@@ -8,7 +8,7 @@ import ./rows { Reference, Row, entry_of }
 import ./tolerance { Tolerance }
 import ./trial { is_harmless }
 
-// A new count or weight. A weight only has to come within the tolerance, so any value from `lowest`
+// A new count or weight. A weight only has to come within the allowance, so any value from `lowest`
 // to `highest` does as well as `to`, which is the one that fits the other documents most closely.
 pub data NumberChange { from: Amount, to: Amount, lowest: Amount, highest: Amount }
 
