@@ -1,7 +1,10 @@
 # Notes
 
 ## Open questions about the spec
-None.
+- Must a cargo be wrong in both count and weight before a line is added for it? For now either is
+  enough, so that a left-out line of bulk cargo, with a count of 0, is found.
+- If two forms of a swap give the same papers, but the lower-numbered one's places aren't both listed,
+  is the other shown? For now it is, so that the explanation isn't lost. It takes a repeated seal.
 
 ## Rules that must always hold
 1. **Packages.** Not one package goes missing or appears unreported, however loads are split and merged.
@@ -11,9 +14,12 @@ None.
    earlier side's total, rounded down to a whole gram.
 3. **Seals.** A seal that the wagon note and the tally don't both show on that wagon is reported.
 4. **No false alarm.** Papers that agree get no discrepancy and no suggestion.
-5. **Safe corrections.** If I make a suggested correction, with any weight in its range, every mismatch
-   that it claims to explain is gone, no new one appears, and none gets bigger.
-6. **Ties.** I'm shown the best explanation of each mismatch, and every other that's as good.
+5. **Safe corrections.** If I make any one correction, with any weight in its range, just the mismatches
+   that it claims to explain are gone, no new one appears, and none gets bigger.
+6. **Ties.** I'm shown the best explanation of each mismatch, of whatever kind, and every other that's
+   as good.
+7. **No record is lost.** Whatever I'm told to strike out, an exact copy stays, and a swap only moves
+   values that are there.
 
 ## Other rules
 The owner has decided these:
@@ -27,6 +33,10 @@ The owner has decided these:
   discrepancies in themselves.
 - Each wagon with cargo lines on both sides is weighed whole, even if it has one cargo or other
   discrepancies. One with lines on only one side is passed over. A whole train isn't weighed.
+- A correction is a retyping, a swap, a strike or an added line. No kind wins a tie, and safety is judged
+  on the whole correction. A copy isn't a discrepancy in itself.
+- Each place of a swap has to be listed in a discrepancy that the swap clears. A heading is listed if any
+  of its document's lines or seals is, and a list of seals if any of its seals is, so an empty list never is.
 
 These also hold:
 - Invoice numbers, item codes, wagon numbers and seals match only if they're the same bytes. A
@@ -43,8 +53,13 @@ These also hold:
   mismatch. It's suggested only once that count or weight is mended. Until then, that fault shows
   only in the totals of the unlinked cargoes. One such line holds back the correction of its heading.
 - Two wrong counts on wagon notes that cancel out in a cargo's total are reported with no new count,
-  since mending either alone would create a mismatch in that total.
+  since mending either alone would create a mismatch in that total. They get a swap if one fits.
 - The same goes for two wrong weights that cancel out in a wagon's whole load.
+- On tallies, a removed seal's number can be swapped with an applied one's, and a line's wagon number
+  with a seal's. An old wagon's number is never swapped with a new one's, since they're different fields.
+- A removed seal on a tally is never a copy of an applied one.
+- A strike names the first of the identical ones as the copy that stays.
+- A document with only seals isn't empty, so a line can be added to it.
 - The weight that's suggested within a range is the one that best fits its own cargo on the other
   documents. It's fitted to the wagon's whole load only if the cargo links to nothing.
 - A refusal names one entry, of the first line or seal that has a fault. A line's numbers are checked
