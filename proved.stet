@@ -1,7 +1,8 @@
 // The rule about two calls: make a suggested correction in the papers, and check them again.
 
 import ./rail_check { Report, is_reported, mismatches_in, reconcile, reports_just_the_gaps }
-import ./src/corrections { Correction, explains_what_it_clears, is_safe, shows }
+import ./src/actions { Correction }
+import ./src/corrections { explains_what_it_clears, is_safe, shows }
 import ./src/entries { documents_of, has_place, is_valid, size_of, size_of_first, size_of_part }
 import ./src/entries { value_at }
 import ./src/fixes { Fix, explained_by, feeds, fixed, fixed_row, is_safe_fix }

@@ -1,9 +1,10 @@
 // Reconciles the papers of cargo that has changed trains.
 
+import ./src/actions { Correction }
 import ./src/agreement { is_all_there, is_each_load_right, is_each_seal_right, is_each_wagon_right }
 import ./src/agreement { nothing_slips_through }
 import ./src/comparisons { Problem, Subject }
-import ./src/corrections { Correction, is_ranked, is_safe, shows_just_the_best, suggest }
+import ./src/corrections { is_ranked, is_safe, shows_just_the_best, suggest }
 import ./src/discrepancies { Discrepancy, has_true_evidence, with_evidence }
 import ./src/entries { size_of, value_at }
 import ./src/ledger { Ledger, Mismatch }
@@ -71,7 +72,9 @@ export fn reconcile(papers: Papers, tolerance_grams: Int, tolerance_share: Int) 
 
   claim if succeeds {
     every each in result.corrections {
-      value_at(papers, each.entry) == some(old_value(each.change))
+      if each.action is :retype(typed) {
+        value_at(papers, typed.entry) == some(old_value(typed.change))
+      }
     }
   }
 

@@ -2,6 +2,7 @@
 
 part proofs/corrections
 
+import ./actions { Correction, Retype }
 import ./entries { Value }
 import ./fixes { Fix, best_explains, clears, clears_the_same, explained_by, fixed, holds }
 import ./fixes { is_contender, is_safe_fix, outdoes, score_of }
@@ -15,10 +16,6 @@ import ./references { propose_references }
 import ./rows { Reference, Row }
 import ./tolerance { Tolerance }
 import ./trial { cleared_by, replaced }
-
-// A new value for one entry. Made by itself, it clears the discrepancies at the positions in
-// `explains`, which are in rising order, and it creates and widens none.
-pub data Correction { entry: Entry, change: Change, explains: List<Size> }
 
 pub fn suggest(ledger: Ledger, mismatches: [Mismatch], tolerance: Tolerance) -> List<Correction> {
   proved require is_well_formed(ledger.rows), are_mismatches_of(mismatches, ledger.rows, tolerance)
@@ -58,7 +55,9 @@ spec fn is_shown(fix: Fix, corrections: [Correction]) -> Bool {
 }
 
 pub spec fn shows(correction: Correction, fix: Fix) -> Bool {
-  correction.entry == fix.entry and allows(correction.change, fix.value)
+  correction.action is :retype(typed)
+    and typed.entry == fix.entry
+    and allows(typed.change, fix.value)
 }
 
 pub spec fn is_ranked(corrections: [Correction]) -> Bool {
@@ -76,11 +75,12 @@ pub spec fn is_safe(
   tolerance: Tolerance,
 ) -> Bool {
   opaque
-  holds(rows, correction.entry, old_value(correction.change))
-    and allows(correction.change, new_value(correction.change))
+  correction.action is :retype(Retype { entry, change })
+    and holds(rows, entry, old_value(change))
+    and allows(change, new_value(change))
     and every value: Value {
-      fix = Fix { entry: correction.entry, value }
-      if allows(correction.change, value) {
+      fix = Fix { entry, value }
+      if allows(change, value) {
         is_safe_fix(fix, rows, tolerance)
           and correction.explains == explained_by(fix, rows, mismatches, tolerance)
       }
@@ -147,11 +147,8 @@ fn try_out(
     explain_the_same(other, fix, rows, mismatches, tolerance)
   }
 
-  Correction {
-    entry: proposal.retyping.entry_in(removed[0]),
-    change: proposal.retyping.change(),
-    explains,
-  }
+  entry = proposal.retyping.entry_in(removed[0])
+  Correction { action: :retype(Retype { entry, change: proposal.retyping.change() }), explains }
 }
 
 type Positions = Map<Mismatch, Size>

@@ -1,8 +1,9 @@
 import random
-import /rail_check { reconcile }
-import /src/corrections { Correction }
+import /rail_check { Report, reconcile }
+import /src/actions { Retype }
 import /src/discrepancies { Discrepancy }
 import /src/papers { Entry, Papers, max_amount }
+import /src/proposals { Change }
 import /src/tolerance { Tolerance }
 import ./model { Finding, Fix, best_fixes, findings, is_tolerated }
 import ./samples { transfer }
@@ -44,8 +45,16 @@ fn numbers(low: Int, high: Int) -> List<Value> {
 
 fn texts() -> List<Value> { names.map(name => Value.text(name)) }
 
+type Retyping { entry: Entry, change: Change, explains: List<Size> }
+
+fn retypings_in(report: Report) -> List<Retyping> {
+  report.corrections.map(each => match each.action {
+    :retype(Retype { entry, change }) => Retyping { entry, change, explains: each.explains }
+  })
+}
+
 // Returns a fix for each value that the correction allows.
-fn as_fixes(correction: Correction) -> List<Fix> {
+fn as_fixes(correction: Retyping) -> List<Fix> {
   values: List<Value> = match correction.change {
     :number(change) => numbers(change.lowest, change.highest)
     :text(change) => [:text(change.to)]
@@ -59,7 +68,7 @@ test "the corrections are those that trying every value finds" (seed: u32, grams
   var rng = random.new(seed)
   papers = spoiled_papers(edit rng, :small)
   tolerance = with_any_share(grams, edit rng)
-  found = reconcile(papers, tolerance.grams, tolerance.share).corrections.flat_map(as_fixes)
+  found = retypings_in(reconcile(papers, tolerance.grams, tolerance.share)).flat_map(as_fixes)
 
   // No side has more than four lines of 9, so no number over 40 is within the tolerance of one.
   expected = best_fixes(papers, tolerance, entry => {
@@ -79,7 +88,7 @@ test "the ranges are those that trying every weight finds, where weights drift" 
   var rng = random.new(seed)
   papers = spoiled_papers(edit rng, :drifting)
   tolerance = with_any_share(grams, edit rng)
-  found = reconcile(papers, tolerance.grams, tolerance.share).corrections.flat_map(as_fixes)
+  found = retypings_in(reconcile(papers, tolerance.grams, tolerance.share)).flat_map(as_fixes)
 
   // To clear a discrepancy, no line can weigh more than its heavier side and the allowance.
   heaviest = findings(papers, tolerance).map(each => max(each.earlier, each.later)).max() else 0
@@ -98,7 +107,7 @@ test "a range isn't split between two corrections" (seed: u32, scale: Scale, gra
   var rng = random.new(seed)
   papers = spoiled_papers(edit rng, scale)
   tolerance = with_any_share(grams, edit rng)
-  corrections = reconcile(papers, tolerance.grams, tolerance.share).corrections
+  corrections = retypings_in(reconcile(papers, tolerance.grams, tolerance.share))
   ranges = corrections.filter(each => each.change is :number(_))
   expect Set.of(ranges.map(each => (each.entry, each.explains))).size == ranges.size
 }
@@ -109,7 +118,7 @@ fn edge_values(
   entry: Entry,
   papers: Papers,
   tolerance: Tolerance,
-  shown: [Correction],
+  shown: [Retyping],
 ) -> List<Value> {
   if entry.field is not :packages | :grams { return texts() }
   var scratch = copy papers, edges = Set<Int>()
@@ -146,7 +155,7 @@ fn least(most: Int, is_enough: fn(Int) -> Bool) -> Int {
   high
 }
 
-fn is_allowed(value: Value, correction: Correction) -> Bool {
+fn is_allowed(value: Value, correction: Retyping) -> Bool {
   match correction.change {
     :number(change) => value is :number(number) and change.lowest <= number <= change.highest
     :text(change) => value == :text(change.to)
@@ -158,7 +167,7 @@ test "the corrections are the model's on larger transfers, weights and tolerance
   var rng = random.new(seed)
   papers = spoiled_papers(edit rng, :large)
   tolerance = with_any_share(rng.below(Scale.large.grams) >> rng.below(8), edit rng)
-  shown = reconcile(papers, tolerance.grams, tolerance.share).corrections
+  shown = retypings_in(reconcile(papers, tolerance.grams, tolerance.share))
   found = shown.flat_map(each => {
     edge_values(each.entry, papers, tolerance, shown)
       .filter(value => is_allowed(value, each))
@@ -179,7 +188,7 @@ test "corrections are in order, and quote their entries" (
   var rng = random.new(seed)
   papers = spoiled_papers(edit rng, scale)
   tolerance = with_any_share(grams, edit rng)
-  corrections = reconcile(papers, tolerance.grams, tolerance.share).corrections
+  corrections = retypings_in(reconcile(papers, tolerance.grams, tolerance.share))
   expect corrections.map(each => -each.explains.size).is_sorted()
 
   for each in corrections {
@@ -205,7 +214,7 @@ test "a lone typo in any entry is traced back to it, with the true value" {
     report = reconcile(papers, 50, share)
     expect report.discrepancies.size >= 2
     expect report.corrections.all(each => each.explains.size == report.discrepancies.size)
-    expect report.corrections.any(each => {
+    expect retypings_in(report).any(each => {
       to: Value = match each.change {
         :number(change) => :number(change.to)
         :text(change) => :text(change.to)

@@ -1,21 +1,10 @@
 import /rail_check { reconcile }
-import /src/corrections { Correction }
 import /src/papers { Papers, max_amount }
 import /src/proposals { NumberChange, TextChange }
-import ./samples { entry, item, load, moved, tolerance, transfer }
+import ./samples { changes_in, entry, in_words, item, load, moved, retyping, tolerance, transfer }
 
-// Returns a line of words for each correction, which ends with how many discrepancies it clears.
 fn suggested(papers: Papers) -> List<Text> {
-  reconcile(papers, tolerance, 0).corrections.map(each => {
-    place = each.entry.place
-    value = match each.change {
-      :number(change) => "{change.to}"
-      :text(change) => change.to
-    }
-
-    at = "{place.kind.name} {place.document} {place.part.name} {place.index}"
-    "{at} {each.entry.field.name} = {value} ({each.explains.size})"
-  })
+  reconcile(papers, tolerance, 0).corrections.map(in_words)
 }
 
 expect suggested(transfer()) == []
@@ -24,11 +13,11 @@ test "one mistyped count explains three discrepancies" {
   var papers = transfer()
   papers.old_notes[1].lines[0].packages = 3
   expect reconcile(papers, tolerance, 0).corrections == [
-    Correction {
-      entry: entry(:old_note, 1, :line, 0, :packages),
-      change: :number(NumberChange { from: 3, to: 30, lowest: 30, highest: 30 }),
-      explains: [0, 1, 2],
-    },
+    retyping(
+      entry(:old_note, 1, :line, 0, :packages),
+      :number(NumberChange { from: 3, to: 30, lowest: 30, highest: 30 }),
+      [0, 1, 2],
+    ),
   ]
 }
 
@@ -42,7 +31,7 @@ test "a weight comes with all the values that would do" {
   var papers = transfer()
   papers.tallies[0].lines[3].grams = 4020
   papers.new_notes[1].lines[1].grams = 40_000
-  expect reconcile(papers, tolerance, 0).corrections.map(each => each.change)
+  expect changes_in(reconcile(papers, tolerance, 0))
     == [:number(NumberChange { from: 40_000, to: 4000, lowest: 3970, highest: 4050 })]
 }
 
@@ -120,11 +109,11 @@ test "a mistyped wagon in a note's heading explains all of its lines and seals" 
   var papers = transfer()
   papers.new_notes[1].wagon = "N22"
   expect reconcile(papers, tolerance, 0).corrections == [
-    Correction {
-      entry: entry(:new_note, 1, :heading, 0, :new_wagon),
-      change: :text(TextChange { from: "N22", to: "N2" }),
-      explains: [0, 1, 2, 3, 4, 5],
-    },
+    retyping(
+      entry(:new_note, 1, :heading, 0, :new_wagon),
+      :text(TextChange { from: "N22", to: "N2" }),
+      [0, 1, 2, 3, 4, 5],
+    ),
   ]
 }
 

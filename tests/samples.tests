@@ -1,7 +1,10 @@
 // Papers that agree, for tests to spoil.
 
+import /rail_check { Report }
+import /src/actions { Correction, Retype }
 import /src/papers { Entry, Field, Invoice, ItemLine, Kind, NoteLine, PackingList, Papers, Part }
 import /src/papers { Place, Tally, TallyLine, TallySeal, WagonNote }
+import /src/proposals { Change }
 
 pub const tolerance = 50
 
@@ -91,4 +94,35 @@ pub fn seal(wagon: Str, number: Str) -> TallySeal { TallySeal { wagon, seal: num
 
 pub fn entry(kind: Kind, document: Size, part: Part, index: Size, field: Field) -> Entry {
   Entry { place: Place { kind, document, part, index }, field }
+}
+
+pub fn retyping(at: Entry, change: Change, explains: [Size]) -> Correction {
+  Correction { action: :retype(Retype { entry: at, change }), explains }
+}
+
+// Returns the change that each correction makes. They all have to be retypings.
+pub fn changes_in(report: Report) -> List<Change> {
+  report.corrections.map(each => match each.action {
+    :retype(typed) => typed.change
+  })
+}
+
+// Returns a line of words, which ends with how many discrepancies the correction clears.
+pub fn in_words(correction: Correction) -> Text {
+  words = match correction.action {
+    :retype(typed) => {
+      value = match typed.change {
+        :number(change) => "{change.to}"
+        :text(change) => change.to
+      }
+
+      "{place_name(typed.entry.place)} {typed.entry.field.name} = {value}"
+    }
+  }
+
+  "{words} ({correction.explains.size})"
+}
+
+fn place_name(place: Place) -> Text {
+  "{place.kind.name} {place.document} {place.part.name} {place.index}"
 }

@@ -1,14 +1,15 @@
 // Tests the allowance, and the weighing of whole loads. Most of these pass 20 kg and 0.5%.
 
 import /rail_check { Report, reconcile }
+import /src/actions { Correction }
 import /src/comparisons { Comparison, Subject }
-import /src/corrections { Correction }
 import /src/discrepancies { Discrepancy, Evidence }
 import /src/papers { Kind, NoteLine, Papers, Place, Refusal, WagonNote, max_amount }
 import /src/proposals { NumberChange, TextChange }
 import /src/rules { max_total }
 import /src/tolerance { Leeway, Tolerance }
-import ./samples { add_package, empty_wagon, entry, item, load, moved, transfer, weighed }
+import ./samples { add_package, changes_in, empty_wagon, entry, item, load, moved, retyping }
+import ./samples { transfer, weighed }
 
 fn kg(kilograms: Int) -> Int { kilograms * 1000 }
 
@@ -19,11 +20,7 @@ fn reweighed(was: Int, now: Int) -> Papers { weighed([was, was, was, was, now]) 
 
 // A correction of the weight on a document's first line, which explains the first discrepancies.
 fn new_weight(kind: Kind, change: NumberChange, explained: Size) -> Correction {
-  Correction {
-    entry: entry(kind, 0, :line, 0, :grams),
-    change: :number(change),
-    explains: List.filled_by(explained, at => at),
-  }
+  retyping(entry(kind, 0, :line, 0, :grams), :number(change), List.filled_by(explained, at => at))
 }
 
 fn whole_load(comparison: Comparison, wagon: Str) -> Subject {
@@ -167,21 +164,18 @@ test "a whole load alone is explained by each weight that could mend it" {
   add_package(edit papers, "silk", [200, 200, 200, 200, 185].map(kg))
   report = checked(papers)
   expect report.discrepancies.map(each => each.subject) == [whole_load(:new_whole_load, "N")]
-  expect report.corrections.map(each => (each.entry.place.kind, each.change)) == [
-    (:tally, :number(NumberChange { from: kg(100), to: kg(90), lowest: kg(80), highest: kg(90) })),
-    (
-      :tally,
-      :number(NumberChange { from: kg(200), to: kg(190), lowest: kg(180), highest: kg(190) }),
-    ),
-    (
-      :new_note,
-      :number(NumberChange { from: kg(85), to: kg(100), lowest: kg(95), highest: kg(120) }),
-    ),
-    (
-      :new_note,
-      :number(NumberChange { from: kg(185), to: kg(200), lowest: kg(195), highest: kg(220) }),
-    ),
+  expect report.corrections == [
+    reweighing(:tally, 0, from: 100, to: 90, lowest: 80, highest: 90),
+    reweighing(:tally, 1, from: 200, to: 190, lowest: 180, highest: 190),
+    reweighing(:new_note, 0, from: 85, to: 100, lowest: 95, highest: 120),
+    reweighing(:new_note, 1, from: 185, to: 200, lowest: 195, highest: 220),
   ]
+}
+
+// A correction of a line's weight, in kilograms, which explains just the first discrepancy.
+fn reweighing(kind: Kind, line: Size, from: Int, to: Int, lowest: Int, highest: Int) -> Correction {
+  change = NumberChange { from: kg(from), to: kg(to), lowest: kg(lowest), highest: kg(highest) }
+  retyping(entry(kind, 0, :line, line, :grams), :number(change), [0])
 }
 
 test "a cargo that links to nothing is still part of its wagon's load" {
@@ -190,7 +184,7 @@ test "a cargo that links to nothing is still part of its wagon's load" {
   report = checked(papers)
   expect report.discrepancies.map(each => each.problem.name)
     == ["unlinked", "unlinked", "unlinked", "weight"]
-  expect report.corrections.map(each => each.change)
+  expect changes_in(report)
     == [:number(NumberChange { from: kg(50), to: kg(5), lowest: 0, highest: kg(25) })]
 }
 
@@ -216,10 +210,8 @@ test "a light line in the wrong wagon is found by the two whole loads alone" {
   expect report.discrepancies.map(each => each.subject)
     == [whole_load(:new_whole_load, "N"), whole_load(:new_whole_load, "M")]
   expect report.corrections == [
-    Correction {
-      entry: entry(:tally, 0, :line, 2, :new_wagon),
-      change: :text(TextChange { from: "N", to: "M" }),
-      explains: [0, 1],
-    },
+    retyping(entry(:tally, 0, :line, 2, :new_wagon), :text(TextChange { from: "N", to: "M" }), [
+      0, 1,
+    ]),
   ]
 }

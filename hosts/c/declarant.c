@@ -75,15 +75,22 @@ static void print_discrepancy(const rail_check_Discrepancy *found) {
   }
 }
 
-static void print_correction(const rail_check_Correction *correction) {
-  print_entry(correction->entry);
-  if (correction->change.kind == rail_check_Change_text) {
-    const rail_check_TextChange *text = &correction->change.text;
+static void print_retype(const rail_check_Retype *retype) {
+  print_entry(retype->entry);
+  if (retype->change.kind == rail_check_Change_text) {
+    const rail_check_TextChange *text = &retype->change.text;
     printf(": %.*s may be %.*s", SIZED(text->from), SIZED(text->to));
   } else {
-    const rail_check_NumberChange *number = &correction->change.number;
+    const rail_check_NumberChange *number = &retype->change.number;
     printf(": %" PRId64 " may be %" PRId64, number->from, number->to);
     if (number->lowest < number->highest) printf(" (%" PRId64 " to %" PRId64 ")", number->lowest, number->highest);
+  }
+}
+
+static void print_correction(const rail_check_Correction *correction) {
+  const rail_check_Action *action = &correction->action;
+  switch (action->kind) {
+  case rail_check_Action_retype: print_retype(&action->retype); break;
   }
 
   printf(", which explains");

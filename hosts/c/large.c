@@ -78,8 +78,10 @@ int main(int argc, char **argv) {
   printf("%zu discrepancies, %zu corrections\n", report.discrepancies.size, report.corrections.size);
   bool is_right = report.discrepancies.size == 2 * wagons && report.corrections.size == wagons;
   for (size_t i = 0; is_right && i < wagons; i++) {
-    const rail_check_Correction *found = &report.corrections.data[i];
-    is_right = found->entry.place.kind == rail_check_Kind_tally && found->entry.place.index == (int64_t)(2 * items * i) &&
+    const rail_check_Action *action = &report.corrections.data[i].action;
+    const rail_check_Retype *found = &action->retype;
+    is_right = action->kind == rail_check_Action_retype &&
+               found->entry.place.kind == rail_check_Kind_tally && found->entry.place.index == (int64_t)(2 * items * i) &&
                found->entry.field == rail_check_Field_packages && found->change.number.to == 10;
   }
 

@@ -57,7 +57,8 @@ static void test_report_outlives_papers(void) {
   EXPECT(found->later.places.data[0].document == 1);
 
   EXPECT(report.corrections.size == 2);
-  const rail_check_Change *change = &report.corrections.data[1].change;
+  EXPECT(report.corrections.data[1].action.kind == rail_check_Action_retype);
+  const rail_check_Change *change = &report.corrections.data[1].action.retype.change;
   EXPECT(change->kind == rail_check_Change_text);
   EXPECT(is_text(change->text.from, "ҚЗ301857") && is_text(change->text.to, "KZ301857"));
   rail_check_drop_Report(&report);
@@ -74,9 +75,11 @@ static void test_making_a_correction(void) {
   EXPECT(load->comparison == rail_check_Comparison_old_whole_load && is_text(load->wagon, "3401981"));
   EXPECT(load->invoice.size == 0 && load->item.size == 0 && load->seal.size == 0);
 
-  const rail_check_Correction *best = &report.corrections.data[0];
+  const rail_check_Correction *correction = &report.corrections.data[0];
+  EXPECT(correction->explains.size == 6 && correction->action.kind == rail_check_Action_retype);
+  const rail_check_Retype *best = &correction->action.retype;
   rail_check_Place place = best->entry.place;
-  EXPECT(best->explains.size == 6 && best->change.kind == rail_check_Change_number);
+  EXPECT(best->change.kind == rail_check_Change_number);
   EXPECT(place.kind == rail_check_Kind_old_note && best->entry.field == rail_check_Field_grams);
 
   int64_t *grams = &old_notes[place.document].lines.data[place.index].grams;

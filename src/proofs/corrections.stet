@@ -183,9 +183,11 @@ proof fn best_either_way(
     prove every other in corrections {
       if other.explains.has(at) { other.explains.size <= correction.explains.size }
     } by {
-      rival = Fix { entry: other.entry, value: new_value(other.change) }
-      prove is_safe_fix(rival, rows, tolerance)
-        and other.explains == explained_by(rival, rows, mismatches, tolerance)
+      if other.action is :retype(typed) {
+        rival = Fix { entry: typed.entry, value: new_value(typed.change) }
+        prove is_safe_fix(rival, rows, tolerance)
+          and other.explains == explained_by(rival, rows, mismatches, tolerance)
+      }
     }
   }
 }
