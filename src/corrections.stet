@@ -6,6 +6,7 @@ import ./actions { Correction, Retype }
 import ./entries { Value }
 import ./fixes { Fix, best_explains, clears, clears_the_same, explained_by, fixed, holds }
 import ./fixes { is_contender, is_safe_fix, outdoes, score_of }
+import ./inquiry { Inquiry, is_rising }
 import ./ledger { Ledger, Mismatch, are_mismatches_of }
 import ./numbers { propose_numbers }
 import ./papers { Amount, Entry }
@@ -15,7 +16,7 @@ import ./reading { is_well_formed }
 import ./references { propose_references }
 import ./rows { Reference, Row }
 import ./tolerance { Tolerance }
-import ./trial { cleared_by, replaced }
+import ./trial { replaced, replacing_is_exchange }
 
 pub fn suggest(ledger: Ledger, mismatches: [Mismatch], tolerance: Tolerance) -> List<Correction> {
   proved require is_well_formed(ledger.rows), are_mismatches_of(mismatches, ledger.rows, tolerance)
@@ -29,7 +30,8 @@ pub fn suggest(ledger: Ledger, mismatches: [Mismatch], tolerance: Tolerance) -> 
     + propose_references(ledger, mismatches, tolerance)
   proof contenders_are_offered(proposals, ledger.rows, tolerance)
 
-  corrections = try_all(proposals, ledger, mismatches, tolerance)
+  inquiry = Inquiry(ledger, mismatches, tolerance)
+  corrections = try_all(proposals, inquiry)
   best = best_of(corrections)
   proof best_found_are_best(best, corrections, ledger.rows, mismatches, tolerance)
   best
@@ -87,42 +89,24 @@ pub spec fn is_safe(
     }
 }
 
-fn try_all(
-  proposals: [Proposal],
-  ledger: Ledger,
-  mismatches: [Mismatch],
-  tolerance: Tolerance,
-) -> List<Correction> {
-  spec rows = ledger.rows
-  proved require are_sound(proposals, rows, tolerance),
-    are_mismatches_of(mismatches, rows, tolerance)
+fn try_all(proposals: [Proposal], inquiry: Inquiry) -> List<Correction> {
+  spec rows = inquiry.ledger.rows
+  spec mismatches = inquiry.mismatches
+  spec tolerance = inquiry.tolerance
+  proved require are_sound(proposals, rows, tolerance)
   claim every each in result { is_safe(each, rows, mismatches, tolerance) }
   claim keeps_the_safe(result, proposals, rows, tolerance)
 
-  positions = positions_of(mismatches)
-  var corrections = List<Correction>()
-  for proposal in proposals {
-    correction =
-      try_out(proposal, ledger, positions, proof_only(mismatches), tolerance) else continue
-    corrections.push(correction)
-  }
-
-  corrections
+  proposals.filter_map(proposal => try_out(proposal, inquiry))
 }
 
 // Returns the proposal as a correction, or none if it would make anything worse.
-fn try_out(
-  proposal: Proposal,
-  ledger: Ledger,
-  positions: Positions,
-  mismatches: ProofOnly<[Mismatch]>,
-  tolerance: Tolerance,
-) -> Correction? {
-  spec rows = ledger.rows
+fn try_out(proposal: Proposal, inquiry: Inquiry) -> Correction? {
+  spec rows = inquiry.ledger.rows
+  spec mismatches = inquiry.mismatches
+  spec tolerance = inquiry.tolerance
   spec fix = proposed(proposal, rows)
   proved require is_of_entry(proposal, rows), stands_for_range(proposal, rows, tolerance)
-  proved require are_mismatches_of(mismatches, rows, tolerance),
-    are_positions_of(positions, mismatches)
   claim every other: Fix {
     if offers(proposal, other, rows) and is_safe_fix(other, rows, tolerance) {
       result is some(correction) and shows(correction, other)
@@ -131,12 +115,12 @@ fn try_out(
 
   claim if result is some(correction) { is_safe(correction, rows, mismatches, tolerance) }
 
-  removed = ledger.rows[proposal.start..proposal.end]
+  removed = inquiry.ledger.rows[proposal.start..proposal.end]
   added = removed.map(row => proposal.retyping.applied_to(row))
   proof trial_is_of_fix(proposal, rows, added)
-  cleared = try cleared_by(ledger, proposal.start, proposal.end, added, tolerance)
+  proof replacing_is_exchange(rows, proposal.start, proposal.end, added)
+  explains = try inquiry.explained(removed, added, proof_only(fixed(rows, fix)))
 
-  explains = look_up(cleared, positions, mismatches)
   proof explains_what_it_clears(fix, rows, mismatches, tolerance)
   proof rising_lists_are_equal(explains, explained_by(fix, rows, mismatches, tolerance))
   prove every other: Fix {
@@ -149,40 +133,6 @@ fn try_out(
 
   entry = proposal.retyping.entry_in(removed[0])
   Correction { action: :retype(Retype { entry, change: proposal.retyping.change() }), explains }
-}
-
-type Positions = Map<Mismatch, Size>
-
-fn positions_of(mismatches: [Mismatch]) -> Positions {
-  proved require mismatches.all_distinct(each => each)
-  claim are_positions_of(result, mismatches)
-
-  var positions: Positions = Map()
-  for at, mismatch in mismatches { positions[mismatch] = at }
-  positions
-}
-
-spec fn are_positions_of(positions: Positions, mismatches: [Mismatch]) -> Bool {
-  every at, each in mismatches { positions.get(each) is some(found) and found == at }
-}
-
-// Returns the positions of these mismatches, in rising order.
-fn look_up(
-  cleared: [Mismatch],
-  positions: Positions,
-  mismatches: ProofOnly<[Mismatch]>,
-) -> List<Size> {
-  proved require are_positions_of(positions, mismatches), cleared.all_distinct(each => each)
-  proved require every each in cleared { mismatches.has(each) }
-  claim is_rising(result)
-  claim every at in result { at < mismatches.size and cleared.has(mismatches[at]) }
-  claim every at in 0..mismatches.size {
-    if cleared.has(mismatches[at]) {
-      any found in result { found == at }
-    }
-  }
-
-  cleared.map(mismatch => positions.get(mismatch) else panic("each mismatch was reported")).sorted()
 }
 
 // Keeps each correction that's a best explanation of some discrepancy, which means that no other

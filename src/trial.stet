@@ -26,6 +26,25 @@ pub spec fn replaced(rows: [Row], start: Int, end: Int, added: [Row]) -> [Row] {
   rows[..start] + added + rows[end..]
 }
 
+// Whether each total changes by what's added, less what's removed.
+pub spec fn is_exchange(before: [Row], removed: [Row], added: [Row], after: [Row]) -> Bool {
+  every subject: Subject, side: Side {
+    rows_on(after, subject, side) + rows_on(removed, subject, side)
+        == rows_on(before, subject, side) + rows_on(added, subject, side)
+      and packages_on(after, subject, side) + packages_on(removed, subject, side)
+        == packages_on(before, subject, side) + packages_on(added, subject, side)
+      and grams_on(after, subject, side) + grams_on(removed, subject, side)
+        == grams_on(before, subject, side) + grams_on(added, subject, side)
+  }
+}
+
+pub proof fn replacing_is_exchange(rows: [Row], start: Int, end: Int, added: [Row]) {
+  require 0 <= start <= end <= rows.size
+  claim is_exchange(rows, rows[start..end], added, replaced(rows, start, end, added))
+
+  prove rows == rows[..start] + rows[start..end] + rows[end..]
+}
+
 pub spec fn is_harmless(before: [Row], after: [Row], tolerance: Tolerance) -> Bool {
   every subject: Subject, problem: Problem {
     gap_in(after, subject, problem, tolerance) <= gap_in(before, subject, problem, tolerance)
@@ -42,18 +61,17 @@ pub spec fn is_cleared(
     and gap_in(after, mismatch.subject, mismatch.problem, tolerance) == 0
 }
 
-// Returns the mismatches that go away if the ledger's rows[start..end] are replaced by `added`.
+// Returns the mismatches that go away if some of the ledger's rows are removed, and others added.
 // Returns none if that would make anything worse.
 pub fn cleared_by(
   ledger: Ledger,
-  start: Size,
-  end: Size,
+  removed: [Row],
   added: [Row],
+  corrected: ProofOnly<[Row]>,
   tolerance: Tolerance,
 ) -> List<Mismatch>? {
-  require start <= end <= ledger.rows.size
-  proved require ledger.rows.size - (end - start) + added.size <= max_rows
-  spec corrected = replaced(ledger.rows, start, end, added)
+  proved require is_exchange(ledger.rows, removed, added, corrected)
+  proved require removed.size <= max_rows, added.size <= max_rows, corrected.size <= max_rows
 
   claim (result is not none) == is_harmless(ledger.rows, corrected, tolerance)
   claim if result is some(found) {
@@ -64,15 +82,13 @@ pub fn cleared_by(
 
   claim if result is some(found) { found.all_distinct(each => each) }
 
-  taken = Ledger.of(ledger.rows[start..end])
+  taken = Ledger.of(removed)
   given = Ledger.of(added)
   var subjects = Set.of(taken.balances.keys()), cleared = List<Mismatch>()
   subjects.extend(given.balances.keys())
 
   prove every subject: Subject {
     if not subjects.has(subject) { adds_up(ledger.balance(subject), corrected, subject) }
-  } by {
-    totals_after(ledger.rows, start, end, added, subject)
   }
 
   for subject in subjects {
@@ -90,9 +106,7 @@ pub fn cleared_by(
 
     before = ledger.balance(subject)
     after = before.minus(taken.balance(subject)).plus(given.balance(subject))
-    prove adds_up(after, corrected, subject) by {
-      totals_after(ledger.rows, start, end, added, subject)
-    }
+    prove adds_up(after, corrected, subject)
 
     prove fits(after) by { sums_fit(after, corrected, subject) }
     if is_worse(subject.comparison, before, after, tolerance) {

@@ -6,7 +6,9 @@ import /tests/samples { tolerance, transfer }
 fn recount(papers: Papers, packages: Amount) -> List<Comparison>? {
   rows = read_rows(papers)
   flat = Tolerance { grams: tolerance, share: 0 }
-  cleared = try cleared_by(Ledger.of(rows), 4, 5, [Row { ..rows[4], packages }], flat)
+  added = [Row { ..rows[4], packages }]
+  spec corrected = replaced(rows, 4, 5, added)
+  cleared = try cleared_by(Ledger.of(rows), rows[4..5], added, proof_only(corrected), flat)
   cleared.map(mismatch => mismatch.subject.comparison)
 }
 

@@ -12,12 +12,6 @@ proof fn trial_is_of_fix(proposal: Proposal, rows: [Row], added: [Row]) {
   claim after == fixed(rows, fix)
 }
 
-spec fn is_rising(numbers: [Int]) -> Bool {
-  every j in 0..numbers.size {
-    every i in 0..j { numbers[i] < numbers[j] }
-  }
-}
-
 proof fn rising_lists_are_equal(a: [Int], b: [Int]) {
   require is_rising(a), is_rising(b), every x in a { b.has(x) }, every x in b { a.has(x) }
   claim a == b

@@ -1,0 +1,103 @@
+// What all the searches share: the rows, their mismatches, and the way to try a change out.
+
+import ./ledger { Ledger, Mismatch, are_mismatches_of }
+import ./papers { max_rows }
+import ./reading { is_well_formed }
+import ./rows { Row }
+import ./tolerance { Tolerance }
+import ./trial { cleared_by, is_cleared, is_exchange, is_harmless }
+
+pub type Inquiry {
+  pub readonly ledger: read Ledger,
+  pub readonly mismatches: [Mismatch],
+  pub readonly tolerance: Tolerance,
+  positions: Positions,
+}
+  claim is_well_formed(@ledger.rows) and are_mismatches_of(@mismatches, @ledger.rows, @tolerance)
+  claim are_positions_of(@positions, @mismatches)
+
+pub fn Inquiry.new(ledger: Ledger, mismatches: [Mismatch], tolerance: Tolerance) -> Inquiry {
+  proved require is_well_formed(ledger.rows), are_mismatches_of(mismatches, ledger.rows, tolerance)
+  claim result.ledger.rows == ledger.rows and result.mismatches == mismatches
+  claim result.tolerance == tolerance
+
+  Inquiry { ledger, mismatches, tolerance, positions: positions_of(mismatches) }
+}
+
+// Returns the positions of the mismatches that go away if some rows are removed and others added.
+// Returns none if that would make anything worse.
+pub fn Inquiry.explained(
+  self,
+  removed: [Row],
+  added: [Row],
+  corrected: ProofOnly<[Row]>,
+) -> List<Size>? {
+  proved require is_exchange(@ledger.rows, removed, added, corrected)
+  proved require removed.size <= max_rows, added.size <= max_rows, corrected.size <= max_rows
+  claim (result is not none) == is_harmless(@ledger.rows, corrected, @tolerance)
+  claim if result is some(found) {
+    clears_just(found, @ledger.rows, corrected, @mismatches, @tolerance)
+  }
+
+  cleared = try cleared_by(@ledger, removed, added, corrected, @tolerance)
+  look_up(cleared, @positions, proof_only(@mismatches))
+}
+
+// Whether these are the positions of all the mismatches that the change clears, in rising order.
+pub spec fn clears_just(
+  explains: [Size],
+  before: [Row],
+  after: [Row],
+  mismatches: [Mismatch],
+  tolerance: Tolerance,
+) -> Bool {
+  is_rising(explains)
+    and (every at in explains {
+      at < mismatches.size and is_cleared(mismatches[at], before, after, tolerance)
+    })
+    and every at in 0..mismatches.size {
+      if is_cleared(mismatches[at], before, after, tolerance) {
+        any found in explains { found == at }
+      }
+    }
+}
+
+pub spec fn is_rising(numbers: [Int]) -> Bool {
+  every j in 0..numbers.size {
+    every i in 0..j { numbers[i] < numbers[j] }
+  }
+}
+
+type Positions = Map<Mismatch, Size>
+
+fn positions_of(mismatches: [Mismatch]) -> Positions {
+  proved require mismatches.all_distinct(each => each)
+  claim are_positions_of(result, mismatches)
+
+  var positions: Positions = Map()
+  for at, mismatch in mismatches { positions[mismatch] = at }
+  positions
+}
+
+spec fn are_positions_of(positions: Positions, mismatches: [Mismatch]) -> Bool {
+  every at, each in mismatches { positions.get(each) is some(found) and found == at }
+}
+
+// Returns the positions of these mismatches, in rising order.
+fn look_up(
+  cleared: [Mismatch],
+  positions: Positions,
+  mismatches: ProofOnly<[Mismatch]>,
+) -> List<Size> {
+  proved require are_positions_of(positions, mismatches), cleared.all_distinct(each => each)
+  proved require every each in cleared { mismatches.has(each) }
+  claim is_rising(result)
+  claim every at in result { at < mismatches.size and cleared.has(mismatches[at]) }
+  claim every at in 0..mismatches.size {
+    if cleared.has(mismatches[at]) {
+      any found in result { found == at }
+    }
+  }
+
+  cleared.map(mismatch => positions.get(mismatch) else panic("each mismatch was reported")).sorted()
+}
