@@ -5,7 +5,7 @@ import ./src/agreement { is_all_there, is_each_load_right, is_each_seal_right, i
 import ./src/agreement { nothing_slips_through }
 import ./src/comparisons { Problem, Subject }
 import ./src/corrections { is_ranked, is_safe, shows_just_the_best, suggest }
-import ./src/discrepancies { Discrepancy, has_true_evidence, with_evidence }
+import ./src/discrepancies { Discrepancy, has_true_evidence, places_listed, with_evidence }
 import ./src/entries { size_of, value_at }
 import ./src/ledger { Ledger, Mismatch }
 import ./src/papers { Amount, Papers, Refusal, Share, max_amount, max_rows, max_share }
@@ -100,10 +100,9 @@ fn report_on(rows: [Row], tolerance: Tolerance) -> Report {
   ledger = Ledger.of(rows)
   mismatches = ledger.mismatches(tolerance)
   proof if mismatches.is_empty() { nothing_slips_through(rows, tolerance) }
-  Report {
-    discrepancies: with_evidence(mismatches, ledger),
-    corrections: suggest(ledger, mismatches, tolerance),
-  }
+  discrepancies = with_evidence(mismatches, ledger)
+  corrections = suggest(ledger, mismatches, places_listed(discrepancies), tolerance)
+  Report { discrepancies, corrections }
 }
 
 pub spec fn mismatches_in(report: Report) -> [Mismatch] {

@@ -9,16 +9,22 @@ import ./fixes { is_contender, is_safe_fix, outdoes, score_of }
 import ./inquiry { Inquiry, is_rising }
 import ./ledger { Ledger, Mismatch, are_mismatches_of }
 import ./numbers { propose_numbers }
-import ./papers { Amount, Entry }
+import ./papers { Amount, Place }
 import ./proposals { Change, Proposal, allows, are_sound, covers_first, is_of_entry, is_offered }
 import ./proposals { new_value, offers, old_value, proposed, stands_for_range }
 import ./reading { is_well_formed }
 import ./references { propose_references }
 import ./rows { Reference, Row }
+import ./strikes { find_strikes }
 import ./tolerance { Tolerance }
 import ./trial { replaced, replacing_is_exchange }
 
-pub fn suggest(ledger: Ledger, mismatches: [Mismatch], tolerance: Tolerance) -> List<Correction> {
+pub fn suggest(
+  ledger: Ledger,
+  mismatches: [Mismatch],
+  listed: Set<Place>,
+  tolerance: Tolerance,
+) -> List<Correction> {
   proved require is_well_formed(ledger.rows), are_mismatches_of(mismatches, ledger.rows, tolerance)
   claim if mismatches.is_empty() { result.is_empty() }
   claim every correction in result { is_safe(correction, ledger.rows, mismatches, tolerance) }
@@ -30,11 +36,11 @@ pub fn suggest(ledger: Ledger, mismatches: [Mismatch], tolerance: Tolerance) -> 
     + propose_references(ledger, mismatches, tolerance)
   proof contenders_are_offered(proposals, ledger.rows, tolerance)
 
-  inquiry = Inquiry(ledger, mismatches, tolerance)
+  inquiry = Inquiry(ledger, mismatches, listed, tolerance)
   corrections = try_all(proposals, inquiry)
   best = best_of(corrections)
   proof best_found_are_best(best, corrections, ledger.rows, mismatches, tolerance)
-  best
+  best_of(best + find_strikes(inquiry))
 }
 
 // Whether, of all the values that could be typed in any entry, the corrections offer just those

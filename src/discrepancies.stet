@@ -56,6 +56,16 @@ pub fn with_evidence(mismatches: [Mismatch], ledger: Ledger) -> List<Discrepancy
   })
 }
 
+pub fn places_listed(discrepancies: [Discrepancy]) -> Set<Place> {
+  var listed = Set<Place>()
+  for each in discrepancies {
+    listed.extend(each.earlier.places)
+    listed.extend(each.later.places)
+  }
+
+  listed
+}
+
 fn find_places(mismatches: [Mismatch], rows: [Row]) -> Map<Subject, Places> {
   claim every each in mismatches { result.has(each.subject) }
   claim has_places_of(result, rows)

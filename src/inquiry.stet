@@ -1,7 +1,7 @@
 // What all the searches share: the rows, their mismatches, and the way to try a change out.
 
 import ./ledger { Ledger, Mismatch, are_mismatches_of }
-import ./papers { max_rows }
+import ./papers { Place, max_rows }
 import ./reading { is_well_formed }
 import ./rows { Row }
 import ./tolerance { Tolerance }
@@ -12,16 +12,30 @@ pub type Inquiry {
   pub readonly mismatches: [Mismatch],
   pub readonly tolerance: Tolerance,
   positions: Positions,
+
+  // The positions of the rows that some discrepancy lists, in rising order.
+  pub readonly suspects: List<Size>,
 }
+  claim every at in @suspects { at < @ledger.rows.size }
   claim is_well_formed(@ledger.rows) and are_mismatches_of(@mismatches, @ledger.rows, @tolerance)
   claim are_positions_of(@positions, @mismatches)
 
-pub fn Inquiry.new(ledger: Ledger, mismatches: [Mismatch], tolerance: Tolerance) -> Inquiry {
+pub fn Inquiry.new(
+  ledger: Ledger,
+  mismatches: [Mismatch],
+  listed: Set<Place>,
+  tolerance: Tolerance,
+) -> Inquiry {
   proved require is_well_formed(ledger.rows), are_mismatches_of(mismatches, ledger.rows, tolerance)
   claim result.ledger.rows == ledger.rows and result.mismatches == mismatches
   claim result.tolerance == tolerance
 
-  Inquiry { ledger, mismatches, tolerance, positions: positions_of(mismatches) }
+  var suspects = List<Size>()
+  for at, row in ledger.rows {
+    if listed.has(row.place) { suspects.push(at) }
+  }
+
+  Inquiry { ledger, mismatches, tolerance, positions: positions_of(mismatches), suspects }
 }
 
 // Returns the positions of the mismatches that go away if some rows are removed and others added.

@@ -1,11 +1,13 @@
 import random
 import /rail_check { Report, reconcile }
-import /src/actions { Retype }
+import /src/actions { Correction, Retype }
 import /src/discrepancies { Discrepancy }
 import /src/papers { Entry, Papers, max_amount }
 import /src/proposals { Change }
 import /src/tolerance { Tolerance }
-import ./model { Finding, Fix, best_fixes, findings, is_tolerated }
+import ./choices { Fix, best_fixes }
+import ./mending { Mend, as_mend }
+import ./model { Finding, findings, is_tolerated }
 import ./samples { transfer }
 import ./typing { Value, entries, retype }
 import ./worlds { Scale, honest_papers, names, spoiled_papers, with_any_share }
@@ -48,19 +50,27 @@ fn texts() -> List<Value> { names.map(name => Value.text(name)) }
 type Retyping { entry: Entry, change: Change, explains: List<Size> }
 
 fn retypings_in(report: Report) -> List<Retyping> {
-  report.corrections.map(each => match each.action {
-    :retype(Retype { entry, change }) => Retyping { entry, change, explains: each.explains }
+  report.corrections.filter_map(each => {
+    :retype(Retype { entry, change }) = each.action else return none
+    some(Retyping { entry, change, explains: each.explains })
   })
 }
 
-// Returns a fix for each value that the correction allows.
-fn as_fixes(correction: Retyping) -> List<Fix> {
-  values: List<Value> = match correction.change {
-    :number(change) => numbers(change.lowest, change.highest)
-    :text(change) => [:text(change.to)]
+// Returns a fix for each value that the correction allows, of those that `values_in` gives for its
+// range.
+fn as_fixes(correction: Correction, values_in: fn(Entry, Int, Int) -> List<Value>) -> List<Fix> {
+  mends: List<Mend> = match correction.action {
+    :retype(Retype { entry, change: :number(range) }) => {
+      values_in(entry, range.lowest, range.highest).map(value => Mend.retype(entry, value))
+    }
+    else => [as_mend(correction.action)]
   }
 
-  values.map(value => Fix { entry: correction.entry, value, clears: correction.explains })
+  mends.map(mend => Fix { mend, clears: correction.explains })
+}
+
+fn every_fix(report: Report) -> List<Fix> {
+  report.corrections.flat_map(each => as_fixes(each, (_, low, high) => numbers(low, high)))
 }
 
 test "the corrections are those that trying every value finds" (seed: u32, grams: FewGrams) {
@@ -68,7 +78,7 @@ test "the corrections are those that trying every value finds" (seed: u32, grams
   var rng = random.new(seed)
   papers = spoiled_papers(edit rng, :small)
   tolerance = with_any_share(grams, edit rng)
-  found = retypings_in(reconcile(papers, tolerance.grams, tolerance.share)).flat_map(as_fixes)
+  found = every_fix(reconcile(papers, tolerance.grams, tolerance.share))
 
   // No side has more than four lines of 9, so no number over 40 is within the tolerance of one.
   expected = best_fixes(papers, tolerance, entry => {
@@ -88,7 +98,7 @@ test "the ranges are those that trying every weight finds, where weights drift" 
   var rng = random.new(seed)
   papers = spoiled_papers(edit rng, :drifting)
   tolerance = with_any_share(grams, edit rng)
-  found = retypings_in(reconcile(papers, tolerance.grams, tolerance.share)).flat_map(as_fixes)
+  found = every_fix(reconcile(papers, tolerance.grams, tolerance.share))
 
   // To clear a discrepancy, no line can weigh more than its heavier side and the allowance.
   heaviest = findings(papers, tolerance).map(each => max(each.earlier, each.later)).max() else 0
@@ -155,24 +165,17 @@ fn least(most: Int, is_enough: fn(Int) -> Bool) -> Int {
   high
 }
 
-fn is_allowed(value: Value, correction: Retyping) -> Bool {
-  match correction.change {
-    :number(change) => value is :number(number) and change.lowest <= number <= change.highest
-    :text(change) => value == :text(change.to)
-  }
-}
-
 test "the corrections are the model's on larger transfers, weights and tolerances" (seed: u32) {
   set_time_limit(120s)
   var rng = random.new(seed)
   papers = spoiled_papers(edit rng, :large)
   tolerance = with_any_share(rng.below(Scale.large.grams) >> rng.below(8), edit rng)
-  shown = retypings_in(reconcile(papers, tolerance.grams, tolerance.share))
-  found = shown.flat_map(each => {
-    edge_values(each.entry, papers, tolerance, shown)
-      .filter(value => is_allowed(value, each))
-      .map(value => Fix { entry: each.entry, value, clears: each.explains })
-  })
+  report = reconcile(papers, tolerance.grams, tolerance.share)
+  shown = retypings_in(report)
+  found = report.corrections.flat_map(each => as_fixes(each, (entry, low, high) => {
+    edges = edge_values(entry, papers, tolerance, shown)
+    edges.filter(value => value is :number(number) and low <= number <= high)
+  }))
 
   expected = best_fixes(papers, tolerance, entry => edge_values(entry, papers, tolerance, shown))
   expect found.filter(fix => not expected.has(fix)) == []

@@ -2,9 +2,8 @@
 // with the library.
 
 import /src/comparisons { Comparison, Problem, Subject }
-import /src/papers { Entry, Papers, TallySeal, WagonNote }
+import /src/papers { Papers, TallySeal, WagonNote }
 import /src/tolerance { Tolerance }
-import ./typing { Value, entries, retyped }
 
 // A disagreement, with the figure on each side and how bad it is.
 pub data Finding { subject: Subject, problem: Problem, earlier: Int, later: Int, gap: Int }
@@ -147,38 +146,6 @@ fn compare_seals(
 
 fn finding(subject: Subject, problem: Problem, earlier: Int, later: Int) -> Finding {
   Finding { subject, problem, earlier, later, gap: (earlier - later).abs() }
-}
-
-// A new value for an entry, and the positions of the findings that it clears.
-pub data Fix { entry: Entry, value: Value, clears: List<Size> }
-
-// Tries these values in every entry, and returns the fixes that best explain some finding.
-pub fn best_fixes(
-  papers: Papers,
-  tolerance: Tolerance,
-  values_for: fn(Entry) -> List<Value>,
-) -> List<Fix> {
-  before = findings(papers, tolerance)
-  var fixes = List<Fix>()
-  for entry in entries(papers) {
-    for value in values_for(entry) {
-      after = findings(retyped(papers, entry, value), tolerance)
-      if not after.all(now => before.any(was => is_same_finding(was, now) and now.gap <= was.gap)) {
-        continue
-      }
-
-      var clears = List<Size>()
-      for at, was in before {
-        if not after.any(now => is_same_finding(was, now)) { clears.push(at) }
-      }
-
-      if not clears.is_empty() { fixes.push(Fix { entry, value, clears }) }
-    }
-  }
-
-  fixes.filter(fix => fix.clears.any(at => {
-    not fixes.any(rival => rival.clears.has(at) and rival.clears.size > fix.clears.size)
-  }))
 }
 
 pub fn is_same_finding(a: Finding, b: Finding) -> Bool {

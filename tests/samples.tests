@@ -1,6 +1,6 @@
 // Papers that agree, for tests to spoil.
 
-import /rail_check { Report }
+import /rail_check { Report, reconcile }
 import /src/actions { Correction, Retype }
 import /src/papers { Entry, Field, Invoice, ItemLine, Kind, NoteLine, PackingList, Papers, Part }
 import /src/papers { Place, Tally, TallyLine, TallySeal, WagonNote }
@@ -45,6 +45,46 @@ pub fn transfer() -> Papers {
       },
     ],
   }
+}
+
+// The same moves at the weights of real wagons, each with two seals.
+pub fn tea_and_rice() -> Papers {
+  items: List<ItemLine> = [item("tea", 1080, kg(27_000)), item("rice", 500, kg(25_000))]
+  rice = load("rice", 500, kg(25_000))
+  Papers {
+    invoices: [Invoice { number: "A", lines: items }],
+    packing_lists: [PackingList { invoice: "A", lines: items }],
+    old_notes: [
+      WagonNote { wagon: "O1", lines: [load("tea", 1000, kg(25_000))], seals: ["S1", "S2"] },
+      WagonNote { wagon: "O2", lines: [load("tea", 80, kg(2000)), rice], seals: ["S3", "S4"] },
+    ],
+    tallies: [
+      Tally {
+        lines: [
+          moved("tea", "O1", "N1", 600, kg(15_000)),
+          moved("tea", "O1", "N2", 400, kg(10_000)),
+          moved("tea", "O2", "N2", 80, kg(2000)),
+          moved("rice", "O2", "N2", 500, kg(25_000)),
+        ],
+        old_seals: [seal("O1", "S1"), seal("O1", "S2"), seal("O2", "S3"), seal("O2", "S4")],
+        new_seals: [seal("N1", "T1"), seal("N1", "T2"), seal("N2", "T3"), seal("N2", "T4")],
+      },
+    ],
+    new_notes: [
+      WagonNote { wagon: "N1", lines: [load("tea", 600, kg(15_000))], seals: ["T1", "T2"] },
+      WagonNote { wagon: "N2", lines: [load("tea", 480, kg(12_000)), rice], seals: ["T3", "T4"] },
+    ],
+  }
+}
+
+pub fn kg(kilograms: Int) -> Int { kilograms * 1000 }
+
+pub fn checked(papers: Papers) -> Report { reconcile(papers, kg(20), 50) }
+
+// Returns how many discrepancies there are, and the corrections in words.
+pub fn outcome(papers: Papers) -> (Int, List<Text>) {
+  report = checked(papers)
+  (report.discrepancies.size, report.corrections.map(in_words))
 }
 
 // Returns the papers of one package of tea, with its weight on each kind of document in turn.
@@ -92,6 +132,10 @@ pub fn moved(code: Str, old_wagon: Str, new_wagon: Str, packages: Int, grams: In
 
 pub fn seal(wagon: Str, number: Str) -> TallySeal { TallySeal { wagon, seal: number } }
 
+pub fn place(kind: Kind, document: Size, part: Part, index: Size) -> Place {
+  Place { kind, document, part, index }
+}
+
 pub fn entry(kind: Kind, document: Size, part: Part, index: Size, field: Field) -> Entry {
   Entry { place: Place { kind, document, part, index }, field }
 }
@@ -104,6 +148,7 @@ pub fn retyping(at: Entry, change: Change, explains: [Size]) -> Correction {
 pub fn changes_in(report: Report) -> List<Change> {
   report.corrections.map(each => match each.action {
     :retype(typed) => typed.change
+    else => panic("expected a retyping")
   })
 }
 
@@ -118,11 +163,10 @@ pub fn in_words(correction: Correction) -> Text {
 
       "{place_name(typed.entry.place)} {typed.entry.field.name} = {value}"
     }
+    :strike(strike) => "strike {place_name(strike.place)}"
   }
 
   "{words} ({correction.explains.size})"
 }
 
-fn place_name(place: Place) -> Text {
-  "{place.kind.name} {place.document} {place.part.name} {place.index}"
-}
+fn place_name(at: Place) -> Text { "{at.kind.name} {at.document} {at.part.name} {at.index}" }

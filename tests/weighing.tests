@@ -9,11 +9,7 @@ import /src/proposals { NumberChange, TextChange }
 import /src/rules { max_total }
 import /src/tolerance { Leeway, Tolerance }
 import ./samples { add_package, changes_in, empty_wagon, entry, item, load, moved, retyping }
-import ./samples { transfer, weighed }
-
-fn kg(kilograms: Int) -> Int { kilograms * 1000 }
-
-fn checked(papers: Papers) -> Report { reconcile(papers, kg(20), 50) }
+import ./samples { checked, kg, transfer, weighed }
 
 // Returns the papers of one cargo, whose weight is different on the new note alone.
 fn reweighed(was: Int, now: Int) -> Papers { weighed([was, was, was, was, now]) }

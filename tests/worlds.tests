@@ -5,6 +5,7 @@ import random { Rng }
 import /src/papers { Field, Invoice, ItemLine, NoteLine, PackingList, Papers, Tally, TallyLine }
 import /src/papers { TallySeal, WagonNote }
 import /src/tolerance { Tolerance }
+import ./mending { reenter }
 import ./samples { no_papers }
 import ./typing { Value, entries, retype }
 
@@ -99,7 +100,7 @@ fn any_value(field: Field, edit rng: Rng, scale: Scale) -> Value {
   }
 }
 
-// Returns papers with up to five typos, and at times a missing note.
+// Returns papers with up to five typos and two other slips, and at times a missing note.
 pub fn spoiled_papers(edit rng: Rng, scale: Scale) -> Papers {
   var papers = honest_papers(edit rng, scale)
   all = entries(papers)
@@ -113,6 +114,7 @@ pub fn spoiled_papers(edit rng: Rng, scale: Scale) -> Papers {
     _ = retype(edit papers, at, any_value(at.field, edit rng, scale))
   }
 
+  for _ in 0..rng.below(3) { slip(edit papers, edit rng) }
   if rng.below(10) == 0 { _ = papers.new_notes.pop() }
   papers
 }
@@ -121,4 +123,10 @@ pub fn spoiled_papers(edit rng: Rng, scale: Scale) -> Papers {
 pub fn with_any_share(grams: Int, edit rng: Rng) -> Tolerance {
   shares = [0, 1000, rng.below(1001)]
   Tolerance { grams, share: shares[rng.below(3)] }
+}
+
+// Enters a line, a seal or a document twice.
+fn slip(edit papers: Papers, edit rng: Rng) {
+  all = entries(papers)
+  reenter(edit papers, all[rng.below(all.size)].place, :twice)
 }

@@ -50,10 +50,18 @@ static const char *const comparison_names[] = {
   [rail_check_Comparison_new_whole_load] = "tally against new note",
 };
 
-static void print_entry(rail_check_Entry entry) {
-  rail_check_Place place = entry.place;
-  printf("%s %" PRId64 ", %s", kind_names[place.kind], place.document + 1, part_names[place.part]);
+static void print_document(rail_check_Place place) {
+  printf("%s %" PRId64, kind_names[place.kind], place.document + 1);
+}
+
+static void print_place(rail_check_Place place) {
+  print_document(place);
+  printf(", %s", part_names[place.part]);
   if (place.part != rail_check_Part_heading) printf(" %" PRId64, place.index + 1);
+}
+
+static void print_entry(rail_check_Entry entry) {
+  print_place(entry.place);
   printf(", %s", field_names[entry.field]);
 }
 
@@ -87,10 +95,18 @@ static void print_retype(const rail_check_Retype *retype) {
   }
 }
 
+static void print_strike(const rail_check_Strike *strike) {
+  void (*print)(rail_check_Place) = strike->place.part == rail_check_Part_heading ? print_document : print_place;
+  print(strike->place);
+  printf(": strike it out as a copy of ");
+  print(strike->original);
+}
+
 static void print_correction(const rail_check_Correction *correction) {
   const rail_check_Action *action = &correction->action;
   switch (action->kind) {
   case rail_check_Action_retype: print_retype(&action->retype); break;
+  case rail_check_Action_strike: print_strike(&action->strike); break;
   }
 
   printf(", which explains");

@@ -1,0 +1,52 @@
+import /src/actions { Action, Strike }
+import /src/papers { WagonNote }
+import ./samples { checked, load, outcome, place, tea_and_rice }
+
+expect outcome(tea_and_rice()) == (0, [])
+
+test "a note that's passed twice is struck whole" {
+  var papers = tea_and_rice()
+  papers.new_notes.push(papers.new_notes[1])
+  expect outcome(papers) == (19, ["strike new_note 2 heading 0 (19)"])
+}
+
+test "a repeated line is struck, and its original is named" {
+  var papers = tea_and_rice()
+  papers.tallies[0].lines.push(papers.tallies[0].lines[1])
+  expect outcome(papers) == (10, ["strike tally 0 line 4 (10)"])
+  strike = Strike { place: place(:tally, 0, :line, 4), original: place(:tally, 0, :line, 1) }
+  expect checked(papers).corrections[0].action == Action.strike(strike)
+}
+
+test "a line that's one gram heavier isn't a copy" {
+  var papers = tea_and_rice()
+  papers.tallies[0].lines.push(papers.tallies[0].lines[1])
+  papers.tallies[0].lines[4].grams += 1
+  expect outcome(papers).1 == [
+    "tally 0 line 1 grams = 0 (8)",
+    "tally 0 line 4 grams = 0 (8)",
+    "tally 0 line 1 packages = 0 (2)",
+    "tally 0 line 4 packages = 0 (2)",
+  ]
+}
+
+test "a repeated seal is struck, even from another note of its wagon" {
+  var papers = tea_and_rice()
+  papers.old_notes.push(WagonNote { wagon: "O1", lines: [], seals: ["S2"] })
+  expect outcome(papers) == (1, ["strike old_note 2 old_seal 0 (1)"])
+}
+
+test "a repeated document of one line is named, and its line isn't" {
+  var papers = tea_and_rice()
+  note = WagonNote { wagon: "N1", lines: replace(edit papers.new_notes[0].lines, []), seals: [] }
+  papers.new_notes += [note, note]
+  expect outcome(papers) == (9, ["strike new_note 3 heading 0 (9)"])
+}
+
+test "a copy isn't a discrepancy, and only the last of several is struck" {
+  var papers = tea_and_rice()
+  papers.new_notes[0].lines = List.filled(2, load("tea", 300, 7_500_000))
+  expect outcome(papers) == (0, [])
+  papers.new_notes[0].lines.push(load("tea", 300, 7_500_000))
+  expect outcome(papers) == (9, ["strike new_note 0 line 2 (9)"])
+}
