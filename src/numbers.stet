@@ -14,6 +14,7 @@ import ./reading { is_well_formed }
 import ./rows { Row }
 import ./rules { gap_in, grams_on, is_on, max_total, opposite, packages_on, rows_on }
 import ./rules { totals_of_side, weights_agree }
+import ./spans { Span }
 import ./tolerance { Tolerance }
 
 pub fn propose_numbers(
@@ -91,15 +92,6 @@ fn proposal_of(at: Size, measure: Measure, change: NumberChange) -> Proposal {
 // What one comparison asks of a line's count or weight: the value that would make it exact, and the
 // span of all those that would agree.
 type Target { comparison: Comparison, exact: Int, span: Span }
-
-// The numbers from low to high, including both. It's empty if low is the greater.
-type Span { low: Int, high: Int }
-
-fn Span.has(self, value: Int) -> Bool { @low <= value <= @high }
-
-fn Span.overlap(self, other: Span) -> Span {
-  Span { low: max(@low, other.low), high: min(@high, other.high) }
-}
 
 // Returns a target for each comparison of the row's count or weight.
 fn targets_of(row: Row, measure: Measure, ledger: Ledger, tolerance: Tolerance) -> List<Target> {

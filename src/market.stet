@@ -1,0 +1,82 @@
+// Finds the offers that have the count and weight that you want, and want those that you have,
+// without looking at them all.
+
+import ./spans { Area }
+
+pub data Terms { has: Area, wants: Area }
+
+fn Terms.suit(self, other: Terms) -> Bool { @has.meets(other.wants) and @wants.meets(other.has) }
+
+pub data Offer<Owner: Copy> { owner: Owner, terms: Terms }
+
+// A k-d tree in a flat list. Each node is followed by the rest of its branch.
+pub type Market<Owner: Copy> { nodes: List<Node<Owner>> }
+
+// `below` counts the rest of the branch, and `bounds` covers the terms of all of it.
+type Node<Owner: Copy> { offer: Offer<Owner>, below: Size, bounds: Terms }
+
+type Branch { end: Size, axis: Axis }
+
+type Axis = Int where 0 <= it < 4
+
+pub fn Market.of(take offers: List<Offer<Owner>>) -> Market<Owner> {
+  count = offers.size
+  var nodes = List<Node<Owner>>(), branches = List.filled(count, Branch { end: count, axis: 0 })
+  for at in 0..count {
+    invariant offers.size == count and branches.size == count
+    invariant every start, branch in branches { start < branch.end <= count }
+
+    Branch { end, axis } = branches[at]
+    offers[at..end].sort_by_int(offer => offer.terms.middle(axis))
+    nodes.push(Node { offer: offers[at], below: end - at - 1, bounds: bounds_of(offers[at..end]) })
+
+    half = at + 1 + (end - at) / 2
+    if at + 1 < half {
+      branches[at + 1] = Branch { end: half, axis: (axis + 1) % 4 }
+    }
+
+    if half < end { branches[half] = Branch { end, axis: (axis + 1) % 4 } }
+  }
+
+  Market { nodes }
+}
+
+fn Terms.middle(self, axis: Axis) -> Int {
+  span = [@has.packages, @wants.packages, @has.grams, @wants.grams][axis]
+  span.low / 2 + span.high / 2
+}
+
+fn bounds_of<Owner: Copy>(offers: [Offer<Owner>]) -> Terms {
+  proved require not offers.is_empty()
+
+  var bounds = offers[0].terms
+  for offer in offers {
+    bounds = Terms {
+      has: bounds.has.hull(offer.terms.has),
+      wants: bounds.wants.hull(offer.terms.wants),
+    }
+  }
+
+  bounds
+}
+
+pub fn Market.size(self) -> Size { @nodes.size }
+
+pub fn Market.owners(self) -> List<Owner> { @nodes.map(node => node.offer.owner) }
+
+// Returns the owners of the offers that suit these terms. It stops once it has `enough`.
+pub fn Market.partners(self, terms: Terms, enough: Int = Int.max_value()) -> List<Owner> {
+  var found = List<Owner>(), at = 0
+  while at < @nodes.size and found.size < enough {
+    node = @nodes[at]
+    if not node.bounds.suit(terms) {
+      at += node.below
+    } else if node.offer.terms.suit(terms) {
+      found.push(node.offer.owner)
+    }
+
+    at += 1
+  }
+
+  found
+}
