@@ -56,8 +56,12 @@ pub data Balance { earlier: Totals = Totals {}, later: Totals = Totals {} }
 // Returns the side that a row counts toward, if it takes part in the comparison.
 pub fn side_of(row: Row, comparison: Comparison) -> Side? {
   if row.place.part != comparison.part { return none }
-  if row.place.kind == comparison.earlier { return :earlier }
-  if row.place.kind == comparison.later { :later } else { none }
+  comparison.side_for(row.place.kind)
+}
+
+pub fn Comparison.side_for(self, kind: Kind) -> Side? {
+  if kind == @earlier { return :earlier }
+  if kind == @later { :later } else { none }
 }
 
 pub fn subject_of(row: Row, comparison: Comparison) -> Subject {
@@ -93,6 +97,26 @@ pub fn Balance.gap(self, comparison: Comparison, problem: Problem, tolerance: To
     :seal if not is_cargo => rows
     else => 0
   }
+}
+
+pub fn Balance.agrees(self, comparison: Comparison, tolerance: Tolerance) -> Bool {
+  proved require has_no_negative(self)
+
+  Problem.all.all(problem => @gap(comparison, problem, tolerance) == 0)
+}
+
+// Returns what one row adds to a subject.
+pub fn Balance.of(row: Row, side: Side) -> Balance {
+  totals = Totals { rows: 1, packages: row.packages, grams: row.grams }
+  if side == :earlier { Balance { earlier: totals } } else { Balance { later: totals } }
+}
+
+pub fn Balance.on(self, side: Side) -> Totals {
+  if side == :earlier { @earlier } else { @later }
+}
+
+pub fn Balance.facing(self, side: Side) -> Totals {
+  if side == :earlier { @later } else { @earlier }
 }
 
 pub fn Totals.plus(self, other: Totals) -> Totals {

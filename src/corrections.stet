@@ -3,6 +3,7 @@
 part proofs/corrections
 
 import ./actions { Correction, Retype }
+import ./additions { find_additions }
 import ./entries { Value }
 import ./fixes { Fix, best_explains, clears, clears_the_same, explained_by, fixed, holds }
 import ./fixes { is_contender, is_safe_fix, outdoes, score_of }
@@ -40,7 +41,7 @@ pub fn suggest(
   corrections = try_all(proposals, inquiry)
   best = best_of(corrections)
   proof best_found_are_best(best, corrections, ledger.rows, mismatches, tolerance)
-  best_of(best + find_strikes(inquiry))
+  best_of(best + find_strikes(inquiry) + find_additions(inquiry))
 }
 
 // Whether, of all the values that could be typed in any entry, the corrections offer just those

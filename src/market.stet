@@ -60,9 +60,13 @@ fn bounds_of<Owner: Copy>(offers: [Offer<Owner>]) -> Terms {
   bounds
 }
 
-pub fn Market.size(self) -> Size { @nodes.size }
-
-pub fn Market.owners(self) -> List<Owner> { @nodes.map(node => node.offer.owner) }
+pub fn markets_of<Name: Key + Copy, Owner: Copy>(
+  offers: Map<Name, List<Offer<Owner>>>,
+) -> Map<Name, Market<Owner>> {
+  var markets = Map<Name, Market<Owner>>()
+  for name, group in offers { markets[name] = Market.of(group) }
+  markets
+}
 
 // Returns the owners of the offers that suit these terms. It stops once it has `enough`.
 pub fn Market.partners(self, terms: Terms, enough: Int = Int.max_value()) -> List<Owner> {

@@ -51,6 +51,19 @@ pub fn propose_numbers(
   proposals
 }
 
+// Returns the ranges of weights to try for a line that isn't in the ledger yet. Adding it is like
+// retyping a weight of 0, except that it's worth doing even if it mends no weight.
+pub fn weights_for_new(line: Row, ledger: Ledger, tolerance: Tolerance) -> List<NumberChange> {
+  targets = targets_of(Row { ..line, grams: 0 }, :grams, ledger, tolerance)
+  if targets.is_empty() { return [] }
+  safe = safe_span(targets, 0)
+  if targets.any(target => not target.span.has(0) and not safe.overlap(target.span).is_empty()) {
+    return changes_toward(targets, 0)
+  }
+
+  [NumberChange { from: 0, to: closest_fit(safe, targets), lowest: safe.low, highest: safe.high }]
+}
+
 table Measure | field: Field | problem: Problem {
   packages    | :packages    | :packages
   grams       | :grams       | :weight

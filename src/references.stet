@@ -193,11 +193,11 @@ fn depends_on(comparison: Comparison, reference: Reference) -> Bool {
   }
 }
 
-fn is_searched(subject: Subject, reference: Reference) -> Bool {
+pub fn is_searched(subject: Subject, reference: Reference) -> Bool {
   subject.comparison.is_full and depends_on(subject.comparison, reference)
 }
 
-fn text_in(subject: Subject, reference: Reference) -> Str {
+pub fn text_in(subject: Subject, reference: Reference) -> Str {
   match reference {
     :invoice => subject.invoice
     :item => subject.item
@@ -206,7 +206,7 @@ fn text_in(subject: Subject, reference: Reference) -> Str {
   }
 }
 
-fn blanked(subject: Subject, reference: Reference) -> Subject {
+pub fn blanked(subject: Subject, reference: Reference) -> Subject {
   claim result == with_text(subject, reference, "")
 
   match reference {
@@ -344,12 +344,11 @@ fn must_stay(run: Run, ledger: Ledger, tolerance: Tolerance) -> Bool {
 
   row = ledger.rows[run.start]
   prove ledger.rows[run.start..run.end] == [row]
-  totals = Totals { rows: 1, packages: row.packages, grams: row.grams }
   for comparison in Comparison.all {
     side = side_of(row, comparison) else continue
     if not depends_on(comparison, run.reference) { continue }
     subject = subject_of(row, comparison)
-    moved = if side == :earlier { Balance { earlier: totals } } else { Balance { later: totals } }
+    moved = Balance.of(row, side)
     if is_worse_without(subject, moved, proof_only(run), ledger, tolerance) { return true }
   }
 

@@ -2,11 +2,11 @@ import random
 import /rail_check { Report, reconcile }
 import /src/actions { Correction, Retype }
 import /src/discrepancies { Discrepancy }
-import /src/papers { Entry, Papers, max_amount }
+import /src/papers { Entry, Papers, TallyLine, max_amount }
 import /src/proposals { Change }
 import /src/tolerance { Tolerance }
 import ./choices { Fix, best_fixes }
-import ./mending { Mend, as_mend }
+import ./mending { Mend, as_mend, ends_of }
 import ./model { Finding, findings, is_tolerated }
 import ./samples { transfer }
 import ./typing { Value, entries, retype }
@@ -56,38 +56,64 @@ fn retypings_in(report: Report) -> List<Retyping> {
   })
 }
 
-// Returns a fix for each value that the correction allows, of those that `values_in` gives for its
-// range.
-fn as_fixes(correction: Correction, values_in: fn(Entry, Int, Int) -> List<Value>) -> List<Fix> {
-  mends: List<Mend> = match correction.action {
-    :retype(Retype { entry, change: :number(range) }) => {
-      values_in(entry, range.lowest, range.highest).map(value => Mend.retype(entry, value))
-    }
-    else => [as_mend(correction.action)]
+// Returns a fix for each of these values and weights that the correction allows.
+fn as_fixes(
+  correction: Correction,
+  values_for: fn(Entry) -> List<Value>,
+  weights_for: fn(TallyLine) -> List<Int>,
+) -> List<Fix> {
+  mends: List<Mend> = match (correction.action, as_mend(correction.action)) {
+    (:retype(Retype { entry, change: :number(range) }), _) => values_for(entry)
+      .filter(value => value is :number(number) and range.lowest <= number <= range.highest)
+      .map(value => Mend.retype(entry, value))
+    (:add(range), :add(place, line)) => weights_for(line)
+      .filter(grams => range.lowest <= grams <= range.highest)
+      .map(grams => Mend.add(place, TallyLine { ..line, grams }))
+    (_, mend) => [mend]
   }
 
+  // No range reaches beyond what the model tries.
+  expect ends_of(correction.action).all(end => mends.has(end))
   mends.map(mend => Fix { mend, clears: correction.explains })
 }
 
-fn every_fix(report: Report) -> List<Fix> {
-  report.corrections.flat_map(each => as_fixes(each, (_, low, high) => numbers(low, high)))
+fn expect_the_models_fixes(
+  papers: Papers,
+  tolerance: Tolerance,
+  values_for: fn(Entry) -> List<Value>,
+  weights_for: fn(TallyLine) -> List<Int>,
+) {
+  shown = reconcile(papers, tolerance.grams, tolerance.share).corrections
+  found = shown.flat_map(each => as_fixes(each, values_for, weights_for))
+  expected = best_fixes(papers, tolerance, values_for, weights_for)
+  expect found.filter(fix => not expected.has(fix)) == []
+  expect expected.filter(fix => not found.has(fix)) == []
+  expect found.size == expected.size
+}
+
+// To clear a discrepancy, no number can be more than its greater side and the allowance.
+fn expect_what_every_value_finds(papers: Papers, tolerance: Tolerance) {
+  found = reconcile(papers, tolerance.grams, tolerance.share).discrepancies
+  most = found.map(each => max(each.earlier.packages, each.later.packages)).max() else 0
+  heaviest = found.map(each => max(each.earlier.grams, each.later.grams)).max() else 0
+  limit = heaviest + max(heaviest / 9, tolerance.grams)
+  expect_the_models_fixes(
+    papers,
+    tolerance,
+    entry => match entry.field {
+      :grams => numbers(0, limit)
+      :packages => numbers(0, most)
+      else => texts()
+    },
+    _ => List.filled_by(limit + 1, grams => Int(grams)),
+  )
 }
 
 test "the corrections are those that trying every value finds" (seed: u32, grams: FewGrams) {
   set_time_limit(120s)
   var rng = random.new(seed)
   papers = spoiled_papers(edit rng, :small)
-  tolerance = with_any_share(grams, edit rng)
-  found = every_fix(reconcile(papers, tolerance.grams, tolerance.share))
-
-  // No side has more than four lines of 9, so no number over 40 is within the tolerance of one.
-  expected = best_fixes(papers, tolerance, entry => {
-    if entry.field is :packages | :grams { numbers(0, 40) } else { texts() }
-  })
-
-  expect found.filter(fix => not expected.has(fix)) == []
-  expect expected.filter(fix => not found.has(fix)) == []
-  expect found.size == expected.size
+  expect_what_every_value_finds(papers, with_any_share(grams, edit rng))
 }
 
 test "the ranges are those that trying every weight finds, where weights drift" (
@@ -97,29 +123,23 @@ test "the ranges are those that trying every weight finds, where weights drift" 
   set_time_limit(120s)
   var rng = random.new(seed)
   papers = spoiled_papers(edit rng, :drifting)
-  tolerance = with_any_share(grams, edit rng)
-  found = every_fix(reconcile(papers, tolerance.grams, tolerance.share))
-
-  // To clear a discrepancy, no line can weigh more than its heavier side and the allowance.
-  heaviest = findings(papers, tolerance).map(each => max(each.earlier, each.later)).max() else 0
-  expected = best_fixes(papers, tolerance, entry => match entry.field {
-    :grams => numbers(0, heaviest + max(heaviest / 9, grams))
-    :packages => numbers(0, 16)
-    else => texts()
-  })
-
-  expect found.filter(fix => not expected.has(fix)) == []
-  expect expected.filter(fix => not found.has(fix)) == []
-  expect found.size == expected.size
+  expect_what_every_value_finds(papers, with_any_share(grams, edit rng))
 }
 
 test "a range isn't split between two corrections" (seed: u32, scale: Scale, grams: FewGrams) {
   var rng = random.new(seed)
   papers = spoiled_papers(edit rng, scale)
   tolerance = with_any_share(grams, edit rng)
-  corrections = retypings_in(reconcile(papers, tolerance.grams, tolerance.share))
-  ranges = corrections.filter(each => each.change is :number(_))
+  report = reconcile(papers, tolerance.grams, tolerance.share)
+  ranges = retypings_in(report).filter(each => each.change is :number(_))
   expect Set.of(ranges.map(each => (each.entry, each.explains))).size == ranges.size
+
+  lines = report.corrections.filter_map(each => {
+    :add(place, line) = as_mend(each.action) else return none
+    some((place, TallyLine { ..line, grams: 0 }, copy each.explains))
+  })
+
+  expect Set.of(lines).size == lines.size
 }
 
 // Returns the values at which something could change: those that just close a gap, and those at
@@ -154,6 +174,28 @@ fn edge_values(
   edges.keys().filter(edge => 0 <= edge <= max_amount).map(edge => Value.number(edge))
 }
 
+// The same for the weight of a new line.
+fn edge_weights(line: TallyLine, report: Report, tolerance: Tolerance) -> List<Int> {
+  var edges = Set.of([0])
+  for found in report.discrepancies {
+    (earlier, later) = (found.earlier.grams, found.later.grams)
+    if found.subject.item != "" and found.subject.item != line.item { continue }
+    if earlier < later {
+      edges.add(least(later - earlier, step => is_tolerated(earlier + step, later, tolerance)))
+    } else {
+      edges.add(least(earlier - later, step => is_tolerated(earlier, later + step, tolerance)))
+    }
+  }
+
+  for each in report.corrections {
+    if each.action is :add(added) and (added.invoice, added.item) == (line.invoice, line.item) {
+      edges.extend([added.lowest - 1, added.lowest, added.highest, added.highest + 1])
+    }
+  }
+
+  edges.keys()
+}
+
 // Returns the least step that's enough, given that 0 isn't and `most` is.
 fn least(most: Int, is_enough: fn(Int) -> Bool) -> Int {
   var low = 0, high = most
@@ -172,15 +214,12 @@ test "the corrections are the model's on larger transfers, weights and tolerance
   tolerance = with_any_share(rng.below(Scale.large.grams) >> rng.below(8), edit rng)
   report = reconcile(papers, tolerance.grams, tolerance.share)
   shown = retypings_in(report)
-  found = report.corrections.flat_map(each => as_fixes(each, (entry, low, high) => {
-    edges = edge_values(entry, papers, tolerance, shown)
-    edges.filter(value => value is :number(number) and low <= number <= high)
-  }))
-
-  expected = best_fixes(papers, tolerance, entry => edge_values(entry, papers, tolerance, shown))
-  expect found.filter(fix => not expected.has(fix)) == []
-  expect expected.filter(fix => not found.has(fix)) == []
-  expect found.size == expected.size
+  expect_the_models_fixes(
+    papers,
+    tolerance,
+    entry => edge_values(entry, papers, tolerance, shown),
+    line => edge_weights(line, report, tolerance),
+  )
 }
 
 test "corrections are in order, and quote their entries" (

@@ -1,26 +1,32 @@
 // The plain model of the corrections. It lists all that the rules allow, makes each on the papers,
-// and keeps the best.
+// and keeps the best. It takes only the discrepancies' evidence from the library.
 
+import /rail_check { reconcile }
 import /src/actions { Strike }
-import /src/papers {
-  Entry, ItemLine, Kind, NoteLine, Papers, Part, Place, TallyLine, TallySeal, WagonNote,
-}
+import /src/comparisons { Subject }
+import /src/discrepancies { Discrepancy }
+import /src/papers { Entry, ItemLine, Kind, NoteLine, Papers, Part, Place, TallyLine, TallySeal }
+import /src/papers { WagonNote, max_amount }
 import /src/tolerance { Tolerance }
 import ./mending { Mend, mended }
-import ./model { findings, is_same_finding }
+import ./model { findings, is_same_finding, is_tolerated }
 import ./typing { Value, entries }
+import ./worlds { names }
 
 // A mend, and the positions of the findings that it clears.
 pub data Fix { mend: Mend, clears: List<Size> }
 
-// Returns the fixes that best explain some finding. It tries these values in every entry.
+// Returns the fixes that best explain some finding. It tries these values in every entry, and
+// these weights for each line that could be added.
 pub fn best_fixes(
   papers: Papers,
   tolerance: Tolerance,
   values_for: fn(Entry) -> List<Value>,
+  weights_for: fn(TallyLine) -> List<Int>,
 ) -> List<Fix> {
   retypings = entries(papers).flat_map(at => values_for(at).map(value => Mend.retype(at, value)))
-  fixes = safe_fixes(retypings + strikes_in(papers), papers, tolerance)
+  additions = additions_to(papers, tolerance, weights_for)
+  fixes = safe_fixes(retypings + strikes_in(papers) + additions, papers, tolerance)
   fixes.filter(fix => fix.clears.any(at => {
     not fixes.any(rival => rival.clears.has(at) and rival.clears.size > fix.clears.size)
   }))
@@ -142,4 +148,71 @@ fn strikes_in(papers: Papers) -> List<Mend> {
   })
 
   named.map(strike => Mend.strike(strike))
+}
+
+// Returns each new line that makes a cargo agree, in a comparison that checks counts.
+fn additions_to(
+  papers: Papers,
+  tolerance: Tolerance,
+  weights_for: fn(TallyLine) -> List<Int>,
+) -> List<Mend> {
+  var mends = Set<Mend>()
+  for found in reconcile(papers, tolerance.grams, tolerance.share).discrepancies {
+    Discrepancy { subject, earlier, later, .. } = found
+    if not subject.comparison.is_full or found.problem == :seal { continue }
+    for is_earlier in [true, false] {
+      kind = if is_earlier { subject.comparison.earlier } else { subject.comparison.later }
+      packages = (later.packages - earlier.packages) * (if is_earlier { 1 } else { -1 })
+      for line in lines_about(subject, kind, packages) {
+        place = place_for(line, kind, papers) else continue
+        for grams in weights_for(line) {
+          agrees = if is_earlier {
+            is_tolerated(earlier.grams + grams, later.grams, tolerance)
+          } else {
+            is_tolerated(earlier.grams, later.grams + grams, tolerance)
+          }
+
+          if agrees and 0 <= packages <= max_amount and 0 <= grams <= max_amount {
+            mends.add(:add(place, TallyLine { ..line, grams }))
+          }
+        }
+      }
+    }
+  }
+
+  mends.into_list()
+}
+
+fn lines_about(subject: Subject, kind: Kind, packages: Int) -> List<TallyLine> {
+  Subject { comparison, invoice, item, wagon, .. } = subject
+  var old_wagons: List<Text> = [""], new_wagons: List<Text> = [""]
+  if kind is :old_note | :tally {
+    old_wagons = if comparison == :old_to_tally { [wagon] } else { names }
+  }
+
+  if kind is :new_note | :tally {
+    new_wagons = if comparison == :tally_to_new { [wagon] } else { names }
+  }
+
+  old_wagons.flat_map(old_wagon => new_wagons.map(new_wagon => {
+    TallyLine { invoice, item, old_wagon, new_wagon, packages, grams: 0 }
+  }))
+}
+
+// Returns none if no document has the line's heading, or some line already has its texts.
+fn place_for(line: TallyLine, kind: Kind, papers: Papers) -> Place? {
+  all = sheets(papers, kind)
+  for other in all.flat_map(sheet => copy sheet.lines) {
+    if line == TallyLine { ..other, packages: line.packages, grams: line.grams } { return none }
+  }
+
+  heading: Str = match kind {
+    :invoice | :packing_list => line.invoice
+    :old_note => line.old_wagon
+    :tally => ""
+    :new_note => line.new_wagon
+  }
+
+  document = try all.find_last_where(sheet => sheet.heading == heading and sheet.size() > 0)
+  Place { kind, document, part: :line, index: all[document].lines.size }
 }

@@ -179,7 +179,10 @@ test "a light line is found under another item, though that item still agrees" {
   papers.old_notes[1].lines.push(load("labels", 0, 10))
   papers.tallies[0].lines.push(moved("labels", "O2", "N2", 0, 10))
   papers.new_notes[1].lines.push(load("silk", 0, 10))
-  expect suggested(papers) == ["new_note 1 line 2 item = labels (3)"]
+  expect suggested(papers) == [
+    "new_note 1 line 2 item = labels (3)",
+    "add new_note 1 line 3: A labels >N2, 0 and 10 g (3)",
+  ]
 }
 
 // Making a mismatch bigger counts as creating one, as NOTES.md says.

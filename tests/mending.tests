@@ -1,11 +1,11 @@
 // Makes a correction of any kind on the papers themselves, as a declarant would.
 
-import /src/actions { Action, Strike }
-import /src/papers { Entry, Papers, Place, WagonNote }
+import /src/actions { Action, NewLine, Retype, Strike }
+import /src/papers { Entry, ItemLine, NoteLine, Papers, Place, TallyLine, WagonNote }
 import ./typing { Value, retype }
 
 // A correction, with one value chosen from its range.
-pub type Mend = retype(Entry, Value) | strike(Strike)
+pub type Mend = retype(Entry, Value) | strike(Strike) | add(Place, TallyLine)
 
 // Returns the mend that takes the action's own suggestion.
 pub fn as_mend(action: Action) -> Mend {
@@ -15,6 +15,22 @@ pub fn as_mend(action: Action) -> Mend {
       :text(change) => :retype(typed.entry, :text(change.to))
     }
     :strike(strike) => :strike(strike)
+    :add(NewLine { place, invoice, item, old_wagon, new_wagon, packages, grams, .. }) => {
+      :add(place, TallyLine { invoice, item, old_wagon, new_wagon, packages, grams })
+    }
+  }
+}
+
+// Returns the mends at both ends of the action's range, if it has one.
+pub fn ends_of(action: Action) -> List<Mend> {
+  match (action, as_mend(action)) {
+    (:retype(Retype { entry, change: :number(range) }), _) => {
+      [range.lowest, range.highest].map(end => Mend.retype(entry, :number(end)))
+    }
+    (:add(range), :add(place, line)) => {
+      [range.lowest, range.highest].map(grams => Mend.add(place, TallyLine { ..line, grams }))
+    }
+    (_, mend) => [mend]
   }
 }
 
@@ -23,9 +39,23 @@ pub fn mended(papers: Papers, mend: Mend) -> Papers {
   match mend {
     :retype(entry, value) => _ = retype(edit changed, entry, value)
     :strike(strike) => reenter(edit changed, strike.place, :not_at_all)
+    :add(place, line) => add_line(edit changed, place, line)
   }
 
   changed
+}
+
+fn add_line(edit papers: Papers, place: Place, line: TallyLine) {
+  TallyLine { invoice, item, packages, grams, .. } = line
+  listed = ItemLine { item, packages, grams }
+  noted = NoteLine { invoice, item, packages, grams }
+  match place.kind {
+    :invoice => papers.invoices[place.document].lines.push(listed)
+    :packing_list => papers.packing_lists[place.document].lines.push(listed)
+    :old_note => papers.old_notes[place.document].lines.push(noted)
+    :tally => papers.tallies[place.document].lines.push(line)
+    :new_note => papers.new_notes[place.document].lines.push(noted)
+  }
 }
 
 pub type Entered = not_at_all | twice

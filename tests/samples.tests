@@ -164,6 +164,10 @@ pub fn in_words(correction: Correction) -> Text {
       "{place_name(typed.entry.place)} {typed.entry.field.name} = {value}"
     }
     :strike(strike) => "strike {place_name(strike.place)}"
+    :add(line) => {
+      texts = "{line.invoice} {line.item} {line.old_wagon}>{line.new_wagon}"
+      "add {place_name(line.place)}: {texts}, {line.packages} and {line.grams} g"
+    }
   }
 
   "{words} ({correction.explains.size})"

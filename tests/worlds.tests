@@ -125,8 +125,12 @@ pub fn with_any_share(grams: Int, edit rng: Rng) -> Tolerance {
   Tolerance { grams, share: shares[rng.below(3)] }
 }
 
-// Enters a line, a seal or a document twice.
+// Enters a line, a seal or a document twice, or leaves a line out.
 fn slip(edit papers: Papers, edit rng: Rng) {
   all = entries(papers)
-  reenter(edit papers, all[rng.below(all.size)].place, :twice)
+  lines = all.filter(each => each.field == :grams)
+  match rng.below(2) {
+    0 => reenter(edit papers, all[rng.below(all.size)].place, :twice)
+    else => reenter(edit papers, lines[rng.below(lines.size)].place, :not_at_all)
+  }
 }

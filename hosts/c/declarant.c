@@ -83,6 +83,10 @@ static void print_discrepancy(const rail_check_Discrepancy *found) {
   }
 }
 
+static void print_range(int64_t lowest, int64_t highest) {
+  if (lowest < highest) printf(" (%" PRId64 " to %" PRId64 ")", lowest, highest);
+}
+
 static void print_retype(const rail_check_Retype *retype) {
   print_entry(retype->entry);
   if (retype->change.kind == rail_check_Change_text) {
@@ -91,7 +95,7 @@ static void print_retype(const rail_check_Retype *retype) {
   } else {
     const rail_check_NumberChange *number = &retype->change.number;
     printf(": %" PRId64 " may be %" PRId64, number->from, number->to);
-    if (number->lowest < number->highest) printf(" (%" PRId64 " to %" PRId64 ")", number->lowest, number->highest);
+    print_range(number->lowest, number->highest);
   }
 }
 
@@ -102,11 +106,20 @@ static void print_strike(const rail_check_Strike *strike) {
   print(strike->original);
 }
 
+static void print_new_line(const rail_check_NewLine *line) {
+  print_place(line->place);
+  printf(": add %.*s of %.*s", SIZED(line->item), SIZED(line->invoice));
+  if (line->place.kind == rail_check_Kind_tally) printf(" from %.*s to %.*s", SIZED(line->old_wagon), SIZED(line->new_wagon));
+  printf(", %" PRId64 " packages and %" PRId64 " grams", line->packages, line->grams);
+  print_range(line->lowest, line->highest);
+}
+
 static void print_correction(const rail_check_Correction *correction) {
   const rail_check_Action *action = &correction->action;
   switch (action->kind) {
   case rail_check_Action_retype: print_retype(&action->retype); break;
   case rail_check_Action_strike: print_strike(&action->strike); break;
+  case rail_check_Action_add: print_new_line(&action->add); break;
   }
 
   printf(", which explains");

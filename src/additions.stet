@@ -1,0 +1,191 @@
+// Searches for cargo lines that were left out.
+
+import ./actions { Correction, NewLine }
+import ./comparisons { Balance, Comparison, Side, Subject, side_of, subject_of }
+import ./inquiry { Inquiry }
+import ./margins { margin_of }
+import ./numbers { weights_for_new }
+import ./papers { Amount, Kind, Place, max_amount, max_rows }
+import ./proposals { NumberChange }
+import ./rows { Reference, Row }
+import ./rules { fits }
+import ./spans { Area, Span }
+import ./vacancies { Vacancies }
+
+// The texts of a line. The wagons that its kind of document doesn't name are empty.
+type Route { kind: Kind, invoice: Text, item: Text, old_wagon: Text, new_wagon: Text }
+
+// A line that's still to be given a place and a weight.
+type Draft { route: Route, packages: Amount }
+
+pub fn find_additions(inquiry: Inquiry) -> List<Correction> {
+  rows = inquiry.ledger.rows
+  if rows.size == max_rows { return [] }
+  drafts = drafts_for(inquiry)
+  if drafts.is_empty() { return [] }
+
+  taken = routes_taken(Set.of(drafts.map(draft => draft.route)), rows)
+  next = next_places(rows)
+  drafts.filter(draft => not taken.has(draft.route)).flat_map(draft => {
+    Route { invoice, item, old_wagon, new_wagon, .. } = draft.route
+    place = next.get(draft.route.heading()) else return List<Correction>()
+    weigh(Row { place, invoice, item, old_wagon, new_wagon, packages: draft.packages }, inquiry)
+  })
+}
+
+// Returns a correction for each range of weights that the line could have.
+fn weigh(line: Row, inquiry: Inquiry) -> List<Correction> {
+  ranges = weights_for_new(line, inquiry.ledger, inquiry.tolerance)
+  ranges.filter_map(range => try_adding(Row { ..line, grams: range.to }, range, inquiry))
+}
+
+fn try_adding(line: Row, range: NumberChange, inquiry: Inquiry) -> Correction? {
+  if not Comparison.all.any(comparison => settles(line, comparison, inquiry)) { return none }
+  explains = try inquiry.explained([], [line], proof_only(inquiry.ledger.rows + [line]))
+  Row { place, invoice, item, old_wagon, new_wagon, packages, grams, .. } = line
+  NumberChange { lowest, highest, .. } = range
+  added = NewLine { place, invoice, item, old_wagon, new_wagon, packages, grams, lowest, highest }
+  Correction { action: :add(added), explains }
+}
+
+// Returns whether the line takes its cargo from disagreeing to agreeing in both count and weight.
+fn settles(line: Row, comparison: Comparison, inquiry: Inquiry) -> Bool {
+  if not comparison.is_full { return false }
+  side = side_of(line, comparison) else return false
+  before = inquiry.ledger.balance(subject_of(line, comparison))
+  after = before.plus(Balance.of(line, side))
+  not before.agrees(comparison, inquiry.tolerance) and after.agrees(comparison, inquiry.tolerance)
+}
+
+fn route_of(row: Row) -> Route {
+  Row { invoice, item, old_wagon, new_wagon, .. } = row
+  Route { kind: row.place.kind, invoice, item, old_wagon, new_wagon }
+}
+
+// Returns those of the routes that some line already has.
+fn routes_taken(routes: Set<Route>, rows: [Row]) -> Set<Route> {
+  Set.of(rows.filter(row => routes.has(route_of(row))).map(route_of))
+}
+
+type Heading { kind: Kind, text: Text }
+
+fn Route.heading(self) -> Heading {
+  text: Str = match @kind {
+    :invoice | :packing_list => @invoice
+    :old_note => @old_wagon
+    :tally => ""
+    :new_note => @new_wagon
+  }
+
+  Heading { kind: @kind, text }
+}
+
+// For each heading, returns the place after the lines of the last document that has it.
+fn next_places(rows: [Row]) -> Map<Heading, Place> {
+  var places = Map<Heading, Place>()
+  for document in rows.chunks_by(row => (row.place.kind, row.place.document)) {
+    index = document.count(row => row.place.part == :line)
+    places[route_of(document[0]).heading()] = Place { ..document[0].place, part: :line, index }
+  }
+
+  places
+}
+
+// Returns the lines that have just the count that some cargo lacks, where it disagrees.
+fn drafts_for(inquiry: Inquiry) -> List<Draft> {
+  subjects = Set.of(inquiry.mismatches.map(each => each.subject)).into_list()
+  var drafts = Set.of(subjects.flat_map(subject => {
+    Side.all.filter_map(side => first_line(side, subject, inquiry))
+  }))
+
+  drafts.extend(tally_lines(:old_to_tally, :tally_to_new, subjects, inquiry))
+  drafts.extend(tally_lines(:tally_to_new, :old_to_tally, subjects, inquiry))
+  drafts.into_list()
+}
+
+// Returns a line with the subject's texts, and the count that one side lacks.
+fn draft_on(side: Side, subject: Subject, balance: Balance) -> Draft? {
+  proved require fits(balance)
+
+  Subject { comparison, invoice, item, wagon, .. } = subject
+  if balance.facing(side).rows == 0 { return none }
+  route = Route {
+    kind: if side == :earlier { comparison.earlier } else { comparison.later },
+    invoice,
+    item,
+    old_wagon: if comparison == :old_to_tally { wagon } else { "" },
+    new_wagon: if comparison == :tally_to_new { wagon } else { "" },
+  }
+
+  Draft {
+    route,
+    packages: try Amount.of(balance.facing(side).packages - balance.on(side).packages),
+  }
+}
+
+// Anywhere but on a tally, a new line is the first of its cargo, or of its cargo in that wagon.
+fn first_line(side: Side, subject: Subject, inquiry: Inquiry) -> Draft? {
+  if not subject.comparison.is_full or subject.comparison.part != :line { return none }
+  balance = inquiry.ledger.balance(subject)
+  if balance.on(side).rows > 0 { return none }
+  draft = try draft_on(side, subject, balance)
+  match draft.route.kind {
+    :invoice | :packing_list => draft
+    :old_note | :new_note if subject.comparison.wagon is not none => draft
+    else => none
+  }
+}
+
+// A subject of one comparison gives a tally line one of its wagons. The other is any that could
+// take the line in the `other` comparison.
+fn tally_lines(
+  settled: Comparison,
+  other: Comparison,
+  subjects: [Subject],
+  inquiry: Inquiry,
+) -> List<Draft> {
+  disputed = subjects.filter(subject => subject.comparison == settled)
+  cargoes = Set.of(disputed.map(subject => cargo_in(other, subject)))
+  unknown: Reference = if other == :old_to_tally { :old_wagon } else { :new_wagon }
+  side: Side = if settled.earlier == :tally { :earlier } else { :later }
+  vacancies = Vacancies(:tally, unknown, cargoes, inquiry, _ => true)
+
+  var drafts = List<Draft>()
+  for subject in disputed {
+    var draft = draft_on(side, subject, inquiry.ledger.balance(subject)) else continue
+    for wagon in vacancies.texts(
+      cargo_in(other, subject),
+      amounts_to_tally(side, subject, inquiry),
+    ) {
+      if unknown == :old_wagon {
+        draft.route.old_wagon = wagon
+      } else {
+        draft.route.new_wagon = wagon
+      }
+
+      drafts.push(draft)
+    }
+  }
+
+  drafts
+}
+
+// Returns what a tally line could have, to make the subject agree without harming its cargo's
+// totals.
+fn amounts_to_tally(side: Side, subject: Subject, inquiry: Inquiry) -> Area {
+  ledger = inquiry.ledger
+  tolerance = inquiry.tolerance
+  var amounts = margin_of(side, ledger.balance(subject), subject.comparison, tolerance).agreeing
+  amounts.grams = amounts.grams.overlap(Span { low: 0, high: max_amount })
+  for total in Comparison.all.filter(comparison => comparison.wagon is none) {
+    tallies = total.side_for(:tally) else continue
+    balance = ledger.balance(cargo_in(total, subject))
+    amounts = amounts.overlap(margin_of(tallies, balance, total, tolerance).safe)
+  }
+
+  amounts
+}
+
+fn cargo_in(comparison: Comparison, subject: Subject) -> Subject {
+  Subject { ..subject, comparison, wagon: "" }
+}

@@ -1,0 +1,55 @@
+// Finds the subjects that could take more lines or seals from one kind of document without harm.
+
+import ./comparisons { Subject }
+import ./inquiry { Inquiry }
+import ./margins { any_rises, margin_of }
+import ./market { Market, Offer, Terms, markets_of }
+import ./papers { Kind }
+import ./references { blanked, is_searched, text_in }
+import ./rows { Reference }
+import ./spans { Area }
+
+// For a subject with a blank for one reference, the texts that could fill the blank.
+pub type Vacancies { markets: Map<Subject, Market<Text>> }
+
+// It looks only at these blanked subjects, and at the wanted texts.
+pub fn Vacancies.new(
+  kind: Kind,
+  reference: Reference,
+  rests: Set<Subject>,
+  inquiry: Inquiry,
+  is_wanted: pure fn(Str) -> Bool,
+) -> Vacancies {
+  if rests.is_empty() { return Vacancies { markets: Map() } }
+  var offers = Map<Subject, List<Offer<Text>>>()
+  for subject, balance in inquiry.ledger.balances {
+    if not is_searched(subject, reference) { continue }
+    side = subject.comparison.side_for(kind) else continue
+    text = text_in(subject, reference)
+    if balance.facing(side).rows == 0 or not is_wanted(text) { continue }
+    rest = blanked(subject, reference)
+    if not rests.has(rest) { continue }
+
+    has = margin_of(
+      side,
+      inquiry.ledger.balance(subject),
+      subject.comparison,
+      inquiry.tolerance,
+    ).safe
+    offers.get_or_insert(rest, [])
+      .push(Offer { owner: text, terms: Terms { has, wants: any_rises } })
+  }
+
+  Vacancies { markets: markets_of(offers) }
+}
+
+// Returns the texts whose subjects could take one of these rises. It stops once it has `enough`.
+pub fn Vacancies.texts(
+  self,
+  rest: Subject,
+  rises: Area,
+  enough: Int = Int.max_value(),
+) -> List<Text> {
+  market = @markets.get(rest) else return []
+  market.partners(Terms { has: any_rises, wants: rises }, enough)
+}
