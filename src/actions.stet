@@ -1,16 +1,39 @@
 // What a correction tells the declarant to do.
 
-import ./papers { Amount, Entry, Place }
+import ./papers { Amount, Entry, Field, Place }
 import ./proposals { Change }
 
 // Made by itself, the action clears the discrepancies at the positions in `explains`, which are in
 // rising order, and it creates and widens none.
 pub data Correction { action: Action, explains: List<Size> }
 
-pub type Action = retype(Retype) | strike(Strike) | add(NewLine)
+pub type Action = retype(Retype) | swap(Swap) | strike(Strike) | add(NewLine)
 
 // A new value for one entry.
 pub data Retype { entry: Entry, change: Change }
+
+// Two places on one kind of document exchange their values. `first` is the earlier place, and a
+// list of seals is named by its first seal.
+pub data Swap { first: Place, second: Place, values: Swapped }
+
+// In each of these, `first` is what the first place has now, and `second` what the second has.
+pub type Swapped =
+  // One text in two headings, lines or seals.
+  | texts(SwappedTexts)
+  // Either the counts or the weights of two lines.
+  | numbers(SwappedNumbers)
+  // Both the counts and the weights of two lines.
+  | amounts(SwappedAmounts)
+  // The whole lists of seals of two wagon notes. The wagon numbers stay where they are.
+  | seals(SwappedSeals)
+
+pub data SwappedTexts { field: Field, first: Text, second: Text }
+pub data SwappedNumbers { field: Field, first: Amount, second: Amount }
+pub data SwappedAmounts { first: Amounts, second: Amounts }
+pub data SwappedSeals { first: SealList, second: SealList }
+
+pub data Amounts { packages: Amount, grams: Amount }
+pub data SealList { wagon: Text, seals: List<Text> }
 
 // Strike out the line or seal at `place`, or the whole document if that's a heading. It's an exact
 // copy of the earlier one at `original`, which stays.

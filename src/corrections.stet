@@ -4,6 +4,7 @@ part proofs/corrections
 
 import ./actions { Correction, Retype }
 import ./additions { find_additions }
+import ./document_swaps { find_document_swaps }
 import ./entries { Value }
 import ./fixes { Fix, best_explains, clears, clears_the_same, explained_by, fixed, holds }
 import ./fixes { is_contender, is_safe_fix, outdoes, score_of }
@@ -41,7 +42,7 @@ pub fn suggest(
   corrections = try_all(proposals, inquiry)
   best = best_of(corrections)
   proof best_found_are_best(best, corrections, ledger.rows, mismatches, tolerance)
-  best_of(best + find_strikes(inquiry) + find_additions(inquiry))
+  best_of(best + find_strikes(inquiry) + find_additions(inquiry) + find_document_swaps(inquiry))
 }
 
 // Whether, of all the values that could be typed in any entry, the corrections offer just those

@@ -185,7 +185,7 @@ fn find_neighbors(
 }
 
 // Returns whether the comparison's subjects are told apart by this reference.
-fn depends_on(comparison: Comparison, reference: Reference) -> Bool {
+pub fn depends_on(comparison: Comparison, reference: Reference) -> Bool {
   match reference {
     :invoice | :item => comparison.part == :line and not comparison.is_whole_load
     :seal => comparison.part != :line

@@ -158,7 +158,7 @@ fn mends(source: Source, destination: Destination, tolerance: Tolerance) -> Bool
 }
 
 // Returns whether going from one balance to the other clears a mismatch, and makes none worse.
-fn is_better(
+pub fn is_better(
   comparison: Comparison,
   before: Balance,
   after: Balance,

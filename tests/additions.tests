@@ -1,4 +1,3 @@
-import /src/actions { Action, NewLine }
 import /src/papers { Invoice, Tally, WagonNote, max_amount }
 import ./samples { add_package, checked, item, kg, load, outcome, place, tea_and_rice, weighed }
 

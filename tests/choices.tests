@@ -2,7 +2,7 @@
 // and keeps the best. It takes only the discrepancies' evidence from the library.
 
 import /rail_check { reconcile }
-import /src/actions { Strike }
+import /src/actions { Strike, Swap }
 import /src/comparisons { Subject }
 import /src/discrepancies { Discrepancy }
 import /src/papers { Entry, ItemLine, Kind, NoteLine, Papers, Part, Place, TallyLine, TallySeal }
@@ -10,6 +10,7 @@ import /src/papers { WagonNote, max_amount }
 import /src/tolerance { Tolerance }
 import ./mending { Mend, mended }
 import ./model { findings, is_same_finding, is_tolerated }
+import ./swapping { swaps_in }
 import ./typing { Value, entries }
 import ./worlds { names }
 
@@ -27,6 +28,7 @@ pub fn best_fixes(
   retypings = entries(papers).flat_map(at => values_for(at).map(value => Mend.retype(at, value)))
   additions = additions_to(papers, tolerance, weights_for)
   fixes = safe_fixes(retypings + strikes_in(papers) + additions, papers, tolerance)
+    + allowed_swaps(papers, tolerance)
   fixes.filter(fix => fix.clears.any(at => {
     not fixes.any(rival => rival.clears.has(at) and rival.clears.size > fix.clears.size)
   }))
@@ -51,6 +53,33 @@ pub fn safe_fixes(mends: [Mend], papers: Papers, tolerance: Tolerance) -> List<F
   }
 
   fixes
+}
+
+fn allowed_swaps(papers: Papers, tolerance: Tolerance) -> List<Fix> {
+  found = reconcile(papers, tolerance.grams, tolerance.share).discrepancies
+  var fixes = List<Fix>(), outcomes = List<Papers>()
+  for fix in safe_fixes(swaps_in(papers).map(swap => Mend.swap(swap)), papers, tolerance) {
+    :swap(swap) = fix.mend else panic("expected a swap")
+    listed = fix.clears.flat_map(at => found[at].earlier.places + found[at].later.places)
+    if not is_listed(swap.first, swap, listed) or not is_listed(swap.second, swap, listed) {
+      continue
+    }
+
+    outcome = mended(papers, fix.mend)
+    if outcomes.has(outcome) { continue }
+    outcomes.push(outcome)
+
+    // Single lines and seals aren't swapped yet.
+    if swap.first.part == :heading or swap.values is :seals(_) { fixes.push(fix) }
+  }
+
+  fixes
+}
+
+fn is_listed(place: Place, swap: Swap, listed: [Place]) -> Bool {
+  near = listed.filter(each => each.kind == place.kind and each.document == place.document)
+  if place.part == :heading { return not near.is_empty() }
+  if swap.values is :seals(_) { near.any(each => each.part == place.part) } else { near.has(place) }
 }
 
 // A document of any kind, with its heading copied to each line and seal.

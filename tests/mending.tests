@@ -1,11 +1,12 @@
 // Makes a correction of any kind on the papers themselves, as a declarant would.
 
-import /src/actions { Action, NewLine, Retype, Strike }
+import /src/actions { Action, NewLine, Retype, Strike, Swap }
 import /src/papers { Entry, ItemLine, NoteLine, Papers, Place, TallyLine, WagonNote }
+import ./swapping { make_swap }
 import ./typing { Value, retype }
 
 // A correction, with one value chosen from its range.
-pub type Mend = retype(Entry, Value) | strike(Strike) | add(Place, TallyLine)
+pub type Mend = retype(Entry, Value) | swap(Swap) | strike(Strike) | add(Place, TallyLine)
 
 // Returns the mend that takes the action's own suggestion.
 pub fn as_mend(action: Action) -> Mend {
@@ -14,6 +15,7 @@ pub fn as_mend(action: Action) -> Mend {
       :number(change) => :retype(typed.entry, :number(change.to))
       :text(change) => :retype(typed.entry, :text(change.to))
     }
+    :swap(swap) => :swap(swap)
     :strike(strike) => :strike(strike)
     :add(NewLine { place, invoice, item, old_wagon, new_wagon, packages, grams, .. }) => {
       :add(place, TallyLine { invoice, item, old_wagon, new_wagon, packages, grams })
@@ -38,6 +40,7 @@ pub fn mended(papers: Papers, mend: Mend) -> Papers {
   var changed = copy papers
   match mend {
     :retype(entry, value) => _ = retype(edit changed, entry, value)
+    :swap(swap) => make_swap(edit changed, swap)
     :strike(strike) => reenter(edit changed, strike.place, :not_at_all)
     :add(place, line) => add_line(edit changed, place, line)
   }

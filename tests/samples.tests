@@ -163,6 +163,16 @@ pub fn in_words(correction: Correction) -> Text {
 
       "{place_name(typed.entry.place)} {typed.entry.field.name} = {value}"
     }
+    :swap(swap) => {
+      values: Str = match swap.values {
+        :texts(pair) => pair.field.name
+        :numbers(pair) => pair.field.name
+        :amounts(_) => "amounts"
+        :seals(_) => "lists"
+      }
+
+      "swap {values} of {place_name(swap.first)} and {place_name(swap.second)}"
+    }
     :strike(strike) => "strike {place_name(strike.place)}"
     :add(line) => {
       texts = "{line.invoice} {line.item} {line.old_wagon}>{line.new_wagon}"

@@ -7,6 +7,7 @@ import /src/papers { TallySeal, WagonNote }
 import /src/tolerance { Tolerance }
 import ./mending { reenter }
 import ./samples { no_papers }
+import ./swapping { make_swap, swaps_in }
 import ./typing { Value, entries, retype }
 
 // Every text is one of these, whatever its field. Only a typo brings in the last.
@@ -125,12 +126,21 @@ pub fn with_any_share(grams: Int, edit rng: Rng) -> Tolerance {
   Tolerance { grams, share: shares[rng.below(3)] }
 }
 
-// Enters a line, a seal or a document twice, or leaves a line out.
+// Enters a line, a seal or a document twice, leaves a line out, or swaps something.
 fn slip(edit papers: Papers, edit rng: Rng) {
   all = entries(papers)
   lines = all.filter(each => each.field == :grams)
-  match rng.below(2) {
+  match rng.below(5) {
     0 => reenter(edit papers, all[rng.below(all.size)].place, :twice)
-    else => reenter(edit papers, lines[rng.below(lines.size)].place, :not_at_all)
+    1 => reenter(edit papers, lines[rng.below(lines.size)].place, :not_at_all)
+    2 => {
+      swaps =
+        swaps_in(papers).filter(swap => swap.first.part == :heading or swap.values is :seals(_))
+      if rng.choice(swaps) is some(swap) { make_swap(edit papers, swap) }
+    }
+    else => {
+      swaps = swaps_in(papers)
+      if rng.choice(swaps) is some(swap) { make_swap(edit papers, swap) }
+    }
   }
 }

@@ -99,6 +99,44 @@ static void print_retype(const rail_check_Retype *retype) {
   }
 }
 
+static void print_amounts(int64_t packages, int64_t grams) {
+  printf("%" PRId64 " packages and %" PRId64 " grams", packages, grams);
+}
+
+static void print_seals(const rail_check_SealList *list) {
+  for (size_t i = 0; i < list->seals.size; i++) printf("%s%.*s", i == 0 ? "" : ", ", SIZED(list->seals.data[i]));
+  printf(" on wagon %.*s", SIZED(list->wagon));
+}
+
+static void print_swap(const rail_check_Swap *swap) {
+  const rail_check_Swapped *values = &swap->values;
+  void (*print)(rail_check_Place) = values->kind == rail_check_Swapped_seals ? print_document : print_place;
+  print(swap->first);
+  printf(" and ");
+  print(swap->second);
+  printf(": swap ");
+
+  switch (values->kind) {
+  case rail_check_Swapped_texts:
+    printf("%s %.*s with %.*s", field_names[values->texts.field], SIZED(values->texts.first), SIZED(values->texts.second));
+    break;
+  case rail_check_Swapped_numbers:
+    printf("%" PRId64 " with %" PRId64 " %s", values->numbers.first, values->numbers.second, field_names[values->numbers.field]);
+    break;
+  case rail_check_Swapped_amounts:
+    print_amounts(values->amounts.first.packages, values->amounts.first.grams);
+    printf(" with ");
+    print_amounts(values->amounts.second.packages, values->amounts.second.grams);
+    break;
+  case rail_check_Swapped_seals:
+    printf("seals ");
+    print_seals(&values->seals.first);
+    printf(" with ");
+    print_seals(&values->seals.second);
+    break;
+  }
+}
+
 static void print_strike(const rail_check_Strike *strike) {
   void (*print)(rail_check_Place) = strike->place.part == rail_check_Part_heading ? print_document : print_place;
   print(strike->place);
@@ -110,7 +148,8 @@ static void print_new_line(const rail_check_NewLine *line) {
   print_place(line->place);
   printf(": add %.*s of %.*s", SIZED(line->item), SIZED(line->invoice));
   if (line->place.kind == rail_check_Kind_tally) printf(" from %.*s to %.*s", SIZED(line->old_wagon), SIZED(line->new_wagon));
-  printf(", %" PRId64 " packages and %" PRId64 " grams", line->packages, line->grams);
+  printf(", ");
+  print_amounts(line->packages, line->grams);
   print_range(line->lowest, line->highest);
 }
 
@@ -118,6 +157,7 @@ static void print_correction(const rail_check_Correction *correction) {
   const rail_check_Action *action = &correction->action;
   switch (action->kind) {
   case rail_check_Action_retype: print_retype(&action->retype); break;
+  case rail_check_Action_swap: print_swap(&action->swap); break;
   case rail_check_Action_strike: print_strike(&action->strike); break;
   case rail_check_Action_add: print_new_line(&action->add); break;
   }

@@ -1,0 +1,165 @@
+// Searches for two documents that have each other's heading, or each other's list of seals. Either
+// way, all of a block's rows move to the other block's invoice or wagon.
+
+import ./actions { Correction }
+import ./comparisons { Subject }
+import ./inquiry { Inquiry }
+import ./ledger { Ledger }
+import ./market { Market, Offer, Terms, markets_of }
+import ./papers { Kind }
+import ./pieces { Piece, pieces_at }
+import ./references { blanked, depends_on }
+import ./rows { Reference }
+import ./spans { Area }
+import ./stakes { Stake, helpful_rises, partner_limits }
+import ./swaps { Form, try_swap }
+import ./vacancies { Vacancies }
+
+pub fn find_document_swaps(inquiry: Inquiry) -> List<Correction> {
+  swaps_among(:invoice, :invoice, :text(:invoice), inquiry)
+    + swaps_among(:packing_list, :invoice, :text(:invoice), inquiry)
+    + swaps_among(:old_note, :old_wagon, :text(:old_wagon), inquiry)
+    + swaps_among(:old_note, :old_wagon, :seals, inquiry)
+    + swaps_among(:new_note, :new_wagon, :text(:new_wagon), inquiry)
+    + swaps_among(:new_note, :new_wagon, :seals, inquiry)
+}
+
+// A document or its seals, with a stake in each subject that has its heading. The keys have a blank
+// for that heading, so two blocks take each other's place wherever they have the same key.
+type Block { piece: Piece, heading: Text, stakes: Map<Subject, Stake> }
+
+fn swaps_among(kind: Kind, heading: Reference, form: Form, inquiry: Inquiry) -> List<Correction> {
+  rows = inquiry.ledger.rows
+  suspects =
+    inquiry.suspects.filter(at => rows[at].place.kind == kind and form.applies_to(rows[at].place))
+  pieces = pieces_at(suspects, if form == :seals { :part } else { :document }, rows)
+  if pieces.size < 2 { return [] }
+  blocks = pieces.map(piece => block_of(piece, heading, inquiry))
+  index = Index(blocks, kind, heading, inquiry)
+
+  var swaps = List<Correction>()
+  for block in blocks {
+    for other in index.later_partners(block) {
+      if not block.gains_from(other) or not other.gains_from(block) { continue }
+      if form == :seals and is_one_seal_swap(block.piece, other.piece, inquiry) { continue }
+      swaps.push(try_swap(form, block.piece.start, other.piece.start, inquiry) else continue)
+    }
+  }
+
+  swaps
+}
+
+fn block_of(piece: Piece, heading: Reference, inquiry: Inquiry) -> Block {
+  rows = inquiry.ledger.rows[piece.start..piece.end]
+  own = Ledger.of(rows)
+  var stakes = Map<Subject, Stake>()
+  for subject, part in own.balances {
+    if not depends_on(subject.comparison, heading) { continue }
+    whole = inquiry.ledger.balance(subject)
+    stakes[blanked(subject, heading)] = Stake(subject.comparison, whole, part, inquiry.tolerance)
+  }
+
+  Block { piece, heading: rows[0].text(heading), stakes }
+}
+
+// Returns whether a swap would harm none of the block's own subjects, and mend one.
+fn Block.gains_from(self, other: Block) -> Bool {
+  var has_gained = false
+  for rest, stake in @stakes {
+    outcome = if other.stakes.get(rest) is some(theirs) {
+      stake.given(theirs.held)
+    } else {
+      stake.without
+    }
+
+    if outcome == :worse { return false }
+    if outcome == :better { has_gained = true }
+  }
+
+  has_gained
+}
+
+// Returns whether swapping two seals is allowed, and gives the same papers as swapping their lists.
+fn is_one_seal_swap(one: Piece, other: Piece, inquiry: Inquiry) -> Bool {
+  rows = inquiry.ledger.rows
+  if one.end - one.start != other.end - other.start { return false }
+  var differing = List<(Size, Size)>()
+  for index in 0..one.end - one.start {
+    (first, second) = (one.start + index, other.start + index)
+    if rows[first].seal != rows[second].seal { differing.push((first, second)) }
+  }
+
+  differing is [(first, second)] and try_swap(:text(:seal), first, second, inquiry) is not none
+}
+
+type Index {
+  by_holding: Map<Subject, Market<read Block>>,
+  by_heading: Map<Text, List<read Block>>,
+  vacancies: Vacancies,
+}
+
+fn Index.new(blocks: [Block], kind: Kind, heading: Reference, inquiry: Inquiry) -> Index {
+  var offers = Map<Subject, List<Offer<read Block>>>(), by_heading = Map<Text, List<read Block>>()
+  var spared = Set<Subject>()
+  for block in blocks {
+    by_heading.get_or_insert(block.heading, []).push(block)
+    for rest, stake in block.stakes {
+      offers.get_or_insert(rest, [])
+        .push(Offer { owner: block, terms: stake.held.terms(stake.margin.safe) })
+      if stake.without != :worse and rest.comparison.is_full { spared.add(rest) }
+    }
+  }
+
+  vacancies = Vacancies(kind, heading, spared, inquiry, text => by_heading.has(text))
+  Index { by_holding: markets_of(offers), by_heading, vacancies }
+}
+
+// Returns, once each, the blocks after this one that it might gain from.
+fn Index.later_partners(self, block: Block) -> List<read Block> {
+  var found = @partners(block).filter(other => other.piece.start > block.piece.start)
+  found.sort_by(other => other.piece.start)
+  found.dedup_by(other => other.piece.start)
+  found
+}
+
+// A partner has to be harmless to every stake, and to help some stake. Either test will do here.
+fn Index.partners(self, block: Block) -> List<read Block> {
+  for limit in partner_limits {
+    for rest, stake in block.stakes {
+      if rest.comparison.is_full and @takers(rest, stake, [stake.margin.safe], limit) is some(few) {
+        return few
+      }
+    }
+
+    if @helpers(block, limit) is some(few) { return few }
+  }
+
+  @by_heading.values().flat_map(blocks => copy blocks)
+}
+
+fn Index.helpers(self, block: Block, limit: Int) -> List<read Block>? {
+  var found = List<read Block>()
+  for rest, stake in block.stakes {
+    found += try @takers(rest, stake, helpful_rises([stake], _ => true), limit)
+    if found.size >= limit { return none }
+  }
+
+  found
+}
+
+// Returns the blocks that would give the stake one of these rises, and those whose headings have
+// room for its rows, if they can be spared. Returns none if it reaches the limit.
+fn Index.takers(self, rest: Subject, stake: Stake, rises: [Area], limit: Int) -> List<read Block>? {
+  var found = List<read Block>()
+  if @by_holding.get(rest) is some(market) {
+    for area in rises { found += market.partners(stake.held.terms(area), limit) }
+  }
+
+  if stake.without != :worse {
+    headings = @vacancies.texts(rest, stake.held.area(), limit)
+    if headings.size >= limit { return none }
+    for heading in headings { found.extend(@by_heading.get(heading) else continue) }
+  }
+
+  if found.size < limit { found } else { none }
+}

@@ -1,0 +1,94 @@
+// What a swap could do to one subject that its rows are on. Either the partner's rows take their
+// place there, or they leave and nothing does.
+
+import ./comparisons { Balance, Comparison, Side }
+import ./margins { Margin, any_rises, margin_of }
+import ./market { Terms }
+import ./references { is_better }
+import ./rules { fits, has_no_negative, max_total }
+import ./spans { Area, Span }
+import ./tolerance { Tolerance }
+import ./trial { is_worse }
+
+pub data Stake { comparison: Comparison, held: Holding, margin: Margin, without: Outcome }
+
+pub type Outcome = worse | no_worse | better
+
+// What some rows add to a subject. Seals are counted as packages.
+pub data Holding { packages: Total, grams: Total }
+
+type Total = Int where 0 <= it <= max_total
+
+// `part` is what the rows add to the subject's `whole` balance.
+pub fn Stake.new(
+  comparison: Comparison,
+  whole: Balance,
+  part: Balance,
+  tolerance: Tolerance,
+) -> Stake {
+  proved require fits(whole), fits(part), has_no_negative(whole.minus(part))
+
+  side: Side = if part.earlier.rows > 0 { :earlier } else { :later }
+  own = part.on(side)
+  held = Holding {
+    packages: if comparison.part == :line { own.packages } else { own.rows },
+    grams: own.grams,
+  }
+
+  without: Outcome = if is_worse(comparison, whole, whole.minus(part), tolerance) {
+    :worse
+  } else if is_better(comparison, whole, whole.minus(part), tolerance) {
+    :better
+  } else {
+    :no_worse
+  }
+
+  Stake { comparison, held, margin: margin_of(side, whole, comparison, tolerance), without }
+}
+
+pub fn Stake.given(self, instead: Holding) -> Outcome {
+  (packages, grams) = (instead.packages - @held.packages, instead.grams - @held.grams)
+  if not @margin.safe.meets(Area.only(packages, grams)) { return :worse }
+  agreeing = @margin.agreeing
+  mends_count = agreeing.packages.has(packages) and not agreeing.packages.has(0)
+  mends_weight = agreeing.grams.has(grams) and not agreeing.grams.has(0)
+  if mends_count or mends_weight { :better } else { :no_worse }
+}
+
+pub fn Holding.area(self) -> Area { Area.only(@packages, @grams) }
+
+// Returns the terms that find a partner whose holding would be one of these rises.
+pub fn Holding.terms(self, rises: Area) -> Terms {
+  wants = Area { packages: raised(@packages, rises.packages), grams: raised(@grams, rises.grams) }
+  Terms { has: @area(), wants }
+}
+
+fn raised(total: Total, rises: Span) -> Span {
+  possible = rises.overlap(Span { low: -total, high: max_total - total })
+  if possible.is_empty() { return possible }
+  Span { low: total + possible.low, high: total + possible.high }
+}
+
+// Returns areas that cover each rise that's safe for all of the stakes that take part, and that
+// clears a mismatch of one of them.
+pub fn helpful_rises(stakes: [Stake], takes_part: pure fn(Comparison) -> Bool) -> List<Area> {
+  var safe = any_rises, counts = Span { low: 1, high: 0 }, weights = Span { low: 1, high: 0 }
+  for stake in stakes {
+    if takes_part(stake.comparison) { safe = safe.overlap(stake.margin.safe) }
+  }
+
+  for stake in stakes {
+    if not takes_part(stake.comparison) { continue }
+    Area { packages, grams } = stake.margin.agreeing
+    if not packages.has(0) { counts = counts.hull(packages.overlap(safe.packages)) }
+    if not grams.has(0) { weights = weights.hull(grams.overlap(safe.grams)) }
+  }
+
+  [Area { ..safe, packages: counts }, Area { ..safe, grams: weights }].filter(
+    area => not area.is_empty()
+  )
+}
+
+// There are several ways to find a swap's partners, and each is too broad on some papers. So a
+// search tries them all with each of these limits in turn, until one finds fewer than that.
+pub const partner_limits: List<Int> = [4, 32, 256, 2048, 16_384, 131_072]
