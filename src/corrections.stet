@@ -10,10 +10,12 @@ import ./fixes { Fix, best_explains, clears, clears_the_same, explained_by, fixe
 import ./fixes { is_contender, is_safe_fix, outdoes, score_of }
 import ./inquiry { Inquiry, is_rising }
 import ./ledger { Ledger, Mismatch, are_mismatches_of }
+import ./line_swaps { find_line_swaps }
 import ./numbers { propose_numbers }
 import ./papers { Amount, Place }
 import ./proposals { Change, Proposal, allows, are_sound, covers_first, is_of_entry, is_offered }
 import ./proposals { new_value, offers, old_value, proposed, stands_for_range }
+import ./prospects { Prospects }
 import ./reading { is_well_formed }
 import ./references { propose_references }
 import ./rows { Reference, Row }
@@ -42,7 +44,9 @@ pub fn suggest(
   corrections = try_all(proposals, inquiry)
   best = best_of(corrections)
   proof best_found_are_best(best, corrections, ledger.rows, mismatches, tolerance)
-  best_of(best + find_strikes(inquiry) + find_additions(inquiry) + find_document_swaps(inquiry))
+  found = best + find_strikes(inquiry) + find_additions(inquiry) + find_document_swaps(inquiry)
+  prospects = Prospects(mismatches, most_cleared(found))
+  best_of(found + find_line_swaps(inquiry, prospects))
 }
 
 // Whether, of all the values that could be typed in any entry, the corrections offer just those

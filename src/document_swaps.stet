@@ -140,7 +140,7 @@ fn Index.partners(self, block: Block) -> List<read Block> {
 fn Index.helpers(self, block: Block, limit: Int) -> List<read Block>? {
   var found = List<read Block>()
   for rest, stake in block.stakes {
-    found += try @takers(rest, stake, helpful_rises([stake], _ => true), limit)
+    found += try @takers(rest, stake, helpful_rises([stake], stake.margin.safe, _ => true), limit)
     if found.size >= limit { return none }
   }
 

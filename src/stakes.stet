@@ -69,14 +69,14 @@ fn raised(total: Total, rises: Span) -> Span {
   Span { low: total + possible.low, high: total + possible.high }
 }
 
-// Returns areas that cover each rise that's safe for all of the stakes that take part, and that
-// clears a mismatch of one of them.
-pub fn helpful_rises(stakes: [Stake], takes_part: pure fn(Comparison) -> Bool) -> List<Area> {
-  var safe = any_rises, counts = Span { low: 1, high: 0 }, weights = Span { low: 1, high: 0 }
-  for stake in stakes {
-    if takes_part(stake.comparison) { safe = safe.overlap(stake.margin.safe) }
-  }
-
+// Returns areas that cover each of the safe rises that clears a mismatch of a stake that takes
+// part.
+pub fn helpful_rises(
+  stakes: [Stake],
+  safe: Area,
+  takes_part: pure fn(Comparison) -> Bool,
+) -> List<Area> {
+  var counts = Span { low: 1, high: 0 }, weights = Span { low: 1, high: 0 }
   for stake in stakes {
     if not takes_part(stake.comparison) { continue }
     Area { packages, grams } = stake.margin.agreeing

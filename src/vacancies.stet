@@ -12,6 +12,8 @@ import ./spans { Area }
 // For a subject with a blank for one reference, the texts that could fill the blank.
 pub type Vacancies { markets: Map<Subject, Market<Text>> }
 
+pub fn Vacancies.empty() -> Vacancies { Vacancies { markets: Map() } }
+
 // It looks only at these blanked subjects, and at the wanted texts.
 pub fn Vacancies.new(
   kind: Kind,
@@ -20,7 +22,7 @@ pub fn Vacancies.new(
   inquiry: Inquiry,
   is_wanted: pure fn(Str) -> Bool,
 ) -> Vacancies {
-  if rests.is_empty() { return Vacancies { markets: Map() } }
+  if rests.is_empty() { return Vacancies.empty() }
   var offers = Map<Subject, List<Offer<Text>>>()
   for subject, balance in inquiry.ledger.balances {
     if not is_searched(subject, reference) { continue }

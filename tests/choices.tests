@@ -55,7 +55,7 @@ pub fn safe_fixes(mends: [Mend], papers: Papers, tolerance: Tolerance) -> List<F
   fixes
 }
 
-fn allowed_swaps(papers: Papers, tolerance: Tolerance) -> List<Fix> {
+pub fn allowed_swaps(papers: Papers, tolerance: Tolerance) -> List<Fix> {
   found = reconcile(papers, tolerance.grams, tolerance.share).discrepancies
   var fixes = List<Fix>(), outcomes = List<Papers>()
   for fix in safe_fixes(swaps_in(papers).map(swap => Mend.swap(swap)), papers, tolerance) {
@@ -68,9 +68,7 @@ fn allowed_swaps(papers: Papers, tolerance: Tolerance) -> List<Fix> {
     outcome = mended(papers, fix.mend)
     if outcomes.has(outcome) { continue }
     outcomes.push(outcome)
-
-    // Single lines and seals aren't swapped yet.
-    if swap.first.part == :heading or swap.values is :seals(_) { fixes.push(fix) }
+    fixes.push(fix)
   }
 
   fixes

@@ -9,7 +9,7 @@ import /src/proposals { NumberChange, TextChange }
 import /src/rules { max_total }
 import /src/tolerance { Leeway, Tolerance }
 import ./samples { add_package, changes_in, empty_wagon, entry, item, load, moved, retyping }
-import ./samples { checked, kg, transfer, weighed }
+import ./samples { checked, in_words, kg, transfer, weighed }
 
 // Returns the papers of one cargo, whose weight is different on the new note alone.
 fn reweighed(was: Int, now: Int) -> Papers { weighed([was, was, was, was, now]) }
@@ -151,7 +151,12 @@ test "no weight is suggested that would put a whole load out" {
   var papers = reweighed(kg(10_000), kg(30_000))
   add_package(edit papers, "silk", [30_000, 30_000, 30_000, 30_000, 10_000].map(kg))
   report = checked(papers)
-  expect report.discrepancies.size == 10 and report.corrections == []
+  expect report.discrepancies.size == 10
+  expect report.corrections.map(in_words) == [
+    "swap item of new_note 0 line 0 and new_note 0 line 1 (10)",
+    "swap grams of new_note 0 line 0 and new_note 0 line 1 (10)",
+  ]
+
   expect report.discrepancies.all(each => each.subject.item != "")
 }
 
@@ -205,9 +210,11 @@ test "a light line in the wrong wagon is found by the two whole loads alone" {
   report = checked(papers)
   expect report.discrepancies.map(each => each.subject)
     == [whole_load(:new_whole_load, "N"), whole_load(:new_whole_load, "M")]
-  expect report.corrections == [
-    retyping(entry(:tally, 0, :line, 2, :new_wagon), :text(TextChange { from: "N", to: "M" }), [
-      0, 1,
-    ]),
-  ]
+  change = TextChange { from: "N", to: "M" }
+  expect report.corrections[0]
+    == retyping(entry(:tally, 0, :line, 2, :new_wagon), :text(change), [0, 1])
+
+  // Giving its weight to the weightless line in M moves just as much.
+  expect report.corrections[1..].map(in_words)
+    == ["swap grams of tally 0 line 2 and tally 0 line 4 (2)"]
 }

@@ -127,7 +127,7 @@ pub fn with_any_share(grams: Int, edit rng: Rng) -> Tolerance {
 }
 
 // Enters a line, a seal or a document twice, leaves a line out, or swaps something.
-fn slip(edit papers: Papers, edit rng: Rng) {
+pub fn slip(edit papers: Papers, edit rng: Rng) {
   all = entries(papers)
   lines = all.filter(each => each.field == :grams)
   match rng.below(5) {
