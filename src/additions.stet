@@ -10,7 +10,7 @@ import ./proposals { NumberChange }
 import ./rows { Reference, Row }
 import ./rules { fits }
 import ./spans { Area, Span }
-import ./vacancies { Vacancies }
+import ./vacancies { Needs, Vacancies }
 
 // The texts of a line. The wagons that its kind of document doesn't name are empty.
 type Route { kind: Kind, invoice: Text, item: Text, old_wagon: Text, new_wagon: Text }
@@ -144,19 +144,22 @@ fn tally_lines(
   subjects: [Subject],
   inquiry: Inquiry,
 ) -> List<Draft> {
-  disputed = subjects.filter(subject => subject.comparison == settled)
-  cargoes = Set.of(disputed.map(subject => cargo_in(other, subject)))
   unknown: Reference = if other == :old_to_tally { :old_wagon } else { :new_wagon }
   side: Side = if settled.earlier == :tally { :earlier } else { :later }
-  vacancies = Vacancies(:tally, unknown, cargoes, inquiry, _ => true)
+  var partial = Map<Subject, Draft>(), needs = Needs {}
+  for subject in subjects {
+    if subject.comparison != settled { continue }
+    draft = draft_on(side, subject, inquiry.ledger.balance(subject)) else continue
+    needs.add(cargo_in(other, subject), draft.packages)
+    partial[subject] = draft
+  }
 
+  vacancies = Vacancies(:tally, unknown, needs, inquiry, _ => true)
   var drafts = List<Draft>()
-  for subject in disputed {
-    var draft = draft_on(side, subject, inquiry.ledger.balance(subject)) else continue
-    for wagon in vacancies.texts(
-      cargo_in(other, subject),
-      amounts_to_tally(side, subject, inquiry),
-    ) {
+  for subject, begun in partial {
+    amounts = amounts_to_tally(side, subject, inquiry)
+    for wagon in vacancies.texts(cargo_in(other, subject), amounts) {
+      var draft = begun
       if unknown == :old_wagon {
         draft.route.old_wagon = wagon
       } else {

@@ -15,10 +15,10 @@ import ./numbers { propose_numbers }
 import ./papers { Amount, Place }
 import ./proposals { Change, Proposal, allows, are_sound, covers_first, is_of_entry, is_offered }
 import ./proposals { new_value, offers, old_value, proposed, stands_for_range }
-import ./prospects { Prospects }
 import ./reading { is_well_formed }
 import ./references { propose_references }
 import ./rows { Reference, Row }
+import ./standings { Standings }
 import ./strikes { find_strikes }
 import ./tolerance { Tolerance }
 import ./trial { replaced, replacing_is_exchange }
@@ -45,8 +45,7 @@ pub fn suggest(
   best = best_of(corrections)
   proof best_found_are_best(best, corrections, ledger.rows, mismatches, tolerance)
   found = best + find_strikes(inquiry) + find_additions(inquiry) + find_document_swaps(inquiry)
-  prospects = Prospects(mismatches, most_cleared(found))
-  best_of(found + find_line_swaps(inquiry, prospects))
+  best_of(found + find_line_swaps(inquiry, Standings.of(found)))
 }
 
 // Whether, of all the values that could be typed in any entry, the corrections offer just those

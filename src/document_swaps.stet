@@ -2,18 +2,18 @@
 // way, all of a block's rows move to the other block's invoice or wagon.
 
 import ./actions { Correction }
-import ./comparisons { Subject }
+import ./comparisons { Comparison, Subject, subject_of }
 import ./inquiry { Inquiry }
 import ./ledger { Ledger }
 import ./market { Market, Offer, Terms, markets_of }
 import ./papers { Kind }
-import ./pieces { Piece, pieces_at }
+import ./pieces { Piece, Scope, pieces_at }
 import ./references { blanked, depends_on }
 import ./rows { Reference }
 import ./spans { Area }
 import ./stakes { Stake, helpful_rises, partner_limits }
 import ./swaps { Form, try_swap }
-import ./vacancies { Vacancies }
+import ./vacancies { Needs, Vacancies }
 
 pub fn find_document_swaps(inquiry: Inquiry) -> List<Correction> {
   swaps_among(:invoice, :invoice, :text(:invoice), inquiry)
@@ -32,7 +32,8 @@ fn swaps_among(kind: Kind, heading: Reference, form: Form, inquiry: Inquiry) -> 
   rows = inquiry.ledger.rows
   suspects =
     inquiry.suspects.filter(at => rows[at].place.kind == kind and form.applies_to(rows[at].place))
-  pieces = pieces_at(suspects, if form == :seals { :part } else { :document }, rows)
+  scope: Scope = if form == :seals { :part } else { :document }
+  pieces = unpinned(pieces_at(suspects, scope, rows), inquiry)
   if pieces.size < 2 { return [] }
   blocks = pieces.map(piece => block_of(piece, heading, inquiry))
   index = Index(blocks, kind, heading, inquiry)
@@ -47,6 +48,24 @@ fn swaps_among(kind: Kind, heading: Reference, form: Form, inquiry: Inquiry) -> 
   }
 
   swaps
+}
+
+// Most notes are pinned to their wagon by a seal that agrees, and that no other note could replace.
+fn unpinned(pieces: [Piece], inquiry: Inquiry) -> List<Piece> {
+  rows = inquiry.ledger.rows
+  var seen = Set<Text>(), repeated = Set<Text>()
+  for piece in pieces {
+    for row in rows[piece.start..piece.end] {
+      if row.place.part == :line { continue }
+      if seen.has(row.seal) { repeated.add(row.seal) } else { seen.add(row.seal) }
+    }
+  }
+
+  pieces.filter(piece => rows[piece.start..piece.end].all(row => {
+    if row.place.part == :line or repeated.has(row.seal) { return true }
+    seals: Comparison = if row.place.part == :old_seal { :old_seals } else { :new_seals }
+    not inquiry.ledger.balance(subject_of(row, seals)).agrees(seals, inquiry.tolerance)
+  }))
 }
 
 fn block_of(piece: Piece, heading: Reference, inquiry: Inquiry) -> Block {
@@ -100,17 +119,19 @@ type Index {
 
 fn Index.new(blocks: [Block], kind: Kind, heading: Reference, inquiry: Inquiry) -> Index {
   var offers = Map<Subject, List<Offer<read Block>>>(), by_heading = Map<Text, List<read Block>>()
-  var spared = Set<Subject>()
+  var needs = Needs {}
   for block in blocks {
     by_heading.get_or_insert(block.heading, []).push(block)
     for rest, stake in block.stakes {
       offers.get_or_insert(rest, [])
         .push(Offer { owner: block, terms: stake.held.terms(stake.margin.safe) })
-      if stake.without != :worse and rest.comparison.is_full { spared.add(rest) }
+      if stake.without != :worse and rest.comparison.is_full {
+        needs.add(rest, stake.held.packages)
+      }
     }
   }
 
-  vacancies = Vacancies(kind, heading, spared, inquiry, text => by_heading.has(text))
+  vacancies = Vacancies(kind, heading, needs, inquiry, text => by_heading.has(text))
   Index { by_holding: markets_of(offers), by_heading, vacancies }
 }
 

@@ -1,5 +1,6 @@
 // What all the searches share: the rows, their mismatches, and the way to try a change out.
 
+import ./comparisons { Problem, Subject }
 import ./ledger { Ledger, Mismatch, are_mismatches_of }
 import ./papers { Place, max_rows }
 import ./reading { is_well_formed }
@@ -55,6 +56,17 @@ pub fn Inquiry.explained(
 
   cleared = try cleared_by(@ledger, removed, added, corrected, @tolerance)
   look_up(cleared, @positions, proof_only(@mismatches))
+}
+
+// Returns the positions of those of the problems that the subject has.
+pub fn Inquiry.positions_in(self, take subject: Subject, problems: [Problem]) -> List<Size> {
+  var mismatch = Mismatch { subject, problem: :unlinked }, found = List<Size>()
+  for problem in problems {
+    mismatch.problem = problem
+    found.push(@positions.get(mismatch) else continue)
+  }
+
+  found
 }
 
 // Whether these are the positions of all the mismatches that the change clears, in rising order.

@@ -5,52 +5,92 @@
 // wants of a partner, and a market pairs those that want each other.
 
 import ./actions { Correction }
-import ./comparisons { Balance, Comparison, Subject, side_of, subject_of }
+import ./comparisons { Balance, Comparison, Problem, Subject, side_of, subject_of }
 import ./inquiry { Inquiry }
 import ./margins { any_rises }
-import ./market { Market, Offer, Terms, markets_of }
+import ./market { Market, Offer, Terms, drop_outliers, markets_of }
 import ./papers { Kind }
-import ./prospects { Prospect, Prospects }
 import ./references { blanked, depends_on }
 import ./rows { Reference, Row, has_reference }
 import ./spans { Area, Span }
 import ./stakes { Holding, Stake, helpful_rises, partner_limits }
+import ./standings { Standings }
 import ./swaps { Form, try_swap }
 import ./trial { is_worse }
-import ./vacancies { Vacancies }
+import ./vacancies { Needs, Vacancies }
 
-pub fn find_line_swaps(inquiry: Inquiry, prospects: Prospects) -> List<Correction> {
+pub fn find_line_swaps(inquiry: Inquiry, take standings: Standings) -> List<Correction> {
+  if standings.are_beyond_lines(inquiry.mismatches.size) { return [] }
+  var pairs = Kind.all.flat_map(kind => hopeful_pairs(kind, inquiry, standings))
+
+  // Each swap that's found may beat lesser ones, which then needn't be tried.
+  pairs.sort_by_int(pair => -pair.at_most.size)
   var swaps = List<Correction>()
-  for kind in Kind.all {
-    plans = plans_for(kind)
-    var suspects = List<Suspect>()
-    for at in inquiry.suspects {
-      if inquiry.ledger.rows[at].place.kind != kind { continue }
-      suspect = suspect_at(at, inquiry)
-      if plans.any(plan => not plan.terms_of(suspect).is_empty()) { suspects.push(suspect) }
-    }
-
-    for plan in plans { swaps += plan.swaps_among(suspects, inquiry, prospects) }
+  for pair in pairs {
+    if not standings.could_show(pair.at_most) { continue }
+    swap = try_swap(pair.form, pair.first, pair.second, inquiry) else continue
+    standings.record(swap.explains)
+    swaps.push(swap)
   }
 
   swaps
 }
 
-type Suspect { at: Size, row: read Row, stakes: List<Stake> }
+// A swap between two rows, and the positions of all the mismatches that it might clear.
+type Pair { form: Form, first: Size, second: Size, at_most: List<Size> }
 
-fn suspect_at(at: Size, inquiry: Inquiry) -> Suspect {
-  proved require at < inquiry.ledger.rows.size
-
-  row = inquiry.ledger.rows[at]
-  var stakes = List<Stake>()
-  for comparison in Comparison.all {
-    side = side_of(row, comparison) else continue
-    whole = inquiry.ledger.balance(subject_of(row, comparison))
-    stakes.push(Stake(comparison, whole, Balance.of(row, side), inquiry.tolerance))
+fn hopeful_pairs(kind: Kind, inquiry: Inquiry, standings: Standings) -> List<Pair> {
+  suspects = suspects_on(kind, inquiry)
+  var pairs = List<Pair>()
+  for form, plans in plans_for(kind).group_by(plan => plan.form) {
+    vacancies = vacancies_for(suspects, kind, form, inquiry)
+    for plan in plans {
+      pairs += plan.pairs_among(suspects, vacancies, inquiry, standings)
+    }
   }
 
-  Suspect { at, row, stakes }
+  pairs
 }
+
+// Returns the rows of one kind that would gain from some swap, if they had the right partner.
+fn suspects_on(kind: Kind, inquiry: Inquiry) -> List<Suspect> {
+  cargoes = Set.of(inquiry.mismatches.map(each => (each.subject.invoice, each.subject.item)))
+  plans = plans_for(kind)
+  var suspects = List<Suspect>()
+  for at in inquiry.suspects {
+    row = inquiry.ledger.rows[at]
+    if row.place.kind != kind { continue }
+    if not cargoes.has((row.invoice, row.item)) and not could_mend_a_load(row, inquiry) { continue }
+    stakes = Comparison.all.filter_map(comparison => stake_of(row, comparison, inquiry))
+    suspect = Suspect { at, row, stakes }
+    if plans.any(plan => not plan.terms_of(suspect).is_empty()) { suspects.push(suspect) }
+  }
+
+  suspects
+}
+
+// Most suspects are listed only for their wagon's whole load. To mend it, a line has to leave its
+// cargo in that wagon, or change that cargo's weight by just as much.
+fn could_mend_a_load(line: Row, inquiry: Inquiry) -> Bool {
+  pairs: [(Comparison, Comparison); 2] = [
+    (:old_to_tally, :old_whole_load),
+    (:tally_to_new, :new_whole_load),
+  ]
+  pairs.any(((by_cargo, whole)) => {
+    load = stake_of(line, whole, inquiry) else return false
+    if load.margin.agreeing.grams.has(0) { return false }
+    cargo = stake_of(line, by_cargo, inquiry) else return false
+    cargo.without != :worse or cargo.margin.safe.meets(load.margin.agreeing)
+  })
+}
+
+fn stake_of(row: Row, comparison: Comparison, inquiry: Inquiry) -> Stake? {
+  side = try side_of(row, comparison)
+  whole = inquiry.ledger.balance(subject_of(row, comparison))
+  Stake(comparison, whole, Balance.of(row, side), inquiry.tolerance)
+}
+
+type Suspect { at: Size, row: read Row, stakes: List<Stake> }
 
 type Plan { kind: Kind, form: Form, same: Likeness }
 
@@ -163,155 +203,164 @@ fn Plan.terms_of(self, suspect: Suspect) -> List<Terms> {
 fn Plan.exits_of(self, suspect: Suspect) -> List<Subject> {
   :text(reference) = @form else return []
   suspect.stakes
-    .filter(stake => stake.comparison.is_full and @effect_in(stake.comparison) == :removes)
+    .filter(stake => @is_exit(stake))
     .map(stake => blanked(subject_of(suspect.row, stake.comparison), reference))
 }
 
-fn Plan.swaps_among(
+fn Plan.is_exit(self, stake: Stake) -> Bool {
+  stake.comparison.is_full and @effect_in(stake.comparison) == :removes
+}
+
+type Bid = Offer<read Suspect>
+
+fn Plan.pairs_among(
   self,
   suspects: [Suspect],
+  vacancies: Vacancies,
   inquiry: Inquiry,
-  prospects: Prospects,
-) -> List<Correction> {
-  var groups = Map<List<Text>, List<Offer<Bidder>>>(), exits = Set<Subject>(), texts = Set<Text>()
-  for suspect in suspects {
-    for terms in @terms_of(suspect) {
-      bidder = @bidder(suspect, prospects)
-      groups.get_or_insert(@common_texts(suspect.row), []).push(Offer { owner: bidder, terms })
-      exits.extend(@exits_of(suspect))
-      texts.add(bidder.text)
-    }
-  }
-
-  vacancies = match @form {
-    :text(reference) => Vacancies(@kind, reference, exits, inquiry, text => texts.has(text))
-    else => Vacancies.empty()
-  }
-
-  var swaps = List<Correction>()
-  for _, offers in groups {
-    if offers.size < 2 { continue }
-    group = Group(offers, are_leaving: not exits.is_empty())
-    for own in offers.chunks_by(offer => offer.owner.suspect.at) {
+  standings: Standings,
+) -> List<Pair> {
+  var pairs = List<Pair>()
+  for _, bids in @bids_of(suspects, vacancies).group_by(bid => @common_texts(bid.owner.row)) {
+    if bids.all(bid => bid.owner.at == bids[0].owner.at) { continue }
+    group = Group(bids, self)
+    for own in bids.chunks_by(bid => bid.owner.at) {
       one = own[0].owner
-      for other in group.later_partners(own, @exits_of(one.suspect), vacancies) {
-        if not @is_worth_trying(one, other, inquiry, prospects) { continue }
-        swaps.push(try_swap(@form, one.suspect.at, other.suspect.at, inquiry) else continue)
+      for other in group.later_partners(own, @exits_of(one), vacancies) {
+        if not @covers(one.row, other.row) { continue }
+        there = @might_clear(one, other.row, inquiry) else continue
+        at_most = there + (@might_clear(other, one.row, inquiry) else continue)
+        if not standings.could_show(at_most) { continue }
+        pairs.push(Pair { form: @form, first: one.at, second: other.at, at_most })
       }
     }
   }
 
-  swaps
+  pairs
 }
 
-// A suspect in one plan, with the text that it gives, if any, and the prospect of its own subjects.
-type Bidder { suspect: read Suspect, text: Str, prospect: Prospect }
+// It leaves out the bids that plainly have no partner.
+fn Plan.bids_of(self, suspects: [Suspect], vacancies: Vacancies) -> List<Bid> {
+  from suspects
 
-fn Plan.bidder(self, suspect: Suspect, prospects: Prospects) -> Bidder {
-  from suspect
-
-  var prospect = Prospect {}
-  for stake in suspect.stakes {
-    if @effect_in(stake.comparison) == :nothing { continue }
-    prospect = prospect.plus(prospects.of(subject_of(suspect.row, stake.comparison)))
+  var bids = List<Bid>()
+  for suspect in suspects {
+    if vacancies.is_empty() and suspect.stakes.any(stake => @is_exit(stake)) { continue }
+    for terms in @terms_of(suspect) { bids.push(Offer { owner: suspect, terms }) }
   }
 
-  text: Str = if @form is :text(reference) { suspect.row.text(reference) } else { "" }
-  Bidder { suspect, text, prospect }
+  drop_outliers(edit bids)
+  bids
 }
 
-fn Plan.is_worth_trying(
-  self,
-  one: Bidder,
-  other: Bidder,
-  inquiry: Inquiry,
-  prospects: Prospects,
-) -> Bool {
-  if not @covers(one.suspect.row, other.suspect.row) { return false }
-  there = @arrival(one.suspect, other.text, inquiry, prospects) else return false
-  back = @arrival(other.suspect, one.text, inquiry, prospects) else return false
-  one.prospect.plus(other.prospect).plus(there).plus(back).is_hopeful()
-}
-
-// Returns the prospect of the subjects that a new text takes the suspect to, apart from its
-// partner's. Returns none if it would harm one.
-fn Plan.arrival(
-  self,
-  suspect: Suspect,
-  text: Str,
-  inquiry: Inquiry,
-  prospects: Prospects,
-) -> Prospect? {
-  :text(reference) = @form else return Prospect {}
-  if text == suspect.row.text(reference) { return none }
-  moved = suspect.row.with_text(reference, text)
-  var prospect = Prospect {}
-  for comparison in Comparison.all {
-    side = side_of(moved, comparison) else continue
-    if @effect_in(comparison) != :removes { continue }
-    subject = subject_of(moved, comparison)
-    before = inquiry.ledger.balance(subject)
-    if is_worse(comparison, before, before.plus(Balance.of(moved, side)), inquiry.tolerance) {
-      return none
+fn vacancies_for(suspects: [Suspect], kind: Kind, form: Form, inquiry: Inquiry) -> Vacancies {
+  :text(reference) = form else return Vacancies.empty()
+  var needs = Needs {}, texts = Set<Text>()
+  for suspect in suspects {
+    if form.scope_at(suspect.row.place) != :row { continue }
+    for stake in suspect.stakes {
+      if stake.without == :worse or not stake.comparison.is_full { continue }
+      if not depends_on(stake.comparison, reference) { continue }
+      needs.add(blanked(subject_of(suspect.row, stake.comparison), reference), stake.held.packages)
+      texts.add(suspect.row.text(reference))
     }
-
-    prospect = prospect.plus(prospects.of(subject))
   }
 
-  prospect
+  Vacancies(kind, reference, needs, inquiry, text => texts.has(text))
 }
 
-// The bidders that have a plan's texts in common.
-type Group { all: Market<Bidder>, by_text: Map<Text, Market<Bidder>> }
-
-fn Group.new(offers: [Offer<Bidder>], are_leaving: Bool) -> Group {
-  if not are_leaving { return Group { all: Market.of(offers), by_text: Map() } }
-  Group {
-    all: Market.of(offers),
-    by_text: markets_of(offers.group_by(offer => copy offer.owner.text)),
+// Returns the positions of the mismatches that the suspect's half of a swap might clear. Returns
+// none if its new text would make one worse.
+fn Plan.might_clear(self, suspect: Suspect, donor: Row, inquiry: Inquiry) -> List<Size>? {
+  row = suspect.row
+  instead = Holding {
+    packages: if @form == :grams { row.packages } else { donor.packages },
+    grams: if @form == :packages { row.grams } else { donor.grams },
   }
-}
 
-// Returns, once each, the later bidders that suit any of one bidder's offers.
-fn Group.later_partners(
-  self,
-  offers: [Offer<Bidder>],
-  exits: [Subject],
-  vacancies: Vacancies,
-) -> List<Bidder> {
-  var found = offers.flat_map(offer => {
-    @partners(offer, exits, vacancies).filter(other => other.suspect.at > offer.owner.suspect.at)
-  })
+  var found = List<Size>()
+  for stake in suspect.stakes {
+    comparison = stake.comparison
+    match @effect_in(comparison) {
+      :nothing => {}
+      :replaces => {
+        mended = stake.mended_by(instead)
+        if not mended.is_empty() {
+          found += inquiry.positions_in(subject_of(row, comparison), mended)
+        }
+      }
+      :removes => {
+        found += try met_on_arrival(@form.give(row, donor), comparison, inquiry)
+        if stake.without == :better {
+          found += inquiry.positions_in(subject_of(row, comparison), Problem.all)
+        }
+      }
+    }
+  }
 
-  found.sort_by_int(other => other.suspect.at)
-  found.dedup_by(other => other.suspect.at)
   found
 }
 
-// A partner has to suit the offer's terms, and have a text with room for its row.
-fn Group.partners(
+fn met_on_arrival(row: Row, comparison: Comparison, inquiry: Inquiry) -> List<Size>? {
+  subject = subject_of(row, comparison)
+  before = inquiry.ledger.balance(subject)
+  after = before.plus(Balance.of(row, try side_of(row, comparison)))
+  if is_worse(comparison, before, after, inquiry.tolerance) { return none }
+  problems = Problem.all.filter(problem => before.gap(comparison, problem, inquiry.tolerance) > 0)
+  inquiry.positions_in(subject, problems)
+}
+
+// The bids of the suspects that have a plan's texts in common, and the same by the text that they
+// give.
+type Group { all: Market<read Suspect>, by_text: Map<Text, Market<read Suspect>> }
+
+fn Group.new(bids: [Bid], plan: Plan) -> Group {
+  from bids
+
+  all = Market.of(bids)
+  :text(reference) = plan.form else return Group { all, by_text: Map() }
+  Group { all, by_text: markets_of(bids.group_by(bid => copy bid.owner.row.text(reference))) }
+}
+
+// Returns, once each, the later suspects that suit any of one suspect's bids.
+fn Group.later_partners(
   self,
-  offer: Offer<Bidder>,
+  bids: [Bid],
   exits: [Subject],
   vacancies: Vacancies,
-) -> List<Bidder> {
-  row = offer.owner.suspect.row
+) -> List<read Suspect> {
+  from self, bids
+
+  var found = bids.flat_map(bid => {
+    @partners(bid, exits, vacancies).filter(other => other.at > bid.owner.at)
+  })
+
+  found.sort_by_int(other => other.at)
+  found.dedup_by(other => other.at)
+  found
+}
+
+// A partner has to suit the bid's terms, and have a text with room for its row.
+fn Group.partners(self, bid: Bid, exits: [Subject], vacancies: Vacancies) -> List<read Suspect> {
+  from self
+
+  if exits.is_empty() { return @all.partners(bid.terms) }
+  row = bid.owner.row
   held = if row.place.part == :line { Area.only(row.packages, row.grams) } else { Area.only(1, 0) }
   for limit in partner_limits {
-    if exits.is_empty() { break }
     for exit in exits {
       texts = vacancies.texts(exit, held, limit)
-      if texts.size < limit { return texts.flat_map(text => @with_text(text, offer.terms)) }
+      if texts.size < limit { return texts.flat_map(text => @with_text(text, bid.terms)) }
     }
 
-    found = @all.partners(offer.terms, limit)
+    found = @all.partners(bid.terms, limit)
     if found.size < limit { return found }
   }
 
-  @all.partners(offer.terms)
+  @all.partners(bid.terms)
 }
 
-fn Group.with_text(self, text: Str, terms: Terms) -> List<Bidder> {
+fn Group.with_text(self, text: Str, terms: Terms) -> List<read Suspect> {
   from self
 
   market = @by_text.get(text) else return []

@@ -60,6 +60,13 @@ fn bounds_of<Owner: Copy>(offers: [Offer<Owner>]) -> Terms {
   bounds
 }
 
+// Removes the offers that don't suit even the bounds of them all.
+pub fn drop_outliers<Owner: Copy>(edit offers: List<Offer<Owner>>) {
+  if offers.is_empty() { return }
+  bounds = bounds_of(offers)
+  offers.retain(offer => offer.terms.suit(bounds))
+}
+
 pub fn markets_of<Name: Key + Copy, Owner: Copy>(
   offers: Map<Name, List<Offer<Owner>>>,
 ) -> Map<Name, Market<Owner>> {

@@ -40,7 +40,12 @@ fn find_short(side: Side, ledger: Ledger, reference: Reference, tolerance: Toler
   neighbors
 }
 
-fn is_short(side: Side, comparison: Comparison, balance: Balance, tolerance: Tolerance) -> Bool {
+pub fn is_short(
+  side: Side,
+  comparison: Comparison,
+  balance: Balance,
+  tolerance: Tolerance,
+) -> Bool {
   proved require has_no_negative(balance)
 
   own = if side == :earlier { balance.earlier } else { balance.later }

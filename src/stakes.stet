@@ -1,7 +1,7 @@
 // What a swap could do to one subject that its rows are on. Either the partner's rows take their
 // place there, or they leave and nothing does.
 
-import ./comparisons { Balance, Comparison, Side }
+import ./comparisons { Balance, Comparison, Problem, Side }
 import ./margins { Margin, any_rises, margin_of }
 import ./market { Terms }
 import ./references { is_better }
@@ -47,12 +47,21 @@ pub fn Stake.new(
 }
 
 pub fn Stake.given(self, instead: Holding) -> Outcome {
-  (packages, grams) = (instead.packages - @held.packages, instead.grams - @held.grams)
-  if not @margin.safe.meets(Area.only(packages, grams)) { return :worse }
-  agreeing = @margin.agreeing
-  mends_count = agreeing.packages.has(packages) and not agreeing.packages.has(0)
-  mends_weight = agreeing.grams.has(grams) and not agreeing.grams.has(0)
-  if mends_count or mends_weight { :better } else { :no_worse }
+  rise = Area.only(instead.packages - @held.packages, instead.grams - @held.grams)
+  if not @margin.safe.meets(rise) { return :worse }
+  if @mended_by(instead).is_empty() { :no_worse } else { :better }
+}
+
+// Returns the subject's problems that go away if a partner's holding takes this one's place.
+pub fn Stake.mended_by(self, instead: Holding) -> List<Problem> {
+  Area { packages, grams } = @margin.agreeing
+  var mended = List<Problem>()
+  if packages.has(instead.packages - @held.packages) and not packages.has(0) {
+    mended.push(if @comparison.part == :line { :packages } else { :seal })
+  }
+
+  if grams.has(instead.grams - @held.grams) and not grams.has(0) { mended.push(:weight) }
+  mended
 }
 
 pub fn Holding.area(self) -> Area { Area.only(@packages, @grams) }

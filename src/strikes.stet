@@ -5,6 +5,7 @@ import ./inquiry { Inquiry }
 import ./papers { Place }
 import ./pieces { Piece, Scope, pieces_at }
 import ./rows { Row }
+import ./standings { Standings }
 import ./trial { replaced }
 
 pub fn find_strikes(inquiry: Inquiry) -> List<Correction> {
@@ -14,12 +15,13 @@ pub fn find_strikes(inquiry: Inquiry) -> List<Correction> {
   same_rows = identical_pieces(inquiry.suspects, :row, rows)
   repeated = same_rows.flat_map(group => group.map(piece => piece.start)).sorted()
   same_documents = identical_pieces(repeated, :document, rows)
+  strikes = same_documents.filter_map(group => strike_last(group, :document, inquiry))
+  if Standings.of(strikes).are_beyond_lines(inquiry.mismatches.size) { return strikes }
 
   // A document of one row is the same piece as that row, and only the document is named.
   documents = Set.of(same_documents.map(group => group[group.size - 1]))
   lesser = same_rows.filter(group => not documents.has(group[group.size - 1]))
-  same_documents.filter_map(group => strike_last(group, :document, inquiry))
-    + lesser.filter_map(group => strike_last(group, :row, inquiry))
+  strikes + lesser.filter_map(group => strike_last(group, :row, inquiry))
 }
 
 // Returns each group of two or more identical pieces, among those with a row at these positions.

@@ -59,7 +59,7 @@ pub fn try_swap(form: Form, first: Size, second: Size, inquiry: Inquiry) -> Corr
 }
 
 // Returns the row with the donor's values. A seal in a list moves to the donor's note.
-fn Form.give(self, row: Row, donor: Row) -> Row {
+pub fn Form.give(self, row: Row, donor: Row) -> Row {
   match self {
     :text(reference) => row.with_text(reference, donor.text(reference))
     :packages => Row { ..row, packages: donor.packages }

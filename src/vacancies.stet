@@ -5,7 +5,7 @@ import ./inquiry { Inquiry }
 import ./margins { any_rises, margin_of }
 import ./market { Market, Offer, Terms, markets_of }
 import ./papers { Kind }
-import ./references { blanked, is_searched, text_in }
+import ./references { blanked, is_searched, is_short, text_in }
 import ./rows { Reference }
 import ./spans { Area }
 
@@ -14,30 +14,42 @@ pub type Vacancies { markets: Map<Subject, Market<Text>> }
 
 pub fn Vacancies.empty() -> Vacancies { Vacancies { markets: Map() } }
 
-// It looks only at these blanked subjects, and at the wanted texts.
+pub fn Vacancies.is_empty(self) -> Bool { @markets.is_empty() }
+
+// The blanked subjects that some rows need room in, and whether any of those rows has no count.
+pub data Needs { rests: Set<Subject> = Set(), has_uncounted: Bool = false }
+
+pub fn Needs.add(edit self, rest: Subject, count: Int) {
+  @rests.add(rest)
+  if count == 0 { @has_uncounted = true }
+}
+
+// It looks only at what the needs call for, and only at the wanted texts.
 pub fn Vacancies.new(
   kind: Kind,
   reference: Reference,
-  rests: Set<Subject>,
+  needs: Needs,
   inquiry: Inquiry,
   is_wanted: pure fn(Str) -> Bool,
 ) -> Vacancies {
-  if rests.is_empty() { return Vacancies.empty() }
+  if needs.rests.is_empty() { return Vacancies.empty() }
   var offers = Map<Subject, List<Offer<Text>>>()
   for subject, balance in inquiry.ledger.balances {
     if not is_searched(subject, reference) { continue }
     side = subject.comparison.side_for(kind) else continue
+
+    // A package or a seal fits only where one is lacking.
+    if not needs.has_uncounted
+        and not is_short(side, subject.comparison, balance, inquiry.tolerance) {
+      continue
+    }
+
     text = text_in(subject, reference)
     if balance.facing(side).rows == 0 or not is_wanted(text) { continue }
     rest = blanked(subject, reference)
-    if not rests.has(rest) { continue }
+    if not needs.rests.has(rest) { continue }
 
-    has = margin_of(
-      side,
-      inquiry.ledger.balance(subject),
-      subject.comparison,
-      inquiry.tolerance,
-    ).safe
+    has = margin_of(side, balance, subject.comparison, inquiry.tolerance).safe
     offers.get_or_insert(rest, [])
       .push(Offer { owner: text, terms: Terms { has, wants: any_rises } })
   }

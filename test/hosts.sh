@@ -19,6 +19,10 @@ diff hosts/c/declarant.txt dist/declarant.txt
 compile long_invoice
 dist/long_invoice
 
+# A full train with a slip in each wagon has to take under a second.
+compile slips
+dist/slips 70 20 1
+
 # A full train, then the most lines that a call takes, which needs about 5 GB, and then too many.
 compile large
 dist/large 70 20

@@ -1,6 +1,6 @@
 import /src/actions { Action, Strike }
 import /src/papers { WagonNote }
-import ./samples { checked, load, outcome, place, tea_and_rice }
+import ./samples { add_package, checked, empty_wagon, kg, load, outcome, place, seal, tea_and_rice }
 
 expect outcome(tea_and_rice()) == (0, [])
 
@@ -8,6 +8,18 @@ test "a note that's passed twice is struck whole" {
   var papers = tea_and_rice()
   papers.new_notes.push(papers.new_notes[1])
   expect outcome(papers) == (19, ["strike new_note 2 heading 0 (19)"])
+}
+
+test "a long note that's passed twice doesn't hide a lesser slip" {
+  var papers = empty_wagon()
+  for number in 1..=20 { add_package(edit papers, "{number}", [kg(100 * number); 5]) }
+  papers.new_notes.push(papers.new_notes[0])
+  expect outcome(papers) == (161, ["strike new_note 1 heading 0 (161)"])
+
+  papers.tallies[0].old_seals = [seal("O", "S1")]
+  papers.old_notes[0].seals = ["S1", "S1"]
+  expect outcome(papers).1
+    == ["strike new_note 1 heading 0 (161)", "strike old_note 0 old_seal 1 (1)"]
 }
 
 test "a repeated line is struck, and its original is named" {

@@ -2,19 +2,16 @@
 // papers seldom give one place enough partners for a search to change its way of finding them.
 
 import random { Rng }
-import /src/document_swaps { find_document_swaps }
-import /src/discrepancies { places_listed, with_evidence }
-import /src/inquiry { Inquiry }
-import /src/ledger { Ledger }
-import /src/line_swaps { find_line_swaps }
-import /src/papers { Field, Papers }
-import /src/prospects { Prospects }
-import /src/rows { read_rows }
-import ./choices { Fix, allowed_swaps }
-import ./mending { as_mend }
-import ./samples { no_papers }
-import ./typing { entries, retype }
-import ./worlds { slip, spoiled_papers, with_any_share }
+import ./discrepancies { places_listed, with_evidence }
+import ./document_swaps { find_document_swaps }
+import ./ledger { Ledger }
+import ./papers { Field, Papers }
+import ./rows { read_rows }
+import /tests/choices { Fix, allowed_swaps }
+import /tests/mending { as_mend }
+import /tests/samples { no_papers }
+import /tests/typing { entries, retype }
+import /tests/worlds { slip, spoiled_papers, with_any_share }
 
 // Returns the papers of several transfers at once. They share their texts in some of the fields.
 fn crowded_papers(edit rng: Rng) -> Papers {
@@ -48,7 +45,12 @@ test "the searches find each swap that's allowed, once" (seed: u32) {
   mismatches = ledger.mismatches(tolerance)
   inquiry = Inquiry(ledger, mismatches, places_listed(with_evidence(mismatches, ledger)), tolerance)
 
-  swaps = find_document_swaps(inquiry) + find_line_swaps(inquiry, Prospects(mismatches, Map()))
+  var swaps = find_document_swaps(inquiry)
+  for kind in Kind.all {
+    pairs = hopeful_pairs(kind, inquiry, Standings.of([]))
+    swaps += pairs.filter_map(pair => try_swap(pair.form, pair.first, pair.second, inquiry))
+  }
+
   found = swaps.map(each => Fix { mend: as_mend(each.action), clears: each.explains })
   expected = allowed_swaps(papers, tolerance)
   expect found.filter(fix => not expected.has(fix)) == []
