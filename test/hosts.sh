@@ -13,7 +13,9 @@ compile tests
 dist/tests
 
 compile declarant
-dist/declarant > dist/declarant.txt
+for slip in typos wagons seals weights amounts twice left-out; do
+  dist/declarant $slip
+done > dist/declarant.txt
 diff hosts/c/declarant.txt dist/declarant.txt
 
 compile long_invoice

@@ -1,6 +1,9 @@
-// A small caller. It makes two typos in the sample papers, checks them, and prints the report.
+// A small caller. It spoils the sample papers, checks them, and prints the report.
+//
+// Usage: declarant [typos | wagons | seals | weights | amounts | twice | left-out]
 #include <inttypes.h>
 #include <stdio.h>
+#include <string.h>
 #include "sample.h"
 
 // The library's texts have no zero byte after them, so print them with "%.*s".
@@ -181,7 +184,7 @@ static void print_report(const rail_check_Report *report) {
     print_discrepancy(&report->discrepancies.data[i]);
   }
 
-  puts(report->corrections.size == 0 ? "No single entry explains any of them." : "Entries to check:");
+  puts(report->corrections.size == 0 ? "No single correction explains any of them." : "Corrections to check:");
   for (size_t i = 0; i < report->corrections.size; i++) {
     printf("  ");
     print_correction(&report->corrections.data[i]);
@@ -215,8 +218,40 @@ static bool check(const rail_check_Papers *papers, int64_t tolerance_grams, int6
   return is_checked;
 }
 
-int main(void) {
-  new_1_lines[0].packages = 604;                       // It should be 640.
-  new_2_seals[0] = (rail_check_Text)TEXT("KZ301875");  // It should be KZ301857.
-  return check(&sample, KG(20), 50) ? 0 : 1;           // Allow 20 kg or 0.5%, whichever is more.
+#define SWAP(type, a, b) do { type held = a; a = b; b = held; } while (0)
+
+// Returns false if there's no slip of that name.
+static bool spoil(rail_check_Papers *papers, const char *slip) {
+  if (strcmp(slip, "typos") == 0) {
+    new_1_lines[0].packages = 604;                       // It should be 640.
+    new_2_seals[0] = (rail_check_Text)TEXT("KZ301875");  // It should be KZ301857.
+  } else if (strcmp(slip, "wagons") == 0) {
+    SWAP(rail_check_Text, new_notes[0].wagon, new_notes[1].wagon);
+  } else if (strcmp(slip, "seals") == 0) {
+    SWAP(rail_check_TextList, old_notes[0].seals, old_notes[1].seals);
+  } else if (strcmp(slip, "weights") == 0) {
+    SWAP(int64_t, new_2_lines[0].grams, new_2_lines[1].grams);
+  } else if (strcmp(slip, "amounts") == 0) {
+    SWAP(rail_check_NoteLine, new_1_lines[0], new_2_lines[0]);
+  } else if (strcmp(slip, "twice") == 0) {
+    static rail_check_PackingList twice[2];
+    twice[0] = twice[1] = packing_lists[0];
+    papers->packing_lists = (rail_check_PackingListList)LIST(twice);
+  } else if (strcmp(slip, "left-out") == 0) {
+    tallies[0].lines.size--;
+  } else {
+    return false;
+  }
+
+  return true;
+}
+
+int main(int argc, char **argv) {
+  rail_check_Papers papers = sample;
+  if (!spoil(&papers, argc > 1 ? argv[1] : "typos")) {
+    puts("Usage: declarant [typos | wagons | seals | weights | amounts | twice | left-out]");
+    return 2;
+  }
+
+  return check(&papers, KG(20), 50) ? 0 : 1;  // Allow 20 kg or 0.5%, whichever is more.
 }

@@ -27,7 +27,7 @@ static rail_check_PackingList packing_lists[] = {{.invoice = INVOICE, .lines = L
 static rail_check_NoteLine old_1_lines[] = {{INVOICE, TEA, 1000, KG(40000)}};
 static rail_check_NoteLine old_2_lines[] = {{INVOICE, TEA, 300, KG(12000)}, {INVOICE, SILK, 200, KG(9000)}};
 static rail_check_Text old_1_seals[] = {TEXT("CN770412")};
-static rail_check_Text old_2_seals[] = {TEXT("CN770415")};
+static rail_check_Text old_2_seals[] = {TEXT("CN770415"), TEXT("CN770416")};
 static rail_check_WagonNote old_notes[] = {
   {.wagon = OLD_1, .lines = LIST(old_1_lines), .seals = LIST(old_1_seals)},
   {.wagon = OLD_2, .lines = LIST(old_2_lines), .seals = LIST(old_2_seals)},
@@ -40,7 +40,9 @@ static rail_check_TallyLine tally_lines[] = {
   {INVOICE, TEA, OLD_2, NEW_2, 300, KG(12000)},
   {INVOICE, SILK, OLD_2, NEW_2, 200, KG(9010)},
 };
-static rail_check_TallySeal seals_removed[] = {{OLD_1, TEXT("CN770412")}, {OLD_2, TEXT("CN770415")}};
+static rail_check_TallySeal seals_removed[] = {
+  {OLD_1, TEXT("CN770412")}, {OLD_2, TEXT("CN770415")}, {OLD_2, TEXT("CN770416")},
+};
 static rail_check_TallySeal seals_applied[] = {{NEW_1, TEXT("KZ301856")}, {NEW_2, TEXT("KZ301857")}};
 static rail_check_Tally tallies[] = {
   {.lines = LIST(tally_lines), .old_seals = LIST(seals_removed), .new_seals = LIST(seals_applied)},
