@@ -4,7 +4,7 @@ import ./src/actions { Correction }
 import ./src/agreement { is_all_there, is_each_load_right, is_each_seal_right, is_each_wagon_right }
 import ./src/agreement { nothing_slips_through }
 import ./src/comparisons { Problem, Subject }
-import ./src/corrections { is_ranked, is_safe, shows_just_the_best, suggest }
+import ./src/corrections { competes_fairly, is_ranked, is_safe, suggest }
 import ./src/discrepancies { Discrepancy, has_true_evidence, places_listed, with_evidence }
 import ./src/entries { size_of, value_at }
 import ./src/ledger { Ledger, Mismatch }
@@ -65,7 +65,7 @@ export fn reconcile(papers: Papers, tolerance_grams: Int, tolerance_share: Int) 
       and result.corrections.is_empty()
   }
 
-  // **Safe corrections.**
+  // **Safe corrections** and **No record is lost.**
   claim if succeeds {
     every correction in result.corrections { is_safe(correction, rows, reported, tolerance) }
   }
@@ -78,9 +78,9 @@ export fn reconcile(papers: Papers, tolerance_grams: Int, tolerance_share: Int) 
     }
   }
 
-  // **Ties.**
+  // **Ties.** That no swap, strike or added line is overlooked is only tested.
   claim if succeeds {
-    shows_just_the_best(result.corrections, rows, reported, tolerance)
+    competes_fairly(result.corrections, rows, reported, tolerance)
   }
 
   claim if succeeds { is_ranked(result.corrections) }

@@ -1,16 +1,23 @@
 // Searches for cargo lines that were left out.
 
+part proofs/additions
+
 import ./actions { Correction, NewLine }
 import ./comparisons { Balance, Comparison, Side, Subject, side_of, subject_of }
-import ./inquiry { Inquiry }
+import ./edits { can_be_added, does_just, is_safe_in, new_row }
+import ./inquiry { Inquiry, clears_just }
+import ./ledger { Mismatch }
 import ./margins { margin_of }
-import ./numbers { weights_for_new }
+import ./numbers { does_as_well, stands_for_weights, weights_for_new, with_line }
 import ./papers { Amount, Kind, Place, max_amount, max_rows }
 import ./proposals { NumberChange }
+import ./reading { is_accepted, is_tidy, is_well_formed }
 import ./rows { Reference, Row }
-import ./rules { fits }
+import ./rules { fits, is_on, opposite, totals_of_side }
 import ./spans { Area, Span }
-import ./vacancies { Needs, Vacancies }
+import ./tolerance { Tolerance }
+import ./trial { is_harmless }
+import ./vacancies { Needs, Vacancies, has_true_texts }
 
 // The texts of a line. The wagons that its kind of document doesn't name are empty.
 type Route { kind: Kind, invoice: Text, item: Text, old_wagon: Text, new_wagon: Text }
@@ -19,6 +26,8 @@ type Route { kind: Kind, invoice: Text, item: Text, old_wagon: Text, new_wagon: 
 type Draft { route: Route, packages: Amount }
 
 pub fn find_additions(inquiry: Inquiry) -> List<Correction> {
+  claim every each in result { is_safe_in(each, inquiry) }
+
   rows = inquiry.ledger.rows
   if rows.size == max_rows { return [] }
   drafts = drafts_for(inquiry)
@@ -26,25 +35,53 @@ pub fn find_additions(inquiry: Inquiry) -> List<Correction> {
 
   taken = routes_taken(Set.of(drafts.map(draft => draft.route)), rows)
   next = next_places(rows)
-  drafts.filter(draft => not taken.has(draft.route)).flat_map(draft => {
-    Route { invoice, item, old_wagon, new_wagon, .. } = draft.route
-    place = next.get(draft.route.heading()) else return List<Correction>()
-    weigh(Row { place, invoice, item, old_wagon, new_wagon, packages: draft.packages }, inquiry)
-  })
+  var additions = List<Correction>()
+  for draft in drafts {
+    if taken.has(draft.route) { continue }
+    line = draft.line_at(next.get(draft.route.heading()) else continue)
+    proof draft_can_be_added(draft, line.place, rows)
+    for range in weights_for_new(line, inquiry.ledger, inquiry.tolerance) {
+      additions.push(try_adding(line, range, inquiry) else continue)
+    }
+  }
+
+  additions
 }
 
-// Returns a correction for each range of weights that the line could have.
-fn weigh(line: Row, inquiry: Inquiry) -> List<Correction> {
-  ranges = weights_for_new(line, inquiry.ledger, inquiry.tolerance)
-  ranges.filter_map(range => try_adding(Row { ..line, grams: range.to }, range, inquiry))
+fn Draft.line_at(self, place: Place) -> Row {
+  Route { invoice, item, old_wagon, new_wagon, .. } = @route
+  Row { place, invoice, item, old_wagon, new_wagon, packages: @packages }
 }
 
 fn try_adding(line: Row, range: NumberChange, inquiry: Inquiry) -> Correction? {
-  if not Comparison.all.any(comparison => settles(line, comparison, inquiry)) { return none }
-  explains = try inquiry.explained([], [line], proof_only(inquiry.ledger.rows + [line]))
-  Row { place, invoice, item, old_wagon, new_wagon, packages, grams, .. } = line
+  spec rows = inquiry.ledger.rows
+  proved require rows.size < max_rows, can_be_added(line, rows)
+  proved require stands_for_weights(range, line, rows, inquiry.tolerance)
+  claim if result is some(found) { is_safe_in(found, inquiry) }
+
+  weighed = Row { ..line, grams: range.to }
+  if not Comparison.all.any(comparison => settles(weighed, comparison, inquiry)) { return none }
+  explains = try inquiry.explained([], [weighed], proof_only(with_line(rows, line, range.to)))
+
+  Row { place, invoice, item, old_wagon, new_wagon, packages, grams, .. } = weighed
   NumberChange { lowest, highest, .. } = range
   added = NewLine { place, invoice, item, old_wagon, new_wagon, packages, grams, lowest, highest }
+  prove every weight: Amount {
+    if lowest <= weight <= highest {
+      can_be_added(new_row(added, weight), rows)
+        and does_just(
+          explains,
+          rows,
+          rows + [new_row(added, weight)],
+          inquiry.mismatches,
+          inquiry.tolerance,
+        )
+    }
+  } by {
+    prove new_row(added, weight) == Row { ..line, grams: weight }
+    any_weight_will_do(weight, line, range, explains, rows, inquiry.mismatches, inquiry.tolerance)
+  }
+
   Correction { action: :add(added), explains }
 }
 
@@ -82,6 +119,8 @@ fn Route.heading(self) -> Heading {
 
 // For each heading, returns the place after the lines of the last document that has it.
 fn next_places(rows: [Row]) -> Map<Heading, Place> {
+  claim every heading, place in result { is_under(place, heading, rows) }
+
   var places = Map<Heading, Place>()
   for document in rows.chunks_by(row => (row.place.kind, row.place.document)) {
     index = document.count(row => row.place.part == :line)
@@ -93,6 +132,8 @@ fn next_places(rows: [Row]) -> Map<Heading, Place> {
 
 // Returns the lines that have just the count that some cargo lacks, where it disagrees.
 fn drafts_for(inquiry: Inquiry) -> List<Draft> {
+  claim every draft in result { is_whole(draft.route) }
+
   subjects = Set.of(inquiry.mismatches.map(each => each.subject)).into_list()
   var drafts = Set.of(subjects.flat_map(subject => {
     Side.all.filter_map(side => first_line(side, subject, inquiry))
@@ -104,11 +145,14 @@ fn drafts_for(inquiry: Inquiry) -> List<Draft> {
 }
 
 // Returns a line with the subject's texts, and the count that one side lacks.
-fn draft_on(side: Side, subject: Subject, balance: Balance) -> Draft? {
-  proved require fits(balance)
+fn draft_on(side: Side, subject: Subject, inquiry: Inquiry) -> Draft? {
+  proved require subject.comparison.is_full, subject.comparison.part == :line
+  claim if result is some(draft) { is_begun(draft.route, side, subject.comparison) }
 
+  balance = inquiry.ledger.balance(subject)
   Subject { comparison, invoice, item, wagon, .. } = subject
   if balance.facing(side).rows == 0 { return none }
+  proof has_true_texts(subject, opposite(side), inquiry.ledger.rows)
   route = Route {
     kind: if side == :earlier { comparison.earlier } else { comparison.later },
     invoice,
@@ -125,10 +169,11 @@ fn draft_on(side: Side, subject: Subject, balance: Balance) -> Draft? {
 
 // Anywhere but on a tally, a new line is the first of its cargo, or of its cargo in that wagon.
 fn first_line(side: Side, subject: Subject, inquiry: Inquiry) -> Draft? {
+  claim if result is some(draft) { is_whole(draft.route) }
+
   if not subject.comparison.is_full or subject.comparison.part != :line { return none }
-  balance = inquiry.ledger.balance(subject)
-  if balance.on(side).rows > 0 { return none }
-  draft = try draft_on(side, subject, balance)
+  if inquiry.ledger.balance(subject).on(side).rows > 0 { return none }
+  draft = try draft_on(side, subject, inquiry)
   match draft.route.kind {
     :invoice | :packing_list => draft
     :old_note | :new_note if subject.comparison.wagon is not none => draft
@@ -144,12 +189,17 @@ fn tally_lines(
   subjects: [Subject],
   inquiry: Inquiry,
 ) -> List<Draft> {
+  proved require (settled, other) is (:old_to_tally, :tally_to_new) | (:tally_to_new, :old_to_tally)
+  claim every draft in result { is_whole(draft.route) }
+
   unknown: Reference = if other == :old_to_tally { :old_wagon } else { :new_wagon }
   side: Side = if settled.earlier == :tally { :earlier } else { :later }
   var partial = Map<Subject, Draft>(), needs = Needs {}
   for subject in subjects {
+    invariant every _, begun in partial { is_begun(begun.route, side, settled) }
+
     if subject.comparison != settled { continue }
-    draft = draft_on(side, subject, inquiry.ledger.balance(subject)) else continue
+    draft = draft_on(side, subject, inquiry) else continue
     needs.add(cargo_in(other, subject), draft.packages)
     partial[subject] = draft
   }
@@ -166,6 +216,7 @@ fn tally_lines(
         draft.route.new_wagon = wagon
       }
 
+      prove is_whole(draft.route)
       drafts.push(draft)
     }
   }

@@ -5,6 +5,7 @@ part proofs/corrections
 import ./actions { Correction, Retype }
 import ./additions { find_additions }
 import ./document_swaps { find_document_swaps }
+import ./edits { is_safe_edit }
 import ./entries { Value }
 import ./fixes { Fix, best_explains, clears, clears_the_same, explained_by, fixed, holds }
 import ./fixes { is_contender, is_safe_fix, outdoes, score_of }
@@ -32,20 +33,72 @@ pub fn suggest(
   proved require is_well_formed(ledger.rows), are_mismatches_of(mismatches, ledger.rows, tolerance)
   claim if mismatches.is_empty() { result.is_empty() }
   claim every correction in result { is_safe(correction, ledger.rows, mismatches, tolerance) }
-  claim shows_just_the_best(result, ledger.rows, mismatches, tolerance)
+  claim competes_fairly(result, ledger.rows, mismatches, tolerance)
   claim is_ranked(result)
 
   if mismatches.is_empty() { return [] }
+  inquiry = Inquiry(ledger, mismatches, listed, tolerance)
+  var found = best_retypings(inquiry)
+  spec retypings = found
+  found += find_strikes(inquiry) + find_additions(inquiry) + find_document_swaps(inquiry)
+
+  // These come last, since the others show which are worth trying.
+  found += find_line_swaps(inquiry, Standings.of(found))
+  best = best_of(found)
+  proof ranking_is_fair(best, found, retypings, ledger.rows, mismatches, tolerance)
+  best
+}
+
+// Returns the retypings that no other retyping beats.
+fn best_retypings(inquiry: Inquiry) -> List<Correction> {
+  claim are_best_retypings(result, inquiry.ledger.rows, inquiry.mismatches, inquiry.tolerance)
+
+  ledger = inquiry.ledger
+  mismatches = inquiry.mismatches
+  tolerance = inquiry.tolerance
   proposals = propose_numbers(ledger, mismatches, tolerance)
     + propose_references(ledger, mismatches, tolerance)
   proof contenders_are_offered(proposals, ledger.rows, tolerance)
 
-  inquiry = Inquiry(ledger, mismatches, listed, tolerance)
   corrections = try_all(proposals, inquiry)
   best = best_of(corrections)
   proof best_found_are_best(best, corrections, ledger.rows, mismatches, tolerance)
-  found = best + find_strikes(inquiry) + find_additions(inquiry) + find_document_swaps(inquiry)
-  best_of(found + find_line_swaps(inquiry, Standings.of(found)))
+  best
+}
+
+// Whether each correction is a best explanation among those shown, no safe value in any entry beats
+// them, and such a value is itself shown just if they leave it a best explanation of something.
+pub spec fn competes_fairly(
+  corrections: [Correction],
+  rows: [Row],
+  mismatches: [Mismatch],
+  tolerance: Tolerance,
+) -> Bool {
+  opaque
+  are_best = every each in corrections {
+    any at in each.explains { is_best_for(at, each, corrections) }
+  }
+
+  are_best and every fix: Fix {
+    if is_safe_fix(fix, rows, tolerance) {
+      is_judged_fairly(fix, explained_by(fix, rows, mismatches, tolerance), corrections)
+    } else {
+      not is_shown(fix, corrections)
+    }
+  }
+}
+
+spec fn is_judged_fairly(fix: Fix, explained: [Int], corrections: [Correction]) -> Bool {
+  (every at in explained { is_matched(at, explained.size, corrections) })
+    and is_shown(fix, corrections)
+      == any at in explained { not is_matched(at, explained.size + 1, corrections) }
+}
+
+// Whether some correction explains the mismatch at this position, and at least this many in all.
+spec fn is_matched(at: Int, score: Int, corrections: [Correction]) -> Bool {
+  any each in corrections {
+    each.explains.size >= score and any found in each.explains { found == at }
+  }
 }
 
 // Whether, of all the values that could be typed in any entry, the corrections offer just those
@@ -79,9 +132,22 @@ pub spec fn is_ranked(corrections: [Correction]) -> Bool {
   }
 }
 
+pub spec fn is_safe(
+  correction: Correction,
+  rows: [Row],
+  mismatches: [Mismatch],
+  tolerance: Tolerance,
+) -> Bool {
+  if correction.action is :retype(_) {
+    is_safe_retyping(correction, rows, mismatches, tolerance)
+  } else {
+    is_safe_edit(correction, rows, mismatches, tolerance)
+  }
+}
+
 // Whether the correction quotes its entry, and each value that it offers is safe to type there and
 // clears just what the correction says it explains.
-pub spec fn is_safe(
+pub spec fn is_safe_retyping(
   correction: Correction,
   rows: [Row],
   mismatches: [Mismatch],
@@ -105,7 +171,7 @@ fn try_all(proposals: [Proposal], inquiry: Inquiry) -> List<Correction> {
   spec mismatches = inquiry.mismatches
   spec tolerance = inquiry.tolerance
   proved require are_sound(proposals, rows, tolerance)
-  claim every each in result { is_safe(each, rows, mismatches, tolerance) }
+  claim every each in result { is_safe_retyping(each, rows, mismatches, tolerance) }
   claim keeps_the_safe(result, proposals, rows, tolerance)
 
   proposals.filter_map(proposal => try_out(proposal, inquiry))
@@ -124,7 +190,7 @@ fn try_out(proposal: Proposal, inquiry: Inquiry) -> Correction? {
     }
   }
 
-  claim if result is some(correction) { is_safe(correction, rows, mismatches, tolerance) }
+  claim if result is some(correction) { is_safe_retyping(correction, rows, mismatches, tolerance) }
 
   removed = inquiry.ledger.rows[proposal.start..proposal.end]
   added = removed.map(row => proposal.retyping.applied_to(row))

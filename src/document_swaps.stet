@@ -3,19 +3,24 @@
 
 import ./actions { Correction }
 import ./comparisons { Comparison, Subject, subject_of }
+import ./edits { is_safe_in }
 import ./inquiry { Inquiry }
 import ./ledger { Ledger }
 import ./market { Market, Offer, Terms, markets_of }
-import ./papers { Kind }
+import ./papers { Kind, max_rows }
 import ./pieces { Piece, Scope, pieces_at }
 import ./references { blanked, depends_on }
-import ./rows { Reference }
+import ./rows { Reference, Row }
+import ./rules { sums_fit }
 import ./spans { Area }
 import ./stakes { Stake, helpful_rises, partner_limits }
 import ./swaps { Form, try_swap }
+import ./trial { rest_is_not_negative }
 import ./vacancies { Needs, Vacancies }
 
 pub fn find_document_swaps(inquiry: Inquiry) -> List<Correction> {
+  claim every each in result { is_safe_in(each, inquiry) }
+
   swaps_among(:invoice, :invoice, :text(:invoice), inquiry)
     + swaps_among(:packing_list, :invoice, :text(:invoice), inquiry)
     + swaps_among(:old_note, :old_wagon, :text(:old_wagon), inquiry)
@@ -26,12 +31,14 @@ pub fn find_document_swaps(inquiry: Inquiry) -> List<Correction> {
 
 // A document or its seals, with a stake in each subject that has its heading. The keys have a blank
 // for that heading, so two blocks take each other's place wherever they have the same key.
-type Block { piece: Piece, heading: Text, stakes: Map<Subject, Stake> }
+type Block { start: Size, rows: [Row], heading: Text, stakes: Map<Subject, Stake> }
+  claim @start <= max_rows
 
 fn swaps_among(kind: Kind, heading: Reference, form: Form, inquiry: Inquiry) -> List<Correction> {
+  claim every each in result { is_safe_in(each, inquiry) }
+
   rows = inquiry.ledger.rows
-  suspects =
-    inquiry.suspects.filter(at => rows[at].place.kind == kind and form.applies_to(rows[at].place))
+  suspects = inquiry.suspects_where(place => place.kind == kind and form.applies_to(place))
   scope: Scope = if form == :seals { :part } else { :document }
   pieces = unpinned(pieces_at(suspects, scope, rows), inquiry)
   if pieces.size < 2 { return [] }
@@ -42,8 +49,8 @@ fn swaps_among(kind: Kind, heading: Reference, form: Form, inquiry: Inquiry) -> 
   for block in blocks {
     for other in index.later_partners(block) {
       if not block.gains_from(other) or not other.gains_from(block) { continue }
-      if form == :seals and is_one_seal_swap(block.piece, other.piece, inquiry) { continue }
-      swaps.push(try_swap(form, block.piece.start, other.piece.start, inquiry) else continue)
+      if form == :seals and is_one_seal_swap(block, other, inquiry) { continue }
+      swaps.push(try_swap(form, block.start, other.start, inquiry) else continue)
     }
   }
 
@@ -52,6 +59,9 @@ fn swaps_among(kind: Kind, heading: Reference, form: Form, inquiry: Inquiry) -> 
 
 // Most notes are pinned to their wagon by a seal that agrees, and that no other note could replace.
 fn unpinned(pieces: [Piece], inquiry: Inquiry) -> List<Piece> {
+  proved require every piece in pieces { piece.start < piece.end <= inquiry.ledger.rows.size }
+  claim every piece in result { pieces.has(piece) }
+
   rows = inquiry.ledger.rows
   var seen = Set<Text>(), repeated = Set<Text>()
   for piece in pieces {
@@ -69,16 +79,21 @@ fn unpinned(pieces: [Piece], inquiry: Inquiry) -> List<Piece> {
 }
 
 fn block_of(piece: Piece, heading: Reference, inquiry: Inquiry) -> Block {
+  proved require piece.start < piece.end <= inquiry.ledger.rows.size
+
   rows = inquiry.ledger.rows[piece.start..piece.end]
   own = Ledger.of(rows)
   var stakes = Map<Subject, Stake>()
   for subject, part in own.balances {
     if not depends_on(subject.comparison, heading) { continue }
     whole = inquiry.ledger.balance(subject)
+    proof sums_fit(part, rows, subject)
+    proof rest_is_not_negative(inquiry.ledger.rows, piece.start, piece.end, subject, :earlier)
+    proof rest_is_not_negative(inquiry.ledger.rows, piece.start, piece.end, subject, :later)
     stakes[blanked(subject, heading)] = Stake(subject.comparison, whole, part, inquiry.tolerance)
   }
 
-  Block { piece, heading: rows[0].text(heading), stakes }
+  Block { start: piece.start, rows, heading: rows[0].text(heading), stakes }
 }
 
 // Returns whether a swap would harm none of the block's own subjects, and mend one.
@@ -99,13 +114,13 @@ fn Block.gains_from(self, other: Block) -> Bool {
 }
 
 // Returns whether swapping two seals is allowed, and gives the same papers as swapping their lists.
-fn is_one_seal_swap(one: Piece, other: Piece, inquiry: Inquiry) -> Bool {
-  rows = inquiry.ledger.rows
-  if one.end - one.start != other.end - other.start { return false }
+fn is_one_seal_swap(one: Block, other: Block, inquiry: Inquiry) -> Bool {
+  if one.rows.size != other.rows.size { return false }
   var differing = List<(Size, Size)>()
-  for index in 0..one.end - one.start {
-    (first, second) = (one.start + index, other.start + index)
-    if rows[first].seal != rows[second].seal { differing.push((first, second)) }
+  for index, row in one.rows {
+    if row.seal != other.rows[index].seal {
+      differing.push((one.start + index, other.start + index))
+    }
   }
 
   differing is [(first, second)] and try_swap(:text(:seal), first, second, inquiry) is not none
@@ -137,9 +152,9 @@ fn Index.new(blocks: [Block], kind: Kind, heading: Reference, inquiry: Inquiry) 
 
 // Returns, once each, the blocks after this one that it might gain from.
 fn Index.later_partners(self, block: Block) -> List<read Block> {
-  var found = @partners(block).filter(other => other.piece.start > block.piece.start)
-  found.sort_by(other => other.piece.start)
-  found.dedup_by(other => other.piece.start)
+  var found = @partners(block).filter(other => other.start > block.start)
+  found.sort_by(other => other.start)
+  found.dedup_by(other => other.start)
   found
 }
 

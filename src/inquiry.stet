@@ -15,7 +15,7 @@ pub type Inquiry {
   positions: Positions,
 
   // The positions of the rows that some discrepancy lists, in rising order.
-  pub readonly suspects: List<Size>,
+  suspects: List<Size>,
 }
   claim every at in @suspects { at < @ledger.rows.size }
   claim is_well_formed(@ledger.rows) and are_mismatches_of(@mismatches, @ledger.rows, @tolerance)
@@ -37,6 +37,12 @@ pub fn Inquiry.new(
   }
 
   Inquiry { ledger, mismatches, tolerance, positions: positions_of(mismatches), suspects }
+}
+
+pub fn Inquiry.suspects_where(self, is_wanted: pure fn(Place) -> Bool) -> List<Size> {
+  claim every at in result { at < @ledger.rows.size }
+
+  @suspects.filter(at => is_wanted(@ledger.rows[at].place))
 }
 
 // Returns the positions of the mismatches that go away if some rows are removed and others added.

@@ -5,7 +5,10 @@
 // wants of a partner, and a market pairs those that want each other.
 
 import ./actions { Correction }
-import ./comparisons { Balance, Comparison, Problem, Subject, side_of, subject_of }
+import ./comparisons {
+  Balance, Comparison, Problem, Subject, is_on_own_subject, side_of, subject_of,
+}
+import ./edits { is_safe_in }
 import ./inquiry { Inquiry }
 import ./margins { any_rises }
 import ./market { Market, Offer, Terms, drop_outliers, markets_of }
@@ -16,10 +19,12 @@ import ./spans { Area, Span }
 import ./stakes { Holding, Stake, helpful_rises, partner_limits }
 import ./standings { Standings }
 import ./swaps { Form, try_swap }
-import ./trial { is_worse }
+import ./trial { is_worse, rest_is_not_negative }
 import ./vacancies { Needs, Vacancies }
 
 pub fn find_line_swaps(inquiry: Inquiry, take standings: Standings) -> List<Correction> {
+  claim every each in result { is_safe_in(each, inquiry) }
+
   if standings.are_beyond_lines(inquiry.mismatches.size) { return [] }
   var pairs = Kind.all.flat_map(kind => hopeful_pairs(kind, inquiry, standings))
 
@@ -57,11 +62,10 @@ fn suspects_on(kind: Kind, inquiry: Inquiry) -> List<Suspect> {
   cargoes = Set.of(inquiry.mismatches.map(each => (each.subject.invoice, each.subject.item)))
   plans = plans_for(kind)
   var suspects = List<Suspect>()
-  for at in inquiry.suspects {
+  for at in inquiry.suspects_where(place => place.kind == kind) {
     row = inquiry.ledger.rows[at]
-    if row.place.kind != kind { continue }
-    if not cargoes.has((row.invoice, row.item)) and not could_mend_a_load(row, inquiry) { continue }
-    stakes = Comparison.all.filter_map(comparison => stake_of(row, comparison, inquiry))
+    if not cargoes.has((row.invoice, row.item)) and not could_mend_a_load(at, inquiry) { continue }
+    stakes = Comparison.all.filter_map(comparison => stake_of(at, comparison, inquiry))
     suspect = Suspect { at, row, stakes }
     if plans.any(plan => not plan.terms_of(suspect).is_empty()) { suspects.push(suspect) }
   }
@@ -71,7 +75,9 @@ fn suspects_on(kind: Kind, inquiry: Inquiry) -> List<Suspect> {
 
 // Most suspects are listed only for their wagon's whole load. To mend it, a line has to leave its
 // cargo in that wagon, or change that cargo's weight by just as much.
-fn could_mend_a_load(line: Row, inquiry: Inquiry) -> Bool {
+fn could_mend_a_load(line: Size, inquiry: Inquiry) -> Bool {
+  proved require line < inquiry.ledger.rows.size
+
   pairs: [(Comparison, Comparison); 2] = [
     (:old_to_tally, :old_whole_load),
     (:tally_to_new, :new_whole_load),
@@ -84,9 +90,15 @@ fn could_mend_a_load(line: Row, inquiry: Inquiry) -> Bool {
   })
 }
 
-fn stake_of(row: Row, comparison: Comparison, inquiry: Inquiry) -> Stake? {
+fn stake_of(at: Size, comparison: Comparison, inquiry: Inquiry) -> Stake? {
+  proved require at < inquiry.ledger.rows.size
+
+  row = inquiry.ledger.rows[at]
   side = try side_of(row, comparison)
   whole = inquiry.ledger.balance(subject_of(row, comparison))
+  prove inquiry.ledger.rows[at..at + 1] == [row]
+  proof is_on_own_subject(row, subject_of(row, comparison), side)
+  proof rest_is_not_negative(inquiry.ledger.rows, at, at + 1, subject_of(row, comparison), side)
   Stake(comparison, whole, Balance.of(row, side), inquiry.tolerance)
 }
 

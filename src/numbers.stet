@@ -1,6 +1,6 @@
 // Searches for mistyped counts and weights.
 
-part proofs/numbers
+part proofs/new_weights, proofs/numbers
 
 import ./comparisons { Comparison, Problem, Side, Subject, is_on_own_subject, side_of, subject_of }
 import ./entries { Value }
@@ -16,6 +16,7 @@ import ./rules { gap_in, grams_on, is_on, max_total, opposite, packages_on, rows
 import ./rules { totals_of_side, weights_agree }
 import ./spans { Span }
 import ./tolerance { Tolerance }
+import ./trial { is_harmless }
 
 pub fn propose_numbers(
   ledger: Ledger,
@@ -54,7 +55,22 @@ pub fn propose_numbers(
 // Returns the ranges of weights to try for a line that isn't in the ledger yet. Adding it is like
 // retyping a weight of 0, except that it's worth doing even if it mends no weight.
 pub fn weights_for_new(line: Row, ledger: Ledger, tolerance: Tolerance) -> List<NumberChange> {
-  targets = targets_of(Row { ..line, grams: 0 }, :grams, ledger, tolerance)
+  proved require line.place.part == :line, line.grams == 0
+  claim every range in result { stands_for_weights(range, line, ledger.rows, tolerance) }
+
+  targets = targets_of(line, :grams, ledger, tolerance)
+  ranges = ranges_from_nothing(targets)
+  prove every range in ranges { stands_for_weights(range, line, ledger.rows, tolerance) } by {
+    even_range_stands(range, line, ledger.rows, tolerance, targets)
+  }
+
+  ranges
+}
+
+fn ranges_from_nothing(targets: [Target]) -> List<NumberChange> {
+  proved require are_in_reach(targets)
+  claim every range in result { is_even(range, targets, 0) }
+
   if targets.is_empty() { return [] }
   safe = safe_span(targets, 0)
   if targets.any(target => not target.span.has(0) and not safe.overlap(target.span).is_empty()) {

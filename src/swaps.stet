@@ -1,12 +1,19 @@
 // Tries out a swap. The searches only propose pairs, and this decides whether each is allowed.
 
+part proofs/swaps
+
 import ./actions { Correction, SealList, Swap, Swapped, SwappedAmounts, SwappedNumbers }
 import ./actions { Amounts, SwappedSeals, SwappedTexts }
+import ./edits { holds_seals, is_in_list, is_listed_in, is_part_of, is_safe_in }
+import ./edits { moves_what_is_there, swapped, swapped_row }
 import ./inquiry { Inquiry }
 import ./ledger { Ledger }
-import ./papers { Place }
-import ./pieces { Scope, piece_at }
+import ./papers { Place, max_rows }
+import ./pieces { Piece, Scope, filter_finds_piece, is_piece, piece_at }
+import ./reading { is_before, is_tidy, is_well_formed }
 import ./rows { Reference, Row, entry_of, has_reference }
+import ./rules { is_on, totals_of_side }
+import ./trial { is_exchange, replaced, replacing_is_exchange }
 
 // What two places exchange. `amounts` is both the count and the weight.
 pub type Form = text(Reference) | packages | grams | amounts | seals
@@ -33,28 +40,33 @@ pub fn Form.scope_at(self, place: Place) -> Scope {
 pub fn try_swap(form: Form, first: Size, second: Size, inquiry: Inquiry) -> Correction? {
   rows = inquiry.ledger.rows
   if not first < second < rows.size { return none }
-  (here, there) = (rows[first].place, rows[second].place)
-  if here.kind != there.kind or not form.applies_to(here) or not form.applies_to(there) {
-    return none
-  }
+  early = piece_at(first, form.scope_at(rows[first].place), rows)
+  late = piece_at(second, form.scope_at(rows[second].place), rows)
+  (here, there) = (rows[early.start].place, rows[late.start].place)
+  if here.kind != there.kind or early.end > late.start { return none }
+  if not form.applies_to(here) or not form.applies_to(there) { return none }
+  try_pieces(form, early, late, inquiry)
+}
 
-  early = piece_at(first, form.scope_at(here), rows)
-  late = piece_at(second, form.scope_at(there), rows)
-  if early.end > late.start { return none }
+fn try_pieces(form: Form, early: Piece, late: Piece, inquiry: Inquiry) -> Correction? {
+  proved require are_halves(early, late, form, inquiry.ledger.rows)
+  claim if result is some(found) { is_safe_in(found, inquiry) }
+
+  rows = inquiry.ledger.rows
   one = rows[early.start..early.end]
   other = rows[late.start..late.end]
-  swap = Swap {
-    first: form.scope_at(here).place_of(here),
-    second: form.scope_at(there).place_of(there),
-    values: form.values_in(one, other),
-  }
+  to_early = one.map(row => form.give(row, other[0]))
+  to_late = other.map(row => form.give(row, one[0]))
+  swap = form.swap_of(early, late, rows)
+  proof trial_is_of_swap(swap, form, early, late, rows, to_early, to_late)
 
-  added = one.map(row => form.give(row, other[0])) + other.map(row => form.give(row, one[0]))
-  explains = try inquiry.explained(one + other, added, proof_only(rows))
+  explains = try inquiry.explained(one + other, to_early + to_late, proof_only(swapped(rows, swap)))
   if not is_listed(one, explains, inquiry) or not is_listed(other, explains, inquiry) {
     return none
   }
 
+  prove is_listed_in(explains, swap.first, swap.values, rows, inquiry.mismatches)
+  prove is_listed_in(explains, swap.second, swap.values, rows, inquiry.mismatches)
   Correction { action: :swap(swap), explains }
 }
 
@@ -73,12 +85,17 @@ pub fn Form.give(self, row: Row, donor: Row) -> Row {
   }
 }
 
-fn Form.values_in(self, one: [Row], other: [Row]) -> Swapped {
-  proved require not one.is_empty(), not other.is_empty()
+fn Form.place_of(self, row: Row) -> Place { @scope_at(row.place).place_of(row.place) }
 
-  a = one[0]
-  b = other[0]
-  match self {
+fn Form.swap_of(self, early: Piece, late: Piece, rows: [Row]) -> Swap {
+  proved require are_halves(early, late, self, rows)
+  claim is_between(result, self, rows[early.start], rows[late.start])
+  claim moves_what_is_there(result, rows)
+
+  a = rows[early.start]
+  b = rows[late.start]
+  prove is_tidy(a) and is_tidy(b) and is_before(a.place, b.place)
+  values: Swapped = match self {
     :text(reference) => {
       :texts(SwappedTexts {
         field: reference.field,
@@ -90,21 +107,47 @@ fn Form.values_in(self, one: [Row], other: [Row]) -> Swapped {
       :numbers(SwappedNumbers { field: :packages, first: a.packages, second: b.packages })
     :grams => :numbers(SwappedNumbers { field: :grams, first: a.grams, second: b.grams })
     :amounts => :amounts(SwappedAmounts { first: amounts_on(a), second: amounts_on(b) })
-    :seals => :seals(SwappedSeals { first: seal_list(one), second: seal_list(other) })
+    :seals => :seals(SwappedSeals { first: seal_list(early, rows), second: seal_list(late, rows) })
   }
+
+  Swap { first: @place_of(a), second: @place_of(b), values }
 }
 
 fn amounts_on(line: Row) -> Amounts { Amounts { packages: line.packages, grams: line.grams } }
 
-fn seal_list(seals: [Row]) -> SealList {
-  proved require not seals.is_empty()
+fn seal_list(piece: Piece, rows: [Row]) -> SealList {
+  proved require is_well_formed(rows), is_half(piece, :seals, rows)
+  claim result.wagon == wagon_of(rows[piece.start])
+  claim holds_seals(rows, Form.seals.place_of(rows[piece.start]), result)
 
-  wagon = seals[0].text(if seals[0].place.part == :old_seal { :old_wagon } else { :new_wagon })
-  SealList { wagon, seals: seals.map(row => row.seal) }
+  seals = rows[piece.start..piece.end].map(row => row.seal)
+  list = SealList { wagon: wagon_of(rows[piece.start]), seals }
+  proof list_is_held(list, Form.seals.place_of(rows[piece.start]), piece, rows)
+  list
+}
+
+fn wagon_of(seal: Row) -> Str {
+  if seal.place.part == :old_seal { seal.old_wagon } else { seal.new_wagon }
 }
 
 // Returns whether a discrepancy at one of these positions lists any of the rows.
 fn is_listed(rows: [Row], explains: [Size], inquiry: Inquiry) -> Bool {
+  proved require rows.size <= max_rows, every at in explains { at < inquiry.mismatches.size }
+  claim if result {
+    any at in explains {
+      subject = inquiry.mismatches[at].subject
+      any row in rows { is_on(row, subject, :earlier) or is_on(row, subject, :later) }
+    }
+  }
+
   own = Ledger.of(rows)
-  explains.any(at => own.balances.has(inquiry.mismatches[at].subject))
+  for at in explains {
+    subject = inquiry.mismatches[at].subject
+    proof totals_of_side(rows, subject, :earlier)
+    proof totals_of_side(rows, subject, :later)
+    balance = own.balance(subject)
+    if balance.earlier.rows > 0 or balance.later.rows > 0 { return true }
+  }
+
+  false
 }

@@ -1,16 +1,21 @@
 // Finds the subjects that could take more lines or seals from one kind of document without harm.
 
-import ./comparisons { Subject }
+import ./comparisons { Side, Subject }
 import ./inquiry { Inquiry }
 import ./margins { any_rises, margin_of }
 import ./market { Market, Offer, Terms, markets_of }
 import ./papers { Kind }
-import ./references { blanked, is_searched, is_short, text_in }
-import ./rows { Reference }
+import ./reading { is_accepted, is_well_formed }
+import ./references { blanked, depends_on, is_searched, is_short, text_in }
+import ./rows { Reference, Row }
+import ./rules { opposite, rows_on, sums_fit, totals_of_side }
 import ./spans { Area }
 
 // For a subject with a blank for one reference, the texts that could fill the blank.
-pub type Vacancies { markets: Map<Subject, Market<Text>> }
+pub type Vacancies { markets: Map<Subject, Market<Filled>> }
+
+type Filled { text: Text }
+  claim not @text.is_blank()
 
 pub fn Vacancies.empty() -> Vacancies { Vacancies { markets: Map() } }
 
@@ -33,10 +38,11 @@ pub fn Vacancies.new(
   is_wanted: pure fn(Str) -> Bool,
 ) -> Vacancies {
   if needs.rests.is_empty() { return Vacancies.empty() }
-  var offers = Map<Subject, List<Offer<Text>>>()
+  var offers = Map<Subject, List<Offer<Filled>>>()
   for subject, balance in inquiry.ledger.balances {
     if not is_searched(subject, reference) { continue }
     side = subject.comparison.side_for(kind) else continue
+    proof sums_fit(balance, inquiry.ledger.rows, subject)
 
     // A package or a seal fits only where one is lacking.
     if not needs.has_uncounted
@@ -46,12 +52,13 @@ pub fn Vacancies.new(
 
     text = text_in(subject, reference)
     if balance.facing(side).rows == 0 or not is_wanted(text) { continue }
+    proof has_true_texts(subject, opposite(side), inquiry.ledger.rows)
     rest = blanked(subject, reference)
     if not needs.rests.has(rest) { continue }
 
     has = margin_of(side, balance, subject.comparison, inquiry.tolerance).safe
     offers.get_or_insert(rest, [])
-      .push(Offer { owner: text, terms: Terms { has, wants: any_rises } })
+      .push(Offer { owner: Filled { text }, terms: Terms { has, wants: any_rises } })
   }
 
   Vacancies { markets: markets_of(offers) }
@@ -64,6 +71,19 @@ pub fn Vacancies.texts(
   rises: Area,
   enough: Int = Int.max_value(),
 ) -> List<Text> {
+  claim every text in result { not text.is_blank() }
+
   market = @markets.get(rest) else return []
-  market.partners(Terms { has: any_rises, wants: rises }, enough)
+  market.partners(Terms { has: any_rises, wants: rises }, enough).map(each => each.text)
+}
+
+// A subject that has a row got its texts from that row.
+pub proof fn has_true_texts(subject: Subject, side: Side, rows: [Row]) {
+  require is_well_formed(rows), rows_on(rows, subject, side) > 0
+  claim every reference in Reference.all {
+    if depends_on(subject.comparison, reference) { not text_in(subject, reference).is_blank() }
+  }
+
+  totals_of_side(rows, subject, side)
+  prove every row in rows { is_accepted(row) }
 }

@@ -104,14 +104,10 @@ spec fn are_candidates(
   tolerance: Tolerance,
 ) -> Bool {
   are_mismatches_of(mismatches, rows, tolerance)
-    and (every each in corrections { is_safe(each, rows, mismatches, tolerance) })
+    and (every each in corrections { is_safe_retyping(each, rows, mismatches, tolerance) })
     and every fix: Fix {
       if is_contender(fix, rows, tolerance) { is_shown(fix, corrections) }
     }
-}
-
-spec fn is_matched(at: Size, score: Int, corrections: [Correction]) -> Bool {
-  any each in corrections { each.explains.has(at) and each.explains.size >= score }
 }
 
 // A safe fix that wasn't found is outdone by another, and that can't go on forever.
@@ -210,5 +206,119 @@ proof fn best_found_are_best(
   // A fix that outdid a best one would score more, so a best one is a contender.
   prove every fix: Fix, mismatch: Mismatch {
     if best_explains(fix, mismatch, rows, mismatches, tolerance) { is_shown(fix, corrections) }
+  }
+}
+
+spec fn are_best_retypings(
+  retypings: [Correction],
+  rows: [Row],
+  mismatches: [Mismatch],
+  tolerance: Tolerance,
+) -> Bool {
+  shows_just_the_best(retypings, rows, mismatches, tolerance) and every each in retypings {
+    each.action is :retype(_) and is_safe_retyping(each, rows, mismatches, tolerance)
+  }
+}
+
+// A safe fix that isn't the best is beaten by another, and that can't go on forever.
+proof fn best_does_as_well(
+  fix: Fix,
+  at: Int,
+  retypings: [Correction],
+  rows: [Row],
+  mismatches: [Mismatch],
+  tolerance: Tolerance,
+) {
+  require are_best_retypings(retypings, rows, mismatches, tolerance), 0 <= at < mismatches.size
+  require is_safe_fix(fix, rows, tolerance), clears(fix, mismatches[at], rows, tolerance)
+
+  spec score = score_of(fix, rows, mismatches, tolerance)
+
+  decreases max(mismatches.size - score, 0)
+
+  claim is_matched(at, score, retypings)
+  claim is_shown(fix, retypings) or is_matched(at, score + 1, retypings)
+
+  explains_what_it_clears(fix, rows, mismatches, tolerance)
+  if best_explains(fix, mismatches[at], rows, mismatches, tolerance) {
+    prove is_shown(fix, retypings)
+    return
+  }
+
+  prove every rival: Fix {
+    if is_safe_fix(rival, rows, tolerance)
+        and clears(rival, mismatches[at], rows, tolerance)
+        and score_of(rival, rows, mismatches, tolerance) > score {
+      is_matched(at, score + 1, retypings)
+    }
+  } by {
+    score_is_count(rival, rows, mismatches, tolerance)
+    best_does_as_well(rival, at, retypings, rows, mismatches, tolerance)
+  }
+}
+
+proof fn best_keeps_the_match(at: Int, score: Int, best: [Correction], found: [Correction]) {
+  require are_best_of(best, found), is_matched(at, score, found)
+  decreases max((1 << 56) - score, 0)
+  claim is_matched(at, score, best)
+
+  if is_matched(at, score + 1, found) { best_keeps_the_match(at, score + 1, best, found) }
+}
+
+proof fn fix_is_judged_fairly(fix: Fix, explained: [Int], best: [Correction], found: [Correction]) {
+  require are_best_of(best, found)
+  require every each in found {
+    if shows(each, fix) { each.explains == explained }
+  }
+
+  require every at in explained {
+    is_matched(at, explained.size, found)
+      and (is_shown(fix, found) or is_matched(at, explained.size + 1, found))
+  }
+
+  claim is_judged_fairly(fix, explained, best)
+
+  prove every at: Int, score: Int {
+    if is_matched(at, score, found) { is_matched(at, score, best) }
+  } by {
+    best_keeps_the_match(at, score, best, found)
+  }
+}
+
+proof fn ranking_is_fair(
+  best: [Correction],
+  found: [Correction],
+  retypings: [Correction],
+  rows: [Row],
+  mismatches: [Mismatch],
+  tolerance: Tolerance,
+) {
+  require are_best_retypings(retypings, rows, mismatches, tolerance), are_best_of(best, found)
+  require every each in retypings { found.has(each) }
+  require every each in found { is_safe(each, rows, mismatches, tolerance) }
+  claim competes_fairly(best, rows, mismatches, tolerance)
+
+  prove every fix: Fix, each: Correction {
+    if found.has(each) and shows(each, fix) {
+      is_safe_fix(fix, rows, tolerance)
+        and each.explains == explained_by(fix, rows, mismatches, tolerance)
+    }
+  }
+
+  prove every fix: Fix {
+    if is_safe_fix(fix, rows, tolerance) {
+      is_judged_fairly(fix, explained_by(fix, rows, mismatches, tolerance), best)
+    }
+  } by {
+    explained = explained_by(fix, rows, mismatches, tolerance)
+    explains_what_it_clears(fix, rows, mismatches, tolerance)
+    prove every at in explained {
+      is_matched(at, explained.size, found)
+        and (is_shown(fix, found) or is_matched(at, explained.size + 1, found))
+    } by {
+      best_does_as_well(fix, at, retypings, rows, mismatches, tolerance)
+    }
+
+    fix_is_judged_fairly(fix, explained, best, found)
   }
 }
