@@ -1,31 +1,20 @@
 // The rule about two calls: make a suggested correction in the papers, and check them again.
 
 import ./rail_check { Report, is_reported, mismatches_in, reconcile, reports_just_the_gaps }
-import ./src/actions { Correction }
+import ./src/actions { Correction, NewLine, Strike, Swap }
+import ./src/amended { is_extended, is_line_for, is_retyped, is_struck, is_swapped }
 import ./src/corrections { explains_what_it_clears, is_safe, shows }
-import ./src/entries { documents_of, has_place, is_valid, size_of, size_of_first, size_of_part }
-import ./src/entries { value_at }
-import ./src/fixes { Fix, explained_by, feeds, fixed, fixed_row, is_safe_fix }
-import ./src/papers { Entry, Field, Kind, Papers, Part, Place, Refusal, max_rows }
-import ./src/reading { is_before, is_deserved, is_read_from, is_reading, value_in }
+import ./src/edits { does_just, is_safe_edit, new_row, struck, swapped }
+import ./src/fixes { Fix, explained_by, fixed, is_safe_fix }
+import ./src/papers { Papers, Refusal, max_rows }
+import ./src/reading { is_deserved }
+import ./src/rereading { are_rows_of, extended_rows_are_read, fixed_rows_are_a_reading }
+import ./src/rereading { have_same_gaps, index_is_ignored, numbering_is_ignored, only_one_reading }
+import ./src/rereading { order_is_ignored, readable_is_accepted, renumbered, rows_bound_the_size }
+import ./src/rereading { same_shape_is_same_size, struck_rows_are_read, swapped_rows_are_read }
 import ./src/rows { Row, read_rows }
 import ./src/tolerance { Tolerance }
 import ./src/trial { is_harmless }
-
-// Whether the corrected papers differ from the others only by the fix.
-spec fn is_retyped(corrected: Papers, papers: Papers, fix: Fix) -> Bool {
-  has_same_shape(corrected, papers) and every entry: Entry {
-    value_at(corrected, entry)
-      == if entry == fix.entry { some(fix.value) } else { value_at(papers, entry) }
-  }
-}
-
-spec fn has_same_shape(one: Papers, other: Papers) -> Bool {
-  (every kind: Kind { documents_of(one, kind) == documents_of(other, kind) })
-    and every kind: Kind, document: Int, part: Part {
-      size_of_part(one, kind, document, part) == size_of_part(other, kind, document, part)
-    }
-}
 
 // Whether the second report has just those discrepancies of the first that aren't explained.
 spec fn is_what_remains(after: Report, before: Report, explains: [Size]) -> Bool {
@@ -76,6 +65,154 @@ pub proof fn a_correction_does_what_it_says(
   }
 }
 
+// The same holds of the other three kinds.
+pub proof fn a_swap_does_what_it_says(
+  papers: Papers,
+  tolerance: Tolerance,
+  correction: Correction,
+  swap: Swap,
+  corrected: Papers,
+) {
+  require correction.action == :swap(swap), is_swapped(corrected, papers, swap)
+
+  claim if reconcile(papers, tolerance.grams, tolerance.share) returns before
+      and before.corrections.has(correction) {
+    after = reconcile(corrected, tolerance.grams, tolerance.share)
+    is_what_remains(after, before, correction.explains)
+      and is_harmless(read_rows(papers), read_rows(corrected), tolerance)
+  } by {
+    before = reconcile(papers, tolerance.grams, tolerance.share)
+    rows = read_rows(papers)
+    prove is_safe_edit(correction, rows, mismatches_in(before), tolerance)
+    unfold is_safe_edit(correction, rows, mismatches_in(before), tolerance)
+    tried = swapped(rows, swap)
+    reread = tried
+    swapped_rows_are_read(rows, papers, corrected, swap)
+    is_accepted_again(reread, corrected)
+    order_is_ignored(read_rows(corrected), reread, corrected, tolerance)
+    after = reconcile(corrected, tolerance.grams, tolerance.share)
+    the_trial_comes_true(
+      after,
+      before,
+      correction.explains,
+      rows,
+      tried,
+      reread,
+      read_rows(corrected),
+      tolerance,
+    )
+  }
+}
+
+pub proof fn a_strike_does_what_it_says(
+  papers: Papers,
+  tolerance: Tolerance,
+  correction: Correction,
+  strike: Strike,
+  corrected: Papers,
+) {
+  require correction.action == :strike(strike), is_struck(corrected, papers, strike.place)
+
+  claim if reconcile(papers, tolerance.grams, tolerance.share) returns before
+      and before.corrections.has(correction) {
+    after = reconcile(corrected, tolerance.grams, tolerance.share)
+    is_what_remains(after, before, correction.explains)
+      and is_harmless(read_rows(papers), read_rows(corrected), tolerance)
+  } by {
+    before = reconcile(papers, tolerance.grams, tolerance.share)
+    rows = read_rows(papers)
+    prove is_safe_edit(correction, rows, mismatches_in(before), tolerance)
+    unfold is_safe_edit(correction, rows, mismatches_in(before), tolerance)
+    tried = struck(rows, strike.place)
+    reread = renumbered(tried, strike.place)
+    struck_rows_are_read(rows, papers, corrected, strike.place)
+    numbering_is_ignored(tried, strike.place, tolerance)
+    is_accepted_again(reread, corrected)
+    order_is_ignored(read_rows(corrected), reread, corrected, tolerance)
+    after = reconcile(corrected, tolerance.grams, tolerance.share)
+    the_trial_comes_true(
+      after,
+      before,
+      correction.explains,
+      rows,
+      tried,
+      reread,
+      read_rows(corrected),
+      tolerance,
+    )
+  }
+}
+
+pub proof fn an_added_line_does_what_it_says(
+  papers: Papers,
+  tolerance: Tolerance,
+  correction: Correction,
+  added: NewLine,
+  line: Row,
+  corrected: Papers,
+) {
+  require correction.action == :add(added),
+    is_line_for(added, line, papers),
+    is_extended(corrected, papers, line)
+
+  claim if reconcile(papers, tolerance.grams, tolerance.share) returns before
+      and before.corrections.has(correction) {
+    after = reconcile(corrected, tolerance.grams, tolerance.share)
+    is_what_remains(after, before, correction.explains)
+      and is_harmless(read_rows(papers), read_rows(corrected), tolerance)
+  } by {
+    before = reconcile(papers, tolerance.grams, tolerance.share)
+    rows = read_rows(papers)
+    prove is_safe_edit(correction, rows, mismatches_in(before), tolerance)
+    unfold is_safe_edit(correction, rows, mismatches_in(before), tolerance)
+    tried = rows + [new_row(added, line.grams)]
+    reread = rows + [line]
+    extended_rows_are_read(rows, papers, corrected, added, line)
+    index_is_ignored(rows, new_row(added, line.grams), line.place.index, tolerance)
+    is_accepted_again(reread, corrected)
+    order_is_ignored(read_rows(corrected), reread, corrected, tolerance)
+    after = reconcile(corrected, tolerance.grams, tolerance.share)
+    the_trial_comes_true(
+      after,
+      before,
+      correction.explains,
+      rows,
+      tried,
+      reread,
+      read_rows(corrected),
+      tolerance,
+    )
+  }
+}
+
+proof fn is_accepted_again(rows: [Row], papers: Papers) {
+  require are_rows_of(rows, papers), rows.size <= max_rows
+  claim every refusal: Refusal { not is_deserved(refusal, papers) } by {
+    rows_bound_the_size(rows, papers)
+    readable_is_accepted(rows, papers, refusal)
+  }
+}
+
+// The rows that were tried, the same with their new places, and those in order all have the same
+// gaps.
+proof fn the_trial_comes_true(
+  after: Report,
+  before: Report,
+  explains: [Size],
+  rows: [Row],
+  tried: [Row],
+  reread: [Row],
+  in_order: [Row],
+  tolerance: Tolerance,
+) {
+  require does_just(explains, rows, tried, mismatches_in(before), tolerance)
+  require have_same_gaps(reread, tried, tolerance), have_same_gaps(in_order, reread, tolerance)
+  require reports_just_the_gaps(before, rows, tolerance)
+  require reports_just_the_gaps(after, in_order, tolerance)
+
+  claim is_what_remains(after, before, explains) and is_harmless(rows, in_order, tolerance)
+}
+
 proof fn the_rest_remains(
   after: Report,
   before: Report,
@@ -95,69 +232,4 @@ proof fn the_rest_remains(
   prove is_safe_fix(fix, rows, tolerance)
     and correction.explains == explained_by(fix, rows, reported, tolerance)
   explains_what_it_clears(fix, rows, reported, tolerance)
-}
-
-proof fn fixed_rows_are_a_reading(rows: [Row], papers: Papers, corrected: Papers, fix: Fix) {
-  require is_reading(rows, papers),
-    is_retyped(corrected, papers, fix),
-    is_valid(fix.value, fix.entry.field)
-  claim is_reading(fixed(rows, fix), corrected)
-
-  prove every row in rows { is_read_from(fixed_row(row, fix), corrected) }
-}
-
-proof fn only_one_reading(one: [Row], other: [Row], papers: Papers) {
-  require is_reading(one, papers), is_reading(other, papers)
-  claim one == other
-
-  has_every_row(one, other, papers)
-  same_members_sorted(one, other, (a, b) => is_before(a.place, b.place))
-}
-
-proof fn has_every_row(rows: [Row], others: [Row], papers: Papers) {
-  require is_reading(rows, papers), is_reading(others, papers)
-  claim every other in others { rows.has(other) } by {
-    prove every row in rows {
-      if row.place == other.place { row == other }
-    } by {
-      only_one_row(row, other, papers)
-    }
-  }
-}
-
-proof fn only_one_row(one: Row, other: Row, papers: Papers) {
-  require is_read_from(one, papers), is_read_from(other, papers), one.place == other.place
-  claim one == other
-
-  prove every field in Field.all { value_in(one, field) == value_in(other, field) }
-}
-
-proof fn readable_is_accepted(rows: [Row], papers: Papers, refusal: Refusal) {
-  require is_reading(rows, papers), size_of(papers) <= max_rows
-  claim not is_deserved(refusal, papers)
-
-  if refusal is :blank(entry) | :out_of_range(entry) and is_deserved(refusal, papers) {
-    place = first_fed(entry, papers)
-    prove every row in rows {
-      if row.place == place { feeds(entry, row) }
-    }
-  }
-}
-
-// The first line or seal that takes a field from the entry.
-spec fn first_fed(entry: Entry, papers: Papers) -> Place {
-  if entry.place.part != :heading { return entry.place }
-  line = Place { ..entry.place, part: :line }
-  old_seal = Place { ..entry.place, part: :old_seal }
-  if has_place(papers, line) { return line }
-  if has_place(papers, old_seal) { old_seal } else { Place { ..entry.place, part: :new_seal } }
-}
-
-proof fn same_shape_is_same_size(one: Papers, other: Papers) {
-  require has_same_shape(one, other)
-  claim size_of(one) == size_of(other)
-
-  prove every kind: Kind, count: Size {
-    size_of_first(one, kind, count) == size_of_first(other, kind, count)
-  }
 }
