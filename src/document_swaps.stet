@@ -41,7 +41,7 @@ fn swaps_among(kind: Kind, heading: Reference, form: Form, inquiry: Inquiry) -> 
   suspects = inquiry.suspects_where(place => place.kind == kind and form.applies_to(place))
   scope: Scope = if form == :seals { :part } else { :document }
   pieces = unpinned(pieces_at(suspects, scope, rows), inquiry)
-  if pieces.size < 2 { return [] }
+  if Set.of(pieces.map(piece => copy rows[piece.start].text(heading))).size < 2 { return [] }
   blocks = pieces.map(piece => block_of(piece, heading, inquiry))
   index = Index(blocks, kind, heading, inquiry)
 

@@ -57,17 +57,16 @@ fn hopeful_pairs(kind: Kind, inquiry: Inquiry, standings: Standings) -> List<Pai
   pairs
 }
 
-// Returns the rows of one kind that would gain from some swap, if they had the right partner.
+// Returns the rows of one kind that might gain from some swap, if they had the right partner.
 fn suspects_on(kind: Kind, inquiry: Inquiry) -> List<Suspect> {
   cargoes = Set.of(inquiry.mismatches.map(each => (each.subject.invoice, each.subject.item)))
-  plans = plans_for(kind)
   var suspects = List<Suspect>()
   for at in inquiry.suspects_where(place => place.kind == kind) {
     row = inquiry.ledger.rows[at]
     if not cargoes.has((row.invoice, row.item)) and not could_mend_a_load(at, inquiry) { continue }
     stakes = Comparison.all.filter_map(comparison => stake_of(at, comparison, inquiry))
     suspect = Suspect { at, row, stakes }
-    if plans.any(plan => not plan.terms_of(suspect).is_empty()) { suspects.push(suspect) }
+    if suspect.could_gain() { suspects.push(suspect) }
   }
 
   suspects
@@ -103,6 +102,17 @@ fn stake_of(at: Size, comparison: Comparison, inquiry: Inquiry) -> Stake? {
 }
 
 type Suspect { at: Size, row: read Row, stakes: List<Stake> }
+
+// Any swap that mends one of the row's subjects does the same to one of its narrowest.
+fn Suspect.could_gain(self) -> Bool {
+  has_no_wagon = @row.place.kind is :invoice | :packing_list
+  @stakes.any(stake => {
+    is_narrowest = stake.comparison.is_full and (has_no_wagon or stake.comparison.wagon is not none)
+    is_narrowest
+      and (stake.without != :worse
+        or not helpful_rises(@stakes, stake.margin.safe, _ => true).is_empty())
+  })
+}
 
 type Plan { kind: Kind, form: Form, same: Likeness }
 

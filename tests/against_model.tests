@@ -230,10 +230,10 @@ test "corrections are in order, and quote their entries" (
   var rng = random.new(seed)
   papers = spoiled_papers(edit rng, scale)
   tolerance = with_any_share(grams, edit rng)
-  corrections = retypings_in(reconcile(papers, tolerance.grams, tolerance.share))
-  expect corrections.map(each => -each.explains.size).is_sorted()
+  report = reconcile(papers, tolerance.grams, tolerance.share)
+  expect report.corrections.map(each => -each.explains.size).is_sorted()
 
-  for each in corrections {
+  for each in retypings_in(report) {
     var changed = copy papers
     match each.change {
       :number(change) => {
