@@ -3,7 +3,7 @@
 import ./rail_check { Report, is_reported, mismatches_in, reconcile, reports_just_the_gaps }
 import ./src/actions { Correction, NewLine, Strike, Swap }
 import ./src/amended { is_extended, is_line_for, is_retyped, is_struck, is_swapped }
-import ./src/corrections { explains_what_it_clears, is_safe, shows }
+import ./src/corrections { is_safe, shows }
 import ./src/edits { does_just, is_safe_edit, new_row, struck, swapped }
 import ./src/fixes { Fix, explained_by, fixed, is_safe_fix }
 import ./src/papers { Papers, Refusal, max_rows }
@@ -45,7 +45,6 @@ pub proof fn a_correction_does_what_it_says(
   } by {
     before = reconcile(papers, tolerance.grams, tolerance.share)
     rows = read_rows(papers)
-    prove is_safe(correction, rows, mismatches_in(before), tolerance)
     prove is_safe_fix(fix, rows, tolerance)
     fixed_rows_are_a_reading(rows, papers, corrected, fix)
     same_shape_is_same_size(corrected, papers)
@@ -83,8 +82,6 @@ pub proof fn a_swap_does_what_it_says(
   } by {
     before = reconcile(papers, tolerance.grams, tolerance.share)
     rows = read_rows(papers)
-    prove is_safe_edit(correction, rows, mismatches_in(before), tolerance)
-    unfold is_safe_edit(correction, rows, mismatches_in(before), tolerance)
     tried = swapped(rows, swap)
     reread = tried
     swapped_rows_are_read(rows, papers, corrected, swap)
@@ -164,7 +161,6 @@ pub proof fn an_added_line_does_what_it_says(
     before = reconcile(papers, tolerance.grams, tolerance.share)
     rows = read_rows(papers)
     prove is_safe_edit(correction, rows, mismatches_in(before), tolerance)
-    unfold is_safe_edit(correction, rows, mismatches_in(before), tolerance)
     tried = rows + [new_row(added, line.grams)]
     reread = rows + [line]
     extended_rows_are_read(rows, papers, corrected, added, line)
@@ -231,5 +227,4 @@ proof fn the_rest_remains(
 
   prove is_safe_fix(fix, rows, tolerance)
     and correction.explains == explained_by(fix, rows, reported, tolerance)
-  explains_what_it_clears(fix, rows, reported, tolerance)
 }

@@ -11,9 +11,9 @@ import ./margins { margin_of }
 import ./numbers { does_as_well, stands_for_weights, weights_for_new, with_line }
 import ./papers { Amount, Kind, Place, max_amount, max_rows }
 import ./proposals { NumberChange }
-import ./reading { is_accepted, is_tidy, is_well_formed }
+import ./reading { is_tidy, is_well_formed }
 import ./rows { Reference, Row }
-import ./rules { fits, is_on, opposite, totals_of_side }
+import ./rules { opposite }
 import ./spans { Area, Span }
 import ./tolerance { Tolerance }
 import ./trial { is_harmless }

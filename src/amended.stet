@@ -5,7 +5,7 @@ import ./actions { NewLine, Swap }
 import ./edits { is_in_list, is_within, new_row }
 import ./entries { documents_of, has_place, size_of_part, value_at }
 import ./fixes { Fix, feeds }
-import ./papers { Entry, Field, Kind, Papers, Part, Place }
+import ./papers { Entry, Kind, Papers, Part, Place }
 import ./reading { value_in }
 import ./rows { Row }
 

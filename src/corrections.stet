@@ -13,8 +13,8 @@ import ./inquiry { Inquiry, is_rising }
 import ./ledger { Ledger, Mismatch, are_mismatches_of }
 import ./line_swaps { find_line_swaps }
 import ./numbers { propose_numbers }
-import ./papers { Amount, Place }
-import ./proposals { Change, Proposal, allows, are_sound, covers_first, is_of_entry, is_offered }
+import ./papers { Place }
+import ./proposals { Proposal, allows, are_sound, covers_first, is_of_entry, is_offered }
 import ./proposals { new_value, offers, old_value, proposed, stands_for_range }
 import ./reading { is_well_formed }
 import ./references { propose_references }

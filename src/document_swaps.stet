@@ -6,7 +6,7 @@ import ./comparisons { Comparison, Subject, subject_of }
 import ./edits { is_safe_in }
 import ./inquiry { Inquiry }
 import ./ledger { Ledger }
-import ./market { Market, Offer, Terms, markets_of }
+import ./market { Market, Offer, markets_of }
 import ./papers { Kind, max_rows }
 import ./pieces { Piece, Scope, pieces_at }
 import ./references { blanked, depends_on }

@@ -3,7 +3,7 @@
 
 import ./actions { Amounts, Correction, NewLine, SealList, Strike, Swap, Swapped }
 import ./entries { Value }
-import ./fixes { Fix, feeds, fixed_row, holds }
+import ./fixes { Fix, fixed_row, holds }
 import ./inquiry { Inquiry, clears_just }
 import ./ledger { Mismatch }
 import ./papers { Amount, Entry, Field, Place, max_rows }

@@ -1,10 +1,10 @@
 // Lemmas that the rows of the corrected papers are those that a correction was tried on.
 
-import ./actions { NewLine, Strike, Swap }
+import ./actions { NewLine, Swap }
 import ./amended { across, closed_up, counterpart, has_same_shape, is_extended, is_line_for }
 import ./amended { is_retyped, is_struck, is_swapped }
 import ./comparisons { Problem, Side, Subject }
-import ./edits { can_be_added, is_within, leaves_a_copy, moves_what_is_there, new_row, struck }
+import ./edits { can_be_added, is_within, moves_what_is_there, new_row, struck }
 import ./edits { swapped, swapped_row }
 import ./entries {
   Value, documents_of, has_place, is_valid, size_of, size_of_first, size_of_part, value_at,
@@ -16,7 +16,7 @@ import ./reading {
 }
 import ./reading { source_of, value_in }
 import ./rows { Row }
-import ./rules { gap_in, grams_on, is_on, packages_on, rows_on }
+import ./rules { gap_in, grams_on, packages_on, rows_on }
 import ./tolerance { Tolerance }
 
 // Whether the rows are a reading of the papers, in any order.
@@ -109,27 +109,9 @@ pub proof fn order_is_ignored(one: [Row], other: [Row], papers: Papers, toleranc
   require are_rows_of(one, papers), are_rows_of(other, papers)
   claim have_same_gaps(one, other, tolerance)
 
-  has_every_row(one, other, papers)
   has_every_row(other, one, papers)
-  prove every row: Row { one.count_of(row) == other.count_of(row) } by {
-    is_there_once(row, one)
-    is_there_once(row, other)
-  }
 
   prove is_permutation(one, other)
-  prove every subject: Subject, side: Side { have_same_totals(one, other, subject, side) } by {
-    shuffle_keeps_totals(one, other, subject, side)
-  }
-}
-
-proof fn is_there_once(row: Row, rows: [Row]) {
-  require rows.all_distinct(each => each.place)
-  claim rows.count_of(row) == if rows.has(row) { 1 } else { 0 }
-}
-
-proof fn shuffle_keeps_totals(one: [Row], other: [Row], subject: Subject, side: Side) {
-  require is_permutation(one, other)
-  claim have_same_totals(one, other, subject, side)
 }
 
 // Each line and seal has a row of its own, so there are no more of them than rows.
@@ -182,22 +164,6 @@ proof fn rows_bound_documents(rows: [Row], papers: Papers, kind: Kind, count: Si
   rows_bound_part(rows, papers, kind, last, :line, lines)
   rows_bound_part(rows, papers, kind, last, :old_seal, removed)
   rows_bound_part(rows, papers, kind, last, :new_seal, applied)
-  parts_are_apart(rows, kind, last, lines, removed, applied)
-}
-
-proof fn parts_are_apart(
-  rows: [Row],
-  kind: Kind,
-  document: Int,
-  lines: Int,
-  removed: Int,
-  applied: Int,
-) {
-  claim on_first(rows, kind, document)
-      + in_part(rows, kind, document, :line, lines)
-      + in_part(rows, kind, document, :old_seal, removed)
-      + in_part(rows, kind, document, :new_seal, applied)
-    <= on_first(rows, kind, document + 1)
 }
 
 proof fn rows_bound_part(
@@ -236,11 +202,6 @@ pub proof fn swapped_rows_are_read(rows: [Row], papers: Papers, corrected: Paper
   }
 
   prove every place: Place { across(across(place, swap), swap) == place }
-  prove every place: Place {
-    if has_place(corrected, place) { has_row_at(after, place) }
-  } by {
-    prove has_row_at(rows, across(place, swap))
-  }
 }
 
 proof fn swapped_row_is_read(row: Row, rows: [Row], papers: Papers, corrected: Papers, swap: Swap) {
@@ -257,8 +218,6 @@ proof fn swapped_row_is_read(row: Row, rows: [Row], papers: Papers, corrected: P
     }
   }
 
-  unfold swapped_row(row, swap)
-  unfold is_read_from(row, papers)
   prove after.place == across(row.place, swap)
   prove has_place(corrected, after.place)
   prove is_tidy(after)
@@ -268,8 +227,6 @@ proof fn swapped_row_is_read(row: Row, rows: [Row], papers: Papers, corrected: P
           == some(value_in(after, field))
         and is_valid(value_in(after, field), field)
     }
-  } by {
-    cases swap.values
   }
 }
 
@@ -306,14 +263,11 @@ pub proof fn struck_rows_are_read(rows: [Row], papers: Papers, corrected: Papers
     remaining_row_is_read(row, papers, corrected, gone)
   }
 
-  prove renumbered(left, gone).all_distinct(row => row.place)
   prove every place: Place {
     if has_place(corrected, place) { has_row_at(renumbered(left, gone), place) }
   } by {
     was = opened_up(place, gone)
-    prove not is_within(was, gone) and closed_up(was, gone) == place
     prove has_row_at(rows, was)
-    prove has_row_at(left, was)
   }
 }
 
@@ -339,7 +293,6 @@ proof fn remaining_row_is_read(row: Row, papers: Papers, corrected: Papers, gone
       == value_at(papers, source_of(row.place, field))
   } by {
     entry = source_of(row.place, field)
-    prove not is_within(entry.place, gone)
     prove source_of(after.place, field) == Entry { ..entry, place: closed_up(entry.place, gone) }
   }
 }
@@ -366,7 +319,5 @@ pub proof fn index_is_ignored(rows: [Row], line: Row, index: Size, tolerance: To
 
   prove every subject: Subject, side: Side {
     have_same_totals(rows + [moved], rows + [line], subject, side)
-  } by {
-    prove is_on(moved, subject, side) == is_on(line, subject, side)
   }
 }

@@ -2,7 +2,7 @@
 // place there, or they leave and nothing does.
 
 import ./comparisons { Balance, Comparison, Problem, Side }
-import ./margins { Margin, any_rises, margin_of }
+import ./margins { Margin, margin_of }
 import ./market { Terms }
 import ./references { is_better }
 import ./rules { fits, has_no_negative, max_total }

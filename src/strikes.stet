@@ -6,7 +6,7 @@ import ./actions { Correction, Strike }
 import ./edits { is_repeated, is_safe_in, is_within, struck, twin_of }
 import ./inquiry { Inquiry }
 import ./papers { Place }
-import ./pieces { Piece, Scope, are_in_order, filter_finds_piece, is_piece, pieces_at }
+import ./pieces { Piece, Scope, filter_finds_piece, is_piece, pieces_at }
 import ./reading { is_in_order, is_well_formed }
 import ./rows { Row }
 import ./standings { Standings }

@@ -1,5 +1,5 @@
-import /src/papers { Invoice, Tally, WagonNote, max_amount }
-import ./samples { add_package, checked, item, kg, load, outcome, place, tea_and_rice, weighed }
+import /src/papers { WagonNote, max_amount }
+import ./samples { add_package, checked, kg, load, outcome, tea_and_rice, weighed }
 
 test "a tally line that's left out is added" {
   var papers = tea_and_rice()
