@@ -1,5 +1,5 @@
 import /src/papers { Papers }
-import ./samples { kg, load, outcome, tea_and_rice, transfer }
+import ./samples { kg, load, outcome, seal, tea_and_rice, transfer }
 
 fn exchange_new_wagons(edit papers: Papers) {
   papers.new_notes[0].wagon = "N2"
@@ -49,6 +49,16 @@ test "lists of one seal each are swapped as seals" {
   papers.new_notes[1].seals = ["T1"]
   expect outcome(papers).1.filter(each => each.contains("new_note"))
     == ["swap seal of new_note 0 new_seal 0 and new_note 1 new_seal 0 (4)"]
+}
+
+test "lists that differ in one seal are swapped whole, if that seal isn't listed" {
+  var papers = transfer()
+  papers.new_notes[0].seals = ["T1", "T1", "T2"]
+  papers.new_notes[1].seals = ["T2", "T1", "T2"]
+  papers.tallies[0].new_seals =
+    ["T2", "T2"].map(each => seal("N1", each)) + ["T1", "T1", "T2"].map(each => seal("N2", each))
+  expect outcome(papers).1.filter(each => each.contains("new_note"))
+    == ["swap lists of new_note 0 new_seal 0 and new_note 1 new_seal 0 (3)"]
 }
 
 test "a removed seal and an applied one are swapped on the tally" {
