@@ -2,8 +2,9 @@
 
 A library for C programs. After cargo has changed trains, it links the invoices, packing lists, old
 wagon notes, transfer tallies and new wagon notes, and reports where their package counts, weights
-and seals disagree. It then points to the single entries that best explain those discrepancies. It
-keeps nothing and changes nothing, and uses no files or network.
+and seals disagree. It then points to the single slips that best explain those discrepancies: a typo,
+a swap, a double entry or a line left out. It keeps nothing and changes nothing, and uses no files or
+network.
 
 ## Try it
 
@@ -19,12 +20,13 @@ That caller makes two typos in the papers of a split and a merge, and prints:
       3. tea of INV-2041, invoice against new notes: 1300 and 1264 packages
       4. seal KZ301857, wagon 52874468, tally against new note: listed 1 and 0 times
       5. seal KZ301875, wagon 52874468, tally against new note: listed 0 and 1 times
-    Entries to check:
+    Corrections to check:
       new note 1, line 1, packages: 604 may be 640, which explains 1, 2, 3
       tally 1, new seal 2, seal: KZ301857 may be KZ301875, which explains 4, 5
       new note 2, new seal 1, seal: KZ301875 may be KZ301857, which explains 4, 5
 
-For a library to ship, write `release` in place of `build`.
+To see the other kinds of correction, give it `wagons`, `seals`, `weights`, `amounts`, `twice` or
+`left-out`. For a library to ship, write `release` in place of `build`.
 
 ## Calling it
 Start from [declarant.c](hosts/c/declarant.c), and from [sample.h](hosts/c/sample.h), which shows how
@@ -85,15 +87,39 @@ cargo in one wagon either. A *whole load* is all of a wagon's cargo lines, and i
 only the wagon. It's passed over if only one side has any, since that cargo is already unlinked.
 
 ## Corrections
-A correction is a new value for one entry: a count, a weight, a seal, a wagon number, an invoice
-number or an item code. It lists the discrepancies that it clears. For each discrepancy, the report
-has the correction that clears it along with the most others, and all that tie with that one. A
-weight comes with the range of values that would do as well. That needn't be centered, since a weight
-on the earlier side also sets the allowance.
+A correction has an `action` of one of four kinds, and lists the discrepancies that it clears. For each
+discrepancy, the report has the correction that clears it along with the most others, and all that tie
+with that one, whatever their kinds. An action has all the places and values that you need to make it.
+
+**`retype`** is a new value for one entry: a count, a weight, a seal, a wagon number, an invoice number
+or an item code. A weight comes with the range of values that would do as well. That needn't be
+centered, since a weight on the earlier side also sets the allowance.
+
+**`swap`** has two places on the same kind of document, the earlier first, and what each holds now. They
+exchange the values of one field (`texts` or `numbers`), the counts and weights of two lines (`amounts`),
+or the whole lists of seals of two notes (`seals`). If two of those give the same papers, only the first
+is shown. Each place has to be listed in a discrepancy that the swap clears. For a heading, any of its
+document's lines or seals will do, and for a list, any of its seals.
+
+    new note 1, heading and new note 2, heading: swap new wagon 52874468 with 52874310
+
+**`strike`** names a line, a seal or a whole document to strike out, and the earlier `original` that it's
+an exact copy of, down to the heading and the gram. A place that's a heading stands for its document,
+even on a tally. Of several identical ones, only the last is named. If a copied document has just one
+line or seal, only the document is.
+
+    packing list 2: strike it out as a copy of packing list 1
+
+**`add`** is a cargo line for the end of the last document with its heading, or of the last tally. It has
+to make its cargo agree in both count and weight, in a comparison that checks counts and where it didn't.
+No line on that kind of document may have the same invoice, item and wagons already, so a low count
+still reads as a typo. No document or seal is ever added, and an empty document gets no line.
+
+    tally 1, line 4: add silk of INV-2041 from 3401981 to 52874468, 200 packages and 9000000 grams (8965175 to 9045000)
 
 **A correction says where to look, and not what's true.** A loss that shows on only one document looks
-just like a typo there, and with several typos in one cargo the best single change may not be the
-true value. So check it against the original, make one correction, and call again.
+just like a typo or a left-out line, and with several slips in one cargo the best single change may not
+be the true one. So check it against the original, make one correction, and call again.
 
 ## What's proved and what's tested
 For any papers and any tolerance, it's **proved** of `reconcile` that:
@@ -108,14 +134,17 @@ For any papers and any tolerance, it's **proved** of `reconcile` that:
   between the notes and the tallies for each cargo in each wagon. They also agree on the weight of
   every wagon's whole load, within its allowance, and list the same seals on each wagon.
   With no discrepancies, there are no corrections.
-- **Safe corrections.** `from` is what the named entry holds. Type `to` there, or any weight from
-  `lowest` to `highest`, and call again: the papers are accepted, just the discrepancies in `explains`
-  are gone, none is new and none is bigger.
-- **Ties.** Take every value that could safely be typed in any one entry. The report offers just those
-  that clear some discrepancy and, among all that clear that one, clear the most. So no safe tie is
-  left out, and nothing is shown that a safe value beats. Those that explain most come first.
+- **Safe corrections.** A retyping's `from` is what its entry holds. Make a correction of any kind, with
+  any weight from `lowest` to `highest`, and call again: the papers are accepted, just the discrepancies
+  in `explains` are gone, none is new and none is bigger.
+- **No record is lost.** What's struck is an exact copy of its `original`, which is earlier and stays. A
+  swap's values are just those that its two places hold, and both are listed in something that it clears.
+- **Ties, as far as retypings go.** Take every value that could safely be typed in any one entry. For each
+  discrepancy that it clears, the report has an explanation that's at least as good. The value is itself
+  offered just if, for one of those, nothing in the report is better. Every correction is the best in the
+  report for some discrepancy, or ties with it, and those that explain most come first.
 
-The claims are in rail_check.stet, apart from the one about calling again, which is in proved.stet.
+The claims are in rail_check.stet, apart from those about calling again, which are in proved.stet.
 
 **Where the proofs stop:**
 - They suppose that memory doesn't run out, and say nothing of how long a call takes.
@@ -129,19 +158,25 @@ The claims are in rail_check.stet, apart from the one about calling again, which
 - They're about making one correction. Two that are made together may not be safe.
 
 These are **only tested**:
+- **That no swap, strike or added line is overlooked.** If one were, a lesser correction could be shown in
+  its place, though it would still be safe.
+- The other rules on which of those are allowed: the last of several copies, one form of each swap, and
+  when a line may be added, to which document and at which position.
 - The C interface, and the callers in hosts/c/.
 - The order of the discrepancies, and which of several faults a refusal names.
 - That no correction is shown twice or has its range split in two, and which weight in its range is
-  chosen as `to`.
+  the one suggested.
 
 The tests also compare reports on random transfers with a plain model that reads the documents itself.
-It tries each value in each entry for transfers of up to four moves, and the values at the edges for
-up to twelve moves with large weights and tolerances.
+It tries every swap, strike and added line, and each value in each entry, for transfers of up to four
+moves. For up to twelve moves with large weights and tolerances, it tries the numbers at the edges.
 
 ## Size
-With a typo in each wagon, a train of 70 wagons and 10,000 lines takes under 0.1 s, and the largest
-input 15 to 30 s and 5 GB. A call costs more as its report grows: 500,000 lines that link to nothing
-take 16 s and 3 GB. To cap the memory, set the `limit` of the heap that you give `rail_check_TRY`.
+A train of 70 wagons and 10,000 lines takes under 0.1 s with a typo in each wagon, and up to 0.4 s with
+the other slips that hosts/c/slips.c tries. The largest input takes 15 to 35 s and 5 GB with a slip in
+a line or two of each wagon. A call costs more as its report grows: with every new note's heading
+swapped, that input takes a minute and 7 GB, and 500,000 lines that link to nothing take 15 s and 3 GB.
+To cap the memory, set the `limit` of the heap that you give `rail_check_TRY`.
 
 If a document is missing, is passed twice or has an unknown number in its heading, the cost still grows
 in step with the lines, which hosts/c/long_invoice.c tests. But it grows by the square where many
@@ -152,5 +187,13 @@ lines could each be any of many items:
 - Two invoices have 1,000 items each, all with a count of 0 and lighter than the tolerance, and one's
   packing list has the other's number. Finding that one correction takes 3 s and 300 MB.
 
-The same goes for wagons, if thousands of them have their whole loads out and all carry the same light
-items with a count of 0. With 2,000 such wagons, 300,000 lines take 2 to 3 s.
+**It also grows by the square where many pairs of lines or wagons fit each other,** even if a better
+correction beats most of the pairs. That shows when far more wagons than one train's each have a slip:
+- If they have the same counts, and the same two are swapped in each, a line of one could swap with its
+  like in any other. With 1,000 such wagons, that's 200,000 corrections in 3 s.
+- If they all carry the same cargo, a wagon with too much of it fits many with too little. With a swap
+  between each two of 4,000 wagons, 160,000 lines take 9 s. With a tally line left out of each, they
+  take 35 s and 5 GB.
+- If they all carry the same light items with a count of 0, and half are too heavy and half too light,
+  any light line of one could swap with a heavy line of another. With 40 such lines in each, 70 wagons
+  get 55,000 corrections in 0.8 s, and 200 get 450,000 in 6 s. 2,000 need minutes, and over 9 GB.
