@@ -1,10 +1,10 @@
 # Notes
 
 ## Open questions about the spec
-- Must a cargo be wrong in both count and weight before a line is added for it? For now either is
-  enough, so that a left-out line of bulk cargo, with a count of 0, is found.
-- If two forms of a swap give the same papers, but the lower-numbered one's places aren't both listed,
-  is the other shown? For now it is, so that the explanation isn't lost. It takes a repeated seal.
+- What should be suggested when the rounded weight is outside the correction's range? Typing it would
+  break rule 5. For example, 300 g of samples would become 50 kg on a step of 50 kg, though only 20.3 kg
+  agree. For now it's the nearest multiple above 0 that's in the range. If there's none, the weight
+  isn't rounded, and the correction is still shown.
 
 ## Rules that must always hold
 1. **Packages.** Not one package goes missing or appears unreported, however loads are split and merged.
@@ -15,11 +15,14 @@
 3. **Seals.** A seal that the wagon note and the tally don't both show on that wagon is reported.
 4. **No false alarm.** Papers that agree get no discrepancy and no suggestion.
 5. **Safe corrections.** If I make any one correction, with any weight in its range, just the mismatches
-   that it claims to explain are gone, no new one appears, and none gets bigger.
+   that it claims to explain are gone, no new one appears, and none gets bigger. The suggested weight
+   is always in that range, whatever the step.
 6. **Ties.** I'm shown the best explanation of each mismatch, of whatever kind, and every other that's
    as good.
 7. **No record is lost.** Whatever I'm told to strike out, an exact copy stays, and a swap only moves
    values that are there.
+8. **The step only rounds suggested weights.** It never changes which discrepancies I'm told of, or
+   anything else in the report. A step of 1 rounds nothing.
 
 ## Other rules
 The owner has decided these:
@@ -37,6 +40,11 @@ The owner has decided these:
   on the whole correction. A copy isn't a discrepancy in itself.
 - Each place of a swap has to be listed in a discrepancy that the swap clears. A heading is listed if any
   of its document's lines or seals is, and a list of seals if any of its seals is, so an empty list never is.
+- A form of a swap is shown when the lower-numbered one that gives the same papers isn't allowed.
+- A line may be added for a cargo that's wrong in either count or weight.
+- The suggested weight of a retyping or an added line is rounded to the nearest multiple of the step.
+  Exactly halfway rounds up, and a weight above 0 that would round to 0 becomes one step.
+- The step is from 1 to 1,000,000 grams. It's checked after the tolerance, and before the papers.
 
 These also hold:
 - Invoice numbers, item codes, wagon numbers and seals match only if they're the same bytes. A
@@ -60,8 +68,8 @@ These also hold:
 - A removed seal on a tally is never a copy of an applied one.
 - A strike names the first of the identical ones as the copy that stays.
 - A document with only seals isn't empty, so a line can be added to it.
-- The weight that's suggested within a range is the one that best fits its own cargo on the other
-  documents. It's fitted to the wagon's whole load only if the cargo links to nothing.
+- Before it's rounded, the suggested weight is the one in its range that best fits its own cargo on the
+  other documents. It's fitted to the wagon's whole load only if the cargo links to nothing.
 - A refusal names one entry, of the first line or seal that has a fault. A line's numbers are checked
   before its texts, including the one in its heading.
 - Discrepancies are in the order of README.md's table, and then as the papers first mention them.
