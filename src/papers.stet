@@ -65,8 +65,12 @@ export const max_rows = 4_000_000
 // The largest tolerance as a share, in hundredths of a percent. It's 10%.
 export const max_share = 1000
 
+// The largest step that suggested weights are rounded to, in grams. It's a tonne.
+export const max_step = 1_000_000
+
 pub type Amount = Int where 0 <= it <= max_amount
 pub type Share = Int where 0 <= it <= max_share
+pub type Step = Int where 1 <= it <= max_step
 
 // Why the papers weren't checked.
 pub type Refusal =
