@@ -6,7 +6,7 @@ import ./src/amended { is_extended, is_line_for, is_retyped, is_struck, is_swapp
 import ./src/corrections { is_safe, shows }
 import ./src/edits { does_just, is_safe_edit, new_row, struck, swapped }
 import ./src/fixes { Fix, explained_by, fixed, is_safe_fix }
-import ./src/papers { Papers, Refusal, max_rows }
+import ./src/papers { Papers, Refusal, Step, max_rows }
 import ./src/reading { is_deserved }
 import ./src/rereading { are_rows_of, extended_rows_are_read, fixed_rows_are_a_reading }
 import ./src/rereading { have_same_gaps, index_is_ignored, numbering_is_ignored, only_one_reading }
@@ -29,21 +29,22 @@ spec fn is_what_remains(after: Report, before: Report, explains: [Size]) -> Bool
 pub proof fn a_correction_does_what_it_says(
   papers: Papers,
   tolerance: Tolerance,
+  step: Step,
   correction: Correction,
   fix: Fix,
   corrected: Papers,
 ) {
   require shows(correction, fix), is_retyped(corrected, papers, fix)
 
-  claim if reconcile(papers, tolerance.grams, tolerance.share) returns before
+  claim if reconcile(papers, tolerance.grams, tolerance.share, step) returns before
       and before.corrections.has(correction) {
     is_what_remains(
-      reconcile(corrected, tolerance.grams, tolerance.share),
+      reconcile(corrected, tolerance.grams, tolerance.share, step),
       before,
       correction.explains,
     ) and is_harmless(read_rows(papers), read_rows(corrected), tolerance)
   } by {
-    before = reconcile(papers, tolerance.grams, tolerance.share)
+    before = reconcile(papers, tolerance.grams, tolerance.share, step)
     rows = read_rows(papers)
     prove is_safe_fix(fix, rows, tolerance)
     fixed_rows_are_a_reading(rows, papers, corrected, fix)
@@ -54,7 +55,7 @@ pub proof fn a_correction_does_what_it_says(
 
     only_one_reading(read_rows(corrected), fixed(rows, fix), corrected)
     the_rest_remains(
-      reconcile(corrected, tolerance.grams, tolerance.share),
+      reconcile(corrected, tolerance.grams, tolerance.share, step),
       before,
       correction,
       fix,
@@ -68,26 +69,27 @@ pub proof fn a_correction_does_what_it_says(
 pub proof fn a_swap_does_what_it_says(
   papers: Papers,
   tolerance: Tolerance,
+  step: Step,
   correction: Correction,
   swap: Swap,
   corrected: Papers,
 ) {
   require correction.action == :swap(swap), is_swapped(corrected, papers, swap)
 
-  claim if reconcile(papers, tolerance.grams, tolerance.share) returns before
+  claim if reconcile(papers, tolerance.grams, tolerance.share, step) returns before
       and before.corrections.has(correction) {
-    after = reconcile(corrected, tolerance.grams, tolerance.share)
+    after = reconcile(corrected, tolerance.grams, tolerance.share, step)
     is_what_remains(after, before, correction.explains)
       and is_harmless(read_rows(papers), read_rows(corrected), tolerance)
   } by {
-    before = reconcile(papers, tolerance.grams, tolerance.share)
+    before = reconcile(papers, tolerance.grams, tolerance.share, step)
     rows = read_rows(papers)
     tried = swapped(rows, swap)
     reread = tried
     swapped_rows_are_read(rows, papers, corrected, swap)
     is_accepted_again(reread, corrected)
     order_is_ignored(read_rows(corrected), reread, corrected, tolerance)
-    after = reconcile(corrected, tolerance.grams, tolerance.share)
+    after = reconcile(corrected, tolerance.grams, tolerance.share, step)
     the_trial_comes_true(
       after,
       before,
@@ -104,19 +106,20 @@ pub proof fn a_swap_does_what_it_says(
 pub proof fn a_strike_does_what_it_says(
   papers: Papers,
   tolerance: Tolerance,
+  step: Step,
   correction: Correction,
   strike: Strike,
   corrected: Papers,
 ) {
   require correction.action == :strike(strike), is_struck(corrected, papers, strike.place)
 
-  claim if reconcile(papers, tolerance.grams, tolerance.share) returns before
+  claim if reconcile(papers, tolerance.grams, tolerance.share, step) returns before
       and before.corrections.has(correction) {
-    after = reconcile(corrected, tolerance.grams, tolerance.share)
+    after = reconcile(corrected, tolerance.grams, tolerance.share, step)
     is_what_remains(after, before, correction.explains)
       and is_harmless(read_rows(papers), read_rows(corrected), tolerance)
   } by {
-    before = reconcile(papers, tolerance.grams, tolerance.share)
+    before = reconcile(papers, tolerance.grams, tolerance.share, step)
     rows = read_rows(papers)
     prove is_safe_edit(correction, rows, mismatches_in(before), tolerance)
     unfold is_safe_edit(correction, rows, mismatches_in(before), tolerance)
@@ -126,7 +129,7 @@ pub proof fn a_strike_does_what_it_says(
     numbering_is_ignored(tried, strike.place, tolerance)
     is_accepted_again(reread, corrected)
     order_is_ignored(read_rows(corrected), reread, corrected, tolerance)
-    after = reconcile(corrected, tolerance.grams, tolerance.share)
+    after = reconcile(corrected, tolerance.grams, tolerance.share, step)
     the_trial_comes_true(
       after,
       before,
@@ -143,6 +146,7 @@ pub proof fn a_strike_does_what_it_says(
 pub proof fn an_added_line_does_what_it_says(
   papers: Papers,
   tolerance: Tolerance,
+  step: Step,
   correction: Correction,
   added: NewLine,
   line: Row,
@@ -152,13 +156,13 @@ pub proof fn an_added_line_does_what_it_says(
     is_line_for(added, line, papers),
     is_extended(corrected, papers, line)
 
-  claim if reconcile(papers, tolerance.grams, tolerance.share) returns before
+  claim if reconcile(papers, tolerance.grams, tolerance.share, step) returns before
       and before.corrections.has(correction) {
-    after = reconcile(corrected, tolerance.grams, tolerance.share)
+    after = reconcile(corrected, tolerance.grams, tolerance.share, step)
     is_what_remains(after, before, correction.explains)
       and is_harmless(read_rows(papers), read_rows(corrected), tolerance)
   } by {
-    before = reconcile(papers, tolerance.grams, tolerance.share)
+    before = reconcile(papers, tolerance.grams, tolerance.share, step)
     rows = read_rows(papers)
     prove is_safe_edit(correction, rows, mismatches_in(before), tolerance)
     tried = rows + [new_row(added, line.grams)]
@@ -167,7 +171,7 @@ pub proof fn an_added_line_does_what_it_says(
     index_is_ignored(rows, new_row(added, line.grams), line.place.index, tolerance)
     is_accepted_again(reread, corrected)
     order_is_ignored(read_rows(corrected), reread, corrected, tolerance)
-    after = reconcile(corrected, tolerance.grams, tolerance.share)
+    after = reconcile(corrected, tolerance.grams, tolerance.share, step)
     the_trial_comes_true(
       after,
       before,

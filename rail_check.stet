@@ -8,9 +8,11 @@ import ./src/corrections { competes_fairly, is_ranked, is_safe, suggest }
 import ./src/discrepancies { Discrepancy, has_true_evidence, places_listed, with_evidence }
 import ./src/entries { size_of, value_at }
 import ./src/ledger { Ledger, Mismatch }
-import ./src/papers { Amount, Papers, Refusal, Share, max_amount, max_rows, max_share }
+import ./src/papers { Amount, Papers, Refusal, Share, Step }
+import ./src/papers { max_amount, max_rows, max_share, max_step }
 import ./src/proposals { old_value }
 import ./src/reading { is_deserved, is_reading, is_well_formed, reading_is_well_formed }
+import ./src/rounding { round_weights }
 import ./src/rows { Row, read_rows }
 import ./src/rules { gap_in }
 import ./src/tolerance { Tolerance }
@@ -26,11 +28,17 @@ pub data Report {
 
 // Compares the papers with each other. Two weights agree if they differ by at most the larger of
 // `tolerance_grams` and `tolerance_share` of the earlier one, rounded down to a whole gram. The
-// share is in hundredths of a percent, so 50 is 0.5%. The report has its own copies of the texts,
-// so it may outlive the papers.
-export fn reconcile(papers: Papers, tolerance_grams: Int, tolerance_share: Int) -> Report
-    fails Refusal {
+// share is in hundredths of a percent, so 50 is 0.5%. A suggested weight is rounded to a multiple
+// of `step_grams`, unless that would take it out of its range. The report has its own copies of the
+// texts, so it may outlive the papers.
+export fn reconcile(
+  papers: Papers,
+  tolerance_grams: Int,
+  tolerance_share: Int,
+  step_grams: Int,
+) -> Report fails Refusal {
   spec is_tolerable = 0 <= tolerance_grams <= max_amount and 0 <= tolerance_share <= max_share
+  spec is_step = 1 <= step_grams <= max_step
   spec tolerance = Tolerance { grams: tolerance_grams, share: tolerance_share }
   spec rows = read_rows(papers)
   spec reported = mismatches_in(result)
@@ -41,11 +49,17 @@ export fn reconcile(papers: Papers, tolerance_grams: Int, tolerance_share: Int) 
 
   // A call is refused just if it has a fault, and the refusal names one that it has.
   claim if fails refusal {
-    if is_tolerable { is_deserved(refusal, papers) } else { refusal == :bad_tolerance }
+    if not is_tolerable {
+      refusal == :bad_tolerance
+    } else if not is_step {
+      refusal == :bad_step
+    } else {
+      is_deserved(refusal, papers)
+    }
   }
 
   claim if succeeds {
-    is_tolerable and size_of(papers) <= max_rows and is_reading(rows, papers)
+    is_tolerable and is_step and size_of(papers) <= max_rows and is_reading(rows, papers)
   }
 
   // **Packages, Weights, Seals** and **No false alarm.** What's reported is just what disagrees.
@@ -87,11 +101,14 @@ export fn reconcile(papers: Papers, tolerance_grams: Int, tolerance_share: Int) 
 
   grams = Amount.of(tolerance_grams) else fail :bad_tolerance
   share = Share.of(tolerance_share) else fail :bad_tolerance
+  step = Step.of(step_grams) else fail :bad_step
   reading = read_rows(papers)
 
   // This is all that the searches need to know about the papers.
   proof reading_is_well_formed(reading, papers)
-  report_on(reading, Tolerance { grams, share })
+  var report = report_on(reading, Tolerance { grams, share })
+  round_weights(edit report.corrections, step)
+  report
 }
 
 fn report_on(rows: [Row], tolerance: Tolerance) -> Report {

@@ -82,3 +82,5 @@ pub type Refusal =
   | bad_tolerance
   // There are more than max_rows lines and seals.
   | too_many_rows
+  // The step isn't from 1 to max_step.
+  | bad_step

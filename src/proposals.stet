@@ -10,6 +10,7 @@ import ./trial { is_harmless }
 
 // A new count or weight. A weight only has to come within the allowance, so any value from `lowest`
 // to `highest` does as well as `to`, which is the one that fits the other documents most closely.
+// A weight's `to` is then rounded to the step, if the range allows.
 pub data NumberChange { from: Amount, to: Amount, lowest: Amount, highest: Amount }
 
 // A new invoice number, item code, wagon number or seal.

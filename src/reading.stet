@@ -129,7 +129,7 @@ pub spec fn names_bad_entry(refusal: Refusal, papers: Papers) -> Bool {
   match refusal {
     :blank(entry) => entry.field is not :packages | :grams and is_bad(entry, papers)
     :out_of_range(entry) => entry.field is :packages | :grams and is_bad(entry, papers)
-    :bad_tolerance | :too_many_rows => false
+    :bad_tolerance | :too_many_rows | :bad_step => false
   }
 }
 

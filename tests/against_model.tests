@@ -27,7 +27,7 @@ fn as_finding(found: Discrepancy) -> Finding {
 
 test "papers that agree raise no alarm" (seed: u32, scale: Scale) {
   var rng = random.new(seed)
-  report = reconcile(honest_papers(edit rng, scale), 0, 0)
+  report = reconcile(honest_papers(edit rng, scale), 0, 0, 1)
   expect report.discrepancies == [] and report.corrections == []
 }
 
@@ -36,7 +36,7 @@ test "the discrepancies are the model's" (seed: u32, scale: Scale, grams: FewGra
   for _ in 0..10 {
     papers = spoiled_papers(edit rng, scale)
     tolerance = with_any_share(grams, edit rng)
-    found = reconcile(papers, tolerance.grams, tolerance.share).discrepancies.map(as_finding)
+    found = reconcile(papers, tolerance.grams, tolerance.share, 1).discrepancies.map(as_finding)
     expect found == findings(papers, tolerance)
   }
 }
@@ -83,7 +83,7 @@ fn expect_the_models_fixes(
   values_for: fn(Entry) -> List<Value>,
   weights_for: fn(TallyLine) -> List<Int>,
 ) {
-  shown = reconcile(papers, tolerance.grams, tolerance.share).corrections
+  shown = reconcile(papers, tolerance.grams, tolerance.share, 1).corrections
   found = shown.flat_map(each => as_fixes(each, values_for, weights_for))
   expected = best_fixes(papers, tolerance, values_for, weights_for)
   expect found.filter(fix => not expected.has(fix)) == []
@@ -93,7 +93,7 @@ fn expect_the_models_fixes(
 
 // To clear a discrepancy, no number can be more than its greater side and the allowance.
 fn expect_what_every_value_finds(papers: Papers, tolerance: Tolerance) {
-  found = reconcile(papers, tolerance.grams, tolerance.share).discrepancies
+  found = reconcile(papers, tolerance.grams, tolerance.share, 1).discrepancies
   most = found.map(each => max(each.earlier.packages, each.later.packages)).max() else 0
   heaviest = found.map(each => max(each.earlier.grams, each.later.grams)).max() else 0
   limit = heaviest + max(heaviest / 9, tolerance.grams)
@@ -130,7 +130,7 @@ test "a range isn't split between two corrections" (seed: u32, scale: Scale, gra
   var rng = random.new(seed)
   papers = spoiled_papers(edit rng, scale)
   tolerance = with_any_share(grams, edit rng)
-  report = reconcile(papers, tolerance.grams, tolerance.share)
+  report = reconcile(papers, tolerance.grams, tolerance.share, 1)
   ranges = retypings_in(report).filter(each => each.change is :number(_))
   expect Set.of(ranges.map(each => (each.entry, each.explains))).size == ranges.size
 
@@ -212,7 +212,7 @@ test "the corrections are the model's on larger transfers, weights and tolerance
   var rng = random.new(seed)
   papers = spoiled_papers(edit rng, :large)
   tolerance = with_any_share(rng.below(Scale.large.grams) >> rng.below(8), edit rng)
-  report = reconcile(papers, tolerance.grams, tolerance.share)
+  report = reconcile(papers, tolerance.grams, tolerance.share, 1)
   shown = retypings_in(report)
   expect_the_models_fixes(
     papers,
@@ -230,7 +230,7 @@ test "corrections are in order, and quote their entries" (
   var rng = random.new(seed)
   papers = spoiled_papers(edit rng, scale)
   tolerance = with_any_share(grams, edit rng)
-  report = reconcile(papers, tolerance.grams, tolerance.share)
+  report = reconcile(papers, tolerance.grams, tolerance.share, 1)
   expect report.corrections.map(each => -each.explains.size).is_sorted()
 
   for each in retypings_in(report) {
@@ -253,7 +253,7 @@ test "a lone typo in any entry is traced back to it, with the true value" {
     var papers = transfer()
     typo: Value = if entry.field is :packages | :grams { :number(777) } else { :text("typo") }
     truth = retype(edit papers, entry, typo)
-    report = reconcile(papers, 50, share)
+    report = reconcile(papers, 50, share, 1)
     expect report.discrepancies.size >= 2
     expect report.corrections.all(each => each.explains.size == report.discrepancies.size)
     expect retypings_in(report).any(each => {

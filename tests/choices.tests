@@ -56,7 +56,7 @@ pub fn safe_fixes(mends: [Mend], papers: Papers, tolerance: Tolerance) -> List<F
 }
 
 pub fn allowed_swaps(papers: Papers, tolerance: Tolerance) -> List<Fix> {
-  found = reconcile(papers, tolerance.grams, tolerance.share).discrepancies
+  found = reconcile(papers, tolerance.grams, tolerance.share, 1).discrepancies
   var fixes = List<Fix>(), outcomes = List<Papers>()
   for fix in safe_fixes(swaps_in(papers).map(swap => Mend.swap(swap)), papers, tolerance) {
     :swap(swap) = fix.mend else panic("expected a swap")
@@ -184,7 +184,7 @@ fn additions_to(
   weights_for: fn(TallyLine) -> List<Int>,
 ) -> List<Mend> {
   var mends = Set<Mend>()
-  for found in reconcile(papers, tolerance.grams, tolerance.share).discrepancies {
+  for found in reconcile(papers, tolerance.grams, tolerance.share, 1).discrepancies {
     Discrepancy { subject, earlier, later, .. } = found
     if not subject.comparison.is_full or found.problem == :seal { continue }
     for is_earlier in [true, false] {

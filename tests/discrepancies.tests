@@ -6,7 +6,7 @@ import ./samples { item, load, moved, no_papers, tolerance, transfer, weighed }
 
 // Returns a line of words for each discrepancy.
 fn found(papers: Papers) -> List<Text> {
-  reconcile(papers, tolerance, 0).discrepancies.map(each => {
+  reconcile(papers, tolerance, 0, 1).discrepancies.map(each => {
     subject = each.subject
     words = [subject.comparison.name, each.problem.name, subject.wagon, subject.item, subject.seal]
     words.filter(word => not word.is_empty()).join(" ")
@@ -15,7 +15,7 @@ fn found(papers: Papers) -> List<Text> {
 
 expect found(transfer()) == []
 expect found(no_papers()) == []
-expect reconcile(transfer(), each(-1, max_amount + 1), 0) fails Refusal.bad_tolerance
+expect reconcile(transfer(), each(-1, max_amount + 1), 0, 1) fails Refusal.bad_tolerance
 
 test "a package lost in a split is reported, with the lines on each side" {
   var papers = transfer()
@@ -24,7 +24,7 @@ test "a package lost in a split is reported, with the lines on each side" {
   expect found(papers)
     == ["old_to_tally packages O1 tea", "old_to_new packages tea", "invoice_to_new packages tea"]
 
-  expect reconcile(papers, tolerance, 0).discrepancies[0] == Discrepancy {
+  expect reconcile(papers, tolerance, 0, 1).discrepancies[0] == Discrepancy {
     subject: Subject {
       comparison: :old_to_tally,
       invoice: "A",
@@ -86,7 +86,7 @@ test "small losses of weight can't add up unseen" {
 }
 
 test "a weight can't drift away and back unseen" {
-  report = reconcile(weighed([1000, 1010, 1020, 1015, 1010]), 10, 0)
+  report = reconcile(weighed([1000, 1010, 1020, 1015, 1010]), 10, 0, 1)
   expect report.discrepancies.map(each => each.subject.comparison.name)
     == ["invoice_to_old", "invoice_to_tally"]
 }
@@ -94,7 +94,7 @@ test "a weight can't drift away and back unseen" {
 test "five weights agree just if the heaviest is within the tolerance of the lightest" {
   grams = [2, each(0..5), each(0..5), each(0..5), each(0..5)]
   sorted = grams.sorted()
-  expect reconcile(weighed(grams), 1, 0).discrepancies.is_empty() == (sorted[4] - sorted[0] <= 1)
+  expect reconcile(weighed(grams), 1, 0, 1).discrepancies.is_empty() == (sorted[4] - sorted[0] <= 1)
 }
 
 test "small shortfalls on the tally can't add up unseen over many wagons" {
@@ -109,9 +109,9 @@ test "small shortfalls on the tally can't add up unseen over many wagons" {
   }
 
   papers.tallies = [tally]
-  expect reconcile(papers, 10, 0).discrepancies.map(each => each.subject.comparison.name)
+  expect reconcile(papers, 10, 0, 1).discrepancies.map(each => each.subject.comparison.name)
     == ["invoice_to_tally", "packing_to_tally", "old_to_tally_total", "tally_to_new_total"]
-  expect reconcile(papers, 100, 0).discrepancies == []
+  expect reconcile(papers, 100, 0, 1).discrepancies == []
 }
 
 test "a missing document leaves its cargo unlinked and its seals unmatched" {

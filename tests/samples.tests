@@ -79,7 +79,7 @@ pub fn tea_and_rice() -> Papers {
 
 pub fn kg(kilograms: Int) -> Int { kilograms * 1000 }
 
-pub fn checked(papers: Papers) -> Report { reconcile(papers, kg(20), 50) }
+pub fn checked(papers: Papers) -> Report { reconcile(papers, kg(20), 50, 1) }
 
 // Returns how many discrepancies there are, and the corrections in words.
 pub fn outcome(papers: Papers) -> (Int, List<Text>) {

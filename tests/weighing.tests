@@ -25,7 +25,7 @@ fn whole_load(comparison: Comparison, wagon: Str) -> Subject {
 
 test "a share below 0 or above 1,000 is refused" {
   share = each(-1, 1001, Int.min_value(), Int.max_value())
-  expect reconcile(transfer(), kg(20), share) fails Refusal.bad_tolerance
+  expect reconcile(transfer(), kg(20), share, 1) fails Refusal.bad_tolerance
 }
 
 test "a heavy cargo is allowed its share of the earlier weight, rounded down" {
@@ -86,14 +86,14 @@ test "an honest lot of twenty wagons passes by its share" {
   }
 
   expect checked(papers).discrepancies == []
-  found = reconcile(papers, kg(300), 0).discrepancies
+  found = reconcile(papers, kg(300), 0, 1).discrepancies
   expect found.size == 6 and found.all(each => each.subject.wagon == "")
 }
 
 test "counts get no allowance" {
   var papers = transfer()
   papers.invoices[0].lines[0].packages += 1
-  expect reconcile(papers, max_amount, 1000).discrepancies.map(each => each.problem.name)
+  expect reconcile(papers, max_amount, 1000, 1).discrepancies.map(each => each.problem.name)
     == ["packages", "packages"]
 }
 
@@ -103,9 +103,9 @@ test "the allowance is exact where a total times the share is over 64 bits" {
     add_package(edit papers, "ore", [10, 10, 10, 10, 9].map(tenths => tenths * 10.pow(11)))
   }
 
-  expect reconcile(papers, 0, 1000).discrepancies == []
+  expect reconcile(papers, 0, 1000, 1).discrepancies == []
   papers.new_notes[0].lines[0].grams -= 1
-  expect reconcile(papers, 0, 1000).discrepancies.size == 6
+  expect reconcile(papers, 0, 1000, 1).discrepancies.size == 6
 }
 
 test "the allowance and the leeway are exact at the largest total" {
@@ -143,7 +143,7 @@ test "small losses can't add up unseen over the cargoes of one wagon" {
 
 test "a whole load has an allowance of its own" {
   expect checked(hundred_cargoes(597)).discrepancies == []
-  found = reconcile(hundred_cargoes(597), kg(20), 0).discrepancies
+  found = reconcile(hundred_cargoes(597), kg(20), 0, 1).discrepancies
   expect found.map(each => (each.earlier.grams, each.later.grams)) == [(kg(60_000), kg(59_700))]
 }
 

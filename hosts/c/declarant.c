@@ -197,16 +197,17 @@ static void print_refusal(const rail_check_Refusal *refusal) {
   case rail_check_Refusal_out_of_range: print_entry(refusal->out_of_range); puts(" is out of range."); break;
   case rail_check_Refusal_bad_tolerance: puts("The tolerance is out of range."); break;
   case rail_check_Refusal_too_many_rows: puts("There are too many lines for one check."); break;
+  case rail_check_Refusal_bad_step: puts("The step for rounding weights has to be from 1 to 1,000,000 grams."); break;
   }
 }
 
 // Prints what the library makes of the papers, and returns whether it could check them.
-static bool check(const rail_check_Papers *papers, int64_t tolerance_grams, int64_t tolerance_share) {
+static bool check(const rail_check_Papers *papers, int64_t tolerance_grams, int64_t tolerance_share, int64_t step_grams) {
   rail_check_Heap heap = {0};
   rail_check_ReportOrRefusal result;
 
   // Without TRY, text that isn't UTF-8 or a lack of memory would end the process.
-  if (rail_check_TRY(&heap, result = rail_check_reconcile(papers, tolerance_grams, tolerance_share)) != rail_check_RETURNED) {
+  if (rail_check_TRY(&heap, result = rail_check_reconcile(papers, tolerance_grams, tolerance_share, step_grams)) != rail_check_RETURNED) {
     printf("The check stopped: %s\n", rail_check_stopped());
     return false;
   }
@@ -253,5 +254,6 @@ int main(int argc, char **argv) {
     return 2;
   }
 
-  return check(&papers, KG(20), 50) ? 0 : 1;  // Allow 20 kg or 0.5%, whichever is more.
+  // Allow 20 kg or 0.5%, whichever is more, and suggest weights in whole kilograms.
+  return check(&papers, KG(20), 50, KG(1)) ? 0 : 1;
 }

@@ -19,7 +19,7 @@ int main(int argc, char **argv) {
   for (size_t wagon = 0; wagon < wagons; wagon++) papers.tallies.data[0].lines.data[2 * items * wagon].packages += 9;
 
   clock_t start = clock();
-  rail_check_ReportOrRefusal result = rail_check_reconcile(&papers, 20000, 50);
+  rail_check_ReportOrRefusal result = rail_check_reconcile(&papers, 20000, 50, 1000);
   printf("%zu lines and seals in %.3f s: ", wagons * (7 * items + 4), (double)(clock() - start) / CLOCKS_PER_SEC);
   if (result.kind == rail_check_ReportOrRefusal_failed) {
     puts(result.failed.kind == rail_check_Refusal_too_many_rows ? "too many" : "refused");

@@ -52,7 +52,7 @@ static Outcome check(const rail_check_Papers *papers, Goods goods) {
   rail_check_Heap heap = {.limit = goods.items * goods.lines_per_item * heap_per_line};
   rail_check_ReportOrRefusal result;
   clock_t start = clock();
-  if (rail_check_TRY(&heap, result = rail_check_reconcile(papers, tolerance_grams, tolerance_share)) != rail_check_RETURNED) {
+  if (rail_check_TRY(&heap, result = rail_check_reconcile(papers, tolerance_grams, tolerance_share, 1000)) != rail_check_RETURNED) {
     printf("The check stopped: %s\n", rail_check_stopped());
     exit(1);
   }

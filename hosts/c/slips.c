@@ -67,7 +67,7 @@ static double seconds_for(Train train, Slip slip) {
   for (size_t wagon = train.wagons; wagon-- > 0;) spoil(&papers, train, slip, wagon);
 
   clock_t start = clock();
-  rail_check_ReportOrRefusal result = rail_check_reconcile(&papers, 20000, 50);
+  rail_check_ReportOrRefusal result = rail_check_reconcile(&papers, 20000, 50, 1000);
   double seconds = (double)(clock() - start) / CLOCKS_PER_SEC;
   if (result.kind != rail_check_ReportOrRefusal_ok) {
     puts("The papers were refused.");

@@ -17,7 +17,7 @@ static bool is_text(rail_check_Text text, const char *expected) {
 }
 
 static rail_check_Report report_on(const rail_check_Papers *papers, int64_t tolerance_grams, int64_t tolerance_share) {
-  rail_check_ReportOrRefusal result = rail_check_reconcile(papers, tolerance_grams, tolerance_share);
+  rail_check_ReportOrRefusal result = rail_check_reconcile(papers, tolerance_grams, tolerance_share, 1);
   EXPECT(result.kind == rail_check_ReportOrRefusal_ok);
   return result.ok;
 }
@@ -94,18 +94,35 @@ static void test_making_a_correction(void) {
   rail_check_drop_Report(&report);
 }
 
+static void test_rounding(void) {
+  int64_t right = new_1_lines[0].grams;
+  new_1_lines[0].grams = KG(52590);
+  rail_check_ReportOrRefusal result = rail_check_reconcile(&sample, KG(20), 50, KG(250));
+  new_1_lines[0].grams = right;
+  EXPECT(result.kind == rail_check_ReportOrRefusal_ok && result.ok.corrections.size == 1);
+
+  const rail_check_Action *action = &result.ok.corrections.data[0].action;
+  EXPECT(action->kind == rail_check_Action_retype && action->retype.change.kind == rail_check_Change_number);
+  EXPECT(action->retype.change.number.from == KG(52590) && action->retype.change.number.to == KG(25500));
+  rail_check_drop_Report(&result.ok);
+}
+
 static void test_refusals(void) {
-  rail_check_ReportOrRefusal result = rail_check_reconcile(&sample, -1, 0);
+  rail_check_ReportOrRefusal result = rail_check_reconcile(&sample, -1, 0, 1);
   EXPECT(result.kind == rail_check_ReportOrRefusal_failed);
   EXPECT(result.failed.kind == rail_check_Refusal_bad_tolerance);
 
-  result = rail_check_reconcile(&sample, 0, rail_check_max_share + 1);
+  result = rail_check_reconcile(&sample, 0, rail_check_max_share + 1, 1);
   EXPECT(result.kind == rail_check_ReportOrRefusal_failed);
   EXPECT(result.failed.kind == rail_check_Refusal_bad_tolerance);
+
+  result = rail_check_reconcile(&sample, 0, 0, rail_check_max_step + 1);
+  EXPECT(result.kind == rail_check_ReportOrRefusal_failed);
+  EXPECT(result.failed.kind == rail_check_Refusal_bad_step);
 
   rail_check_TallyLine right = tally_lines[2];
   tally_lines[2].grams = INT64_MAX;
-  result = rail_check_reconcile(&sample, 0, 0);
+  result = rail_check_reconcile(&sample, 0, 0, 1);
   EXPECT(result.kind == rail_check_ReportOrRefusal_failed);
   EXPECT(result.failed.kind == rail_check_Refusal_out_of_range);
   EXPECT(result.failed.out_of_range.place.index == 2);
@@ -114,7 +131,7 @@ static void test_refusals(void) {
   // A text that the caller never filled in.
   tally_lines[2] = right;
   tally_lines[2].item = (rail_check_Text){0};
-  result = rail_check_reconcile(&sample, 0, 0);
+  result = rail_check_reconcile(&sample, 0, 0, 1);
   EXPECT(result.kind == rail_check_ReportOrRefusal_failed);
   EXPECT(result.failed.kind == rail_check_Refusal_blank && result.failed.blank.field == rail_check_Field_item);
   tally_lines[2] = right;
@@ -124,7 +141,7 @@ static void test_bad_text_only_stops_the_call(void) {
   rail_check_Text right = invoice_lines[0].item;
   invoice_lines[0].item = (rail_check_Text)TEXT("\xf7\xe0\xe9");  // This is Windows-1251.
   rail_check_Heap heap = {0};
-  EXPECT(rail_check_TRY(&heap, rail_check_reconcile(&sample, 0, 0)) != rail_check_RETURNED);
+  EXPECT(rail_check_TRY(&heap, rail_check_reconcile(&sample, 0, 0, 1)) != rail_check_RETURNED);
   invoice_lines[0].item = right;
   EXPECT(count_discrepancies(&sample, KG(20), 0) == 0);
 }
@@ -133,6 +150,7 @@ int main(void) {
   test_agreement();
   test_report_outlives_papers();
   test_making_a_correction();
+  test_rounding();
   test_refusals();
   test_bad_text_only_stops_the_call();
   puts("The C tests passed.");
