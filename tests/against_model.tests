@@ -1,11 +1,11 @@
 import random
 import /rail_check { Report, reconcile }
-import /src/actions { Correction, Retype }
+import /src/actions { Action, Correction, NewLine, Retype }
 import /src/discrepancies { Discrepancy }
-import /src/papers { Entry, Papers, TallyLine, max_amount }
-import /src/proposals { Change }
+import /src/papers { Entry, Papers, TallyLine, max_amount, max_step }
+import /src/proposals { Change, NumberChange }
 import /src/tolerance { Tolerance }
-import ./choices { Fix, best_fixes }
+import ./choices { Fix, best_fixes, safe_fixes }
 import ./mending { Mend, as_mend, ends_of }
 import ./model { Finding, findings, is_tolerated }
 import ./samples { transfer }
@@ -264,5 +264,45 @@ test "a lone typo in any entry is traced back to it, with the true value" {
 
       each.entry == entry and to == truth
     })
+  }
+}
+
+// Tries the multiples around the weight, from the heaviest down, so that halfway rounds up.
+fn on_scale(grams: Int, lowest: Int, highest: Int, step: Int) -> Int {
+  multiples = List.filled_by(7, down => (grams / step + 3 - down) * step)
+  allowed = multiples.filter(each => lowest <= each <= highest and (each > 0 or grams == 0))
+  allowed.min_by(each => (each - grams).abs()) else grams
+}
+
+fn with_step(action: Action, step: Int) -> Action {
+  match action {
+    :retype(Retype { entry, change: :number(range) }) if entry.field == :grams => {
+      to = on_scale(range.to, range.lowest, range.highest, step)
+      :retype(Retype { entry, change: :number(NumberChange { ..range, to }) })
+    }
+    :add(line) => {
+      :add(NewLine { ..line, grams: on_scale(line.grams, line.lowest, line.highest, step) })
+    }
+    else => action
+  }
+}
+
+test "a step only rounds suggested weights, and typing one clears just what it explains" (
+  seed: u32,
+  scale: Scale,
+  grams: FewGrams,
+) {
+  var rng = random.new(seed)
+  papers = spoiled_papers(edit rng, scale)
+  tolerance = with_any_share(grams, edit rng)
+  exact = reconcile(papers, tolerance.grams, tolerance.share, 1)
+  for step in [2, 3, 4, 10, 1 + rng.below(max_step)] {
+    report = reconcile(papers, tolerance.grams, tolerance.share, step)
+    expect report.discrepancies == exact.discrepancies
+    expect report.corrections
+      == exact.corrections.map(each => Correction { ..each, action: with_step(each.action, step) })
+
+    fixes = safe_fixes(report.corrections.map(each => as_mend(each.action)), papers, tolerance)
+    expect fixes.map(fix => fix.clears) == report.corrections.map(each => each.explains)
   }
 }
