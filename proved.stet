@@ -1,6 +1,8 @@
-// The rule about two calls: make a suggested correction in the papers, and check them again.
+// The rules about two calls: check the papers with another step, or make a suggested correction in
+// them and check them again.
 
-import ./rail_check { Report, is_reported, mismatches_in, reconcile, reports_just_the_gaps }
+import ./rail_check { Report, is_reported, is_rounding_of, mismatches_in, reconcile }
+import ./rail_check { reports_just_the_gaps }
 import ./src/actions { Correction, NewLine, Strike, Swap }
 import ./src/amended { is_extended, is_line_for, is_retyped, is_struck, is_swapped }
 import ./src/corrections { is_safe, shows }
@@ -15,6 +17,14 @@ import ./src/rereading { same_shape_is_same_size, struck_rows_are_read, swapped_
 import ./src/rows { Row, read_rows }
 import ./src/tolerance { Tolerance }
 import ./src/trial { is_harmless }
+
+// **The step only rounds suggested weights.** Papers that are accepted with a step of 1 are
+// accepted with any, and get the same report apart from those weights.
+pub proof fn a_step_only_rounds(papers: Papers, tolerance: Tolerance, step: Step) {
+  claim if reconcile(papers, tolerance.grams, tolerance.share, 1) returns exact {
+    is_rounding_of(reconcile(papers, tolerance.grams, tolerance.share, step), exact, step)
+  }
+}
 
 // Whether the second report has just those discrepancies of the first that aren't explained.
 spec fn is_what_remains(after: Report, before: Report, explains: [Size]) -> Bool {

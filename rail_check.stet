@@ -12,7 +12,9 @@ import ./src/papers { Amount, Papers, Refusal, Share, Step }
 import ./src/papers { max_amount, max_rows, max_share, max_step }
 import ./src/proposals { old_value }
 import ./src/reading { is_deserved, is_reading, is_well_formed, reading_is_well_formed }
-import ./src/rounding { round_weights }
+import ./src/rounding {
+  a_gram_rounds_nothing, are_rounded, round_weights, rounding_keeps_the_rules,
+}
 import ./src/rows { Row, read_rows }
 import ./src/rules { gap_in }
 import ./src/tolerance { Tolerance }
@@ -99,6 +101,13 @@ export fn reconcile(
 
   claim if succeeds { is_ranked(result.corrections) }
 
+  // **The step only rounds suggested weights.** The exact report is made without it.
+  claim if succeeds {
+    is_rounding_of(result, report_on(rows, tolerance), step_grams)
+  }
+
+  claim if succeeds and step_grams == 1 { result == report_on(rows, tolerance) }
+
   grams = Amount.of(tolerance_grams) else fail :bad_tolerance
   share = Share.of(tolerance_share) else fail :bad_tolerance
   step = Step.of(step_grams) else fail :bad_step
@@ -107,7 +116,17 @@ export fn reconcile(
   // This is all that the searches need to know about the papers.
   proof reading_is_well_formed(reading, papers)
   var report = report_on(reading, Tolerance { grams, share })
+  spec exact = report
   round_weights(edit report.corrections, step)
+  proof rounding_keeps_the_rules(
+    report.corrections,
+    exact.corrections,
+    step,
+    reading,
+    mismatches_in(exact),
+    tolerance,
+  )
+  proof if step == 1 { a_gram_rounds_nothing(report.corrections, exact.corrections) }
   report
 }
 
@@ -120,6 +139,11 @@ fn report_on(rows: [Row], tolerance: Tolerance) -> Report {
   discrepancies = with_evidence(mismatches, ledger)
   corrections = suggest(ledger, mismatches, places_listed(discrepancies), tolerance)
   Report { discrepancies, corrections }
+}
+
+pub spec fn is_rounding_of(report: Report, exact: Report, step: Step) -> Bool {
+  report.discrepancies == exact.discrepancies
+    and are_rounded(report.corrections, exact.corrections, step)
 }
 
 pub spec fn mismatches_in(report: Report) -> [Mismatch] {
