@@ -33,7 +33,8 @@ Start from [declarant.c](hosts/c/declarant.c), and from [sample.h](hosts/c/sampl
 to fill in the papers. The generated dist/c/rail_check.h describes every field. There's one call:
 
     rail_check_ReportOrRefusal rail_check_reconcile(const rail_check_Papers *papers,
-                                                    int64_t tolerance_grams, int64_t tolerance_share);
+                                                    int64_t tolerance_grams, int64_t tolerance_share,
+                                                    int64_t step_grams);
 
 - Texts are UTF-8, and weights are whole grams. Leave `capacity` 0 in your own texts and lists.
 - Make the call inside `rail_check_TRY`, as declarant.c does, and free the report by
@@ -42,6 +43,8 @@ to fill in the papers. The generated dist/c/rail_check.h describes every field. 
 - The call refuses a blank text, a number or `tolerance_grams` that's negative or over 10^12, a
   `tolerance_share` that's negative or over 1,000, and more than 4,000,000 lines and seals. Those
   limits keep the totals within 64 bits. A refusal names the entry, if one is at fault.
+- It refuses a `step_grams` that isn't from 1 to 1,000,000 as `bad_step`. The tolerance is checked first,
+  then the step, and then the papers.
 
 ## Choosing the tolerance
 Two weights agree if they differ, either way, by no more than their *allowance*. That's the larger of
@@ -56,6 +59,20 @@ two aren't added. The share is in hundredths of a percent, so 50 is 0.5%, and 0 
 The sample caller passes 20 kg and 50. That allows 20 kg on anything up to 4 tonnes, 300 kg on a
 60-tonne wagon and 6 tonnes on a 1,200-tonne lot. A wagon's whole load gets one allowance however many
 lines it has, so if those are all rounded the same way, it has to cover their sum.
+
+## Choosing the step
+Set `step_grams` to the unit that you write weights in: 1,000 for whole kilograms, as the sample caller
+does, or 20,000 or 50,000 for a weighbridge. A step of 1 rounds nothing.
+
+The suggested weight of a retyping or an added line is rounded to the nearest multiple of the step, so
+25,012,340 g becomes 25,020,000 g on a step of 20 kg. Exactly halfway rounds up, and a weight above 0
+that would round to 0 becomes one step. Nothing else in the report changes. Ranges, counts, totals and
+the values quoted from the papers, including a swap's, stay exact, and the papers' own weights needn't
+be multiples of the step.
+
+**A weight is never rounded out of its range,** since typing it would then leave a mismatch or create one.
+It's rounded the other way if that's in the range and above 0, and otherwise it stays exact. So a
+suggestion isn't always a multiple: with a tolerance of 20 kg and a step of 50 kg, 300 g stays 300 g.
 
 ## What's compared
 A *cargo* is one item of one invoice. Its lines are added up on each side, so a load can be split
@@ -122,7 +139,7 @@ just like a typo or a left-out line, and with several slips in one cargo the bes
 be the true one. So check it against the original, make one correction, and call again.
 
 ## What's proved and what's tested
-For any papers and any tolerance, it's **proved** of `reconcile` that:
+For any papers, tolerance and step, it's **proved** of `reconcile` that:
 - **It doesn't stop your process.** It ends, and never fails on arithmetic, an index or a lookup.
 - **Refusals.** It refuses just the calls that have one of the faults above, and names one that they have.
 - **Reading.** Every line and seal is counted once, with the values that it and its heading give.
@@ -136,7 +153,9 @@ For any papers and any tolerance, it's **proved** of `reconcile` that:
   With no discrepancies, there are no corrections.
 - **Safe corrections.** A retyping's `from` is what its entry holds. Make a correction of any kind, with
   any weight from `lowest` to `highest`, and call again: the papers are accepted, just the discrepancies
-  in `explains` are gone, none is new and none is bigger.
+  in `explains` are gone, none is new and none is bigger. The suggested weight is in that range.
+- **The step.** With any step, the report is the one for a step of 1, but for its suggested weights,
+  which are rounded as above.
 - **No record is lost.** What's struck is an exact copy of its `original`, which is earlier and stays. A
   swap's values are just those that its two places hold, and both are listed in something that it clears.
 - **Ties, as far as retypings go.** Take every value that could safely be typed in any one entry. For each
@@ -163,9 +182,9 @@ These are **only tested**:
 - The other rules on which of those are allowed: the last of several copies, one form of each swap, and
   when a line may be added, to which document and at which position.
 - The C interface, and the callers in hosts/c/.
-- The order of the discrepancies, and which of several faults a refusal names.
+- The order of the discrepancies, and which of several faults in the papers a refusal names.
 - That no correction is shown twice or has its range split in two, and which weight in its range is
-  the one suggested.
+  the one suggested before rounding.
 
 The tests also compare reports on random transfers with a plain model that reads the documents itself.
 It tries every swap, strike and added line, and each value in each entry, for transfers of up to four
