@@ -140,41 +140,44 @@ be the true one. So check it against the original, make one correction, and call
 
 ## What's proved and what's tested
 For any papers, tolerance and step, it's **proved** of `reconcile` that:
-- **It doesn't stop your process.** It ends, and never fails on arithmetic, an index or a lookup.
-- **Refusals.** It refuses just the calls that have one of the faults above, and names one that they have.
+- **No crash or endless loop.** A call ends, and never fails on arithmetic, an index or a lookup.
+- **Refusals.** It refuses just the calls that have a fault listed under "Calling it", and names one that
+  they have.
 - **Reading.** Every line and seal is counted once, with the values that it and its heading give.
-- **Discrepancies.** One is reported, once, exactly where a comparison above finds unequal counts,
-  weights further apart than the allowance, an unlinked cargo or an unmatched seal. Each side lists
-  just the lines or seals that it's about, and their true totals.
+- **Discrepancies.** Each comparison above reports every unequal count, weight beyond its allowance,
+  unlinked cargo and unmatched seal that it checks for, once, and nothing else. Each side of a discrepancy
+  lists just the lines or seals that it's about, and their true totals.
 - **An empty report** means that each cargo has the same count on all five kinds of document, and that
-  no two of its five total weights differ by more than the earlier one's allowance. The same holds
-  between the notes and the tallies for each cargo in each wagon. They also agree on the weight of
-  every wagon's whole load, within its allowance, and list the same seals on each wagon.
-  With no discrepancies, there are no corrections.
-- **Safe corrections.** A retyping's `from` is what its entry holds. Make a correction of any kind, with
-  any weight from `lowest` to `highest`, and call again: the papers are accepted, just the discrepancies
-  in `explains` are gone, none is new and none is bigger. The suggested weight is in that range.
-- **The step.** With any step, the report is the one for a step of 1, but for its suggested weights,
-  which are rounded as above.
+  any two of its five total weights are within the allowance. The notes and the tallies also agree on each
+  wagon's cargoes, whole load and seals. With no discrepancies, there are no corrections.
+- **Safe corrections.** Make any one correction, with any weight in its range, and call again: the papers
+  are accepted, just the discrepancies in `explains` are gone, none is new and none is bigger. The
+  suggested weight is in that range, and a retyping quotes what its entry really holds.
+- **The step** changes nothing in the report but the suggested weights, which are rounded as above.
 - **No record is lost.** What's struck is an exact copy of its `original`, which is earlier and stays. A
-  swap's values are just those that its two places hold, and both are listed in something that it clears.
-- **Ties, as far as retypings go.** Take every value that could safely be typed in any one entry. For each
-  discrepancy that it clears, the report has an explanation that's at least as good. The value is itself
-  offered just if, for one of those, nothing in the report is better. Every correction is the best in the
-  report for some discrepancy, or ties with it, and those that explain most come first.
+  swap only moves the values that its two places hold, and each place is listed in a discrepancy that it clears.
+- **No best retyping is missed.** A safe retyping is shown if it clears a discrepancy that nothing in the
+  report explains better, which means by clearing more discrepancies in all. So retypings that tie are all
+  shown. For swaps, strikes and added lines, this is only tested.
+- **Ranking.** Every correction is the best in the report for some discrepancy, or ties with the best.
+  Those that explain most come first.
 
 The claims are in rail_check.stet, apart from those about calling again, which are in proved.stet.
 
 **Where the proofs stop:**
-- They suppose that memory doesn't run out, and say nothing of how long a call takes.
-- They start from the papers as Stet receives them. That a text from C is UTF-8 is **checked at run
-  time**, and that your pointers and sizes are right is up to you.
+- **A lack of memory, or text that isn't UTF-8, still stops a call,** and outside `rail_check_TRY` that ends
+  your process. Texts are checked on every call, but that your pointers and sizes are right is up to you.
+- They say nothing of how long a call takes.
+- An empty report doesn't mean that the papers are complete. A wagon with no seals on either side
+  agrees, a document with only a heading is ignored, and no papers at all give an empty report.
 - A whole train isn't weighed. Differences within the allowance can still add up over different
   cargoes in different wagons.
-- A value that makes any discrepancy bigger isn't safe, even if it creates none and is the true one.
-  Adding a line to an unlinked cargo counts as that, so pass all five kinds of document before you
-  rely on the corrections.
-- They're about making one correction. Two that are made together may not be safe.
+- Safe doesn't mean true. For example, two real lines that happen to be identical look like a double entry.
+- The true correction isn't shown if it would make a discrepancy bigger or uncover a new one. So one
+  wrong count on a note can hold back the correction of its wagon number, until that count is mended.
+  An unlinked cargo gets bigger when it gains a line, so pass all five kinds of document before you rely
+  on the corrections.
+- Two corrections that are made together may not be safe.
 
 These are **only tested**:
 - **That no swap, strike or added line is overlooked.** If one were, a lesser correction could be shown in
