@@ -1,0 +1,72 @@
+// Tests which weight in its range is suggested, in a lot whose wagons were honestly reweighed.
+
+import /rail_check { reconcile }
+import /src/actions { Retype }
+import /src/papers { Invoice, PackingList, Papers, Tally, WagonNote }
+import ./samples { item, kg, load, moved, no_papers }
+
+// Twenty wagons of 60 tonnes, which each have these weights on the tally and on their new note.
+fn wheat(tallied: Int, noted: Int) -> Papers {
+  var papers = no_papers()
+  papers.invoices = [Invoice { number: "A", lines: [item("wheat", 24_000, kg(1_200_000))] }]
+  papers.packing_lists = [PackingList { invoice: "A", lines: papers.invoices[0].lines }]
+  papers.tallies = [Tally { lines: [], old_seals: [], new_seals: [] }]
+  for number in 1..=20 {
+    papers.old_notes.push(note("O{number}", 1200, 60_000))
+    papers.tallies[0].lines.push(moved("wheat", "O{number}", "N{number}", 1200, kg(tallied)))
+    papers.new_notes.push(note("N{number}", 1200, noted))
+  }
+
+  papers
+}
+
+fn note(wagon: Str, sacks: Int, kilograms: Int) -> WagonNote {
+  WagonNote { wagon, lines: [load("wheat", sacks, kg(kilograms))], seals: [] }
+}
+
+// Returns how many discrepancies there are, and the only correction's weight and range.
+fn suggestion(papers: Papers) -> (Int, Text) {
+  report = reconcile(papers, kg(20), 50, 1000)
+  expect report.corrections.size == 1
+  words = match report.corrections[0].action {
+    :retype(Retype { change: :number(weight), .. }) =>
+      "retype {weight.to}, of {weight.lowest} to {weight.highest}"
+    :add(line) => "add {line.grams}, of {line.lowest} to {line.highest}"
+    else => panic("expected a weight")
+  }
+
+  (report.discrepancies.size, words)
+}
+
+test "four sacks don't take on what the other wagons lost" {
+  var papers = wheat(tallied: 59_980, noted: 59_980)
+  papers.tallies[0].lines[0] = moved("wheat", "O1", "N1", 1196, kg(59_800))
+  papers.tallies[0].lines[1].grams = kg(60_000)
+  papers.new_notes[0] = note("N1", 1196, 59_800)
+  papers.new_notes[1] = note("N2", 1204, 60_200)
+  expect suggestion(papers) == (2, "add 200000, of 0 to 500000")
+
+  papers.tallies[0].lines.insert(1, moved("wheat", "O1", "N2", 4, kg(2000)))
+  expect suggestion(papers) == (4, "retype 200000, of 0 to 500000")
+
+  papers.tallies[0].lines[1].grams = kg(200)
+  expect reconcile(papers, kg(20), 50, 1000).discrepancies == []
+}
+
+test "a new note's weight is its own wagon's on the tally" {
+  var papers = wheat(tallied: 59_800, noted: 59_800)
+  papers.new_notes[0].lines[0].grams = kg(95_800)
+  expect suggestion(papers).1 == "retype 59800000, of 59501000 to 60099000"
+}
+
+test "a tally line goes by its new wagon, if both can be matched" {
+  var papers = wheat(tallied: 59_800, noted: 59_800)
+  papers.tallies[0].lines[0].grams = kg(95_800)
+  expect suggestion(papers).1 == "retype 59800000, of 59700000 to 60100502"
+}
+
+test "a range that leaves out the wagon's own weight gives its nearer end" {
+  var papers = wheat(tallied: 59_750, noted: 59_690)
+  papers.new_notes[0].lines[0].grams = kg(95_900)
+  expect suggestion(papers).1 == "retype 59890000, of 59890000 to 60048750"
+}
