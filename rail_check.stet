@@ -7,6 +7,7 @@ import ./src/comparisons { Problem, Subject }
 import ./src/corrections { competes_fairly, is_ranked, is_safe, suggest }
 import ./src/discrepancies { Discrepancy, has_true_evidence, places_listed, with_evidence }
 import ./src/entries { size_of, value_at }
+import ./src/fitting { is_fitted }
 import ./src/ledger { Ledger, Mismatch }
 import ./src/papers { Amount, Papers, Refusal, Share, Step }
 import ./src/papers { max_amount, max_rows, max_share, max_step }
@@ -100,6 +101,11 @@ export fn reconcile(
   }
 
   claim if succeeds { is_ranked(result.corrections) }
+
+  // **A weight goes by its own wagon,** before it's rounded.
+  claim if succeeds {
+    every each in report_on(rows, tolerance).corrections { is_fitted(each, rows) }
+  }
 
   // **The step only rounds suggested weights.** The exact report is made without it.
   claim if succeeds {
