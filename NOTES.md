@@ -1,10 +1,7 @@
 # Notes
 
 ## Open questions about the spec
-- What should be suggested when the rounded weight is outside the correction's range? Typing it would
-  break rule 5. For example, 300 g of samples would become 50 kg on a step of 50 kg, though only 20.3 kg
-  agree. For now it's the nearest multiple above 0 that's in the range. If there's none, the weight
-  isn't rounded, and the correction is still shown.
+None.
 
 ## Rules that must always hold
 1. **Packages.** Not one package goes missing or appears unreported, however loads are split and merged.
@@ -23,6 +20,8 @@
    values that are there.
 8. **The step only rounds suggested weights.** It never changes which discrepancies I'm told of, or
    anything else in the report. A step of 1 rounds nothing.
+9. **A weight goes by its own wagon.** If a weight in the range makes a line's cargo agree exactly in
+   its own wagon, the suggestion before rounding is such a weight, whatever the other wagons weigh.
 
 ## Other rules
 The owner has decided these:
@@ -43,7 +42,8 @@ The owner has decided these:
 - A form of a swap is shown when the lower-numbered one that gives the same papers isn't allowed.
 - A line may be added for a cargo that's wrong in either count or weight.
 - The suggested weight of a retyping or an added line is rounded to the nearest multiple of the step.
-  Exactly halfway rounds up, and a weight above 0 that would round to 0 becomes one step.
+  Exactly halfway rounds up, and a weight above 0 that would round to 0 becomes one step. One that would
+  round out of its range becomes the nearest multiple above 0 in the range, or else stays exact.
 - The step is from 1 to 1,000,000 grams. It's checked after the tolerance, and before the papers.
 
 These also hold:
@@ -68,8 +68,8 @@ These also hold:
 - A removed seal on a tally is never a copy of an applied one.
 - A strike names the first of the identical ones as the copy that stays.
 - A document with only seals isn't empty, so a line can be added to it.
-- Before it's rounded, the suggested weight is the one in its range that best fits its own cargo on the
-  other documents. It's fitted to the wagon's whole load only if the cargo links to nothing.
+- A line with no wagon to go by gets the weight in its range that leaves the smallest differences in its
+  cargo's comparisons, added together. It's fitted to the whole load only if the cargo links to nothing.
 - A refusal names one entry, of the first line or seal that has a fault. A line's numbers are checked
   before its texts, including the one in its heading.
 - Discrepancies are in the order of README.md's table, and then as the papers first mention them.

@@ -134,6 +134,12 @@ still reads as a typo. No document or seal is ever added, and an empty document 
 
     tally 1, line 4: add silk of INV-2041 from 3401981 to 52874468, 200 packages and 9000000 grams (8965175 to 9045000)
 
+**The weight that's suggested** for a line of a wagon note or a tally is the one in its range that comes
+nearest to making its cargo weigh the same on the note and the tally, in the line's own wagon. A tally line
+goes by whichever of its two wagons can be matched more nearly, and by the new one if they tie. A wagon is
+passed over if the other side doesn't list that cargo. If that leaves none, or the line is on an invoice or a
+packing list, the weight is fitted to the cargo's totals on the other documents. It's then rounded to the step.
+
 **A correction says where to look, and not what's true.** A loss that shows on only one document looks
 just like a typo or a left-out line, and with several slips in one cargo the best single change may not
 be the true one. So check it against the original, make one correction, and call again.
@@ -153,6 +159,8 @@ For any papers, tolerance and step, it's **proved** of `reconcile` that:
 - **Safe corrections.** Make any one correction, with any weight in its range, and call again: the papers
   are accepted, just the discrepancies in `explains` are gone, none is new and none is bigger. The
   suggested weight is in that range, and a retyping quotes what its entry really holds.
+- **A weight goes by its own wagon,** as above, whenever the line has one to go by. So if a weight in the
+  range makes its cargo agree exactly there, the suggestion before rounding is such a weight.
 - **The step** changes nothing in the report but the suggested weights, which are rounded as above.
 - **No record is lost.** What's struck is an exact copy of its `original`, which is earlier and stays. A
   swap only moves the values that its two places hold, and each place is listed in a discrepancy that it clears.
@@ -187,7 +195,7 @@ These are **only tested**:
 - The C interface, and the callers in hosts/c/.
 - The order of the discrepancies, and which of several faults in the papers a refusal names.
 - That no correction is shown twice or has its range split in two, and which weight in its range is
-  the one suggested before rounding.
+  suggested for a line with no wagon to go by.
 
 The tests also compare reports on random transfers with a plain model that reads the documents itself.
 It tries every swap, strike and added line, and each value in each entry, for transfers of up to four

@@ -41,8 +41,8 @@ pub data Strike { place: Place, original: Place }
 
 // Add a cargo line at `place`, which is just after its document's last. The texts include the one
 // in that document's heading, and a wagon is empty if the document names none. Any weight from
-// `lowest` to `highest` does as well as `grams`, which fits the other documents most closely, and
-// is then rounded to the step if the range allows.
+// `lowest` to `highest` does as well as `grams`, which best fits its cargo in its own wagon, or
+// else on the other documents, and is then rounded to the step if the range allows.
 pub data NewLine {
   place: Place,
   invoice: Text,

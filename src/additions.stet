@@ -5,6 +5,7 @@ part proofs/additions
 import ./actions { Correction, NewLine }
 import ./comparisons { Balance, Comparison, Side, Subject, side_of, subject_of }
 import ./edits { can_be_added, does_just, is_safe_in, new_row }
+import ./fitting { is_fitted, suits_own_wagon }
 import ./inquiry { Inquiry, clears_just }
 import ./ledger { Mismatch }
 import ./margins { margin_of }
@@ -26,7 +27,8 @@ type Route { kind: Kind, invoice: Text, item: Text, old_wagon: Text, new_wagon: 
 type Draft { route: Route, packages: Amount }
 
 pub fn find_additions(inquiry: Inquiry) -> List<Correction> {
-  claim every each in result { is_safe_in(each, inquiry) }
+  claim every each in result { each.action is :add(_) and is_safe_in(each, inquiry) }
+  claim every each in result { is_fitted(each, inquiry.ledger.rows) }
 
   rows = inquiry.ledger.rows
   if rows.size == max_rows { return [] }
@@ -57,7 +59,9 @@ fn try_adding(line: Row, range: NumberChange, inquiry: Inquiry) -> Correction? {
   spec rows = inquiry.ledger.rows
   proved require rows.size < max_rows, can_be_added(line, rows)
   proved require stands_for_weights(range, line, rows, inquiry.tolerance)
-  claim if result is some(found) { is_safe_in(found, inquiry) }
+  proved require suits_own_wagon(range.to, range.lowest, range.highest, line, rows), line.grams == 0
+  claim if result is some(found) { found.action is :add(_) and is_safe_in(found, inquiry) }
+  claim if result is some(found) { is_fitted(found, rows) }
 
   weighed = Row { ..line, grams: range.to }
   if not Comparison.all.any(comparison => settles(weighed, comparison, inquiry)) { return none }

@@ -7,6 +7,7 @@ import ./additions { find_additions }
 import ./document_swaps { find_document_swaps }
 import ./edits { is_safe_edit }
 import ./entries { Value }
+import ./fitting { is_fitted }
 import ./fixes { Fix, best_explains, clears, clears_the_same, explained_by, fixed, holds }
 import ./fixes { is_contender, is_safe_fix, outdoes, score_of }
 import ./inquiry { Inquiry, is_rising }
@@ -15,7 +16,7 @@ import ./line_swaps { find_line_swaps }
 import ./numbers { propose_numbers }
 import ./papers { Place }
 import ./proposals { Proposal, allows, are_sound, covers_first, is_of_entry, is_offered }
-import ./proposals { new_value, offers, old_value, proposed, stands_for_range }
+import ./proposals { has_fitted_weight, new_value, offers, old_value, proposed, stands_for_range }
 import ./reading { is_well_formed }
 import ./references { propose_references }
 import ./rows { Reference, Row }
@@ -33,6 +34,7 @@ pub fn suggest(
   proved require is_well_formed(ledger.rows), are_mismatches_of(mismatches, ledger.rows, tolerance)
   claim if mismatches.is_empty() { result.is_empty() }
   claim every correction in result { is_safe(correction, ledger.rows, mismatches, tolerance) }
+  claim every correction in result { is_fitted(correction, ledger.rows) }
   claim competes_fairly(result, ledger.rows, mismatches, tolerance)
   claim is_ranked(result)
 
@@ -52,6 +54,7 @@ pub fn suggest(
 // Returns the retypings that no other retyping beats.
 fn best_retypings(inquiry: Inquiry) -> List<Correction> {
   claim are_best_retypings(result, inquiry.ledger.rows, inquiry.mismatches, inquiry.tolerance)
+  claim every each in result { is_fitted(each, inquiry.ledger.rows) }
 
   ledger = inquiry.ledger
   mismatches = inquiry.mismatches
@@ -172,6 +175,7 @@ fn try_all(proposals: [Proposal], inquiry: Inquiry) -> List<Correction> {
   spec tolerance = inquiry.tolerance
   proved require are_sound(proposals, rows, tolerance)
   claim every each in result { is_safe_retyping(each, rows, mismatches, tolerance) }
+  claim every each in result { is_fitted(each, rows) }
   claim keeps_the_safe(result, proposals, rows, tolerance)
 
   proposals.filter_map(proposal => try_out(proposal, inquiry))
@@ -184,6 +188,7 @@ fn try_out(proposal: Proposal, inquiry: Inquiry) -> Correction? {
   spec tolerance = inquiry.tolerance
   spec fix = proposed(proposal, rows)
   proved require is_of_entry(proposal, rows), stands_for_range(proposal, rows, tolerance)
+  proved require has_fitted_weight(proposal, rows)
   claim every other: Fix {
     if offers(proposal, other, rows) and is_safe_fix(other, rows, tolerance) {
       result is some(correction) and shows(correction, other)
@@ -191,6 +196,7 @@ fn try_out(proposal: Proposal, inquiry: Inquiry) -> Correction? {
   }
 
   claim if result is some(correction) { is_safe_retyping(correction, rows, mismatches, tolerance) }
+  claim if result is some(correction) { is_fitted(correction, rows) }
 
   removed = inquiry.ledger.rows[proposal.start..proposal.end]
   added = removed.map(row => proposal.retyping.applied_to(row))

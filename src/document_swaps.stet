@@ -19,7 +19,7 @@ import ./trial { rest_is_not_negative }
 import ./vacancies { Needs, Vacancies }
 
 pub fn find_document_swaps(inquiry: Inquiry) -> List<Correction> {
-  claim every each in result { is_safe_in(each, inquiry) }
+  claim every each in result { each.action is :swap(_) and is_safe_in(each, inquiry) }
 
   swaps_among(:invoice, :invoice, :text(:invoice), inquiry)
     + swaps_among(:packing_list, :invoice, :text(:invoice), inquiry)
@@ -35,7 +35,7 @@ type Block { start: Size, rows: [Row], heading: Text, stakes: Map<Subject, Stake
   claim @start <= max_rows
 
 fn swaps_among(kind: Kind, heading: Reference, form: Form, inquiry: Inquiry) -> List<Correction> {
-  claim every each in result { is_safe_in(each, inquiry) }
+  claim every each in result { each.action is :swap(_) and is_safe_in(each, inquiry) }
 
   rows = inquiry.ledger.rows
   suspects = inquiry.suspects_where(place => place.kind == kind and form.applies_to(place))

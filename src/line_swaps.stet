@@ -23,7 +23,7 @@ import ./trial { is_worse, rest_is_not_negative }
 import ./vacancies { Needs, Vacancies }
 
 pub fn find_line_swaps(inquiry: Inquiry, take standings: Standings) -> List<Correction> {
-  claim every each in result { is_safe_in(each, inquiry) }
+  claim every each in result { each.action is :swap(_) and is_safe_in(each, inquiry) }
 
   if standings.are_beyond_lines(inquiry.mismatches.size) { return [] }
   var pairs = Kind.all.flat_map(kind => hopeful_pairs(kind, inquiry, standings))

@@ -4,12 +4,13 @@ part proofs/new_weights, proofs/numbers
 
 import ./comparisons { Comparison, Problem, Side, Subject, is_on_own_subject, side_of, subject_of }
 import ./entries { Value }
+import ./fitting { gap_with, suits_own_wagon }
 import ./fixes { Fix, clears, clears_the_same, feeds, fixed, is_contender, is_safe_fix, outdoes }
 import ./fixes { with_value }
 import ./ledger { Ledger, Mismatch, are_mismatches_of }
 import ./papers { Amount, Entry, Field, max_amount }
 import ./proposals { NumberChange, Proposal, allows, are_sound, covers, covers_first, is_of_entry }
-import ./proposals { is_offered, is_run_of, offers, proposed, stands_for_range }
+import ./proposals { has_fitted_weight, is_offered, is_run_of, offers, proposed, stands_for_range }
 import ./reading { is_well_formed }
 import ./rows { Row }
 import ./rules { gap_in, grams_on, is_on, max_total, opposite, packages_on, rows_on }
@@ -57,11 +58,18 @@ pub fn propose_numbers(
 pub fn weights_for_new(line: Row, ledger: Ledger, tolerance: Tolerance) -> List<NumberChange> {
   proved require line.place.part == :line, line.grams == 0
   claim every range in result { stands_for_weights(range, line, ledger.rows, tolerance) }
+  claim every range in result {
+    suits_own_wagon(range.to, range.lowest, range.highest, line, ledger.rows)
+  }
 
   targets = targets_of(line, :grams, ledger, tolerance)
   ranges = ranges_from_nothing(targets)
-  prove every range in ranges { stands_for_weights(range, line, ledger.rows, tolerance) } by {
+  prove every range in ranges {
+    stands_for_weights(range, line, ledger.rows, tolerance)
+      and suits_own_wagon(range.to, range.lowest, range.highest, line, ledger.rows)
+  } by {
     even_range_stands(range, line, ledger.rows, tolerance, targets)
+    closest_suits_own_wagon(range, line, ledger.rows, tolerance, targets)
   }
 
   ranges
@@ -69,7 +77,9 @@ pub fn weights_for_new(line: Row, ledger: Ledger, tolerance: Tolerance) -> List<
 
 fn ranges_from_nothing(targets: [Target]) -> List<NumberChange> {
   proved require are_in_reach(targets)
-  claim every range in result { is_even(range, targets, 0) }
+  claim every range in result {
+    is_even(range, targets, 0) and suggests_closest(range, targets)
+  }
 
   if targets.is_empty() { return [] }
   safe = safe_span(targets, 0)
@@ -101,8 +111,12 @@ fn propose_for(at: Size, measure: Measure, ledger: Ledger, tolerance: Tolerance)
   prove every change in changes {
     is_of_entry(proposal_of(at, measure, change), ledger.rows)
       and stands_for_range(proposal_of(at, measure, change), ledger.rows, tolerance)
+      and has_fitted_weight(proposal_of(at, measure, change), ledger.rows)
   } by {
     change_is_sound(ledger.rows, at, measure, tolerance, targets, change)
+    if measure == :grams {
+      closest_suits_own_wagon(change, row, ledger.rows, tolerance, targets)
+    }
   }
 
   proposals = changes.map(change => proposal_of(at, measure, change))
@@ -163,6 +177,7 @@ fn target_in(
 fn changes_toward(targets: [Target], current: Amount) -> List<NumberChange> {
   proved require are_in_reach(targets)
   claim every change in result { is_even(change, targets, current) }
+  claim every change in result { suggests_closest(change, targets) }
   claim every value: Int {
     if is_peak(value, targets, current) { is_in_some(value, result) }
   }
@@ -237,11 +252,30 @@ fn narrowed(whole: Span, targets: [Target]) -> Span {
   span
 }
 
-// Returns the value in the span that leaves the smallest differences in its cargo, added together.
-// A whole load also has the differences of other cargoes, so it's only a last resort.
+// Returns the value in the span that comes nearest to making the cargo agree in the line's own
+// wagon. The cargo's totals would also make the line answer for how the other wagons were weighed.
 fn closest_fit(span: Span, targets: [Target]) -> Int {
+  proved require are_in_reach(targets), not targets.is_empty()
+  proved require 0 <= span.low <= span.high <= max_amount
+  claim span.has(result) and is_closest(result, span, targets)
+
+  wagons = targets.filter(target => target.comparison is :old_to_tally | :tally_to_new)
+  nearest = wagons.min_by(wagon => {
+    (
+      (wagon.exact - wagon.exact.clamp(span.low, span.high)).abs(),
+      wagon.comparison != :tally_to_new,
+    )
+  })
+
+  (nearest?.exact else best_overall(targets)).clamp(span.low, span.high)
+}
+
+// Returns the value that leaves the smallest differences in its cargo, added together. A whole load
+// also has the differences of other cargoes, so it's only a last resort.
+fn best_overall(targets: [Target]) -> Int {
+  proved require not targets.is_empty()
+
   of_cargo = targets.filter(target => not target.comparison.is_whole_load)
   fitted: [Target] = if of_cargo.is_empty() { targets } else { of_cargo }
-  median = fitted.map(target => target.exact).sorted()[fitted.size / 2]
-  median.clamp(span.low, span.high)
+  fitted.map(target => target.exact).sorted()[fitted.size / 2]
 }

@@ -1,6 +1,7 @@
 // A new value for one entry, which may or may not turn out to explain anything.
 
 import ./entries { Value }
+import ./fitting { suits_own_wagon }
 import ./fixes { Fix, clears_the_same, feeds, fixed, is_contender, is_safe_fix }
 import ./papers { Amount, Entry, Field }
 import ./reading { source_of, value_in }
@@ -9,8 +10,8 @@ import ./tolerance { Tolerance }
 import ./trial { is_harmless }
 
 // A new count or weight. A weight only has to come within the allowance, so any value from `lowest`
-// to `highest` does as well as `to`, which is the one that fits the other documents most closely.
-// A weight's `to` is then rounded to the step, if the range allows.
+// to `highest` does as well as `to`, which is the one that best fits its cargo in its own wagon, or
+// else on the other documents. A weight's `to` is then rounded to the step, if the range allows.
 pub data NumberChange { from: Amount, to: Amount, lowest: Amount, highest: Amount }
 
 // A new invoice number, item code, wagon number or seal.
@@ -114,9 +115,17 @@ pub spec fn stands_for_range(proposal: Proposal, rows: [Row], tolerance: Toleran
   }
 }
 
+pub spec fn has_fitted_weight(proposal: Proposal, rows: [Row]) -> Bool {
+  :grams(weight) = proposal.retyping else return true
+  proposal.start < rows.size
+    and suits_own_wagon(weight.to, weight.lowest, weight.highest, rows[proposal.start], rows)
+}
+
 pub spec fn are_sound(proposals: [Proposal], rows: [Row], tolerance: Tolerance) -> Bool {
   every each in proposals {
-    is_of_entry(each, rows) and stands_for_range(each, rows, tolerance)
+    is_of_entry(each, rows)
+      and stands_for_range(each, rows, tolerance)
+      and has_fitted_weight(each, rows)
   }
 }
 

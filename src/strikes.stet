@@ -13,7 +13,7 @@ import ./standings { Standings }
 import ./trial { replaced, replacing_is_exchange }
 
 pub fn find_strikes(inquiry: Inquiry) -> List<Correction> {
-  claim every each in result { is_safe_in(each, inquiry) }
+  claim every each in result { each.action is :strike(_) and is_safe_in(each, inquiry) }
 
   rows = inquiry.ledger.rows
 
@@ -81,7 +81,7 @@ fn unplaced(row: Row, scope: Scope) -> Row {
 
 fn try_striking(repeat: Repeat, scope: Scope, inquiry: Inquiry) -> Correction? {
   proved require scope != :part, is_copy(repeat, scope, inquiry.ledger.rows)
-  claim if result is some(found) { is_safe_in(found, inquiry) }
+  claim if result is some(found) { found.action is :strike(_) and is_safe_in(found, inquiry) }
 
   rows = inquiry.ledger.rows
   (first, last) = (repeat.original, repeat.piece)

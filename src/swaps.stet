@@ -50,7 +50,7 @@ pub fn try_swap(form: Form, first: Size, second: Size, inquiry: Inquiry) -> Corr
 
 fn try_pieces(form: Form, early: Piece, late: Piece, inquiry: Inquiry) -> Correction? {
   proved require are_halves(early, late, form, inquiry.ledger.rows)
-  claim if result is some(found) { is_safe_in(found, inquiry) }
+  claim if result is some(found) { found.action is :swap(_) and is_safe_in(found, inquiry) }
 
   rows = inquiry.ledger.rows
   one = rows[early.start..early.end]

@@ -32,7 +32,7 @@ test "a weight comes with all the values that would do" {
   papers.tallies[0].lines[3].grams = 4020
   papers.new_notes[1].lines[1].grams = 40_000
   expect changes_in(reconcile(papers, tolerance, 0, 1))
-    == [:number(NumberChange { from: 40_000, to: 4000, lowest: 3970, highest: 4050 })]
+    == [:number(NumberChange { from: 40_000, to: 4020, lowest: 3970, highest: 4050 })]
 }
 
 test "equally good explanations are all shown" {

@@ -166,8 +166,8 @@ test "a whole load alone is explained by each weight that could mend it" {
   report = checked(papers)
   expect report.discrepancies.map(each => each.subject) == [whole_load(:new_whole_load, "N")]
   expect report.corrections == [
-    reweighing(:tally, 0, from: 100, to: 90, lowest: 80, highest: 90),
-    reweighing(:tally, 1, from: 200, to: 190, lowest: 180, highest: 190),
+    reweighing(:tally, 0, from: 100, to: 85, lowest: 80, highest: 90),
+    reweighing(:tally, 1, from: 200, to: 185, lowest: 180, highest: 190),
     reweighing(:new_note, 0, from: 85, to: 100, lowest: 95, highest: 120),
     reweighing(:new_note, 1, from: 185, to: 200, lowest: 195, highest: 220),
   ]

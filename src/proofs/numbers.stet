@@ -484,3 +484,46 @@ proof fn needs_no_number(
     }
   }
 }
+
+// What suiting a line's own wagon comes to, in terms of the targets.
+spec fn is_closest(value: Int, span: Span, targets: [Target]) -> Bool {
+  opaque
+  every rival in targets {
+    not is_wagon(rival) or any own in targets {
+      is_wagon(own) and every other in span.low..=span.high {
+        lead = (other - rival.exact).abs() - (value - own.exact).abs()
+        lead > 0
+          or (lead == 0 and (own.comparison == :tally_to_new or rival.comparison == :old_to_tally))
+      }
+    }
+  }
+}
+
+spec fn is_wagon(target: Target) -> Bool { target.comparison is :old_to_tally | :tally_to_new }
+
+spec fn suggests_closest(change: NumberChange, targets: [Target]) -> Bool {
+  is_closest(change.to, Span { low: change.lowest, high: change.highest }, targets)
+}
+
+proof fn closest_suits_own_wagon(
+  change: NumberChange,
+  line: Row,
+  rows: [Row],
+  tolerance: Tolerance,
+  targets: [Target],
+) {
+  require are_targets(targets, rows, line, :grams, tolerance), suggests_closest(change, targets)
+  claim suits_own_wagon(change.to, change.lowest, change.highest, line, rows)
+
+  prove every target in targets {
+    every grams: Int {
+      gap_with(grams, line, subject_of(line, target.comparison), rows) is some(gap)
+        and gap == (grams - target.exact).abs()
+    }
+  }
+
+  prove every comparison: Comparison, grams: Int {
+    gap_with(grams, line, subject_of(line, comparison), rows) is none
+      or is_compared(comparison, rows, line, :grams)
+  }
+}
