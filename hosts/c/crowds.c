@@ -1,0 +1,70 @@
+// Tests that a call stays quick and small where a great many lines fit each other.
+#include <time.h>
+#include "lot.h"
+
+typedef struct { double seconds; size_t discrepancies, retypings, swaps, strikes, additions; } Outcome;
+
+static bool has_failed;
+
+#define EXPECT(condition) \
+  do { \
+    if (!(condition)) has_failed = true, printf("%s:%d: failed: %s\n", __FILE__, __LINE__, #condition); \
+  } while (0)
+
+static Outcome check(const char *name, const rail_check_Papers *papers, size_t megabytes) {
+  rail_check_Heap heap = {.limit = megabytes * 1000000};
+  rail_check_ReportOrRefusal result;
+  clock_t start = clock();
+  if (rail_check_TRY(&heap, result = rail_check_reconcile(papers, 20000, 50, 1000)) != rail_check_RETURNED) {
+    printf("%s: stopped: %s\n", name, rail_check_stopped());
+    has_failed = true;
+    return (Outcome){0};
+  }
+
+  if (result.kind != rail_check_ReportOrRefusal_ok) abort();
+  Outcome outcome = {.seconds = (double)(clock() - start) / CLOCKS_PER_SEC, .discrepancies = result.ok.discrepancies.size};
+  for (size_t i = 0; i < result.ok.corrections.size; i++) {
+    switch (result.ok.corrections.data[i].action.kind) {
+    case rail_check_Action_retype: outcome.retypings++; break;
+    case rail_check_Action_swap: outcome.swaps++; break;
+    case rail_check_Action_strike: outcome.strikes++; break;
+    case rail_check_Action_add: outcome.additions++; break;
+    }
+  }
+
+  printf("%s: %.2f s, %zu discrepancies, %zu corrections\n", name, outcome.seconds, outcome.discrepancies, result.ok.corrections.size);
+  rail_check_free_heap(&heap);
+  return outcome;
+}
+
+static bool has(Outcome found, Outcome wanted) {
+  return found.discrepancies == wanted.discrepancies && found.retypings == wanted.retypings && found.swaps == wanted.swaps &&
+         found.strikes == wanted.strikes && found.additions == wanted.additions;
+}
+
+#define PIECE(name, ...) \
+  static Piece name(size_t number, size_t index) { (void)number, (void)index; return (Piece){__VA_ARGS__}; }
+
+PIECE(boxed_part, .item = number, .packages = 1, .grams = 1000 * (30 + number % 100))
+PIECE(loose_part, .item = number, .packages = 0, .grams = 1000 * (30 + number % 100))
+
+static double seconds_with_list_twice(const char *name, Lot lot) {
+  rail_check_Papers papers = make_lot(lot);
+  APPEND(papers.packing_lists, papers.packing_lists.data[0]);
+  Outcome outcome = check(name, &papers, 2000);
+  size_t per_item = lot.piece(0, 0).packages == 0 ? 4 : 6;
+  EXPECT(has(outcome, (Outcome){.discrepancies = per_item * lot.pieces, .strikes = 1}));
+  return outcome.seconds;
+}
+
+static void test_uncounted_list_twice(void) {
+  double counted = seconds_with_list_twice("a packing list twice", (Lot){70, 48000, boxed_part, ON_ALL, false});
+  double uncounted = seconds_with_list_twice("the same with counts of 0", (Lot){70, 48000, loose_part, ON_ALL, false});
+  EXPECT(uncounted <= 3 * counted);
+}
+
+int main(void) {
+  test_uncounted_list_twice();
+  puts(has_failed ? "A crowd failed." : "The crowds passed.");
+  return has_failed;
+}
