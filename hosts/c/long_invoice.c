@@ -9,8 +9,9 @@ enum { tolerance_grams = 20000, tolerance_share = 50, heap_per_line = 50000 };
 // the machine's speed and load matter little.
 enum { max_slowdown = 35 };
 
-// What each kind of document has. The count and the weight are those of one line.
-typedef struct { size_t items, lines_per_item; int64_t packages, grams; } Goods;
+// What each kind of document has. The count and the weight are those of one line, and each item is
+// heavier than that by its own number of kilograms, up to `spread`.
+typedef struct { size_t items, lines_per_item; int64_t packages, grams, spread; } Goods;
 
 // Returns papers that agree, with one document of each kind and room for a second.
 static rail_check_Papers make_wagon(Goods goods, size_t number) {
@@ -22,10 +23,11 @@ static rail_check_Papers make_wagon(Goods goods, size_t number) {
   rail_check_TallyLineList moves = NEW_LIST(lines, rail_check_TallyLine);
   for (size_t line = 0; line < lines; line++) {
     rail_check_Text item = numbered("", number * goods.items + line % goods.items);
-    PUSH(items, rail_check_ItemLine, item, goods.packages, goods.grams);
-    PUSH(arrived, rail_check_NoteLine, invoice, item, goods.packages, goods.grams);
-    PUSH(departed, rail_check_NoteLine, invoice, item, goods.packages, goods.grams);
-    PUSH(moves, rail_check_TallyLine, invoice, item, old_wagon, new_wagon, goods.packages, goods.grams);
+    int64_t grams = goods.grams + 1000 * (line % goods.items % (goods.spread + 1));
+    PUSH(items, rail_check_ItemLine, item, goods.packages, grams);
+    PUSH(arrived, rail_check_NoteLine, invoice, item, goods.packages, grams);
+    PUSH(departed, rail_check_NoteLine, invoice, item, goods.packages, grams);
+    PUSH(moves, rail_check_TallyLine, invoice, item, old_wagon, new_wagon, goods.packages, grams);
   }
 
   rail_check_Papers papers = {
@@ -159,12 +161,12 @@ static void spoil(rail_check_Papers *papers, rail_check_Kind kind, Fault fault) 
   }
 }
 
-// Tries each fault that touches every line of a document, in each kind of document.
-static bool test_each_fault(Goods goods) {
+// Tries some faults that touch every line of a document, in each kind of document.
+static bool test_faults(Fault first, Fault last, Goods goods) {
   rail_check_Papers honest = make_papers(goods);
   Outcome agreed = check(&honest, goods);
   bool has_passed = true;
-  for (Fault fault = left_out; fault <= mistyped_heading; fault++) {
+  for (Fault fault = first; fault <= last; fault++) {
     for (rail_check_Kind kind = rail_check_Kind_invoice; kind <= rail_check_Kind_new_note; kind++) {
       if (fault == mistyped_heading && kind == rail_check_Kind_tally) continue;  // It has no heading.
       rail_check_Papers papers = make_papers(goods);
@@ -178,6 +180,10 @@ static bool test_each_fault(Goods goods) {
   return has_passed;
 }
 
+static bool test_each_fault(Goods goods) { return test_faults(left_out, mistyped_heading, goods); }
+
+static bool test_doubling(Goods goods) { return test_faults(passed_twice, passed_twice, goods); }
+
 int main(void) {
   bool has_passed = test_typo_among_light_lines();
   has_passed &= test_typo_above_many_items();
@@ -186,6 +192,10 @@ int main(void) {
   has_passed &= test_each_fault((Goods){.items = 16000, .lines_per_item = 1, .packages = 2, .grams = 50000});
   has_passed &= test_each_fault((Goods){.items = 8000, .lines_per_item = 1, .packages = 0, .grams = 100});
   has_passed &= test_each_fault((Goods){.items = 4000, .lines_per_item = 2, .packages = 0, .grams = 100});
+
+  // Doubling these puts some or all of them beyond the tolerance.
+  has_passed &= test_doubling((Goods){.items = 16000, .lines_per_item = 1, .packages = 0, .spread = 40});
+  has_passed &= test_doubling((Goods){.items = 8000, .lines_per_item = 2, .packages = 0, .grams = 11000, .spread = 9});
   puts(has_passed ? "The long invoices passed." : "A long invoice failed.");
   return has_passed ? 0 : 1;
 }
