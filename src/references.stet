@@ -3,7 +3,7 @@
 // Retyping one of those moves its rows out of some subjects and into others. In a full comparison
 // they can only move to a subject that's already there, since a new one would be unlinked.
 
-part shortages, proofs/references, proofs/shortages
+part leeways, shortages, proofs/references, proofs/shortages
 
 import ./comparisons { Balance, Comparison, Problem, Side, Subject, Totals, side_of, subject_of }
 import ./entries { is_valid }
@@ -22,7 +22,8 @@ import ./trial { is_harmless, is_worse, replaced, rest_is_not_negative, totals_a
 // The subjects that differ only in one reference, by their other fields.
 type Neighbors = Map<Subject, List<Destination>>
 
-type Destination { text: Text, balance: Balance }
+// `rank` puts linked neighbors back in the order that the papers first mention them.
+type Destination { text: Text, balance: Balance, rank: Size = 0 }
   claim fits(@balance)
 
 // One entry, as the rows from `start` up to `end` that take a reference from it.
@@ -66,8 +67,8 @@ fn propose_texts(
     }
   }
 
-  all_neighbors = find_neighbors(ledger, reference, _ => true)
-  suspect_neighbors = find_neighbors(ledger, reference, text => suspects.has(text))
+  all_leeways = find_leeways(ledger, reference, tolerance, _ => true)
+  suspect_leeways = find_leeways(ledger, reference, tolerance, text => suspects.has(text))
   shortages = find_shortages(ledger, reference, tolerance)
 
   rows = ledger.rows
@@ -86,16 +87,16 @@ fn propose_texts(
     proof run_is_whole(rows, start, end, reference.field)
 
     run = Run { start, end, reference }
-    neighbors = if suspects.has(first.text(reference)) { all_neighbors } else { suspect_neighbors }
+    leeways = if suspects.has(first.text(reference)) { all_leeways } else { suspect_leeways }
     prove every to: Text {
       if is_contender(text_fix(run, rows, to), rows, tolerance) {
-        lists(neighbors, rows, reference, to)
+        leeways.list(rows, reference, to, tolerance)
       }
     } by {
       contender_is_suspect(run, rows, to, tolerance)
     }
 
-    found = propose_for(run, ledger, neighbors, shortages, tolerance)
+    found = propose_for(run, ledger, leeways, shortages, tolerance)
     proposals += found
   }
 
@@ -105,7 +106,7 @@ fn propose_texts(
 fn propose_for(
   run: Run,
   ledger: Ledger,
-  neighbors: Neighbors,
+  leeways: Leeways,
   shortages: Shortages,
   tolerance: Tolerance,
 ) -> List<Proposal> {
@@ -113,14 +114,14 @@ fn propose_for(
   proved require is_entry(run, rows), are_shortages(shortages, rows, run.reference, tolerance)
   proved require every to: Text {
     if is_contender(text_fix(run, rows, to), rows, tolerance) {
-      lists(neighbors, rows, run.reference, to)
+      leeways.list(rows, run.reference, to, tolerance)
     }
   }
 
   claim are_sound(result, rows, tolerance)
   claim covers(result, rows, rows[run.start], run.reference.field, tolerance)
 
-  texts = likely_texts(run, ledger, neighbors, shortages, tolerance)
+  texts = likely_texts(run, ledger, leeways, shortages, tolerance)
   first = ledger.rows[run.start]
   proposals = texts.map(to => proposal_of(run, first, to))
   proof texts_cover(run, rows, tolerance, texts, proposals)
@@ -178,7 +179,8 @@ fn find_neighbors(
     text = text_in(subject, reference)
     if not is_searched(subject, reference) or not is_wanted(text) { continue }
     proof sums_fit(balance, ledger.rows, subject)
-    neighbors.get_or_insert(blanked(subject, reference), []).push(Destination { text, balance })
+    edit found = neighbors.get_or_insert(blanked(subject, reference), [])
+    found.push(Destination { text, balance, rank: found.size })
   }
 
   neighbors
@@ -222,14 +224,15 @@ pub fn blanked(subject: Subject, reference: Reference) -> Subject {
 fn likely_texts(
   run: Run,
   ledger: Ledger,
-  neighbors: Neighbors,
+  leeways: Leeways,
   shortages: Shortages,
   tolerance: Tolerance,
 ) -> List<Text> {
   spec rows = ledger.rows
   proved require is_entry(run, rows), are_shortages(shortages, rows, run.reference, tolerance)
   claim every to: Text {
-    if is_useful_text(to, run, rows, tolerance) and lists(neighbors, rows, run.reference, to) {
+    if is_useful_text(to, run, rows, tolerance)
+        and leeways.list(rows, run.reference, to, tolerance) {
       result.has(to)
     }
   }
@@ -240,16 +243,16 @@ fn likely_texts(
   sources = sources_of(run, moving, ledger, tolerance) else return []
 
   // The new text has to suit every subject that the rows leave, so the fewest openings will do.
-  source = sources.min_by(each => openings_for(each, neighbors, shortages).count())
+  source = sources.min_by(each => openings_for(each, leeways, shortages).count())
     else panic("each reference is part of some comparison")
 
-  openings = openings_for(source, neighbors, shortages)
+  openings = openings_for(source, leeways, shortages)
   prove every to: Text {
-    if is_safe_text(to, run, rows, tolerance) and lists(neighbors, rows, run.reference, to) {
+    if is_safe_text(to, run, rows, tolerance) and leeways.list(rows, run.reference, to, tolerance) {
       is_opening(to, openings, source, run, rows, tolerance)
     }
   } by {
-    safe_text_is_an_opening(to, source, run, rows, neighbors, shortages, tolerance)
+    safe_text_is_an_opening(to, source, run, rows, leeways, shortages, tolerance)
   }
 
   if openings.count() == 0 { return [] }
@@ -265,10 +268,10 @@ type Openings { short: [Destination], linked: [Destination] }
 
 // A seal or a package fits only where one is lacking. Lines with no packages also fit wherever the
 // cargo is linked, if they're light enough.
-fn openings_for(source: Source, neighbors: Neighbors, shortages: Shortages) -> Openings {
+fn openings_for(source: Source, leeways: Leeways, shortages: Shortages) -> Openings {
   short = shortages.near(source)
   if source.is_counted() { return Openings { short, linked: [] } }
-  Openings { short, linked: neighbors_of(neighbors, source.rest) }
+  Openings { short, linked: leeways.near(source) }
 }
 
 fn Openings.count(self) -> Int { @short.size + @linked.size }
@@ -288,7 +291,14 @@ fn open_texts(
   }
 
   var texts = Set.of(texts_that_suit(source, run, ledger, openings.short, tolerance))
-  texts.extend(texts_that_suit(source, run, ledger, openings.linked, tolerance))
+  var linked = copy openings.linked
+  linked.sort_by_int(each => each.rank)
+  prove every each in openings.linked { linked.has(each) }
+  texts.extend(texts_that_suit(source, run, ledger, linked, tolerance))
+  prove every each in openings.linked {
+    if is_safe_destination(each, source, run, rows, tolerance) { texts.has(each.text) }
+  }
+
   texts.into_list()
 }
 

@@ -347,14 +347,14 @@ proof fn safe_text_is_an_opening(
   source: Source,
   run: Run,
   rows: [Row],
-  neighbors: Neighbors,
+  leeways: Leeways,
   shortages: Shortages,
   tolerance: Tolerance,
 ) {
   require is_entry(run, rows), is_source(source, run, rows), is_safe_text(to, run, rows, tolerance)
-  require rows.size <= max_rows, lists(neighbors, rows, run.reference, to)
+  require rows.size <= max_rows, leeways.list(rows, run.reference, to, tolerance)
   require are_shortages(shortages, rows, run.reference, tolerance)
-  claim is_opening(to, openings_for(source, neighbors, shortages), source, run, rows, tolerance)
+  claim is_opening(to, openings_for(source, leeways, shortages), source, run, rows, tolerance)
 
   left = with_text(source.rest, run.reference, rows[run.start].text(run.reference))
   entry_is_on_one_side(run, rows, left, source.moved)
@@ -374,8 +374,19 @@ proof fn safe_text_is_an_opening(
     prove is_listed(subject, short, rows, run.reference)
   } else {
     prove not source.is_counted() and is_linked(rows, subject)
-    prove is_listed(subject, neighbors, rows, run.reference)
+    prove any row in rows { is_uncounted(row) } by {
+      uncounted_has_a_line(rows[run.start..run.end], left, source.side())
+    }
+
+    prove source.grams() <= room_on(source.side(), balance, tolerance)
+    prove is_listed(subject, leeways.on(source.side()), rows, run.reference)
   }
+}
+
+proof fn uncounted_has_a_line(rows: [Row], subject: Subject, side: Side) {
+  require subject.comparison.part == :line
+  require rows_on(rows, subject, side) > 0, packages_on(rows, subject, side) <= 0
+  claim any row in rows { is_uncounted(row) }
 }
 
 // A text that clears something is a new one, and either it or the old one is part of a mismatch.
