@@ -2,6 +2,9 @@
 #include <time.h>
 #include "lot.h"
 
+// This is in CPU time. It leaves room for a slow machine, but not for trying every pair of lines.
+enum { max_seconds = 15 };
+
 typedef struct { double seconds; size_t discrepancies, retypings, swaps, strikes, additions; } Outcome;
 
 static bool has_failed;
@@ -37,6 +40,12 @@ static Outcome check(const char *name, const rail_check_Papers *papers, size_t m
   return outcome;
 }
 
+static Outcome check_quickly(const char *name, const rail_check_Papers *papers, size_t megabytes) {
+  Outcome outcome = check(name, papers, megabytes);
+  EXPECT(outcome.seconds <= max_seconds);
+  return outcome;
+}
+
 static bool has(Outcome found, Outcome wanted) {
   return found.discrepancies == wanted.discrepancies && found.retypings == wanted.retypings && found.swaps == wanted.swaps &&
          found.strikes == wanted.strikes && found.additions == wanted.additions;
@@ -45,8 +54,29 @@ static bool has(Outcome found, Outcome wanted) {
 #define PIECE(name, ...) \
   static Piece name(size_t number, size_t index) { (void)number, (void)index; return (Piece){__VA_ARGS__}; }
 
+PIECE(parcel, .invoice = number, .packages = 1, .grams = 1000)
+PIECE(carton, .packages = 10 + (index % 2 || number == 1), .grams = 500 * (10 + (index % 2 || number == 1)))
 PIECE(boxed_part, .item = number, .packages = 1, .grams = 1000 * (30 + number % 100))
 PIECE(loose_part, .item = number, .packages = 0, .grams = 1000 * (30 + number % 100))
+
+#define SWAP(type, a, b) do { type held = a; a = b; b = held; } while (0)
+
+static void mistype_a_seal(rail_check_Papers *papers) { papers->old_notes.data[0].seals.data[0] = numbered("SX", 0); }
+
+static void test_swapped_wagons_and_a_seal(void) {
+  rail_check_Papers papers = make_lot((Lot){2, 20000, parcel, ON_ALL, true});
+  SWAP(rail_check_Text, papers.new_notes.data[0].wagon, papers.new_notes.data[1].wagon);
+  mistype_a_seal(&papers);
+  Outcome outcome = check_quickly("swapped wagons and a mistyped seal", &papers, 1000);
+  EXPECT(has(outcome, (Outcome){.discrepancies = 40006, .swaps = 1, .retypings = 2}));
+}
+
+static void test_swapped_totals(void) {
+  rail_check_Papers papers = make_lot((Lot){2, 20000, carton, ON(new_note), false});
+  rail_check_TallyLine *moves = papers.tallies.data[0].lines.data;
+  SWAP(int64_t, moves[0].packages, moves[1].packages);
+  EXPECT(has(check_quickly("swapped counts on the tally", &papers, 500), (Outcome){.discrepancies = 4, .swaps = 2}));
+}
 
 static double seconds_with_list_twice(const char *name, Lot lot) {
   rail_check_Papers papers = make_lot(lot);
@@ -64,6 +94,8 @@ static void test_uncounted_list_twice(void) {
 }
 
 int main(void) {
+  test_swapped_wagons_and_a_seal();
+  test_swapped_totals();
   test_uncounted_list_twice();
   puts(has_failed ? "A crowd failed." : "The crowds passed.");
   return has_failed;
