@@ -56,6 +56,8 @@ static bool has(Outcome found, Outcome wanted) {
 
 PIECE(parcel, .invoice = number, .packages = 1, .grams = 1000)
 PIECE(carton, .packages = 10 + (index % 2 || number == 1), .grams = 500 * (10 + (index % 2 || number == 1)))
+PIECE(varied_item, .item = number, .packages = 1 + index % 2, .grams = 1000 * (number % 7))
+PIECE(bale, .packages = 10 + number % 3, .grams = 100000 * (1 + number % 7))
 PIECE(boxed_part, .item = number, .packages = 1, .grams = 1000 * (30 + number % 100))
 PIECE(loose_part, .item = number, .packages = 0, .grams = 1000 * (30 + number % 100))
 
@@ -78,6 +80,40 @@ static void test_swapped_totals(void) {
   EXPECT(has(check_quickly("swapped counts on the tally", &papers, 500), (Outcome){.discrepancies = 4, .swaps = 2}));
 }
 
+// Every line of one wagon fits many of the other, but the swap of the headings beats those pairs,
+// whatever else is wrong.
+static void test_swapped_wagons_and_any_slip(Lot lot) {
+  static const char *const names[] = {"a seal", "an invoice's count", "a third wagon's weight", "a third wagon's invoice"};
+  for (int slip = 0; slip < 4; slip++) {
+    rail_check_Papers papers = make_lot(lot);
+    rail_check_WagonNote *notes = slip % 2 ? papers.new_notes.data : papers.old_notes.data;
+    SWAP(rail_check_Text, notes[0].wagon, notes[1].wagon);
+    switch (slip) {
+    case 0: papers.new_notes.data[0].seals.data[0] = numbered("TX", 0); break;
+    case 1: papers.invoices.data[0].lines.data[0].packages += 9; break;
+    case 2: notes[2].lines.data[0].grams += 9000000; break;
+    case 3: notes[2].lines.data[0].invoice = numbered("X", 0); break;
+    }
+
+    printf("swapped wagons and ");
+    Outcome outcome = check_quickly(names[slip], &papers, 500);
+    EXPECT(outcome.swaps == 1 && outcome.retypings == (slip == 0 ? 2 : 1));
+  }
+}
+
+// The same for the swap of two totals on the tally, whichever notes list the pieces.
+static void test_any_swapped_totals(Lot lot) {
+  const unsigned listings[] = {ON(old_note), ON(new_note), ~ON(tally)};
+  for (int listing = 0; listing < 3; listing++) {
+    lot.listed_on = listings[listing];
+    rail_check_Papers papers = make_lot(lot);
+    rail_check_TallyLine *moves = papers.tallies.data[0].lines.data;
+    SWAP(int64_t, moves[0].packages, moves[1].packages);
+    Outcome outcome = check_quickly("swapped totals", &papers, 200);
+    EXPECT(has(outcome, (Outcome){.discrepancies = 4, .swaps = 2}));
+  }
+}
+
 static double seconds_with_list_twice(const char *name, Lot lot) {
   rail_check_Papers papers = make_lot(lot);
   APPEND(papers.packing_lists, papers.packing_lists.data[0]);
@@ -96,6 +132,10 @@ static void test_uncounted_list_twice(void) {
 int main(void) {
   test_swapped_wagons_and_a_seal();
   test_swapped_totals();
+  test_swapped_wagons_and_any_slip((Lot){3, 12000, parcel, ON_ALL, true});
+  test_swapped_wagons_and_any_slip((Lot){3, 12000, varied_item, ON_ALL, true});
+  test_any_swapped_totals((Lot){.wagons = 2, .pieces = 20000, .piece = carton});
+  test_any_swapped_totals((Lot){.wagons = 2, .pieces = 20000, .piece = bale});
   test_uncounted_list_twice();
   puts(has_failed ? "A crowd failed." : "The crowds passed.");
   return has_failed;
