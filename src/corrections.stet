@@ -4,15 +4,16 @@ part proofs/corrections
 
 import ./actions { Correction, Retype }
 import ./additions { find_additions }
+import ./contest { Contest }
 import ./document_swaps { find_document_swaps }
-import ./edits { is_safe_edit }
+import ./edits { is_safe_edit, is_safe_in }
 import ./entries { Value }
 import ./fitting { is_fitted }
 import ./fixes { Fix, best_explains, clears, clears_the_same, explained_by, fixed, holds }
 import ./fixes { is_contender, is_safe_fix, outdoes, score_of }
 import ./inquiry { Inquiry, is_rising }
 import ./ledger { Ledger, Mismatch, are_mismatches_of }
-import ./line_swaps { find_line_swaps }
+import ./line_swaps { enter_line_swaps }
 import ./numbers { propose_numbers }
 import ./papers { Place }
 import ./proposals { Proposal, allows, are_sound, covers_first, is_of_entry, is_offered }
@@ -45,10 +46,25 @@ pub fn suggest(
   found += find_strikes(inquiry) + find_additions(inquiry) + find_document_swaps(inquiry)
 
   // These come last, since the others show which are worth trying.
-  found += find_line_swaps(inquiry, Standings.of(found))
+  found += best_line_swaps(inquiry, Standings.of(found))
   best = best_of(found)
   proof ranking_is_fair(best, found, retypings, ledger.rows, mismatches, tolerance)
   best
+}
+
+// Returns the swaps of lines and seals that neither the standings nor another swap beats.
+fn best_line_swaps(inquiry: Inquiry, take standings: Standings) -> List<Correction> {
+  claim every each in result { each.action is :swap(_) and is_safe_in(each, inquiry) }
+
+  if standings.are_beyond_lines(inquiry.mismatches.size) { return [] }
+  var heat = Contest(inquiry, standings, room: inquiry.ledger.rows.size)
+  enter_line_swaps(inquiry, edit heat)
+  if not heat.has_overflowed() { return heat.winners() }
+
+  // The standings are now settled, so each swap that this keeps is a winner.
+  var final = Contest(inquiry, heat.standings, room: 1 << 56)
+  enter_line_swaps(inquiry, edit final)
+  final.winners()
 }
 
 // Returns the retypings that no other retyping beats.

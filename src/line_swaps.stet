@@ -4,11 +4,13 @@
 // texts the two have in common. So for each form and each such likeness, every suspect says what it
 // wants of a partner, and a market pairs those that want each other.
 
-import ./actions { Correction }
+part prospects
+
+import ./chances { Arrivals, Chance, most_for_one_row }
 import ./comparisons {
   Balance, Comparison, Problem, Subject, is_on_own_subject, side_of, subject_of,
 }
-import ./edits { is_safe_in }
+import ./contest { Hope, Judge, Pair }
 import ./inquiry { Inquiry }
 import ./margins { any_rises }
 import ./market { Market, Offer, Terms, drop_outliers, markets_of }
@@ -17,44 +19,21 @@ import ./references { blanked, depends_on }
 import ./rows { Reference, Row, has_reference }
 import ./spans { Area, Span }
 import ./stakes { Holding, Stake, helpful_rises, partner_limits }
-import ./standings { Standings }
-import ./swaps { Form, try_swap }
+import ./swaps { Form }
 import ./trial { is_worse, rest_is_not_negative }
 import ./vacancies { Needs, Vacancies }
 
-pub fn find_line_swaps(inquiry: Inquiry, take standings: Standings) -> List<Correction> {
-  claim every each in result { each.action is :swap(_) and is_safe_in(each, inquiry) }
+pub fn enter_line_swaps(inquiry: Inquiry, edit judge: any Judge) {
+  for kind in Kind.all {
+    suspects = suspects_on(kind, inquiry)
+    for form, plans in plans_for(kind).group_by(plan => plan.form) {
+      openings = openings_for(suspects, kind, form, inquiry)
 
-  if standings.are_beyond_lines(inquiry.mismatches.size) { return [] }
-  var pairs = Kind.all.flat_map(kind => hopeful_pairs(kind, inquiry, standings))
-
-  // Each swap that's found may beat lesser ones, which then needn't be tried.
-  pairs.sort_by_int(pair => -pair.at_most.size)
-  var swaps = List<Correction>()
-  for pair in pairs {
-    if not standings.could_show(pair.at_most) { continue }
-    swap = try_swap(pair.form, pair.first, pair.second, inquiry) else continue
-    standings.record(swap.explains)
-    swaps.push(swap)
-  }
-
-  swaps
-}
-
-// A swap between two rows, and the positions of all the mismatches that it might clear.
-type Pair { form: Form, first: Size, second: Size, at_most: List<Size> }
-
-fn hopeful_pairs(kind: Kind, inquiry: Inquiry, standings: Standings) -> List<Pair> {
-  suspects = suspects_on(kind, inquiry)
-  var pairs = List<Pair>()
-  for form, plans in plans_for(kind).group_by(plan => plan.form) {
-    vacancies = vacancies_for(suspects, kind, form, inquiry)
-    for plan in plans {
-      pairs += plan.pairs_among(suspects, vacancies, inquiry, standings)
+      // A plan also meets the pairs that have more in common than it asks for. Once their own plan
+      // has tried them, the standings rule most of them out.
+      for plan in reverse plans { plan.search(suspects, openings, inquiry, edit judge) }
     }
   }
-
-  pairs
 }
 
 // Returns the rows of one kind that might gain from some swap, if they had the right partner.
@@ -114,7 +93,7 @@ fn Suspect.could_gain(self) -> Bool {
   })
 }
 
-type Plan { kind: Kind, form: Form, same: Likeness }
+type Plan { kind: Kind, form: Form, same: Likeness, number: Size }
 
 // What two lines have in common, if a text that they swap counts as the same. A seal has nothing in
 // common with its partner, since two seals that took each other's place would change nothing.
@@ -126,7 +105,9 @@ fn plans_for(kind: Kind) -> List<Plan> {
     for cargo in [false, true] {
       for old_wagon in [false, tells_apart(:old_wagon, kind, form)] {
         for new_wagon in [false, tells_apart(:new_wagon, kind, form)] {
-          plans.push_unique(Plan { kind, form, same: Likeness { cargo, old_wagon, new_wagon } })
+          same = Likeness { cargo, old_wagon, new_wagon }
+          if plans.any(plan => plan.form == form and plan.same == same) { continue }
+          plans.push(Plan { kind, form, same, number: plans.size })
         }
       }
     }
@@ -154,6 +135,12 @@ fn Plan.covers(self, one: Row, other: Row) -> Bool {
     old_wagon: tells_apart(:old_wagon, @kind, @form) and @is_same(:old_wagon, one, other),
     new_wagon: tells_apart(:new_wagon, @kind, @form) and @is_same(:new_wagon, one, other),
   }
+}
+
+// Two lines that swap a wagon count as sharing it, so in the other plans, one of the rows is a
+// seal.
+fn Plan.needs_a_seal(self) -> Bool {
+  @form is :text(wagon) and wagon is :old_wagon | :new_wagon and not @same.has(wagon)
 }
 
 fn Plan.is_same(self, reference: Reference, one: Row, other: Row) -> Bool {
@@ -187,22 +174,24 @@ fn Plan.effect_in(self, comparison: Comparison) -> Effect {
   if is_shared { :replaces } else { :removes }
 }
 
+// Returns what the row would bring to a subject of its partner's.
+fn Plan.holding_of(self, row: Row) -> Holding {
+  Holding {
+    packages: if @form == :grams { 0 } else { row.packages },
+    grams: if @form == :packages { 0 } else { row.grams },
+  }
+}
+
 // Returns what a partner needs, for the swap to harm none of the suspect's subjects and mend one.
 fn Plan.terms_of(self, suspect: Suspect) -> List<Terms> {
   row = suspect.row
   if not @form.applies_to(row.place) or @form.scope_at(row.place) != :row { return [] }
   if row.place.part != :line and @same != Likeness {} { return [] }
 
-  var held = Holding { packages: row.packages, grams: row.grams }, safe = any_rises
-  if @form == :packages {
-    held.grams = 0
-    safe.grams = Span.only(0)
-  }
-
-  if @form == :grams {
-    held.packages = 0
-    safe.packages = Span.only(0)
-  }
+  held = @holding_of(row)
+  var safe = any_rises
+  if @form == :packages { safe.grams = Span.only(0) }
+  if @form == :grams { safe.packages = Span.only(0) }
 
   var is_mended = false
   for stake in suspect.stakes {
@@ -235,30 +224,85 @@ fn Plan.is_exit(self, stake: Stake) -> Bool {
 
 type Bid = Offer<read Suspect>
 
-fn Plan.pairs_among(
+fn Plan.search(
   self,
   suspects: [Suspect],
-  vacancies: Vacancies,
+  openings: Openings,
   inquiry: Inquiry,
-  standings: Standings,
-) -> List<Pair> {
-  var pairs = List<Pair>()
+  edit judge: any Judge,
+) {
+  Openings { vacancies, arrivals } = openings
   for _, bids in @bids_of(suspects, vacancies).group_by(bid => @common_texts(bid.owner.row)) {
-    if bids.all(bid => bid.owner.at == bids[0].owner.at) { continue }
-    group = Group(bids, self)
-    for own in bids.chunks_by(bid => bid.owner.at) {
-      one = own[0].owner
-      for other in group.later_partners(own, @exits_of(one), vacancies) {
-        if not @covers(one.row, other.row) { continue }
-        there = @might_clear(one, other.row, inquiry) else continue
-        at_most = there + (@might_clear(other, one.row, inquiry) else continue)
-        if not standings.could_show(at_most) { continue }
-        pairs.push(Pair { form: @form, first: one.at, second: other.at, at_most })
-      }
+    var prospects =
+      @paired_among(bids, vacancies).map(suspect => @prospect_of(suspect, arrivals, inquiry))
+    if prospects.is_empty() { continue }
+    group = Group(prospects.flat_map(each => copy each.bids), self)
+
+    // Each swap that's found may beat lesser ones, which then needn't be looked for.
+    prospects.sort_with((one, other) => one.most() > other.most())
+    for prospect in prospects {
+      @enter_swaps_of(prospect, group, bids[0].owner.at, openings, inquiry, edit judge)
     }
   }
+}
 
-  pairs
+// Returns the suspects that may have a partner. On most papers, few do.
+fn Plan.paired_among(self, bids: [Bid], vacancies: Vacancies) -> List<read Suspect> {
+  from bids
+
+  if bids.all(bid => bid.owner.at == bids[0].owner.at) { return [] }
+  group = Group(bids, self)
+  var paired = bids.filter(bid => {
+    not group.partners(bid, @exits_of(bid.owner), vacancies, partner_limits[0], 0).is_empty()
+  })
+
+  paired.dedup_by(bid => bid.owner.at)
+  paired.map(bid => bid.owner)
+}
+
+// Enters the swaps that could be best for one of the prospect's chances. Any that's best only for a
+// partner's is found in that partner's turn.
+fn Plan.enter_swaps_of(
+  self,
+  prospect: Prospect,
+  group: Group,
+  group_rank: Size,
+  openings: Openings,
+  inquiry: Inquiry,
+  edit judge: any Judge,
+) {
+  one = prospect.suspect
+  exits = @exits_of(one)
+  on_arrival = @arrivals_for(one, openings.arrivals)
+  for bid in prospect.bids {
+    own = prospect.chances.filter(chance => chance.by.meets(bid.terms.wants))
+    positions = own.map(chance => chance.at) + on_arrival.map(chance => chance.at)
+
+    // The first few partners often raise the score that's needed beyond the reach of the rest.
+    for limit in partner_limits {
+      needed = judge.score_needed(positions) else break
+      partners = group.partners(bid, exits, openings.vacancies, limit, needed - bid.terms.clears)
+      for other in partners { @enter(one, other, group_rank, inquiry, edit judge) }
+      if partners.size < limit { break }
+    }
+  }
+}
+
+fn Plan.enter(
+  self,
+  one: Suspect,
+  other: Suspect,
+  group_rank: Size,
+  inquiry: Inquiry,
+  edit judge: any Judge,
+) {
+  if one.at == other.at or not @covers(one.row, other.row) { return }
+  pair = Pair { form: @form, first: min(one.at, other.at), second: max(one.at, other.at) }
+  if judge.has(pair) { return }
+  there = @might_clear(one, other.row, inquiry) else return
+  at_most = there + (@might_clear(other, one.row, inquiry) else return)
+  rank = (-at_most.size, Int(@kind), @number, group_rank)
+  judge.enter(pair, Hope { at_most, rank })
 }
 
 // It leaves out the bids that plainly have no partner.
@@ -275,8 +319,11 @@ fn Plan.bids_of(self, suspects: [Suspect], vacancies: Vacancies) -> List<Bid> {
   bids
 }
 
-fn vacancies_for(suspects: [Suspect], kind: Kind, form: Form, inquiry: Inquiry) -> Vacancies {
-  :text(reference) = form else return Vacancies.empty()
+// Where rows could go with a new text, and what they could clear there.
+type Openings { vacancies: Vacancies = Vacancies.empty(), arrivals: Arrivals = Arrivals.empty() }
+
+fn openings_for(suspects: [Suspect], kind: Kind, form: Form, inquiry: Inquiry) -> Openings {
+  :text(reference) = form else return Openings {}
   var needs = Needs {}, texts = Set<Text>()
   for suspect in suspects {
     if form.scope_at(suspect.row.place) != :row { continue }
@@ -288,7 +335,9 @@ fn vacancies_for(suspects: [Suspect], kind: Kind, form: Form, inquiry: Inquiry) 
     }
   }
 
-  Vacancies(kind, reference, needs, inquiry, text => texts.has(text))
+  vacancies = Vacancies(kind, reference, needs, inquiry, text => texts.has(text))
+  if vacancies.is_empty() { return Openings {} }
+  Openings { vacancies, arrivals: Arrivals(kind, reference, inquiry, text => texts.has(text)) }
 }
 
 // Returns the positions of the mismatches that the suspect's half of a swap might clear. Returns
@@ -333,58 +382,55 @@ fn met_on_arrival(row: Row, comparison: Comparison, inquiry: Inquiry) -> List<Si
 }
 
 // The bids of the suspects that have a plan's texts in common, and the same by the text that they
-// give.
-type Group { all: Market<read Suspect>, by_text: Map<Text, Market<read Suspect>> }
+// give. The seals' bids are also kept apart, if a line can swap only with one of those.
+type Group {
+  all: Market<read Suspect>,
+  by_text: Map<Text, Market<read Suspect>>,
+  seals: Market<read Suspect>?,
+}
 
 fn Group.new(bids: [Bid], plan: Plan) -> Group {
   from bids
 
-  all = Market.of(bids)
-  :text(reference) = plan.form else return Group { all, by_text: Map() }
-  Group { all, by_text: markets_of(bids.group_by(bid => copy bid.owner.row.text(reference))) }
-}
-
-// Returns, once each, the later suspects that suit any of one suspect's bids.
-fn Group.later_partners(
-  self,
-  bids: [Bid],
-  exits: [Subject],
-  vacancies: Vacancies,
-) -> List<read Suspect> {
-  from self, bids
-
-  var found = bids.flat_map(bid => {
-    @partners(bid, exits, vacancies).filter(other => other.at > bid.owner.at)
-  })
-
-  found.sort_by_int(other => other.at)
-  found.dedup_by(other => other.at)
-  found
-}
-
-// A partner has to suit the bid's terms, and have a text with room for its row.
-fn Group.partners(self, bid: Bid, exits: [Subject], vacancies: Vacancies) -> List<read Suspect> {
-  from self
-
-  if exits.is_empty() { return @all.partners(bid.terms) }
-  row = bid.owner.row
-  held = if row.place.part == :line { Area.only(row.packages, row.grams) } else { Area.only(1, 0) }
-  for limit in partner_limits {
-    for exit in exits {
-      texts = vacancies.texts(exit, held, limit)
-      if texts.size < limit { return texts.flat_map(text => @with_text(text, bid.terms)) }
-    }
-
-    found = @all.partners(bid.terms, limit)
-    if found.size < limit { return found }
+  var group = Group { all: Market.of(bids), by_text: Map(), seals: none }
+  :text(reference) = plan.form else return group
+  if not bids.any(bid => bid.owner.stakes.any(stake => plan.is_exit(stake))) { return group }
+  group.by_text = markets_of(bids.group_by(bid => copy bid.owner.row.text(reference)))
+  if plan.needs_a_seal() {
+    group.seals = Market.of(bids.filter(bid => bid.owner.row.place.part != :line))
   }
 
-  @all.partners(bid.terms)
+  group
 }
 
-fn Group.with_text(self, text: Str, terms: Terms) -> List<read Suspect> {
+// A partner has to suit the bid's terms, have a text with room for its row, and be able to clear
+// `at_least` so many mismatches. If this returns fewer than the limit, there's no other.
+fn Group.partners(
+  self,
+  bid: Bid,
+  exits: [Subject],
+  vacancies: Vacancies,
+  limit: Int,
+  at_least: Int,
+) -> List<read Suspect> {
   from self
 
-  market = @by_text.get(text) else return []
-  market.partners(terms)
+  row = bid.owner.row
+  is_line = row.place.part == :line
+  if is_line and @seals is some(seals) { return seals.partners(bid.terms, limit, at_least) }
+  held = if is_line { Area.only(row.packages, row.grams) } else { Area.only(1, 0) }
+  for exit in exits {
+    texts = vacancies.texts(exit, held, limit)
+    if texts.size >= limit { continue }
+    var found = List<read Suspect>()
+    for text in texts {
+      if found.size >= limit { break }
+      market = @by_text.get(text) else continue
+      found += market.partners(bid.terms, limit, at_least)
+    }
+
+    return found
+  }
+
+  @all.partners(bid.terms, limit, at_least)
 }

@@ -2,11 +2,13 @@
 // papers seldom give one place enough partners for a search to change its way of finding them.
 
 import random { Rng }
+import ./contest { Score }
 import ./discrepancies { places_listed, with_evidence }
 import ./document_swaps { find_document_swaps }
 import ./ledger { Ledger }
 import ./papers { Field, Papers }
 import ./rows { read_rows }
+import ./swaps { try_swap }
 import /tests/choices { Fix, allowed_swaps }
 import /tests/mending { as_mend }
 import /tests/samples { no_papers }
@@ -35,6 +37,23 @@ fn crowded_papers(edit rng: Rng) -> Papers {
   all
 }
 
+// A judge whose standings never change. It keeps each pair that's entered, if it might be shown.
+type Collector { standings: List<Score>, pairs: List<Pair> = [] }
+
+Collector is Judge {
+  fn score_needed(self, positions: [Size]) -> Score? { positions.map(at => @standings[at]).min() }
+
+  fn has(self, pair: Pair) -> Bool { @pairs.has(pair) }
+
+  fn enter(edit self, pair: Pair, take hope: Hope) {
+    if @would_show(hope.at_most) { @pairs.push(pair) }
+  }
+}
+
+fn Collector.would_show(self, clears: [Size]) -> Bool {
+  clears.any(at => @standings[at] <= clears.size)
+}
+
 test "the searches find each swap that's allowed, once" (seed: u32) {
   set_time_limit(120s)
   var rng = random.new(seed)
@@ -45,15 +64,20 @@ test "the searches find each swap that's allowed, once" (seed: u32) {
   mismatches = ledger.mismatches(tolerance)
   inquiry = Inquiry(ledger, mismatches, places_listed(with_evidence(mismatches, ledger)), tolerance)
 
-  var swaps = find_document_swaps(inquiry)
-  for kind in Kind.all {
-    pairs = hopeful_pairs(kind, inquiry, Standings.of([]))
-    swaps += pairs.filter_map(pair => try_swap(pair.form, pair.first, pair.second, inquiry))
-  }
+  allowed = allowed_swaps(papers, tolerance)
 
-  found = swaps.map(each => Fix { mend: as_mend(each.action), clears: each.explains })
-  expected = allowed_swaps(papers, tolerance)
-  expect found.filter(fix => not expected.has(fix)) == []
-  expect expected.filter(fix => not found.has(fix)) == []
-  expect found.size == expected.size
+  // With standings of 0 they have to find them all, and with others, all that aren't beaten.
+  for highest in [0, 6, 40] {
+    var judge = Collector { standings: mismatches.map(_ => rng.below(highest + 1)) }
+    enter_line_swaps(inquiry, edit judge)
+    swaps = find_document_swaps(inquiry)
+      + judge.pairs.filter_map(pair => try_swap(pair.form, pair.first, pair.second, inquiry))
+    found = swaps
+      .filter(each => judge.would_show(each.explains))
+      .map(each => Fix { mend: as_mend(each.action), clears: each.explains })
+    expected = allowed.filter(fix => judge.would_show(fix.clears))
+    expect found.filter(fix => not expected.has(fix)) == []
+    expect expected.filter(fix => not found.has(fix)) == []
+    expect found.size == expected.size
+  }
 }

@@ -1,6 +1,6 @@
 // How far one side's count and weight can move. The searches use this to choose what to try.
 
-import ./comparisons { Balance, Comparison, Side }
+import ./comparisons { Balance, Comparison, Problem, Side }
 import ./rules { fits, max_total }
 import ./spans { Area, Span }
 import ./tolerance { Tolerance }
@@ -43,6 +43,12 @@ pub fn margin_of(
   }
 
   Margin { agreeing, safe }
+}
+
+// Returns the harmless rises that would clear the problem, if the subject has it.
+pub fn Margin.mending(self, problem: Problem) -> Area {
+  if problem == :weight { return Area { ..@safe, grams: @agreeing.grams } }
+  Area { ..@safe, packages: @agreeing.packages }
 }
 
 type Shortfall = Int where -max_total <= it <= max_total

@@ -3,7 +3,8 @@
 
 import ./spans { Area }
 
-pub data Terms { has: Area, wants: Area }
+// `clears` is the most mismatches that the owner's half of a swap could clear, where that matters.
+pub data Terms { has: Area, wants: Area, clears: Size = 0 }
 
 fn Terms.suit(self, other: Terms) -> Bool { @has.meets(other.wants) and @wants.meets(other.has) }
 
@@ -54,6 +55,7 @@ fn bounds_of<Owner: Copy>(offers: [Offer<Owner>]) -> Terms {
     bounds = Terms {
       has: bounds.has.hull(offer.terms.has),
       wants: bounds.wants.hull(offer.terms.wants),
+      clears: max(bounds.clears, offer.terms.clears),
     }
   }
 
@@ -75,14 +77,20 @@ pub fn markets_of<Name: Key + Copy, Owner: Copy>(
   markets
 }
 
-// Returns the owners of the offers that suit these terms. It stops once it has `enough`.
-pub fn Market.partners(self, terms: Terms, enough: Int = Int.max_value()) -> List<Owner> {
+// Returns the owners of the offers that suit these terms, and could clear `at_least` so many
+// mismatches. It stops once it has `enough`.
+pub fn Market.partners(
+  self,
+  terms: Terms,
+  enough: Int = Int.max_value(),
+  at_least: Int = 0,
+) -> List<Owner> {
   var found = List<Owner>(), at = 0
   while at < @nodes.size and found.size < enough {
     node = @nodes[at]
-    if not node.bounds.suit(terms) {
+    if not node.bounds.suit(terms) or node.bounds.clears < at_least {
       at += node.below
-    } else if node.offer.terms.suit(terms) {
+    } else if node.offer.terms.suit(terms) and node.offer.terms.clears >= at_least {
       found.push(node.offer.owner)
     }
 

@@ -54,14 +54,29 @@ pub fn Stake.given(self, instead: Holding) -> Outcome {
 
 // Returns the subject's problems that go away if a partner's holding takes this one's place.
 pub fn Stake.mended_by(self, instead: Holding) -> List<Problem> {
+  @mended_within(Area.only(instead.packages - @held.packages, instead.grams - @held.grams))
+}
+
+// Returns the subject's problems that one of these rises would clear.
+pub fn Stake.mended_within(self, rises: Area) -> List<Problem> {
   Area { packages, grams } = @margin.agreeing
   var mended = List<Problem>()
-  if packages.has(instead.packages - @held.packages) and not packages.has(0) {
+  if not packages.overlap(rises.packages).is_empty() and not packages.has(0) {
     mended.push(if @comparison.part == :line { :packages } else { :seal })
   }
 
-  if grams.has(instead.grams - @held.grams) and not grams.has(0) { mended.push(:weight) }
+  if not grams.overlap(rises.grams).is_empty() and not grams.has(0) { mended.push(:weight) }
   mended
+}
+
+// Returns the subject's problems that go away if the rows leave, and nothing takes their place.
+pub fn Stake.mended_by_leaving(self) -> List<Problem> {
+  if @without != :better { return [] }
+  mended = @mended_by(Holding { packages: 0, grams: 0 })
+  if not mended.is_empty() { return mended }
+
+  // They were the last rows on their side.
+  [if @comparison.is_full { :unlinked } else { :weight }]
 }
 
 pub fn Holding.area(self) -> Area { Area.only(@packages, @grams) }
@@ -100,4 +115,4 @@ pub fn helpful_rises(
 
 // There are several ways to find a swap's partners, and each is too broad on some papers. So a
 // search tries them all with each of these limits in turn, until one finds fewer than that.
-pub const partner_limits: List<Int> = [4, 32, 256, 2048, 16_384, 131_072]
+pub const partner_limits: List<Int> = [4, 32, 256, 2048, 16_384, 131_072, Int.max_value()]

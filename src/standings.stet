@@ -23,6 +23,11 @@ pub fn Standings.could_show(self, at_most: [Size]) -> Bool {
   at_most.any(at => @best_for(at) <= at_most.size)
 }
 
+// Returns how many are cleared by the best explanation of the worst explained of these mismatches.
+pub fn Standings.weakest_among(self, positions: [Size]) -> Size? {
+  positions.map(at => @best_for(at)).min()
+}
+
 // A line is in at most 8 comparisons. In each, two lines can leave two subjects and join two
 // others, and no subject has more than two mismatches.
 const most_for_two_lines = 8 * 4 * 2

@@ -1,0 +1,92 @@
+// Tries the swaps that the searches propose, and tells them how good the next has to be.
+//
+// A great many swaps can tie, only to be beaten by one that's found later. So a contest has limited
+// room. Once it overflows, it asks just for swaps that beat the standings, and those are few.
+
+import ./actions { Correction }
+import ./edits { is_safe_in }
+import ./inquiry { Inquiry }
+import ./standings { Standings }
+import ./swaps { Form, try_swap }
+
+// A swap between the rows at two positions.
+pub data Pair { form: Form, first: Size, second: Size }
+
+// The positions of all the mismatches that a swap might clear, and its place among swaps that tie.
+// That doesn't depend on which is found first.
+pub data Hope { at_most: List<Size>, rank: Rank }
+
+pub type Rank = (Int, Int, Int, Int)
+pub type Score = Int where it >= 0
+
+pub trait Judge {
+  // Returns how many mismatches a swap has to clear, to be wanted for the sake of one of these.
+  // Returns none if no swap is.
+  score_needed(self, positions: [Size]) -> Score?
+
+  has(self, pair: Pair) -> Bool
+  enter(edit self, pair: Pair, take hope: Hope)
+}
+
+pub type Contest {
+  pub readonly inquiry: read Inquiry,
+  pub readonly standings: Standings,
+  room: Size,
+  tried: Map<Pair, Tried> = Map(),
+
+  // These could only tie, so they aren't tried until the standings are settled.
+  waiting: Map<Pair, Hope> = Map(),
+}
+  claim every _, each in @tried {
+    each.swap.action is :swap(_) and is_safe_in(each.swap, @inquiry)
+  }
+
+type Tried { swap: Correction, rank: Rank }
+
+pub fn Contest.new(inquiry: Inquiry, take standings: Standings, room: Size) -> Contest {
+  Contest { inquiry, standings, room }
+}
+
+pub fn Contest.has_overflowed(self) -> Bool { @tried.size + @waiting.size > @room }
+
+pub Contest is Judge {
+  fn score_needed(self, positions: [Size]) -> Score? {
+    weakest = try @standings.weakest_among(positions)
+    if @has_overflowed() { weakest + 1 } else { weakest }
+  }
+
+  fn has(self, pair: Pair) -> Bool { @tried.has(pair) or @waiting.has(pair) }
+
+  fn enter(edit self, pair: Pair, take hope: Hope) {
+    weakest = @standings.weakest_among(hope.at_most) else return
+    if hope.at_most.size > weakest {
+      @try_out(pair, hope.rank)
+    } else if hope.at_most.size == weakest and not @has_overflowed() {
+      @waiting[pair] = hope
+    }
+  }
+}
+
+fn Contest.try_out(edit self, pair: Pair, rank: Rank) {
+  swap = try_swap(pair.form, pair.first, pair.second, @inquiry) else return
+  @standings.record(swap.explains)
+  if @standings.could_show(swap.explains) and not @has_overflowed() {
+    @tried[pair] = Tried { swap, rank }
+  }
+}
+
+// Returns the swaps that nothing beats. Some may be missing if the contest has overflowed.
+pub fn Contest.winners(take self) -> List<Correction> {
+  claim every each in result {
+    each.action is :swap(_) and is_safe_in(each, (old self).inquiry)
+  }
+
+  for pair, hope in replace(edit @waiting, Map()) {
+    if @standings.could_show(hope.at_most) { @try_out(pair, hope.rank) }
+  }
+
+  var found = @tried.entry_list()
+  found.retain(each => @standings.could_show(each.value.swap.explains))
+  found.sort_by(each => (each.value.rank, each.key.first, each.key.second))
+  found.map(each => each.value.swap)
+}
