@@ -54,6 +54,7 @@ static bool has(Outcome found, Outcome wanted) {
 #define PIECE(name, ...) \
   static Piece name(size_t number, size_t index) { (void)number, (void)index; return (Piece){__VA_ARGS__}; }
 
+PIECE(pallet, .packages = 10 + index % 3, .grams = 25000 * (10 + index % 3))
 PIECE(parcel, .invoice = number, .packages = 1, .grams = 1000)
 PIECE(carton, .packages = 10 + (index % 2 || number == 1), .grams = 500 * (10 + (index % 2 || number == 1)))
 PIECE(varied_item, .item = number, .packages = 1 + index % 2, .grams = 1000 * (number % 7))
@@ -64,6 +65,26 @@ PIECE(loose_part, .item = number, .packages = 0, .grams = 1000 * (30 + number % 
 #define SWAP(type, a, b) do { type held = a; a = b; b = held; } while (0)
 
 static void mistype_a_seal(rail_check_Papers *papers) { papers->old_notes.data[0].seals.data[0] = numbered("SX", 0); }
+
+static rail_check_Papers pallets_with_typos(size_t typos) {
+  rail_check_Papers papers = make_lot((Lot){70, 70 * 140, pallet, ON(new_note), false});
+  for (size_t wagon = 0; wagon < typos; wagon++) papers.new_notes.data[wagon].lines.data[0].packages = wagon % 2 ? 9 : 11;
+  return papers;
+}
+
+static void test_a_typo_in_each_wagon(void) {
+  rail_check_Papers papers = pallets_with_typos(70);
+  EXPECT(has(check_quickly("a typo in each wagon", &papers, 1000), (Outcome){.discrepancies = 70}));
+
+  APPEND(papers.tallies.data[0].old_seals, (rail_check_TallySeal){papers.old_notes.data[0].wagon, numbered("S", 1)});
+  APPEND(papers.old_notes.data[0].seals, numbered("SX", 1));
+  EXPECT(has(check_quickly("the same with a mistyped seal", &papers, 1000), (Outcome){.discrepancies = 72, .retypings = 2}));
+}
+
+static void test_a_few_typos(size_t typos, Outcome wanted) {
+  rail_check_Papers papers = pallets_with_typos(typos);
+  EXPECT(has(check_quickly("a typo in a few wagons", &papers, 1000), wanted));
+}
 
 static void test_swapped_wagons_and_a_seal(void) {
   rail_check_Papers papers = make_lot((Lot){2, 20000, parcel, ON_ALL, true});
@@ -130,6 +151,10 @@ static void test_uncounted_list_twice(void) {
 }
 
 int main(void) {
+  test_a_typo_in_each_wagon();
+  test_a_few_typos(2, (Outcome){.discrepancies = 2, .swaps = 8740});
+  test_a_few_typos(6, (Outcome){.discrepancies = 6, .swaps = 78660});
+  test_a_few_typos(8, (Outcome){.discrepancies = 8});
   test_swapped_wagons_and_a_seal();
   test_swapped_totals();
   test_swapped_wagons_and_any_slip((Lot){3, 12000, parcel, ON_ALL, true});
