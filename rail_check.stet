@@ -1,6 +1,6 @@
 // Reconciles the papers of cargo that has changed trains.
 
-import ./src/actions { Correction }
+import ./src/actions { Correction, count_swaps }
 import ./src/agreement { is_all_there, is_each_load_right, is_each_seal_right, is_each_wagon_right }
 import ./src/agreement { nothing_slips_through }
 import ./src/comparisons { Problem, Subject }
@@ -27,6 +27,10 @@ pub data Report {
   // The best explanations, with those that clear the most discrepancies first. Two that explain the
   // same discrepancy are alternatives, so make one correction and then check again.
   corrections: List<Correction>,
+
+  // There would have been more than max_swaps swaps, so there are none. The other corrections are
+  // chosen and ranked as if no swap were possible.
+  has_too_many_swaps: Bool = false,
 }
 
 // Compares the papers with each other. Two weights agree if they differ by at most the larger of
@@ -80,6 +84,7 @@ export fn reconcile(
       and is_each_load_right(rows, tolerance)
       and is_each_seal_right(rows)
       and result.corrections.is_empty()
+      and not result.has_too_many_swaps
   }
 
   // **Safe corrections** and **No record is lost.**
@@ -101,6 +106,11 @@ export fn reconcile(
   }
 
   claim if succeeds { is_ranked(result.corrections) }
+
+  // **Too many swaps.** That the mark is set just when there are too many is only tested.
+  claim if succeeds {
+    count_swaps(result.corrections) <= if result.has_too_many_swaps { 0 } else { 100_000 }
+  }
 
   // **A weight goes by its own wagon,** before it's rounded.
   claim if succeeds {
@@ -149,6 +159,7 @@ fn report_on(rows: [Row], tolerance: Tolerance) -> Report {
 
 pub spec fn is_rounding_of(report: Report, exact: Report, step: Step) -> Bool {
   report.discrepancies == exact.discrepancies
+    and report.has_too_many_swaps == exact.has_too_many_swaps
     and are_rounded(report.corrections, exact.corrections, step)
 }
 

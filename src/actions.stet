@@ -54,3 +54,7 @@ pub data NewLine {
   lowest: Amount,
   highest: Amount,
 }
+
+pub spec fn count_swaps(corrections: [Correction]) -> Int {
+  corrections.count(each => each.action is :swap(_))
+}

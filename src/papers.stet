@@ -68,6 +68,9 @@ export const max_share = 1000
 // The largest step that suggested weights are rounded to, in grams. It's a tonne.
 export const max_step = 1_000_000
 
+// The most swaps in one report.
+export const max_swaps = 100_000
+
 pub type Amount = Int where 0 <= it <= max_amount
 pub type Share = Int where 0 <= it <= max_share
 pub type Step = Int where 1 <= it <= max_step

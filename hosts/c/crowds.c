@@ -5,7 +5,7 @@
 // This is in CPU time. It leaves room for a slow machine, but not for trying every pair of lines.
 enum { max_seconds = 15 };
 
-typedef struct { double seconds; size_t discrepancies, retypings, swaps, strikes, additions; } Outcome;
+typedef struct { double seconds; size_t discrepancies, retypings, swaps, strikes, additions; bool is_marked; } Outcome;
 
 static bool has_failed;
 
@@ -26,6 +26,7 @@ static Outcome check(const char *name, const rail_check_Papers *papers, size_t m
 
   if (result.kind != rail_check_ReportOrRefusal_ok) abort();
   Outcome outcome = {.seconds = (double)(clock() - start) / CLOCKS_PER_SEC, .discrepancies = result.ok.discrepancies.size};
+  outcome.is_marked = result.ok.has_too_many_swaps;
   for (size_t i = 0; i < result.ok.corrections.size; i++) {
     switch (result.ok.corrections.data[i].action.kind) {
     case rail_check_Action_retype: outcome.retypings++; break;
@@ -48,7 +49,7 @@ static Outcome check_quickly(const char *name, const rail_check_Papers *papers, 
 
 static bool has(Outcome found, Outcome wanted) {
   return found.discrepancies == wanted.discrepancies && found.retypings == wanted.retypings && found.swaps == wanted.swaps &&
-         found.strikes == wanted.strikes && found.additions == wanted.additions;
+         found.strikes == wanted.strikes && found.additions == wanted.additions && found.is_marked == wanted.is_marked;
 }
 
 #define PIECE(name, ...) \
@@ -59,6 +60,8 @@ PIECE(parcel, .invoice = number, .packages = 1, .grams = 1000)
 PIECE(carton, .packages = 10 + (index % 2 || number == 1), .grams = 500 * (10 + (index % 2 || number == 1)))
 PIECE(varied_item, .item = number, .packages = 1 + index % 2, .grams = 1000 * (number % 7))
 PIECE(bale, .packages = 10 + number % 3, .grams = 100000 * (1 + number % 7))
+PIECE(tea_or_rice, .item = index % 2, .packages = 1, .grams = 1000 * (100 + number * 37 % 800))
+PIECE(one_or_two, .invoice = number, .packages = 1 + number % 2, .grams = 1000)
 PIECE(boxed_part, .item = number, .packages = 1, .grams = 1000 * (30 + number % 100))
 PIECE(loose_part, .item = number, .packages = 0, .grams = 1000 * (30 + number % 100))
 
@@ -74,16 +77,69 @@ static rail_check_Papers pallets_with_typos(size_t typos) {
 
 static void test_a_typo_in_each_wagon(void) {
   rail_check_Papers papers = pallets_with_typos(70);
-  EXPECT(has(check_quickly("a typo in each wagon", &papers, 1000), (Outcome){.discrepancies = 70}));
+  EXPECT(has(check_quickly("a typo in each wagon", &papers, 1000), (Outcome){.discrepancies = 70, .is_marked = true}));
 
   APPEND(papers.tallies.data[0].old_seals, (rail_check_TallySeal){papers.old_notes.data[0].wagon, numbered("S", 1)});
   APPEND(papers.old_notes.data[0].seals, numbered("SX", 1));
-  EXPECT(has(check_quickly("the same with a mistyped seal", &papers, 1000), (Outcome){.discrepancies = 72, .retypings = 2}));
+  Outcome outcome = check_quickly("the same with a mistyped seal", &papers, 1000);
+  EXPECT(has(outcome, (Outcome){.discrepancies = 72, .retypings = 2, .is_marked = true}));
 }
 
 static void test_a_few_typos(size_t typos, Outcome wanted) {
   rail_check_Papers papers = pallets_with_typos(typos);
   EXPECT(has(check_quickly("a typo in a few wagons", &papers, 1000), wanted));
+}
+
+// Each of some lines in one wagon could give a package to each of some in the other.
+static void test_the_limit(size_t givers, size_t takers, Outcome wanted) {
+  rail_check_Papers papers = make_lot((Lot){2, 20000, pallet, ON(new_note), false});
+  for (size_t wagon = 0; wagon < 2; wagon++) {
+    rail_check_NoteLineList *lines = &papers.new_notes.data[wagon].lines;
+    rail_check_NoteLine rest = papers.old_notes.data[wagon].lines.data[0], one = rest;
+    one.packages = wagon == 0 ? 2 : 1, one.grams = 0;
+    lines->size = wagon == 0 ? givers : takers;
+    for (size_t line = 0; line < lines->size; line++) lines->data[line] = one;
+    rest.packages += (wagon == 0 ? 1 : -1) - one.packages * (int64_t)lines->size;
+    APPEND(*lines, rest);
+  }
+
+  EXPECT(has(check_quickly("swaps at the limit", &papers, 1000), wanted));
+}
+
+static void expect_a_flood(const char *name, rail_check_Papers papers) {
+  Outcome outcome = check_quickly(name, &papers, 1000);
+  EXPECT(outcome.is_marked && outcome.swaps == 0);
+}
+
+// Each of these would have millions of swaps, of one form or another.
+static void test_any_flood(void) {
+  rail_check_Papers papers = make_lot((Lot){70, 70 * 140, tea_or_rice, ON(new_note), false});
+  for (size_t wagon = 0; wagon < 70; wagon++) papers.new_notes.data[wagon].lines.data[wagon % 2].item = numbered("", 1 - wagon % 2);
+  expect_a_flood("a wrong item in each wagon", papers);
+
+  papers = make_lot((Lot){72, 72 * 140, bale, ON(old_note), false});
+  for (size_t wagon = 0; wagon < 72; wagon++) {
+    papers.tallies.data[0].lines.data[wagon].grams += wagon % 2 ? 400000 : -400000;
+    papers.new_notes.data[wagon].lines.data[0].grams += wagon % 2 ? 400000 : -400000;
+  }
+  expect_a_flood("a wrong weight in each wagon", papers);
+
+  papers = make_lot((Lot){2, 10000, parcel, ON_ALL, true});
+  SWAP(rail_check_Text, papers.new_notes.data[0].wagon, papers.new_notes.data[1].wagon);
+  papers.new_notes.data[0].lines.data[0].packages = 2;
+  expect_a_flood("swapped wagons that a wrong count holds back", papers);
+
+  papers = make_lot((Lot){2, 10000, one_or_two, ON_ALL, false});
+  for (size_t list = 0; list < 10000; list++) papers.packing_lists.data[list].invoice = numbered("INV", (list + 1) % 10000);
+  expect_a_flood("packing lists that each have the next one's number", papers);
+
+  papers = make_lot((Lot){2, 10000, parcel, ON_ALL, false});
+  rail_check_WagonNote *notes = papers.new_notes.data;
+  papers.new_notes = (rail_check_WagonNoteList){0};
+  for (size_t at = 0; at < 10000; at++) {
+    APPEND(papers.new_notes, (rail_check_WagonNote){.wagon = notes[1 - at % 2].wagon, .lines = {&notes[at % 2].lines.data[at / 2], 1, 0}});
+  }
+  expect_a_flood("a note for each parcel, with the other wagon", papers);
 }
 
 static void test_swapped_wagons_and_a_seal(void) {
@@ -154,7 +210,10 @@ int main(void) {
   test_a_typo_in_each_wagon();
   test_a_few_typos(2, (Outcome){.discrepancies = 2, .swaps = 8740});
   test_a_few_typos(6, (Outcome){.discrepancies = 6, .swaps = 78660});
-  test_a_few_typos(8, (Outcome){.discrepancies = 8});
+  test_a_few_typos(8, (Outcome){.discrepancies = 8, .is_marked = true});
+  test_the_limit(400, 250, (Outcome){.discrepancies = 2, .swaps = 100000});
+  test_the_limit(9091, 11, (Outcome){.discrepancies = 2, .is_marked = true});  // That's 100,001.
+  test_any_flood();
   test_swapped_wagons_and_a_seal();
   test_swapped_totals();
   test_swapped_wagons_and_any_slip((Lot){3, 12000, parcel, ON_ALL, true});
