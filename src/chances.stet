@@ -8,6 +8,22 @@ import ./references { blanked, depends_on, text_in }
 import ./rows { Reference }
 import ./rules { max_total }
 import ./spans { Area, Span }
+import ./vacancies { Needs, Vacancies }
+
+// Where rows could go with one of their partners' texts, and what they could clear there.
+pub data Openings { vacancies: Vacancies = Vacancies.empty(), arrivals: Arrivals = Arrivals {} }
+
+pub fn Openings.new(
+  kind: Kind,
+  reference: Reference,
+  needs: Needs,
+  texts: Set<Text>,
+  inquiry: Inquiry,
+) -> Openings {
+  vacancies = Vacancies(kind, reference, needs, inquiry, text => texts.has(text))
+  if vacancies.is_empty() { return Openings {} }
+  Openings { vacancies, arrivals: Arrivals(kind, reference, texts, inquiry) }
+}
 
 // The position of a mismatch, and the counts and weights that would clear it.
 pub data Chance { at: Size, by: Area, comparison: Comparison, is_weight: Bool }
@@ -24,14 +40,7 @@ pub type Arrivals {
   for_donors: Map<Text, List<Chance>> = Map(),
 }
 
-pub fn Arrivals.empty() -> Arrivals { Arrivals {} }
-
-pub fn Arrivals.new(
-  kind: Kind,
-  reference: Reference,
-  inquiry: Inquiry,
-  is_donated: pure fn(Str) -> Bool,
-) -> Arrivals {
+fn Arrivals.new(kind: Kind, reference: Reference, texts: Set<Text>, inquiry: Inquiry) -> Arrivals {
   var for_movers = Map<Subject, List<Chance>>(), for_donors = Map<Text, List<Chance>>()
   any_amount = Span { low: 0, high: max_total }
   for at, mismatch in inquiry.mismatches {
@@ -39,7 +48,7 @@ pub fn Arrivals.new(
     comparison = subject.comparison
     side = comparison.side_for(kind) else continue
     text = text_in(subject, reference)
-    if not depends_on(comparison, reference) or not is_donated(text) { continue }
+    if not depends_on(comparison, reference) or not texts.has(text) { continue }
     balance = inquiry.ledger.balance(subject)
     if balance.facing(side).rows == 0 { continue }
 

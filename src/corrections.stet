@@ -5,7 +5,7 @@ part proofs/corrections
 import ./actions { Correction, Retype }
 import ./additions { find_additions }
 import ./contest { Contest }
-import ./document_swaps { find_document_swaps }
+import ./document_swaps { enter_document_swaps }
 import ./edits { is_safe_edit, is_safe_in }
 import ./entries { Value }
 import ./fitting { is_fitted }
@@ -43,28 +43,34 @@ pub fn suggest(
   inquiry = Inquiry(ledger, mismatches, listed, tolerance)
   var found = best_retypings(inquiry)
   spec retypings = found
-  found += find_strikes(inquiry) + find_additions(inquiry) + find_document_swaps(inquiry)
+  found += find_strikes(inquiry) + find_additions(inquiry)
 
   // These come last, since the others show which are worth trying.
-  found += best_line_swaps(inquiry, Standings.of(found))
+  found += best_swaps(inquiry, Standings.of(found))
   best = best_of(found)
   proof ranking_is_fair(best, found, retypings, ledger.rows, mismatches, tolerance)
   best
 }
 
-// Returns the swaps of lines and seals that neither the standings nor another swap beats.
-fn best_line_swaps(inquiry: Inquiry, take standings: Standings) -> List<Correction> {
+// Returns the swaps that neither the standings nor another swap beats.
+fn best_swaps(inquiry: Inquiry, take standings: Standings) -> List<Correction> {
   claim every each in result { each.action is :swap(_) and is_safe_in(each, inquiry) }
 
-  if standings.are_beyond_lines(inquiry.mismatches.size) { return [] }
   var heat = Contest(inquiry, standings, room: inquiry.ledger.rows.size)
-  enter_line_swaps(inquiry, edit heat)
+  enter_swaps(edit heat)
   if not heat.has_overflowed() { return heat.winners() }
 
   // The standings are now settled, so each swap that this keeps is a winner.
   var final = Contest(inquiry, heat.standings, room: 1 << 56)
-  enter_line_swaps(inquiry, edit final)
+  enter_swaps(edit final)
   final.winners()
+}
+
+fn enter_swaps(edit contest: Contest) {
+  inquiry = contest.inquiry
+  enter_document_swaps(inquiry, edit contest)
+  if contest.standings.are_beyond_lines(inquiry.mismatches.size) { return }
+  enter_line_swaps(inquiry, edit contest)
 }
 
 // Returns the retypings that no other retyping beats.

@@ -1,12 +1,12 @@
 // Searches for two documents that have each other's heading, or each other's list of seals. Either
 // way, all of a block's rows move to the other block's invoice or wagon.
 
-import ./actions { Correction }
+import ./chances { Arrivals, Openings, most_for_one_row }
 import ./comparisons { Comparison, Subject, subject_of }
-import ./edits { is_safe_in }
+import ./contest { Hope, Judge, Pair }
 import ./inquiry { Inquiry }
 import ./ledger { Ledger }
-import ./market { Market, Offer, markets_of }
+import ./market { Market, Offer, Terms, markets_of }
 import ./papers { Kind, max_rows }
 import ./pieces { Piece, Scope, pieces_at }
 import ./references { blanked, depends_on }
@@ -18,43 +18,123 @@ import ./swaps { Form, try_swap }
 import ./trial { rest_is_not_negative }
 import ./vacancies { Needs, Vacancies }
 
-pub fn find_document_swaps(inquiry: Inquiry) -> List<Correction> {
-  claim every each in result { each.action is :swap(_) and is_safe_in(each, inquiry) }
+table Search    | kind: Kind    | heading: Reference | form: Form {
+  invoices      | :invoice      | :invoice           | :text(:invoice)
+  packing_lists | :packing_list | :invoice           | :text(:invoice)
+  old_wagons    | :old_note     | :old_wagon         | :text(:old_wagon)
+  old_seals     | :old_note     | :old_wagon         | :seals
+  new_wagons    | :new_note     | :new_wagon         | :text(:new_wagon)
+  new_seals     | :new_note     | :new_wagon         | :seals
+}
 
-  swaps_among(:invoice, :invoice, :text(:invoice), inquiry)
-    + swaps_among(:packing_list, :invoice, :text(:invoice), inquiry)
-    + swaps_among(:old_note, :old_wagon, :text(:old_wagon), inquiry)
-    + swaps_among(:old_note, :old_wagon, :seals, inquiry)
-    + swaps_among(:new_note, :new_wagon, :text(:new_wagon), inquiry)
-    + swaps_among(:new_note, :new_wagon, :seals, inquiry)
+pub fn enter_document_swaps(inquiry: Inquiry, edit judge: any Judge) {
+  for search in Search.all { search.run(inquiry, edit judge) }
 }
 
 // A document or its seals, with a stake in each subject that has its heading. The keys have a blank
 // for that heading, so two blocks take each other's place wherever they have the same key.
-type Block { start: Size, rows: [Row], heading: Text, stakes: Map<Subject, Stake> }
+type Block {
+  start: Size,
+  rows: [Row],
+  heading: Text,
+  stakes: Map<Subject, Stake>,
+
+  // The positions of those subjects' mismatches.
+  mismatches: List<Size>,
+
+  // The most that its half of a swap could clear.
+  most: Size = 0,
+}
   claim @start <= max_rows
 
-fn swaps_among(kind: Kind, heading: Reference, form: Form, inquiry: Inquiry) -> List<Correction> {
-  claim every each in result { each.action is :swap(_) and is_safe_in(each, inquiry) }
-
+fn Search.run(self, inquiry: Inquiry, edit judge: any Judge) {
+  (kind, heading, form) = (@kind, @heading, @form)
   rows = inquiry.ledger.rows
   suspects = inquiry.suspects_where(place => place.kind == kind and form.applies_to(place))
   scope: Scope = if form == :seals { :part } else { :document }
   pieces = unpinned(pieces_at(suspects, scope, rows), inquiry)
-  if Set.of(pieces.map(piece => copy rows[piece.start].text(heading))).size < 2 { return [] }
-  blocks = pieces.map(piece => block_of(piece, heading, inquiry))
-  index = Index(blocks, kind, heading, inquiry)
+  if Set.of(pieces.map(piece => copy rows[piece.start].text(heading))).size < 2 { return }
+  var blocks = pieces.map(piece => block_of(piece, heading, inquiry))
+  openings = openings_for(blocks, kind, heading, inquiry)
+  for edit block in blocks { block.most = block.chances(openings.arrivals).0 }
 
-  var swaps = List<Correction>()
+  // Each swap that's found may beat lesser ones, which then needn't be looked for.
+  blocks.sort_by_int(block => -block.most)
+  index = Index(blocks, openings.vacancies)
   for block in blocks {
-    for other in index.later_partners(block) {
-      if not block.gains_from(other) or not other.gains_from(block) { continue }
-      if form == :seals and is_one_seal_swap(block, other, inquiry) { continue }
-      swaps.push(try_swap(form, block.start, other.start, inquiry) else continue)
+    @enter_swaps_of(block, index, openings.arrivals, inquiry, edit judge)
+  }
+}
+
+// Enters the swaps that could be best for one of the block's chances. Any that's best only for a
+// partner's is found in that partner's turn.
+fn Search.enter_swaps_of(
+  self,
+  block: Block,
+  index: Index,
+  arrivals: Arrivals,
+  inquiry: Inquiry,
+  edit judge: any Judge,
+) {
+  (_, positions) = block.chances(arrivals)
+  var seen = Set.of([block.start])
+  for limit in partner_limits {
+    at_least = (judge.score_needed(positions) else return) - block.most
+    partners = index.partners(block, limit, at_least)
+    for other in partners {
+      if other.most < at_least or seen.has(other.start) { continue }
+      seen.add(other.start)
+      @enter(block, other, arrivals, inquiry, edit judge)
+    }
+
+    if partners.size < limit { return }
+  }
+}
+
+fn Search.enter(
+  self,
+  one: Block,
+  other: Block,
+  arrivals: Arrivals,
+  inquiry: Inquiry,
+  edit judge: any Judge,
+) {
+  early = if one.start < other.start { one } else { other }
+  late = if one.start < other.start { other } else { one }
+  pair = Pair { form: @form, first: early.start, second: late.start }
+  if judge.has(pair) or not one.gains_from(other) or not other.gains_from(one) { return }
+  if @form == :seals and is_one_seal_swap(early, late, inquiry) { return }
+  at_most = one.chances(arrivals).1 + other.chances(arrivals).1
+  judge.enter(pair, Hope { at_most, rank: (Int.min_value(), Int(self), 0, 0) })
+}
+
+fn openings_for(blocks: [Block], kind: Kind, heading: Reference, inquiry: Inquiry) -> Openings {
+  var needs = Needs {}
+  for block in blocks {
+    for rest, stake in block.stakes {
+      if stake.without != :worse and rest.comparison.is_full {
+        needs.add(rest, stake.held.packages)
+      }
     }
   }
 
-  swaps
+  Openings(kind, heading, needs, Set.of(blocks.map(block => block.heading)), inquiry)
+}
+
+// Returns the most that the block's half of a swap could clear, and the positions that it counts
+// on.
+fn Block.chances(self, arrivals: Arrivals) -> (Size, List<Size>) {
+  var positions = Set.of(@mismatches)
+  positions.extend(arrivals.of_donor(@heading).map(chance => chance.at))
+  var most = positions.size
+  for rest, stake in @stakes {
+    if stake.without == :worse { continue }
+    chances = arrivals.of_mover(rest, stake.held.area())
+    positions.extend(chances.map(chance => chance.at))
+    most = min(most + most_for_one_row(chances), positions.size)
+  }
+
+  (most, positions.into_list())
 }
 
 // Most notes are pinned to their wagon by a seal that agrees, and that no other note could replace.
@@ -83,7 +163,7 @@ fn block_of(piece: Piece, heading: Reference, inquiry: Inquiry) -> Block {
 
   rows = inquiry.ledger.rows[piece.start..piece.end]
   own = Ledger.of(rows)
-  var stakes = Map<Subject, Stake>()
+  var stakes = Map<Subject, Stake>(), mismatches = List<Size>()
   for subject, part in own.balances {
     if not depends_on(subject.comparison, heading) { continue }
     whole = inquiry.ledger.balance(subject)
@@ -91,9 +171,10 @@ fn block_of(piece: Piece, heading: Reference, inquiry: Inquiry) -> Block {
     proof rest_is_not_negative(inquiry.ledger.rows, piece.start, piece.end, subject, :earlier)
     proof rest_is_not_negative(inquiry.ledger.rows, piece.start, piece.end, subject, :later)
     stakes[blanked(subject, heading)] = Stake(subject.comparison, whole, part, inquiry.tolerance)
+    mismatches += inquiry.mismatches_of(subject, whole)
   }
 
-  Block { start: piece.start, rows, heading: rows[0].text(heading), stakes }
+  Block { start: piece.start, rows, heading: rows[0].text(heading), stakes, mismatches }
 }
 
 // Returns whether a swap would harm none of the block's own subjects, and mend one.
@@ -127,75 +208,81 @@ fn is_one_seal_swap(one: Block, other: Block, inquiry: Inquiry) -> Bool {
 }
 
 type Index {
+  // Those that could clear the most are first.
+  blocks: [Block],
   by_holding: Map<Subject, Market<read Block>>,
   by_heading: Map<Text, List<read Block>>,
-  vacancies: Vacancies,
+  vacancies: read Vacancies,
 }
 
-fn Index.new(blocks: [Block], kind: Kind, heading: Reference, inquiry: Inquiry) -> Index {
+fn Index.new(blocks: [Block], vacancies: Vacancies) -> Index {
   var offers = Map<Subject, List<Offer<read Block>>>(), by_heading = Map<Text, List<read Block>>()
-  var needs = Needs {}
   for block in blocks {
     by_heading.get_or_insert(block.heading, []).push(block)
     for rest, stake in block.stakes {
-      offers.get_or_insert(rest, [])
-        .push(Offer { owner: block, terms: stake.held.terms(stake.margin.safe) })
-      if stake.without != :worse and rest.comparison.is_full {
-        needs.add(rest, stake.held.packages)
-      }
+      terms = Terms { ..stake.held.terms(stake.margin.safe), clears: block.most }
+      offers.get_or_insert(rest, []).push(Offer { owner: block, terms })
     }
   }
 
-  vacancies = Vacancies(kind, heading, needs, inquiry, text => by_heading.has(text))
-  Index { by_holding: markets_of(offers), by_heading, vacancies }
+  Index { blocks, by_holding: markets_of(offers), by_heading, vacancies }
 }
 
-// Returns, once each, the blocks after this one that it might gain from.
-fn Index.later_partners(self, block: Block) -> List<read Block> {
-  var found = @partners(block).filter(other => other.start > block.start)
-  found.sort_by(other => other.start)
-  found.dedup_by(other => other.start)
-  found
-}
-
-// A partner has to be harmless to every stake, and to help some stake. Either test will do here.
-fn Index.partners(self, block: Block) -> List<read Block> {
-  for limit in partner_limits {
-    for rest, stake in block.stakes {
-      if rest.comparison.is_full and @takers(rest, stake, [stake.margin.safe], limit) is some(few) {
-        return few
-      }
-    }
-
-    if @helpers(block, limit) is some(few) { return few }
-  }
-
-  @by_heading.values().flat_map(blocks => copy blocks)
-}
-
-fn Index.helpers(self, block: Block, limit: Int) -> List<read Block>? {
+// A partner has to be able to clear `at_least` so many mismatches, to be harmless to every stake,
+// and to help some stake. Any one test will do here. If this returns fewer than the limit, there's
+// no other.
+fn Index.partners(self, block: Block, limit: Int, at_least: Int) -> List<read Block> {
   var found = List<read Block>()
+  able = @blocks.partition_point(other => other.most >= at_least)
+  if able < limit {
+    for other in @blocks[..able] { found.push(other) }
+    return found
+  }
+
   for rest, stake in block.stakes {
-    found += try @takers(rest, stake, helpful_rises([stake], stake.margin.safe, _ => true), limit)
-    if found.size >= limit { return none }
+    if not rest.comparison.is_full { continue }
+    harmless = @takers(rest, stake, [stake.margin.safe], limit, at_least)
+    if harmless.size < limit { return harmless }
+  }
+
+  for rest, stake in block.stakes {
+    found += @takers(
+      rest,
+      stake,
+      helpful_rises([stake], stake.margin.safe, _ => true),
+      limit,
+      at_least,
+    )
+    if found.size >= limit { break }
   }
 
   found
 }
 
 // Returns the blocks that would give the stake one of these rises, and those whose headings have
-// room for its rows, if they can be spared. Returns none if it reaches the limit.
-fn Index.takers(self, rest: Subject, stake: Stake, rises: [Area], limit: Int) -> List<read Block>? {
+// room for its rows, if they can be spared. It may stop once it reaches the limit.
+fn Index.takers(
+  self,
+  rest: Subject,
+  stake: Stake,
+  rises: [Area],
+  limit: Int,
+  at_least: Int,
+) -> List<read Block> {
   var found = List<read Block>()
   if @by_holding.get(rest) is some(market) {
-    for area in rises { found += market.partners(stake.held.terms(area), limit) }
+    for area in rises {
+      found += market.partners(stake.held.terms(area), limit, at_least)
+    }
   }
 
-  if stake.without != :worse {
-    headings = @vacancies.texts(rest, stake.held.area(), limit)
-    if headings.size >= limit { return none }
-    for heading in headings { found.extend(@by_heading.get(heading) else continue) }
+  if stake.without == :worse { return found }
+  for heading in @vacancies.texts(rest, stake.held.area(), limit) {
+    for block in @by_heading.get(heading) else continue {
+      if found.size >= limit { return found }
+      found.push(block)
+    }
   }
 
-  if found.size < limit { found } else { none }
+  found
 }

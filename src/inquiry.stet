@@ -1,10 +1,11 @@
 // What all the searches share: the rows, their mismatches, and the way to try a change out.
 
-import ./comparisons { Problem, Subject }
+import ./comparisons { Balance, Problem, Subject }
 import ./ledger { Ledger, Mismatch, are_mismatches_of }
 import ./papers { Place, max_rows }
 import ./reading { is_well_formed }
 import ./rows { Row }
+import ./rules { has_no_negative }
 import ./tolerance { Tolerance }
 import ./trial { cleared_by, is_cleared, is_exchange, is_harmless }
 
@@ -73,6 +74,14 @@ pub fn Inquiry.positions_in(self, take subject: Subject, problems: [Problem]) ->
   }
 
   found
+}
+
+// Returns the positions of all the mismatches of a subject that has this balance.
+pub fn Inquiry.mismatches_of(self, subject: Subject, balance: Balance) -> List<Size> {
+  proved require has_no_negative(balance)
+
+  problems = Problem.all.filter(problem => balance.gap(subject.comparison, problem, @tolerance) > 0)
+  if problems.is_empty() { [] } else { @positions_in(subject, problems) }
 }
 
 // Whether these are the positions of all the mismatches that the change clears, in rising order.

@@ -6,7 +6,7 @@
 
 part prospects
 
-import ./chances { Arrivals, Chance, most_for_one_row }
+import ./chances { Arrivals, Chance, Openings, most_for_one_row }
 import ./comparisons {
   Balance, Comparison, Problem, Subject, is_on_own_subject, side_of, subject_of,
 }
@@ -319,9 +319,6 @@ fn Plan.bids_of(self, suspects: [Suspect], vacancies: Vacancies) -> List<Bid> {
   bids
 }
 
-// Where rows could go with a new text, and what they could clear there.
-type Openings { vacancies: Vacancies = Vacancies.empty(), arrivals: Arrivals = Arrivals.empty() }
-
 fn openings_for(suspects: [Suspect], kind: Kind, form: Form, inquiry: Inquiry) -> Openings {
   :text(reference) = form else return Openings {}
   var needs = Needs {}, texts = Set<Text>()
@@ -335,9 +332,7 @@ fn openings_for(suspects: [Suspect], kind: Kind, form: Form, inquiry: Inquiry) -
     }
   }
 
-  vacancies = Vacancies(kind, reference, needs, inquiry, text => texts.has(text))
-  if vacancies.is_empty() { return Openings {} }
-  Openings { vacancies, arrivals: Arrivals(kind, reference, inquiry, text => texts.has(text)) }
+  Openings(kind, reference, needs, texts, inquiry)
 }
 
 // Returns the positions of the mismatches that the suspect's half of a swap might clear. Returns
@@ -377,8 +372,7 @@ fn met_on_arrival(row: Row, comparison: Comparison, inquiry: Inquiry) -> List<Si
   before = inquiry.ledger.balance(subject)
   after = before.plus(Balance.of(row, try side_of(row, comparison)))
   if is_worse(comparison, before, after, inquiry.tolerance) { return none }
-  problems = Problem.all.filter(problem => before.gap(comparison, problem, inquiry.tolerance) > 0)
-  inquiry.positions_in(subject, problems)
+  inquiry.mismatches_of(subject, before)
 }
 
 // The bids of the suspects that have a plan's texts in common, and the same by the text that they

@@ -4,7 +4,7 @@
 import random { Rng }
 import ./contest { Score }
 import ./discrepancies { places_listed, with_evidence }
-import ./document_swaps { find_document_swaps }
+import ./document_swaps { enter_document_swaps }
 import ./ledger { Ledger }
 import ./papers { Field, Papers }
 import ./rows { read_rows }
@@ -69,9 +69,9 @@ test "the searches find each swap that's allowed, once" (seed: u32) {
   // With standings of 0 they have to find them all, and with others, all that aren't beaten.
   for highest in [0, 6, 40] {
     var judge = Collector { standings: mismatches.map(_ => rng.below(highest + 1)) }
+    enter_document_swaps(inquiry, edit judge)
     enter_line_swaps(inquiry, edit judge)
-    swaps = find_document_swaps(inquiry)
-      + judge.pairs.filter_map(pair => try_swap(pair.form, pair.first, pair.second, inquiry))
+    swaps = judge.pairs.filter_map(pair => try_swap(pair.form, pair.first, pair.second, inquiry))
     found = swaps
       .filter(each => judge.would_show(each.explains))
       .map(each => Fix { mend: as_mend(each.action), clears: each.explains })
