@@ -15,7 +15,8 @@ None.
    that it claims to explain are gone, no new one appears, and none gets bigger. The suggested weight
    is always in that range, whatever the step.
 6. **Ties.** I'm shown the best explanation of each mismatch, of whatever kind, and every other that's
-   as good.
+   as good. The one exception is a report that would hold more than 100,000 swaps. Swaps are left out for
+   their number only if the report says so, and then all of them are. No discrepancy is ever left out.
 7. **No record is lost.** Whatever I'm told to strike out, an exact copy stays, and a swap only moves
    values that are there.
 8. **The step only rounds suggested weights.** It never changes which discrepancies I'm told of, or
@@ -66,6 +67,7 @@ These also hold:
 - On tallies, a removed seal's number can be swapped with an applied one's, and a line's wagon number
   with a seal's. An old wagon's number is never swapped with a new one's, since they're different fields.
 - A removed seal on a tally is never a copy of an applied one.
+- The limit on swaps counts each one that would be shown, of any form, and none that's beaten.
 - A strike names the first of the identical ones as the copy that stays.
 - A document with only seals isn't empty, so a line can be added to it.
 - A line with no wagon to go by gets the weight in its range that leaves the smallest differences in its

@@ -26,7 +26,8 @@ That caller makes two typos in the papers of a split and a merge, and prints:
       new note 2, new seal 1, seal: KZ301875 may be KZ301857, which explains 4, 5
 
 To see the other kinds of correction, give it `wagons`, `seals`, `weights`, `amounts`, `twice` or
-`left-out`. For a library to ship, write `release` in place of `build`.
+`left-out`. With `pallets`, it has too many swaps to show. For a library to ship, write `release` in
+place of `build`.
 
 ## Calling it
 Start from [declarant.c](hosts/c/declarant.c), and from [sample.h](hosts/c/sample.h), which shows how
@@ -120,6 +121,10 @@ document's lines or seals will do, and for a list, any of its seals.
 
     new note 1, heading and new note 2, heading: swap new wagon 52874468 with 52874310
 
+**A report holds at most 100,000 swaps** (`rail_check_max_swaps`). If it would hold more, it holds none, and
+its `has_too_many_swaps` is true. It still has every discrepancy, and its retypings, strikes and added lines are
+chosen and ranked as if there were no swaps. This is the one exception to showing all that tie.
+
 **`strike`** names a line, a seal or a whole document to strike out, and the earlier `original` that it's
 an exact copy of, down to the heading and the gram. A place that's a heading stands for its document,
 even on a tally. Of several identical ones, only the last is named. If a copied document has just one
@@ -167,6 +172,7 @@ For any papers, tolerance and step, it's **proved** of `reconcile` that:
 - **No best retyping is missed.** A safe retyping is shown if it clears a discrepancy that nothing in the
   report explains better, which means by clearing more discrepancies in all. So retypings that tie are all
   shown. For swaps, strikes and added lines, this is only tested.
+- **Too many swaps.** A report never has more than 100,000, and has none if it's marked.
 - **Ranking.** Every correction is the best in the report for some discrepancy, or ties with the best.
   Those that explain most come first.
 
@@ -190,8 +196,9 @@ The claims are in rail_check.stet, apart from those about calling again, which a
 These are **only tested**:
 - **That no swap, strike or added line is overlooked.** If one were, a lesser correction could be shown in
   its place, though it would still be safe.
-- The other rules on which of those are allowed: the last of several copies, one form of each swap, and
-  when a line may be added, to which document and at which position.
+- That the mark is set just when there would be more than 100,000 swaps.
+- The other rules on which swaps, strikes and added lines are allowed: the last of several copies, one form
+  of each swap, and when a line may be added, to which document and at which position.
 - The C interface, and the callers in hosts/c/.
 - The order of the discrepancies, and which of several faults in the papers a refusal names.
 - That no correction is shown twice or has its range split in two, and which weight in its range is

@@ -4,13 +4,13 @@ import ./src/actions { Correction, count_swaps }
 import ./src/agreement { is_all_there, is_each_load_right, is_each_seal_right, is_each_wagon_right }
 import ./src/agreement { nothing_slips_through }
 import ./src/comparisons { Problem, Subject }
-import ./src/corrections { competes_fairly, is_ranked, is_safe, suggest }
+import ./src/corrections { Suggestions, competes_fairly, is_ranked, is_safe, suggest }
 import ./src/discrepancies { Discrepancy, has_true_evidence, places_listed, with_evidence }
 import ./src/entries { size_of, value_at }
 import ./src/fitting { is_fitted }
 import ./src/ledger { Ledger, Mismatch }
 import ./src/papers { Amount, Papers, Refusal, Share, Step }
-import ./src/papers { max_amount, max_rows, max_share, max_step }
+import ./src/papers { max_amount, max_rows, max_share, max_step, max_swaps }
 import ./src/proposals { old_value }
 import ./src/reading { is_deserved, is_reading, is_well_formed, reading_is_well_formed }
 import ./src/rounding {
@@ -153,8 +153,9 @@ fn report_on(rows: [Row], tolerance: Tolerance) -> Report {
   mismatches = ledger.mismatches(tolerance)
   proof if mismatches.is_empty() { nothing_slips_through(rows, tolerance) }
   discrepancies = with_evidence(mismatches, ledger)
-  corrections = suggest(ledger, mismatches, places_listed(discrepancies), tolerance)
-  Report { discrepancies, corrections }
+  Suggestions { corrections, has_too_many_swaps } =
+    suggest(ledger, mismatches, places_listed(discrepancies), tolerance, max_swaps)
+  Report { discrepancies, corrections, has_too_many_swaps }
 }
 
 pub spec fn is_rounding_of(report: Report, exact: Report, step: Step) -> Bool {

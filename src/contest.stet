@@ -23,14 +23,26 @@ pub trait Judge {
   // Returns how many mismatches a swap has to clear, to be wanted for the sake of one of these.
   // Returns none if no swap is.
   score_needed(self, positions: [Size]) -> Score?
+    claim never panics
+    claim terminates
 
   has(self, pair: Pair) -> Bool
+    claim never panics
+    claim terminates
+
   enter(edit self, pair: Pair, take hope: Hope)
+    claim never panics
+    claim terminates
 }
+
+// A heat settles the standings. A final starts from those, so each swap that it keeps is a winner,
+// and once it overflows it has nothing more to learn.
+pub type Round = heat | final
 
 pub type Contest {
   pub readonly inquiry: read Inquiry,
   pub readonly standings: Standings,
+  round: Round,
   room: Size,
   tried: Map<Pair, Tried> = Map(),
 
@@ -43,8 +55,13 @@ pub type Contest {
 
 type Tried { swap: Correction, rank: Rank }
 
-pub fn Contest.new(inquiry: Inquiry, take standings: Standings, room: Size) -> Contest {
-  Contest { inquiry, standings, room }
+pub fn Contest.new(
+  inquiry: Inquiry,
+  take standings: Standings,
+  round: Round,
+  room: Size,
+) -> Contest {
+  Contest { inquiry, standings, round, room }
 }
 
 pub fn Contest.has_overflowed(self) -> Bool { @tried.size + @waiting.size > @room }
@@ -52,17 +69,19 @@ pub fn Contest.has_overflowed(self) -> Bool { @tried.size + @waiting.size > @roo
 pub Contest is Judge {
   fn score_needed(self, positions: [Size]) -> Score? {
     weakest = try @standings.weakest_among(positions)
-    if @has_overflowed() { weakest + 1 } else { weakest }
+    if not @has_overflowed() { return weakest }
+    if @round == :heat { weakest + 1 } else { none }
   }
 
   fn has(self, pair: Pair) -> Bool { @tried.has(pair) or @waiting.has(pair) }
 
   fn enter(edit self, pair: Pair, take hope: Hope) {
-    weakest = @standings.weakest_among(hope.at_most) else return
-    if hope.at_most.size > weakest {
-      @try_out(pair, hope.rank)
-    } else if hope.at_most.size == weakest and not @has_overflowed() {
+    most = hope.at_most.size
+    if most < (@score_needed(hope.at_most) else return) { return }
+    if @round == :heat and @standings.weakest_among(hope.at_most) == some(most) {
       @waiting[pair] = hope
+    } else {
+      @try_out(pair, hope.rank)
     }
   }
 }

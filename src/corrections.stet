@@ -2,7 +2,7 @@
 
 part proofs/corrections
 
-import ./actions { Correction, Retype }
+import ./actions { Correction, Retype, count_swaps }
 import ./additions { find_additions }
 import ./contest { Contest }
 import ./document_swaps { enter_document_swaps }
@@ -26,44 +26,60 @@ import ./strikes { find_strikes }
 import ./tolerance { Tolerance }
 import ./trial { replaced, replacing_is_exchange }
 
+pub data Suggestions { corrections: List<Correction>, has_too_many_swaps: Bool }
+
 pub fn suggest(
   ledger: Ledger,
   mismatches: [Mismatch],
   listed: Set<Place>,
   tolerance: Tolerance,
-) -> List<Correction> {
+  swap_limit: Size,
+) -> Suggestions {
+  spec shown = result.corrections
   proved require is_well_formed(ledger.rows), are_mismatches_of(mismatches, ledger.rows, tolerance)
-  claim if mismatches.is_empty() { result.is_empty() }
-  claim every correction in result { is_safe(correction, ledger.rows, mismatches, tolerance) }
-  claim every correction in result { is_fitted(correction, ledger.rows) }
-  claim competes_fairly(result, ledger.rows, mismatches, tolerance)
-  claim is_ranked(result)
+  claim if mismatches.is_empty() { shown.is_empty() and not result.has_too_many_swaps }
+  claim every correction in shown { is_safe(correction, ledger.rows, mismatches, tolerance) }
+  claim every correction in shown { is_fitted(correction, ledger.rows) }
+  claim competes_fairly(shown, ledger.rows, mismatches, tolerance)
+  claim is_ranked(shown)
+  claim count_swaps(shown) <= if result.has_too_many_swaps { 0 } else { swap_limit }
 
-  if mismatches.is_empty() { return [] }
+  if mismatches.is_empty() {
+    return Suggestions { corrections: [], has_too_many_swaps: false }
+  }
+
   inquiry = Inquiry(ledger, mismatches, listed, tolerance)
   var found = best_retypings(inquiry)
   spec retypings = found
   found += find_strikes(inquiry) + find_additions(inquiry)
+  prove count_swaps(found) == 0
 
   // These come last, since the others show which are worth trying.
-  found += best_swaps(inquiry, Standings.of(found))
+  swaps = best_swaps(inquiry, Standings.of(found), swap_limit)
+  has_too_many_swaps = swaps is none
+  found += swaps else []
   best = best_of(found)
   proof ranking_is_fair(best, found, retypings, ledger.rows, mismatches, tolerance)
-  best
+  Suggestions { corrections: best, has_too_many_swaps }
 }
 
-// Returns the swaps that neither the standings nor another swap beats.
-fn best_swaps(inquiry: Inquiry, take standings: Standings) -> List<Correction> {
-  claim every each in result { each.action is :swap(_) and is_safe_in(each, inquiry) }
+// Returns the swaps that neither the standings nor another swap beats, or none if those are more
+// than the limit.
+fn best_swaps(inquiry: Inquiry, take standings: Standings, limit: Size) -> List<Correction>? {
+  claim if result is some(swaps) {
+    swaps.size <= limit
+      and every each in swaps { each.action is :swap(_) and is_safe_in(each, inquiry) }
+  }
 
-  var heat = Contest(inquiry, standings, room: inquiry.ledger.rows.size)
-  enter_swaps(edit heat)
-  if not heat.has_overflowed() { return heat.winners() }
+  var contest = Contest(inquiry, standings, :heat, room: limit)
+  enter_swaps(edit contest)
+  if contest.has_overflowed() {
+    contest = Contest(inquiry, contest.standings, :final, room: limit)
+    enter_swaps(edit contest)
+  }
 
-  // The standings are now settled, so each swap that this keeps is a winner.
-  var final = Contest(inquiry, heat.standings, room: 1 << 56)
-  enter_swaps(edit final)
-  final.winners()
+  winners = contest.winners()
+  if winners.size > limit { none } else { winners }
 }
 
 fn enter_swaps(edit contest: Contest) {
@@ -244,6 +260,7 @@ fn try_out(proposal: Proposal, inquiry: Inquiry) -> Correction? {
 // correction clears that one and more in all. Those that clear the most come first.
 fn best_of(corrections: [Correction]) -> List<Correction> {
   claim are_best_of(result, corrections)
+  claim count_swaps(result) <= count_swaps(corrections)
   claim is_ranked(result)
 
   most = most_cleared(corrections)

@@ -2,7 +2,7 @@
 
 part proofs/rounding
 
-import ./actions { Correction, NewLine, Retype }
+import ./actions { Correction, NewLine, Retype, count_swaps }
 import ./corrections { competes_fairly, is_ranked, is_safe, same_offers_are_as_fair }
 import ./ledger { Mismatch }
 import ./papers { Amount, Step }

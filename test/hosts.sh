@@ -13,7 +13,7 @@ compile tests
 dist/tests
 
 compile declarant
-for slip in typos wagons seals weights amounts twice left-out; do
+for slip in typos wagons seals weights amounts twice left-out pallets; do
   dist/declarant $slip
 done > dist/declarant.txt
 diff hosts/c/declarant.txt dist/declarant.txt

@@ -1,11 +1,14 @@
 import random
 import /rail_check { Report, reconcile }
 import /src/actions { Action, Correction, NewLine, Retype }
-import /src/discrepancies { Discrepancy }
+import /src/corrections { Suggestions, suggest }
+import /src/discrepancies { Discrepancy, places_listed, with_evidence }
+import /src/ledger { Ledger }
 import /src/papers { Entry, Papers, TallyLine, max_amount, max_step }
 import /src/proposals { Change, NumberChange }
+import /src/rows { read_rows }
 import /src/tolerance { Tolerance }
-import ./choices { Fix, best_fixes, safe_fixes }
+import ./choices { Fix, allowed_fixes, safe_fixes, shown_fixes }
 import ./mending { Mend, as_mend, ends_of }
 import ./model { Finding, findings, is_tolerated }
 import ./samples { transfer }
@@ -83,9 +86,37 @@ fn expect_the_models_fixes(
   values_for: fn(Entry) -> List<Value>,
   weights_for: fn(TallyLine) -> List<Int>,
 ) {
-  shown = reconcile(papers, tolerance.grams, tolerance.share, 1).corrections
-  found = shown.flat_map(each => as_fixes(each, values_for, weights_for))
-  expected = best_fixes(papers, tolerance, values_for, weights_for)
+  report = reconcile(papers, tolerance.grams, tolerance.share, 1)
+  allowed = allowed_fixes(papers, tolerance, values_for, weights_for)
+  (expected, is_marked) = shown_fixes(allowed, 100_000)
+  expect report.has_too_many_swaps == is_marked
+  expect_the_same(
+    report.corrections.flat_map(each => as_fixes(each, values_for, weights_for)),
+    expected,
+  )
+
+  // Small papers reach only a small limit.
+  swaps = expected.count(fix => fix.mend is :swap(_))
+  for limit in Set.of([0, max(swaps - 1, 0), swaps]) {
+    limited = with_swap_limit(limit, papers, tolerance)
+    (fixes, is_over) = shown_fixes(allowed, limit)
+    expect limited.has_too_many_swaps == is_over
+    expect is_over or limited.corrections == report.corrections
+    expect_the_same(
+      limited.corrections.flat_map(each => as_fixes(each, values_for, weights_for)),
+      fixes,
+    )
+  }
+}
+
+fn with_swap_limit(limit: Size, papers: Papers, tolerance: Tolerance) -> Suggestions {
+  rows = read_rows(papers)
+  ledger = Ledger.of(rows)
+  mismatches = ledger.mismatches(tolerance)
+  suggest(ledger, mismatches, places_listed(with_evidence(mismatches, ledger)), tolerance, limit)
+}
+
+fn expect_the_same(found: [Fix], expected: [Fix]) {
   expect found.filter(fix => not expected.has(fix)) == []
   expect expected.filter(fix => not found.has(fix)) == []
   expect found.size == expected.size
@@ -212,7 +243,10 @@ test "the corrections are the model's on larger transfers, weights and tolerance
   var rng = random.new(seed)
   papers = spoiled_papers(edit rng, :large)
   tolerance = with_any_share(rng.below(Scale.large.grams) >> rng.below(8), edit rng)
-  report = reconcile(papers, tolerance.grams, tolerance.share, 1)
+  var report = reconcile(papers, tolerance.grams, tolerance.share, 1)
+
+  // The edges are also those of the ranges that show only when swaps are left out.
+  report.corrections += with_swap_limit(0, papers, tolerance).corrections
   shown = retypings_in(report)
   expect_the_models_fixes(
     papers,

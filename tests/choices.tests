@@ -17,9 +17,9 @@ import ./worlds { names }
 // A mend, and the positions of the findings that it clears.
 pub data Fix { mend: Mend, clears: List<Size> }
 
-// Returns the fixes that best explain some finding. It tries these values in every entry, and
-// these weights for each line that could be added.
-pub fn best_fixes(
+// Returns all the fixes that are allowed. It tries these values in every entry, and these weights
+// for each line that could be added.
+pub fn allowed_fixes(
   papers: Papers,
   tolerance: Tolerance,
   values_for: fn(Entry) -> List<Value>,
@@ -27,8 +27,19 @@ pub fn best_fixes(
 ) -> List<Fix> {
   retypings = entries(papers).flat_map(at => values_for(at).map(value => Mend.retype(at, value)))
   additions = additions_to(papers, tolerance, weights_for)
-  fixes = safe_fixes(retypings + strikes_in(papers) + additions, papers, tolerance)
+  safe_fixes(retypings + strikes_in(papers) + additions, papers, tolerance)
     + allowed_swaps(papers, tolerance)
+}
+
+// Returns the fixes to show, and whether there were too many swaps.
+pub fn shown_fixes(allowed: [Fix], swap_limit: Int) -> (List<Fix>, Bool) {
+  best = best_fixes(allowed)
+  if best.count(fix => fix.mend is :swap(_)) <= swap_limit { return (best, false) }
+  (best_fixes(allowed.filter(fix => fix.mend is not :swap(_))), true)
+}
+
+// Keeps the fixes that best explain some finding.
+fn best_fixes(fixes: [Fix]) -> List<Fix> {
   fixes.filter(fix => fix.clears.any(at => {
     not fixes.any(rival => rival.clears.has(at) and rival.clears.size > fix.clears.size)
   }))

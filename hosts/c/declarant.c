@@ -1,6 +1,6 @@
 // A small caller. It spoils the sample papers, checks them, and prints the report.
 //
-// Usage: declarant [typos | wagons | seals | weights | amounts | twice | left-out]
+// Usage: declarant [typos | wagons | seals | weights | amounts | twice | left-out | pallets]
 #include <inttypes.h>
 #include <stdio.h>
 #include <string.h>
@@ -184,7 +184,11 @@ static void print_report(const rail_check_Report *report) {
     print_discrepancy(&report->discrepancies.data[i]);
   }
 
-  puts(report->corrections.size == 0 ? "No single correction explains any of them." : "Corrections to check:");
+  if (report->has_too_many_swaps) puts("More than 100,000 swaps would fit. That's too many to show, so all swaps are left out.");
+  if (report->corrections.size > 0) puts("Corrections to check:");
+  else if (report->has_too_many_swaps) puts("No other kind of correction explains any of the discrepancies.");
+  else puts("No single correction explains any of them.");
+
   for (size_t i = 0; i < report->corrections.size; i++) {
     printf("  ");
     print_correction(&report->corrections.data[i]);
@@ -221,6 +225,16 @@ static bool check(const rail_check_Papers *papers, int64_t tolerance_grams, int6
 
 #define SWAP(type, a, b) do { type held = a; a = b; b = held; } while (0)
 
+// Writes out a note's first line as pallets of one size, but for the last, which has the rest.
+static void list_pallets(rail_check_WagonNote *note, rail_check_NoteLine *pallets, size_t count, int64_t packages) {
+  rail_check_NoteLine *total = &note->lines.data[0];
+  for (size_t i = 0; i < count; i++) pallets[i] = (rail_check_NoteLine){INVOICE, TEA, packages, KG(40) * packages};
+  total->packages -= count * packages;
+  total->grams -= count * pallets[0].grams;
+  memcpy(pallets + count, note->lines.data, note->lines.size * sizeof *pallets);
+  note->lines = (rail_check_NoteLineList){pallets, count + note->lines.size, 0};
+}
+
 // Returns false if there's no slip of that name.
 static bool spoil(rail_check_Papers *papers, const char *slip) {
   if (strcmp(slip, "typos") == 0) {
@@ -240,6 +254,13 @@ static bool spoil(rail_check_Papers *papers, const char *slip) {
     papers->packing_lists = (rail_check_PackingListList)LIST(twice);
   } else if (strcmp(slip, "left-out") == 0) {
     tallies[0].lines.size--;
+  } else if (strcmp(slip, "pallets") == 0) {
+    // Any pallet of the first wagon could have changed places with any of the second.
+    static rail_check_NoteLine pairs[300 + 1], singles[600 + 2];
+    new_1_lines[0].packages++;
+    new_2_lines[0].packages--;
+    list_pallets(&new_notes[0], pairs, 300, 2);
+    list_pallets(&new_notes[1], singles, 600, 1);
   } else {
     return false;
   }
@@ -250,7 +271,7 @@ static bool spoil(rail_check_Papers *papers, const char *slip) {
 int main(int argc, char **argv) {
   rail_check_Papers papers = sample;
   if (!spoil(&papers, argc > 1 ? argv[1] : "typos")) {
-    puts("Usage: declarant [typos | wagons | seals | weights | amounts | twice | left-out]");
+    puts("Usage: declarant [typos | wagons | seals | weights | amounts | twice | left-out | pallets]");
     return 2;
   }
 

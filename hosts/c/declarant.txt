@@ -76,3 +76,8 @@ Discrepancies:
   4. whole load, wagon 52874468, tally against new note: 26400000 and 35410000 grams
 Corrections to check:
   tally 1, line 4: add silk of INV-2041 from 3401981 to 52874468, 200 packages and 9000000 grams (8965175 to 9045000), which explains 1, 2, 3, 4
+Discrepancies:
+  1. tea of INV-2041, wagon 52874310, tally against new note: 640 and 641 packages
+  2. tea of INV-2041, wagon 52874468, tally against new note: 660 and 659 packages
+More than 100,000 swaps would fit. That's too many to show, so all swaps are left out.
+No other kind of correction explains any of the discrepancies.

@@ -16,6 +16,7 @@ pub proof fn rounding_keeps_the_rules(
   claim every each in shown { is_safe(each, rows, mismatches, tolerance) }
   claim competes_fairly(shown, rows, mismatches, tolerance)
   claim is_ranked(shown)
+  claim count_swaps(shown) == count_swaps(exact)
 
   same_offers_are_as_fair(shown, exact, rows, mismatches, tolerance)
 }
