@@ -20,6 +20,8 @@ pub fn Openings.new(
   texts: Set<Text>,
   inquiry: Inquiry,
 ) -> Openings {
+  from inquiry
+
   vacancies = Vacancies(kind, reference, needs, inquiry, text => texts.has(text))
   if vacancies.is_empty() { return Openings {} }
   Openings { vacancies, arrivals: Arrivals(kind, reference, texts, inquiry) }

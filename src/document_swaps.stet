@@ -109,6 +109,8 @@ fn Search.enter(
 }
 
 fn openings_for(blocks: [Block], kind: Kind, heading: Reference, inquiry: Inquiry) -> Openings {
+  from inquiry
+
   var needs = Needs {}
   for block in blocks {
     for rest, stake in block.stakes {
@@ -175,6 +177,20 @@ fn block_of(piece: Piece, heading: Reference, inquiry: Inquiry) -> Block {
   }
 
   Block { start: piece.start, rows, heading: rows[0].text(heading), stakes, mismatches }
+}
+
+// Returns the rises that help the stake. On an invoice or a packing list, its cargo is counted in
+// two comparisons, and the rise can't harm either.
+fn Block.helpful_to(self, rest: Subject, stake: Stake) -> List<Area> {
+  var safe = stake.margin.safe
+  for comparison in [Comparison.invoice_to_packing, :packing_to_old, :invoice_to_new] {
+    if rest.comparison.wagon is none
+        and @stakes.get(Subject { ..rest, comparison }) is some(other) {
+      safe = safe.overlap(other.margin.safe)
+    }
+  }
+
+  helpful_rises([stake], safe, _ => true)
 }
 
 // Returns whether a swap would harm none of the block's own subjects, and mend one.
@@ -246,13 +262,7 @@ fn Index.partners(self, block: Block, limit: Int, at_least: Int) -> List<read Bl
   }
 
   for rest, stake in block.stakes {
-    found += @takers(
-      rest,
-      stake,
-      helpful_rises([stake], stake.margin.safe, _ => true),
-      limit,
-      at_least,
-    )
+    found += @takers(rest, stake, block.helpful_to(rest, stake), limit, at_least)
     if found.size >= limit { break }
   }
 

@@ -237,12 +237,12 @@ fn Plan.search(
       @paired_among(bids, vacancies).map(suspect => @prospect_of(suspect, arrivals, inquiry))
     if prospects.is_empty() { continue }
     group = Group(prospects.flat_map(each => copy each.bids), self)
+    turns = Turns { plan: self, group, group_rank: bids[0].owner.at, openings, inquiry }
 
     // Each swap that's found may beat lesser ones, which then needn't be looked for.
-    prospects.sort_with((one, other) => one.most() > other.most())
-    for prospect in prospects {
-      @enter_swaps_of(prospect, group, bids[0].owner.at, openings, inquiry, edit judge)
-    }
+    prospects.sort_by_int(prospect => -prospect.most())
+    var finished = Set<Size>()
+    for prospect in prospects { turns.take_turn(prospect, edit finished, edit judge) }
   }
 }
 
@@ -251,58 +251,23 @@ fn Plan.paired_among(self, bids: [Bid], vacancies: Vacancies) -> List<read Suspe
   from bids
 
   if bids.all(bid => bid.owner.at == bids[0].owner.at) { return [] }
+  if @lacks_a_second(:old_wagon, bids) or @lacks_a_second(:new_wagon, bids) { return [] }
   group = Group(bids, self)
   var paired = bids.filter(bid => {
-    not group.partners(bid, @exits_of(bid.owner), vacancies, partner_limits[0], 0).is_empty()
+    not group.partners(bid, @exits_of(bid.owner), vacancies, partner_limits[0], 0).suspects
+      .is_empty()
   })
 
   paired.dedup_by(bid => bid.owner.at)
   paired.map(bid => bid.owner)
 }
 
-// Enters the swaps that could be best for one of the prospect's chances. Any that's best only for a
-// partner's is found in that partner's turn.
-fn Plan.enter_swaps_of(
-  self,
-  prospect: Prospect,
-  group: Group,
-  group_rank: Size,
-  openings: Openings,
-  inquiry: Inquiry,
-  edit judge: any Judge,
-) {
-  one = prospect.suspect
-  exits = @exits_of(one)
-  on_arrival = @arrivals_for(one, openings.arrivals)
-  for bid in prospect.bids {
-    own = prospect.chances.filter(chance => chance.by.meets(bid.terms.wants))
-    positions = own.map(chance => chance.at) + on_arrival.map(chance => chance.at)
-
-    // The first few partners often raise the score that's needed beyond the reach of the rest.
-    for limit in partner_limits {
-      needed = judge.score_needed(positions) else break
-      partners = group.partners(bid, exits, openings.vacancies, limit, needed - bid.terms.clears)
-      for other in partners { @enter(one, other, group_rank, inquiry, edit judge) }
-      if partners.size < limit { break }
-    }
-  }
-}
-
-fn Plan.enter(
-  self,
-  one: Suspect,
-  other: Suspect,
-  group_rank: Size,
-  inquiry: Inquiry,
-  edit judge: any Judge,
-) {
-  if one.at == other.at or not @covers(one.row, other.row) { return }
-  pair = Pair { form: @form, first: min(one.at, other.at), second: max(one.at, other.at) }
-  if judge.has(pair) { return }
-  there = @might_clear(one, other.row, inquiry) else return
-  at_most = there + (@might_clear(other, one.row, inquiry) else return)
-  rank = (-at_most.size, Int(@kind), @number, group_rank)
-  judge.enter(pair, Hope { at_most, rank })
+// Returns whether the plan is for lines of two different wagons, and the bids are all from one.
+fn Plan.lacks_a_second(self, wagon: Reference, bids: [Bid]) -> Bool {
+  if not tells_apart(wagon, @kind, @form) or @same.has(wagon) { return false }
+  bids.all(bid => {
+    bid.owner.row.place.part == :line and @is_same(wagon, bid.owner.row, bids[0].owner.row)
+  })
 }
 
 // It leaves out the bids that plainly have no partner.
@@ -320,6 +285,8 @@ fn Plan.bids_of(self, suspects: [Suspect], vacancies: Vacancies) -> List<Bid> {
 }
 
 fn openings_for(suspects: [Suspect], kind: Kind, form: Form, inquiry: Inquiry) -> Openings {
+  from inquiry
+
   :text(reference) = form else return Openings {}
   var needs = Needs {}, texts = Set<Text>()
   for suspect in suspects {
@@ -397,34 +364,64 @@ fn Group.new(bids: [Bid], plan: Plan) -> Group {
   group
 }
 
+// All of a bid's partners, or a sample if there are too many.
+type Partners { suspects: List<read Suspect>, are_all: Bool }
+
 // A partner has to suit the bid's terms, have a text with room for its row, and be able to clear
-// `at_least` so many mismatches. If this returns fewer than the limit, there's no other.
+// `at_least` so many mismatches.
 fn Group.partners(
   self,
   bid: Bid,
   exits: [Subject],
   vacancies: Vacancies,
-  limit: Int,
+  limit: Size,
   at_least: Int,
-) -> List<read Suspect> {
+) -> Partners {
   from self
 
   row = bid.owner.row
   is_line = row.place.part == :line
-  if is_line and @seals is some(seals) { return seals.partners(bid.terms, limit, at_least) }
+  market = if is_line and @seals is some(seals) { seals } else { @all }
+  var suspects = market.partners(bid.terms, limit, at_least)
+  if suspects.size < limit { return Partners { suspects, are_all: true } }
+
+  // Any one way may start with many false partners, so the sample has some from each.
+  share = limit / 8 + 1
+  suspects.truncate(share)
   held = if is_line { Area.only(row.packages, row.grams) } else { Area.only(1, 0) }
   for exit in exits {
     texts = vacancies.texts(exit, held, limit)
-    if texts.size >= limit { continue }
-    var found = List<read Suspect>()
-    for text in texts {
-      if found.size >= limit { break }
-      market = @by_text.get(text) else continue
-      found += market.partners(bid.terms, limit, at_least)
+    found = @with_texts(
+      if texts.size < limit { texts[..] } else { texts.first_items(share) },
+      bid.terms,
+      limit,
+      at_least,
+    )
+    if texts.size < limit and found.size < limit {
+      return Partners { suspects: found, are_all: true }
     }
 
-    return found
+    suspects.extend(found.first_items(share))
   }
 
-  @all.partners(bid.terms, limit, at_least)
+  Partners { suspects, are_all: false }
+}
+
+fn Group.with_texts(
+  self,
+  texts: [Str],
+  terms: Terms,
+  enough: Int,
+  at_least: Int,
+) -> List<read Suspect> {
+  from self
+
+  var found = List<read Suspect>()
+  for text in texts {
+    if found.size >= enough { break }
+    market = @by_text.get(text) else continue
+    found += market.partners(terms, enough, at_least)
+  }
+
+  found
 }

@@ -23,11 +23,11 @@ fn Plan.prospect_of(self, suspect: Suspect, arrivals: Arrivals, inquiry: Inquiry
     bids.push(Offer { owner: suspect, terms })
   }
 
-  bids.sort_with((one, other) => one.terms.clears > other.terms.clears)
+  bids.sort_by_int(bid => -bid.terms.clears)
   Prospect { suspect, chances, bids }
 }
 
-fn Prospect.most(self) -> Int { @bids.first()?.terms.clears else 0 }
+fn Prospect.most(self) -> Size { @bids.first()?.terms.clears else 0 }
 
 // Returns the mismatches of one of the row's own subjects, and what a partner needs to clear each.
 fn Plan.chances_in(self, stake: Stake, row: Row, inquiry: Inquiry) -> List<Chance> {
@@ -59,4 +59,52 @@ fn Plan.arrivals_for(self, suspect: Suspect, arrivals: Arrivals) -> List<Chance>
   }
 
   chances
+}
+
+// Each prospect of a group has a turn, to enter the swaps that could be best for one of its own
+// chances. Any that's best only for its partner's is found in that partner's turn.
+type Turns {
+  plan: Plan,
+  group: read Group,
+  group_rank: Size,
+  openings: read Openings,
+  inquiry: read Inquiry,
+}
+
+// `finished` has the positions of the rows that have already met all of their partners.
+fn Turns.take_turn(self, prospect: Prospect, edit finished: Set<Size>, edit judge: any Judge) {
+  one = prospect.suspect
+  exits = @plan.exits_of(one)
+  on_arrival = @plan.arrivals_for(one, @openings.arrivals)
+  var has_met_all = true
+  for bid in prospect.bids {
+    own = prospect.chances.filter(chance => chance.by.meets(bid.terms.wants))
+    positions = own.map(chance => chance.at) + on_arrival.map(chance => chance.at)
+
+    // The first few partners often raise the score that's needed beyond the reach of the rest.
+    for limit in partner_limits {
+      at_least = (judge.score_needed(positions) else return) - bid.terms.clears
+      if at_least > 1 { has_met_all = false }
+      partners = @group.partners(bid, exits, @openings.vacancies, limit, at_least)
+      for other in partners.suspects {
+        if not finished.has(other.at) { @enter(one, other, edit judge) }
+      }
+
+      if partners.are_all { break }
+    }
+  }
+
+  if has_met_all { finished.add(one.at) }
+}
+
+fn Turns.enter(self, one: Suspect, other: Suspect, edit judge: any Judge) {
+  if one.at == other.at or not @plan.covers(one.row, other.row) { return }
+  pair = Pair { form: @plan.form, first: min(one.at, other.at), second: max(one.at, other.at) }
+  if judge.has(pair) { return }
+
+  // The partner was chosen to suit the first row, so its own half is the likelier to fail.
+  back = @plan.might_clear(other, one.row, @inquiry) else return
+  at_most = back + (@plan.might_clear(one, other.row, @inquiry) else return)
+  rank = (-at_most.size, Int(@plan.kind), @plan.number, @group_rank)
+  judge.enter(pair, Hope { at_most, rank })
 }

@@ -14,7 +14,7 @@ import ./spans { Area }
 // For a subject with a blank for one reference, the texts that could fill the blank.
 pub type Vacancies { markets: Map<Subject, Market<Filled>> }
 
-type Filled { text: Text }
+type Filled { text: Str }
   claim not @text.is_blank()
 
 pub fn Vacancies.empty() -> Vacancies { Vacancies { markets: Map() } }
@@ -37,6 +37,8 @@ pub fn Vacancies.new(
   inquiry: Inquiry,
   is_wanted: pure fn(Str) -> Bool,
 ) -> Vacancies {
+  from inquiry
+
   if needs.rests.is_empty() { return Vacancies.empty() }
   var offers = Map<Subject, List<Offer<Filled>>>()
   for subject, balance in inquiry.ledger.balances {
@@ -70,7 +72,8 @@ pub fn Vacancies.texts(
   rest: Subject,
   rises: Area,
   enough: Int = Int.max_value(),
-) -> List<Text> {
+) -> List<Str> {
+  from self
   claim every text in result { not text.is_blank() }
 
   market = @markets.get(rest) else return []
