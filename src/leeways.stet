@@ -2,9 +2,17 @@
 
 part of references
 
-// The linked neighbors, with those that could take the most weight on that side first.
-type Leeways { earlier: Neighbors, later: Neighbors, tolerance: Tolerance }
-  claim are_by_room(@earlier, :earlier, @tolerance) and are_by_room(@later, :later, @tolerance)
+// The linked neighbors. A long list of them has an index for each side, with the most room first.
+type Leeways { linked: Neighbors, rooms: Map<(Subject, Side), List<Room>>, tolerance: Tolerance }
+  claim every key, rooms in @rooms {
+    are_rooms_of(rooms, neighbors_of(@linked, key.0), key.1, @tolerance)
+  }
+
+// How much weight the neighbor at this position could take.
+type Room { at: Size, grams: Int } where grams >= 0
+
+// A list of this many neighbors is quicker to look through than to index.
+const few_neighbors = 4
 
 fn find_leeways(
   ledger: Ledger,
@@ -12,35 +20,35 @@ fn find_leeways(
   tolerance: Tolerance,
   is_wanted: pure fn(Str) -> Bool,
 ) -> Leeways {
+  claim result.tolerance == tolerance
   claim every text: Text {
-    if is_wanted(text) { result.list(ledger.rows, reference, text, tolerance) }
+    if is_wanted(text) { result.list(ledger.rows, reference, text) }
   }
 
-  if not ledger.rows.any(is_uncounted) {
-    return Leeways { earlier: Map(), later: Map(), tolerance }
+  var rooms = Map<(Subject, Side), List<Room>>()
+  if not ledger.rows.any(is_uncounted) { return Leeways { linked: Map(), rooms, tolerance } }
+  linked = find_neighbors(ledger, reference, is_wanted)
+  for rest, neighbors in linked {
+    if neighbors.size <= few_neighbors { continue }
+    rooms[(rest, :earlier)] = rooms_of(neighbors, :earlier, tolerance)
+    rooms[(rest, :later)] = rooms_of(neighbors, :later, tolerance)
   }
 
-  neighbors = find_neighbors(ledger, reference, is_wanted)
-  Leeways {
-    earlier: by_room(neighbors, :earlier, tolerance),
-    later: by_room(neighbors, :later, tolerance),
-    tolerance,
-  }
+  Leeways { linked, rooms, tolerance }
 }
 
 fn is_uncounted(row: Row) -> Bool { row.place.part == :line and row.packages == 0 }
 
-fn by_room(take neighbors: Neighbors, side: Side, tolerance: Tolerance) -> Neighbors {
-  claim are_by_room(result, side, tolerance)
-  claim every rest, found in old neighbors {
-    result.get(rest) is some(sorted) and every each in found { sorted.has(each) }
+fn rooms_of(neighbors: [Destination], side: Side, tolerance: Tolerance) -> List<Room> {
+  claim are_rooms_of(result, neighbors, side, tolerance)
+
+  var rooms = List<Room>()
+  for at, each in neighbors {
+    rooms.push(Room { at, grams: room_on(side, each.balance, tolerance) })
   }
 
-  for _, edit found in neighbors {
-    found.sort_by_int(each => -room_on(side, each.balance, tolerance))
-  }
-
-  neighbors
+  rooms.sort_by_int(room => -room.grams)
+  rooms
 }
 
 // Returns how many grams one side can gain before it's too heavy.
@@ -51,46 +59,37 @@ fn room_on(side: Side, balance: Balance, tolerance: Tolerance) -> Int {
   max(other + tolerance.leeway(side, other).over - balance.on(side).grams, 0)
 }
 
-// Returns the source's neighbors that have room for its weight.
-fn Leeways.near(self, source: Source) -> [Destination] {
-  claim every each in neighbors_of(@on(source.side()), source.rest) {
+// Returns the source's linked neighbors in order. It may leave out those that have no room for it.
+fn Leeways.near(self, source: Source) -> List<Destination> {
+  claim every each in neighbors_of(@linked, source.rest) {
     if room_on(source.side(), each.balance, @tolerance) >= source.grams() { result.has(each) }
   }
 
-  side = source.side()
-  linked = neighbors_of(@on(side), source.rest)
-  linked[
-    ..linked.partition_point(each => room_on(side, each.balance, @tolerance) >= source.grams())
-  ]
-}
-
-fn Leeways.on(self, side: Side) -> read Neighbors {
-  if side == :earlier { @earlier } else { @later }
+  neighbors = neighbors_of(@linked, source.rest)
+  rooms = @rooms.get((source.rest, source.side())) else return neighbors
+  enough = rooms[..rooms.partition_point(room => room.grams >= source.grams())]
+  enough.map(room => room.at).sorted().map(at => neighbors[at])
 }
 
 fn Source.grams(self) -> Int { @moved.on(@side()).grams }
 
-spec fn are_by_room(neighbors: Neighbors, side: Side, tolerance: Tolerance) -> Bool {
-  every _, found in neighbors {
-    every j in 0..found.size {
-      every i in 0..j {
-        room_on(side, found[i].balance, tolerance) >= room_on(side, found[j].balance, tolerance)
-      }
+spec fn are_rooms_of(
+  rooms: [Room],
+  neighbors: [Destination],
+  side: Side,
+  tolerance: Tolerance,
+) -> Bool {
+  (every room in rooms { room.at < neighbors.size })
+    and (every at, each in neighbors {
+      rooms.has(Room { at, grams: room_on(side, each.balance, tolerance) })
+    })
+    and every j in 0..rooms.size {
+      every i in 0..j { rooms[i].grams >= rooms[j].grams }
     }
-  }
 }
 
 // Whether they include every linked subject that has this text, if any line could need one.
-spec fn Leeways.list(
-  self,
-  rows: [Row],
-  reference: Reference,
-  text: Text,
-  tolerance: Tolerance,
-) -> Bool {
+spec fn Leeways.list(self, rows: [Row], reference: Reference, text: Text) -> Bool {
   opaque
-  @tolerance == tolerance
-    and if any row in rows { is_uncounted(row) } {
-      lists(@earlier, rows, reference, text) and lists(@later, rows, reference, text)
-    }
+  if any row in rows { is_uncounted(row) } { lists(@linked, rows, reference, text) }
 }

@@ -22,8 +22,7 @@ import ./trial { is_harmless, is_worse, replaced, rest_is_not_negative, totals_a
 // The subjects that differ only in one reference, by their other fields.
 type Neighbors = Map<Subject, List<Destination>>
 
-// `rank` puts linked neighbors back in the order that the papers first mention them.
-type Destination { text: Text, balance: Balance, rank: Size = 0 }
+type Destination { text: Text, balance: Balance }
   claim fits(@balance)
 
 // One entry, as the rows from `start` up to `end` that take a reference from it.
@@ -90,7 +89,7 @@ fn propose_texts(
     leeways = if suspects.has(first.text(reference)) { all_leeways } else { suspect_leeways }
     prove every to: Text {
       if is_contender(text_fix(run, rows, to), rows, tolerance) {
-        leeways.list(rows, reference, to, tolerance)
+        leeways.list(rows, reference, to)
       }
     } by {
       contender_is_suspect(run, rows, to, tolerance)
@@ -112,9 +111,10 @@ fn propose_for(
 ) -> List<Proposal> {
   spec rows = ledger.rows
   proved require is_entry(run, rows), are_shortages(shortages, rows, run.reference, tolerance)
+  proved require leeways.tolerance == tolerance
   proved require every to: Text {
     if is_contender(text_fix(run, rows, to), rows, tolerance) {
-      leeways.list(rows, run.reference, to, tolerance)
+      leeways.list(rows, run.reference, to)
     }
   }
 
@@ -179,8 +179,7 @@ fn find_neighbors(
     text = text_in(subject, reference)
     if not is_searched(subject, reference) or not is_wanted(text) { continue }
     proof sums_fit(balance, ledger.rows, subject)
-    edit found = neighbors.get_or_insert(blanked(subject, reference), [])
-    found.push(Destination { text, balance, rank: found.size })
+    neighbors.get_or_insert(blanked(subject, reference), []).push(Destination { text, balance })
   }
 
   neighbors
@@ -230,9 +229,9 @@ fn likely_texts(
 ) -> List<Text> {
   spec rows = ledger.rows
   proved require is_entry(run, rows), are_shortages(shortages, rows, run.reference, tolerance)
+  proved require leeways.tolerance == tolerance
   claim every to: Text {
-    if is_useful_text(to, run, rows, tolerance)
-        and leeways.list(rows, run.reference, to, tolerance) {
+    if is_useful_text(to, run, rows, tolerance) and leeways.list(rows, run.reference, to) {
       result.has(to)
     }
   }
@@ -248,7 +247,7 @@ fn likely_texts(
 
   openings = openings_for(source, leeways, shortages)
   prove every to: Text {
-    if is_safe_text(to, run, rows, tolerance) and leeways.list(rows, run.reference, to, tolerance) {
+    if is_safe_text(to, run, rows, tolerance) and leeways.list(rows, run.reference, to) {
       is_opening(to, openings, source, run, rows, tolerance)
     }
   } by {
@@ -257,10 +256,10 @@ fn likely_texts(
 
   if openings.count() == 0 { return [] }
   helpful = texts_that_help(run, moving, ledger, shortages, openings, tolerance)
-    else return open_texts(openings, source, run, ledger, tolerance)
+    else return open_texts(openings, leeways, source, run, ledger, tolerance)
 
   if helpful.is_empty() { return [] }
-  open_texts(openings, source, run, ledger, tolerance).filter(to => helpful.has(to))
+  open_texts(openings, leeways, source, run, ledger, tolerance).filter(to => helpful.has(to))
 }
 
 // The neighbors that could take a source's rows without harm. One may be in both lists.
@@ -271,7 +270,7 @@ type Openings { short: [Destination], linked: [Destination] }
 fn openings_for(source: Source, leeways: Leeways, shortages: Shortages) -> Openings {
   short = shortages.near(source)
   if source.is_counted() { return Openings { short, linked: [] } }
-  Openings { short, linked: leeways.near(source) }
+  Openings { short, linked: neighbors_of(leeways.linked, source.rest) }
 }
 
 fn Openings.count(self) -> Int { @short.size + @linked.size }
@@ -279,24 +278,30 @@ fn Openings.count(self) -> Int { @short.size + @linked.size }
 // Returns the text of each opening that suits the source, once.
 fn open_texts(
   openings: Openings,
+  leeways: Leeways,
   source: Source,
   run: Run,
   ledger: Ledger,
   tolerance: Tolerance,
 ) -> List<Text> {
   spec rows = ledger.rows
-  proved require is_entry(run, rows), is_source(source, run, rows)
+  proved require is_entry(run, rows), is_source(source, run, rows), leeways.tolerance == tolerance
+  proved require openings.linked.is_empty()
+    or (not source.is_counted() and openings.linked == neighbors_of(leeways.linked, source.rest))
   claim every to: Text {
     if is_opening(to, openings, source, run, rows, tolerance) { result.has(to) }
   }
 
   var texts = Set.of(texts_that_suit(source, run, ledger, openings.short, tolerance))
-  var linked = copy openings.linked
-  linked.sort_by_int(each => each.rank)
-  prove every each in openings.linked { linked.has(each) }
-  texts.extend(texts_that_suit(source, run, ledger, linked, tolerance))
+  if not source.is_counted() {
+    texts.extend(texts_that_suit(source, run, ledger, leeways.near(source), tolerance))
+  }
+
   prove every each in openings.linked {
-    if is_safe_destination(each, source, run, rows, tolerance) { texts.has(each.text) }
+    if is_safe_destination(each, source, run, rows, tolerance)
+        and room_on(source.side(), each.balance, tolerance) >= source.grams() {
+      texts.has(each.text)
+    }
   }
 
   texts.into_list()

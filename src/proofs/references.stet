@@ -338,7 +338,9 @@ spec fn is_opening(
     each.text == to and is_safe_destination(each, source, run, rows, tolerance)
   })
     or any each in openings.linked {
-      each.text == to and is_safe_destination(each, source, run, rows, tolerance)
+      each.text == to
+        and room_on(source.side(), each.balance, tolerance) >= source.grams()
+        and is_safe_destination(each, source, run, rows, tolerance)
     }
 }
 
@@ -352,7 +354,7 @@ proof fn safe_text_is_an_opening(
   tolerance: Tolerance,
 ) {
   require is_entry(run, rows), is_source(source, run, rows), is_safe_text(to, run, rows, tolerance)
-  require rows.size <= max_rows, leeways.list(rows, run.reference, to, tolerance)
+  require rows.size <= max_rows, leeways.list(rows, run.reference, to)
   require are_shortages(shortages, rows, run.reference, tolerance)
   claim is_opening(to, openings_for(source, leeways, shortages), source, run, rows, tolerance)
 
@@ -379,7 +381,7 @@ proof fn safe_text_is_an_opening(
     }
 
     prove source.grams() <= room_on(source.side(), balance, tolerance)
-    prove is_listed(subject, leeways.on(source.side()), rows, run.reference)
+    prove is_listed(subject, leeways.linked, rows, run.reference)
   }
 }
 
