@@ -381,30 +381,24 @@ fn Group.partners(
 
   row = bid.owner.row
   is_line = row.place.part == :line
+  held = if is_line { Area.only(row.packages, row.grams) } else { Area.only(1, 0) }
   market = if is_line and @seals is some(seals) { seals } else { @all }
-  var suspects = market.partners(bid.terms, limit, at_least)
-  if suspects.size < limit { return Partners { suspects, are_all: true } }
+  by_terms = market.partners(bid.terms, limit, at_least)
+  if by_terms.is_empty() { return Partners { suspects: [], are_all: true } }
 
   // Any one way may start with many false partners, so the sample has some from each.
   share = limit / 8 + 1
-  suspects.truncate(share)
-  held = if is_line { Area.only(row.packages, row.grams) } else { Area.only(1, 0) }
+  var sample = copy by_terms.first_items(share)
   for exit in exits {
     texts = vacancies.texts(exit, held, limit)
-    found = @with_texts(
-      if texts.size < limit { texts[..] } else { texts.first_items(share) },
-      bid.terms,
-      limit,
-      at_least,
-    )
-    if texts.size < limit and found.size < limit {
-      return Partners { suspects: found, are_all: true }
-    }
-
-    suspects.extend(found.first_items(share))
+    tried = texts.first_items(if texts.size < limit { limit } else { share })
+    found = @with_texts(tried, bid.terms, limit, at_least)
+    if max(texts.size, found.size) < limit { return Partners { suspects: found, are_all: true } }
+    sample.extend(found.first_items(share))
   }
 
-  Partners { suspects, are_all: false }
+  are_all = by_terms.size < limit
+  Partners { suspects: if are_all { by_terms } else { sample }, are_all }
 }
 
 fn Group.with_texts(
