@@ -209,28 +209,39 @@ It tries every swap, strike and added line, and each value in each entry, for tr
 moves. For up to twelve moves with large weights and tolerances, it tries the numbers at the edges.
 
 ## Size
-A train of 70 wagons and 10,000 lines takes under 0.1 s with a typo in each wagon, and up to 0.4 s with
-the other slips that hosts/c/slips.c tries. The largest input takes 15 to 35 s and 5 GB with a slip in
+A train of 70 wagons and 10,000 lines takes under 0.1 s with a typo in each wagon, if those can't be taken
+for swaps. It takes up to 0.5 s with the other slips that hosts/c/slips.c tries, and a second or two and about
+100 MB if it reaches the limit on swaps. The largest input takes 20 to 45 s and 3 to 5 GB with a slip in
 a line or two of each wagon. A call costs more as its report grows: with every new note's heading
-swapped, that input takes a minute and 7 GB, and 500,000 lines that link to nothing take 15 s and 3 GB.
-To cap the memory, set the `limit` of the heap that you give `rail_check_TRY`.
+swapped, that input takes a minute and a half and 7 GB, and 500,000 lines that link to nothing take 15 s and
+3 GB. To cap the memory, set the `limit` of the heap that you give `rail_check_TRY`.
 
-If a document is missing, is passed twice or has an unknown number in its heading, the cost still grows
-in step with the lines, which hosts/c/long_invoice.c tests. But it grows by the square where many
-lines could each be any of many items:
+The cost grows about in step with the lines if a document is missing, is passed twice or has an unknown
+number in its heading, and if the pairs of lines that fit each other are beaten by a better swap, or are too
+many to show. hosts/c/long_invoice.c and hosts/c/crowds.c test that. For example:
+
+| Papers | Slips | Time | Memory |
+|-|-|-|-|
+| Two wagons of 10,000 parcels, each with its own invoice | Swapped wagon numbers, and a mistyped seal | 2 s | 260 MB |
+| Two new notes of 10,000 cartons | Two counts swapped on the tally | 0.2 s | 40 MB |
+| One invoice of 48,000 items, with counts of 0 or of 1 | The packing list is passed twice | 5 s | 1 GB |
+
+**The exceptions still grow by the square.** Retypings and added lines have no limit, and each that's safe is
+tried, even if a better correction beats it. That shows where many entries could each have many values:
+- Every packing list's invoice number has a leading zero. With 2,000 like parcels, each list could belong to
+  any invoice, which is 4,000,000 corrections in 15 s and 2 GB.
 - An invoice has 500 items of the same count and weight, and its packing list gives each a different
   code. Every pairing is shown, which is 250,000 corrections. If the counts all differ, the report is
   small, but 8,000 items take 2 s.
-- Two invoices have 1,000 items each, all with a count of 0 and lighter than the tolerance, and one's
-  packing list has the other's number. Finding that one correction takes 3 s and 300 MB.
+- Lines have a count of 0, and are light enough to move to many other items within their allowances. If 2,000
+  items have two such lines each, and their packing list is passed twice, finding that one strike takes 3 s
+  and 250 MB. With 8,000, it takes 40 s and 3 GB. If two invoices have 1,000 such items each, and one's packing
+  list has the other's number, that takes 5 s and 400 MB.
+- 4,000 wagons all carry the same cargo, and a tally line is left out of each. Any old wagon might have gone
+  to many new ones, so 160,000 lines take a minute and 5 GB.
 
-**It also grows by the square where many pairs of lines or wagons fit each other,** even if a better
-correction beats most of the pairs. That shows when far more wagons than one train's each have a slip:
-- If they have the same counts, and the same two are swapped in each, a line of one could swap with its
-  like in any other. With 1,000 such wagons, that's 200,000 corrections in 3 s.
-- If they all carry the same cargo, a wagon with too much of it fits many with too little. With a swap
-  between each two of 4,000 wagons, 160,000 lines take 9 s. With a tally line left out of each, they
-  take 35 s and 5 GB.
-- If they all carry the same light items with a count of 0, and half are too heavy and half too light,
-  any light line of one could swap with a heavy line of another. With 40 such lines in each, 70 wagons
-  get 55,000 corrections in 0.8 s, and 200 get 450,000 in 6 s. 2,000 need minutes, and over 9 GB.
+The search for swaps takes time by the square, though not memory, where many pairs nearly fit:
+- Three wagons' notes each have the next one's number, so each line fits another wagon, but no line of that
+  wagon fits its own. With 3,000 parcels in each, that takes 12 s.
+- Far more wagons than one train's carry the same cargo, and each has a slip. With a swap between each two
+  of 4,000 wagons, 160,000 lines take about 20 s.

@@ -13,10 +13,12 @@ import ./swaps { Form, try_swap }
 pub data Pair { form: Form, first: Size, second: Size }
 
 // The positions of all the mismatches that a swap might clear, and its place among swaps that tie.
-// That doesn't depend on which is found first.
 pub data Hope { at_most: List<Size>, rank: Rank }
 
+// This keeps a report's order from depending on which swap is found first. Swaps of documents come
+// first. Those of lines go by how much they might clear, and then by their kind, plan and group.
 pub type Rank = (Int, Int, Int, Int)
+
 pub type Score = Int where it >= 0
 
 pub trait Judge {
@@ -94,7 +96,8 @@ fn Contest.try_out(edit self, pair: Pair, rank: Rank) {
   }
 }
 
-// Returns the swaps that nothing beats. Some may be missing if the contest has overflowed.
+// Returns the swaps that nothing beats. If the contest has overflowed, some may be missing, but a
+// final still returns more than it had room for.
 pub fn Contest.winners(take self) -> List<Correction> {
   claim every each in result {
     each.action is :swap(_) and is_safe_in(each, (old self).inquiry)
