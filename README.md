@@ -137,7 +137,7 @@ to make its cargo agree in both count and weight, in a comparison that checks co
 No line on that kind of document may have the same invoice, item and wagons already, so a low count
 still reads as a typo. No document or seal is ever added, and an empty document gets no line.
 
-    tally 1, line 4: add silk of INV-2041 from 3401981 to 52874468, 200 packages and 9000000 grams (8965175 to 9045000)
+    tally 1, line 4: add silk of INV-2041 from 3401981 to 52874468, 200 packages and 9010000 grams (8965175 to 9045000)
 
 **The weight that's suggested** for a line of a wagon note or a tally is the one in its range that comes
 nearest to making its cargo weigh the same on the note and the tally, in the line's own wagon. A tally line

@@ -75,7 +75,7 @@ Discrepancies:
   3. whole load, wagon 3401981, old note against tally: 21000000 and 12000000 grams
   4. whole load, wagon 52874468, tally against new note: 26400000 and 35410000 grams
 Corrections to check:
-  tally 1, line 4: add silk of INV-2041 from 3401981 to 52874468, 200 packages and 9000000 grams (8965175 to 9045000), which explains 1, 2, 3, 4
+  tally 1, line 4: add silk of INV-2041 from 3401981 to 52874468, 200 packages and 9010000 grams (8965175 to 9045000), which explains 1, 2, 3, 4
 Discrepancies:
   1. tea of INV-2041, wagon 52874310, tally against new note: 640 and 641 packages
   2. tea of INV-2041, wagon 52874468, tally against new note: 660 and 659 packages
