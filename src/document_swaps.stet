@@ -123,8 +123,7 @@ fn openings_for(blocks: [Block], kind: Kind, heading: Reference, inquiry: Inquir
   Openings(kind, heading, needs, Set.of(blocks.map(block => block.heading)), inquiry)
 }
 
-// Returns how many mismatches the block's half of a swap could clear at once, and which they may
-// be.
+// Returns how many mismatches the block's half of a swap could clear, and which they may be.
 fn Block.chances(self, arrivals: Arrivals) -> (Size, List<Size>) {
   var positions = Set.of(@mismatches)
   positions.extend(arrivals.of_donor(@heading).map(chance => chance.at))
