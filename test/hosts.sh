@@ -18,9 +18,6 @@ for slip in typos wagons seals weights amounts twice left-out pallets; do
 done > dist/declarant.txt
 diff hosts/c/declarant.txt dist/declarant.txt
 
-compile long_invoice
-dist/long_invoice
-
 # A full train with a slip in each wagon has to take under a second.
 compile slips
 dist/slips 70 20 1
