@@ -1,11 +1,11 @@
 import ./papers { Papers }
 import ./rows { read_rows }
-import /tests/samples { tolerance, transfer }
+import /tests/samples { flat_grams, transfer }
 
 // Tries a new count for the tea on the first old note, and returns the comparisons that it clears.
 fn recount(papers: Papers, packages: Amount) -> List<Comparison>? {
   rows = read_rows(papers)
-  flat = Tolerance { grams: tolerance, share: 0 }
+  flat = Tolerance { grams: flat_grams, share: 0 }
   added = [Row { ..rows[4], packages }]
   spec corrected = replaced(rows, 4, 5, added)
   cleared = try cleared_by(Ledger.of(rows), rows[4..5], added, proof_only(corrected), flat)

@@ -1,18 +1,17 @@
-import /rail_check { reconcile }
 import /src/papers { Papers, max_amount }
 import /src/proposals { NumberChange, TextChange }
-import ./samples { changes_in, entry, in_words, item, load, moved, retyping, tolerance, transfer }
-
-fn suggested(papers: Papers) -> List<Text> {
-  reconcile(papers, tolerance, 0, 1).corrections.map(in_words)
+import ./samples {
+  changes_in, checked_flat, entry, in_words, item, load, moved, retyping, transfer,
 }
+
+fn suggested(papers: Papers) -> List<Text> { checked_flat(papers).corrections.map(in_words) }
 
 expect suggested(transfer()) == []
 
 test "one mistyped count explains three discrepancies" {
   var papers = transfer()
   papers.old_notes[1].lines[0].packages = 3
-  expect reconcile(papers, tolerance, 0, 1).corrections == [
+  expect checked_flat(papers).corrections == [
     retyping(
       entry(:old_note, 1, :line, 0, :packages),
       :number(NumberChange { from: 3, to: 30, lowest: 30, highest: 30 }),
@@ -31,7 +30,7 @@ test "a weight comes with all the values that would do" {
   var papers = transfer()
   papers.tallies[0].lines[3].grams = 4020
   papers.new_notes[1].lines[1].grams = 40_000
-  expect changes_in(reconcile(papers, tolerance, 0, 1))
+  expect changes_in(checked_flat(papers))
     == [:number(NumberChange { from: 40_000, to: 4020, lowest: 3970, highest: 4050 })]
 }
 
@@ -54,7 +53,7 @@ test "a real shortage isn't explained away" {
   var papers = transfer()
   papers.tallies[0].lines[0].packages -= 2
   papers.new_notes[0].lines[0].packages -= 2
-  expect reconcile(papers, tolerance, 0, 1).discrepancies.size == 3
+  expect checked_flat(papers).discrepancies.size == 3
   expect suggested(papers) == []
 }
 
@@ -93,7 +92,7 @@ test "no weight is suggested that would itself be refused" {
   papers.old_notes[1].lines[0].grams = max_amount
   papers.invoices[0].lines[0].grams = max_amount
   papers.invoices[0].lines.push(item("tea", 0, max_amount))
-  expect reconcile(papers, tolerance, 0, 1).discrepancies.size == 10
+  expect checked_flat(papers).discrepancies.size == 10
   expect suggested(papers).all(line => not line.starts_with("packing_list"))
 }
 
@@ -108,7 +107,7 @@ test "a mistyped wagon on a tally line is found" {
 test "a mistyped wagon in a note's heading explains all of its lines and seals" {
   var papers = transfer()
   papers.new_notes[1].wagon = "N22"
-  expect reconcile(papers, tolerance, 0, 1).corrections == [
+  expect checked_flat(papers).corrections == [
     retyping(
       entry(:new_note, 1, :heading, 0, :new_wagon),
       :text(TextChange { from: "N22", to: "N2" }),
@@ -145,7 +144,7 @@ test "either copy of a seal may be the mistyped one" {
 test "a missing seal isn't explained away as a second copy of another" {
   var papers = transfer()
   _ = papers.tallies[0].old_seals.remove(1)
-  expect reconcile(papers, tolerance, 0, 1).discrepancies.size == 1
+  expect checked_flat(papers).discrepancies.size == 1
   expect suggested(papers) == []
 }
 

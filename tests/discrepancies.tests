@@ -2,11 +2,11 @@ import /rail_check { reconcile }
 import /src/comparisons { Subject }
 import /src/discrepancies { Discrepancy, Evidence }
 import /src/papers { Invoice, PackingList, Papers, Place, Refusal, Tally, WagonNote, max_amount }
-import ./samples { item, load, moved, no_papers, tolerance, transfer, weighed }
+import ./samples { checked_flat, flat_grams, item, load, moved, no_papers, transfer, weighed }
 
 // Returns a line of words for each discrepancy.
 fn found(papers: Papers) -> List<Text> {
-  reconcile(papers, tolerance, 0, 1).discrepancies.map(each => {
+  checked_flat(papers).discrepancies.map(each => {
     subject = each.subject
     words = [subject.comparison.name, each.problem.name, subject.wagon, subject.item, subject.seal]
     words.filter(word => not word.is_empty()).join(" ")
@@ -24,7 +24,7 @@ test "a package lost in a split is reported, with the lines on each side" {
   expect found(papers)
     == ["old_to_tally packages O1 tea", "old_to_new packages tea", "invoice_to_new packages tea"]
 
-  expect reconcile(papers, tolerance, 0, 1).discrepancies[0] == Discrepancy {
+  expect checked_flat(papers).discrepancies[0] == Discrepancy {
     subject: Subject {
       comparison: :old_to_tally,
       invoice: "A",
@@ -63,7 +63,7 @@ test "a surplus of one cargo doesn't hide a shortage of another in the same wago
 test "a weight may be off by the tolerance, and not by a gram more" {
   sign = each(-1, 1)
   var papers = transfer()
-  papers.packing_lists[0].lines[1].grams += sign * tolerance
+  papers.packing_lists[0].lines[1].grams += sign * flat_grams
   expect found(papers) == []
   papers.packing_lists[0].lines[1].grams += sign
   expect found(papers) == [
@@ -76,7 +76,7 @@ test "a weight may be off by the tolerance, and not by a gram more" {
 
 test "small losses of weight can't add up unseen" {
   var papers = transfer()
-  for edit note in papers.new_notes { note.lines[0].grams -= tolerance }
+  for edit note in papers.new_notes { note.lines[0].grams -= flat_grams }
   expect found(papers) == [
     "old_to_new weight tea",
     "invoice_to_new weight tea",
@@ -177,6 +177,6 @@ test "a cargo may be spread over several lines of any document" {
 
 test "each cargo in a wagon has a tolerance of its own, and so has the whole load" {
   var papers = transfer()
-  for edit line in papers.new_notes[1].lines { line.grams -= tolerance }
+  for edit line in papers.new_notes[1].lines { line.grams -= flat_grams }
   expect found(papers) == ["new_whole_load weight N2"]
 }

@@ -1,12 +1,10 @@
-// Papers that agree, for tests to spoil.
+// Papers that agree, for tests to spoil, and ways to check them and read the report.
 
 import /rail_check { Report, reconcile }
 import /src/actions { Correction, Retype }
 import /src/papers { Entry, Field, Invoice, ItemLine, Kind, NoteLine, PackingList, Papers, Part }
 import /src/papers { Place, Tally, TallyLine, TallySeal, WagonNote }
 import /src/proposals { Change }
-
-pub const tolerance = 50
 
 // The tea in wagon O1 is split between N1 and N2. In N2 it's merged with the tea and the silk
 // from O2.
@@ -79,13 +77,21 @@ pub fn tea_and_rice() -> Papers {
 
 pub fn kg(kilograms: Int) -> Int { kilograms * 1000 }
 
-pub fn checked(papers: Papers) -> Report { reconcile(papers, kg(20), 50, 1) }
+// Checks real weights as the sample caller does, allowing 20 kg or 0.5%.
+pub fn checked(papers: Papers, step: Int = 1) -> Report {
+  reconcile(papers, tolerance_grams: kg(20), tolerance_share: 50, step_grams: step)
+}
 
-// Returns how many discrepancies there are, and the corrections in words.
-pub fn outcome(papers: Papers) -> (Int, List<Text>) {
-  report = checked(papers)
+// Returns how many discrepancies `checked` finds, and the corrections in words.
+pub fn outcome(papers: Papers, step: Int = 1) -> (Int, List<Text>) {
+  report = checked(papers, step)
   (report.discrepancies.size, report.corrections.map(in_words))
 }
+
+pub const flat_grams = 50
+
+// Checks light weights, such as those of `transfer`, allowing `flat_grams` and no share.
+pub fn checked_flat(papers: Papers) -> Report { reconcile(papers, flat_grams, 0, 1) }
 
 // Returns the papers of one package of tea, with its weight on each kind of document in turn.
 pub fn weighed(grams: [Int]) -> Papers {

@@ -1,8 +1,8 @@
-import /rail_check { Report, reconcile }
+import /rail_check { reconcile }
 import /src/actions { SwappedNumbers }
 import /src/papers { Papers, Refusal }
 import /src/proposals { NumberChange }
-import ./samples { changes_in, empty_wagon, in_words, item, kg, load, moved }
+import ./samples { changes_in, checked, empty_wagon, item, kg, load, moved, outcome }
 
 // Papers that agree, with this weight of tea. They give their weights to the gram.
 fn one_wagon(tea: Int = 25_012_340) -> Papers {
@@ -16,13 +16,6 @@ fn one_wagon(tea: Int = 25_012_340) -> Papers {
   }
 
   papers
-}
-
-fn checked(papers: Papers, step: Int) -> Report { reconcile(papers, kg(20), 50, step) }
-
-fn outcome(papers: Papers, step: Int) -> (Int, List<Text>) {
-  report = checked(papers, step)
-  (report.discrepancies.size, report.corrections.map(in_words))
 }
 
 test "a retyped weight is rounded, but not its range or what it quotes" {

@@ -6,7 +6,7 @@ import /src/actions { Retype }
 import /src/papers { Invoice, Kind, PackingList, Papers, Place, Tally, TallyLine, WagonNote }
 import ./choices { sheets }
 import ./mending { Mend, as_mend, mended }
-import ./samples { item, kg, load, moved, no_papers }
+import ./samples { checked, item, kg, load, moved, no_papers }
 import ./worlds { spoiled_papers, with_any_share }
 
 // Twenty wagons of 60 tonnes, which each have these weights on the tally and on their new note.
@@ -30,7 +30,7 @@ fn note(wagon: Str, sacks: Int, kilograms: Int) -> WagonNote {
 
 // Returns how many discrepancies there are, and the only correction's weight and range.
 fn suggestion(papers: Papers) -> (Int, Text) {
-  report = reconcile(papers, kg(20), 50, 1000)
+  report = checked(papers, step: 1000)
   expect report.corrections.size == 1
   words = match report.corrections[0].action {
     :retype(Retype { change: :number(weight), .. }) =>
@@ -54,7 +54,7 @@ test "four sacks don't take on what the other wagons lost" {
   expect suggestion(papers) == (4, "retype 200000, of 0 to 500000")
 
   papers.tallies[0].lines[1].grams = kg(200)
-  expect reconcile(papers, kg(20), 50, 1000).discrepancies == []
+  expect checked(papers, step: 1000).discrepancies == []
 }
 
 test "a new note's weight is its own wagon's on the tally" {
