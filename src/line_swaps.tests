@@ -9,7 +9,7 @@ import ./ledger { Ledger }
 import ./papers { Field, Papers }
 import ./rows { read_rows }
 import ./swaps { try_swap }
-import /tests/choices { Fix, allowed_swaps }
+import /tests/correction_model { Explanation, allowed_swaps, expect_the_same }
 import /tests/mending { as_mend }
 import /tests/samples { no_papers }
 import /tests/typing { entries, retype }
@@ -74,10 +74,7 @@ test "the searches find each swap that's allowed, once" (seed: u32) {
     swaps = judge.pairs.filter_map(pair => try_swap(pair.form, pair.first, pair.second, inquiry))
     found = swaps
       .filter(each => judge.would_show(each.explains))
-      .map(each => Fix { mend: as_mend(each.action), clears: each.explains })
-    expected = allowed.filter(fix => judge.would_show(fix.clears))
-    expect found.filter(fix => not expected.has(fix)) == []
-    expect expected.filter(fix => not found.has(fix)) == []
-    expect found.size == expected.size
+      .map(each => Explanation { mend: as_mend(each.action), clears: each.explains })
+    expect_the_same(found, allowed.filter(each => judge.would_show(each.clears)))
   }
 }

@@ -1,6 +1,6 @@
 import random
 import ./rows { read_rows }
-import /tests/model { findings, is_same_finding }
+import /tests/discrepancy_model { findings, is_same_finding }
 import /tests/typing { retyped }
 import /tests/worlds { Scale, spoiled_papers, with_any_share }
 

@@ -8,9 +8,11 @@ import /src/papers { Entry, Papers, TallyLine, max_amount, max_step }
 import /src/proposals { Change, NumberChange }
 import /src/rows { read_rows }
 import /src/tolerance { Tolerance }
-import ./choices { Fix, allowed_fixes, safe_fixes, shown_fixes }
+import ./correction_model {
+  Explanation, allowed_explanations, expect_the_same, safe_explanations, shown_explanations,
+}
 import ./mending { Mend, as_mend, ends_of }
-import ./model { Finding, findings, is_tolerated }
+import ./discrepancy_model { Finding, findings, is_tolerated }
 import ./samples { transfer }
 import ./typing { Value, entries, retype }
 import ./worlds { Scale, honest_papers, names, spoiled_papers, with_any_share }
@@ -50,21 +52,21 @@ fn numbers(low: Int, high: Int) -> List<Value> {
 
 fn texts() -> List<Value> { names.map(name => Value.text(name)) }
 
-type Retyping { entry: Entry, change: Change, explains: List<Size> }
+type ShownRetyping { entry: Entry, change: Change, explains: List<Size> }
 
-fn retypings_in(report: Report) -> List<Retyping> {
+fn retypings_in(report: Report) -> List<ShownRetyping> {
   report.corrections.filter_map(each => {
     :retype(Retype { entry, change }) = each.action else return none
-    some(Retyping { entry, change, explains: each.explains })
+    some(ShownRetyping { entry, change, explains: each.explains })
   })
 }
 
-// Returns a fix for each of these values and weights that the correction allows.
-fn as_fixes(
+// Returns an explanation for each of these values and weights that the correction allows.
+fn as_explanations(
   correction: Correction,
   values_for: fn(Entry) -> List<Value>,
   weights_for: fn(TallyLine) -> List<Int>,
-) -> List<Fix> {
+) -> List<Explanation> {
   mends: List<Mend> = match (correction.action, as_mend(correction.action)) {
     (:retype(Retype { entry, change: :number(range) }), _) => values_for(entry)
       .filter(value => value is :number(number) and range.lowest <= number <= range.highest)
@@ -77,34 +79,34 @@ fn as_fixes(
 
   // No range reaches beyond what the model tries.
   expect ends_of(correction.action).all(end => mends.has(end))
-  mends.map(mend => Fix { mend, clears: correction.explains })
+  mends.map(mend => Explanation { mend, clears: correction.explains })
 }
 
-fn expect_the_models_fixes(
+fn expect_the_models_explanations(
   papers: Papers,
   tolerance: Tolerance,
   values_for: fn(Entry) -> List<Value>,
   weights_for: fn(TallyLine) -> List<Int>,
 ) {
   report = reconcile(papers, tolerance.grams, tolerance.share, 1)
-  allowed = allowed_fixes(papers, tolerance, values_for, weights_for)
-  (expected, is_marked) = shown_fixes(allowed, 100_000)
+  allowed = allowed_explanations(papers, tolerance, values_for, weights_for)
+  (expected, is_marked) = shown_explanations(allowed, 100_000)
   expect report.has_too_many_swaps == is_marked
   expect_the_same(
-    report.corrections.flat_map(each => as_fixes(each, values_for, weights_for)),
+    report.corrections.flat_map(each => as_explanations(each, values_for, weights_for)),
     expected,
   )
 
   // Small papers reach only a small limit.
-  swaps = expected.count(fix => fix.mend is :swap(_))
+  swaps = expected.count(each => each.mend is :swap(_))
   for limit in Set.of([0, max(swaps - 1, 0), swaps]) {
     limited = with_swap_limit(limit, papers, tolerance)
-    (fixes, is_over) = shown_fixes(allowed, limit)
+    (explanations, is_over) = shown_explanations(allowed, limit)
     expect limited.has_too_many_swaps == is_over
     expect is_over or limited.corrections == report.corrections
     expect_the_same(
-      limited.corrections.flat_map(each => as_fixes(each, values_for, weights_for)),
-      fixes,
+      limited.corrections.flat_map(each => as_explanations(each, values_for, weights_for)),
+      explanations,
     )
   }
 }
@@ -116,19 +118,13 @@ fn with_swap_limit(limit: Size, papers: Papers, tolerance: Tolerance) -> Suggest
   suggest(ledger, mismatches, places_listed(with_evidence(mismatches, ledger)), tolerance, limit)
 }
 
-fn expect_the_same(found: [Fix], expected: [Fix]) {
-  expect found.filter(fix => not expected.has(fix)) == []
-  expect expected.filter(fix => not found.has(fix)) == []
-  expect found.size == expected.size
-}
-
 // To clear a discrepancy, no number can be more than its greater side and the allowance.
 fn expect_what_every_value_finds(papers: Papers, tolerance: Tolerance) {
   found = reconcile(papers, tolerance.grams, tolerance.share, 1).discrepancies
   most = found.map(each => max(each.earlier.packages, each.later.packages)).max() else 0
   heaviest = found.map(each => max(each.earlier.grams, each.later.grams)).max() else 0
   limit = heaviest + max(heaviest / 9, tolerance.grams)
-  expect_the_models_fixes(
+  expect_the_models_explanations(
     papers,
     tolerance,
     entry => match entry.field {
@@ -179,7 +175,7 @@ fn edge_values(
   entry: Entry,
   papers: Papers,
   tolerance: Tolerance,
-  shown: [Retyping],
+  shown: [ShownRetyping],
 ) -> List<Value> {
   if entry.field is not :packages | :grams { return texts() }
   var scratch = copy papers, edges = Set<Int>()
@@ -248,7 +244,7 @@ test "the corrections are the model's on larger transfers, weights and tolerance
   // The edges are also those of the ranges that show only when swaps are left out.
   report.corrections += with_swap_limit(0, papers, tolerance).corrections
   shown = retypings_in(report)
-  expect_the_models_fixes(
+  expect_the_models_explanations(
     papers,
     tolerance,
     entry => edge_values(entry, papers, tolerance, shown),
@@ -336,7 +332,8 @@ test "a step only rounds suggested weights, and typing one clears just what it e
     expect report.corrections
       == exact.corrections.map(each => Correction { ..each, action: with_step(each.action, step) })
 
-    fixes = safe_fixes(report.corrections.map(each => as_mend(each.action)), papers, tolerance)
-    expect fixes.map(fix => fix.clears) == report.corrections.map(each => each.explains)
+    explanations =
+      safe_explanations(report.corrections.map(each => as_mend(each.action)), papers, tolerance)
+    expect explanations.map(each => each.clears) == report.corrections.map(each => each.explains)
   }
 }

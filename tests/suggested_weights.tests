@@ -4,7 +4,7 @@ import random
 import /rail_check { reconcile }
 import /src/actions { Retype }
 import /src/papers { Invoice, Kind, PackingList, Papers, Place, Tally, TallyLine, WagonNote }
-import ./choices { sheets }
+import ./correction_model { sheets }
 import ./mending { Mend, as_mend, mended }
 import ./samples { checked, item, kg, load, moved, no_papers }
 import ./worlds { spoiled_papers, with_any_share }

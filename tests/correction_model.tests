@@ -9,46 +9,53 @@ import /src/papers { Entry, ItemLine, Kind, NoteLine, Papers, Part, Place, Tally
 import /src/papers { WagonNote, max_amount }
 import /src/tolerance { Tolerance }
 import ./mending { Mend, mended }
-import ./model { findings, is_same_finding, is_tolerated }
+import ./discrepancy_model { findings, is_same_finding, is_tolerated }
 import ./swapping { swaps_in }
 import ./typing { Value, entries }
 import ./worlds { names }
 
 // A mend, and the positions of the findings that it clears.
-pub data Fix { mend: Mend, clears: List<Size> }
+pub data Explanation { mend: Mend, clears: List<Size> }
 
-// Returns all the fixes that are allowed. It tries these values in every entry, and these weights
-// for each line that could be added.
-pub fn allowed_fixes(
+// The order doesn't matter, but none may be found twice.
+pub fn expect_the_same(found: [Explanation], expected: [Explanation]) {
+  expect found.filter(each => not expected.has(each)) == []
+  expect expected.filter(each => not found.has(each)) == []
+  expect found.size == expected.size
+}
+
+// Returns all the explanations that are allowed. It tries these values in every entry, and these
+// weights for each line that could be added.
+pub fn allowed_explanations(
   papers: Papers,
   tolerance: Tolerance,
   values_for: fn(Entry) -> List<Value>,
   weights_for: fn(TallyLine) -> List<Int>,
-) -> List<Fix> {
+) -> List<Explanation> {
   retypings = entries(papers).flat_map(at => values_for(at).map(value => Mend.retype(at, value)))
   additions = additions_to(papers, tolerance, weights_for)
-  safe_fixes(retypings + strikes_in(papers) + additions, papers, tolerance)
+  safe_explanations(retypings + strikes_in(papers) + additions, papers, tolerance)
     + allowed_swaps(papers, tolerance)
 }
 
-// Returns the fixes to show, and whether there were too many swaps.
-pub fn shown_fixes(allowed: [Fix], swap_limit: Int) -> (List<Fix>, Bool) {
-  best = best_fixes(allowed)
-  if best.count(fix => fix.mend is :swap(_)) <= swap_limit { return (best, false) }
-  (best_fixes(allowed.filter(fix => fix.mend is not :swap(_))), true)
+// Returns the explanations to show, and whether there were too many swaps.
+pub fn shown_explanations(allowed: [Explanation], swap_limit: Int) -> (List<Explanation>, Bool) {
+  best = best_explanations(allowed)
+  if best.count(each => each.mend is :swap(_)) <= swap_limit { return (best, false) }
+  (best_explanations(allowed.filter(each => each.mend is not :swap(_))), true)
 }
 
-// Keeps the fixes that best explain some finding.
-fn best_fixes(fixes: [Fix]) -> List<Fix> {
-  fixes.filter(fix => fix.clears.any(at => {
-    not fixes.any(rival => rival.clears.has(at) and rival.clears.size > fix.clears.size)
+// Keeps those that are the best for some finding.
+fn best_explanations(explanations: [Explanation]) -> List<Explanation> {
+  explanations.filter(one => one.clears.any(at => {
+    not explanations.any(rival => rival.clears.has(at) and rival.clears.size > one.clears.size)
   }))
 }
 
 // Keeps the mends that clear some finding, and create and widen none.
-pub fn safe_fixes(mends: [Mend], papers: Papers, tolerance: Tolerance) -> List<Fix> {
+pub fn safe_explanations(mends: [Mend], papers: Papers, tolerance: Tolerance) -> List<Explanation> {
   before = findings(papers, tolerance)
-  var fixes = List<Fix>()
+  var explanations = List<Explanation>()
   for mend in mends {
     after = findings(mended(papers, mend), tolerance)
     if not after.all(now => before.any(was => is_same_finding(was, now) and now.gap <= was.gap)) {
@@ -60,29 +67,29 @@ pub fn safe_fixes(mends: [Mend], papers: Papers, tolerance: Tolerance) -> List<F
       if not after.any(now => is_same_finding(was, now)) { clears.push(at) }
     }
 
-    if not clears.is_empty() { fixes.push(Fix { mend, clears }) }
+    if not clears.is_empty() { explanations.push(Explanation { mend, clears }) }
   }
 
-  fixes
+  explanations
 }
 
-pub fn allowed_swaps(papers: Papers, tolerance: Tolerance) -> List<Fix> {
+pub fn allowed_swaps(papers: Papers, tolerance: Tolerance) -> List<Explanation> {
   found = reconcile(papers, tolerance.grams, tolerance.share, 1).discrepancies
-  var fixes = List<Fix>(), outcomes = List<Papers>()
-  for fix in safe_fixes(swaps_in(papers).map(swap => Mend.swap(swap)), papers, tolerance) {
-    :swap(swap) = fix.mend else panic("expected a swap")
-    listed = fix.clears.flat_map(at => found[at].earlier.places + found[at].later.places)
+  var explanations = List<Explanation>(), outcomes = List<Papers>()
+  for safe in safe_explanations(swaps_in(papers).map(swap => Mend.swap(swap)), papers, tolerance) {
+    :swap(swap) = safe.mend else panic("expected a swap")
+    listed = safe.clears.flat_map(at => found[at].earlier.places + found[at].later.places)
     if not is_listed(swap.first, swap, listed) or not is_listed(swap.second, swap, listed) {
       continue
     }
 
-    outcome = mended(papers, fix.mend)
+    outcome = mended(papers, safe.mend)
     if outcomes.has(outcome) { continue }
     outcomes.push(outcome)
-    fixes.push(fix)
+    explanations.push(safe)
   }
 
-  fixes
+  explanations
 }
 
 fn is_listed(place: Place, swap: Swap, listed: [Place]) -> Bool {

@@ -1,4 +1,4 @@
-// A slow, plain statement of the rules. It reads the documents themselves, and shares only types
+// The plain model of the discrepancies. It reads the documents themselves, and shares only types
 // with the library.
 
 import /src/comparisons { Comparison, Problem, Subject }
