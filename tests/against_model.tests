@@ -1,23 +1,20 @@
+// Compares the reports on random papers with the two models.
+
 import random
 import /rail_check { Report, reconcile }
-import /src/actions { Action, Correction, NewLine, Retype }
+import /src/actions { Correction, Retype }
 import /src/corrections { Suggestions, suggest }
 import /src/discrepancies { Discrepancy, places_listed, with_evidence }
 import /src/ledger { Ledger }
-import /src/papers { Entry, Papers, TallyLine, max_amount, max_step }
-import /src/proposals { Change, NumberChange }
+import /src/papers { Entry, Papers, TallyLine, max_amount }
+import /src/proposals { Change }
 import /src/rows { read_rows }
 import /src/tolerance { Tolerance }
-import ./correction_model {
-  Explanation, allowed_explanations, expect_the_same, safe_explanations, shown_explanations,
-}
+import ./correction_model { Explanation, allowed_explanations, expect_the_same, shown_explanations }
 import ./mending { Mend, as_mend, ends_of }
 import ./discrepancy_model { Finding, findings, is_tolerated }
-import ./samples { transfer }
-import ./typing { Value, entries, retype }
-import ./worlds { Scale, honest_papers, names, spoiled_papers, with_any_share }
-
-type FewGrams = Int where 0 <= it <= 2
+import ./typing { Value, retype }
+import ./worlds { FewGrams, Scale, honest_papers, names, spoiled_papers, with_any_share }
 
 fn as_finding(found: Discrepancy) -> Finding {
   (earlier, later) = match found.problem {
@@ -274,66 +271,5 @@ test "corrections are in order, and quote their entries" (
         expect retype(edit changed, each.entry, :text(change.to)) == :text(change.from)
       }
     }
-  }
-}
-
-test "a lone typo in any entry is traced back to it, with the true value" {
-  share = each(0, 100)
-  for entry in entries(transfer()) {
-    var papers = transfer()
-    typo: Value = if entry.field is :packages | :grams { :number(777) } else { :text("typo") }
-    truth = retype(edit papers, entry, typo)
-    report = reconcile(papers, 50, share, 1)
-    expect report.discrepancies.size >= 2
-    expect report.corrections.all(each => each.explains.size == report.discrepancies.size)
-    expect retypings_in(report).any(each => {
-      to: Value = match each.change {
-        :number(change) => :number(change.to)
-        :text(change) => :text(change.to)
-      }
-
-      each.entry == entry and to == truth
-    })
-  }
-}
-
-// Tries the multiples around the weight, from the heaviest down, so that halfway rounds up.
-fn on_scale(grams: Int, lowest: Int, highest: Int, step: Int) -> Int {
-  multiples = List.filled_by(7, down => (grams / step + 3 - down) * step)
-  allowed = multiples.filter(each => lowest <= each <= highest and (each > 0 or grams == 0))
-  allowed.min_by(each => (each - grams).abs()) else grams
-}
-
-fn with_step(action: Action, step: Int) -> Action {
-  match action {
-    :retype(Retype { entry, change: :number(range) }) if entry.field == :grams => {
-      to = on_scale(range.to, range.lowest, range.highest, step)
-      :retype(Retype { entry, change: :number(NumberChange { ..range, to }) })
-    }
-    :add(line) => {
-      :add(NewLine { ..line, grams: on_scale(line.grams, line.lowest, line.highest, step) })
-    }
-    else => action
-  }
-}
-
-test "a step only rounds suggested weights, and typing one clears just what it explains" (
-  seed: u32,
-  scale: Scale,
-  grams: FewGrams,
-) {
-  var rng = random.new(seed)
-  papers = spoiled_papers(edit rng, scale)
-  tolerance = with_any_share(grams, edit rng)
-  exact = reconcile(papers, tolerance.grams, tolerance.share, 1)
-  for step in [2, 3, 4, 10, 1 + rng.below(max_step)] {
-    report = reconcile(papers, tolerance.grams, tolerance.share, step)
-    expect report.discrepancies == exact.discrepancies
-    expect report.corrections
-      == exact.corrections.map(each => Correction { ..each, action: with_step(each.action, step) })
-
-    explanations =
-      safe_explanations(report.corrections.map(each => as_mend(each.action)), papers, tolerance)
-    expect explanations.map(each => each.clears) == report.corrections.map(each => each.explains)
   }
 }

@@ -1,8 +1,10 @@
+import /rail_check { reconcile }
 import /src/papers { Papers, max_amount }
 import /src/proposals { NumberChange, TextChange }
-import ./samples {
-  changes_in, checked_flat, entry, in_words, item, load, moved, retyping, transfer,
-}
+import ./mending { Mend, as_mend }
+import ./samples { changes_in, checked_flat, entry, flat_grams, in_words, item, load, moved }
+import ./samples { retyping, transfer }
+import ./typing { Value, entries, retype }
 
 fn suggested(papers: Papers) -> List<Text> { checked_flat(papers).corrections.map(in_words) }
 
@@ -18,6 +20,19 @@ test "one mistyped count explains three discrepancies" {
       [0, 1, 2],
     ),
   ]
+}
+
+test "a lone typo in any entry is traced back to it, with the true value" {
+  share = each(0, 100)
+  for at in entries(transfer()) {
+    var papers = transfer()
+    typo: Value = if at.field is :packages | :grams { :number(777) } else { :text("typo") }
+    truth = retype(edit papers, at, typo)
+    report = reconcile(papers, flat_grams, share, 1)
+    expect report.discrepancies.size >= 2
+    expect report.corrections.all(each => each.explains.size == report.discrepancies.size)
+    expect report.corrections.any(each => as_mend(each.action) == Mend.retype(at, truth))
+  }
 }
 
 test "the two wagons of a tally line single it out" {

@@ -1,8 +1,14 @@
+// Tests the rounding of suggested weights to a step.
+
+import random
 import /rail_check { reconcile }
-import /src/actions { SwappedNumbers }
-import /src/papers { Papers, Refusal }
+import /src/actions { Action, Correction, NewLine, Retype, SwappedNumbers }
+import /src/papers { Papers, Refusal, max_step }
 import /src/proposals { NumberChange }
+import ./correction_model { safe_explanations }
+import ./mending { as_mend }
 import ./samples { changes_in, checked, empty_wagon, item, kg, load, moved, outcome }
+import ./worlds { FewGrams, Scale, spoiled_papers, with_any_share }
 
 // Papers that agree, with this weight of tea. They give their weights to the gram.
 fn one_wagon(tea: Int = 25_012_340) -> Papers {
@@ -98,4 +104,45 @@ test "a weight is rounded the other way if the nearest multiple would be a misma
   papers.new_notes[0].lines[0].grams = kg(2800)
   expect outcome(papers, 1) == (6, ["new_note 0 line 0 grams = 2008000 (6)"])
   expect outcome(papers, 20_000) == (6, ["new_note 0 line 0 grams = 2020000 (6)"])
+}
+
+// Tries the multiples around the weight, from the heaviest down, so that halfway rounds up.
+fn on_scale(grams: Int, lowest: Int, highest: Int, step: Int) -> Int {
+  multiples = List.filled_by(7, down => (grams / step + 3 - down) * step)
+  allowed = multiples.filter(each => lowest <= each <= highest and (each > 0 or grams == 0))
+  allowed.min_by(each => (each - grams).abs()) else grams
+}
+
+fn with_step(action: Action, step: Int) -> Action {
+  match action {
+    :retype(Retype { entry, change: :number(range) }) if entry.field == :grams => {
+      to = on_scale(range.to, range.lowest, range.highest, step)
+      :retype(Retype { entry, change: :number(NumberChange { ..range, to }) })
+    }
+    :add(line) => {
+      :add(NewLine { ..line, grams: on_scale(line.grams, line.lowest, line.highest, step) })
+    }
+    else => action
+  }
+}
+
+test "a step only rounds suggested weights, and typing one clears just what it explains" (
+  seed: u32,
+  scale: Scale,
+  grams: FewGrams,
+) {
+  var rng = random.new(seed)
+  papers = spoiled_papers(edit rng, scale)
+  tolerance = with_any_share(grams, edit rng)
+  exact = reconcile(papers, tolerance.grams, tolerance.share, 1)
+  for step in [2, 3, 4, 10, 1 + rng.below(max_step)] {
+    report = reconcile(papers, tolerance.grams, tolerance.share, step)
+    expect report.discrepancies == exact.discrepancies
+    expect report.corrections
+      == exact.corrections.map(each => Correction { ..each, action: with_step(each.action, step) })
+
+    explanations =
+      safe_explanations(report.corrections.map(each => as_mend(each.action)), papers, tolerance)
+    expect explanations.map(each => each.clears) == report.corrections.map(each => each.explains)
+  }
 }

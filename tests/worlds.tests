@@ -120,6 +120,9 @@ pub fn spoiled_papers(edit rng: Rng, scale: Scale) -> Papers {
   papers
 }
 
+// A tolerance that's small enough for the weights of any scale to exceed.
+pub type FewGrams = Int where 0 <= it <= 2
+
 // Returns a tolerance of these grams. Its share is often the least or the most that's allowed.
 pub fn with_any_share(grams: Int, edit rng: Rng) -> Tolerance {
   shares = [0, 1000, rng.below(1001)]
