@@ -3,7 +3,7 @@ import /src/papers { Papers, max_amount }
 import /src/proposals { NumberChange, TextChange }
 import ./mending { Mend, as_mend }
 import ./samples { changes_in, checked_flat, entry, flat_grams, in_words, item, load, moved }
-import ./samples { retyping, transfer }
+import ./samples { outcome, retyping, transfer, whole_wagons }
 import ./typing { Value, entries, retype }
 
 fn suggested(papers: Papers) -> List<Text> { checked_flat(papers).corrections.map(in_words) }
@@ -138,6 +138,22 @@ test "a mistyped invoice number or item is found" {
   papers = transfer()
   papers.old_notes[1].lines[1].item = "slik"
   expect suggested(papers) == ["old_note 1 line 1 item = silk (6)"]
+}
+
+test "an item that differs only in case, spacing or alphabet is a typo" {
+  var papers = whole_wagons()
+  papers.new_notes[0].lines[0].item = each("Tea", "tea ", "t\u{435}a")
+  expect outcome(papers, step: 1000) == (6, ["new_note 0 line 0 item = tea (6)"])
+}
+
+test "one wrong count on a note holds back the correction of its heading" {
+  var papers = whole_wagons()
+  papers.new_notes[0].wagon = "N7"
+  expect outcome(papers, step: 1000) == (4, ["new_note 0 heading 0 new_wagon = N1 (4)"])
+
+  papers.new_notes[0].lines[0].packages = 601
+  expect outcome(papers, step: 1000)
+    == (6, ["new_note 0 line 0 packages = 600 (2)", "tally 0 new_seal 0 new_wagon = N7 (2)"])
 }
 
 test "an item that would uncover a wrong weight waits for that weight to be mended" {

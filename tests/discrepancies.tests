@@ -2,7 +2,8 @@ import /rail_check { reconcile }
 import /src/comparisons { Subject }
 import /src/discrepancies { Discrepancy, Evidence }
 import /src/papers { Invoice, PackingList, Papers, Place, Refusal, Tally, WagonNote, max_amount }
-import ./samples { checked_flat, flat_grams, item, load, moved, no_papers, transfer, weighed }
+import ./samples { checked, checked_flat, entry, flat_grams, item, load, moved, no_papers, outcome }
+import ./samples { transfer, weighed, whole_wagons }
 
 // Returns a line of words for each discrepancy.
 fn found(papers: Papers) -> List<Text> {
@@ -14,6 +15,7 @@ fn found(papers: Papers) -> List<Text> {
 }
 
 expect found(transfer()) == []
+expect outcome(whole_wagons(), step: 1000) == (0, [])
 expect found(no_papers()) == []
 expect reconcile(transfer(), each(-1, max_amount + 1), 0, 1) fails Refusal.bad_tolerance
 
@@ -141,6 +143,18 @@ test "a document that's passed twice is counted twice" {
   expect found(papers).size == 12
 }
 
+test "an empty document is ignored even if its heading is blank, but one with a seal isn't" {
+  var papers = whole_wagons()
+  papers.invoices.push(Invoice { number: "", lines: [] })
+  papers.new_notes.push(WagonNote { wagon: "", lines: [], seals: [] })
+  expect outcome(papers, step: 1000) == (0, [])
+
+  papers.new_notes[2].seals = ["T3"]
+  expect checked(papers, step: 1000) fails Refusal.blank(
+    entry(:new_note, 2, :heading, 0, :new_wagon)
+  )
+}
+
 test "seals match in any order, but only on their own wagon" {
   var papers = transfer()
   papers.old_notes[0].seals.reverse()
@@ -154,6 +168,15 @@ test "a seal that's listed twice on one side is reported" {
   var papers = transfer()
   papers.old_notes[1].seals.push("S3")
   expect found(papers) == ["old_seals seal O2 S3"]
+}
+
+test "two wagons may have the same seal number, and a loaded wagon may have no seal" {
+  var papers = whole_wagons()
+  papers.new_notes[1].seals = ["T1"]
+  papers.tallies[0].new_seals[1].seal = "T1"
+  papers.old_notes[0].seals = []
+  _ = papers.tallies[0].old_seals.remove(0)
+  expect outcome(papers, step: 1000) == (0, [])
 }
 
 test "an old and a new wagon may have the same number" {

@@ -75,6 +75,34 @@ pub fn tea_and_rice() -> Papers {
   }
 }
 
+// The tea moves whole from O1 to N1, and the rice from O2 to N2. Each wagon has one seal.
+pub fn whole_wagons() -> Papers {
+  items: List<ItemLine> = [item("tea", 600, kg(15_000)), item("rice", 500, kg(25_000))]
+  (tea, rice) = (load("tea", 600, kg(15_000)), load("rice", 500, kg(25_000)))
+  Papers {
+    invoices: [Invoice { number: "A", lines: items }],
+    packing_lists: [PackingList { invoice: "A", lines: items }],
+    old_notes: [
+      WagonNote { wagon: "O1", lines: [tea], seals: ["S1"] },
+      WagonNote { wagon: "O2", lines: [rice], seals: ["S2"] },
+    ],
+    tallies: [
+      Tally {
+        lines: [
+          moved("tea", "O1", "N1", 600, kg(15_000)),
+          moved("rice", "O2", "N2", 500, kg(25_000)),
+        ],
+        old_seals: [seal("O1", "S1"), seal("O2", "S2")],
+        new_seals: [seal("N1", "T1"), seal("N2", "T2")],
+      },
+    ],
+    new_notes: [
+      WagonNote { wagon: "N1", lines: [tea], seals: ["T1"] },
+      WagonNote { wagon: "N2", lines: [rice], seals: ["T2"] },
+    ],
+  }
+}
+
 pub fn kg(kilograms: Int) -> Int { kilograms * 1000 }
 
 // Checks real weights as the sample caller does, allowing 20 kg or 0.5%.

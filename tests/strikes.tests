@@ -1,6 +1,7 @@
 import /src/actions { Action, Strike }
 import /src/papers { WagonNote }
 import ./samples { add_package, checked, empty_wagon, kg, load, outcome, place, seal, tea_and_rice }
+import ./samples { whole_wagons }
 
 expect outcome(tea_and_rice()) == (0, [])
 
@@ -8,6 +9,25 @@ test "a note that's passed twice is struck whole" {
   var papers = tea_and_rice()
   papers.new_notes.push(papers.new_notes[1])
   expect outcome(papers) == (19, ["strike new_note 2 heading 0 (19)"])
+}
+
+test "a tally that's passed twice is named by a heading, though it has none" {
+  var papers = whole_wagons()
+  papers.tallies.push(papers.tallies[0])
+  expect outcome(papers, step: 1000) == (24, ["strike tally 1 heading 0 (24)"])
+  strike = Strike { place: place(:tally, 1, :heading, 0), original: place(:tally, 0, :heading, 0) }
+  expect checked(papers, step: 1000).corrections[0].action == Action.strike(strike)
+}
+
+test "papers that are all passed twice agree" {
+  var papers = whole_wagons()
+  again = whole_wagons()
+  papers.invoices += again.invoices
+  papers.packing_lists += again.packing_lists
+  papers.old_notes += again.old_notes
+  papers.tallies += again.tallies
+  papers.new_notes += again.new_notes
+  expect outcome(papers, step: 1000) == (0, [])
 }
 
 test "a long note that's passed twice doesn't hide a lesser slip" {
@@ -46,6 +66,12 @@ test "a repeated seal is struck, even from another note of its wagon" {
   var papers = tea_and_rice()
   papers.old_notes.push(WagonNote { wagon: "O1", lines: [], seals: ["S2"] })
   expect outcome(papers) == (1, ["strike old_note 2 old_seal 0 (1)"])
+}
+
+test "an applied seal isn't a copy of a removed one" {
+  var papers = whole_wagons()
+  papers.tallies[0].new_seals.push(seal("O1", "S1"))
+  expect outcome(papers, step: 1000) == (1, [])
 }
 
 test "a repeated document of one line is named, and its line isn't" {

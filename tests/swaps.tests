@@ -1,5 +1,5 @@
 import /src/papers { Papers }
-import ./samples { kg, load, outcome, seal, tea_and_rice, transfer }
+import ./samples { kg, load, outcome, seal, tea_and_rice, transfer, whole_wagons }
 
 fn exchange_new_wagons(edit papers: Papers) {
   papers.new_notes[0].wagon = "N2"
@@ -66,6 +66,14 @@ test "a removed seal and an applied one are swapped on the tally" {
   papers.tallies[0].old_seals[0].seal = "T1"
   papers.tallies[0].new_seals[0].seal = "S1"
   expect outcome(papers) == (4, ["swap seal of tally 0 old_seal 0 and tally 0 new_seal 0 (4)"])
+}
+
+test "a line and a seal swap their wagons on the tally" {
+  var papers = whole_wagons()
+  papers.tallies[0].lines[0].new_wagon = "N2"
+  papers.tallies[0].new_seals[1].wagon = "N1"
+  expect outcome(papers, step: 1000)
+    == (5, ["swap new_wagon of tally 0 line 0 and tally 0 new_seal 1 (5)"])
 }
 
 test "two lines swap their counts and weights together" {
