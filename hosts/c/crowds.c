@@ -1,48 +1,14 @@
 // Tests that a call stays quick and small where a great many lines fit each other.
-#include <time.h>
 #include "lot.h"
+#include "testing.h"
 
 // This is in CPU time. It leaves room for a slow machine, but not for trying every pair of lines.
 enum { max_seconds = 15 };
 
-typedef struct { double seconds; size_t discrepancies, retypings, swaps, strikes, additions; bool is_marked; } Outcome;
+#define MB(n) ((size_t)(n) * 1000000)
 
-static bool has_failed;
-
-#define EXPECT(condition) \
-  do { \
-    if (!(condition)) has_failed = true, printf("%s:%d: failed: %s\n", __FILE__, __LINE__, #condition); \
-  } while (0)
-
-static Outcome check(const char *name, const rail_check_Papers *papers, size_t megabytes) {
-  rail_check_Heap heap = {.limit = megabytes * 1000000};
-  rail_check_ReportOrRefusal result;
-  clock_t start = clock();
-  if (rail_check_TRY(&heap, result = rail_check_reconcile(papers, 20000, 50, 1000)) != rail_check_RETURNED) {
-    printf("%s: stopped: %s\n", name, rail_check_stopped());
-    has_failed = true;
-    return (Outcome){0};
-  }
-
-  if (result.kind != rail_check_ReportOrRefusal_ok) abort();
-  Outcome outcome = {.seconds = (double)(clock() - start) / CLOCKS_PER_SEC, .discrepancies = result.ok.discrepancies.size};
-  outcome.is_marked = result.ok.has_too_many_swaps;
-  for (size_t i = 0; i < result.ok.corrections.size; i++) {
-    switch (result.ok.corrections.data[i].action.kind) {
-    case rail_check_Action_retype: outcome.retypings++; break;
-    case rail_check_Action_swap: outcome.swaps++; break;
-    case rail_check_Action_strike: outcome.strikes++; break;
-    case rail_check_Action_add: outcome.additions++; break;
-    }
-  }
-
-  printf("%s: %.2f s, %zu discrepancies, %zu corrections\n", name, outcome.seconds, outcome.discrepancies, result.ok.corrections.size);
-  rail_check_free_heap(&heap);
-  return outcome;
-}
-
-static Outcome check_quickly(const char *name, const rail_check_Papers *papers, size_t megabytes) {
-  Outcome outcome = check(name, papers, megabytes);
+static Outcome check_quickly(const char *name, const rail_check_Papers *papers, size_t heap_limit) {
+  Outcome outcome = check(name, papers, heap_limit);
   EXPECT(outcome.seconds <= max_seconds);
   return outcome;
 }
@@ -65,8 +31,6 @@ PIECE(one_or_two, .invoice = number, .packages = 1 + number % 2, .grams = 1000)
 PIECE(boxed_part, .item = number, .packages = 1, .grams = 1000 * (30 + number % 100))
 PIECE(loose_part, .item = number, .packages = 0, .grams = 1000 * (30 + number % 100))
 
-#define SWAP(type, a, b) do { type held = a; a = b; b = held; } while (0)
-
 static void mistype_a_seal(rail_check_Papers *papers) { papers->old_notes.data[0].seals.data[0] = numbered("SX", 0); }
 
 static rail_check_Papers pallets_with_typos(size_t typos) {
@@ -77,17 +41,17 @@ static rail_check_Papers pallets_with_typos(size_t typos) {
 
 static void test_a_typo_in_each_wagon(void) {
   rail_check_Papers papers = pallets_with_typos(70);
-  EXPECT(has(check_quickly("a typo in each wagon", &papers, 1000), (Outcome){.discrepancies = 70, .is_marked = true}));
+  EXPECT(has(check_quickly("a typo in each wagon", &papers, MB(1000)), (Outcome){.discrepancies = 70, .is_marked = true}));
 
   APPEND(papers.tallies.data[0].old_seals, (rail_check_TallySeal){papers.old_notes.data[0].wagon, numbered("S", 1)});
   APPEND(papers.old_notes.data[0].seals, numbered("SX", 1));
-  Outcome outcome = check_quickly("the same with a mistyped seal", &papers, 1000);
+  Outcome outcome = check_quickly("the same with a mistyped seal", &papers, MB(1000));
   EXPECT(has(outcome, (Outcome){.discrepancies = 72, .retypings = 2, .is_marked = true}));
 }
 
 static void test_a_few_typos(size_t typos, Outcome wanted) {
   rail_check_Papers papers = pallets_with_typos(typos);
-  EXPECT(has(check_quickly("a typo in a few wagons", &papers, 1000), wanted));
+  EXPECT(has(check_quickly("a typo in a few wagons", &papers, MB(1000)), wanted));
 }
 
 // Each of some lines in one wagon could give a package to each of some in the other.
@@ -103,11 +67,11 @@ static void test_the_limit(size_t givers, size_t takers, Outcome wanted) {
     APPEND(*lines, rest);
   }
 
-  EXPECT(has(check_quickly("swaps at the limit", &papers, 1000), wanted));
+  EXPECT(has(check_quickly("swaps at the limit", &papers, MB(1000)), wanted));
 }
 
 static void expect_a_flood(const char *name, rail_check_Papers papers) {
-  Outcome outcome = check_quickly(name, &papers, 1000);
+  Outcome outcome = check_quickly(name, &papers, MB(1000));
   EXPECT(outcome.is_marked && outcome.swaps == 0);
 }
 
@@ -125,7 +89,7 @@ static void test_any_flood(void) {
   expect_a_flood("a wrong weight in each wagon", papers);
 
   papers = make_lot((Lot){2, 10000, parcel, ON_ALL, true});
-  SWAP(rail_check_Text, papers.new_notes.data[0].wagon, papers.new_notes.data[1].wagon);
+  SWAP(papers.new_notes.data[0].wagon, papers.new_notes.data[1].wagon);
   papers.new_notes.data[0].lines.data[0].packages = 2;
   expect_a_flood("swapped wagons that a wrong count holds back", papers);
 
@@ -144,17 +108,17 @@ static void test_any_flood(void) {
 
 static void test_swapped_wagons_and_a_seal(void) {
   rail_check_Papers papers = make_lot((Lot){2, 20000, parcel, ON_ALL, true});
-  SWAP(rail_check_Text, papers.new_notes.data[0].wagon, papers.new_notes.data[1].wagon);
+  SWAP(papers.new_notes.data[0].wagon, papers.new_notes.data[1].wagon);
   mistype_a_seal(&papers);
-  Outcome outcome = check_quickly("swapped wagons and a mistyped seal", &papers, 1000);
+  Outcome outcome = check_quickly("swapped wagons and a mistyped seal", &papers, MB(1000));
   EXPECT(has(outcome, (Outcome){.discrepancies = 40006, .swaps = 1, .retypings = 2}));
 }
 
 static void test_swapped_totals(void) {
   rail_check_Papers papers = make_lot((Lot){2, 20000, carton, ON(new_note), false});
   rail_check_TallyLine *moves = papers.tallies.data[0].lines.data;
-  SWAP(int64_t, moves[0].packages, moves[1].packages);
-  EXPECT(has(check_quickly("swapped counts on the tally", &papers, 500), (Outcome){.discrepancies = 4, .swaps = 2}));
+  SWAP(moves[0].packages, moves[1].packages);
+  EXPECT(has(check_quickly("swapped counts on the tally", &papers, MB(500)), (Outcome){.discrepancies = 4, .swaps = 2}));
 }
 
 // Every line of one wagon fits many of the other, but the swap of the headings beats those pairs,
@@ -164,7 +128,7 @@ static void test_swapped_wagons_and_any_slip(Lot lot) {
   for (int slip = 0; slip < 4; slip++) {
     rail_check_Papers papers = make_lot(lot);
     rail_check_WagonNote *notes = slip % 2 ? papers.new_notes.data : papers.old_notes.data;
-    SWAP(rail_check_Text, notes[0].wagon, notes[1].wagon);
+    SWAP(notes[0].wagon, notes[1].wagon);
     switch (slip) {
     case 0: papers.new_notes.data[0].seals.data[0] = numbered("TX", 0); break;
     case 1: papers.invoices.data[0].lines.data[0].packages += 9; break;
@@ -173,7 +137,7 @@ static void test_swapped_wagons_and_any_slip(Lot lot) {
     }
 
     printf("swapped wagons and ");
-    Outcome outcome = check_quickly(names[slip], &papers, 500);
+    Outcome outcome = check_quickly(names[slip], &papers, MB(500));
     EXPECT(outcome.swaps == 1 && outcome.retypings == (slip == 0 ? 2 : 1));
   }
 }
@@ -185,8 +149,8 @@ static void test_any_swapped_totals(Lot lot) {
     lot.listed_on = listings[listing];
     rail_check_Papers papers = make_lot(lot);
     rail_check_TallyLine *moves = papers.tallies.data[0].lines.data;
-    SWAP(int64_t, moves[0].packages, moves[1].packages);
-    Outcome outcome = check_quickly("swapped totals", &papers, 200);
+    SWAP(moves[0].packages, moves[1].packages);
+    Outcome outcome = check_quickly("swapped totals", &papers, MB(200));
     EXPECT(has(outcome, (Outcome){.discrepancies = 4, .swaps = 2}));
   }
 }
@@ -194,7 +158,7 @@ static void test_any_swapped_totals(Lot lot) {
 static double seconds_with_list_twice(const char *name, Lot lot) {
   rail_check_Papers papers = make_lot(lot);
   APPEND(papers.packing_lists, papers.packing_lists.data[0]);
-  Outcome outcome = check(name, &papers, 2000);
+  Outcome outcome = check(name, &papers, MB(2000));
   size_t per_item = lot.piece(0, 0).packages == 0 ? 4 : 6;
   EXPECT(has(outcome, (Outcome){.discrepancies = per_item * lot.pieces, .strikes = 1}));
   return outcome.seconds;
@@ -221,6 +185,5 @@ int main(void) {
   test_any_swapped_totals((Lot){.wagons = 2, .pieces = 20000, .piece = carton});
   test_any_swapped_totals((Lot){.wagons = 2, .pieces = 20000, .piece = bale});
   test_uncounted_list_twice();
-  puts(has_failed ? "A crowd failed." : "The crowds passed.");
-  return has_failed;
+  puts("The crowds passed.");
 }

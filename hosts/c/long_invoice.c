@@ -1,9 +1,9 @@
 // Tests that one fault in the papers of a long invoice doesn't make the search pair each line with
 // each other item, or with each wagon.
-#include <time.h>
 #include "made_up.h"
+#include "testing.h"
 
-enum { tolerance_grams = 20000, tolerance_share = 50, heap_per_line = 50000 };
+enum { heap_per_line = 50000 };
 
 // How many times as long a call may take as it does when the papers agree. Both are in CPU time, so
 // the machine's speed and load matter little.
@@ -47,64 +47,47 @@ static rail_check_Papers make_wagon(Goods goods, size_t number) {
 
 static rail_check_Papers make_papers(Goods goods) { return make_wagon(goods, 1); }
 
-typedef struct { double seconds; size_t corrections; } Outcome;
-
-// Ends the process unless the call gives a report within the heap's limit.
-static Outcome check(const rail_check_Papers *papers, Goods goods) {
-  rail_check_Heap heap = {.limit = goods.items * goods.lines_per_item * heap_per_line};
-  rail_check_ReportOrRefusal result;
-  clock_t start = clock();
-  if (rail_check_TRY(&heap, result = rail_check_reconcile(papers, tolerance_grams, tolerance_share, 1000)) != rail_check_RETURNED) {
-    printf("The check stopped: %s\n", rail_check_stopped());
-    exit(1);
-  }
-
-  if (result.kind != rail_check_ReportOrRefusal_ok) {
-    puts("The papers were refused.");
-    exit(1);
-  }
-
-  Outcome outcome = {(double)(clock() - start) / CLOCKS_PER_SEC, result.ok.corrections.size};
-  rail_check_free_heap(&heap);
-  return outcome;
+static Outcome check_goods(const char *name, const rail_check_Papers *papers, Goods goods) {
+  return check(name, papers, goods.items * goods.lines_per_item * heap_per_line);
 }
 
-static bool is_quick(const char *fault, Outcome faulty, Outcome agreed) {
+static void expect_quick(Outcome faulty, Outcome agreed) {
   double slowdown = faulty.seconds / agreed.seconds;
-  printf("%s: %.2f s, which is %.0f times as long\n", fault, faulty.seconds, slowdown);
-  return slowdown <= max_slowdown;
+  printf("  That's %.0f times as long.\n", slowdown);
+  EXPECT(slowdown <= max_slowdown);
 }
 
 // These are small parts that share their packages with others.
-static bool test_typo_among_light_lines(void) {
+static void test_typo_among_light_lines(void) {
   Goods goods = {.items = 1000, .lines_per_item = 2, .packages = 0, .grams = 100};
   rail_check_Papers papers = make_papers(goods);
   papers.new_notes.data[0].wagon = numbered("N", 7);
-  return check(&papers, goods).corrections == 1;
+  EXPECT(check_goods("a mistyped wagon above light lines", &papers, goods).corrections == 1);
 }
 
-static bool test_typo_above_many_items(void) {
+static void test_typo_above_many_items(void) {
   Goods goods = {.items = 40000, .lines_per_item = 1, .packages = 2, .grams = 50000};
   rail_check_Papers papers = make_papers(goods);
-  Outcome agreed = check(&papers, goods);
+  Outcome agreed = check_goods("papers that agree", &papers, goods);
   papers.packing_lists.data[0].invoice = numbered("INV", 7);
-  Outcome mistyped = check(&papers, goods);
-  return is_quick("a mistyped invoice number", mistyped, agreed) && mistyped.corrections == 1;
+  Outcome mistyped = check_goods("a mistyped invoice number", &papers, goods);
+  expect_quick(mistyped, agreed);
+  EXPECT(mistyped.corrections == 1);
 }
 
 // Half of each item goes to a second wagon, whose note is missing.
-static bool test_split_of_light_lines(void) {
+static void test_split_of_light_lines(void) {
   Goods goods = {.items = 2000, .lines_per_item = 2, .packages = 0, .grams = 100};
   rail_check_Papers papers = make_papers(goods);
   rail_check_TallyLineList moves = papers.tallies.data[0].lines;
   for (size_t line = goods.items; line < moves.size; line++) moves.data[line].new_wagon = numbered("N", 2);
   papers.new_notes.data[0].lines.size = goods.items;
-  return check(&papers, goods).corrections == goods.items;
+  EXPECT(check_goods("a split with a note missing", &papers, goods).corrections == goods.items);
 }
 
 // Half of the wagons are too heavy on the tally, and the rest on the new note. Their light lines
 // could leave without harm, but no other wagon has their cargo.
-static bool test_many_misweighed_wagons(void) {
+static void test_many_misweighed_wagons(void) {
   enum { wagons = 20000 };
   Goods load = {.items = 2, .lines_per_item = 2, .packages = 0, .grams = 100}, train = load;
   train.items *= wagons;
@@ -124,14 +107,15 @@ static bool test_many_misweighed_wagons(void) {
     papers.new_notes.data[papers.new_notes.size++] = one.new_notes.data[0];
   }
 
-  Outcome agreed = check(&papers, train);
+  Outcome agreed = check_goods("papers that agree", &papers, train);
   for (size_t wagon = 0; wagon < wagons; wagon += 2) {
     papers.tallies.data[wagon].lines.data[0].grams = 100000;
     papers.new_notes.data[wagon + 1].lines.data[0].grams = 100000;
   }
 
-  Outcome misweighed = check(&papers, train);
-  return is_quick("many misweighed wagons", misweighed, agreed) && misweighed.corrections == wagons;
+  Outcome misweighed = check_goods("many misweighed wagons", &papers, train);
+  expect_quick(misweighed, agreed);
+  EXPECT(misweighed.corrections == wagons);
 }
 
 typedef enum { left_out, passed_twice, mistyped_heading } Fault;
@@ -162,10 +146,9 @@ static void spoil(rail_check_Papers *papers, rail_check_Kind kind, Fault fault) 
 }
 
 // Tries some faults that touch every line of a document, in each kind of document.
-static bool test_faults(Fault first, Fault last, Goods goods) {
+static void test_faults(Fault first, Fault last, Goods goods) {
   rail_check_Papers honest = make_papers(goods);
-  Outcome agreed = check(&honest, goods);
-  bool has_passed = true;
+  Outcome agreed = check_goods("papers that agree", &honest, goods);
   for (Fault fault = first; fault <= last; fault++) {
     for (rail_check_Kind kind = rail_check_Kind_invoice; kind <= rail_check_Kind_new_note; kind++) {
       if (fault == mistyped_heading && kind == rail_check_Kind_tally) continue;  // It has no heading.
@@ -173,29 +156,26 @@ static bool test_faults(Fault first, Fault last, Goods goods) {
       spoil(&papers, kind, fault);
       char name[64];
       snprintf(name, sizeof name, "%s %s", kind_names[kind], fault_names[fault]);
-      has_passed &= is_quick(name, check(&papers, goods), agreed);
+      expect_quick(check_goods(name, &papers, goods), agreed);
     }
   }
-
-  return has_passed;
 }
 
-static bool test_each_fault(Goods goods) { return test_faults(left_out, mistyped_heading, goods); }
+static void test_each_fault(Goods goods) { test_faults(left_out, mistyped_heading, goods); }
 
-static bool test_doubling(Goods goods) { return test_faults(passed_twice, passed_twice, goods); }
+static void test_doubling(Goods goods) { test_faults(passed_twice, passed_twice, goods); }
 
 int main(void) {
-  bool has_passed = test_typo_among_light_lines();
-  has_passed &= test_typo_above_many_items();
-  has_passed &= test_split_of_light_lines();
-  has_passed &= test_many_misweighed_wagons();
-  has_passed &= test_each_fault((Goods){.items = 16000, .lines_per_item = 1, .packages = 2, .grams = 50000});
-  has_passed &= test_each_fault((Goods){.items = 8000, .lines_per_item = 1, .packages = 0, .grams = 100});
-  has_passed &= test_each_fault((Goods){.items = 4000, .lines_per_item = 2, .packages = 0, .grams = 100});
+  test_typo_among_light_lines();
+  test_typo_above_many_items();
+  test_split_of_light_lines();
+  test_many_misweighed_wagons();
+  test_each_fault((Goods){.items = 16000, .lines_per_item = 1, .packages = 2, .grams = 50000});
+  test_each_fault((Goods){.items = 8000, .lines_per_item = 1, .packages = 0, .grams = 100});
+  test_each_fault((Goods){.items = 4000, .lines_per_item = 2, .packages = 0, .grams = 100});
 
   // Doubling these puts some or all of them beyond the tolerance.
-  has_passed &= test_doubling((Goods){.items = 16000, .lines_per_item = 1, .packages = 0, .spread = 40});
-  has_passed &= test_doubling((Goods){.items = 8000, .lines_per_item = 2, .packages = 0, .grams = 11000, .spread = 9});
-  puts(has_passed ? "The long invoices passed." : "A long invoice failed.");
-  return has_passed ? 0 : 1;
+  test_doubling((Goods){.items = 16000, .lines_per_item = 1, .packages = 0, .spread = 40});
+  test_doubling((Goods){.items = 8000, .lines_per_item = 2, .packages = 0, .grams = 11000, .spread = 9});
+  puts("The long invoices passed.");
 }

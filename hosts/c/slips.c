@@ -2,7 +2,7 @@
 //
 // Usage: slips WAGONS ITEMS_PER_WAGON MAX_SECONDS [TRAIN [SLIP]]. It tries every slip on every train,
 // or just those with these numbers, and fails if a call takes longer than that in CPU time.
-#include <time.h>
+#include "testing.h"
 #include "train.h"
 
 static const struct { const char *name; Train train; } trains[] = {
@@ -26,8 +26,6 @@ static const char *const slip_names[] = {
   "a tally line twice", "a line left out", "a tally line left out", "an invoice line left out",
 };
 
-#define SWAP(type, a, b) do { type held = a; a = b; b = held; } while (0)
-
 // Makes a slip in a new wagon, or between it and the one half a train away.
 static void spoil(rail_check_Papers *papers, Train train, Slip slip, size_t wagon) {
   size_t half = train.wagons / 2, mate = wagon < half ? wagon + half : wagon;
@@ -40,17 +38,17 @@ static void spoil(rail_check_Papers *papers, Train train, Slip slip, size_t wago
   rail_check_TallyLine *far_move = wagon < half ? &moves->data[2 * (train.items * mate + next)] : move;
 
   switch (slip) {
-  case swapped_wagons: SWAP(rail_check_Text, note->wagon, other->wagon); break;
-  case swapped_invoices: SWAP(rail_check_Text, invoice->number, papers->invoices.data[mate].number); break;
-  case swapped_seals: SWAP(rail_check_TextList, note->seals, other->seals); break;
-  case swapped_tally_wagons: SWAP(rail_check_Text, move->new_wagon, far_move->new_wagon); break;
-  case swapped_items: SWAP(rail_check_Text, lines[at].item, lines[next].item); break;
-  case swapped_counts: SWAP(int64_t, lines[at].packages, lines[next].packages); break;
-  case swapped_weights: SWAP(int64_t, lines[at].grams, lines[next].grams); break;
-  case weights_swapped_across: SWAP(int64_t, move->grams, far_move->grams); break;
+  case swapped_wagons: SWAP(note->wagon, other->wagon); break;
+  case swapped_invoices: SWAP(invoice->number, papers->invoices.data[mate].number); break;
+  case swapped_seals: SWAP(note->seals, other->seals); break;
+  case swapped_tally_wagons: SWAP(move->new_wagon, far_move->new_wagon); break;
+  case swapped_items: SWAP(lines[at].item, lines[next].item); break;
+  case swapped_counts: SWAP(lines[at].packages, lines[next].packages); break;
+  case swapped_weights: SWAP(lines[at].grams, lines[next].grams); break;
+  case weights_swapped_across: SWAP(move->grams, far_move->grams); break;
   case swapped_amounts:
-    SWAP(int64_t, move->packages, far_move->packages);
-    SWAP(int64_t, move->grams, far_move->grams);
+    SWAP(move->packages, far_move->packages);
+    SWAP(move->grams, far_move->grams);
     break;
   case note_twice: papers->new_notes.data[papers->new_notes.size++] = *note; break;
   case line_twice: lines[note->lines.size++] = lines[at]; break;
@@ -62,21 +60,10 @@ static void spoil(rail_check_Papers *papers, Train train, Slip slip, size_t wago
   }
 }
 
-static double seconds_for(Train train, Slip slip) {
+static void test_slip(Train train, Slip slip, double max_seconds) {
   rail_check_Papers papers = make_train(train);
   for (size_t wagon = train.wagons; wagon-- > 0;) spoil(&papers, train, slip, wagon);
-
-  clock_t start = clock();
-  rail_check_ReportOrRefusal result = rail_check_reconcile(&papers, 20000, 50, 1000);
-  double seconds = (double)(clock() - start) / CLOCKS_PER_SEC;
-  if (result.kind != rail_check_ReportOrRefusal_ok) {
-    puts("The papers were refused.");
-    exit(1);
-  }
-
-  printf("%.2f s, %zu discrepancies, %zu corrections\n", seconds, result.ok.discrepancies.size, result.ok.corrections.size);
-  rail_check_drop_Report(&result.ok);
-  return seconds;
+  EXPECT(check(slip_names[slip], &papers, no_heap).seconds <= max_seconds);
 }
 
 int main(int argc, char **argv) {
@@ -85,18 +72,16 @@ int main(int argc, char **argv) {
     return 2;
   }
 
-  bool has_passed = true;
   for (int number = 0; number < (int)(sizeof trains / sizeof *trains); number++) {
     for (int slip = 0; slip < slip_count; slip++) {
       if ((argc > 4 && atoi(argv[4]) != number) || (argc > 5 && atoi(argv[5]) != slip)) continue;
       Train train = trains[number].train;
       train.wagons = strtoul(argv[1], NULL, 10);
       train.items = strtoul(argv[2], NULL, 10);
-      printf("%d %d, %s, %s: ", number, slip, trains[number].name, slip_names[slip]);
-      has_passed &= seconds_for(train, slip) <= atof(argv[3]);
+      printf("%d %d, %s, ", number, slip, trains[number].name);
+      test_slip(train, slip, atof(argv[3]));
     }
   }
 
-  puts(has_passed ? "The slips passed." : "A slip took too long.");
-  return has_passed ? 0 : 1;
+  puts("The slips passed.");
 }

@@ -1,16 +1,6 @@
 // Tests what crosses between C and the library. The rules themselves are tested in Stet.
-#include <stdio.h>
-#include <stdlib.h>
-#include <string.h>
 #include "sample.h"
-
-#define EXPECT(condition) \
-  do { \
-    if (!(condition)) { \
-      printf("%s:%d: failed: %s\n", __FILE__, __LINE__, #condition); \
-      exit(1); \
-    } \
-  } while (0)
+#include "testing.h"
 
 static bool is_text(rail_check_Text text, const char *expected) {
   return text.size == strlen(expected) && memcmp(text.data, expected, text.size) == 0;
