@@ -1,6 +1,38 @@
 // Tests that a call stays quick and small where a great many lines fit each other.
-#include "lot.h"
-#include "testing.h"
+#include "made_up.h"
+
+// A pallet, a carton or a parcel. Invoices are numbered from 0, in the order of their first pieces.
+typedef struct { size_t invoice, item; int64_t packages, grams; } Piece;
+
+typedef struct {
+  size_t wagons, pieces;
+
+  // The pieces are dealt to the wagons in turn, and `index` is the position of one in its wagon.
+  Piece (*piece)(size_t number, size_t index);
+
+  // The kinds of document that list each piece. The others give totals.
+  Kinds listed_on;
+
+  bool is_sealed;
+} Lot;
+
+// Returns papers that agree. Each old wagon's load goes to its own new one.
+static rail_check_Papers make_lot(Lot lot) {
+  rail_check_Papers papers = {0};
+  add_tally(&papers);
+  for (size_t wagon = 0; wagon < lot.wagons; wagon++) add_wagons(&papers, wagon);
+  if (lot.is_sealed) seal_wagons(&papers, "S", "T");
+
+  for (size_t number = 0; number < lot.pieces; number++) {
+    Piece piece = lot.piece(number, number / lot.wagons);
+    if (piece.invoice == papers.invoices.size) add_invoice(&papers, piece.invoice);
+    size_t wagon = number % lot.wagons;
+    Move move = {piece.invoice, wagon, wagon, numbered("", piece.item), piece.packages, piece.grams};
+    write_move(&papers, move, lot.listed_on, ~lot.listed_on);
+  }
+
+  return papers;
+}
 
 // This is in CPU time. It leaves room for a slow machine, but not for trying every pair of lines.
 enum { max_seconds = 15 };
@@ -43,7 +75,7 @@ static void test_a_typo_in_each_wagon(void) {
   rail_check_Papers papers = pallets_with_typos(70);
   EXPECT(has(check_quickly("a typo in each wagon", &papers, MB(1000)), (Outcome){.discrepancies = 70, .is_marked = true}));
 
-  APPEND(papers.tallies.data[0].old_seals, (rail_check_TallySeal){papers.old_notes.data[0].wagon, numbered("S", 1)});
+  APPEND(papers.tallies.data[0].old_seals, {papers.old_notes.data[0].wagon, numbered("S", 1)});
   APPEND(papers.old_notes.data[0].seals, numbered("SX", 1));
   Outcome outcome = check_quickly("the same with a mistyped seal", &papers, MB(1000));
   EXPECT(has(outcome, (Outcome){.discrepancies = 72, .retypings = 2, .is_marked = true}));
@@ -101,7 +133,7 @@ static void test_any_flood(void) {
   rail_check_WagonNote *notes = papers.new_notes.data;
   papers.new_notes = (rail_check_WagonNoteList){0};
   for (size_t at = 0; at < 10000; at++) {
-    APPEND(papers.new_notes, (rail_check_WagonNote){.wagon = notes[1 - at % 2].wagon, .lines = {&notes[at % 2].lines.data[at / 2], 1, 0}});
+    APPEND(papers.new_notes, {.wagon = notes[1 - at % 2].wagon, .lines = {&notes[at % 2].lines.data[at / 2], 1, 0}});
   }
   expect_a_flood("a note for each parcel, with the other wagon", papers);
 }
@@ -144,7 +176,7 @@ static void test_swapped_wagons_and_any_slip(Lot lot) {
 
 // The same for the swap of two totals on the tally, whichever notes list the pieces.
 static void test_any_swapped_totals(Lot lot) {
-  const unsigned listings[] = {ON(old_note), ON(new_note), ~ON(tally)};
+  const Kinds listings[] = {ON(old_note), ON(new_note), ~ON(tally)};
   for (int listing = 0; listing < 3; listing++) {
     lot.listed_on = listings[listing];
     rail_check_Papers papers = make_lot(lot);

@@ -3,7 +3,6 @@
 // Usage: large WAGONS ITEMS_PER_WAGON. Each old wagon has an invoice of its own, and its load is
 // split between two new wagons, each of which it shares with a neighbor. One tally line in every
 // old wagon has a mistyped count, and the exit code says whether just those were found.
-#include "testing.h"
 #include "train.h"
 
 int main(int argc, char **argv) {

@@ -1,7 +1,6 @@
 // Tests that one fault in the papers of a long invoice doesn't make the search pair each line with
 // each other item, or with each wagon.
 #include "made_up.h"
-#include "testing.h"
 
 enum { heap_per_line = 50000 };
 
@@ -9,43 +8,29 @@ enum { heap_per_line = 50000 };
 // the machine's speed and load matter little.
 enum { max_slowdown = 35 };
 
-// What each kind of document has. The count and the weight are those of one line, and each item is
-// heavier than that by its own number of kilograms, up to `spread`.
+// What each kind of document has for one wagon. The count and the weight are those of one line, and
+// each item is heavier than that by its own number of kilograms, up to `spread`.
 typedef struct { size_t items, lines_per_item; int64_t packages, grams, spread; } Goods;
 
-// Returns papers that agree, with one document of each kind and room for a second.
-static rail_check_Papers make_wagon(Goods goods, size_t number) {
-  size_t lines = goods.items * goods.lines_per_item;
-  rail_check_Text invoice = numbered("INV", number), old_wagon = numbered("O", number), new_wagon = numbered("N", number);
-  rail_check_ItemLineList items = NEW_LIST(lines, rail_check_ItemLine);
-  rail_check_NoteLineList arrived = NEW_LIST(lines, rail_check_NoteLine);
-  rail_check_NoteLineList departed = NEW_LIST(lines, rail_check_NoteLine);
-  rail_check_TallyLineList moves = NEW_LIST(lines, rail_check_TallyLine);
-  for (size_t line = 0; line < lines; line++) {
-    rail_check_Text item = numbered("", number * goods.items + line % goods.items);
-    int64_t grams = goods.grams + 1000 * (line % goods.items % (goods.spread + 1));
-    PUSH(items, rail_check_ItemLine, item, goods.packages, grams);
-    PUSH(arrived, rail_check_NoteLine, invoice, item, goods.packages, grams);
-    PUSH(departed, rail_check_NoteLine, invoice, item, goods.packages, grams);
-    PUSH(moves, rail_check_TallyLine, invoice, item, old_wagon, new_wagon, goods.packages, grams);
+// Adds one document of each kind, for a wagon with an invoice and items of its own.
+static void add_goods(rail_check_Papers *papers, Goods goods, size_t number) {
+  size_t at = papers->invoices.size;
+  add_invoice(papers, number);
+  add_wagons(papers, number);
+  add_tally(papers);
+  for (size_t line = 0; line < goods.items * goods.lines_per_item; line++) {
+    size_t index = line % goods.items;
+    int64_t grams = goods.grams + 1000 * (index % (goods.spread + 1));
+    write_move(papers, (Move){at, at, at, numbered("", number * goods.items + index), goods.packages, grams}, ON_ALL, 0);
   }
-
-  rail_check_Papers papers = {
-    .invoices = NEW_LIST(2, rail_check_Invoice),
-    .packing_lists = NEW_LIST(2, rail_check_PackingList),
-    .old_notes = NEW_LIST(2, rail_check_WagonNote),
-    .tallies = NEW_LIST(2, rail_check_Tally),
-    .new_notes = NEW_LIST(2, rail_check_WagonNote),
-  };
-  PUSH(papers.invoices, rail_check_Invoice, invoice, items);
-  PUSH(papers.packing_lists, rail_check_PackingList, invoice, items);
-  PUSH(papers.old_notes, rail_check_WagonNote, .wagon = old_wagon, .lines = arrived);
-  PUSH(papers.tallies, rail_check_Tally, .lines = moves);
-  PUSH(papers.new_notes, rail_check_WagonNote, .wagon = new_wagon, .lines = departed);
-  return papers;
 }
 
-static rail_check_Papers make_papers(Goods goods) { return make_wagon(goods, 1); }
+// Returns papers that agree, for the one wagon with the number 1.
+static rail_check_Papers make_papers(Goods goods) {
+  rail_check_Papers papers = {0};
+  add_goods(&papers, goods, 1);
+  return papers;
+}
 
 static Outcome check_goods(const char *name, const rail_check_Papers *papers, Goods goods) {
   return check(name, papers, goods.items * goods.lines_per_item * heap_per_line);
@@ -91,21 +76,8 @@ static void test_many_misweighed_wagons(void) {
   enum { wagons = 20000 };
   Goods load = {.items = 2, .lines_per_item = 2, .packages = 0, .grams = 100}, train = load;
   train.items *= wagons;
-  rail_check_Papers papers = {
-    .invoices = NEW_LIST(wagons, rail_check_Invoice),
-    .packing_lists = NEW_LIST(wagons, rail_check_PackingList),
-    .old_notes = NEW_LIST(wagons, rail_check_WagonNote),
-    .tallies = NEW_LIST(wagons, rail_check_Tally),
-    .new_notes = NEW_LIST(wagons, rail_check_WagonNote),
-  };
-  for (size_t wagon = 0; wagon < wagons; wagon++) {
-    rail_check_Papers one = make_wagon(load, wagon);
-    papers.invoices.data[papers.invoices.size++] = one.invoices.data[0];
-    papers.packing_lists.data[papers.packing_lists.size++] = one.packing_lists.data[0];
-    papers.old_notes.data[papers.old_notes.size++] = one.old_notes.data[0];
-    papers.tallies.data[papers.tallies.size++] = one.tallies.data[0];
-    papers.new_notes.data[papers.new_notes.size++] = one.new_notes.data[0];
-  }
+  rail_check_Papers papers = {0};
+  for (size_t wagon = 0; wagon < wagons; wagon++) add_goods(&papers, load, wagon);
 
   Outcome agreed = check_goods("papers that agree", &papers, train);
   for (size_t wagon = 0; wagon < wagons; wagon += 2) {
@@ -123,7 +95,7 @@ typedef enum { left_out, passed_twice, mistyped_heading } Fault;
 static const char *const fault_names[] = {"left out", "passed twice", "with a mistyped heading"};
 static const char *const kind_names[] = {"invoice", "packing list", "old note", "tally", "new note"};
 
-#define SET_COPIES(list, copies) ((list).data[1] = (list).data[0], (list).size = (copies))
+#define SET_COPIES(list, copies) do { APPEND(list, (list).data[0]); (list).size = (copies); } while (0)
 
 static void spoil(rail_check_Papers *papers, rail_check_Kind kind, Fault fault) {
   size_t copies = fault == left_out ? 0 : fault == passed_twice ? 2 : 1;

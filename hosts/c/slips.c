@@ -2,7 +2,6 @@
 //
 // Usage: slips WAGONS ITEMS_PER_WAGON MAX_SECONDS [TRAIN [SLIP]]. It tries every slip on every train,
 // or just those with these numbers, and fails if a call takes longer than that in CPU time.
-#include "testing.h"
 #include "train.h"
 
 static const struct { const char *name; Train train; } trains[] = {
@@ -50,9 +49,9 @@ static void spoil(rail_check_Papers *papers, Train train, Slip slip, size_t wago
     SWAP(move->packages, far_move->packages);
     SWAP(move->grams, far_move->grams);
     break;
-  case note_twice: papers->new_notes.data[papers->new_notes.size++] = *note; break;
-  case line_twice: lines[note->lines.size++] = lines[at]; break;
-  case tally_line_twice: moves->data[moves->size++] = *move; break;
+  case note_twice: APPEND(papers->new_notes, *note); break;
+  case line_twice: APPEND(note->lines, lines[at]); break;
+  case tally_line_twice: APPEND(*moves, *move); break;
   case line_left_out: lines[at] = lines[--note->lines.size]; break;
   case tally_line_left_out: *move = moves->data[--moves->size]; break;
   case invoice_line_left_out: invoice->lines.data[at] = invoice->lines.data[--invoice->lines.size]; break;
