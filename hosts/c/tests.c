@@ -136,6 +136,30 @@ static void test_bad_text_only_stops_the_call(void) {
   EXPECT(count_discrepancies(&sample, KG(20), 0) == 0);
 }
 
+static rail_check_TryStatus try_sample(rail_check_Heap *heap, rail_check_ReportOrRefusal *result) {
+  return rail_check_TRY(heap, *result = rail_check_reconcile(&sample, KG(20), 50, KG(1)));
+}
+
+static void test_a_freed_heap_has_to_be_zeroed(void) {
+  rail_check_Heap heap = {0};
+  rail_check_ReportOrRefusal result;
+  EXPECT(try_sample(&heap, &result) == rail_check_RETURNED);
+  rail_check_free_heap(&heap);
+  EXPECT(try_sample(&heap, &result) == rail_check_HEAP_LOST);
+
+  heap = (rail_check_Heap){0};
+  EXPECT(try_sample(&heap, &result) == rail_check_RETURNED && result.kind == rail_check_ReportOrRefusal_ok);
+  EXPECT(result.ok.discrepancies.size == 0 && result.ok.corrections.size == 0 && !result.ok.has_too_many_swaps);
+  rail_check_free_heap(&heap);
+}
+
+static void test_a_lack_of_memory_only_stops_the_call(void) {
+  rail_check_Heap heap = {.limit = 1000};
+  rail_check_ReportOrRefusal result;
+  EXPECT(try_sample(&heap, &result) == rail_check_OUT_OF_MEMORY);
+  EXPECT(count_discrepancies(&sample, KG(20), 50) == 0);
+}
+
 int main(void) {
   test_agreement();
   test_report_outlives_papers();
@@ -143,5 +167,7 @@ int main(void) {
   test_rounding();
   test_refusals();
   test_bad_text_only_stops_the_call();
+  test_a_freed_heap_has_to_be_zeroed();
+  test_a_lack_of_memory_only_stops_the_call();
   puts("The C tests passed.");
 }
