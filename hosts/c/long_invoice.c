@@ -4,8 +4,7 @@
 
 enum { heap_per_line = 50000 };
 
-// How many times as long a call may take as it does when the papers agree. Both are in CPU time, so
-// the machine's speed and load matter little.
+// How many times as long a call may take as it does when the papers agree.
 enum { max_slowdown = 35 };
 
 // What each kind of document has for one wagon. The count and the weight are those of one line, and
@@ -36,10 +35,15 @@ static Outcome check_goods(const char *name, const rail_check_Papers *papers, Go
   return check(name, papers, goods.items * goods.lines_per_item * heap_per_line);
 }
 
-static void expect_quick(Outcome faulty, Outcome agreed) {
-  double slowdown = faulty.seconds / agreed.seconds;
-  printf("  That's %.0f times as long.\n", slowdown);
+// A busy machine's speed drifts even in CPU time, so the papers that agree are timed just before and just after.
+static Outcome check_quickly(const char *name, const rail_check_Papers *faulty, const rail_check_Papers *honest, Goods goods) {
+  Outcome before = check_goods("papers that agree", honest, goods);
+  Outcome outcome = check_goods(name, faulty, goods);
+  Outcome after = check_goods("papers that agree", honest, goods);
+  double slowdown = outcome.seconds / ((before.seconds + after.seconds) / 2);
+  printf("The fault took %.0f times as long.\n", slowdown);
   EXPECT(slowdown <= max_slowdown);
+  return outcome;
 }
 
 // These are small parts that share their packages with others.
@@ -52,12 +56,9 @@ static void test_typo_among_light_lines(void) {
 
 static void test_typo_above_many_items(void) {
   Goods goods = {.items = 40000, .lines_per_item = 1, .packages = 2, .grams = 50000};
-  rail_check_Papers papers = make_papers(goods);
-  Outcome agreed = check_goods("papers that agree", &papers, goods);
+  rail_check_Papers honest = make_papers(goods), papers = make_papers(goods);
   papers.packing_lists.data[0].invoice = numbered("INV", 7);
-  Outcome mistyped = check_goods("a mistyped invoice number", &papers, goods);
-  expect_quick(mistyped, agreed);
-  EXPECT(mistyped.corrections == 1);
+  EXPECT(check_quickly("a mistyped invoice number", &papers, &honest, goods).corrections == 1);
 }
 
 // Half of each item goes to a second wagon, whose note is missing.
@@ -76,18 +77,18 @@ static void test_many_misweighed_wagons(void) {
   enum { wagons = 20000 };
   Goods load = {.items = 2, .lines_per_item = 2, .packages = 0, .grams = 100}, train = load;
   train.items *= wagons;
-  rail_check_Papers papers = {0};
-  for (size_t wagon = 0; wagon < wagons; wagon++) add_goods(&papers, load, wagon);
+  rail_check_Papers honest = {0}, papers = {0};
+  for (size_t wagon = 0; wagon < wagons; wagon++) {
+    add_goods(&honest, load, wagon);
+    add_goods(&papers, load, wagon);
+  }
 
-  Outcome agreed = check_goods("papers that agree", &papers, train);
   for (size_t wagon = 0; wagon < wagons; wagon += 2) {
     papers.tallies.data[wagon].lines.data[0].grams = 100000;
     papers.new_notes.data[wagon + 1].lines.data[0].grams = 100000;
   }
 
-  Outcome misweighed = check_goods("many misweighed wagons", &papers, train);
-  expect_quick(misweighed, agreed);
-  EXPECT(misweighed.corrections == wagons);
+  EXPECT(check_quickly("many misweighed wagons", &papers, &honest, train).corrections == wagons);
 }
 
 typedef enum { left_out, passed_twice, mistyped_heading } Fault;
@@ -120,7 +121,6 @@ static void spoil(rail_check_Papers *papers, rail_check_Kind kind, Fault fault) 
 // Tries some faults that touch every line of a document, in each kind of document.
 static void test_faults(Fault first, Fault last, Goods goods) {
   rail_check_Papers honest = make_papers(goods);
-  Outcome agreed = check_goods("papers that agree", &honest, goods);
   for (Fault fault = first; fault <= last; fault++) {
     for (rail_check_Kind kind = rail_check_Kind_invoice; kind <= rail_check_Kind_new_note; kind++) {
       if (fault == mistyped_heading && kind == rail_check_Kind_tally) continue;  // It has no heading.
@@ -128,7 +128,7 @@ static void test_faults(Fault first, Fault last, Goods goods) {
       spoil(&papers, kind, fault);
       char name[64];
       snprintf(name, sizeof name, "%s %s", kind_names[kind], fault_names[fault]);
-      expect_quick(check_goods(name, &papers, goods), agreed);
+      check_quickly(name, &papers, &honest, goods);
     }
   }
 }
