@@ -1,6 +1,6 @@
 // Reconciles the papers of cargo that has changed trains.
 
-import ./src/actions { Correction, count_swaps }
+import ./src/actions { Correction, count_swaps, old_value }
 import ./src/agreement { is_all_there, is_each_load_right, is_each_seal_right, is_each_wagon_right }
 import ./src/agreement { nothing_slips_through }
 import ./src/comparisons { Problem, Subject }
@@ -11,7 +11,6 @@ import ./src/fitting { is_fitted }
 import ./src/ledger { Ledger, Mismatch }
 import ./src/papers { Amount, Papers, Refusal, Share, Step }
 import ./src/papers { max_amount, max_rows, max_share, max_step, max_swaps }
-import ./src/proposals { old_value }
 import ./src/reading { is_deserved, is_reading, is_well_formed, reading_is_well_formed }
 import ./src/rounding {
   a_gram_rounds_nothing, are_rounded, round_weights, rounding_keeps_the_rules,

@@ -1,7 +1,7 @@
 // What a correction tells the declarant to do.
 
+import ./entries { Value }
 import ./papers { Amount, Entry, Field, Place }
-import ./proposals { Change }
 
 // Made by itself, the action clears the discrepancies at the positions in `explains`, which are in
 // rising order, and it creates and widens none.
@@ -11,6 +11,16 @@ pub type Action = retype(Retype) | swap(Swap) | strike(Strike) | add(NewLine)
 
 // A new value for one entry.
 pub data Retype { entry: Entry, change: Change }
+
+pub type Change = number(NumberChange) | text(TextChange)
+
+// A new count or weight. A weight only has to come within the allowance, so any value from `lowest`
+// to `highest` does as well as `to`, which is the one that best fits its cargo in its own wagon, or
+// else on the other documents. A weight's `to` is then rounded to the step, if the range allows.
+pub data NumberChange { from: Amount, to: Amount, lowest: Amount, highest: Amount }
+
+// A new invoice number, item code, wagon number or seal.
+pub data TextChange { from: Text, to: Text }
 
 // Two places on one kind of document exchange their values. `first` is the earlier place, and a
 // list of seals is named by its first seal.
@@ -57,4 +67,26 @@ pub data NewLine {
 
 pub spec fn count_swaps(corrections: [Correction]) -> Int {
   corrections.count(each => each.action is :swap(_))
+}
+
+pub spec fn old_value(change: Change) -> Value {
+  match change {
+    :number(number) => :number(number.from)
+    :text(text) => :text(text.from)
+  }
+}
+
+pub spec fn new_value(change: Change) -> Value {
+  match change {
+    :number(number) => :number(number.to)
+    :text(text) => :text(text.to)
+  }
+}
+
+// Whether the change offers this value.
+pub spec fn allows(change: Change, value: Value) -> Bool {
+  match change {
+    :number(range) => value is :number(number) and range.lowest <= number <= range.highest
+    :text(text) => value == :text(text.to)
+  }
 }

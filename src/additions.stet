@@ -2,7 +2,7 @@
 
 part proofs/additions
 
-import ./actions { Correction, NewLine }
+import ./actions { Correction, NewLine, NumberChange }
 import ./comparisons { Balance, Comparison, Side, Subject, side_of, subject_of }
 import ./edits { can_be_added, does_just, is_safe_in, new_row }
 import ./fitting { is_fitted, suits_own_wagon }
@@ -11,7 +11,6 @@ import ./ledger { Mismatch }
 import ./margins { margin_of }
 import ./numbers { does_as_well, stands_for_weights, weights_for_new, with_line }
 import ./papers { Amount, Kind, Place, max_amount, max_rows }
-import ./proposals { NumberChange }
 import ./reading { is_tidy, is_well_formed }
 import ./rows { Reference, Row }
 import ./rules { opposite }

@@ -4,7 +4,7 @@
 part proofs/agreement
 
 import ./comparisons { Comparison, Problem, Side, Subject }
-import ./ledger { Mismatch, are_mismatches_of }
+import ./ledger { are_mismatches_of }
 import ./papers { Kind, Part }
 import ./rows { Reference, Row }
 import ./rules { gap_in, grams_on, is_on, packages_on, rows_on, totals_of_side, weights_agree }

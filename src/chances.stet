@@ -2,7 +2,7 @@
 
 import ./comparisons { Comparison, Subject }
 import ./inquiry { Inquiry }
-import ./margins { Margin, margin_of }
+import ./margins { margin_of }
 import ./papers { Kind }
 import ./references { blanked, depends_on, text_in }
 import ./rows { Reference }

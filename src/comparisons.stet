@@ -1,6 +1,6 @@
 // What is compared with what, and when the two sides disagree.
 
-import ./papers { Amount, Kind, Part }
+import ./papers { Kind, Part }
 import ./rows { Reference, Row }
 import ./rules { has_no_negative, is_on }
 import ./tolerance { Tolerance }

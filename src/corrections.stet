@@ -2,7 +2,7 @@
 
 part proofs/corrections
 
-import ./actions { Correction, Retype, count_swaps }
+import ./actions { Correction, Retype, allows, count_swaps, new_value, old_value }
 import ./additions { find_additions }
 import ./contest { Contest }
 import ./document_swaps { enter_document_swaps }
@@ -16,8 +16,8 @@ import ./ledger { Ledger, Mismatch, are_mismatches_of }
 import ./line_swaps { enter_line_swaps }
 import ./numbers { propose_numbers }
 import ./papers { Place }
-import ./proposals { Proposal, allows, are_sound, covers_first, is_of_entry, is_offered }
-import ./proposals { has_fitted_weight, new_value, offers, old_value, proposed, stands_for_range }
+import ./proposals { Proposal, are_sound, covers_first, has_fitted_weight, is_of_entry, is_offered }
+import ./proposals { offers, proposed, stands_for_range }
 import ./reading { is_well_formed }
 import ./references { propose_references }
 import ./rows { Reference, Row }

@@ -1,7 +1,7 @@
 // Adds rows up by subject, and finds the subjects whose sides disagree.
 
 import ./comparisons { Balance, Comparison, Problem, Subject, side_of, subject_of }
-import ./papers { Amount, max_rows }
+import ./papers { max_rows }
 import ./rows { Row }
 import ./rules { adds_up, fits, gap_in, sums_fit }
 import ./tolerance { Tolerance }

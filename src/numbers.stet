@@ -2,6 +2,7 @@
 
 part proofs/new_weights, proofs/numbers
 
+import ./actions { NumberChange, allows }
 import ./comparisons { Comparison, Problem, Side, Subject, is_on_own_subject, side_of, subject_of }
 import ./entries { Value }
 import ./fitting { gap_with, suits_own_wagon }
@@ -9,8 +10,8 @@ import ./fixes { Fix, clears, clears_the_same, feeds, fixed, is_contender, is_sa
 import ./fixes { with_value }
 import ./ledger { Ledger, Mismatch, are_mismatches_of }
 import ./papers { Amount, Entry, Field, max_amount }
-import ./proposals { NumberChange, Proposal, allows, are_sound, covers, covers_first, is_of_entry }
-import ./proposals { has_fitted_weight, is_offered, is_run_of, offers, proposed, stands_for_range }
+import ./proposals { Proposal, are_sound, covers, covers_first, has_fitted_weight, is_of_entry }
+import ./proposals { is_offered, is_run_of, offers, proposed, stands_for_range }
 import ./reading { is_well_formed }
 import ./rows { Row }
 import ./rules { gap_in, grams_on, is_on, max_total, opposite, packages_on, rows_on }

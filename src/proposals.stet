@@ -1,23 +1,14 @@
 // A new value for one entry, which may or may not turn out to explain anything.
 
+import ./actions { Change, NumberChange, TextChange, allows, new_value, old_value }
 import ./entries { Value }
 import ./fitting { suits_own_wagon }
 import ./fixes { Fix, clears_the_same, feeds, fixed, is_contender, is_safe_fix }
-import ./papers { Amount, Entry, Field }
+import ./papers { Entry, Field }
 import ./reading { source_of, value_in }
 import ./rows { Reference, Row, entry_of }
 import ./tolerance { Tolerance }
 import ./trial { is_harmless }
-
-// A new count or weight. A weight only has to come within the allowance, so any value from `lowest`
-// to `highest` does as well as `to`, which is the one that best fits its cargo in its own wagon, or
-// else on the other documents. A weight's `to` is then rounded to the step, if the range allows.
-pub data NumberChange { from: Amount, to: Amount, lowest: Amount, highest: Amount }
-
-// A new invoice number, item code, wagon number or seal.
-pub data TextChange { from: Text, to: Text }
-
-pub type Change = number(NumberChange) | text(TextChange)
 
 pub type Retyping = packages(NumberChange) | grams(NumberChange) | reference(Reference, TextChange)
 
@@ -44,28 +35,6 @@ pub fn Retyping.change(self) -> Change {
   match self {
     :packages(change) | :grams(change) => :number(change)
     :reference(_, change) => :text(change)
-  }
-}
-
-pub spec fn old_value(change: Change) -> Value {
-  match change {
-    :number(number) => :number(number.from)
-    :text(text) => :text(text.from)
-  }
-}
-
-pub spec fn new_value(change: Change) -> Value {
-  match change {
-    :number(number) => :number(number.to)
-    :text(text) => :text(text.to)
-  }
-}
-
-// Whether the change offers this value.
-pub spec fn allows(change: Change, value: Value) -> Bool {
-  match change {
-    :number(range) => value is :number(number) and range.lowest <= number <= range.highest
-    :text(text) => value == :text(text.to)
   }
 }
 

@@ -5,13 +5,14 @@
 
 part leeways, shortages, proofs/references, proofs/shortages
 
+import ./actions { TextChange }
 import ./comparisons { Balance, Comparison, Problem, Side, Subject, Totals, side_of, subject_of }
 import ./entries { is_valid }
 import ./fixes { Fix, clears, feeds, fixed, fixed_row, is_contender, is_safe_fix }
 import ./ledger { Ledger, Mismatch, are_mismatches_of }
-import ./papers { Amount, Field, max_rows }
-import ./proposals { Proposal, TextChange, are_sound, covers, covers_first, is_of_entry }
-import ./proposals { is_offered, is_run_of, offers, proposed, stands_for_range }
+import ./papers { Field, max_rows }
+import ./proposals { Proposal, are_sound, covers, covers_first, is_of_entry, is_offered, is_run_of }
+import ./proposals { offers, proposed, stands_for_range }
 import ./reading { has_field, is_accepted, is_tidy, is_well_formed, source_of }
 import ./rows { Reference, Row, entry_of, has_reference }
 import ./rules { adds_up, fits, gap_in, grams_on, has_no_negative, is_on, opposite, packages_on }

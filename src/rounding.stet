@@ -2,11 +2,10 @@
 
 part proofs/rounding
 
-import ./actions { Correction, NewLine, Retype, count_swaps }
+import ./actions { Correction, NewLine, NumberChange, Retype, count_swaps }
 import ./corrections { competes_fairly, is_ranked, is_safe, same_offers_are_as_fair }
 import ./ledger { Mismatch }
 import ./papers { Amount, Step }
-import ./proposals { NumberChange }
 import ./rows { Row }
 import ./spans { Span }
 import ./tolerance { Tolerance }

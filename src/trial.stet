@@ -3,7 +3,7 @@
 
 import ./comparisons { Balance, Comparison, Problem, Side, Subject }
 import ./ledger { Ledger, Mismatch }
-import ./papers { Amount, max_rows }
+import ./papers { max_rows }
 import ./rows { Row }
 import ./rules { adds_up, fits, gap_in, grams_on, has_no_negative, packages_on, rows_on, sums_fit }
 import ./tolerance { Tolerance }

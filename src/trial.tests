@@ -1,4 +1,4 @@
-import ./papers { Papers }
+import ./papers { Amount, Papers }
 import ./rows { read_rows }
 import /tests/samples { flat_grams, transfer }
 

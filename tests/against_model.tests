@@ -2,17 +2,16 @@
 
 import random
 import /rail_check { Report, reconcile }
-import /src/actions { Correction, Retype }
+import /src/actions { Change, Correction, Retype }
 import /src/corrections { Suggestions, suggest }
 import /src/discrepancies { Discrepancy, places_listed, with_evidence }
 import /src/ledger { Ledger }
 import /src/papers { Entry, Papers, TallyLine, max_amount }
-import /src/proposals { Change }
 import /src/rows { read_rows }
 import /src/tolerance { Tolerance }
 import ./correction_model { Explanation, allowed_explanations, expect_the_same, shown_explanations }
-import ./mending { Mend, as_mend, ends_of }
 import ./discrepancy_model { Finding, findings, is_tolerated }
+import ./mending { Mend, as_mend, ends_of }
 import ./typing { Value, retype }
 import ./worlds { FewGrams, Scale, honest_papers, names, spoiled_papers, with_any_share }
 

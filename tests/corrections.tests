@@ -1,6 +1,6 @@
 import /rail_check { reconcile }
+import /src/actions { NumberChange, TextChange }
 import /src/papers { Papers, max_amount }
-import /src/proposals { NumberChange, TextChange }
 import ./mending { Mend, as_mend }
 import ./samples { changes_in, checked_flat, entry, flat_grams, in_words, item, load, moved }
 import ./samples { outcome, retyping, transfer, whole_wagons }

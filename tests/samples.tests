@@ -1,10 +1,9 @@
 // Papers that agree, for tests to spoil, and ways to check them and read the report.
 
 import /rail_check { Report, reconcile }
-import /src/actions { Correction, Retype }
+import /src/actions { Change, Correction, Retype }
 import /src/papers { Entry, Field, Invoice, ItemLine, Kind, NoteLine, PackingList, Papers, Part }
 import /src/papers { Place, Tally, TallyLine, TallySeal, WagonNote }
-import /src/proposals { Change }
 
 // The tea in wagon O1 is split between N1 and N2. In N2 it's merged with the tea and the silk
 // from O2.

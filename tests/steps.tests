@@ -2,9 +2,8 @@
 
 import random
 import /rail_check { reconcile }
-import /src/actions { Action, Correction, NewLine, Retype, SwappedNumbers }
+import /src/actions { Action, Correction, NewLine, NumberChange, Retype, SwappedNumbers }
 import /src/papers { Papers, Refusal, max_step }
-import /src/proposals { NumberChange }
 import ./correction_model { safe_explanations }
 import ./mending { as_mend }
 import ./samples { changes_in, checked, empty_wagon, item, kg, load, moved, outcome }

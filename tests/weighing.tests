@@ -1,11 +1,10 @@
 // Tests the allowance, and the weighing of whole loads. Most of these pass 20 kg and 0.5%.
 
 import /rail_check { Report, reconcile }
-import /src/actions { Correction }
+import /src/actions { Correction, NumberChange, TextChange }
 import /src/comparisons { Comparison, Subject }
 import /src/discrepancies { Discrepancy, Evidence }
 import /src/papers { Kind, NoteLine, Papers, Place, Refusal, WagonNote, max_amount }
-import /src/proposals { NumberChange, TextChange }
 import /src/rules { max_total }
 import /src/tolerance { Leeway, Tolerance }
 import ./samples { add_package, changes_in, empty_wagon, entry, item, load, moved, retyping }
