@@ -5,7 +5,6 @@ import ./rail_check { Report, is_reported, is_rounding_of, mismatches_in, reconc
 import ./rail_check { reports_just_the_gaps }
 import ./src/actions { Correction, NewLine, Strike, Swap }
 import ./src/amended { is_extended, is_line_for, is_retyped, is_struck, is_swapped }
-import ./src/corrections { is_safe, shows }
 import ./src/edits { does_just, is_safe_edit, new_row, struck, swapped }
 import ./src/fixes { Fix, explained_by, fixed, is_safe_fix }
 import ./src/papers { Papers, Refusal, Step, max_rows }
@@ -15,6 +14,7 @@ import ./src/rereading { have_same_gaps, index_is_ignored, numbering_is_ignored,
 import ./src/rereading { order_is_ignored, readable_is_accepted, renumbered, rows_bound_the_size }
 import ./src/rereading { same_shape_is_same_size, struck_rows_are_read, swapped_rows_are_read }
 import ./src/rows { Row, read_rows }
+import ./src/safety { is_safe, shows }
 import ./src/tolerance { Tolerance }
 import ./src/trial { is_harmless }
 

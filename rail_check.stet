@@ -4,7 +4,7 @@ import ./src/actions { Correction, count_swaps, old_value }
 import ./src/agreement { is_all_there, is_each_load_right, is_each_seal_right, is_each_wagon_right }
 import ./src/agreement { nothing_slips_through }
 import ./src/comparisons { Problem, Subject }
-import ./src/corrections { Suggestions, competes_fairly, is_ranked, is_safe, suggest }
+import ./src/corrections { Suggestions, suggest }
 import ./src/discrepancies { Discrepancy, has_true_evidence, places_listed, with_evidence }
 import ./src/entries { size_of, value_at }
 import ./src/fitting { is_fitted }
@@ -17,6 +17,8 @@ import ./src/rounding {
 }
 import ./src/rows { Row, read_rows }
 import ./src/rules { gap_in }
+import ./src/safety { is_safe }
+import ./src/ties { competes_fairly, is_ranked }
 import ./src/tolerance { Tolerance }
 
 pub data Report {

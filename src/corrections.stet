@@ -2,15 +2,14 @@
 
 part proofs/corrections
 
-import ./actions { Correction, Retype, allows, count_swaps, new_value, old_value }
+import ./actions { Correction, Retype, count_swaps, new_value }
 import ./additions { find_additions }
 import ./contest { Contest }
 import ./document_swaps { enter_document_swaps }
-import ./edits { is_safe_edit, is_safe_in }
-import ./entries { Value }
+import ./edits { is_safe_in }
 import ./fitting { is_fitted }
-import ./fixes { Fix, best_explains, clears, clears_the_same, explained_by, fixed, holds }
-import ./fixes { is_contender, is_safe_fix, outdoes, score_of }
+import ./fixes { Fix, best_explains, clears, clears_the_same, explained_by, fixed, is_contender }
+import ./fixes { is_safe_fix, outdoes, score_of }
 import ./inquiry { Inquiry, is_rising }
 import ./ledger { Ledger, Mismatch, are_mismatches_of }
 import ./line_swaps { enter_line_swaps }
@@ -21,8 +20,10 @@ import ./proposals { offers, proposed, stands_for_range }
 import ./reading { is_well_formed }
 import ./references { propose_references }
 import ./rows { Reference, Row }
+import ./safety { is_safe, is_safe_retyping, shows }
 import ./standings { Standings }
 import ./strikes { find_strikes }
+import ./ties { competes_fairly, is_best_for, is_judged_fairly, is_matched, is_ranked, is_shown }
 import ./tolerance { Tolerance }
 import ./trial { replaced, replacing_is_exchange }
 
@@ -107,41 +108,6 @@ fn best_retypings(inquiry: Inquiry) -> List<Correction> {
   best
 }
 
-// Whether each correction is a best explanation among those shown, no safe value in any entry beats
-// them, and such a value is itself shown just if they leave it a best explanation of something.
-pub spec fn competes_fairly(
-  corrections: [Correction],
-  rows: [Row],
-  mismatches: [Mismatch],
-  tolerance: Tolerance,
-) -> Bool {
-  opaque
-  are_best = every each in corrections {
-    any at in each.explains { is_best_for(at, each, corrections) }
-  }
-
-  are_best and every fix: Fix {
-    if is_safe_fix(fix, rows, tolerance) {
-      is_judged_fairly(fix, explained_by(fix, rows, mismatches, tolerance), corrections)
-    } else {
-      not is_shown(fix, corrections)
-    }
-  }
-}
-
-spec fn is_judged_fairly(fix: Fix, explained: [Int], corrections: [Correction]) -> Bool {
-  (every at in explained { is_matched(at, explained.size, corrections) })
-    and is_shown(fix, corrections)
-      == any at in explained { not is_matched(at, explained.size + 1, corrections) }
-}
-
-// Whether some correction explains the mismatch at this position, and at least this many in all.
-spec fn is_matched(at: Int, score: Int, corrections: [Correction]) -> Bool {
-  any each in corrections {
-    each.explains.size >= score and any found in each.explains { found == at }
-  }
-}
-
 // Whether, of all the values that could be typed in any entry, the corrections offer just those
 // that best explain some mismatch.
 pub spec fn shows_just_the_best(
@@ -155,56 +121,6 @@ pub spec fn shows_just_the_best(
     is_shown(fix, corrections)
       == any each in mismatches { best_explains(fix, each, rows, mismatches, tolerance) }
   }
-}
-
-spec fn is_shown(fix: Fix, corrections: [Correction]) -> Bool {
-  any each in corrections { shows(each, fix) }
-}
-
-pub spec fn shows(correction: Correction, fix: Fix) -> Bool {
-  correction.action is :retype(typed)
-    and typed.entry == fix.entry
-    and allows(typed.change, fix.value)
-}
-
-pub spec fn is_ranked(corrections: [Correction]) -> Bool {
-  every at in 1..corrections.size {
-    corrections[at - 1].explains.size >= corrections[at].explains.size
-  }
-}
-
-pub spec fn is_safe(
-  correction: Correction,
-  rows: [Row],
-  mismatches: [Mismatch],
-  tolerance: Tolerance,
-) -> Bool {
-  if correction.action is :retype(_) {
-    is_safe_retyping(correction, rows, mismatches, tolerance)
-  } else {
-    is_safe_edit(correction, rows, mismatches, tolerance)
-  }
-}
-
-// Whether the correction quotes its entry, and each value that it offers is safe to type there and
-// clears just what the correction says it explains.
-pub spec fn is_safe_retyping(
-  correction: Correction,
-  rows: [Row],
-  mismatches: [Mismatch],
-  tolerance: Tolerance,
-) -> Bool {
-  opaque
-  correction.action is :retype(Retype { entry, change })
-    and holds(rows, entry, old_value(change))
-    and allows(change, new_value(change))
-    and every value: Value {
-      fix = Fix { entry, value }
-      if allows(change, value) {
-        is_safe_fix(fix, rows, tolerance)
-          and correction.explains == explained_by(fix, rows, mismatches, tolerance)
-      }
-    }
 }
 
 fn try_all(proposals: [Proposal], inquiry: Inquiry) -> List<Correction> {
@@ -277,12 +193,6 @@ spec fn are_best_of(best: [Correction], corrections: [Correction]) -> Bool {
   (every correction in best { corrections.has(correction) }) and every correction in corrections {
     best.has(correction)
       == any at in correction.explains { is_best_for(at, correction, corrections) }
-  }
-}
-
-spec fn is_best_for(at: Size, correction: Correction, corrections: [Correction]) -> Bool {
-  every rival in corrections {
-    if rival.explains.has(at) { rival.explains.size <= correction.explains.size }
   }
 }
 

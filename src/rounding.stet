@@ -3,11 +3,12 @@
 part proofs/rounding
 
 import ./actions { Correction, NewLine, NumberChange, Retype, count_swaps }
-import ./corrections { competes_fairly, is_ranked, is_safe, same_offers_are_as_fair }
 import ./ledger { Mismatch }
 import ./papers { Amount, Step }
 import ./rows { Row }
+import ./safety { is_safe }
 import ./spans { Span }
+import ./ties { competes_fairly, is_ranked, same_offers_are_as_fair }
 import ./tolerance { Tolerance }
 
 pub fn round_weights(edit corrections: List<Correction>, step: Step) {

@@ -322,23 +322,3 @@ proof fn ranking_is_fair(
     fix_is_judged_fairly(fix, explained, best, found)
   }
 }
-
-// Fairness depends on what each correction offers and explains, and not on which value it suggests.
-pub proof fn same_offers_are_as_fair(
-  others: [Correction],
-  fair: [Correction],
-  rows: [Row],
-  mismatches: [Mismatch],
-  tolerance: Tolerance,
-) {
-  require competes_fairly(fair, rows, mismatches, tolerance), others.size == fair.size
-  require every at in 0..fair.size {
-    others[at].explains == fair[at].explains
-      and every fix: Fix { shows(others[at], fix) == shows(fair[at], fix) }
-  }
-
-  claim competes_fairly(others, rows, mismatches, tolerance)
-
-  prove every fix: Fix { is_shown(fix, others) == is_shown(fix, fair) }
-  prove every at: Int, score: Int { is_matched(at, score, others) == is_matched(at, score, fair) }
-}
