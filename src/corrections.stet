@@ -17,6 +17,7 @@ import ./numbers { propose_numbers }
 import ./papers { Place }
 import ./proposals { Proposal, are_sound, covers_first, has_fitted_weight, is_of_entry, is_offered }
 import ./proposals { offers, proposed, stands_for_range }
+import ./ranking { are_best_of, best_of, fix_is_judged_fairly }
 import ./reading { is_well_formed }
 import ./references { propose_references }
 import ./rows { Reference, Row }
@@ -170,63 +171,4 @@ fn try_out(proposal: Proposal, inquiry: Inquiry) -> Correction? {
 
   entry = proposal.retyping.entry_in(removed[0])
   Correction { action: :retype(Retype { entry, change: proposal.retyping.change() }), explains }
-}
-
-// Keeps each correction that's a best explanation of some discrepancy, which means that no other
-// correction clears that one and more in all. Those that clear the most come first.
-fn best_of(corrections: [Correction]) -> List<Correction> {
-  claim are_best_of(result, corrections)
-  claim count_swaps(result) <= count_swaps(corrections)
-  claim is_ranked(result)
-
-  most = most_cleared(corrections)
-  var best = corrections.filter(correction => {
-    correction.explains.any(at => most.get(at) == some(correction.explains.size))
-  })
-
-  best.sort_by(correction => -correction.explains.size)
-  best
-}
-
-// Whether one is kept depends only on what it and the others explain.
-spec fn are_best_of(best: [Correction], corrections: [Correction]) -> Bool {
-  (every correction in best { corrections.has(correction) }) and every correction in corrections {
-    best.has(correction)
-      == any at in correction.explains { is_best_for(at, correction, corrections) }
-  }
-}
-
-// For each discrepancy that has an explanation, returns how many its best explanation clears.
-fn most_cleared(corrections: [Correction]) -> Map<Size, Size> {
-  claim is_most(result, corrections)
-
-  var most = Map<Size, Size>()
-  for correction in corrections {
-    count = correction.explains.size
-    spec before = most
-    for seen, at in correction.explains {
-      invariant every other: Size {
-        most.get(other)
-          == if correction.explains[..seen].has(other) {
-            some(max(before.get(other) else 0, count))
-          } else {
-            before.get(other)
-          }
-      }
-
-      most[at] = max(most.get(at) else 0, count)
-    }
-  }
-
-  most
-}
-
-spec fn is_most(most: Map<Size, Size>, corrections: [Correction]) -> Bool {
-  is_bound = every each in corrections {
-    every at in each.explains { most.get(at) is some(count) and each.explains.size <= count }
-  }
-
-  is_bound and every at, count in most {
-    any each in corrections { each.explains.has(at) and each.explains.size == count }
-  }
 }

@@ -1,5 +1,6 @@
-// Tells when a correction can't be a best explanation, so that it needn't be tried. Two exchanged
-// headings leave every pair of their lines fitting each other, but the headings' swap beats those.
+// Tells when a correction can't be a best explanation, so that it needn't be tried or shown. Two
+// exchanged headings leave every pair of their lines fitting each other, but the headings' swap
+// beats those.
 
 import ./actions { Correction }
 
@@ -7,15 +8,42 @@ import ./actions { Correction }
 pub type Standings { most: Map<Size, Size> }
 
 pub fn Standings.of(corrections: [Correction]) -> Standings {
+  claim result.are_of(corrections)
+
   var standings = Standings { most: Map() }
   for each in corrections { standings.record(each.explains) }
   standings
 }
 
+// Whether each mismatch has the score of its best explanation among the corrections.
+pub spec fn Standings.are_of(self, corrections: [Correction]) -> Bool {
+  is_bound = every each in corrections {
+    every at in each.explains { @most.get(at) is some(count) and each.explains.size <= count }
+  }
+
+  is_bound and every at, count in @most {
+    any each in corrections { each.explains.has(at) and each.explains.size == count }
+  }
+}
+
 fn Standings.best_for(self, at: Size) -> Size { @most.get(at) else 0 }
 
 pub fn Standings.record(edit self, explains: [Size]) {
-  for at in explains { @most[at] = max(@best_for(at), explains.size) }
+  claim @have_raised(old self, explains, explains.size)
+
+  for seen, at in explains {
+    invariant @have_raised(old self, explains[..seen], explains.size)
+
+    @most[at] = max(@best_for(at), explains.size)
+  }
+}
+
+// Whether the mismatches at these positions now have at least the score, and nothing else changed.
+spec fn Standings.have_raised(self, before: Standings, positions: [Size], score: Size) -> Bool {
+  every at: Size {
+    @most.get(at)
+      == if positions.has(at) { some(max(before.best_for(at), score)) } else { before.most.get(at) }
+  }
 }
 
 // Returns whether a correction that clears at most these mismatches could be shown.
