@@ -5,10 +5,11 @@ import ./src/agreement { is_all_there, is_each_load_right, is_each_seal_right, i
 import ./src/agreement { nothing_slips_through }
 import ./src/comparisons { Problem, Subject }
 import ./src/corrections { Suggestions, suggest }
-import ./src/discrepancies { Discrepancy, has_true_evidence, places_listed, with_evidence }
+import ./src/discrepancies { Discrepancy, has_true_evidence }
 import ./src/entries { size_of, value_at }
 import ./src/fitting { is_fitted }
-import ./src/ledger { Ledger, Mismatch }
+import ./src/inquiry { Inquiry }
+import ./src/ledger { Mismatch }
 import ./src/papers { Amount, Papers, Refusal, Share, Step }
 import ./src/papers { max_amount, max_rows, max_share, max_step, max_swaps }
 import ./src/reading { is_deserved, is_reading, is_well_formed, reading_is_well_formed }
@@ -149,14 +150,12 @@ export fn reconcile(
 
 fn report_on(rows: [Row], tolerance: Tolerance) -> Report {
   proved require is_well_formed(rows), rows.size <= max_rows
+  claim reports_just_the_gaps(result, rows, tolerance)
 
-  ledger = Ledger.of(rows)
-  mismatches = ledger.mismatches(tolerance)
-  proof if mismatches.is_empty() { nothing_slips_through(rows, tolerance) }
-  discrepancies = with_evidence(mismatches, ledger)
-  Suggestions { corrections, has_too_many_swaps } =
-    suggest(ledger, mismatches, places_listed(discrepancies), tolerance, max_swaps)
-  Report { discrepancies, corrections, has_too_many_swaps }
+  inquiry = Inquiry(rows, tolerance)
+  proof if inquiry.mismatches.is_empty() { nothing_slips_through(rows, tolerance) }
+  Suggestions { corrections, has_too_many_swaps } = suggest(inquiry, max_swaps)
+  Report { discrepancies: inquiry.into_discrepancies(), corrections, has_too_many_swaps }
 }
 
 pub spec fn is_rounding_of(report: Report, exact: Report, step: Step) -> Bool {

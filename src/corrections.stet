@@ -10,11 +10,9 @@ import ./edits { is_safe_in }
 import ./fitting { is_fitted }
 import ./fixes { Fix, explained_by, is_safe_fix }
 import ./inquiry { Inquiry }
-import ./ledger { Ledger, Mismatch, are_mismatches_of }
+import ./ledger { Mismatch }
 import ./line_swaps { enter_line_swaps }
-import ./papers { Place }
 import ./ranking { are_best_of, best_of }
-import ./reading { is_well_formed }
 import ./retypings { are_best_retypings, best_does_as_well, best_retypings }
 import ./retypings { explains_what_it_clears }
 import ./rows { Row }
@@ -26,27 +24,22 @@ import ./tolerance { Tolerance }
 
 pub data Suggestions { corrections: List<Correction>, has_too_many_swaps: Bool }
 
-pub fn suggest(
-  ledger: Ledger,
-  mismatches: [Mismatch],
-  listed: Set<Place>,
-  tolerance: Tolerance,
-  swap_limit: Size,
-) -> Suggestions {
+pub fn suggest(inquiry: Inquiry, swap_limit: Size) -> Suggestions {
+  spec rows = inquiry.ledger.rows
+  spec mismatches = inquiry.mismatches
+  spec tolerance = inquiry.tolerance
   spec shown = result.corrections
-  proved require is_well_formed(ledger.rows), are_mismatches_of(mismatches, ledger.rows, tolerance)
   claim if mismatches.is_empty() { shown.is_empty() and not result.has_too_many_swaps }
-  claim every correction in shown { is_safe(correction, ledger.rows, mismatches, tolerance) }
-  claim every correction in shown { is_fitted(correction, ledger.rows) }
-  claim competes_fairly(shown, ledger.rows, mismatches, tolerance)
+  claim every correction in shown { is_safe(correction, rows, mismatches, tolerance) }
+  claim every correction in shown { is_fitted(correction, rows) }
+  claim competes_fairly(shown, rows, mismatches, tolerance)
   claim is_ranked(shown)
   claim count_swaps(shown) <= if result.has_too_many_swaps { 0 } else { swap_limit }
 
-  if mismatches.is_empty() {
+  if inquiry.mismatches.is_empty() {
     return Suggestions { corrections: [], has_too_many_swaps: false }
   }
 
-  inquiry = Inquiry(ledger, mismatches, listed, tolerance)
   var found = best_retypings(inquiry)
   spec retypings = found
   found += find_strikes(inquiry) + find_additions(inquiry)
@@ -57,7 +50,7 @@ pub fn suggest(
   has_too_many_swaps = swaps is none
   found += swaps else []
   best = best_of(found)
-  proof ranking_is_fair(best, found, retypings, ledger.rows, mismatches, tolerance)
+  proof ranking_is_fair(best, found, retypings, rows, mismatches, tolerance)
   Suggestions { corrections: best, has_too_many_swaps }
 }
 

@@ -27,13 +27,21 @@ spec fn is_true(evidence: Evidence, rows: [Row], subject: Subject, side: Side) -
     and evidence.places == places_on(rows, subject, side)
 }
 
-pub fn with_evidence(mismatches: [Mismatch], ledger: Ledger) -> List<Discrepancy> {
-  claim result.size == mismatches.size
-  claim every at, each in result {
-    each.subject == mismatches[at].subject and each.problem == mismatches[at].problem
-  }
+// Whether they're these mismatches in the same order, each with its true evidence.
+pub spec fn are_discrepancies_of(
+  found: [Discrepancy],
+  mismatches: [Mismatch],
+  rows: [Row],
+) -> Bool {
+  found.size == mismatches.size
+    and (every at, each in found {
+      each.subject == mismatches[at].subject and each.problem == mismatches[at].problem
+    })
+    and every each in found { has_true_evidence(each, rows) }
+}
 
-  claim every each in result { has_true_evidence(each, ledger.rows) }
+pub fn with_evidence(mismatches: [Mismatch], ledger: Ledger) -> List<Discrepancy> {
+  claim are_discrepancies_of(result, mismatches, ledger.rows)
 
   places = find_places(mismatches, ledger.rows)
   mismatches.map(mismatch => {

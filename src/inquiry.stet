@@ -1,6 +1,7 @@
 // What all the searches share: the rows, their mismatches, and the way to try a change out.
 
 import ./comparisons { Balance, Problem, Subject }
+import ./discrepancies { Discrepancy, are_discrepancies_of, places_listed, with_evidence }
 import ./ledger { Ledger, Mismatch, are_mismatches_of }
 import ./papers { Place, max_rows }
 import ./reading { is_well_formed }
@@ -10,10 +11,13 @@ import ./tolerance { Tolerance }
 import ./trial { cleared_by, is_cleared, is_exchange, is_harmless }
 
 pub type Inquiry {
-  pub readonly ledger: read Ledger,
-  pub readonly mismatches: [Mismatch],
+  pub readonly ledger: Ledger,
+  pub readonly mismatches: List<Mismatch>,
   pub readonly tolerance: Tolerance,
   positions: Positions,
+
+  // The mismatches, with their evidence.
+  pub readonly discrepancies: List<Discrepancy>,
 
   // The positions of the rows that some discrepancy lists, in rising order.
   suspects: List<Size>,
@@ -22,22 +26,29 @@ pub type Inquiry {
   claim is_well_formed(@ledger.rows) and are_mismatches_of(@mismatches, @ledger.rows, @tolerance)
   claim are_positions_of(@positions, @mismatches)
 
-pub fn Inquiry.new(
-  ledger: Ledger,
-  mismatches: [Mismatch],
-  listed: Set<Place>,
-  tolerance: Tolerance,
-) -> Inquiry {
-  proved require is_well_formed(ledger.rows), are_mismatches_of(mismatches, ledger.rows, tolerance)
-  claim result.ledger.rows == ledger.rows and result.mismatches == mismatches
-  claim result.tolerance == tolerance
+// Adds the rows up, and finds where they disagree.
+pub fn Inquiry.new(rows: [Row], tolerance: Tolerance) -> Inquiry {
+  proved require is_well_formed(rows), rows.size <= max_rows
+  claim result.ledger.rows == rows and result.tolerance == tolerance
+  claim are_discrepancies_of(result.discrepancies, result.mismatches, rows)
 
+  ledger = Ledger.of(rows)
+  mismatches = ledger.mismatches(tolerance)
+  discrepancies = with_evidence(mismatches, ledger)
+  listed = places_listed(discrepancies)
   var suspects = List<Size>()
-  for at, row in ledger.rows {
+  for at, row in rows {
     if listed.has(row.place) { suspects.push(at) }
   }
 
-  Inquiry { ledger, mismatches, tolerance, positions: positions_of(mismatches), suspects }
+  positions = positions_of(mismatches)
+  Inquiry { ledger, mismatches, tolerance, positions, discrepancies, suspects }
+}
+
+pub fn Inquiry.into_discrepancies(take self) -> List<Discrepancy> {
+  claim result == (old self).discrepancies
+
+  @discrepancies
 }
 
 pub fn Inquiry.suspects_where(self, is_wanted: pure fn(Place) -> Bool) -> List<Size> {

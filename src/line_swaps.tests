@@ -3,9 +3,7 @@
 
 import random { Rng }
 import ./contest { Score }
-import ./discrepancies { places_listed, with_evidence }
 import ./document_swaps { enter_document_swaps }
-import ./ledger { Ledger }
 import ./papers { Field, Papers }
 import ./rows { read_rows }
 import ./swaps { try_swap }
@@ -60,15 +58,12 @@ test "the searches find each swap that's allowed, once" (seed: u32) {
   papers = crowded_papers(edit rng)
   tolerance = with_any_share(rng.below(5), edit rng)
   rows = read_rows(papers)
-  ledger = Ledger.of(rows)
-  mismatches = ledger.mismatches(tolerance)
-  inquiry = Inquiry(ledger, mismatches, places_listed(with_evidence(mismatches, ledger)), tolerance)
-
+  inquiry = Inquiry(rows, tolerance)
   allowed = allowed_swaps(papers, tolerance)
 
   // With standings of 0 they have to find them all, and with others, all that aren't beaten.
   for highest in [0, 6, 40] {
-    var judge = Collector { standings: mismatches.map(_ => rng.below(highest + 1)) }
+    var judge = Collector { standings: inquiry.mismatches.map(_ => rng.below(highest + 1)) }
     enter_document_swaps(inquiry, edit judge)
     enter_line_swaps(inquiry, edit judge)
     swaps = judge.pairs.filter_map(pair => try_swap(pair.form, pair.first, pair.second, inquiry))

@@ -4,8 +4,8 @@ import random
 import /rail_check { Report, reconcile }
 import /src/actions { Change, Correction, Retype }
 import /src/corrections { Suggestions, suggest }
-import /src/discrepancies { Discrepancy, places_listed, with_evidence }
-import /src/ledger { Ledger }
+import /src/discrepancies { Discrepancy }
+import /src/inquiry { Inquiry }
 import /src/papers { Entry, Papers, TallyLine, max_amount }
 import /src/rows { read_rows }
 import /src/tolerance { Tolerance }
@@ -108,10 +108,7 @@ fn expect_the_models_explanations(
 }
 
 fn with_swap_limit(limit: Size, papers: Papers, tolerance: Tolerance) -> Suggestions {
-  rows = read_rows(papers)
-  ledger = Ledger.of(rows)
-  mismatches = ledger.mismatches(tolerance)
-  suggest(ledger, mismatches, places_listed(with_evidence(mismatches, ledger)), tolerance, limit)
+  suggest(Inquiry(read_rows(papers), tolerance), limit)
 }
 
 // To clear a discrepancy, no number can be more than its greater side and the allowance.
