@@ -3,8 +3,8 @@
 import ./comparisons { Comparison, Subject }
 import ./inquiry { Inquiry }
 import ./margins { margin_of }
+import ./neighbors { blanked, depends_on, text_in }
 import ./papers { Kind }
-import ./references { blanked, depends_on, text_in }
 import ./rows { Reference }
 import ./rules { max_total }
 import ./spans { Area, Span }

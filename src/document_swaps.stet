@@ -7,9 +7,9 @@ import ./contest { Hope, Judge, Pair }
 import ./inquiry { Inquiry }
 import ./ledger { Ledger }
 import ./market { Market, Offer, Terms, markets_of }
+import ./neighbors { blanked, depends_on }
 import ./papers { Kind, max_rows }
 import ./pieces { Piece, Scope, pieces_at }
-import ./references { blanked, depends_on }
 import ./rows { Reference, Row }
 import ./rules { sums_fit }
 import ./spans { Area }

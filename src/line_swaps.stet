@@ -14,8 +14,8 @@ import ./contest { Hope, Judge, Pair }
 import ./inquiry { Inquiry }
 import ./margins { any_rises }
 import ./market { Market, Offer, Terms, drop_outliers, markets_of }
+import ./neighbors { blanked, depends_on }
 import ./papers { Kind }
-import ./references { blanked, depends_on }
 import ./rows { Reference, Row, has_reference }
 import ./spans { Area, Span }
 import ./stakes { Holding, Stake, helpful_rises, partner_limits }

@@ -1,7 +1,7 @@
 // Searches for mistyped invoice numbers, item codes, wagon numbers and seals.
 //
-// Retyping one of those moves its rows out of some subjects and into others. In a full comparison
-// they can only move to a subject that's already there, since a new one would be unlinked.
+// Retyping one of those moves its rows out of some subjects and into their neighbors, as
+// neighbors.stet explains.
 
 part leeways, shortages, proofs/references, proofs/shortages
 
@@ -10,6 +10,7 @@ import ./comparisons { Balance, Comparison, Problem, Side, Subject, Totals, side
 import ./entries { is_valid }
 import ./fixes { Fix, clears, feeds, fixed, fixed_row, is_contender, is_safe_fix }
 import ./ledger { Ledger, Mismatch, are_mismatches_of }
+import ./neighbors { blanked, depends_on, is_searched, is_short, text_in, with_text }
 import ./papers { Field, max_rows }
 import ./proposals { Proposal, are_sound, covers, covers_first, is_of_entry, is_offered, is_run_of }
 import ./proposals { offers, proposed, stands_for_range }
@@ -18,13 +19,19 @@ import ./rows { Reference, Row, entry_of, has_reference }
 import ./rules { adds_up, fits, gap_in, grams_on, has_no_negative, is_on, opposite, packages_on }
 import ./rules { rows_on, sums_fit, totals_of_side }
 import ./tolerance { Tolerance }
-import ./trial { is_harmless, is_worse, replaced, rest_is_not_negative, totals_after }
+import ./trial { is_better, is_harmless, is_worse, replaced, rest_is_not_negative, totals_after }
 
-// The subjects that differ only in one reference, by their other fields.
+// Some subjects, by the rest that they have in common.
 type Neighbors = Map<Subject, List<Destination>>
 
+// One neighbor, by the text that fills the blank.
 type Destination { text: Text, balance: Balance }
   claim fits(@balance)
+
+fn neighbors_of(neighbors: Neighbors, rest: Subject) -> [Destination] {
+  found = neighbors.get(rest) else return []
+  found
+}
 
 // One entry, as the rows from `start` up to `end` that take a reference from it.
 type Run { start: Size, end: Size, reference: Reference }
@@ -184,39 +191,6 @@ fn find_neighbors(
   }
 
   neighbors
-}
-
-// Returns whether the comparison's subjects are told apart by this reference.
-pub fn depends_on(comparison: Comparison, reference: Reference) -> Bool {
-  match reference {
-    :invoice | :item => comparison.part == :line and not comparison.is_whole_load
-    :seal => comparison.part != :line
-    :old_wagon | :new_wagon => comparison.wagon == some(reference)
-  }
-}
-
-pub fn is_searched(subject: Subject, reference: Reference) -> Bool {
-  subject.comparison.is_full and depends_on(subject.comparison, reference)
-}
-
-pub fn text_in(subject: Subject, reference: Reference) -> Str {
-  match reference {
-    :invoice => subject.invoice
-    :item => subject.item
-    :seal => subject.seal
-    :old_wagon | :new_wagon => subject.wagon
-  }
-}
-
-pub fn blanked(subject: Subject, reference: Reference) -> Subject {
-  claim result == with_text(subject, reference, "")
-
-  match reference {
-    :invoice => Subject { ..subject, invoice: "" }
-    :item => Subject { ..subject, item: "" }
-    :seal => Subject { ..subject, seal: "" }
-    :old_wagon | :new_wagon => Subject { ..subject, wagon: "" }
-  }
 }
 
 // Returns the texts that are worth a full trial for the entry. It leaves out only neighbors that
@@ -424,9 +398,4 @@ fn texts_that_suit(
   }
 
   texts
-}
-
-fn neighbors_of(neighbors: Neighbors, rest: Subject) -> [Destination] {
-  found = neighbors.get(rest) else return []
-  found
 }

@@ -40,21 +40,6 @@ fn find_short(side: Side, ledger: Ledger, reference: Reference, tolerance: Toler
   neighbors
 }
 
-pub fn is_short(
-  side: Side,
-  comparison: Comparison,
-  balance: Balance,
-  tolerance: Tolerance,
-) -> Bool {
-  proved require has_no_negative(balance)
-
-  own = if side == :earlier { balance.earlier } else { balance.later }
-  other = if side == :earlier { balance.later } else { balance.earlier }
-  if comparison.part != :line or own.rows == 0 { return own.rows < other.rows }
-  own.packages < other.packages
-    or other.grams - own.grams > tolerance.allowance(balance.earlier.grams)
-}
-
 // Returns the source's neighbors that are short on the side that its rows are on.
 fn Shortages.near(self, source: Source) -> [Destination] {
   neighbors_of(if source.side() == :earlier { @earlier } else { @later }, source.rest)
@@ -160,19 +145,4 @@ fn texts_that_mend(
 fn mends(source: Source, destination: Destination, tolerance: Tolerance) -> Bool {
   before = destination.balance
   is_better(source.rest.comparison, before, before.plus(source.moved), tolerance)
-}
-
-// Returns whether going from one balance to the other clears a mismatch, and makes none worse.
-pub fn is_better(
-  comparison: Comparison,
-  before: Balance,
-  after: Balance,
-  tolerance: Tolerance,
-) -> Bool {
-  proved require has_no_negative(before), has_no_negative(after)
-
-  not is_worse(comparison, before, after, tolerance) and Problem.all.any(problem => {
-    before.gap(comparison, problem, tolerance) > 0
-      and after.gap(comparison, problem, tolerance) == 0
-  })
 }

@@ -4,11 +4,10 @@
 import ./comparisons { Balance, Comparison, Problem, Side }
 import ./margins { Margin, margin_of }
 import ./market { Terms }
-import ./references { is_better }
 import ./rules { fits, has_no_negative, max_total }
 import ./spans { Area, Span }
 import ./tolerance { Tolerance }
-import ./trial { is_worse }
+import ./trial { is_better, is_worse }
 
 pub data Stake { comparison: Comparison, held: Holding, margin: Margin, without: Outcome }
 

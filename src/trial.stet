@@ -22,6 +22,21 @@ pub fn is_worse(
   })
 }
 
+// Returns whether going from one balance to the other clears a mismatch, and makes none worse.
+pub fn is_better(
+  comparison: Comparison,
+  before: Balance,
+  after: Balance,
+  tolerance: Tolerance,
+) -> Bool {
+  proved require has_no_negative(before), has_no_negative(after)
+
+  not is_worse(comparison, before, after, tolerance) and Problem.all.any(problem => {
+    before.gap(comparison, problem, tolerance) > 0
+      and after.gap(comparison, problem, tolerance) == 0
+  })
+}
+
 pub spec fn replaced(rows: [Row], start: Int, end: Int, added: [Row]) -> [Row] {
   rows[..start] + added + rows[end..]
 }

@@ -4,9 +4,9 @@ import ./comparisons { Side, Subject }
 import ./inquiry { Inquiry }
 import ./margins { any_rises, margin_of }
 import ./market { Market, Offer, Terms, markets_of }
+import ./neighbors { blanked, depends_on, is_searched, is_short, text_in }
 import ./papers { Kind }
 import ./reading { is_accepted, is_well_formed }
-import ./references { blanked, depends_on, is_searched, is_short, text_in }
 import ./rows { Reference, Row }
 import ./rules { opposite, rows_on, sums_fit, totals_of_side }
 import ./spans { Area }

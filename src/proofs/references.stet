@@ -116,15 +116,6 @@ spec fn is_stuck(run: Run, rows: [Row], tolerance: Tolerance) -> Bool {
   every to: Text { not is_safe_text(to, run, rows, tolerance) }
 }
 
-spec fn with_text(subject: Subject, reference: Reference, text: Text) -> Subject {
-  match reference {
-    :invoice => Subject { ..subject, invoice: text }
-    :item => Subject { ..subject, item: text }
-    :seal => Subject { ..subject, seal: text }
-    :old_wagon | :new_wagon => Subject { ..subject, wagon: text }
-  }
-}
-
 spec fn is_listed(
   subject: Subject,
   neighbors: Neighbors,
