@@ -6,7 +6,7 @@
 //
 // A subject can have thousands of neighbors, so there are three indexes of those worth trying:
 // - `Shortages` has the ones that lack something. A package or a seal fits nowhere else.
-// - `Leeways` has the linked ones, by how much more weight they could take. Only lines with a
+// - `Headroom` has the linked ones, by how much more weight they could take. Only lines with a
 //   count of 0 need it. It's far larger than the first, so most papers do without it.
 // - `Vacancies` finds the ones that could take a given count and weight, or any in a range.
 //

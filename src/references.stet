@@ -3,7 +3,7 @@
 // Retyping one of those moves its rows out of some subjects and into their neighbors, as
 // neighbors.stet explains.
 
-part leeways, shortages, proofs/references, proofs/shortages
+part headroom, openings, shortages, proofs/references, proofs/shortages
 
 import ./actions { TextChange }
 import ./comparisons { Balance, Comparison, Problem, Side, Subject, Totals, side_of, subject_of }
@@ -74,8 +74,8 @@ fn propose_texts(
     }
   }
 
-  all_leeways = find_leeways(ledger, reference, tolerance, _ => true)
-  suspect_leeways = find_leeways(ledger, reference, tolerance, text => suspects.has(text))
+  all_headroom = find_headroom(ledger, reference, tolerance, _ => true)
+  suspect_headroom = find_headroom(ledger, reference, tolerance, text => suspects.has(text))
   shortages = find_shortages(ledger, reference, tolerance)
 
   rows = ledger.rows
@@ -94,16 +94,16 @@ fn propose_texts(
     proof run_is_whole(rows, start, end, reference.field)
 
     run = Run { start, end, reference }
-    leeways = if suspects.has(first.text(reference)) { all_leeways } else { suspect_leeways }
+    headroom = if suspects.has(first.text(reference)) { all_headroom } else { suspect_headroom }
     prove every to: Text {
       if is_contender(text_fix(run, rows, to), rows, tolerance) {
-        leeways.list(rows, reference, to)
+        headroom.lists(rows, reference, to)
       }
     } by {
       contender_is_suspect(run, rows, to, tolerance)
     }
 
-    found = propose_for(run, ledger, leeways, shortages, tolerance)
+    found = propose_for(run, ledger, headroom, shortages, tolerance)
     proposals += found
   }
 
@@ -113,23 +113,23 @@ fn propose_texts(
 fn propose_for(
   run: Run,
   ledger: Ledger,
-  leeways: Leeways,
+  headroom: Headroom,
   shortages: Shortages,
   tolerance: Tolerance,
 ) -> List<Proposal> {
   spec rows = ledger.rows
   proved require is_entry(run, rows), are_shortages(shortages, rows, run.reference, tolerance)
-  proved require leeways.tolerance == tolerance
+  proved require headroom.tolerance == tolerance
   proved require every to: Text {
     if is_contender(text_fix(run, rows, to), rows, tolerance) {
-      leeways.list(rows, run.reference, to)
+      headroom.lists(rows, run.reference, to)
     }
   }
 
   claim are_sound(result, rows, tolerance)
   claim covers(result, rows, rows[run.start], run.reference.field, tolerance)
 
-  texts = likely_texts(run, ledger, leeways, shortages, tolerance)
+  texts = likely_texts(run, ledger, headroom, shortages, tolerance)
   first = ledger.rows[run.start]
   proposals = texts.map(to => proposal_of(run, first, to))
   proof texts_cover(run, rows, tolerance, texts, proposals)
@@ -155,58 +155,20 @@ fn end_of_entry(rows: [Row], start: Size, reference: Reference) -> Size {
   end
 }
 
-// Lists the subjects that both sides mention, and that have a wanted text.
-fn find_neighbors(
-  ledger: Ledger,
-  reference: Reference,
-  is_wanted: pure fn(Str) -> Bool,
-) -> Neighbors {
-  claim every text: Text {
-    if is_wanted(text) { lists(result, ledger.rows, reference, text) }
-  }
-
-  prove every subject: Subject {
-    if is_linked(ledger.rows, subject) { ledger.balances.has(subject) }
-  } by {
-    totals_of_side(ledger.rows, subject, :earlier)
-    totals_of_side(ledger.rows, subject, :later)
-  }
-
-  var neighbors: Neighbors = Map()
-  for subject, balance in ledger.balances {
-    invariant every done, _ in ledger.balances {
-      if not _rest.has(done)
-          and is_searched(done, reference)
-          and is_linked(ledger.rows, done)
-          and is_wanted(text_in(done, reference)) {
-        is_listed(done, neighbors, ledger.rows, reference)
-      }
-    }
-
-    if balance.earlier.rows == 0 or balance.later.rows == 0 { continue }
-    text = text_in(subject, reference)
-    if not is_searched(subject, reference) or not is_wanted(text) { continue }
-    proof sums_fit(balance, ledger.rows, subject)
-    neighbors.get_or_insert(blanked(subject, reference), []).push(Destination { text, balance })
-  }
-
-  neighbors
-}
-
 // Returns the texts that are worth a full trial for the entry. It leaves out only neighbors that
 // are sure to make something worse, or to clear nothing.
 fn likely_texts(
   run: Run,
   ledger: Ledger,
-  leeways: Leeways,
+  headroom: Headroom,
   shortages: Shortages,
   tolerance: Tolerance,
 ) -> List<Text> {
   spec rows = ledger.rows
   proved require is_entry(run, rows), are_shortages(shortages, rows, run.reference, tolerance)
-  proved require leeways.tolerance == tolerance
+  proved require headroom.tolerance == tolerance
   claim every to: Text {
-    if is_useful_text(to, run, rows, tolerance) and leeways.list(rows, run.reference, to) {
+    if is_useful_text(to, run, rows, tolerance) and headroom.lists(rows, run.reference, to) {
       result.has(to)
     }
   }
@@ -217,69 +179,24 @@ fn likely_texts(
   sources = sources_of(run, moving, ledger, tolerance) else return []
 
   // The new text has to suit every subject that the rows leave, so the fewest openings will do.
-  source = sources.min_by(each => openings_for(each, leeways, shortages).count())
+  source = sources.min_by(each => Openings(each, headroom, shortages).count())
     else panic("each reference is part of some comparison")
 
-  openings = openings_for(source, leeways, shortages)
+  openings = Openings(source, headroom, shortages)
   prove every to: Text {
-    if is_safe_text(to, run, rows, tolerance) and leeways.list(rows, run.reference, to) {
+    if is_safe_text(to, run, rows, tolerance) and headroom.lists(rows, run.reference, to) {
       is_opening(to, openings, source, run, rows, tolerance)
     }
   } by {
-    safe_text_is_an_opening(to, source, run, rows, leeways, shortages, tolerance)
+    safe_text_is_an_opening(to, source, run, rows, headroom, shortages, tolerance)
   }
 
   if openings.count() == 0 { return [] }
   helpful = texts_that_help(run, moving, ledger, shortages, openings, tolerance)
-    else return open_texts(openings, leeways, source, run, ledger, tolerance)
+    else return open_texts(openings, source, run, ledger, tolerance)
 
   if helpful.is_empty() { return [] }
-  open_texts(openings, leeways, source, run, ledger, tolerance).filter(to => helpful.has(to))
-}
-
-// The neighbors that could take a source's rows without harm. One may be in both lists.
-type Openings { short: [Destination], linked: [Destination] }
-
-// A seal or a package fits only where one is lacking. Lines with no packages also fit wherever the
-// cargo is linked, if they're light enough.
-fn openings_for(source: Source, leeways: Leeways, shortages: Shortages) -> Openings {
-  short = shortages.near(source)
-  if source.is_counted() { return Openings { short, linked: [] } }
-  Openings { short, linked: neighbors_of(leeways.linked, source.rest) }
-}
-
-fn Openings.count(self) -> Int { @short.size + @linked.size }
-
-// Returns the text of each opening that suits the source, once.
-fn open_texts(
-  openings: Openings,
-  leeways: Leeways,
-  source: Source,
-  run: Run,
-  ledger: Ledger,
-  tolerance: Tolerance,
-) -> List<Text> {
-  spec rows = ledger.rows
-  proved require is_entry(run, rows), is_source(source, run, rows), leeways.tolerance == tolerance
-  proved require openings.linked.is_empty()
-    or (not source.is_counted() and openings.linked == neighbors_of(leeways.linked, source.rest))
-  claim every to: Text {
-    if is_opening(to, openings, source, run, rows, tolerance) { result.has(to) }
-  }
-
-  var texts = Set.of(texts_that_suit(source, run, ledger, openings.short, tolerance))
-  if not source.is_counted() {
-    texts.extend(texts_that_suit(source, run, ledger, leeways.near(source), tolerance))
-  }
-
-  prove every each in openings.linked {
-    if is_safe_destination(each, source, run, rows, tolerance)
-        and room_on(source.side(), each.balance, tolerance) >= source.grams() {
-      texts.has(each.text)
-    }
-  }
-
-  texts.into_list()
+  open_texts(openings, source, run, ledger, tolerance).filter(to => helpful.has(to))
 }
 
 // A subject that an entry's rows would leave, with a blank for the reference, and what they add to
@@ -291,6 +208,8 @@ type Source { rest: Subject, moved: Balance }
 fn Source.side(self) -> Side {
   if @moved.earlier.rows > 0 { :earlier } else { :later }
 }
+
+fn Source.grams(self) -> Int { @moved.on(@side()).grams }
 
 // Returns whether the rows are seals, or have any packages.
 fn Source.is_counted(self) -> Bool {
@@ -372,30 +291,4 @@ fn is_worse_without(
   }
 
   true
-}
-
-fn texts_that_suit(
-  source: Source,
-  run: Run,
-  ledger: Ledger,
-  destinations: [Destination],
-  tolerance: Tolerance,
-) -> List<Text> {
-  spec rows = ledger.rows
-  proved require is_entry(run, rows), is_source(source, run, rows)
-  claim every each in destinations {
-    if is_safe_destination(each, source, run, rows, tolerance) { result.has(each.text) }
-  }
-
-  var texts = List<Text>()
-  for each in destinations {
-    after = each.balance.plus(source.moved)
-    if is_worse(source.rest.comparison, each.balance, after, tolerance) {
-      proof worse_destination_is_unsafe(each, source, run, rows, after, tolerance)
-    } else if each.text != ledger.rows[run.start].text(run.reference) {
-      texts.push(each.text)
-    }
-  }
-
-  texts
 }

@@ -125,7 +125,7 @@ fn whole_loads_of(openings: Openings, source: Source, ledger: Ledger) -> List<De
     }
   }
 
-  (openings.short + openings.linked).map(each => {
+  (openings.short + openings.linked.all).map(each => {
     Destination { ..each, balance: ledger.balance(Subject { ..source.rest, wagon: each.text }) }
   })
 }

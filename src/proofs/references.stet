@@ -328,7 +328,7 @@ spec fn is_opening(
   (any each in openings.short {
     each.text == to and is_safe_destination(each, source, run, rows, tolerance)
   })
-    or any each in openings.linked {
+    or any each in openings.linked.all {
       each.text == to
         and room_on(source.side(), each.balance, tolerance) >= source.grams()
         and is_safe_destination(each, source, run, rows, tolerance)
@@ -340,14 +340,14 @@ proof fn safe_text_is_an_opening(
   source: Source,
   run: Run,
   rows: [Row],
-  leeways: Leeways,
+  headroom: Headroom,
   shortages: Shortages,
   tolerance: Tolerance,
 ) {
   require is_entry(run, rows), is_source(source, run, rows), is_safe_text(to, run, rows, tolerance)
-  require rows.size <= max_rows, leeways.list(rows, run.reference, to)
+  require rows.size <= max_rows, headroom.lists(rows, run.reference, to)
   require are_shortages(shortages, rows, run.reference, tolerance)
-  claim is_opening(to, openings_for(source, leeways, shortages), source, run, rows, tolerance)
+  claim is_opening(to, Openings(source, headroom, shortages), source, run, rows, tolerance)
 
   left = with_text(source.rest, run.reference, rows[run.start].text(run.reference))
   entry_is_on_one_side(run, rows, left, source.moved)
@@ -372,7 +372,7 @@ proof fn safe_text_is_an_opening(
     }
 
     prove source.grams() <= room_on(source.side(), balance, tolerance)
-    prove is_listed(subject, leeways.linked, rows, run.reference)
+    prove is_listed(subject, headroom.linked, rows, run.reference)
   }
 }
 

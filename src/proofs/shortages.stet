@@ -29,7 +29,7 @@ spec fn lists_the_short(
 }
 
 spec fn has_text(openings: Openings, text: Text) -> Bool {
-  any each in openings.short + openings.linked { each.text == text }
+  any each in openings.short + openings.linked.all { each.text == text }
 }
 
 // Whether the text is safe, and clears a mismatch of the subject or of its neighbor with that text.
