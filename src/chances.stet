@@ -11,20 +11,20 @@ import ./spans { Area, Span }
 import ./vacancies { Needs, Vacancies }
 
 // Where rows could go with one of their partners' texts, and what they could clear there.
-pub data Openings { vacancies: Vacancies = Vacancies.empty(), arrivals: Arrivals = Arrivals {} }
+pub data Relocations { vacancies: Vacancies = Vacancies.empty(), arrivals: Arrivals = Arrivals {} }
 
-pub fn Openings.new(
+pub fn Relocations.new(
   kind: Kind,
   reference: Reference,
   needs: Needs,
   texts: Set<Text>,
   inquiry: Inquiry,
-) -> Openings {
+) -> Relocations {
   from inquiry
 
   vacancies = Vacancies(kind, reference, needs, inquiry, text => texts.has(text))
-  if vacancies.is_empty() { return Openings {} }
-  Openings { vacancies, arrivals: Arrivals(kind, reference, texts, inquiry) }
+  if vacancies.is_empty() { return Relocations {} }
+  Relocations { vacancies, arrivals: Arrivals(kind, reference, texts, inquiry) }
 }
 
 // The position of a mismatch, and the counts and weights that would clear it.

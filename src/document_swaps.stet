@@ -1,7 +1,7 @@
 // Searches for two documents that have each other's heading, or each other's list of seals. Either
 // way, all of a block's rows move to the other block's invoice or wagon.
 
-import ./chances { Arrivals, Openings, most_for_one_row }
+import ./chances { Arrivals, Relocations, most_for_one_row }
 import ./comparisons { Comparison, Subject, subject_of }
 import ./contest { Hope, Judge, Pair }
 import ./inquiry { Inquiry }
@@ -55,14 +55,14 @@ fn Search.run(self, inquiry: Inquiry, edit judge: any Judge) {
   pieces = unpinned(pieces_at(suspects, scope, rows), inquiry)
   if Set.of(pieces.map(piece => copy rows[piece.start].text(heading))).size < 2 { return }
   var blocks = pieces.map(piece => block_of(piece, heading, inquiry))
-  openings = openings_for(blocks, kind, heading, inquiry)
-  for edit block in blocks { block.most = block.chances(openings.arrivals).0 }
+  relocations = relocations_of_blocks(blocks, kind, heading, inquiry)
+  for edit block in blocks { block.most = block.chances(relocations.arrivals).0 }
 
   // Each swap that's found may beat lesser ones, which then needn't be looked for.
   blocks.sort_by_int(block => -block.most)
-  index = Index(blocks, openings.vacancies)
+  index = Index(blocks, relocations.vacancies)
   for block in blocks {
-    @enter_swaps_of(block, index, openings.arrivals, inquiry, edit judge)
+    @enter_swaps_of(block, index, relocations.arrivals, inquiry, edit judge)
   }
 }
 
@@ -108,7 +108,12 @@ fn Search.enter(
   judge.enter(pair, Hope { at_most, rank: (Int.min_value(), Int(self), 0, 0) })
 }
 
-fn openings_for(blocks: [Block], kind: Kind, heading: Reference, inquiry: Inquiry) -> Openings {
+fn relocations_of_blocks(
+  blocks: [Block],
+  kind: Kind,
+  heading: Reference,
+  inquiry: Inquiry,
+) -> Relocations {
   from inquiry
 
   var needs = Needs {}
@@ -120,7 +125,7 @@ fn openings_for(blocks: [Block], kind: Kind, heading: Reference, inquiry: Inquir
     }
   }
 
-  Openings(kind, heading, needs, Set.of(blocks.map(block => block.heading)), inquiry)
+  Relocations(kind, heading, needs, Set.of(blocks.map(block => block.heading)), inquiry)
 }
 
 // Returns how many mismatches the block's half of a swap could clear, and which they may be.

@@ -6,7 +6,7 @@
 
 part prospects
 
-import ./chances { Arrivals, Chance, Openings, most_for_one_row }
+import ./chances { Arrivals, Chance, Relocations, most_for_one_row }
 import ./comparisons {
   Balance, Comparison, Problem, Subject, is_on_own_subject, side_of, subject_of,
 }
@@ -27,11 +27,11 @@ pub fn enter_line_swaps(inquiry: Inquiry, edit judge: any Judge) {
   for kind in Kind.all {
     suspects = suspects_on(kind, inquiry)
     for form, plans in plans_for(kind).group_by(plan => plan.form) {
-      openings = openings_for(suspects, kind, form, inquiry)
+      relocations = relocations_of_rows(suspects, kind, form, inquiry)
 
       // A plan also meets the pairs that have more in common than it asks for. Once their own plan
       // has tried them, the standings rule most of them out.
-      for plan in reverse plans { plan.search(suspects, openings, inquiry, edit judge) }
+      for plan in reverse plans { plan.search(suspects, relocations, inquiry, edit judge) }
     }
   }
 }
@@ -227,17 +227,17 @@ type Bid = Offer<read Suspect>
 fn Plan.search(
   self,
   suspects: [Suspect],
-  openings: Openings,
+  relocations: Relocations,
   inquiry: Inquiry,
   edit judge: any Judge,
 ) {
-  Openings { vacancies, arrivals } = openings
+  Relocations { vacancies, arrivals } = relocations
   for _, bids in @bids_of(suspects, vacancies).group_by(bid => @common_texts(bid.owner.row)) {
     var prospects =
       @paired_among(bids, vacancies).map(suspect => @prospect_of(suspect, arrivals, inquiry))
     if prospects.is_empty() { continue }
     group = Group(prospects.flat_map(each => copy each.bids), self)
-    turns = Turns { plan: self, group, group_rank: bids[0].owner.at, openings, inquiry }
+    turns = Turns { plan: self, group, group_rank: bids[0].owner.at, relocations, inquiry }
 
     // Each swap that's found may beat lesser ones, which then needn't be looked for.
     prospects.sort_by_int(prospect => -prospect.most())
@@ -284,10 +284,15 @@ fn Plan.bids_of(self, suspects: [Suspect], vacancies: Vacancies) -> List<Bid> {
   bids
 }
 
-fn openings_for(suspects: [Suspect], kind: Kind, form: Form, inquiry: Inquiry) -> Openings {
+fn relocations_of_rows(
+  suspects: [Suspect],
+  kind: Kind,
+  form: Form,
+  inquiry: Inquiry,
+) -> Relocations {
   from inquiry
 
-  :text(reference) = form else return Openings {}
+  :text(reference) = form else return Relocations {}
   var needs = Needs {}, texts = Set<Text>()
   for suspect in suspects {
     if form.scope_at(suspect.row.place) != :row { continue }
@@ -299,7 +304,7 @@ fn openings_for(suspects: [Suspect], kind: Kind, form: Form, inquiry: Inquiry) -
     }
   }
 
-  Openings(kind, reference, needs, texts, inquiry)
+  Relocations(kind, reference, needs, texts, inquiry)
 }
 
 // Returns the positions of the mismatches that the suspect's half of a swap might clear. Returns

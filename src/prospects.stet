@@ -67,7 +67,7 @@ type Turns {
   plan: Plan,
   group: read Group,
   group_rank: Size,
-  openings: read Openings,
+  relocations: read Relocations,
   inquiry: read Inquiry,
 }
 
@@ -75,7 +75,7 @@ type Turns {
 fn Turns.take_turn(self, prospect: Prospect, edit finished: Set<Size>, edit judge: any Judge) {
   one = prospect.suspect
   exits = @plan.exits_of(one)
-  on_arrival = @plan.arrivals_for(one, @openings.arrivals)
+  on_arrival = @plan.arrivals_for(one, @relocations.arrivals)
   var has_met_all = true
   for bid in prospect.bids {
     own = prospect.chances.filter(chance => chance.by.meets(bid.terms.wants))
@@ -85,7 +85,7 @@ fn Turns.take_turn(self, prospect: Prospect, edit finished: Set<Size>, edit judg
     for limit in partner_limits {
       at_least = (judge.score_needed(positions) else return) - bid.terms.clears
       if at_least > 1 { has_met_all = false }
-      partners = @group.partners(bid, exits, @openings.vacancies, limit, at_least)
+      partners = @group.partners(bid, exits, @relocations.vacancies, limit, at_least)
       for other in partners.suspects {
         if not finished.has(other.at) { @enter(one, other, edit judge) }
       }
