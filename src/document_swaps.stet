@@ -13,9 +13,10 @@ import ./pieces { Piece, Scope, pieces_at }
 import ./rows { Reference, Row }
 import ./rules { sums_fit }
 import ./spans { Area }
-import ./stakes { Stake, helpful_rises, partner_limits }
+import ./stakes { Stake, helpful_rises }
 import ./swaps { Form, try_swap }
 import ./trial { rest_is_not_negative }
+import ./turns { Entrant, Partners, Pass, Reach, take_turn }
 import ./vacancies { Needs, Vacancies }
 
 table Search    | kind: Kind    | heading: Reference | form: Form {
@@ -56,7 +57,7 @@ fn Search.run(self, inquiry: Inquiry, edit judge: any Judge) {
   if Set.of(pieces.map(piece => copy rows[piece.start].text(heading))).size < 2 { return }
   var blocks = pieces.map(piece => block_of(piece, heading, inquiry))
   relocations = relocations_of_blocks(blocks, kind, heading, inquiry)
-  for edit block in blocks { block.most = block.chances(relocations.arrivals).0 }
+  for edit block in blocks { block.most = block.reach(relocations.arrivals).most }
 
   // Each swap that's found may beat lesser ones, which then needn't be looked for.
   blocks.sort_by_int(block => -block.most)
@@ -66,8 +67,6 @@ fn Search.run(self, inquiry: Inquiry, edit judge: any Judge) {
   }
 }
 
-// Enters the swaps that could be best for one of the block's chances. Any that's best only for a
-// partner's is found in that partner's turn.
 fn Search.enter_swaps_of(
   self,
   block: Block,
@@ -76,36 +75,34 @@ fn Search.enter_swaps_of(
   inquiry: Inquiry,
   edit judge: any Judge,
 ) {
-  (_, positions) = block.chances(arrivals)
   var seen = Set.of([block.start])
-  for limit in partner_limits {
-    at_least = (judge.score_needed(positions) else return) - block.most
-    partners = index.partners(block, limit, at_least)
-    for other in partners {
-      if other.most < at_least or seen.has(other.start) { continue }
+  _ = take_turn(
+    block.reach(arrivals),
+    edit judge,
+    pass => index.partners(block, pass),
+    (other, so_far) => {
+      if seen.has(other.start) { return none }
       seen.add(other.start)
-      @enter(block, other, arrivals, inquiry, edit judge)
-    }
-
-    if partners.size < limit { return }
-  }
+      @propose(block, other, arrivals, inquiry, so_far)
+    },
+  )
 }
 
-fn Search.enter(
+fn Search.propose(
   self,
   one: Block,
   other: Block,
   arrivals: Arrivals,
   inquiry: Inquiry,
-  edit judge: any Judge,
-) {
+  judge: any Judge,
+) -> Entrant? {
   early = if one.start < other.start { one } else { other }
   late = if one.start < other.start { other } else { one }
   pair = Pair { form: @form, first: early.start, second: late.start }
-  if judge.has(pair) or not one.gains_from(other) or not other.gains_from(one) { return }
-  if @form == :seals and is_one_seal_swap(early, late, inquiry) { return }
-  at_most = one.chances(arrivals).1 + other.chances(arrivals).1
-  judge.enter(pair, Hope { at_most, rank: (Int.min_value(), Int(self), 0, 0) })
+  if judge.has(pair) or not one.gains_from(other) or not other.gains_from(one) { return none }
+  if @form == :seals and is_one_seal_swap(early, late, inquiry) { return none }
+  at_most = one.reach(arrivals).positions + other.reach(arrivals).positions
+  Entrant { pair, hope: Hope { at_most, rank: (Int.min_value(), Int(self), 0, 0) } }
 }
 
 fn relocations_of_blocks(
@@ -128,8 +125,8 @@ fn relocations_of_blocks(
   Relocations(kind, heading, needs, Set.of(blocks.map(block => block.heading)), inquiry)
 }
 
-// Returns how many mismatches the block's half of a swap could clear, and which they may be.
-fn Block.chances(self, arrivals: Arrivals) -> (Size, List<Size>) {
+// It has the mismatches of the block's own subjects, and those that a new heading could clear.
+fn Block.reach(self, arrivals: Arrivals) -> Reach {
   var positions = Set.of(@mismatches)
   positions.extend(arrivals.of_donor(@heading).map(chance => chance.at))
   var most = positions.size
@@ -140,7 +137,7 @@ fn Block.chances(self, arrivals: Arrivals) -> (Size, List<Size>) {
     most = min(most + most_for_one_row(chances), positions.size)
   }
 
-  (most, positions.into_list())
+  Reach { positions: positions.into_list(), most }
 }
 
 // Most notes are pinned to their wagon by a seal that agrees, and that no other note could replace.
@@ -248,26 +245,32 @@ fn Index.new(blocks: [Block], vacancies: Vacancies) -> Index {
   Index { blocks, by_holding: markets_of(offers), by_heading, vacancies }
 }
 
-// A partner has to be able to clear `at_least` so many mismatches, to be harmless to every stake,
-// and to help some stake. Any one test will do here. If this returns fewer than the limit, there's
-// no other.
-fn Index.partners(self, block: Block, limit: Int, at_least: Int) -> List<read Block> {
+fn Index.partners(self, block: Block, pass: Pass) -> Partners<read Block> {
+  var found = @candidates(block, pass)
+  are_all = found.size < pass.limit
+  found.retain(other => other.most >= pass.at_least)
+  Partners { found, are_all }
+}
+
+// A partner has to be able to clear enough, to be harmless to every stake, and to help some stake.
+// Each of those is one way to find them, so this returns the first list that's under the limit.
+fn Index.candidates(self, block: Block, pass: Pass) -> List<read Block> {
   var found = List<read Block>()
-  able = @blocks.partition_point(other => other.most >= at_least)
-  if able < limit {
+  able = @blocks.partition_point(other => other.most >= pass.at_least)
+  if able < pass.limit {
     for other in @blocks[..able] { found.push(other) }
     return found
   }
 
   for rest, stake in block.stakes {
     if not rest.comparison.is_full { continue }
-    harmless = @takers(rest, stake, [stake.margin.safe], limit, at_least)
-    if harmless.size < limit { return harmless }
+    harmless = @takers(rest, stake, [stake.margin.safe], pass)
+    if harmless.size < pass.limit { return harmless }
   }
 
   for rest, stake in block.stakes {
-    found += @takers(rest, stake, block.helpful_to(rest, stake), limit, at_least)
-    if found.size >= limit { break }
+    found += @takers(rest, stake, block.helpful_to(rest, stake), pass)
+    if found.size >= pass.limit { break }
   }
 
   found
@@ -275,25 +278,18 @@ fn Index.partners(self, block: Block, limit: Int, at_least: Int) -> List<read Bl
 
 // Returns the blocks that would give the stake one of these rises, and those whose headings have
 // room for its rows, if they can be spared. It may stop once it reaches the limit.
-fn Index.takers(
-  self,
-  rest: Subject,
-  stake: Stake,
-  rises: [Area],
-  limit: Int,
-  at_least: Int,
-) -> List<read Block> {
+fn Index.takers(self, rest: Subject, stake: Stake, rises: [Area], pass: Pass) -> List<read Block> {
   var found = List<read Block>()
   if @by_holding.get(rest) is some(market) {
     for area in rises {
-      found += market.partners(stake.held.terms(area), limit, at_least)
+      found += market.partners(stake.held.terms(area), pass.limit, pass.at_least)
     }
   }
 
   if stake.without == :worse { return found }
-  for heading in @vacancies.texts(rest, stake.held.area(), limit) {
+  for heading in @vacancies.texts(rest, stake.held.area(), pass.limit) {
     for block in @by_heading.get(heading) else continue {
-      if found.size >= limit { return found }
+      if found.size >= pass.limit { return found }
       found.push(block)
     }
   }

@@ -18,9 +18,10 @@ import ./neighbors { blanked, depends_on }
 import ./papers { Kind }
 import ./rows { Reference, Row, has_reference }
 import ./spans { Area, Span }
-import ./stakes { Holding, Stake, helpful_rises, partner_limits }
+import ./stakes { Holding, Stake, helpful_rises }
 import ./swaps { Form }
 import ./trial { is_worse, rest_is_not_negative }
+import ./turns { Entrant, Partners, Pass, Reach, glance, take_turn }
 import ./vacancies { Needs, Vacancies }
 
 pub fn enter_line_swaps(inquiry: Inquiry, edit judge: any Judge) {
@@ -242,7 +243,7 @@ fn Plan.search(
     // Each swap that's found may beat lesser ones, which then needn't be looked for.
     prospects.sort_by_int(prospect => -prospect.most())
     var finished = Set<Size>()
-    for prospect in prospects { turns.take_turn(prospect, edit finished, edit judge) }
+    for prospect in prospects { turns.enter_swaps_of(prospect, edit finished, edit judge) }
   }
 }
 
@@ -254,8 +255,7 @@ fn Plan.paired_among(self, bids: [Bid], vacancies: Vacancies) -> List<read Suspe
   if @lacks_a_second(:old_wagon, bids) or @lacks_a_second(:new_wagon, bids) { return [] }
   group = Group(bids, self)
   var paired = bids.filter(bid => {
-    not group.partners(bid, @exits_of(bid.owner), vacancies, partner_limits[0], 0).suspects
-      .is_empty()
+    not group.partners(bid, @exits_of(bid.owner), vacancies, glance).found.is_empty()
   })
 
   paired.dedup_by(bid => bid.owner.at)
@@ -369,57 +369,46 @@ fn Group.new(bids: [Bid], plan: Plan) -> Group {
   group
 }
 
-// All of a bid's partners, or a sample if there are too many.
-type Partners { suspects: List<read Suspect>, are_all: Bool }
-
-// A partner has to suit the bid's terms, have a text with room for its row, and be able to clear
-// `at_least` so many mismatches.
+// A partner has to suit the bid's terms, and have a text with room for its row at each exit. Each
+// of those is one way to find them.
 fn Group.partners(
   self,
   bid: Bid,
   exits: [Subject],
   vacancies: Vacancies,
-  limit: Size,
-  at_least: Int,
-) -> Partners {
+  pass: Pass,
+) -> Partners<read Suspect> {
   from self
 
   row = bid.owner.row
   is_line = row.place.part == :line
   held = if is_line { Area.only(row.packages, row.grams) } else { Area.only(1, 0) }
   market = if is_line and @seals is some(seals) { seals } else { @all }
-  by_terms = market.partners(bid.terms, limit, at_least)
-  if by_terms.is_empty() { return Partners { suspects: [], are_all: true } }
+  by_terms = market.partners(bid.terms, pass.limit, pass.at_least)
+  if by_terms.is_empty() { return Partners { found: [], are_all: true } }
 
   // Any one way may start with many false partners, so the sample has some from each.
-  share = limit / 8 + 1
-  var sample = copy by_terms.first_items(share)
+  var sample = copy by_terms.first_items(pass.sample_size())
   for exit in exits {
-    texts = vacancies.texts(exit, held, limit)
-    tried = texts.first_items(if texts.size < limit { limit } else { share })
-    found = @with_texts(tried, bid.terms, limit, at_least)
-    if max(texts.size, found.size) < limit { return Partners { suspects: found, are_all: true } }
-    sample.extend(found.first_items(share))
+    texts = vacancies.texts(exit, held, pass.limit)
+    tried = texts.first_items(if texts.size < pass.limit { texts.size } else { pass.sample_size() })
+    found = @with_texts(tried, bid.terms, pass)
+    if max(texts.size, found.size) < pass.limit { return Partners { found, are_all: true } }
+    sample.extend(found.first_items(pass.sample_size()))
   }
 
-  are_all = by_terms.size < limit
-  Partners { suspects: if are_all { by_terms } else { sample }, are_all }
+  are_all = by_terms.size < pass.limit
+  Partners { found: if are_all { by_terms } else { sample }, are_all }
 }
 
-fn Group.with_texts(
-  self,
-  texts: [Str],
-  terms: Terms,
-  enough: Int,
-  at_least: Int,
-) -> List<read Suspect> {
+fn Group.with_texts(self, texts: [Str], terms: Terms, pass: Pass) -> List<read Suspect> {
   from self
 
   var found = List<read Suspect>()
   for text in texts {
-    if found.size >= enough { break }
+    if found.size >= pass.limit { break }
     market = @by_text.get(text) else continue
-    found += market.partners(terms, enough, at_least)
+    found += market.partners(terms, pass.limit, pass.at_least)
   }
 
   found

@@ -61,8 +61,7 @@ fn Plan.arrivals_for(self, suspect: Suspect, arrivals: Arrivals) -> List<Chance>
   chances
 }
 
-// Each prospect of a group has a turn, to enter the swaps that could be best for one of its own
-// chances. Any that's best only for its partner's is found in that partner's turn.
+// What the turns of one group's prospects have in common.
 type Turns {
   plan: Plan,
   group: read Group,
@@ -71,8 +70,9 @@ type Turns {
   inquiry: read Inquiry,
 }
 
-// `finished` has the positions of the rows that have already met all of their partners.
-fn Turns.take_turn(self, prospect: Prospect, edit finished: Set<Size>, edit judge: any Judge) {
+// The prospect has a turn for each of its bids. `finished` has the positions of the rows that have
+// already met all of their partners.
+fn Turns.enter_swaps_of(self, prospect: Prospect, edit finished: Set<Size>, edit judge: any Judge) {
   one = prospect.suspect
   exits = @plan.exits_of(one)
   on_arrival = @plan.arrivals_for(one, @relocations.arrivals)
@@ -80,31 +80,27 @@ fn Turns.take_turn(self, prospect: Prospect, edit finished: Set<Size>, edit judg
   for bid in prospect.bids {
     own = prospect.chances.filter(chance => chance.by.meets(bid.terms.wants))
     positions = own.map(chance => chance.at) + on_arrival.map(chance => chance.at)
+    is_complete = take_turn(
+      Reach { positions, most: bid.terms.clears },
+      edit judge,
+      pass => @group.partners(bid, exits, @relocations.vacancies, pass),
+      (other, so_far) => if finished.has(other.at) { none } else { @propose(one, other, so_far) },
+    )
 
-    // The first few partners often raise the score that's needed beyond the reach of the rest.
-    for limit in partner_limits {
-      at_least = (judge.score_needed(positions) else return) - bid.terms.clears
-      if at_least > 1 { has_met_all = false }
-      partners = @group.partners(bid, exits, @relocations.vacancies, limit, at_least)
-      for other in partners.suspects {
-        if not finished.has(other.at) { @enter(one, other, edit judge) }
-      }
-
-      if partners.are_all { break }
-    }
+    if not is_complete { has_met_all = false }
   }
 
   if has_met_all { finished.add(one.at) }
 }
 
-fn Turns.enter(self, one: Suspect, other: Suspect, edit judge: any Judge) {
-  if one.at == other.at or not @plan.covers(one.row, other.row) { return }
+fn Turns.propose(self, one: Suspect, other: Suspect, judge: any Judge) -> Entrant? {
+  if one.at == other.at or not @plan.covers(one.row, other.row) { return none }
   pair = Pair { form: @plan.form, first: min(one.at, other.at), second: max(one.at, other.at) }
-  if judge.has(pair) { return }
+  if judge.has(pair) { return none }
 
   // The partner was chosen to suit the first row, so its own half is the likelier to fail.
-  back = @plan.might_clear(other, one.row, @inquiry) else return
-  at_most = back + (@plan.might_clear(one, other.row, @inquiry) else return)
+  back = try @plan.might_clear(other, one.row, @inquiry)
+  at_most = back + (try @plan.might_clear(one, other.row, @inquiry))
   rank = (-at_most.size, Int(@plan.kind), @plan.number, @group_rank)
-  judge.enter(pair, Hope { at_most, rank })
+  Entrant { pair, hope: Hope { at_most, rank } }
 }

@@ -111,8 +111,3 @@ pub fn helpful_rises(
     area => not area.is_empty()
   )
 }
-
-// There are several ways to find a swap's partners, and each is too broad on some papers. So a
-// search tries them all with each of these limits in turn, until one finds fewer than that. No
-// list is as long as the last.
-pub const partner_limits: List<Size> = [4, 32, 256, 2048, 16_384, 131_072, 1 << 56]
