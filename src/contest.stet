@@ -6,6 +6,7 @@
 import ./actions { Correction }
 import ./edits { is_safe_in }
 import ./inquiry { Inquiry }
+import ./papers { Kind }
 import ./standings { Standings }
 import ./swaps { Form, try_swap }
 
@@ -15,9 +16,22 @@ pub data Pair { form: Form, first: Size, second: Size }
 // The positions of all the mismatches that a swap might clear, and its place among swaps that tie.
 pub data Hope { at_most: List<Size>, rank: Rank }
 
-// This keeps a report's order from depending on which swap is found first. Swaps of documents come
-// first. Those of lines go by how much they might clear, and then by their kind, plan and group.
-pub type Rank = (Int, Int, Int, Int)
+// This keeps a report's order from depending on which swap is found first. A swap of documents has
+// the position of its search.
+pub type Rank = documents(Size) | lines(LineRank)
+
+// `plan` is the plan's number, and `group` is the position of its group's first row.
+pub data LineRank { might_clear: Size, kind: Kind, plan: Size, group: Size }
+
+fn Rank.is_before(self, other: Rank) -> Bool {
+  match (self, other) {
+    (:documents(search), :documents(other_search)) => search < other_search
+    (:documents(_), :lines(_)) => true
+    (:lines(_), :documents(_)) => false
+    (:lines(a), :lines(b)) if a.might_clear != b.might_clear => a.might_clear > b.might_clear
+    (:lines(a), :lines(b)) => (Int(a.kind), a.plan, a.group) < (Int(b.kind), b.plan, b.group)
+  }
+}
 
 pub type Score = Int where it >= 0
 
@@ -109,6 +123,10 @@ pub fn Contest.winners(take self) -> List<Correction> {
 
   var found = @tried.entry_list()
   found.retain(each => @standings.could_show(each.value.swap.explains))
-  found.sort_by(each => (each.value.rank, each.key.first, each.key.second))
+  found.sort_with((a, b) => {
+    if a.value.rank != b.value.rank { return a.value.rank.is_before(b.value.rank) }
+    (a.key.first, a.key.second) < (b.key.first, b.key.second)
+  })
+
   found.map(each => each.value.swap)
 }

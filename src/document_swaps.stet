@@ -102,7 +102,7 @@ fn Search.propose(
   if judge.has(pair) or not one.gains_from(other) or not other.gains_from(one) { return none }
   if @form == :seals and is_one_seal_swap(early, late, inquiry) { return none }
   at_most = one.reach(arrivals).positions + other.reach(arrivals).positions
-  Entrant { pair, hope: Hope { at_most, rank: (Int.min_value(), Int(self), 0, 0) } }
+  Entrant { pair, hope: Hope { at_most, rank: :documents(Int(self)) } }
 }
 
 fn relocations_of_blocks(

@@ -10,7 +10,7 @@ import ./chances { Arrivals, Chance, Relocations, most_for_one_row }
 import ./comparisons {
   Balance, Comparison, Problem, Subject, is_on_own_subject, side_of, subject_of,
 }
-import ./contest { Hope, Judge, Pair }
+import ./contest { Hope, Judge, LineRank, Pair }
 import ./inquiry { Inquiry }
 import ./margins { any_rises }
 import ./market { Market, Offer, Terms, drop_outliers, markets_of }
@@ -238,7 +238,7 @@ fn Plan.search(
       @paired_among(bids, vacancies).map(suspect => @prospect_of(suspect, arrivals, inquiry))
     if prospects.is_empty() { continue }
     group = Group(prospects.flat_map(each => copy each.bids), self)
-    turns = Turns { plan: self, group, group_rank: bids[0].owner.at, relocations, inquiry }
+    turns = Turns { plan: self, group, group_start: bids[0].owner.at, relocations, inquiry }
 
     // Each swap that's found may beat lesser ones, which then needn't be looked for.
     prospects.sort_by_int(prospect => -prospect.most())

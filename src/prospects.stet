@@ -65,7 +65,7 @@ fn Plan.arrivals_for(self, suspect: Suspect, arrivals: Arrivals) -> List<Chance>
 type Turns {
   plan: Plan,
   group: read Group,
-  group_rank: Size,
+  group_start: Size,
   relocations: read Relocations,
   inquiry: read Inquiry,
 }
@@ -101,6 +101,12 @@ fn Turns.propose(self, one: Suspect, other: Suspect, judge: any Judge) -> Entran
   // The partner was chosen to suit the first row, so its own half is the likelier to fail.
   back = try @plan.might_clear(other, one.row, @inquiry)
   at_most = back + (try @plan.might_clear(one, other.row, @inquiry))
-  rank = (-at_most.size, Int(@plan.kind), @plan.number, @group_rank)
-  Entrant { pair, hope: Hope { at_most, rank } }
+  rank = LineRank {
+    might_clear: at_most.size,
+    kind: @plan.kind,
+    plan: @plan.number,
+    group: @group_start,
+  }
+
+  Entrant { pair, hope: Hope { at_most, rank: :lines(rank) } }
 }
