@@ -35,6 +35,7 @@ fn Rank.is_before(self, other: Rank) -> Bool {
 
 pub type Score = Int where it >= 0
 
+// What a search needs of a contest. A test puts in one whose standings never change.
 pub trait Judge {
   // Returns how many mismatches a swap has to clear, to be wanted for the sake of one of these.
   // Returns none if no swap is.

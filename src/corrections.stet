@@ -4,14 +4,10 @@ part proofs/corrections
 
 import ./actions { Correction, count_swaps }
 import ./additions { find_additions }
-import ./contest { Contest }
-import ./document_swaps { enter_document_swaps }
-import ./edits { is_safe_in }
 import ./fitting { is_fitted }
 import ./fixes { Fix, explained_by, is_safe_fix }
 import ./inquiry { Inquiry }
 import ./ledger { Mismatch }
-import ./line_swaps { enter_line_swaps }
 import ./ranking { are_best_of, best_of }
 import ./retypings { are_best_retypings, best_does_as_well, best_retypings }
 import ./retypings { explains_what_it_clears }
@@ -19,6 +15,7 @@ import ./rows { Row }
 import ./safety { is_safe, shows }
 import ./standings { Standings }
 import ./strikes { find_strikes }
+import ./swap_search { best_swaps }
 import ./ties { competes_fairly, is_judged_fairly, is_matched, is_ranked, is_shown }
 import ./tolerance { Tolerance }
 
@@ -52,30 +49,4 @@ pub fn suggest(inquiry: Inquiry, swap_limit: Size) -> Suggestions {
   best = best_of(found)
   proof ranking_is_fair(best, found, retypings, rows, mismatches, tolerance)
   Suggestions { corrections: best, has_too_many_swaps }
-}
-
-// Returns the swaps that neither the standings nor another swap beats, or none if those are more
-// than the limit.
-fn best_swaps(inquiry: Inquiry, take standings: Standings, limit: Size) -> List<Correction>? {
-  claim if result is some(swaps) {
-    swaps.size <= limit
-      and every each in swaps { each.action is :swap(_) and is_safe_in(each, inquiry) }
-  }
-
-  var contest = Contest(inquiry, standings, :heat, room: limit)
-  enter_swaps(edit contest)
-  if contest.has_overflowed() {
-    contest = Contest(inquiry, contest.standings, :final, room: limit)
-    enter_swaps(edit contest)
-  }
-
-  winners = contest.winners()
-  if winners.size > limit { none } else { winners }
-}
-
-fn enter_swaps(edit contest: Contest) {
-  inquiry = contest.inquiry
-  enter_document_swaps(inquiry, edit contest)
-  if contest.standings.are_beyond_lines(inquiry.mismatches.size) { return }
-  enter_line_swaps(inquiry, edit contest)
 }

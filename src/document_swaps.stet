@@ -1,5 +1,6 @@
 // Searches for two documents that have each other's heading, or each other's list of seals. Either
-// way, all of a block's rows move to the other block's invoice or wagon.
+// way, all of a block's rows move to the other block's invoice or wagon. swap_search.stet has the
+// outline.
 
 import ./chances { Arrivals, Relocations, most_for_one_row }
 import ./comparisons { Comparison, Subject, subject_of }

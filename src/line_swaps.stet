@@ -1,8 +1,8 @@
-// Searches for two lines or seals that have each other's values.
+// Searches for two lines or seals that have each other's values. swap_search.stet has the outline.
 //
 // What a swap does to one row's subjects depends on the partner's count and weight, and on which
-// texts the two have in common. So for each form and each such likeness, every suspect says what it
-// wants of a partner, and a market pairs those that want each other.
+// texts the two have in common. So there's a plan for each form and each such likeness. Under each,
+// every suspect says what it wants of a partner, and a market pairs those that want each other.
 
 part prospects
 
@@ -81,6 +81,7 @@ fn stake_of(at: Size, comparison: Comparison, inquiry: Inquiry) -> Stake? {
   Stake(comparison, whole, Balance.of(row, side), inquiry.tolerance)
 }
 
+// A line or a seal that a discrepancy lists, with its position among the rows.
 type Suspect { at: Size, row: read Row, stakes: List<Stake> }
 
 // Any swap that mends one of the row's subjects does the same to one of its narrowest.
@@ -94,6 +95,7 @@ fn Suspect.could_gain(self) -> Bool {
   })
 }
 
+// One search, for the swaps of one form between rows that have just the `same` texts in common.
 type Plan { kind: Kind, form: Form, same: Likeness, number: Size }
 
 // What two lines have in common, if a text that they swap counts as the same. A seal has nothing in

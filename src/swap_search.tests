@@ -2,8 +2,7 @@
 // papers seldom give one place enough partners for a search to change its way of finding them.
 
 import random { Rng }
-import ./contest { Score }
-import ./document_swaps { enter_document_swaps }
+import ./contest { Hope, Judge, Pair, Score }
 import ./papers { Field, Papers }
 import ./rows { read_rows }
 import ./swaps { try_swap }
