@@ -1,12 +1,14 @@
 # Rail Transfer Paperwork Check
 
-A library for C programs. After cargo has changed trains, it links the invoices, packing lists, old
-wagon notes, transfer tallies and new wagon notes, and reports where their package counts, weights
-and seals disagree. It then points to the single slips that best explain those discrepancies: a typo,
-a swap, a double entry or a line left out. It keeps nothing and changes nothing, and uses no files or
-network.
+This is a library for a customs declarant's C program. When cargo changes trains, one wagon's load may
+end up in two, and the papers have to account for all of it. The library links the invoices, packing
+lists, old wagon notes, transfer tallies and new wagon notes, and reports where their package counts,
+weights and seals disagree. It then points to the single slips that best explain those discrepancies: a
+typo, a swap, a double entry or a line left out. It keeps nothing and changes nothing, and uses no files
+or network.
 
 ## Try it
+You need `stet` and gcc or clang. From this folder, build the library and the sample caller, and run it:
 
     stet build --lib c rail_check.stet -o dist/c
     cc -O2 -iquote dist/c hosts/c/declarant.c dist/c/rail_check_rt.c dist/c/librail_check.a -pthread -o dist/declarant
@@ -37,15 +39,47 @@ to fill in the papers. The generated dist/c/rail_check.h describes every field. 
                                                     int64_t tolerance_grams, int64_t tolerance_share,
                                                     int64_t step_grams);
 
-- Texts are UTF-8, and weights are whole grams. Leave `capacity` 0 in your own texts and lists.
-- Make the call inside `rail_check_TRY`, as declarant.c does, and free the report by
-  `rail_check_free_heap`. Outside it, free the report by `rail_check_drop_Report`, and text that isn't
-  UTF-8 or a lack of memory ends your process.
-- The call refuses a blank text, a number or `tolerance_grams` that's negative or over 10^12, a
-  `tolerance_share` that's negative or over 1,000, and more than 4,000,000 lines and seals. Those
-  limits keep the totals within 64 bits. A refusal names the entry, if one is at fault.
-- It refuses a `step_grams` that isn't from 1 to 1,000,000 as `bad_step`. The tolerance is checked first,
-  then the step, and then the papers.
+Texts are UTF-8, and weights are whole grams. Leave `capacity` 0 in your own texts and lists.
+
+Make the call inside `rail_check_TRY`, and free the report by `rail_check_free_heap`. **A heap has to be
+zeroed before you use it again,** or the next call gives `rail_check_HEAP_LOST`. This program checks the
+sample with a wrong count, mends it and checks again. Save it in hosts/c/, and compile it in place of
+declarant.c:
+
+```c
+#include <stdio.h>
+#include "sample.h"
+
+static void check(void) {
+  rail_check_Heap heap = {0};  // Each call gets a zeroed heap.
+  rail_check_ReportOrRefusal result;
+  if (rail_check_TRY(&heap, result = rail_check_reconcile(&sample, KG(20), 50, KG(1))) != rail_check_RETURNED) {
+    printf("The check stopped: %s\n", rail_check_stopped());
+    return;
+  }
+
+  if (result.kind == rail_check_ReportOrRefusal_ok) printf("%zu discrepancies\n", result.ok.discrepancies.size);
+  else puts("The papers were refused.");
+  rail_check_free_heap(&heap);
+}
+
+int main(void) {
+  new_1_lines[0].packages = 604;
+  check();  // This prints "3 discrepancies".
+  new_1_lines[0].packages = 640;
+  check();  // This prints "0 discrepancies".
+}
+```
+
+To cap a call's memory, set the heap's `limit` in bytes. A call that needs more gives
+`rail_check_OUT_OF_MEMORY`, and your process goes on. Outside `rail_check_TRY`, a lack of memory or text
+that isn't UTF-8 ends your process, and you free the report by `rail_check_drop_Report`.
+
+The call refuses these, and names the entry if one is at fault. It checks them in this order:
+- `tolerance_grams` is negative or over 10^12, or `tolerance_share` is negative or over 1,000.
+- `step_grams` isn't from 1 to 1,000,000.
+- The papers have a blank text, a number that's negative or over 10^12, or more than 4,000,000 lines
+  and seals. Those limits keep the totals within 64 bits.
 
 ## Choosing the tolerance
 Two weights agree if they differ, either way, by no more than their *allowance*. That's the larger of
@@ -133,9 +167,10 @@ line or seal, only the document is.
     packing list 2: strike it out as a copy of packing list 1
 
 **`add`** is a cargo line for the end of the last document with its heading, or of the last tally. It has
-to make its cargo agree in both count and weight, in a comparison that checks counts and where it didn't.
-No line on that kind of document may have the same invoice, item and wagons already, so a low count
-still reads as a typo. No document or seal is ever added, and an empty document gets no line.
+to make its cargo agree in both count and weight, in a comparison that checks counts, where the cargo was
+unlinked or wrong in either. No line on that kind of document may have the same invoice, item and wagons
+already, so a low count still reads as a typo. No document or seal is ever added, and an empty document
+gets no line.
 
     tally 1, line 4: add silk of INV-2041 from 3401981 to 52874468, 200 packages and 9010000 grams (8965175 to 9045000)
 
@@ -150,7 +185,7 @@ just like a typo or a left-out line, and with several slips in one cargo the bes
 be the true one. So check it against the original, make one correction, and call again.
 
 ## What's proved and what's tested
-For any papers, tolerance and step, it's **proved** of `reconcile` that:
+The compiler has **proved** these of `rail_check_reconcile`, for any papers, tolerance and step:
 - **No crash or endless loop.** A call ends, and never fails on arithmetic, an index or a lookup.
 - **Refusals.** It refuses just the calls that have a fault listed under "Calling it", and names one that
   they have.
@@ -172,13 +207,13 @@ For any papers, tolerance and step, it's **proved** of `reconcile` that:
 - **No best retyping is missed.** A safe retyping is shown if it clears a discrepancy that nothing in the
   report explains better, which means by clearing more discrepancies in all. So retypings that tie are all
   shown. For swaps, strikes and added lines, this is only tested.
-- **Too many swaps.** A report never has more than 100,000, and has none if it's marked.
+- **Too many swaps.** A report never has more than 100,000, and has none if `has_too_many_swaps` is set.
 - **Ranking.** Every correction is the best in the report for some discrepancy, or ties with the best.
   Those that explain most come first.
 
 The claims are in rail_check.stet, apart from those about calling again, which are in proved.stet.
 
-**Where the proofs stop:**
+**The proofs have limits:**
 - **A lack of memory, or text that isn't UTF-8, still stops a call,** and outside `rail_check_TRY` that ends
   your process. Texts are checked on every call, but that your pointers and sizes are right is up to you.
 - They say nothing of how long a call takes.
@@ -194,54 +229,45 @@ The claims are in rail_check.stet, apart from those about calling again, which a
 - Two corrections that are made together may not be safe.
 
 These are **only tested**:
-- **That no swap, strike or added line is overlooked.** If one were, a lesser correction could be shown in
+- **No swap, strike or added line is overlooked.** If one were, a lesser correction could be shown in
   its place, though it would still be safe.
-- That the mark is set just when there would be more than 100,000 swaps.
-- The other rules on which swaps, strikes and added lines are allowed: the last of several copies, one form
-  of each swap, and when a line may be added, to which document and at which position.
-- The C interface, and the callers in hosts/c/.
-- The order of the discrepancies, and which of several faults in the papers a refusal names.
-- That no correction is shown twice or has its range split in two, and which weight in its range is
-  suggested for a line with no wagon to go by.
+- `has_too_many_swaps` is set just when there would be more than 100,000 swaps.
+- Swaps, strikes and added lines follow their other rules. Only the last of several copies is struck, each
+  swap is shown in one form, and a line is added only when and where "Corrections" says.
+- The C interface and the callers in hosts/c/ work as described.
+- The discrepancies are in order, and a refusal names the first of several faults in the papers.
+- No correction is shown twice or has its range split in two.
+- A line with no wagon to go by gets the weight that fits its cargo's totals.
 
 The tests also compare reports on random transfers with a plain model that reads the documents itself.
 It tries every swap, strike and added line, and each value in each entry, for transfers of up to four
 moves. For up to twelve moves with large weights and tolerances, it tries the numbers at the edges.
 
 ## Size
-A train of 70 wagons and 10,000 lines takes under 0.1 s with a typo in each wagon, if those can't be taken
-for swaps. It takes up to 0.5 s with the other slips that hosts/c/slips.c tries, and a second or two and about
-100 MB if it reaches the limit on swaps. The largest input takes 20 to 45 s and 3 to 5 GB with a slip in
-a line or two of each wagon. A call costs more as its report grows: with every new note's heading
-swapped, that input takes a minute and a half and 7 GB, and 500,000 lines that link to nothing take 15 s and
-3 GB. To cap the memory, set the `limit` of the heap that you give `rail_check_TRY`.
+A train of 70 wagons and 10,000 lines takes from under 0.1 s to 0.5 s, with a slip in each wagon. If it
+reaches the limit on swaps, it takes a second or two and about 100 MB. The cost usually grows in step with
+the lines and with the size of the report.
 
-The cost grows about in step with the lines if a document is missing, is passed twice or has an unknown
-number in its heading, and if the pairs of lines that fit each other are beaten by a better swap, or are too
-many to show. hosts/c/long_invoice.c and hosts/c/crowds.c test that. For example:
+The largest input has 4,000,000 lines and seals. With a slip in a line or two of each wagon, it takes 15 to
+45 s and 3 to 5 GB. With every new note's heading swapped, it takes a minute and a half and 7 GB.
 
-| Papers | Slips | Time | Memory |
-|-|-|-|-|
-| Two wagons of 10,000 parcels, each with its own invoice | Swapped wagon numbers, and a mistyped seal | 2 s | 260 MB |
-| Two new notes of 10,000 cartons | Two counts swapped on the tally | 0.2 s | 40 MB |
-| One invoice of 48,000 items, with counts of 0 or of 1 | The packing list is passed twice | 5 s | 1 GB |
+**Some papers cost by the square,** because many of their entries could each have many values:
 
-**The exceptions still grow by the square.** Retypings and added lines have no limit, and each that's safe is
-tried, even if a better correction beats it. That shows where many entries could each have many values:
-- Every packing list's invoice number has a leading zero. With 2,000 like parcels, each list could belong to
-  any invoice, which is 4,000,000 corrections in 15 s and 2 GB.
-- An invoice has 500 items of the same count and weight, and its packing list gives each a different
-  code. Every pairing is shown, which is 250,000 corrections. If the counts all differ, the report is
-  small, but 8,000 items take 2 s.
-- Lines have a count of 0, and are light enough to move to many other items within their allowances. If 2,000
-  items have two such lines each, and their packing list is passed twice, finding that one strike takes 3 s
-  and 250 MB. With 8,000, it takes 40 s and 3 GB. If two invoices have 1,000 such items each, and one's packing
-  list has the other's number, that takes 5 s and 400 MB.
-- 4,000 wagons all carry the same cargo, and a tally line is left out of each. Any old wagon might have gone
-  to many new ones, so 160,000 lines take a minute and 5 GB.
+| Papers | Example | Cost |
+|-|-|-|
+| Many like invoices whose packing lists all have a mistyped number | 2,000 invoices | 15 s and 2 GB |
+| A long invoice whose packing list gives each item a different code | 8,000 items | 2 s, but if the items are alike, just 500 give 250,000 corrections |
+| Many light lines with a count of 0, on a document that's passed twice or has another's number | 8,000 items with two lines each | 40 s and 3 GB |
+| Thousands of wagons of one cargo, each with a left-out line or a swap | 4,000 wagons and 160,000 lines | up to a minute and 5 GB |
+| Three wagons whose notes each have the next one's number | 3,000 parcels in each | 12 s |
 
-The search for swaps takes time by the square, though not memory, where many pairs nearly fit:
-- Three wagons' notes each have the next one's number, so each line fits another wagon, but no line of that
-  wagon fits its own. With 3,000 parcels in each, that takes 12 s.
-- Far more wagons than one train's carry the same cargo, and each has a slip. With a swap between each two
-  of 4,000 wagons, 160,000 lines take about 20 s.
+## Working on it
+Run `stet prove --thorough` to check the proofs, and `stet test --thorough --scripts` to run the tests,
+including the C programs in hosts/c/. [NOTES.md](NOTES.md) has the rules that must always hold, and the
+finer ones that this page leaves out.
+
+To read the code, start at [rail_check.stet](rail_check.stet). It reads the papers into rows, finds their
+discrepancies in [src/inquiry.stet](src/inquiry.stet), and then searches for corrections in
+[src/corrections.stet](src/corrections.stet). [src/swap_search.stet](src/swap_search.stet) outlines the
+search for swaps, and [src/neighbors.stet](src/neighbors.stet) explains how the searches find where a row
+could move to.
