@@ -132,7 +132,6 @@ pub proof fn a_strike_does_what_it_says(
     before = reconcile(papers, tolerance.grams, tolerance.share, step)
     rows = read_rows(papers)
     prove is_safe_edit(correction, rows, mismatches_in(before), tolerance)
-    unfold is_safe_edit(correction, rows, mismatches_in(before), tolerance)
     tried = struck(rows, strike.place)
     reread = renumbered(tried, strike.place)
     struck_rows_are_read(rows, papers, corrected, strike.place)
