@@ -1,5 +1,7 @@
 // Tests that one fault in the papers of a long invoice doesn't make the search pair each line with
 // each other item, or with each wagon.
+//
+// Usage: long_invoice slips | documents. Together they take about a minute, so each has its own script.
 #include "made_up.h"
 
 enum { heap_per_line = 50000 };
@@ -137,11 +139,14 @@ static void test_each_fault(Goods goods) { test_faults(left_out, mistyped_headin
 
 static void test_doubling(Goods goods) { test_faults(passed_twice, passed_twice, goods); }
 
-int main(void) {
+static void test_slips(void) {
   test_typo_among_light_lines();
   test_typo_above_many_items();
   test_split_of_light_lines();
   test_many_misweighed_wagons();
+}
+
+static void test_documents(void) {
   test_each_fault((Goods){.items = 16000, .lines_per_item = 1, .packages = 2, .grams = 50000});
   test_each_fault((Goods){.items = 8000, .lines_per_item = 1, .packages = 0, .grams = 100});
   test_each_fault((Goods){.items = 4000, .lines_per_item = 2, .packages = 0, .grams = 100});
@@ -149,5 +154,18 @@ int main(void) {
   // Doubling these puts some or all of them beyond the tolerance.
   test_doubling((Goods){.items = 16000, .lines_per_item = 1, .packages = 0, .spread = 40});
   test_doubling((Goods){.items = 8000, .lines_per_item = 2, .packages = 0, .grams = 11000, .spread = 9});
+}
+
+int main(int argc, char **argv) {
+  const char *group = argc == 2 ? argv[1] : "";
+  if (strcmp(group, "slips") == 0) {
+    test_slips();
+  } else if (strcmp(group, "documents") == 0) {
+    test_documents();
+  } else {
+    puts("Usage: long_invoice slips | documents");
+    return 2;
+  }
+
   puts("The long invoices passed.");
 }
